@@ -1,0 +1,59 @@
+// Who is calling, and which tables they may reach. A statement takes each table from one of these
+// functions, and each asks for a caller, so a handler can't forget to check the role.
+
+import json { Json }
+import keys
+import sql { Row }
+import server/auth
+import server/http { SignedIn, Staff }
+import server/tables
+
+// ## Callers
+
+// The library knows a role by its position, and treats the engineer and any after it as staff.
+pub type Role = pit_clerk | road_clerk | engineer
+pub Role is Json
+pub Role is Row
+
+pub type Engineer = Staff<Text>
+
+// The first migration adds this account, which is an engineer.
+const admin_id: Str = "1"
+
+data TokenOwner is Row { id: Int, role: Role }
+
+// The admin's token is a setting. Every other is stored, as its hash.
+pub fn sign_in(request: http.SignInRequest, admin_token: keys.Key) -> auth.SignIn<Text> {
+  proof = auth.verify_key("ADMIN_TOKEN", request.bearer(), admin_token) catch e {
+    return auth.key_unavailable(e)
+  }
+
+  if proof is not none {
+    return auth.by_proof_lookup(proof, _ => :found(copy admin_id, Int(Role.engineer)))
+  }
+
+  auth.by_hash(request.bearer(), hash => {
+    owner = Accounts.whole().find_by_token<TokenOwner>("token_hash", hash) else return :unknown
+    :found("{owner.id}", Int(owner.role))
+  })
+}
+
+// ## Tables
+
+pub type Editable<T> = sql.Writable<T, sql.Everyone>
+
+pub type Accounts {}
+
+Accounts is tables.OfMember {
+  name = "account"
+  member_column = "id"
+}
+
+pub fn accounts(engineer: Engineer) -> Editable<Accounts> { Accounts.whole().for_staff(engineer) }
+
+// Every other row belongs to the road job, so the caller's role alone decides who reaches it.
+
+pub type Pits {}
+Pits is tables.Shared { name = "pit" }
+pub fn pits(_: Engineer) -> Editable<Pits> { Pits.rows() }
+pub fn visible_pits(_: SignedIn<Text>) -> sql.Rows<Pits> { Pits.rows().read_only() }

@@ -1,0 +1,45 @@
+// The engineer adds accounts, and hands out and revokes their tokens.
+import json { Json }
+import sql { Row }
+import server/auth
+import server/db { Page, Tx }
+import server/http { Created }
+import server/verbs { Verbs }
+import ./access { Engineer, Role }
+import ./api { Added, Paging }
+import ./rules/units { Name }
+
+pub fn add_routes(edit router: http.Router<Text>) {
+  router.read("GET /accounts", list_accounts)
+  router.change("POST /accounts", add_account)
+
+  // A token is never stored, so a retry can't be sent the same one. It gets a new one.
+  router.change("POST /accounts/:id/token", replace_token, key: :ignored)
+  router.change("DELETE /accounts/:id/token", revoke_token)
+}
+
+data Account is Json, Row { id: Int, name: Text, role: Role }
+
+fn list_accounts(engineer: Engineer, paging: Paging) -> Page<Account> {
+  db.page<Account>(access.accounts(engineer), "id", paging.page())
+}
+
+data NewAccount is Json { name: Name, role: Role }
+
+fn add_account(engineer: Engineer, edit tx: Tx, new: NewAccount) -> Created<Added> {
+  api.created(tx.execute_one<Added>("""
+    insert into {access.accounts(engineer)} (name, role) values ({new.name}, {new.role})
+    returning id
+    """))
+}
+
+// The account's last token stops working.
+fn replace_token(engineer: Engineer, edit tx: Tx, id: Int) -> http.Response {
+  token = auth.new_token()
+  tx.must_change("update {access.accounts(engineer)} set token_hash = {token.hash} where id = {id}")
+  http.json_with_token(201, "token", token)
+}
+
+fn revoke_token(engineer: Engineer, edit tx: Tx, id: Int) {
+  tx.must_change("update {access.accounts(engineer)} set token_hash = null where id = {id}")
+}

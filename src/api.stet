@@ -1,0 +1,14 @@
+// The inputs and replies that many routes share.
+import json { Json }
+import sql { Row }
+import server/http { Created }
+import server/owned
+import server/row
+
+// Reads a list's `after` and `limit` from the query string.
+pub type Paging = owned.Wanted<200>
+
+pub data Added is Json, Row { id: Int }
+
+// The reply to an `insert … returning id`.
+pub fn created(take inserted: Added?) -> Created<Added> { Created(row.required(inserted)) }

@@ -1,0 +1,64 @@
+// These tests run the real server beside an empty database, on a simulated network and clock. The
+// clock starts on 2027-03-01, just after noon in Kenya.
+import json
+import keys { FakeKeys }
+import server/db { Schema }
+import server/scenarios { Reply, TestClient, anonymous, as_user }
+import server/test_db
+
+with scenarios
+
+const admin_token: Str = "the admin's token for tests"
+
+// The test database accepts any client, so its password is empty.
+with Keys, KeyChecks =
+  FakeKeys.with_keys([("DATABASE_URL", "".bytes), ("ADMIN_TOKEN", admin_token.bytes)])
+
+fn with_server(scene: fn()) { test_db.run(main, database.Migrations.steps, scene) }
+
+fn with_token(name: Str, token: Str) -> TestClient {
+  as_user(name).with_header("authorization", "Bearer {token}")
+}
+
+fn engineer() -> TestClient { with_token("admin", admin_token) }
+
+// Adds a row as the engineer.
+fn add(path: Str, body: Str) { expect engineer().post(path, body).status() == 201 }
+
+// ## Accounts
+
+fn add_account(name: Str, role: Role) -> TestClient {
+  body = json.object().put("name", name).put("role", role).finish()
+  id = engineer().post("/accounts", body).int_at("id")
+  with_token(name, engineer().post("/accounts/{id}/token", "").text_at("token"))
+}
+
+test "only the engineer hands out tokens, and a replaced or revoked one stops working" {
+  with_server(() => {
+    (akinyi, barasa) = (add_account("akinyi", :pit_clerk), add_account("barasa", :road_clerk))
+    expect akinyi.get("/pits").status() == 200 and anonymous().get("/pits").status() == 401
+    expect akinyi.post("/accounts/3/token", "").status() == 403
+    expect engineer().get("/accounts").text_at("items.2.role") == "road_clerk"
+
+    expect engineer().post("/accounts/2/token", "").status() == 201
+    expect akinyi.get("/pits").status() == 401 and barasa.get("/pits").status() == 200
+    expect engineer().delete("/accounts/3/token").status() == 204
+    expect barasa.get("/pits").status() == 401
+  })
+}
+
+// ## Setting up the job
+
+test "a pit is added, and approved later" {
+  with_server(() => {
+    pit = `{"name":"Kambi","chainage_m":0,"track_m":2000}`
+    add("/pits", pit)
+    expect engineer().post("/pits", pit).status() == 409
+    expect engineer().patch("/pits/1", `{"track_m":-1}`).status() == 400
+    expect engineer().patch("/pits/1", `{"approved_from":"0000-01-01"}`).status() == 400
+    expect engineer().patch("/pits/2", `{"track_m":1}`).status() == 404
+    expect engineer().patch("/pits/1", `{"approved_from":"2027-02-01"}`).status() == 204
+    expect engineer().get("/pits").json_at("items")
+      == `[{"id":1,"name":"Kambi","chainage_m":0,"track_m":2000,"approved_from":"2027-02-01"}]`
+  })
+}
