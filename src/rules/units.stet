@@ -6,3 +6,11 @@ pub type Metres = Int where 0 <= it <= 1_000_000
 
 pub type Name = Text
   where not it.is_blank() and it.char_count() <= 100, "must have 1 to 100 characters"
+
+pub type CubicMetres = Decimal(2)
+pub type Capacity = CubicMetres where 0 < it <= 100
+pub type Order = CubicMetres where 0 <= it <= 10_000_000
+
+// Kenyan shillings.
+pub type Kes = Decimal(2)
+pub type Price = Kes where 0 <= it <= 1_000_000

@@ -1,0 +1,14 @@
+// Values that the rules' tests share.
+import time { Date }
+import ./haul { Pit }
+
+pub fn february(day: Int) -> Date { Date.of(2027, 2, day) else panic("no such day") }
+
+// Kambi is 2 km off the start of the road, and Mto is 1 km off its 20th kilometre.
+pub fn kambi() -> Pit {
+  Pit { id: 1, name: "Kambi", chainage_m: 0, track_m: 2000, approved_from: february(1) }
+}
+
+pub fn mto() -> Pit {
+  Pit { id: 2, name: "Mto", chainage_m: 20_000, track_m: 1000, approved_from: february(5) }
+}
