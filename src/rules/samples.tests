@@ -1,6 +1,7 @@
 // Values that the rules' tests share.
 import time { Date }
 import ./haul { Pit }
+import ./plates { Truck }
 
 pub fn february(day: Int) -> Date { Date.of(2027, 2, day) else panic("no such day") }
 
@@ -11,4 +12,13 @@ pub fn kambi() -> Pit {
 
 pub fn mto() -> Pit {
   Pit { id: 2, name: "Mto", chainage_m: 20_000, track_m: 1000, approved_from: february(5) }
+}
+
+// The first two plates differ in one digit.
+pub fn trucks() -> List<Truck> {
+  [
+    Truck { id: 1, plate: "KDA 123B", trucker_id: 1, capacity_m3: 7 },
+    Truck { id: 2, plate: "KDA 124B", trucker_id: 1, capacity_m3: 7 },
+    Truck { id: 3, plate: "KCS 905M", trucker_id: 2, capacity_m3: 12 },
+  ]
 }
