@@ -22,3 +22,6 @@ pub fn trucks() -> List<Truck> {
     Truck { id: 3, plate: "KCS 905M", trucker_id: 2, capacity_m3: 12 },
   ]
 }
+
+// This many minutes after 08:00 in Kenya on the 8th of February.
+pub fn minute(n: Int) -> Moment { february(8).start_of_day() + 5h + n * 1m }
