@@ -2,6 +2,8 @@
 import time { Date }
 import ./haul { Pit }
 import ./plates { Truck }
+import ./travel { Receipt, Ticket }
+import ./units { Metres }
 
 pub fn february(day: Int) -> Date { Date.of(2027, 2, day) else panic("no such day") }
 
@@ -25,3 +27,13 @@ pub fn trucks() -> List<Truck> {
 
 // This many minutes after 08:00 in Kenya on the 8th of February.
 pub fn minute(n: Int) -> Moment { february(8).start_of_day() + 5h + n * 1m }
+
+// A ticket from Kambi.
+pub fn ticket(id: Int, at: Int, plate: Str = "KCS 905M") -> Ticket {
+  Ticket { id, serial: "T{id}", plate, pit_id: 1, left_at: minute(at) }
+}
+
+// By default it's 20 km from Kambi, which plausibly takes from 10 to 160 minutes.
+pub fn receipt(id: Int, at: Int, plate: Str = "KCS 905M", chainage_m: Metres = 18_000) -> Receipt {
+  Receipt { id, serial: "R{id}", plate, chainage_m, tipped_at: minute(at) }
+}

@@ -1,0 +1,67 @@
+// The papers that the clerks write, and what their times say about a truck's journey.
+import json { Json }
+import sql { Row }
+import time { Date }
+import ./haul { Distance, Pit }
+import ./plates { Truck }
+import ./trips { Trip }
+import ./units { Metres }
+
+// Written as a truck leaves a pit. On both papers, `plate` is as the clerk wrote it.
+pub data Ticket is Json, Row { id: Int, serial: Text, plate: Text, pit_id: Int, left_at: Moment }
+
+// Written where a truck tips.
+pub data Receipt is Json, Row {
+  id: Int,
+  serial: Text,
+  plate: Text,
+  chainage_m: Metres,
+  tipped_at: Moment,
+}
+
+// Kenya has no daylight saving.
+const east_africa_offset = 3h
+
+pub fn local_day(at: Moment) -> Date { time.date(at + east_africa_offset) }
+
+// How far apart two clerks' watches may be.
+pub const watch_error = 10m
+const longest_wait_to_tip = 30m
+
+fn fastest_drive(distance_m: Distance) -> Duration { 1h * distance_m / 60_000 }
+fn slowest_drive(distance_m: Distance) -> Duration { 1h * distance_m / 10_000 }
+
+// The latest time that a receipt could plausibly show, this far from the pit.
+pub fn Ticket.due_by(self, distance_m: Distance) -> Moment {
+  @left_at + slowest_drive(distance_m) + longest_wait_to_tip + watch_error
+}
+
+pub fn is_plausible(ticket: Ticket, pit: Pit, receipt: Receipt) -> Bool {
+  distance_m = pit.distance_to(receipt.chainage_m)
+  earliest = ticket.left_at + fastest_drive(distance_m) - watch_error
+  earliest <= receipt.tipped_at <= ticket.due_by(distance_m)
+}
+
+pub type PairedBy = plate | misread_plate | engineer
+pub PairedBy is Json, Row
+
+// A ticket and the receipt that it's paired with. `pit` is the ticket's.
+pub data Load { ticket: Ticket, receipt: Receipt, truck: Truck, pit: Pit, paired_by: PairedBy }
+
+// A slow watch can put the receipt too soon after the ticket, or even before it. So a trip covers
+// both written times, and lasts at least as long as the drive must have.
+pub fn Load.trip(self) -> Trip {
+  claim result.ticket_id == @ticket.id and result.receipt_id == @receipt.id
+  claim result.truck_id == @truck.id
+  claim result.starts_at <= @ticket.left_at <= result.ends_at
+  claim result.starts_at <= @receipt.tipped_at <= result.ends_at
+
+  soonest_arrival = @ticket.left_at + fastest_drive(@pit.distance_to(@receipt.chainage_m))
+  Trip {
+    ticket_id: @ticket.id,
+    receipt_id: @receipt.id,
+    truck_id: @truck.id,
+    starts_at: min(@ticket.left_at, @receipt.tipped_at),
+    ends_at: max(soonest_arrival, @receipt.tipped_at),
+  }
+}
