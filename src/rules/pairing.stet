@@ -1,0 +1,158 @@
+// Pairs tickets with receipts. The result is never stored until it is paid, so a book that is
+// entered late, or a paper that is voided, corrects the pairs by itself.
+import json { Json }
+import sql { Row }
+import ./haul { Pit }
+import ./plates { Reading, Register, Truck }
+import ./travel { Load, Receipt, Ticket }
+import ./trips { Logbook }
+
+// The engineer's ruling that two papers are one load, whatever their plates and times say.
+pub data HandPair is Json, Row { id: Int, ticket_id: Int, receipt_id: Int, truck_id: Int }
+
+// The papers that are neither paid nor void, and the engineer's rulings about them.
+pub data Papers { tickets: List<Ticket>, receipts: List<Receipt>, hand_pairs: List<HandPair> = [] }
+
+pub type WhyUnpaired = unknown_truck | overlapping_trip | no_match
+pub WhyUnpaired is Json
+
+pub data UnpairedTicket is Json { ticket: Ticket, reason: WhyUnpaired }
+pub data UnpairedReceipt is Json { receipt: Receipt, reason: WhyUnpaired }
+
+pub data Pairing {
+  loads: List<Load>,
+  unpaired_tickets: List<UnpairedTicket>,
+  unpaired_receipts: List<UnpairedReceipt>,
+}
+
+// The database's foreign keys ensure that the ids which rows refer to are here.
+type Lookup { register: Register, trucks: Map<Int, Truck>, pits: Map<Int, Pit> }
+
+fn Lookup.new(trucks: [Truck], pits: [Pit]) -> Lookup {
+  Lookup {
+    register: Register(trucks),
+    trucks: Map.of(trucks, truck => (truck.id, truck)),
+    pits: Map.of(pits, pit => (pit.id, pit)),
+  }
+}
+
+fn Lookup.truck(self, id: Int) -> Truck { @trucks.get(id) else panic("a truck is missing") }
+fn Lookup.pit(self, id: Int) -> Pit { @pits.get(id) else panic("a ticket's pit is missing") }
+
+fn proposed_by_engineer(papers: Papers, lookup: Lookup) -> List<Load> {
+  papers.hand_pairs.map(pair => {
+    ticket = papers.tickets.first_where(paper => paper.id == pair.ticket_id)
+      else panic("a hand pair's ticket is missing")
+    receipt = papers.receipts.first_where(paper => paper.id == pair.receipt_id)
+      else panic("a hand pair's receipt is missing")
+    (truck, pit) = (lookup.truck(pair.truck_id), lookup.pit(ticket.pit_id))
+    Load { ticket, receipt, truck, pit, paired_by: :engineer }
+  })
+}
+
+data Departure { ticket: Ticket, pit: Pit, is_exact: Bool }
+
+// A truck carries one load at a time, so it tipped the last one that it left with. Failing that, a
+// slow watch may have put its ticket just after the receipt.
+fn unlikeliness(ticket: Ticket, receipt: Receipt) -> (Bool, Duration) {
+  if ticket.left_at <= receipt.tipped_at {
+    (false, receipt.tipped_at - ticket.left_at)
+  } else {
+    (true, ticket.left_at - receipt.tipped_at)
+  }
+}
+
+// The loads that this receipt could be part of, likeliest first. One paper has to have the plate
+// right, since two clerks who both miss it have probably seen an unregistered truck.
+fn proposed_for(
+  receipt: Receipt,
+  reading: Reading,
+  departures: [Departure],
+  lookup: Lookup,
+) -> List<Load> {
+  departures
+    .filter(
+      left => (left.is_exact or reading.is_exact)
+        and travel.is_plausible(left.ticket, left.pit, receipt)
+    )
+    .sorted_by(left => unlikeliness(left.ticket, receipt))
+    .map(left => Load {
+      ticket: left.ticket,
+      receipt,
+      truck: lookup.truck(reading.truck_id),
+      pit: left.pit,
+      paired_by: if left.is_exact and reading.is_exact { :plate } else { :misread_plate },
+    })
+}
+
+// Receipts are taken in order of time, so that each trip leaves the most room for those after it.
+fn proposed_by_plate(papers: Papers, lookup: Lookup) -> List<Load> {
+  ruled_tickets = Set.of(papers.hand_pairs.map(pair => pair.ticket_id))
+  ruled_receipts = Set.of(papers.hand_pairs.map(pair => pair.receipt_id))
+
+  var by_truck = Map<Int, List<Departure>>()
+  for ticket in papers.tickets {
+    if ruled_tickets.has(ticket.id) { continue }
+    reading = lookup.register.identify(ticket.plate) else continue
+    departure = Departure { ticket, pit: lookup.pit(ticket.pit_id), is_exact: reading.is_exact }
+    by_truck.get_or_insert(reading.truck_id, []).push(departure)
+  }
+
+  var proposed = List<Load>()
+  for receipt in papers.receipts.sorted_by(paper => paper.tipped_at) {
+    if ruled_receipts.has(receipt.id) { continue }
+    reading = lookup.register.identify(receipt.plate) else continue
+    departures = by_truck.get(reading.truck_id) else continue
+    proposed.append(proposed_for(receipt, reading, departures, lookup))
+  }
+
+  proposed
+}
+
+// Keeps each load whose trip the logbook accepts, so an earlier proposal beats a later one.
+fn credit_in_order(edit logbook: Logbook, proposed: [Load]) -> List<Load> {
+  claim logbook.trips == old logbook.trips + result.map(load => load.trip())
+
+  var loads = List<Load>()
+  for load in proposed {
+    if logbook.credit(load.trip()) { loads.push(load) }
+  }
+
+  loads
+}
+
+fn Lookup.why_unpaired(self, plate: Str, overlaps: Bool) -> WhyUnpaired {
+  if overlaps { return :overlapping_trip }
+  if @register.identify(plate) is none { :unknown_truck } else { :no_match }
+}
+
+// `logbook` comes with the trips that are already paid, and gains one for each load.
+pub fn pair(edit logbook: Logbook, papers: Papers, trucks: [Truck], pits: [Pit]) -> Pairing {
+  claim logbook.trips == old logbook.trips + result.loads.map(load => load.trip())
+
+  lookup = Lookup(trucks, pits)
+  proposed = proposed_by_engineer(papers, lookup) + proposed_by_plate(papers, lookup)
+  loads = credit_in_order(edit logbook, proposed)
+
+  // If both of a proposal's papers are still free, it can only have been refused for an overlap.
+  var overlapping_tickets = Set<Int>(), overlapping_receipts = Set<Int>()
+  for load in proposed {
+    if logbook.has_ticket(load.ticket.id) or logbook.has_receipt(load.receipt.id) { continue }
+    overlapping_tickets.add(load.ticket.id)
+    overlapping_receipts.add(load.receipt.id)
+  }
+
+  tickets = papers.tickets.filter(ticket => not logbook.has_ticket(ticket.id))
+  receipts = papers.receipts.filter(receipt => not logbook.has_receipt(receipt.id))
+  Pairing {
+    loads,
+    unpaired_tickets: tickets.map(ticket => UnpairedTicket {
+      ticket,
+      reason: lookup.why_unpaired(ticket.plate, overlapping_tickets.has(ticket.id)),
+    }),
+    unpaired_receipts: receipts.map(receipt => UnpairedReceipt {
+      receipt,
+      reason: lookup.why_unpaired(receipt.plate, overlapping_receipts.has(receipt.id)),
+    }),
+  }
+}

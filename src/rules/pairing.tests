@@ -1,0 +1,124 @@
+import ./samples { kambi, minute, receipt, ticket, trucks }
+import ./trips { Trip }
+
+fn paired(tickets: [Ticket], receipts: [Receipt], hand_pairs: [HandPair] = []) -> Pairing {
+  var logbook = Logbook()
+  pair(edit logbook, Papers { tickets, receipts, hand_pairs }, trucks(), [kambi()])
+}
+
+fn Pairing.ids(self) -> List<(Int, Int)> { @loads.map(load => (load.ticket.id, load.receipt.id)) }
+
+fn Pairing.tickets_left(self) -> List<(Int, WhyUnpaired)> {
+  @unpaired_tickets.map(left => (left.ticket.id, left.reason))
+}
+
+fn Pairing.receipts_left(self) -> List<(Int, WhyUnpaired)> {
+  @unpaired_receipts.map(left => (left.receipt.id, left.reason))
+}
+
+test "each truck's papers pair up, even if one truck overtakes another" {
+  pairing = paired(
+    [ticket(1, 90), ticket(2, 5, "KDA 123B"), ticket(3, 0)],
+    [receipt(1, 130), receipt(2, 50), receipt(3, 40, "kda123b")],
+  )
+  expect pairing.ids() == [(2, 3), (3, 2), (1, 1)]
+  expect pairing.loads.map(load => load.truck.id) == [1, 3, 3]
+}
+
+test "if a truck left twice and tipped once, the first load never arrived" {
+  pairing = paired([ticket(1, 0), ticket(2, 60)], [receipt(1, 100)])
+  expect pairing.ids() == [(2, 1)] and pairing.tickets_left() == [(1, :no_match)]
+}
+
+test "a shuttle's loads stay in step when a watch is wrong" {
+  error = each(-10..=10)
+  tickets = List.filled_by(5, i => ticket(i, i * 15))
+  receipts = List.filled_by(5, i => receipt(i, i * 15 + 4 + error, chainage_m: 0))
+  expect paired(tickets, receipts).ids() == [(0, 0), (1, 1), (2, 2), (3, 3), (4, 4)]
+}
+
+test "one clerk may slip, but not both" {
+  (at_pit, at_road) = each(("KCS 906M", "KCS 905M"), ("KCS 905M", "KCS 906M"))
+  pairing = paired([ticket(1, 0, at_pit)], [receipt(1, 40, at_road)])
+  expect pairing.loads.map(load => load.paired_by) == [:misread_plate]
+  expect paired([ticket(1, 0, "KCS 906M")], [receipt(1, 40, "KCS 906M")]).loads.is_empty()
+}
+
+test "a truck doesn't get the receipt of one with a similar plate" {
+  pairing =
+    paired([ticket(1, 0, "KDA 123B")], [receipt(1, 40, "KDA 124B"), receipt(2, 40, "KDA 127B")])
+  expect pairing.receipts_left() == [(1, :no_match), (2, :unknown_truck)]
+}
+
+test "a load that is written twice in both books is one load" {
+  pairing = paired([ticket(1, 0), ticket(2, 0)], [receipt(1, 40), receipt(2, 41)])
+  expect pairing.ids() == [(1, 1)]
+  expect pairing.tickets_left() == [(2, :overlapping_trip)]
+  expect pairing.receipts_left() == [(2, :overlapping_trip)]
+}
+
+test "a trip that is already paid keeps its truck busy" {
+  var logbook = Logbook()
+  paid = Trip {
+    ticket_id: 9,
+    receipt_id: 9,
+    truck_id: 3,
+    starts_at: minute(30),
+    ends_at: minute(70),
+  }
+
+  expect logbook.credit(paid)
+  papers = Papers { tickets: [ticket(1, 0)], receipts: [receipt(1, 40)] }
+  expect pair(edit logbook, papers, trucks(), [kambi()]).tickets_left() == [(1, :overlapping_trip)]
+}
+
+test "the engineer's pair comes first, whatever its plates and times" {
+  by_hand = HandPair { id: 1, ticket_id: 1, receipt_id: 2, truck_id: 3 }
+  pairing = paired([ticket(1, 0)], [receipt(1, 40), receipt(2, 400, "smudged")], [by_hand])
+  expect pairing.ids() == [(1, 2)] and pairing.loads[0].paired_by == :engineer
+  expect pairing.receipts_left() == [(1, :no_match)]
+}
+
+// Few plates and a short morning, so that papers often compete.
+const written_plates: List<Text> = ["KCS 905M", "KDA 123B", "KCS 906M", "KDA 127B"]
+type PlateChoice = Int where 0 <= it <= 3
+type Slot = Int where 0 <= it <= 40
+data Entry { is_ticket: Bool, plate: PlateChoice, slot: Slot }
+
+test "every paper is accounted for once, and no clear pair is missed" (entries: List<Entry>) {
+  var tickets = List<Ticket>(), receipts = List<Receipt>()
+  for entry in entries {
+    (at, plate) = (entry.slot * 10, written_plates[entry.plate])
+    if entry.is_ticket {
+      tickets.push(ticket(tickets.size, at, plate))
+    } else {
+      receipts.push(receipt(receipts.size, at, plate))
+    }
+  }
+
+  pairing = paired(tickets, receipts)
+  ticket_ids = pairing.ids().map(ids => ids.0) + pairing.tickets_left().map(left => left.0)
+  receipt_ids = pairing.ids().map(ids => ids.1) + pairing.receipts_left().map(left => left.0)
+  expect ticket_ids.sorted() == tickets.map(paper => paper.id)
+  expect receipt_ids.sorted() == receipts.map(paper => paper.id)
+
+  for load in pairing.loads {
+    expect 10m <= load.receipt.tipped_at - load.ticket.left_at <= 160m
+    expect load.truck.plate == load.ticket.plate or load.truck.plate == load.receipt.plate
+    expect load.ticket.plate[..6] == load.receipt.plate[..6]
+  }
+
+  for left in pairing.unpaired_tickets.map(unpaired => unpaired.ticket) {
+    if not trucks().any(truck => truck.plate == left.plate) { continue }
+    for tipped in pairing.unpaired_receipts.map(unpaired => unpaired.receipt) {
+      if tipped.plate != left.plate or not (10m <= tipped.tipped_at - left.left_at <= 160m) {
+        continue
+      }
+
+      // The truck must have been on another trip. The 20 km take at least 20 minutes.
+      arrival = max(tipped.tipped_at, left.left_at + 20m)
+      own = pairing.loads.filter(load => load.truck.plate == left.plate).map(load => load.trip())
+      expect own.any(trip => trip.starts_at <= arrival and left.left_at <= trip.ends_at)
+    }
+  }
+}
