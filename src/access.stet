@@ -57,3 +57,8 @@ pub type Pits {}
 Pits is tables.Shared { name = "pit" }
 pub fn pits(_: Engineer) -> Editable<Pits> { Pits.rows() }
 pub fn visible_pits(_: SignedIn<Text>) -> sql.Rows<Pits> { Pits.rows().read_only() }
+
+pub type Stretches {}
+Stretches is tables.Shared { name = "stretch" }
+pub fn stretches(_: Engineer) -> Editable<Stretches> { Stretches.rows() }
+pub fn visible_stretches(_: SignedIn<Text>) -> sql.Rows<Stretches> { Stretches.rows().read_only() }

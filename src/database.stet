@@ -34,5 +34,17 @@ pub Migrations is db.Schema {
           approved_from date)
         """,
     ),
+    db.step(
+      "create_stretch",
+      """
+        create table stretch (
+          id bigserial primary key,
+          name text not null unique,
+          from_m integer not null check (from_m >= 0),
+          to_m integer not null check (to_m > from_m),
+          ordered_m3 numeric(10, 2) not null check (ordered_m3 >= 0),
+          constraint stretches_are_apart exclude using gist (int4range(from_m, to_m) with &&))
+        """,
+    ),
   ]
 }

@@ -12,10 +12,12 @@ import ./access { Role }
 import ./accounts
 import ./database
 import ./pits
+import ./stretches
 
 fn add_routes(edit router: http.Router<Text>) {
   accounts.add_routes(edit router)
   pits.add_routes(edit router)
+  stretches.add_routes(edit router)
   router.health("/healthz", () => true)
 }
 

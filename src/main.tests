@@ -62,3 +62,17 @@ test "a pit is added, and approved later" {
       == `[{"id":1,"name":"Kambi","chainage_m":0,"track_m":2000,"approved_from":"2027-02-01"}]`
   })
 }
+
+test "stretches may touch but not overlap" {
+  with_server(() => {
+    add("/stretches", `{"name":"Shule","from_m":1000,"to_m":2000,"ordered_m3":900}`)
+    add("/stretches", `{"name":"Soko","from_m":0,"to_m":1000,"ordered_m3":900.5}`)
+    overlapping = `{"name":"Daraja","from_m":1999,"to_m":3000,"ordered_m3":900}`
+    expect engineer().post("/stretches", overlapping).status() == 409
+    expect engineer().patch("/stretches/2", `{"to_m":1001}`).status() == 409
+    expect engineer().patch("/stretches/2", `{"to_m":0}`).status() == 400
+    expect engineer().patch("/stretches/2", `{"ordered_m3":950}`).status() == 204
+    expect engineer().get("/stretches").json_at("items.0")
+      == `{"id":2,"name":"Soko","from_m":0,"to_m":1000,"ordered_m3":950.00}`
+  })
+}
