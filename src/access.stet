@@ -20,6 +20,10 @@ pub type Engineer = Staff<Text>
 // The first migration adds this account, which is an engineer.
 const admin_id: Str = "1"
 
+pub fn account_id(caller_id: Str) -> Int {
+  caller_id.to_int() else panic("sign_in only gives numeric ids")
+}
+
 data TokenOwner is Row { id: Int, role: Role }
 
 // The admin's token is a setting. Every other is stored, as its hash.
@@ -62,3 +66,11 @@ pub type Stretches {}
 Stretches is tables.Shared { name = "stretch" }
 pub fn stretches(_: Engineer) -> Editable<Stretches> { Stretches.rows() }
 pub fn visible_stretches(_: SignedIn<Text>) -> sql.Rows<Stretches> { Stretches.rows().read_only() }
+
+pub type Closures {}
+Closures is tables.Shared { name = "pit_closure" }
+pub fn closures(_: Engineer) -> Editable<Closures> { Closures.rows() }
+
+pub type Authorizations {}
+Authorizations is tables.Shared { name = "pit_authorization" }
+pub fn authorizations(_: Engineer) -> Editable<Authorizations> { Authorizations.rows() }

@@ -8,6 +8,10 @@ import server/row
 // Reads a list's `after` and `limit` from the query string.
 pub type Paging = owned.Wanted<200>
 
+// Why the engineer made an exception, for whoever audits the job.
+pub type Reason = Text
+  where not it.is_blank() and it.char_count() <= 1000, "must have 1 to 1000 characters"
+
 pub data Added is Json, Row { id: Int }
 
 // The reply to an `insert … returning id`.

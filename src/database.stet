@@ -46,5 +46,29 @@ pub Migrations is db.Schema {
           constraint stretches_are_apart exclude using gist (int4range(from_m, to_m) with &&))
         """,
     ),
+    db.step(
+      "create_pit_closure",
+      """
+        create table pit_closure (
+          id bigserial primary key,
+          pit_id bigint not null references pit,
+          first_day date not null,
+          last_day date check (last_day >= first_day))
+        """,
+    ),
+    db.step(
+      "create_pit_authorization",
+      """
+        create table pit_authorization (
+          id bigserial primary key,
+          pit_id bigint not null references pit,
+          stretch_id bigint not null references stretch,
+          first_day date not null,
+          last_day date not null check (last_day >= first_day),
+          reason text not null,
+          granted_by bigint not null references account,
+          withdrawn_by bigint references account)
+        """,
+    ),
   ]
 }

@@ -76,3 +76,39 @@ test "stretches may touch but not overlap" {
       == `{"id":2,"name":"Soko","from_m":0,"to_m":1000,"ordered_m3":950.00}`
   })
 }
+
+// The road's 18th kilometre, in Soko, is 20 km from Kambi and 3 km from Mto.
+fn set_up_road() {
+  add("/pits", `{"name":"Kambi","chainage_m":0,"track_m":2000,"approved_from":"2027-02-01"}`)
+  add("/pits", `{"name":"Mto","chainage_m":20000,"track_m":1000,"approved_from":"2027-02-01"}`)
+  add("/stretches", `{"name":"Soko","from_m":17000,"to_m":19000,"ordered_m3":100}`)
+  add("/stretches", `{"name":"Shule","from_m":19000,"to_m":21000,"ordered_m3":10}`)
+}
+
+const kambi_to_soko: Str =
+  `{"pit_id":1,"stretch_id":1,"first_day":"2027-02-10","last_day":"2027-02-10","reason":"Flood"}`
+
+test "a closure needs a real pit and days in order, and can be removed" {
+  with_server(() => {
+    set_up_road()
+    add("/closures", `{"pit_id":2,"first_day":"2027-02-09"}`)
+    backwards = `{"pit_id":2,"first_day":"2027-02-09","last_day":"2027-02-08"}`
+    expect engineer().post("/closures", backwards).status() == 400
+    expect engineer().post("/closures", `{"pit_id":9,"first_day":"2027-02-09"}`).status() == 409
+    expect engineer().get("/closures").int_at("items.size") == 1
+    expect engineer().delete("/closures/1").status() == 204
+    expect engineer().get("/closures").int_at("items.size") == 0
+  })
+}
+
+test "an authorization records who granted it and who withdrew it" {
+  with_server(() => {
+    set_up_road()
+    add("/authorizations", kambi_to_soko)
+    expect add_account("wanjiru", :engineer).post("/authorizations/1/withdraw", "").status() == 204
+    expect engineer().post("/authorizations/1/withdraw", "").status() == 404
+    listed = engineer().get("/authorizations")
+    expect listed.int_at("items.0.pit_id") == 1 and listed.text_at("items.0.reason") == "Flood"
+    expect listed.int_at("items.0.granted_by") == 1 and listed.int_at("items.0.withdrawn_by") == 2
+  })
+}
