@@ -74,3 +74,15 @@ pub fn closures(_: Engineer) -> Editable<Closures> { Closures.rows() }
 pub type Authorizations {}
 Authorizations is tables.Shared { name = "pit_authorization" }
 pub fn authorizations(_: Engineer) -> Editable<Authorizations> { Authorizations.rows() }
+
+pub type Truckers {}
+Truckers is tables.Shared { name = "trucker" }
+pub fn truckers(_: Engineer) -> Editable<Truckers> { Truckers.rows() }
+
+pub type Trucks {}
+Trucks is tables.Shared { name = "truck" }
+pub fn trucks(_: Engineer) -> Editable<Trucks> { Trucks.rows() }
+
+pub type Rates {}
+Rates is tables.Shared { name = "rate" }
+pub fn rates(_: Engineer) -> Editable<Rates> { Rates.rows() }

@@ -70,5 +70,26 @@ pub Migrations is db.Schema {
           withdrawn_by bigint references account)
         """,
     ),
+    db.step(
+      "create_fleet",
+      """
+        create table trucker (id bigserial primary key, name text not null unique);
+        create table truck (
+          id bigserial primary key,
+          plate text not null,
+          plate_key bytea not null unique,
+          trucker_id bigint not null references trucker,
+          capacity_m3 numeric(5, 2) not null check (capacity_m3 > 0))
+        """,
+    ),
+    db.step(
+      "create_rate",
+      """
+        create table rate (
+          first_day date primary key,
+          per_load_kes numeric(9, 2) not null check (per_load_kes >= 0),
+          per_km_kes numeric(9, 2) not null check (per_km_kes >= 0))
+        """,
+    ),
   ]
 }

@@ -11,13 +11,17 @@ import server/http
 import ./access { Role }
 import ./accounts
 import ./database
+import ./fleet
 import ./pits
+import ./rates
 import ./stretches
 
 fn add_routes(edit router: http.Router<Text>) {
   accounts.add_routes(edit router)
   pits.add_routes(edit router)
   stretches.add_routes(edit router)
+  fleet.add_routes(edit router)
+  rates.add_routes(edit router)
   router.health("/healthz", () => true)
 }
 

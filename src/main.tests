@@ -112,3 +112,41 @@ test "an authorization records who granted it and who withdrew it" {
     expect listed.int_at("items.0.granted_by") == 1 and listed.int_at("items.0.withdrawn_by") == 2
   })
 }
+
+fn set_up_fleet() {
+  add("/truckers", `{"name":"Otieno Haulage"}`)
+  add("/truckers", `{"name":"Mama Njeri"}`)
+  add("/trucks", `{"plate":"KDA 123B","trucker_id":1,"capacity_m3":7}`)
+  add("/trucks", `{"plate":"KCS 905M","trucker_id":2,"capacity_m3":12}`)
+}
+
+test "a plate is registered once, however it is spelled" {
+  with_server(() => {
+    set_up_fleet()
+    again = `{"plate":"kda-I238","trucker_id":2,"capacity_m3":7}`
+    expect engineer().post("/trucks", again).status() == 409
+    expect engineer().patch("/trucks/2", `{"plate":"KDA123B"}`).status() == 409
+    expect engineer().patch("/trucks/2", `{"plate":"- K -"}`).status() == 400
+    expect engineer().patch("/trucks/2", `{"capacity_m3":0}`).status() == 400
+
+    expect engineer().patch("/trucks/1", `{"plate":"KDA 777B"}`).status() == 204
+    expect engineer().post("/trucks", again).status() == 201
+    expect engineer().get("/trucks").int_at("items.size") == 3
+  })
+}
+
+fn set_rate(first_day: Str, per_load_kes: Int, per_km_kes: Int) {
+  body = json.object().put("per_load_kes", per_load_kes).put("per_km_kes", per_km_kes).finish()
+  expect engineer().put("/rates/{first_day}", body).status() == 204
+}
+
+test "a day has one rate, which can be replaced or removed" {
+  with_server(() => {
+    set_rate("2027-02-01", 400, 80)
+    set_rate("2027-02-01", 500, 85)
+    set_rate("2027-01-01", 1, 1)
+    expect engineer().delete("/rates/2027-01-01").status() == 204
+    expect engineer().get("/rates").json_at("items")
+      == `[{"first_day":"2027-02-01","per_load_kes":500.00,"per_km_kes":85.00}]`
+  })
+}
