@@ -1,12 +1,14 @@
 // Who is calling, and which tables they may reach. A statement takes each table from one of these
 // functions, and each asks for a caller, so a handler can't forget to check the role.
 
+import error
 import json { Json }
 import keys
 import sql { Row }
 import server/auth
 import server/http { SignedIn, Staff }
 import server/tables
+import server/verbs
 
 // ## Callers
 
@@ -19,6 +21,27 @@ pub type Engineer = Staff<Text>
 
 // The first migration adds this account, which is an engineer.
 const admin_id: Str = "1"
+
+// Each book is written by its own kind of clerk alone, and never by an engineer, so that no one
+// account can make up a load.
+pub check PitClerk { pub id: Int }
+pub check RoadClerk { pub id: Int }
+
+pub PitClerk is verbs.Caller<Text> {
+  checks = ["pit_clerk"]
+  fn admit(take by: SignedIn<Text>, _given: (), edit _tx: verbs.NoDatabase) -> PitClerk {
+    if by.role != Int(Role.pit_clerk) { fail error.forbidden("only a pit clerk writes tickets") }
+    PitClerk { id: account_id(by.id) }
+  }
+}
+
+pub RoadClerk is verbs.Caller<Text> {
+  checks = ["road_clerk"]
+  fn admit(take by: SignedIn<Text>, _given: (), edit _tx: verbs.NoDatabase) -> RoadClerk {
+    if by.role != Int(Role.road_clerk) { fail error.forbidden("only a road clerk writes receipts") }
+    RoadClerk { id: account_id(by.id) }
+  }
+}
 
 pub fn account_id(caller_id: Str) -> Int {
   caller_id.to_int() else panic("sign_in only gives numeric ids")
@@ -86,3 +109,24 @@ pub fn trucks(_: Engineer) -> Editable<Trucks> { Trucks.rows() }
 pub type Rates {}
 Rates is tables.Shared { name = "rate" }
 pub fn rates(_: Engineer) -> Editable<Rates> { Rates.rows() }
+
+pub type Tickets {}
+Tickets is tables.Shared { name = "ticket" }
+pub fn tickets(_: Engineer) -> Editable<Tickets> { Tickets.rows() }
+pub fn ticket_book(_: PitClerk) -> Editable<Tickets> { Tickets.rows() }
+
+pub type Receipts {}
+Receipts is tables.Shared { name = "receipt" }
+pub fn receipts(_: Engineer) -> Editable<Receipts> { Receipts.rows() }
+pub fn receipt_book(_: RoadClerk) -> Editable<Receipts> { Receipts.rows() }
+
+// The two books only check each other if neither clerk can copy from the other's.
+pub fn visible_tickets(caller: SignedIn<Text>) -> sql.Rows<Tickets> {
+  if caller.role == Int(Role.road_clerk) { fail error.forbidden() }
+  Tickets.rows().read_only()
+}
+
+pub fn visible_receipts(caller: SignedIn<Text>) -> sql.Rows<Receipts> {
+  if caller.role == Int(Role.pit_clerk) { fail error.forbidden() }
+  Receipts.rows().read_only()
+}

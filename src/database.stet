@@ -91,5 +91,37 @@ pub Migrations is db.Schema {
           per_km_kes numeric(9, 2) not null check (per_km_kes >= 0))
         """,
     ),
+    db.step(
+      "create_ticket",
+      """
+        create table ticket (
+          id bigserial primary key,
+          serial text not null,
+          plate text not null,
+          pit_id bigint not null references pit,
+          left_at timestamptz not null,
+          entered_by bigint not null references account,
+          entered_at timestamptz not null default now(),
+          voided_by bigint references account,
+          void_reason text check ((void_reason is null) = (voided_by is null)));
+        create unique index ticket_entered_once on ticket (pit_id, serial) where voided_by is null
+        """,
+    ),
+    db.step(
+      "create_receipt",
+      """
+        create table receipt (
+          id bigserial primary key,
+          serial text not null,
+          plate text not null,
+          chainage_m integer not null check (chainage_m >= 0),
+          tipped_at timestamptz not null,
+          entered_by bigint not null references account,
+          entered_at timestamptz not null default now(),
+          voided_by bigint references account,
+          void_reason text check ((void_reason is null) = (voided_by is null)));
+        create unique index receipt_entered_once on receipt (serial) where voided_by is null
+        """,
+    ),
   ]
 }

@@ -12,6 +12,7 @@ import ./access { Role }
 import ./accounts
 import ./database
 import ./fleet
+import ./papers
 import ./pits
 import ./rates
 import ./stretches
@@ -22,6 +23,7 @@ fn add_routes(edit router: http.Router<Text>) {
   stretches.add_routes(edit router)
   fleet.add_routes(edit router)
   rates.add_routes(edit router)
+  papers.add_routes(edit router)
   router.health("/healthz", () => true)
 }
 

@@ -2,6 +2,7 @@
 // clock starts on 2027-03-01, just after noon in Kenya.
 import json
 import keys { FakeKeys }
+import tasks
 import server/db { Schema }
 import server/scenarios { Reply, TestClient, anonymous, as_user }
 import server/test_db
@@ -148,5 +149,86 @@ test "a day has one rate, which can be replaced or removed" {
     expect engineer().delete("/rates/2027-01-01").status() == 204
     expect engineer().get("/rates").json_at("items")
       == `[{"first_day":"2027-02-01","per_load_kes":500.00,"per_km_kes":85.00}]`
+  })
+}
+
+// ## Tickets and receipts
+
+data Clerks { pit: TestClient, road: TestClient }
+
+fn set_up_job() -> Clerks {
+  set_up_road()
+  set_up_fleet()
+  set_rate("2027-02-01", 500, 85)
+  Clerks { pit: add_account("akinyi", :pit_clerk), road: add_account("barasa", :road_clerk) }
+}
+
+// `at` is a day of February and a time in Kenya, such as "08T14:30".
+fn written_time(at: Str) -> Text { "2027-02-{at}:00+03:00" }
+
+fn Clerks.ticket(self, serial: Str, plate: Str, at: Str, pit_id: Int = 1) -> Reply {
+  paper = json.object().put("serial", serial).put("plate", plate).put("pit_id", pit_id)
+  @pit.post("/tickets", paper.put("left_at", written_time(at)).finish())
+}
+
+fn Clerks.receipt(self, serial: Str, plate: Str, at: Str, chainage_m: Int = 18_000) -> Reply {
+  paper = json.object().put("serial", serial).put("plate", plate).put("chainage_m", chainage_m)
+  @road.post("/receipts", paper.put("tipped_at", written_time(at)).finish())
+}
+
+fn void(path: Str) -> Reply { engineer().post("{path}/void", `{"reason":"Miscopied"}`) }
+
+test "no account writes both books, and no clerk reads the other's" {
+  with_server(() => {
+    clerks = set_up_job()
+    swapped = Clerks { pit: clerks.road, road: clerks.pit }
+    for wrong in [swapped, Clerks { pit: engineer(), road: engineer() }] {
+      expect wrong.ticket("1", "KDA 123B", "08T08:00").status() == 403
+      expect wrong.receipt("1", "KDA 123B", "08T08:40").status() == 403
+    }
+
+    expect clerks.ticket("1", "kda 123b", "08T08:00").status() == 201
+    expect clerks.receipt("1", "KDA 123B", "08T08:40").status() == 201
+    expect clerks.pit.get("/tickets").text_at("items.0.plate") == "kda 123b"
+    expect clerks.road.get("/receipts").int_at("items.0.entered_by") == 3
+    expect clerks.pit.get("/receipts").status() == 403
+    expect clerks.road.get("/tickets").status() == 403
+  })
+}
+
+test "a serial is entered once, unless its paper was voided" {
+  with_server(() => {
+    clerks = set_up_job()
+    statuses = tasks.map_index(2, _ => clerks.receipt("7", "KDA 123B", "08T08:40").status())
+    expect statuses.sorted() == [201, 409]
+    id = clerks.road.get("/receipts?serial=7").int_at("items.0.id")
+    expect void("/receipts/{id}").status() == 204
+    expect clerks.receipt("7", "KDA 123B", "08T09:40").status() == 201
+
+    expect clerks.ticket("7", "KDA 123B", "08T08:00").status() == 201
+    expect clerks.ticket("7", "KDA 123B", "08T09:00").text_at("code") == "serial_taken"
+    expect clerks.ticket("7", "KCS 905M", "08T08:00", pit_id: 2).status() == 201
+    expect void("/tickets/1").status() == 204 and void("/tickets/1").status() == 404
+    expect clerks.ticket("7", "KDA 123B", "08T09:00").status() == 201
+    expect engineer().get("/tickets?serial=7").text_at("items.2.void_reason") == "Miscopied"
+    expect engineer().get("/tickets?serial=8").int_at("items.size") == 0
+  })
+}
+
+test "a paper's time may be a little ahead, but not far off" {
+  with_server(() => {
+    clerks = set_up_job()
+    for (at, status) in [
+      ("2027-03-01T12:30:00+03:00", 400),
+      ("9999-12-31T23:59:59Z", 400),
+      ("0027-02-08T08:00:00Z", 400),
+      ("2027-03-01T12:09:00+03:00", 201),
+    ] {
+      paper = json.object().put("serial", "1").put("plate", "KDA 123B")
+      ticket = paper.put("pit_id", 1).put("left_at", at).finish()
+      receipt = paper.put("chainage_m", 0).put("tipped_at", at).finish()
+      expect clerks.pit.post("/tickets", ticket).status() == status
+      expect clerks.road.post("/receipts", receipt).status() == status
+    }
   })
 }
