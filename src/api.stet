@@ -1,12 +1,22 @@
 // The inputs and replies that many routes share.
 import json { Json }
 import sql { Row }
+import time { Date }
 import server/http { Created }
 import server/owned
 import server/row
+import ./rules/travel
 
 // Reads a list's `after` and `limit` from the query string.
 pub type Paging = owned.Wanted<200>
+
+// Narrows a report to some days, in Kenya's time.
+pub data Days is http.Query { from: Date?, through: Date? }
+
+pub fn Days.include(self, at: Moment) -> Bool {
+  day = travel.local_day(at)
+  (@from else day) <= day <= (@through else day)
+}
 
 // Why the engineer made an exception, for whoever audits the job.
 pub type Reason = Text

@@ -12,6 +12,7 @@ import ./access { Role }
 import ./accounts
 import ./database
 import ./fleet
+import ./loads
 import ./papers
 import ./pits
 import ./rates
@@ -24,6 +25,7 @@ fn add_routes(edit router: http.Router<Text>) {
   fleet.add_routes(edit router)
   rates.add_routes(edit router)
   papers.add_routes(edit router)
+  loads.add_routes(edit router)
   router.health("/healthz", () => true)
 }
 

@@ -232,3 +232,61 @@ test "a paper's time may be a little ahead, but not far off" {
     }
   })
 }
+
+// ## Loads
+
+// Enters both papers of a load from Kambi.
+fn Clerks.haul(self, serial: Str, plate: Str, left: Str, tipped: Str, chainage_m: Int = 18_000) {
+  expect @ticket(serial, plate, left).status() == 201
+  expect @receipt(serial, plate, tipped, chainage_m).status() == 201
+}
+
+// One field of each item that the engineer gets from `path`, with commas between.
+fn column(path: Str, field: Str) -> Text {
+  reply = engineer().get(path)
+  List
+    .filled_by(reply.int_at("items.size"), i => reply.json_at("items.{i}.{field}").replace(`"`, ""))
+    .join(",")
+}
+
+test "distance follows closures and authorizations, even ones that are entered afterward" {
+  with_server(() => {
+    clerks = set_up_job()
+    for day in ["08", "09", "10"] { clerks.haul(day, "KDA 123B", "{day}T08:00", "{day}T08:40") }
+    expect column("/loads", "payment.amount_kes") == "755.00,755.00,755.00"
+
+    add("/closures", `{"pit_id":2,"first_day":"2027-02-09","last_day":"2027-02-09"}`)
+    add("/authorizations", kambi_to_soko)
+    expect column("/loads", "payment.amount_kes") == "755.00,2200.00,2200.00"
+
+    expect engineer().post("/authorizations/1/withdraw", "").status() == 204
+    expect column("/loads", "payment.haul.pit_id") == "2,1,2"
+    expect column("/loads?from=2027-02-09&through=2027-02-09", "ticket.serial") == "09"
+  })
+}
+
+test "a late ticket or a voided one changes the pairs" {
+  with_server(() => {
+    clerks = set_up_job()
+    clerks.haul("1", "KDA 123B", "08T08:00", "08T09:40")
+    expect column("/loads", "ticket.serial") == "1"
+    expect clerks.ticket("2", "KDA 128B", "08T09:00").status() == 201
+    expect column("/loads", "ticket.serial") == "2"
+    expect void("/tickets/2").status() == 204
+    expect column("/loads", "ticket.serial") == "1"
+    expect void("/receipts/1").status() == 204
+    expect column("/loads", "ticket.serial") == ""
+  })
+}
+
+test "a load beyond the order is held until the order is raised" {
+  with_server(() => {
+    clerks = set_up_job()
+    clerks.haul("1", "KCS 905M", "08T08:00", "08T08:40", 20_000)
+    clerks.haul("2", "KDA 123B", "08T08:10", "08T08:50", 20_000)
+    expect column("/loads?status=held", "held_for") == "order_filled"
+    expect column("/loads?trucker_id=2", "status") == "payable"
+    expect engineer().patch("/stretches/2", `{"ordered_m3":19}`).status() == 204
+    expect column("/loads", "status") == "payable,payable"
+  })
+}

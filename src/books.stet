@@ -1,0 +1,48 @@
+// Reads all that the rules need from the database, as it is at one moment.
+import server/db { Tx }
+import ./access { Engineer }
+import ./rules/haul { Authorization, Closure, Pit, Sources }
+import ./rules/pairing { Papers }
+import ./rules/pay { Rate, Stretch, Terms }
+import ./rules/plates { Truck }
+import ./rules/settlement { Books, Paid }
+import ./rules/travel { Receipt, Ticket }
+
+// The rules break ties by position, so each list has a fixed order.
+pub fn fetch(engineer: Engineer, edit tx: Tx) -> Books {
+  Books {
+    terms: terms(engineer, edit tx),
+    trucks: tx.all<Truck>("select * from {access.trucks(engineer)} order by id"),
+    papers: open_papers(engineer, edit tx),
+    paid: Paid {},
+  }
+}
+
+fn terms(engineer: Engineer, edit tx: Tx) -> Terms {
+  Terms {
+    sources: Sources {
+      pits: tx.all<Pit>("select * from {access.pits(engineer)} order by id"),
+      closures: tx.all<Closure>("select * from {access.closures(engineer)} order by id"),
+      authorizations: tx.all<Authorization>("""
+        select * from {access.authorizations(engineer)} where withdrawn_by is null order by id
+        """),
+    },
+    stretches: tx.all<Stretch>("select * from {access.stretches(engineer)} order by from_m"),
+    rates: tx.all<Rate>("select * from {access.rates(engineer)} order by first_day"),
+  }
+}
+
+fn open_papers(engineer: Engineer, edit tx: Tx) -> Papers {
+  Papers {
+    tickets: tx.all<Ticket>("""
+      select id, serial, plate, pit_id, left_at from {access.tickets(engineer)}
+      where voided_by is null
+      order by left_at, id
+      """),
+    receipts: tx.all<Receipt>("""
+      select id, serial, plate, chainage_m, tipped_at from {access.receipts(engineer)}
+      where voided_by is null
+      order by tipped_at, id
+      """),
+  }
+}

@@ -1,0 +1,57 @@
+// The routes for the loads that aren't paid yet.
+import json { Json }
+import server/db { Tx }
+import server/http
+import server/verbs { Verbs }
+import ./access { Engineer }
+import ./api { Days }
+import ./books
+import ./rules/pay { Hold, JudgedLoad, Payment }
+import ./rules/plates { Truck }
+import ./rules/travel { PairedBy, Receipt, Ticket }
+
+pub fn add_routes(edit router: http.Router<Text>) { router.query("GET /loads", list_loads) }
+
+type Status = payable | held
+
+data LoadView is Json {
+  status: Status,
+  ticket: Ticket,
+  receipt: Receipt,
+  truck: Truck,
+  paired_by: PairedBy,
+  payment: Payment? = none,
+  held_for: Hold? = none,
+}
+
+fn view(judged: JudgedLoad) -> LoadView {
+  load = judged.load
+  shown = LoadView {
+    status: :payable,
+    ticket: load.ticket,
+    receipt: load.receipt,
+    truck: load.truck,
+    paired_by: load.paired_by,
+  }
+
+  match judged.verdict {
+    :payable(payment) => LoadView { ..shown, payment }
+    :held(hold) => LoadView { ..shown, status: :held, held_for: hold }
+  }
+}
+
+data Filter is http.Query { status: Status?, trucker_id: Int? }
+
+fn Filter.matches(self, load: LoadView) -> Bool {
+  (@status is none or @status == load.status)
+    and (@trucker_id is none or @trucker_id == load.truck.trucker_id)
+}
+
+data Loads is Json { items: List<LoadView> }
+
+fn list_loads(engineer: Engineer, edit tx: Tx, days: Days, filter: Filter) -> Loads {
+  settled = books.fetch(engineer, edit tx).settle()
+  var items = settled.loads.map(view)
+  items.retain(load => days.include(load.receipt.tipped_at) and filter.matches(load))
+  Loads { items }
+}
