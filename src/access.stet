@@ -130,3 +130,7 @@ pub fn visible_receipts(caller: SignedIn<Text>) -> sql.Rows<Receipts> {
   if caller.role == Int(Role.pit_clerk) { fail error.forbidden() }
   Receipts.rows().read_only()
 }
+
+pub type HandPairs {}
+HandPairs is tables.Shared { name = "hand_pair" }
+pub fn hand_pairs(_: Engineer) -> Editable<HandPairs> { HandPairs.rows() }

@@ -2,7 +2,7 @@
 import server/db { Tx }
 import ./access { Engineer }
 import ./rules/haul { Authorization, Closure, Pit, Sources }
-import ./rules/pairing { Papers }
+import ./rules/pairing { HandPair, Papers }
 import ./rules/pay { Rate, Stretch, Terms }
 import ./rules/plates { Truck }
 import ./rules/settlement { Books, Paid }
@@ -43,6 +43,10 @@ fn open_papers(engineer: Engineer, edit tx: Tx) -> Papers {
       select id, serial, plate, chainage_m, tipped_at from {access.receipts(engineer)}
       where voided_by is null
       order by tipped_at, id
+      """),
+    hand_pairs: tx.all<HandPair>("""
+      select ticket_id, receipt_id, truck_id from {access.hand_pairs(engineer)}
+      order by id
       """),
   }
 }

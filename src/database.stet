@@ -1,5 +1,6 @@
 // The tables, and the rules that the database keeps whichever route writes to them.
 import server/db
+import server/db_rules
 import server/idempotency_sql
 
 pub type Migrations {}
@@ -122,6 +123,27 @@ pub Migrations is db.Schema {
           void_reason text check ((void_reason is null) = (voided_by is null)));
         create unique index receipt_entered_once on receipt (serial) where voided_by is null
         """,
+    ),
+    db.step(
+      "create_hand_pair",
+      """
+        create table hand_pair (
+          id bigserial primary key,
+          ticket_id bigint not null unique references ticket,
+          receipt_id bigint not null unique references receipt,
+          truck_id bigint not null references truck,
+          reason text not null,
+          ruled_by bigint not null references account)
+        """,
+    ),
+    db_rules.always(
+      "hand_pair_is_not_void",
+      "hand_pair",
+      """
+        exists (select 1 from ticket where id = hand_pair.ticket_id and voided_by is null)
+        and exists (select 1 from receipt where id = hand_pair.receipt_id and voided_by is null)
+        """,
+      message: "A paper can't be both void and paired by hand.",
     ),
   ]
 }

@@ -12,6 +12,7 @@ import ./access { Role }
 import ./accounts
 import ./database
 import ./fleet
+import ./hand_pairs
 import ./loads
 import ./papers
 import ./pits
@@ -26,6 +27,7 @@ fn add_routes(edit router: http.Router<Text>) {
   rates.add_routes(edit router)
   papers.add_routes(edit router)
   loads.add_routes(edit router)
+  hand_pairs.add_routes(edit router)
   router.health("/healthz", () => true)
 }
 

@@ -290,3 +290,41 @@ test "a load beyond the order is held until the order is raised" {
     expect column("/loads", "status") == "payable,payable"
   })
 }
+
+// ## Pairing by hand
+
+fn pair_by_hand(ticket_id: Int, receipt_id: Int, truck_id: Int = 1) -> Reply {
+  ids = json.object().put("ticket_id", ticket_id).put("receipt_id", receipt_id)
+  engineer().post("/hand-pairs", ids.put("truck_id", truck_id).put("reason", "Puncture").finish())
+}
+
+test "the engineer pairs a delayed load, and can take that back" {
+  with_server(() => {
+    set_up_job().haul("1", "KDA 123B", "08T08:00", "08T15:00")
+    expect column("/loads", "paired_by") == ""
+    expect pair_by_hand(1, 1).status() == 201
+    expect column("/loads", "paired_by") == "engineer"
+      and column("/hand-pairs", "reason") == "Puncture"
+    expect void("/tickets/1").status() == 409 and void("/receipts/1").status() == 409
+    expect engineer().delete("/hand-pairs/1").status() == 204
+    expect column("/loads", "paired_by") == ""
+  })
+}
+
+test "not even the engineer can reuse a paper, or overlap two trips" {
+  with_server(() => {
+    clerks = set_up_job()
+    clerks.haul("1", "KDA 123B", "08T08:00", "08T15:00")
+    clerks.haul("2", "smudged", "08T09:00", "08T16:00")
+    clerks.haul("3", "smudged", "09T09:00", "09T08:49")
+    statuses = tasks.map_index(2, _ => pair_by_hand(1, 1).status())
+    expect statuses.sorted() == [201, 409]
+    expect pair_by_hand(2, 1).text_at("code") == "already_paired"
+    expect pair_by_hand(1, 2).text_at("code") == "already_paired"
+    expect pair_by_hand(2, 2).text_at("code") == "overlapping_trip"
+    expect pair_by_hand(3, 3).text_at("code") == "backwards"
+    expect pair_by_hand(2, 2, truck_id: 9).text_at("code") == "unknown_truck"
+    expect void("/receipts/3").status() == 204 and pair_by_hand(2, 3).text_at("code") == "not_open"
+    expect pair_by_hand(2, 2, truck_id: 2).status() == 201
+  })
+}

@@ -8,7 +8,7 @@ import ./travel { Load, Receipt, Ticket }
 import ./trips { Logbook }
 
 // The engineer's ruling that two papers are one load, whatever their plates and times say.
-pub data HandPair is Json, Row { id: Int, ticket_id: Int, receipt_id: Int, truck_id: Int }
+pub data HandPair is Json, Row { ticket_id: Int, receipt_id: Int, truck_id: Int }
 
 // The papers that are neither paid nor void, and the engineer's rulings about them.
 pub data Papers { tickets: List<Ticket>, receipts: List<Receipt>, hand_pairs: List<HandPair> = [] }

@@ -73,7 +73,7 @@ test "a trip that is already paid keeps its truck busy" {
 }
 
 test "the engineer's pair comes first, whatever its plates and times" {
-  by_hand = HandPair { id: 1, ticket_id: 1, receipt_id: 2, truck_id: 3 }
+  by_hand = HandPair { ticket_id: 1, receipt_id: 2, truck_id: 3 }
   pairing = paired([ticket(1, 0)], [receipt(1, 40), receipt(2, 400, "smudged")], [by_hand])
   expect pairing.ids() == [(1, 2)] and pairing.loads[0].paired_by == :engineer
   expect pairing.receipts_left() == [(1, :no_match)]
