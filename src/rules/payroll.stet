@@ -1,0 +1,62 @@
+// Turns the payable loads into a payment sheet for each trucker.
+import format { Flat }
+import json { Json }
+import sql { Row }
+import time { Date }
+import ./pay { JudgedLoad }
+import ./settlement { Books }
+import ./travel { PairedBy }
+import ./trips { Trip }
+import ./units { CubicMetres, Kes }
+
+// One load on a sheet. It has its own copy of each figure, which the engineer may later change.
+pub data Line is Json, Row {
+  trip: Flat<Trip>,
+  trucker_id: Int,
+  plate: Text,
+  paired_by: PairedBy,
+  stretch_id: Int,
+  volume_m3: CubicMetres,
+  paid_pit_id: Int,
+  authorization_id: Int?,
+  distance_m: Int,
+  per_load_kes: Kes,
+  per_km_kes: Kes,
+  amount_kes: Kes,
+}
+
+pub data Draft { trucker_id: Int, lines: List<Line> }
+
+pub fn Draft.total_kes(self) -> Kes { @lines.sum(line => line.amount_kes) }
+
+fn line_due(judged: JudgedLoad, through: Date) -> Line? {
+  :payable(payment) = judged.verdict else return none
+  load = judged.load
+  if travel.local_day(load.receipt.tipped_at) > through { return none }
+
+  Line {
+    trip: Flat(load.trip()),
+    trucker_id: load.truck.trucker_id,
+    plate: load.truck.plate,
+    paired_by: load.paired_by,
+    stretch_id: payment.stretch_id,
+    volume_m3: load.truck.capacity_m3,
+    paid_pit_id: payment.haul.pit_id,
+    authorization_id: payment.haul.authorization_id,
+    distance_m: payment.haul.distance_m,
+    per_load_kes: payment.rate.per_load_kes,
+    per_km_kes: payment.rate.per_km_kes,
+    amount_kes: payment.amount_kes,
+  }
+}
+
+// Every trucker is paid at once. If one could be paid first, their later loads would take the room
+// in an order that another's earlier loads had earned.
+pub fn drafts(books: Books, through: Date) -> List<Draft> {
+  lines = books.settle().loads.filter_map(judged => line_due(judged, through))
+  trucker_ids = Set.of(lines.map(line => line.trucker_id)).keys().sorted()
+  trucker_ids.map(trucker_id => Draft {
+    trucker_id,
+    lines: lines.filter(line => line.trucker_id == trucker_id),
+  })
+}
