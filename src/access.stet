@@ -134,3 +134,11 @@ pub fn visible_receipts(caller: SignedIn<Text>) -> sql.Rows<Receipts> {
 pub type HandPairs {}
 HandPairs is tables.Shared { name = "hand_pair" }
 pub fn hand_pairs(_: Engineer) -> Editable<HandPairs> { HandPairs.rows() }
+
+pub type Sheets {}
+Sheets is tables.Shared { name = "sheet" }
+pub fn sheets(_: Engineer) -> Editable<Sheets> { Sheets.rows() }
+
+pub type PaidLoads {}
+PaidLoads is tables.Shared { name = "paid_load" }
+pub fn paid_loads(_: Engineer) -> Editable<PaidLoads> { PaidLoads.rows() }

@@ -1,4 +1,5 @@
 // Reads all that the rules need from the database, as it is at one moment.
+import sql { Row }
 import server/db { Tx }
 import ./access { Engineer }
 import ./rules/haul { Authorization, Closure, Pit, Sources }
@@ -7,6 +8,8 @@ import ./rules/pay { Rate, Stretch, Terms }
 import ./rules/plates { Truck }
 import ./rules/settlement { Books, Paid }
 import ./rules/travel { Receipt, Ticket }
+import ./rules/trips { Trip }
+import ./rules/units { CubicMetres }
 
 // The rules break ties by position, so each list has a fixed order.
 pub fn fetch(engineer: Engineer, edit tx: Tx) -> Books {
@@ -14,7 +17,7 @@ pub fn fetch(engineer: Engineer, edit tx: Tx) -> Books {
     terms: terms(engineer, edit tx),
     trucks: tx.all<Truck>("select * from {access.trucks(engineer)} order by id"),
     papers: open_papers(engineer, edit tx),
-    paid: Paid {},
+    paid: paid(engineer, edit tx),
   }
 }
 
@@ -33,20 +36,40 @@ fn terms(engineer: Engineer, edit tx: Tx) -> Terms {
 }
 
 fn open_papers(engineer: Engineer, edit tx: Tx) -> Papers {
+  paid_loads = access.paid_loads(engineer)
   Papers {
     tickets: tx.all<Ticket>("""
       select id, serial, plate, pit_id, left_at from {access.tickets(engineer)}
       where voided_by is null
+        and not exists (select 1 from {paid_loads} where paid_load.ticket_id = ticket.id)
       order by left_at, id
       """),
     receipts: tx.all<Receipt>("""
       select id, serial, plate, chainage_m, tipped_at from {access.receipts(engineer)}
       where voided_by is null
+        and not exists (select 1 from {paid_loads} where paid_load.receipt_id = receipt.id)
       order by tipped_at, id
       """),
     hand_pairs: tx.all<HandPair>("""
       select ticket_id, receipt_id, truck_id from {access.hand_pairs(engineer)}
+      where not exists (select 1 from {paid_loads} where paid_load.ticket_id = hand_pair.ticket_id)
       order by id
       """),
+  }
+}
+
+data PaidVolume is Row { stretch_id: Int, volume_m3: CubicMetres }
+
+fn paid(engineer: Engineer, edit tx: Tx) -> Paid {
+  paid_loads = access.paid_loads(engineer)
+  volumes = tx.all<PaidVolume>("""
+    select stretch_id, sum(volume_m3) as volume_m3 from {paid_loads} group by stretch_id
+    """)
+
+  Paid {
+    trips: tx.all<Trip>("""
+      select ticket_id, receipt_id, truck_id, starts_at, ends_at from {paid_loads}
+      """),
+    volumes: Map.of(volumes, volume => (volume.stretch_id, volume.volume_m3)),
   }
 }

@@ -145,5 +145,50 @@ pub Migrations is db.Schema {
         """,
       message: "A paper can't be both void and paired by hand.",
     ),
+    db.step(
+      "create_sheet",
+      """
+        create table sheet (
+          id bigserial primary key,
+          trucker_id bigint not null references trucker,
+          trucker_name text not null,
+          through date not null,
+          total_kes numeric(18, 2) not null,
+          issued_by bigint not null references account,
+          issued_at timestamptz not null default now(),
+          unique (id, trucker_id))
+        """,
+    ),
+    // The truck's id is compared as a range, so that Postgres needs no extension for this index.
+    db.step(
+      "create_paid_load",
+      """
+        create table paid_load (
+          ticket_id bigint primary key references ticket,
+          receipt_id bigint not null unique references receipt,
+          truck_id bigint not null references truck,
+          starts_at timestamptz not null,
+          ends_at timestamptz not null,
+          sheet_id bigint not null,
+          trucker_id bigint not null,
+          plate text not null,
+          paired_by text not null,
+          stretch_id bigint not null references stretch,
+          volume_m3 numeric(5, 2) not null check (volume_m3 > 0),
+          paid_pit_id bigint not null references pit,
+          authorization_id bigint references pit_authorization,
+          distance_m integer not null,
+          per_load_kes numeric(9, 2) not null,
+          per_km_kes numeric(9, 2) not null,
+          amount_kes numeric(12, 2) not null
+            check (amount_kes = round(per_load_kes + per_km_kes * distance_m / 1000, 2)),
+          foreign key (sheet_id, trucker_id) references sheet (id, trucker_id),
+          constraint trips_are_apart exclude using gist (
+            int8range(truck_id, truck_id, '[]') with &&,
+            tstzrange(starts_at, ends_at, '[]') with &&));
+        create index paid_load_by_sheet on paid_load (sheet_id);
+        create index paid_load_by_stretch on paid_load (stretch_id)
+        """,
+    ),
   ]
 }

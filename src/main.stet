@@ -15,6 +15,7 @@ import ./fleet
 import ./hand_pairs
 import ./loads
 import ./papers
+import ./payments
 import ./pits
 import ./rates
 import ./stretches
@@ -28,6 +29,7 @@ fn add_routes(edit router: http.Router<Text>) {
   papers.add_routes(edit router)
   loads.add_routes(edit router)
   hand_pairs.add_routes(edit router)
+  payments.add_routes(edit router)
   router.health("/healthz", () => true)
 }
 

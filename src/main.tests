@@ -328,3 +328,73 @@ test "not even the engineer can reuse a paper, or overlap two trips" {
     expect pair_by_hand(2, 2, truck_id: 2).status() == 201
   })
 }
+
+// ## Payment sheets
+
+const all_february: Str = `{"through":"2027-02-28"}`
+
+fn issue_sheets() -> Reply { engineer().post("/sheets", all_february) }
+
+// Two loads for the first trucker and one for the second, which earn 755 shillings each.
+fn set_up_three_loads() -> Clerks {
+  clerks = set_up_job()
+  clerks.haul("1", "KDA 123B", "08T08:00", "08T08:40")
+  clerks.haul("2", "KCS 905M", "08T08:10", "08T08:50")
+  clerks.haul("3", "KDA 123B", "09T08:00", "09T08:40")
+  clerks
+}
+
+test "sheets are issued as previewed, and each load is paid once" {
+  with_server(() => {
+    _ = set_up_three_loads()
+    expect column("/sheets/preview?through=2027-02-09", "total_kes") == "1510.00,755.00"
+    stale = `{"through":"2027-02-08","expected_total_kes":755}`
+    expect engineer().post("/sheets", stale).text_at("code") == "total_changed"
+    add("/sheets", `{"through":"2027-02-08","expected_total_kes":1510}`)
+    expect column("/loads", "ticket.serial") == "3"
+
+    expect issue_sheets().json_at("items")
+      == `[{"id":3,"trucker_id":1,"loads":1,"total_kes":755.00}]`
+    expect issue_sheets().text_at("code") == "nothing_due"
+    expect column("/sheets?trucker_id=1", "id") == "3,1"
+    expect column("/sheets/2", "plate") == "KCS 905M"
+      and column("/sheets/2", "paid_from_pit") == "Mto"
+  })
+}
+
+test "a paid load isn't paid again under new serials, or by hand, and it uses up its order" {
+  with_server(() => {
+    clerks = set_up_job()
+    clerks.haul("1", "KCS 905M", "08T08:00", "08T08:40", 20_000)
+    expect pair_by_hand(1, 1, truck_id: 2).status() == 201 and issue_sheets().status() == 201
+
+    clerks.haul("2", "KCS 905M", "08T08:05", "08T08:45")
+    clerks.haul("3", "KDA 123B", "07T08:00", "07T08:40", 20_000)
+    expect pair_by_hand(2, 2, truck_id: 2).text_at("code") == "overlapping_trip"
+    expect pair_by_hand(1, 2).text_at("code") == "not_open"
+    expect pair_by_hand(2, 1).text_at("code") == "not_open"
+    expect column("/loads", "held_for") == "order_filled"
+    expect issue_sheets().text_at("code") == "nothing_due"
+  })
+}
+
+test "when two engineers issue sheets at once, each load is paid once" {
+  with_server(() => {
+    _ = set_up_three_loads()
+    engineers = [engineer(), add_account("wanjiru", :engineer)]
+    statuses = tasks.map_index(2, i => engineers[i].post("/sheets", all_february).status())
+    expect statuses.sorted() == [201, 409]
+    expect column("/sheets", "total_kes") == "755.00,1510.00"
+  })
+}
+
+test "a pay run that is retried after any fault pays each load once" {
+  set_time_limit(5m)
+  with_server(() => {
+    _ = set_up_three_loads()
+    retrying = engineer().with_header("idempotency-key", "february")
+    _ = simulate(() => retrying.post("/sheets", all_february))
+    expect retrying.post("/sheets", all_february).json_at("total_kes") == "2265.00"
+    expect column("/sheets", "total_kes") == "755.00,1510.00"
+  })
+}

@@ -1,0 +1,144 @@
+// The routes that preview, issue and show truckers' payment sheets.
+import error
+import format { Flat }
+import json { Json }
+import sql { Row }
+import time { Date }
+import server/db { Page, Tx }
+import server/http { Created }
+import server/row
+import server/verbs { Verbs }
+import ./access { Engineer }
+import ./api { Paging }
+import ./books
+import ./rules/payroll { Draft, Line }
+import ./rules/units { Kes }
+
+pub fn add_routes(edit router: http.Router<Text>) {
+  router.query("GET /sheets/preview", preview_sheets)
+  router.change("POST /sheets", issue_sheets)
+  router.read("GET /sheets", list_sheets)
+  router.query("GET /sheets/:id", show_sheet)
+}
+
+// ## Issuing
+
+// A sheet has an id once it is issued.
+data SheetTotal is Json { id: Int?, trucker_id: Int, loads: Int, total_kes: Kes }
+data PayRun is Json { items: List<SheetTotal>, total_kes: Kes }
+
+fn SheetTotal.new(draft: Draft, id: Int? = none) -> SheetTotal {
+  SheetTotal {
+    id,
+    trucker_id: draft.trucker_id,
+    loads: draft.lines.size,
+    total_kes: draft.total_kes(),
+  }
+}
+
+fn PayRun.new(take items: List<SheetTotal>) -> PayRun {
+  PayRun { total_kes: items.sum(sheet => sheet.total_kes), items }
+}
+
+data Cutoff is http.Query { through: Date }
+
+fn preview_sheets(engineer: Engineer, edit tx: Tx, cutoff: Cutoff) -> PayRun {
+  drafts = payroll.drafts(books.fetch(engineer, edit tx), cutoff.through)
+  PayRun(drafts.map(draft => SheetTotal(draft)))
+}
+
+// Sheets are final, so the engineer can insist on the total that they previewed.
+data NewPayRun is Json { through: Date, expected_total_kes: Kes? }
+
+fn issue_sheets(engineer: Engineer, edit tx: Tx, new: NewPayRun) -> Created<PayRun> {
+  drafts = payroll.drafts(books.fetch(engineer, edit tx), new.through)
+  if drafts.is_empty() {
+    fail error.conflict("no load is payable", code: "nothing_due")
+  }
+
+  if new.expected_total_kes is some(expected)
+      and drafts.sum(draft => draft.total_kes()) != expected {
+    fail error.conflict("the total isn't the one that was expected", code: "total_changed")
+  }
+
+  var issued = List<SheetTotal>()
+  for draft in drafts {
+    issued.push(SheetTotal(draft, save(engineer, edit tx, draft, new.through)))
+  }
+
+  Created(PayRun(issued))
+}
+
+data PaidLoad is Row { sheet_id: Int, line: Line }
+
+fn save(engineer: Engineer, edit tx: Tx, draft: Draft, through: Date) -> Int {
+  name = row.required(
+    tx.one<Text>("select name from {access.truckers(engineer)} where id = {draft.trucker_id}")
+  )
+  sheet_id = row.required(tx.execute_one<Int>("""
+    insert into {access.sheets(engineer)} (trucker_id, trucker_name, through, total_kes, issued_by)
+    values ({draft.trucker_id}, {name}, {through}, {draft.total_kes()},
+      {access.account_id(engineer.id)})
+    returning id
+    """))
+
+  _ = tx.insert_all(
+    access.paid_loads(engineer),
+    draft.lines.map(line => PaidLoad { sheet_id, line }),
+  )
+  sheet_id
+}
+
+// ## Showing
+
+data Heading is Json, Row {
+  id: Int,
+  trucker_id: Int,
+  trucker_name: Text,
+  through: Date,
+  total_kes: Kes,
+  issued_by: Int,
+  issued_at: Moment,
+}
+
+data Filter is http.Query { trucker_id: Int? }
+
+fn list_sheets(engineer: Engineer, filter: Filter, paging: Paging) -> Page<Heading> {
+  var rows = access.sheets(engineer)
+  if filter.trucker_id is some(trucker_id) { rows = rows.where("trucker_id = {trucker_id}") }
+  db.page<Heading>(rows, "id desc", paging.page())
+}
+
+// A line, with what a trucker needs to check it against their own copies of the papers.
+data Entry is Json, Row {
+  ticket_serial: Text,
+  receipt_serial: Text,
+  left_at: Moment,
+  tipped_at: Moment,
+  loaded_at_pit: Text,
+  paid_from_pit: Text,
+  stretch: Text,
+  chainage_m: Int,
+  line: Flat<Line>,
+}
+
+data Sheet is Json { heading: Flat<Heading>, items: List<Entry> }
+
+fn show_sheet(engineer: Engineer, edit tx: Tx, id: Int) -> Sheet {
+  heading = error.found(tx.find<Heading>(access.sheets(engineer), id))
+  items = tx.all<Entry>("""
+    select paid_load.*, ticket.serial as ticket_serial, receipt.serial as receipt_serial,
+      ticket.left_at, receipt.tipped_at, receipt.chainage_m, stretch.name as stretch,
+      loaded.name as loaded_at_pit, paid.name as paid_from_pit
+    from {access.paid_loads(engineer)}
+    join {access.tickets(engineer)} on ticket.id = paid_load.ticket_id
+    join {access.receipts(engineer)} on receipt.id = paid_load.receipt_id
+    join {access.stretches(engineer)} on stretch.id = paid_load.stretch_id
+    join {access.pits(engineer)} loaded on loaded.id = ticket.pit_id
+    join {access.pits(engineer)} paid on paid.id = paid_load.paid_pit_id
+    where paid_load.sheet_id = {id}
+    order by receipt.tipped_at, receipt.id
+    """)
+
+  Sheet { heading: Flat(heading), items }
+}
