@@ -190,5 +190,47 @@ pub Migrations is db.Schema {
         create index paid_load_by_stretch on paid_load (stretch_id)
         """,
     ),
+    db_rules.on_update("sheet_is_final", "sheet", "false"),
+    db_rules.on_update("paid_load_is_final", "paid_load", "false"),
+    db_rules.on_delete("paid_load_is_kept", "paid_load", "false"),
+    db_rules.always(
+      "sheet_adds_up",
+      "sheet",
+      "total_kes = (select sum(amount_kes) from paid_load where sheet_id = sheet.id)",
+    ),
+    db_rules.on_update(
+      "paid_ticket_is_final",
+      "ticket",
+      "not exists (select 1 from paid_load where ticket_id = old.id)",
+      message: "That ticket is already paid.",
+    ),
+    db_rules.on_update(
+      "paid_receipt_is_final",
+      "receipt",
+      "not exists (select 1 from paid_load where receipt_id = old.id)",
+      message: "That receipt is already paid.",
+    ),
+    // One load may take a stretch past its order.
+    db_rules.always(
+      "order_covers_paid_loads",
+      "stretch",
+      """
+        ordered_m3 > (
+          select coalesce(sum(volume_m3) - max(volume_m3), -1) from paid_load
+          where stretch_id = stretch.id)
+        """,
+      message: "More than that order is already paid.",
+    ),
+    db_rules.on_update(
+      "stretch_keeps_paid_loads",
+      "stretch",
+      """
+        not exists (
+          select 1 from paid_load join receipt on receipt.id = paid_load.receipt_id
+          where paid_load.stretch_id = new.id
+            and (receipt.chainage_m < new.from_m or receipt.chainage_m >= new.to_m))
+        """,
+      message: "That would leave a paid load outside its stretch.",
+    ),
   ]
 }

@@ -2,9 +2,10 @@
 // clock starts on 2027-03-01, just after noon in Kenya.
 import json
 import keys { FakeKeys }
+import sql
 import tasks
 import server/db { Schema }
-import server/scenarios { Reply, TestClient, anonymous, as_user }
+import server/scenarios { Reply, TestClient, anonymous, as_user, kill, start }
 import server/test_db
 
 with scenarios
@@ -396,5 +397,82 @@ test "a pay run that is retried after any fault pays each load once" {
     _ = simulate(() => retrying.post("/sheets", all_february))
     expect retrying.post("/sheets", all_february).json_at("total_kes") == "2265.00"
     expect column("/sheets", "total_kes") == "755.00,1510.00"
+  })
+}
+
+// ## Issued sheets are final
+
+test "later changes leave a sheet as it was, or are refused" {
+  with_server(() => {
+    _ = set_up_three_loads()
+    expect issue_sheets().status() == 201
+    issued = engineer().get("/sheets/1").body
+
+    set_rate("2027-02-01", 900, 200)
+    add("/closures", `{"pit_id":2,"first_day":"2027-02-01"}`)
+    sold = `{"plate":"KDZ 001A","trucker_id":2,"capacity_m3":9}`
+    expect engineer().patch("/trucks/1", sold).status() == 204
+    expect engineer().patch("/truckers/1", `{"name":"Otieno and Sons"}`).status() == 204
+    expect void("/tickets/1").status() == 409 and void("/receipts/1").status() == 409
+    expect engineer().patch("/stretches/1", `{"to_m":18000}`).status() == 409
+    expect engineer().patch("/stretches/1", `{"from_m":18001}`).status() == 409
+    expect engineer().patch("/stretches/1", `{"ordered_m3":14}`).status() == 409
+    expect engineer().patch("/stretches/1", `{"from_m":18000,"ordered_m3":26}`).status() == 204
+
+    kill()
+    start([])
+    expect engineer().get("/sheets/1").body == issued
+  })
+}
+
+test "a ticket that is voided during a pay run ends up void or paid, but not both" {
+  with_server(() => {
+    set_up_job().haul("1", "KDA 123B", "08T08:00", "08T08:40")
+    statuses = tasks.map_index(2, i => if i == 0 {
+      issue_sheets().status()
+    } else {
+      void("/tickets/1").status()
+    })
+
+    expect statuses == [201, 409] or statuses == [409, 204]
+  })
+}
+
+// Sends a statement straight to the database, as a faulty route might, and returns the refusal.
+fn refusal_of(statement: sql.Statement) -> Text {
+  with db.Pool = db.new_pool(), db.Db = test_db.of_scene() {
+    _ = db.execute(statement) catch e { return e.operator_message() }
+  }
+
+  "it was accepted"
+}
+
+// Adds a line to the first load's sheet, for the same truck. It earns nothing, so that the sheet
+// still adds up.
+fn refusal_of_line(ticket_id: Int, receipt_id: Int, later_by: Duration) -> Text {
+  refusal_of("""
+    insert into paid_load
+    select {ticket_id}, {receipt_id}, truck_id, starts_at + {later_by}, ends_at + {later_by},
+      sheet_id, trucker_id, plate, paired_by, stretch_id, volume_m3, paid_pit_id, null, 0, 0, 0, 0
+    from paid_load where ticket_id = 1
+    """)
+}
+
+test "the database itself refuses to pay twice, or to alter a sheet" {
+  with_server(() => {
+    _ = set_up_three_loads()
+    add("/sheets", `{"through":"2027-02-08"}`)
+    expect refusal_of_line(1, 3, 24h).contains("paid_load_pkey")
+    expect refusal_of_line(3, 1, 24h).contains("paid_load_receipt_id_key")
+    expect refusal_of_line(3, 3, 40m).contains("trips_are_apart")
+    expect refusal_of("update sheet set trucker_name = 'Me'").contains("sheet_is_final")
+    expect refusal_of("update paid_load set plate = 'X'").contains("paid_load_is_final")
+    expect refusal_of("delete from paid_load").contains("paid_load_is_kept")
+    expect refusal_of("""
+      insert into sheet (trucker_id, trucker_name, through, total_kes, issued_by)
+      values (1, 'Me', '2027-02-08', 5000, 1)
+      """)
+      .contains("sheet_adds_up")
+    expect refusal_of_line(3, 3, 41m) == "it was accepted"
   })
 }
