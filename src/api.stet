@@ -10,6 +10,10 @@ import ./rules/travel
 // Reads a list's `after` and `limit` from the query string.
 pub type Paging = owned.Wanted<200>
 
+// A list that is worked out for the request, and so has no pages.
+pub data Report<T> { items: List<T> }
+pub Report<T: Json> is Json
+
 // Narrows a report to some days, in Kenya's time.
 pub data Days is http.Query { from: Date?, through: Date? }
 

@@ -4,7 +4,7 @@ import server/db { Tx }
 import server/http
 import server/verbs { Verbs }
 import ./access { Engineer }
-import ./api { Days }
+import ./api { Days, Report }
 import ./books
 import ./rules/pay { Hold, JudgedLoad, Payment }
 import ./rules/plates { Truck }
@@ -47,11 +47,9 @@ fn Filter.matches(self, load: LoadView) -> Bool {
     and (@trucker_id is none or @trucker_id == load.truck.trucker_id)
 }
 
-data Loads is Json { items: List<LoadView> }
-
-fn list_loads(engineer: Engineer, edit tx: Tx, days: Days, filter: Filter) -> Loads {
+fn list_loads(engineer: Engineer, edit tx: Tx, days: Days, filter: Filter) -> Report<LoadView> {
   settled = books.fetch(engineer, edit tx).settle()
   var items = settled.loads.map(view)
   items.retain(load => days.include(load.receipt.tipped_at) and filter.matches(load))
-  Loads { items }
+  Report { items }
 }

@@ -18,6 +18,7 @@ import ./papers
 import ./payments
 import ./pits
 import ./rates
+import ./reports
 import ./stretches
 
 fn add_routes(edit router: http.Router<Text>) {
@@ -30,6 +31,7 @@ fn add_routes(edit router: http.Router<Text>) {
   loads.add_routes(edit router)
   hand_pairs.add_routes(edit router)
   payments.add_routes(edit router)
+  reports.add_routes(edit router)
   router.health("/healthz", () => true)
 }
 

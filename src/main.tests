@@ -5,7 +5,7 @@ import keys { FakeKeys }
 import sql
 import tasks
 import server/db { Schema }
-import server/scenarios { Reply, TestClient, anonymous, as_user, kill, start }
+import server/scenarios { Reply, TestClient, anonymous, as_user, kill, start, wait }
 import server/test_db
 
 with scenarios
@@ -474,5 +474,52 @@ test "the database itself refuses to pay twice, or to alter a sheet" {
       """)
       .contains("sheet_adds_up")
     expect refusal_of_line(3, 3, 41m) == "it was accepted"
+  })
+}
+
+// ## Reports
+
+test "papers that aren't part of a load are reported, with the reason" {
+  with_server(() => {
+    clerks = set_up_three_loads()
+    add("/sheets", `{"through":"2027-02-08"}`)
+    clerks.haul("copy", "KDA 123B", "08T08:00", "08T08:40")
+    clerks.haul("stranger", "KBX 441T", "10T08:00", "10T08:40")
+    expect clerks.ticket("lost", "KDA 123B", "11T08:00").status() == 201
+
+    expect column("/reports/never-arrived", "ticket.serial") == "copy,stranger,lost"
+    expect column("/reports/never-arrived", "reason") == "overlapping_trip,unknown_truck,no_match"
+    expect column("/reports/unpaired-receipts", "receipt.serial") == "copy,stranger"
+
+    add("/trucks", `{"plate":"KBX 441T","trucker_id":2,"capacity_m3":7}`)
+    expect column("/reports/never-arrived?from=2027-02-09", "ticket.serial") == "lost"
+    expect column("/reports/unpaired-receipts?from=2027-02-09", "receipt.serial") == ""
+  })
+}
+
+// The far end of Shule is 23 km from Kambi, which may take 178 minutes.
+test "a truck that may still be on its way isn't reported" {
+  with_server(() => {
+    paper = `{"serial":"1","plate":"KDA 123B","pit_id":1,"left_at":"2027-03-01T09:05:00+03:00"}`
+    expect set_up_job().pit.post("/tickets", paper).status() == 201
+    expect column("/reports/never-arrived", "ticket.serial") == ""
+    wait(5m)
+    expect column("/reports/never-arrived", "ticket.serial") == "1"
+  })
+}
+
+test "a stretch needs gravel until paired loads fill its order, whether paid, payable or held" {
+  with_server(() => {
+    clerks = set_up_three_loads()
+    expect column("/reports/gravel-needed", "needed_m3") == "74.00,10.00"
+    add("/sheets", `{"through":"2027-02-08"}`)
+    expect engineer().delete("/rates/2027-02-01").status() == 204
+    expect clerks.receipt("4", "KCS 905M", "10T08:40", 20_000).status() == 201
+    expect column("/reports/gravel-needed", "needed_m3") == "74.00,10.00"
+    expect column("/reports/gravel-needed", "paid_m3") == "19.00,0.00"
+    expect column("/reports/gravel-needed", "unpaired_receipts") == "0,1"
+
+    expect clerks.ticket("4", "KCS 905M", "10T08:00").status() == 201
+    expect column("/reports/gravel-needed", "stretch.name") == "Soko"
   })
 }
