@@ -1,5 +1,6 @@
 // These tests run the real server beside an empty database, on a simulated network and clock. The
 // clock starts on 2027-03-01, just after noon in Kenya.
+import csv
 import json
 import keys { FakeKeys }
 import sql
@@ -360,6 +361,20 @@ test "sheets are issued as previewed, and each load is paid once" {
     expect column("/sheets?trucker_id=1", "id") == "3,1"
     expect column("/sheets/2", "plate") == "KCS 905M"
       and column("/sheets/2", "paid_from_pit") == "Mto"
+  })
+}
+
+test "a sheet downloads with Kenyan times and its total, and no cell is a formula" {
+  with_server(() => {
+    set_up_job().haul("=A1", "KDA 123B", "08T08:00", "08T08:40")
+    expect issue_sheets().status() == 201
+    rows = csv.rows(engineer().get("/sheets/1/csv").body, ',')
+    expect rows[1..].map(cells => cells.join(",")) == [
+      "Otieno Haulage,KDA 123B,'=A1,'=A1,2027-02-08 08:00,2027-02-08 08:40,Soko,18000,7.00,"
+        + "Kambi,Mto,3000,500.00,85.00,755.00",
+      "Total,,,,,,,,,,,,,,755.00",
+    ]
+    expect engineer().get("/sheets/2/csv").status() == 404
   })
 }
 

@@ -1,4 +1,5 @@
 // The routes that preview, issue and show truckers' payment sheets.
+import csv
 import error
 import format { Flat }
 import json { Json }
@@ -7,11 +8,13 @@ import time { Date }
 import server/db { Page, Tx }
 import server/http { Created }
 import server/row
+import server/sheets
 import server/verbs { Verbs }
 import ./access { Engineer }
 import ./api { Paging }
 import ./books
 import ./rules/payroll { Draft, Line }
+import ./rules/travel
 import ./rules/units { Kes }
 
 pub fn add_routes(edit router: http.Router<Text>) {
@@ -19,6 +22,7 @@ pub fn add_routes(edit router: http.Router<Text>) {
   router.change("POST /sheets", issue_sheets)
   router.read("GET /sheets", list_sheets)
   router.query("GET /sheets/:id", show_sheet)
+  router.query("GET /sheets/:id/csv", download_sheet)
 }
 
 // ## Issuing
@@ -141,4 +145,48 @@ fn show_sheet(engineer: Engineer, edit tx: Tx, id: Int) -> Sheet {
     """)
 
   Sheet { heading: Flat(heading), items }
+}
+
+// ## Printing
+
+const headers: List<Text> = [
+  "Trucker", "Truck", "Ticket", "Receipt", "Left", "Tipped", "Stretch", "Chainage m", "Volume m3",
+  "Loaded at", "Paid from", "Distance m", "KES per load", "KES per km", "Amount KES",
+]
+
+fn Entry.cells(self, trucker_name: Str) -> List<Text> {
+  line = @line.value
+  [
+    trucker_name,
+    line.plate,
+    @ticket_serial,
+    @receipt_serial,
+    travel.local_text(@left_at),
+    travel.local_text(@tipped_at),
+    @stretch,
+    "{@chainage_m}",
+    "{line.volume_m3}",
+    @loaded_at_pit,
+    @paid_from_pit,
+    "{line.distance_m}",
+    "{line.per_load_kes}",
+    "{line.per_km_kes}",
+    "{line.amount_kes}",
+  ]
+}
+
+fn download_sheet(engineer: Engineer, edit tx: Tx, id: Int) -> http.Response {
+  sheet = show_sheet(engineer, edit tx, id)
+  heading = sheet.heading.value
+
+  // Without :words, a spreadsheet would turn a serial such as 0042 or 3-12 into a number or a date.
+  var out = csv.Writer.for_people(',', [:words, :words, :words, :words])
+  out.write_row(headers)
+  for entry in sheet.items { out.write_row(entry.cells(heading.trucker_name)) }
+
+  var last_row = List.filled(headers.size, Text(""))
+  last_row[0] = "Total"
+  last_row[headers.size - 1] = "{heading.total_kes}"
+  out.write_row(last_row)
+  sheets.download("sheet-{id}.csv", out)
 }

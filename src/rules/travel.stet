@@ -24,6 +24,12 @@ const east_africa_offset = 3h
 
 pub fn local_day(at: Moment) -> Date { time.date(at + east_africa_offset) }
 
+// As a clerk would write it, such as "2027-02-08 14:30".
+pub fn local_text(at: Moment) -> Text {
+  clock = time.time_of_day(at + east_africa_offset)
+  "{local_day(at)} {clock.hour.zero_pad(2)}:{clock.minute.zero_pad(2)}"
+}
+
 // How far apart two clerks' watches may be.
 pub const watch_error = 10m
 const longest_wait_to_tip = 30m
