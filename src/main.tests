@@ -5,6 +5,7 @@ import json
 import keys { FakeKeys }
 import sql
 import tasks
+import server/access_test { Customer }
 import server/db { Schema }
 import server/scenarios { Reply, TestClient, anonymous, as_user, kill, start, wait }
 import server/test_db
@@ -537,4 +538,38 @@ test "a stretch needs gravel until paired loads fill its order, whether paid, pa
     expect clerks.ticket("4", "KCS 905M", "10T08:00").status() == 201
     expect column("/reports/gravel-needed", "stretch.name") == "Soko"
   })
+}
+
+// ## Every route
+
+// Gives each route something to show or to change.
+fn with_job_under_way(scene: fn()) {
+  with_server(() => {
+    clerks = set_up_three_loads()
+    add("/sheets", `{"through":"2027-02-08"}`)
+    add("/closures", `{"pit_id":2,"first_day":"2027-02-20"}`)
+    add("/authorizations", kambi_to_soko)
+    for day in ["10", "11"] { clerks.haul(day, "smudged", "{day}T08:00", "{day}T08:40") }
+    expect pair_by_hand(4, 4).status() == 201
+    scene()
+  })
+}
+
+fn set_up_crew(name: Str) -> Customer {
+  (pit, road) = (add_account("{name}-pit", :pit_clerk), add_account("{name}-road", :road_clerk))
+  Customer {
+    people: [add_account(name, :engineer), pit, road],
+    refused: [
+      (pit, "GET /* except /tickets /pits /stretches /healthz"),
+      (pit, "POST PUT PATCH DELETE /* except /tickets"),
+      (road, "GET /* except /receipts /pits /stretches /healthz"),
+      (road, "POST PUT PATCH DELETE /* except /receipts"),
+    ],
+  }
+}
+
+// This finds each route by itself, including any that are added later.
+test "a clerk can only keep their own book, and look up pits and stretches" {
+  set_time_limit(5m)
+  access_test.run(with_job_under_way, set_up_crew, [:shared("/*")])
 }
