@@ -1,4 +1,5 @@
 // The inputs and replies that many routes share.
+import error
 import json { Json }
 import sql { Row }
 import time { Date }
@@ -30,3 +31,23 @@ pub data Added is Json, Row { id: Int }
 
 // The reply to an `insert … returning id`.
 pub fn created(take inserted: Added?) -> Created<Added> { Created(row.required(inserted)) }
+
+// The library says "it already exists" whichever key refused a row. These keys need more.
+fn explain_duplicate(key: Str) -> error.Error? {
+  match key {
+    "ticket_entered_once" | "receipt_entered_once" =>
+      error.conflict("that serial is already entered", code: "serial_taken")
+    "truck_plate_key_key" => error.conflict("that plate is already registered", code: "plate_taken")
+    "stretches_are_apart" =>
+      error.conflict("it would overlap another stretch", code: "stretch_overlaps")
+    else => none
+  }
+}
+
+pub fn errors(request: http.Request, failure: error.Error) -> http.Response {
+  if failure.cause is :duplicate(key) and explain_duplicate(key) is some(explained) {
+    return http.json_errors(request, explained)
+  }
+
+  http.json_errors(request, failure)
+}

@@ -10,6 +10,7 @@ import server/db { Db, Tx }
 import server/http
 import ./access { Role }
 import ./accounts
+import ./api
 import ./database
 import ./fleet
 import ./hand_pairs
@@ -64,7 +65,7 @@ fn main() {
         port,
         http_config,
         request => access.sign_in(request, admin_token),
-        http.json_errors,
+        api.errors,
         add_routes,
       )
     }

@@ -72,7 +72,7 @@ test "stretches may touch but not overlap" {
     add("/stretches", `{"name":"Shule","from_m":1000,"to_m":2000,"ordered_m3":900}`)
     add("/stretches", `{"name":"Soko","from_m":0,"to_m":1000,"ordered_m3":900.5}`)
     overlapping = `{"name":"Daraja","from_m":1999,"to_m":3000,"ordered_m3":900}`
-    expect engineer().post("/stretches", overlapping).status() == 409
+    expect engineer().post("/stretches", overlapping).text_at("code") == "stretch_overlaps"
     expect engineer().patch("/stretches/2", `{"to_m":1001}`).status() == 409
     expect engineer().patch("/stretches/2", `{"to_m":0}`).status() == 400
     expect engineer().patch("/stretches/2", `{"ordered_m3":950}`).status() == 204
@@ -128,7 +128,7 @@ test "a plate is registered once, however it is spelled" {
   with_server(() => {
     set_up_fleet()
     again = `{"plate":"kda-I238","trucker_id":2,"capacity_m3":7}`
-    expect engineer().post("/trucks", again).status() == 409
+    expect engineer().post("/trucks", again).text_at("code") == "plate_taken"
     expect engineer().patch("/trucks/2", `{"plate":"KDA123B"}`).status() == 409
     expect engineer().patch("/trucks/2", `{"plate":"- K -"}`).status() == 400
     expect engineer().patch("/trucks/2", `{"capacity_m3":0}`).status() == 400

@@ -41,18 +41,13 @@ fn check_time(written: Moment) {
   }
 }
 
-fn entered_once(take inserted: Added?) -> Created<Added> {
-  Created(inserted else fail error.conflict("that serial is already entered", code: "serial_taken"))
-}
-
 data NewTicket is Json { serial: Handwriting, plate: Handwriting, pit_id: Int, left_at: Moment }
 
 fn add_ticket(clerk: PitClerk, edit tx: Tx, new: NewTicket) -> Created<Added> {
   check_time(new.left_at)
-  entered_once(tx.execute_one<Added>("""
+  api.created(tx.execute_one<Added>("""
     insert into {access.ticket_book(clerk)} (serial, plate, pit_id, left_at, entered_by)
-    values ({new.serial}, {new.plate}, {new.pit_id}, {new.left_at}, {clerk.id})
-    on conflict do nothing returning id
+    values ({new.serial}, {new.plate}, {new.pit_id}, {new.left_at}, {clerk.id}) returning id
     """))
 }
 
@@ -65,10 +60,9 @@ data NewReceipt is Json {
 
 fn add_receipt(clerk: RoadClerk, edit tx: Tx, new: NewReceipt) -> Created<Added> {
   check_time(new.tipped_at)
-  entered_once(tx.execute_one<Added>("""
+  api.created(tx.execute_one<Added>("""
     insert into {access.receipt_book(clerk)} (serial, plate, chainage_m, tipped_at, entered_by)
-    values ({new.serial}, {new.plate}, {new.chainage_m}, {new.tipped_at}, {clerk.id})
-    on conflict do nothing returning id
+    values ({new.serial}, {new.plate}, {new.chainage_m}, {new.tipped_at}, {clerk.id}) returning id
     """))
 }
 
