@@ -29,11 +29,15 @@ fn add_routes(edit router: http.Router<Text>) {
   fleet.add_routes(edit router)
   rates.add_routes(edit router)
   papers.add_routes(edit router)
-  loads.add_routes(edit router)
-  hand_pairs.add_routes(edit router)
-  payments.add_routes(edit router)
-  reports.add_routes(edit router)
   router.health("/healthz", () => true)
+
+  // These pair every unpaid paper, and a whole season's may be waiting.
+  router.with(http.Options { cpu: 20s, memory: 1 << 30, time_limit: 2m }, group => {
+    loads.add_routes(edit group)
+    hand_pairs.add_routes(edit group)
+    payments.add_routes(edit group)
+    reports.add_routes(edit group)
+  })
 }
 
 // HOSTS lists the names that the server answers to, and DATABASE_URL names the database.

@@ -2,7 +2,7 @@
 // entered late, or a paper that is voided, corrects the pairs by itself.
 import json { Json }
 import sql { Row }
-import ./haul { Pit }
+import ./haul { Distance, Pit }
 import ./plates { Reading, Register, Truck }
 import ./travel { Load, Receipt, Ticket }
 import ./trips { Logbook }
@@ -85,13 +85,26 @@ fn proposed_for(
     })
 }
 
+// Narrows a truck's departures, which are in order of time, to the few that are worth comparing.
+fn around(receipt: Receipt, departures: [Departure], lookup: Lookup) -> [Departure] {
+  var furthest_m: Distance = 0
+  for _, pit in lookup.pits {
+    furthest_m = max(furthest_m, pit.distance_to(receipt.chainage_m))
+  }
+
+  tipped_at = receipt.tipped_at
+  start = departures.partition_point(left => left.ticket.due_by(furthest_m) < tipped_at)
+  end = departures.partition_point(left => left.ticket.left_at <= tipped_at + travel.watch_error)
+  departures[start..end]
+}
+
 // Receipts are taken in order of time, so that each trip leaves the most room for those after it.
 fn proposed_by_plate(papers: Papers, lookup: Lookup) -> List<Load> {
   ruled_tickets = Set.of(papers.hand_pairs.map(pair => pair.ticket_id))
   ruled_receipts = Set.of(papers.hand_pairs.map(pair => pair.receipt_id))
 
   var by_truck = Map<Int, List<Departure>>()
-  for ticket in papers.tickets {
+  for ticket in papers.tickets.sorted_by(paper => paper.left_at) {
     if ruled_tickets.has(ticket.id) { continue }
     reading = lookup.register.identify(ticket.plate) else continue
     departure = Departure { ticket, pit: lookup.pit(ticket.pit_id), is_exact: reading.is_exact }
@@ -103,7 +116,7 @@ fn proposed_by_plate(papers: Papers, lookup: Lookup) -> List<Load> {
     if ruled_receipts.has(receipt.id) { continue }
     reading = lookup.register.identify(receipt.plate) else continue
     departures = by_truck.get(reading.truck_id) else continue
-    proposed.append(proposed_for(receipt, reading, departures, lookup))
+    proposed.append(proposed_for(receipt, reading, around(receipt, departures, lookup), lookup))
   }
 
   proposed

@@ -30,6 +30,11 @@ test "if a truck left twice and tipped once, the first load never arrived" {
   expect pairing.ids() == [(2, 1)] and pairing.tickets_left() == [(1, :no_match)]
 }
 
+test "a receipt that fits a ticket before it and one just after goes to the one before" {
+  pairing = paired([ticket(1, 0), ticket(2, 25)], [receipt(1, 24, chainage_m: 0)])
+  expect pairing.ids() == [(1, 1)] and pairing.tickets_left() == [(2, :no_match)]
+}
+
 test "a shuttle's loads stay in step when a watch is wrong" {
   error = each(-10..=10)
   tickets = List.filled_by(5, i => ticket(i, i * 15))

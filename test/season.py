@@ -1,0 +1,219 @@
+#!/usr/bin/env python3
+"""Runs a made-up season of hauling through the built server.
+
+It decides what really happened, writes that down with the clerks' mistakes, and expects the sheets
+and reports to match the truth. Set DAYS for a longer season; each has 200 loads.
+"""
+import csv
+import http.client
+import json
+import os
+import random
+import secrets
+import subprocess
+import threading
+import time
+from concurrent.futures import ThreadPoolExecutor
+from dataclasses import dataclass
+from datetime import datetime, timedelta, timezone
+from decimal import ROUND_HALF_UP, Decimal
+
+DAYS = int(os.environ.get("DAYS", 10))
+START = datetime(2024, 1, 1, 7, tzinfo=timezone(timedelta(hours=3)))
+ENGINEER = secrets.token_hex(16)
+PITS = {1: (0, 2000), 2: (20_000, 1000)}  # The chainage, and the track's length.
+PLATES = [f"KDA {n // 10}{n % 10}{n % 10}{'ACEF'[n // 10]}" for n in range(40)]
+TRUCKERS, STRETCHES, STRETCH_M, ORDER_M3, LOAD_M3 = 8, 10, 2000, 1_000_000, 7
+
+rng = random.Random(1)
+local = threading.local()
+
+
+def call(method, path, body=None, token=ENGINEER):
+    if not hasattr(local, "connection"):
+        connection = http.client.HTTPConnection("127.0.0.1", int(os.environ["PORT"]), timeout=150)
+        connection.connect()
+        local.connection = connection
+    headers = {"authorization": f"Bearer {token}", "content-type": "application/json"}
+    local.connection.request(method, path, body and json.dumps(body), headers)
+    reply = local.connection.getresponse()
+    text = reply.read().decode()
+    assert reply.status < 300, (method, path, reply.status, text)
+    is_json = "json" in reply.getheader("content-type", "")
+    return json.loads(text, parse_float=Decimal) if is_json else text
+
+
+def timed(method, path, body=None):
+    started = time.monotonic()
+    reply = call(method, path, body)
+    print(f"{time.monotonic() - started:6.2f} s  {method} {path}")
+    return reply
+
+
+def wait_for_server():
+    for _ in range(600):
+        try:
+            return call("GET", "/healthz")
+        except ConnectionRefusedError:
+            time.sleep(0.1)
+    raise TimeoutError("the server didn't start")
+
+
+def add_clerk(role):
+    account = call("POST", "/accounts", {"name": role, "role": role})
+    return call("POST", f"/accounts/{account['id']}/token")["token"]
+
+
+def set_up_job():
+    for pit, (chainage, track) in PITS.items():
+        call("POST", "/pits", {"name": f"Pit {pit}", "chainage_m": chainage, "track_m": track,
+                               "approved_from": "2024-01-01"})
+    for n in range(STRETCHES):
+        call("POST", "/stretches", {"name": f"Stretch {n + 1}", "from_m": n * STRETCH_M,
+                                    "to_m": (n + 1) * STRETCH_M, "ordered_m3": ORDER_M3})
+    for n in range(TRUCKERS):
+        call("POST", "/truckers", {"name": f"Trucker {n + 1}"})
+    for n, plate in enumerate(PLATES):
+        call("POST", "/trucks", {"plate": plate, "trucker_id": n % TRUCKERS + 1,
+                                 "capacity_m3": LOAD_M3})
+    call("PUT", "/rates/2024-01-01", {"per_load_kes": 500, "per_km_kes": 85.5})
+    call("POST", "/closures", {"pit_id": 2, "first_day": "2024-01-03", "last_day": "2024-01-04"})
+    call("POST", "/authorizations", {"pit_id": 1, "stretch_id": 10, "first_day": "2024-01-06",
+                                     "last_day": "2024-01-07", "reason": "Better gravel"})
+
+
+@dataclass
+class Load:
+    ticket: str
+    receipt: str
+    truck: int
+    day: int
+    pit: int
+    chainage: int
+    left: datetime
+    tipped: datetime  # By the road clerk's watch.
+    fate: str
+
+
+def open_pits(day):
+    return [1] if day in (2, 3) else [1, 2]
+
+
+def distance(pit, chainage):
+    return PITS[pit][1] + abs(chainage - PITS[pit][0])
+
+
+def earnings(load):
+    is_authorized = load.pit == 1 and load.chainage >= 9 * STRETCH_M and load.day in (5, 6)
+    pits = [load.pit] if is_authorized else open_pits(load.day)
+    metres = min(distance(pit, load.chainage) for pit in pits)
+    return (500 + Decimal("85.5") * metres / 1000).quantize(Decimal("0.01"), ROUND_HALF_UP)
+
+
+def make_season():
+    loads = []
+    for day in range(DAYS):
+        watch_error = timedelta(minutes=rng.randint(-8, 8))
+        for truck in range(len(PLATES)):
+            left = START + timedelta(days=day, minutes=truck)
+            for _ in range(5):
+                pit, chainage = rng.choice(open_pits(day)), rng.randrange(STRETCHES * STRETCH_M)
+                drive = timedelta(minutes=60 * distance(pit, chainage) // rng.randint(20_000, 45_000))
+                [fate] = rng.choices(["tipped", "stolen", "no ticket"], [96, 3, 1])
+                # A stolen load's ticket and the next load's receipt would look like one slow trip.
+                if fate == "no ticket" and loads and loads[-1].fate == "stolen":
+                    fate = "tipped"
+                loads.append(Load(f"T{len(loads)}", f"R{len(loads)}", truck, day, pit, chainage,
+                                  left, left + drive + watch_error, fate))
+                left += 2 * drive + timedelta(minutes=rng.randint(15, 30))
+    return loads
+
+
+def apply_tie_rule(loads):
+    """A slow watch can date a receipt before its own ticket. If it also fits the ticket of a stolen
+    load just before, the papers can't tell the two apart, and NOTES.md gives it to the earlier."""
+    for stolen, load in zip(loads, loads[1:]):
+        if (stolen.fate, load.fate) != ("stolen", "tipped") or stolen.truck != load.truck:
+            continue
+        km = distance(stolen.pit, load.chainage) / 1000
+        minutes = (load.tipped - stolen.left) / timedelta(minutes=1)
+        if load.tipped < load.left and km - 10 <= minutes <= 6 * km + 40:
+            stolen.ticket, load.ticket, load.pit = load.ticket, stolen.ticket, stolen.pit
+
+
+def scribble(plate):
+    return rng.choice([plate, plate, plate.lower().replace(" ", ""), plate.replace("0", "O"),
+                       plate.replace("KD", "KP"), plate[1:]])
+
+
+def enter_books(loads):
+    pit_clerk, road_clerk = add_clerk("pit_clerk"), add_clerk("road_clerk")
+    papers = []
+    for load in loads:
+        plate = PLATES[load.truck]
+        ticket = {"serial": load.ticket, "plate": plate, "pit_id": load.pit,
+                  "left_at": load.left.isoformat()}
+        receipt = {"serial": load.receipt, "plate": scribble(plate), "chainage_m": load.chainage,
+                   "tipped_at": load.tipped.isoformat()}
+        if load.fate != "no ticket":
+            papers.append(("/tickets", ticket, pit_clerk))
+        if load.fate != "stolen":
+            papers.append(("/receipts", receipt, road_clerk))
+    rng.shuffle(papers)
+    with ThreadPoolExecutor(4) as pool:
+        list(pool.map(lambda paper: call("POST", *paper), papers))
+
+
+def check_reports(loads):
+    for report, paper, fate in [("never-arrived", "ticket", "stolen"),
+                                ("unpaired-receipts", "receipt", "no ticket")]:
+        reported = [item[paper]["serial"] for item in timed("GET", f"/reports/{report}")["items"]]
+        expected = [getattr(load, paper) for load in loads if load.fate == fate]
+        assert sorted(reported) == sorted(expected), set(reported) ^ set(expected)
+
+    needed = [ORDER_M3] * STRETCHES
+    for load in loads:
+        if load.fate == "tipped":
+            needed[load.chainage // STRETCH_M] -= LOAD_M3
+    assert [item["needed_m3"] for item in timed("GET", "/reports/gravel-needed")["items"]] == needed
+
+
+def check_pay(loads):
+    unpaid = {load.ticket: load for load in loads if load.fate == "tipped"}
+    assert len(timed("GET", "/loads?status=payable")["items"]) == len(unpaid)
+    through = str((START + timedelta(days=DAYS)).date())
+    preview = timed("GET", f"/sheets/preview?through={through}")
+    assert preview["total_kes"] == sum(map(earnings, unpaid.values()))
+
+    for sheet in timed("POST", "/sheets", {"through": through})["items"]:
+        lines = call("GET", f"/sheets/{sheet['id']}")["items"]
+        for line in lines:
+            load = unpaid.pop(line["ticket_serial"])
+            assert line["receipt_serial"] == load.receipt, line
+            assert line["amount_kes"] == earnings(load), line
+            assert sheet["trucker_id"] == load.truck % TRUCKERS + 1, line
+        rows = list(csv.reader(call("GET", f"/sheets/{sheet['id']}/csv").splitlines()))
+        assert Decimal(rows[-1][-1]) == sheet["total_kes"] == sum(Decimal(r[-1]) for r in rows[1:-1])
+    assert not unpaid and not timed("GET", "/loads")["items"]
+
+
+def main():
+    settings = {**os.environ, "ADMIN_TOKEN": ENGINEER}
+    with open("server.log", "w") as log:
+        server = subprocess.Popen([os.environ["PROGRAM"]], env=settings, stdout=log, stderr=log)
+    try:
+        wait_for_server()
+        set_up_job()
+        loads = make_season()
+        enter_books(loads)
+        apply_tie_rule(loads)
+        del local.connection  # The server may have closed it while it was idle.
+        check_reports(loads)
+        check_pay(loads)
+        check_reports(loads)
+    finally:
+        server.terminate()
+        server.wait()
+
+
+main()
