@@ -136,14 +136,17 @@ pub Migrations is db.Schema {
           ruled_by bigint not null references account)
         """,
     ),
-    db_rules.always(
-      "hand_pair_is_not_void",
-      "hand_pair",
-      """
-        exists (select 1 from ticket where id = hand_pair.ticket_id and voided_by is null)
-        and exists (select 1 from receipt where id = hand_pair.receipt_id and voided_by is null)
-        """,
-      message: "A paper can't be both void and paired by hand.",
+    db_rules.on_update(
+      "hand_paired_ticket_is_kept",
+      "ticket",
+      "not exists (select 1 from hand_pair where ticket_id = old.id)",
+      message: "That ticket is paired by hand.",
+    ),
+    db_rules.on_update(
+      "hand_paired_receipt_is_kept",
+      "receipt",
+      "not exists (select 1 from hand_pair where receipt_id = old.id)",
+      message: "That receipt is paired by hand.",
     ),
     db.step(
       "create_sheet",

@@ -332,6 +332,18 @@ test "not even the engineer can reuse a paper, or overlap two trips" {
   })
 }
 
+test "a receipt that is voided as it is paired by hand ends up one or the other" {
+  with_server(() => {
+    set_up_job().haul("1", "KDA 123B", "08T08:00", "08T15:00")
+    statuses = tasks.map_index(2, i => {
+      if i == 0 { pair_by_hand(1, 1).status() } else { void("/receipts/1").status() }
+    })
+
+    expect statuses == [201, 409] or statuses == [409, 204]
+    expect engineer().get("/loads").status() == 200
+  })
+}
+
 // ## Payment sheets
 
 const all_february: Str = `{"through":"2027-02-28"}`
