@@ -2,10 +2,11 @@
 """Runs a made-up season of hauling through the built server.
 
 It decides what really happened, writes that down with the clerks' mistakes, and expects the sheets
-and reports to match the truth. Set DAYS for a longer season; each has 200 loads.
+and reports to match a slow model of the rules. Set DAYS for a longer season; each has 200 loads.
 """
 import csv
 import http.client
+import itertools
 import json
 import os
 import random
@@ -14,7 +15,7 @@ import subprocess
 import threading
 import time
 from concurrent.futures import ThreadPoolExecutor
-from dataclasses import dataclass
+from dataclasses import dataclass, replace
 from datetime import datetime, timedelta, timezone
 from decimal import ROUND_HALF_UP, Decimal
 
@@ -93,6 +94,15 @@ class Load:
     left: datetime
     tipped: datetime  # By the road clerk's watch.
     fate: str
+    is_misread: bool
+
+
+def tickets_of(loads):
+    return [load for load in loads if load.fate != "no ticket"]
+
+
+def receipts_of(loads):
+    return [load for load in loads if load.fate != "stolen"]
 
 
 def open_pits(day):
@@ -120,30 +130,47 @@ def make_season():
                 pit, chainage = rng.choice(open_pits(day)), rng.randrange(STRETCHES * STRETCH_M)
                 drive = timedelta(minutes=60 * distance(pit, chainage) // rng.randint(20_000, 45_000))
                 [fate] = rng.choices(["tipped", "stolen", "no ticket"], [96, 3, 1])
-                # A stolen load's ticket and the next load's receipt would look like one slow trip.
-                if fate == "no ticket" and loads and loads[-1].fate == "stolen":
-                    fate = "tipped"
                 loads.append(Load(f"T{len(loads)}", f"R{len(loads)}", truck, day, pit, chainage,
-                                  left, left + drive + watch_error, fate))
+                                  left, left + drive + watch_error, fate, rng.random() < 1 / 3))
                 left += 2 * drive + timedelta(minutes=rng.randint(15, 30))
     return loads
 
 
-def apply_tie_rule(loads):
-    """A slow watch can date a receipt before its own ticket. If it also fits the ticket of a stolen
-    load just before, the papers can't tell the two apart, and NOTES.md gives it to the earlier."""
-    for stolen, load in zip(loads, loads[1:]):
-        if (stolen.fate, load.fate) != ("stolen", "tipped") or stolen.truck != load.truck:
-            continue
-        km = distance(stolen.pit, load.chainage) / 1000
-        minutes = (load.tipped - stolen.left) / timedelta(minutes=1)
-        if load.tipped < load.left and km - 10 <= minutes <= 6 * km + 40:
-            stolen.ticket, load.ticket, load.pit = load.ticket, stolen.ticket, stolen.pit
+def readings(tickets, receipts, free_after=START - timedelta(days=1)):
+    """Yields every way to pair one truck's papers, with the doubt that it raises."""
+    yield [], 0
+    for ticket, receipt in itertools.product(tickets, receipts):
+        km = distance(ticket.pit, receipt.chainage) / 1000
+        minutes = (receipt.tipped - ticket.left) / timedelta(minutes=1)
+        if min(ticket.left, receipt.tipped) > free_after and km - 10 <= minutes <= 6 * km + 40:
+            load = replace(receipt, ticket=ticket.ticket, pit=ticket.pit, left=ticket.left)
+            ends = max(receipt.tipped, ticket.left + timedelta(minutes=km))
+            left_again = any(ticket.left < other.left <= receipt.tipped for other in tickets)
+            own_doubt = abs(minutes - 2 * km) + 20 * (left_again + receipt.is_misread)
+            for later, doubt in readings(tickets, receipts, ends):
+                yield [load] + later, own_doubt + doubt
 
 
-def scribble(plate):
-    return rng.choice([plate, plate, plate.lower().replace(" ", ""), plate.replace("0", "O"),
-                       plate.replace("KD", "KP"), plate[1:]])
+def pair_slowly(loads):
+    """The loads that the papers show, by trying every reading of each truck's day."""
+    paired = []
+    for _, day in itertools.groupby(loads, lambda load: (load.day, load.truck)):
+        day = list(day)
+        ways = readings(tickets_of(day), receipts_of(day))
+        paired += min(ways, key=lambda way: (-len(way[0]), way[1]))[0]
+
+    # Papers can mislead, as when a stolen load is followed by one with no ticket, but seldom do.
+    true_pairs = {(load.ticket, load.receipt) for load in loads if load.fate == "tipped"}
+    mistakes = true_pairs ^ {(load.ticket, load.receipt) for load in paired}
+    print(f"{len(mistakes)} pairs differ from what happened, in {len(loads)} loads")
+    assert len(mistakes) <= len(loads) / 1000
+    return paired
+
+
+def scribble(plate, is_misread):
+    if is_misread:
+        return rng.choice([plate.replace("KD", "KP"), plate[1:]])
+    return rng.choice([plate, plate.lower().replace(" ", ""), plate.replace("0", "O")])
 
 
 def enter_books(loads):
@@ -153,8 +180,8 @@ def enter_books(loads):
         plate = PLATES[load.truck]
         ticket = {"serial": load.ticket, "plate": plate, "pit_id": load.pit,
                   "left_at": load.left.isoformat()}
-        receipt = {"serial": load.receipt, "plate": scribble(plate), "chainage_m": load.chainage,
-                   "tipped_at": load.tipped.isoformat()}
+        receipt = {"serial": load.receipt, "plate": scribble(plate, load.is_misread),
+                   "chainage_m": load.chainage, "tipped_at": load.tipped.isoformat()}
         if load.fate != "no ticket":
             papers.append(("/tickets", ticket, pit_clerk))
         if load.fate != "stolen":
@@ -164,22 +191,22 @@ def enter_books(loads):
         list(pool.map(lambda paper: call("POST", *paper), papers))
 
 
-def check_reports(loads):
-    for report, paper, fate in [("never-arrived", "ticket", "stolen"),
-                                ("unpaired-receipts", "receipt", "no ticket")]:
+def check_reports(loads, paired):
+    for report, paper, written in [("never-arrived", "ticket", tickets_of(loads)),
+                                   ("unpaired-receipts", "receipt", receipts_of(loads))]:
         reported = [item[paper]["serial"] for item in timed("GET", f"/reports/{report}")["items"]]
-        expected = [getattr(load, paper) for load in loads if load.fate == fate]
-        assert sorted(reported) == sorted(expected), set(reported) ^ set(expected)
+        expected = {getattr(load, paper) for load in written}
+        expected -= {getattr(load, paper) for load in paired}
+        assert sorted(reported) == sorted(expected), set(reported) ^ expected
 
     needed = [ORDER_M3] * STRETCHES
-    for load in loads:
-        if load.fate == "tipped":
-            needed[load.chainage // STRETCH_M] -= LOAD_M3
+    for load in paired:
+        needed[load.chainage // STRETCH_M] -= LOAD_M3
     assert [item["needed_m3"] for item in timed("GET", "/reports/gravel-needed")["items"]] == needed
 
 
-def check_pay(loads):
-    unpaid = {load.ticket: load for load in loads if load.fate == "tipped"}
+def check_pay(paired):
+    unpaid = {load.ticket: load for load in paired}
     assert len(timed("GET", "/loads?status=payable")["items"]) == len(unpaid)
     through = str((START + timedelta(days=DAYS)).date())
     preview = timed("GET", f"/sheets/preview?through={through}")
@@ -206,11 +233,11 @@ def main():
         set_up_job()
         loads = make_season()
         enter_books(loads)
-        apply_tie_rule(loads)
+        paired = pair_slowly(loads)
         del local.connection  # The server may have closed it while it was idle.
-        check_reports(loads)
-        check_pay(loads)
-        check_reports(loads)
+        check_reports(loads, paired)
+        check_pay(paired)
+        check_reports(loads, paired)
     finally:
         server.terminate()
         server.wait()

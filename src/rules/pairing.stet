@@ -3,6 +3,7 @@
 import json { Json }
 import sql { Row }
 import ./haul { Distance, Pit }
+import ./itinerary { Candidate }
 import ./plates { Reading, Register, Truck }
 import ./travel { Load, Receipt, Ticket }
 import ./trips { Logbook }
@@ -52,37 +53,30 @@ fn proposed_by_engineer(papers: Papers, lookup: Lookup) -> List<Load> {
 
 data Departure { ticket: Ticket, pit: Pit, is_exact: Bool }
 
-// A truck carries one load at a time, so it tipped the last one that it left with. Failing that, a
-// slow watch may have put its ticket just after the receipt.
-fn unlikeliness(ticket: Ticket, receipt: Receipt) -> (Bool, Duration) {
-  if ticket.left_at <= receipt.tipped_at {
-    (false, receipt.tipped_at - ticket.left_at)
-  } else {
-    (true, ticket.left_at - receipt.tipped_at)
-  }
-}
-
-// The loads that this receipt could be part of, likeliest first. One paper has to have the plate
-// right, since two clerks who both miss it have probably seen an unregistered truck.
+// The loads that this receipt could be part of. One paper has to have the plate right, since two
+// clerks who both miss it have probably seen an unregistered truck.
 fn proposed_for(
   receipt: Receipt,
   reading: Reading,
   departures: [Departure],
   lookup: Lookup,
-) -> List<Load> {
-  departures
-    .filter(
-      left => (left.is_exact or reading.is_exact)
-        and travel.is_plausible(left.ticket, left.pit, receipt)
-    )
-    .sorted_by(left => unlikeliness(left.ticket, receipt))
-    .map(left => Load {
+) -> List<Candidate> {
+  departures.filter_map(left => {
+    if not left.is_exact and not reading.is_exact { return none }
+    if not travel.is_plausible(left.ticket, left.pit, receipt) { return none }
+
+    load = Load {
       ticket: left.ticket,
       receipt,
       truck: lookup.truck(reading.truck_id),
       pit: left.pit,
       paired_by: if left.is_exact and reading.is_exact { :plate } else { :misread_plate },
-    })
+    }
+
+    left_again =
+      departures.any(next => left.ticket.left_at < next.ticket.left_at <= receipt.tipped_at)
+    Candidate { load, left_again }
+  })
 }
 
 // Narrows a truck's departures, which are in order of time, to the few that are worth comparing.
@@ -98,8 +92,8 @@ fn around(receipt: Receipt, departures: [Departure], lookup: Lookup) -> [Departu
   departures[start..end]
 }
 
-// Receipts are taken in order of time, so that each trip leaves the most room for those after it.
-fn proposed_by_plate(papers: Papers, lookup: Lookup) -> List<Load> {
+// Every load that the papers could be, apart from those papers that the engineer has ruled on.
+fn proposed_by_plate(papers: Papers, lookup: Lookup) -> List<Candidate> {
   ruled_tickets = Set.of(papers.hand_pairs.map(pair => pair.ticket_id))
   ruled_receipts = Set.of(papers.hand_pairs.map(pair => pair.receipt_id))
 
@@ -111,8 +105,8 @@ fn proposed_by_plate(papers: Papers, lookup: Lookup) -> List<Load> {
     by_truck.get_or_insert(reading.truck_id, []).push(departure)
   }
 
-  var proposed = List<Load>()
-  for receipt in papers.receipts.sorted_by(paper => paper.tipped_at) {
+  var proposed = List<Candidate>()
+  for receipt in papers.receipts {
     if ruled_receipts.has(receipt.id) { continue }
     reading = lookup.register.identify(receipt.plate) else continue
     departures = by_truck.get(reading.truck_id) else continue
@@ -122,7 +116,21 @@ fn proposed_by_plate(papers: Papers, lookup: Lookup) -> List<Load> {
   proposed
 }
 
-// Keeps each load whose trip the logbook accepts, so an earlier proposal beats a later one.
+// Each truck's likeliest loads, in the time that the logbook leaves it.
+fn likeliest(proposed: [Candidate], logbook: Logbook) -> List<Load> {
+  var by_truck = Map<Int, List<Candidate>>()
+  for candidate in proposed {
+    if logbook.is_truck_busy(candidate.load.trip()) { continue }
+    by_truck.get_or_insert(candidate.load.truck.id, []).push(candidate)
+  }
+
+  var chosen = List<Load>()
+  for _, candidates in by_truck { chosen.append(itinerary.likeliest(candidates)) }
+  chosen
+}
+
+// Keeps each load whose trip the logbook accepts. So a mistake in proposing or choosing loads can't
+// use a paper twice, or overlap two trips.
 fn credit_in_order(edit logbook: Logbook, proposed: [Load]) -> List<Load> {
   claim logbook.trips == old logbook.trips + result.map(load => load.trip())
 
@@ -144,12 +152,14 @@ pub fn pair(edit logbook: Logbook, papers: Papers, trucks: [Truck], pits: [Pit])
   claim logbook.trips == old logbook.trips + result.loads.map(load => load.trip())
 
   lookup = Lookup(trucks, pits)
-  proposed = proposed_by_engineer(papers, lookup) + proposed_by_plate(papers, lookup)
-  loads = credit_in_order(edit logbook, proposed)
+  (by_hand, by_plate) = (proposed_by_engineer(papers, lookup), proposed_by_plate(papers, lookup))
+  var loads = credit_in_order(edit logbook, by_hand)
+  chosen = likeliest(by_plate, logbook)
+  loads += credit_in_order(edit logbook, chosen)
 
-  // If both of a proposal's papers are still free, it can only have been refused for an overlap.
+  // If both of a proposal's papers are still free, it can only have been left for an overlap.
   var overlapping_tickets = Set<Int>(), overlapping_receipts = Set<Int>()
-  for load in proposed {
+  for load in by_hand + by_plate.map(candidate => candidate.load) {
     if logbook.has_ticket(load.ticket.id) or logbook.has_receipt(load.receipt.id) { continue }
     overlapping_tickets.add(load.ticket.id)
     overlapping_receipts.add(load.receipt.id)

@@ -6,7 +6,9 @@ fn paired(tickets: [Ticket], receipts: [Receipt], hand_pairs: [HandPair] = []) -
   pair(edit logbook, Papers { tickets, receipts, hand_pairs }, trucks(), [kambi()])
 }
 
-fn Pairing.ids(self) -> List<(Int, Int)> { @loads.map(load => (load.ticket.id, load.receipt.id)) }
+fn Pairing.ids(self) -> List<(Int, Int)> {
+  @loads.map(load => (load.ticket.id, load.receipt.id)).sorted()
+}
 
 fn Pairing.tickets_left(self) -> List<(Int, WhyUnpaired)> {
   @unpaired_tickets.map(left => (left.ticket.id, left.reason))
@@ -21,18 +23,32 @@ test "each truck's papers pair up, even if one truck overtakes another" {
     [ticket(1, 90), ticket(2, 5, "KDA 123B"), ticket(3, 0)],
     [receipt(1, 130), receipt(2, 50), receipt(3, 40, "kda123b")],
   )
-  expect pairing.ids() == [(2, 3), (3, 2), (1, 1)]
-  expect pairing.loads.map(load => load.truck.id) == [1, 3, 3]
+  expect pairing.ids() == [(1, 1), (2, 3), (3, 2)]
+  expect pairing.loads.sorted_by(load => load.ticket.id).map(load => load.truck.id) == [3, 1, 3]
 }
 
 test "if a truck left twice and tipped once, the first load never arrived" {
-  pairing = paired([ticket(1, 0), ticket(2, 60)], [receipt(1, 100)])
+  (left_again, tipped) = each((60, 100), (25, 50))
+  pairing = paired([ticket(1, 0), ticket(2, left_again)], [receipt(1, tipped)])
   expect pairing.ids() == [(2, 1)] and pairing.tickets_left() == [(1, :no_match)]
 }
 
-test "a receipt that fits a ticket before it and one just after goes to the one before" {
+test "a lost load doesn't take the next one's receipt, though a slow watch dates that too early" {
   pairing = paired([ticket(1, 0), ticket(2, 25)], [receipt(1, 24, chainage_m: 0)])
-  expect pairing.ids() == [(1, 1)] and pairing.tickets_left() == [(2, :no_match)]
+  expect pairing.ids() == [(2, 1)] and pairing.tickets_left() == [(1, :no_match)]
+}
+
+test "the right load of a shuttle is missed, though a watch is wrong" {
+  (error, lost) = (each(-10..=10), each(0..5))
+  tickets = List.filled_by(5, i => ticket(i, i * 25))
+  receipts = List.filled_by(5, i => receipt(i, i * 25 + 4 + error, chainage_m: 0))
+  pairing = paired(tickets, receipts.filter(paper => paper.id != lost))
+  expect pairing.tickets_left() == [(lost, :no_match)]
+}
+
+test "a receipt with the right plate beats one with a slip, if their times are close" {
+  pairing = paired([ticket(1, 0)], [receipt(1, 40, "KCS 906M"), receipt(2, 55)])
+  expect pairing.ids() == [(1, 2)]
 }
 
 test "a shuttle's loads stay in step when a watch is wrong" {
@@ -75,6 +91,21 @@ test "a trip that is already paid keeps its truck busy" {
   expect logbook.credit(paid)
   papers = Papers { tickets: [ticket(1, 0)], receipts: [receipt(1, 40)] }
   expect pair(edit logbook, papers, trucks(), [kambi()]).tickets_left() == [(1, :overlapping_trip)]
+}
+
+test "a likelier ticket is passed over if its trip would overlap a paid one" {
+  var logbook = Logbook()
+  paid = Trip {
+    ticket_id: 9,
+    receipt_id: 9,
+    truck_id: 3,
+    starts_at: minute(-30),
+    ends_at: minute(5),
+  }
+
+  expect logbook.credit(paid)
+  papers = Papers { tickets: [ticket(1, 0), ticket(2, 20)], receipts: [receipt(1, 40)] }
+  expect pair(edit logbook, papers, trucks(), [kambi()]).ids() == [(2, 1)]
 }
 
 test "the engineer's pair comes first, whatever its plates and times" {

@@ -35,6 +35,7 @@ pub const watch_error = 10m
 const longest_wait_to_tip = 30m
 
 fn fastest_drive(distance_m: Distance) -> Duration { 1h * distance_m / 60_000 }
+fn usual_drive(distance_m: Distance) -> Duration { 1h * distance_m / 30_000 }
 fn slowest_drive(distance_m: Distance) -> Duration { 1h * distance_m / 10_000 }
 
 // The latest time that a receipt could plausibly show, this far from the pit.
@@ -53,6 +54,12 @@ pub PairedBy is Json, Row
 
 // A ticket and the receipt that it's paired with. `pit` is the ticket's.
 pub data Load { ticket: Ticket, receipt: Receipt, truck: Truck, pit: Pit, paired_by: PairedBy }
+
+// How much longer or shorter than usual the drive took, by the clerks' watches.
+pub fn Load.off_usual_time(self) -> Duration {
+  usual_arrival = @ticket.left_at + usual_drive(@pit.distance_to(@receipt.chainage_m))
+  max(@receipt.tipped_at - usual_arrival, usual_arrival - @receipt.tipped_at)
+}
 
 // A slow watch can put the receipt too soon after the ticket, or even before it. So a trip covers
 // both written times, and lasts at least as long as the drive must have.

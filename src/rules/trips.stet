@@ -46,7 +46,7 @@ pub fn Logbook.new() -> Logbook { Logbook {} }
 pub fn Logbook.has_ticket(self, id: Int) -> Bool { @ticket_ids.has(id) }
 pub fn Logbook.has_receipt(self, id: Int) -> Bool { @receipt_ids.has(id) }
 
-fn Logbook.is_truck_busy(self, trip: Trip) -> Bool {
+pub fn Logbook.is_truck_busy(self, trip: Trip) -> Bool {
   own = @by_truck.get(trip.truck_id) else return false
   own.any(other => other.overlaps(trip))
 }
