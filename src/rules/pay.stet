@@ -51,19 +51,15 @@ spec fn is_rightly_priced(payment: Payment, load: Load, terms: Terms) -> Bool {
     and not terms.rates.any(later => rate.first_day < later.first_day <= day)
 }
 
+fn Terms.haul_for(self, load: Load, stretch_id: Int) -> Haul? {
+  (day, chainage_m) = (travel.local_day(load.ticket.left_at), load.receipt.chainage_m)
+  @sources.paid_haul(Delivery { pit: load.pit, day, stretch_id, chainage_m })
+}
+
 // `credited` is the volume of the paid and payable loads before this one, by stretch.
 fn Terms.judge(self, load: Load, credited: Map<Int, CubicMetres>) -> Verdict {
   claim if result is :payable(payment) { is_rightly_priced(payment, load, self) }
-
-  claim if result is :payable(payment) {
-    @sources.paid_haul(Delivery {
-      pit: load.pit,
-      day: travel.local_day(load.ticket.left_at),
-      stretch_id: payment.stretch_id,
-      chainage_m: load.receipt.chainage_m,
-    }) == payment.haul
-  }
-
+  claim if result is :payable(payment) { @haul_for(load, payment.stretch_id) == payment.haul }
   claim if result is :payable(payment) {
     has_room(@stretches, payment.stretch_id, load, (credited.get(payment.stretch_id) else 0).units)
   }
@@ -71,8 +67,7 @@ fn Terms.judge(self, load: Load, credited: Map<Int, CubicMetres>) -> Verdict {
   (day, chainage_m) = (travel.local_day(load.ticket.left_at), load.receipt.chainage_m)
   stretch =
     @stretches.first_where(each => each.covers(chainage_m)) else return :held(:outside_stretches)
-  delivery = Delivery { pit: load.pit, day, stretch_id: stretch.id, chainage_m }
-  paid_haul = @sources.paid_haul(delivery) else return :held(:pit_not_authorized)
+  paid_haul = @haul_for(load, stretch.id) else return :held(:pit_not_authorized)
   rate = rate_on(@rates, day) else return :held(:no_rate)
   if (credited.get(stretch.id) else 0) >= stretch.ordered_m3 { return :held(:order_filled) }
 
@@ -110,6 +105,7 @@ pub fn Terms.judge_all(self, loads: [Load], paid: Map<Int, CubicMetres>) -> List
   claim every at, judged in result {
     if judged.verdict is :payable(payment) {
       is_rightly_priced(payment, judged.load, self)
+        and @haul_for(judged.load, payment.stretch_id) == payment.haul
         and has_room(
           @stretches,
           payment.stretch_id,

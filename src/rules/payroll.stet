@@ -50,13 +50,31 @@ fn line_due(judged: JudgedLoad, through: Date) -> Line? {
   }
 }
 
+fn lines_due(books: Books, through: Date) -> List<Line> {
+  // No paper is paid twice and no truck's trips overlap, in this pay run or across all of them.
+  claim trips.are_all_separate(books.paid.trips + result.map(line => line.trip.value))
+
+  books.settle().loads.filter_map(judged => line_due(judged, through))
+}
+
+fn by_trucker(lines: [Line]) -> List<Draft> {
+  // Each line is on its own trucker's sheet, once, and on no other.
+  claim every line in lines {
+    any draft in result { draft.trucker_id == line.trucker_id }
+  }
+
+  claim every draft in result {
+    draft.lines == lines.filter(line => line.trucker_id == draft.trucker_id)
+  }
+
+  claim result.all_distinct(draft => draft.trucker_id)
+
+  groups = lines.group_by(line => line.trucker_id)
+  groups.map((trucker_id, own) => Draft { trucker_id, lines: own })
+}
+
 // Every trucker is paid at once. If one could be paid first, their later loads would take the room
 // in an order that another's earlier loads had earned.
 pub fn drafts(books: Books, through: Date) -> List<Draft> {
-  lines = books.settle().loads.filter_map(judged => line_due(judged, through))
-  trucker_ids = Set.of(lines.map(line => line.trucker_id)).keys().sorted()
-  trucker_ids.map(trucker_id => Draft {
-    trucker_id,
-    lines: lines.filter(line => line.trucker_id == trucker_id),
-  })
+  by_trucker(lines_due(books, through)).sorted_by(draft => draft.trucker_id)
 }

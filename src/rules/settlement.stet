@@ -17,14 +17,30 @@ pub data Settlement {
 }
 
 pub fn Books.settle(self) -> Settlement {
+  claim trips.are_all_separate(@paid.trips + result.loads.map(judged => judged.load.trip()))
+
   var logbook = Logbook()
-  for trip in @paid.trips {
+  for at, trip in @paid.trips {
+    invariant logbook.trips == @paid.trips[..at]
+
     if not logbook.credit(trip) { panic("the database keeps paid trips apart") }
   }
 
   paired = pairing.pair(edit logbook, @papers, @trucks, @terms.sources.pits)
+  loads = @terms.judge_all(paired.loads, @paid.volumes)
+
+  // The logbook holds the paid trips and then the loads', which judging only reorders.
+  prove identical(logbook.trips, @paid.trips + paired.loads.map(load => load.trip()))
+  prove trips.are_all_separate(logbook.trips)
+  proof permutation_map(loads.map(judged => judged.load), paired.loads, load => load.trip())
+  proof trips.separate_in_any_order(
+    @paid.trips,
+    paired.loads.map(load => load.trip()),
+    loads.map(judged => judged.load.trip()),
+  )
+
   Settlement {
-    loads: @terms.judge_all(paired.loads, @paid.volumes),
+    loads,
     unpaired_tickets: paired.unpaired_tickets,
     unpaired_receipts: paired.unpaired_receipts,
   }

@@ -19,7 +19,21 @@ pub spec fn are_separate(a: Trip, b: Trip) -> Bool {
     and (a.truck_id != b.truck_id or a.ends_at < b.starts_at or b.ends_at < a.starts_at)
 }
 
-pub fn Trip.overlaps(self, other: Trip) -> Bool {
+pub spec fn are_all_separate(trips: [Trip]) -> Bool {
+  every j in 0..trips.size {
+    every i in 0..j { are_separate(trips[i], trips[j]) }
+  }
+}
+
+pub proof fn separate_in_any_order(paid: [Trip], due: [Trip], reordered: [Trip]) {
+  require are_all_separate(paid + due), is_permutation(reordered, due)
+  claim are_all_separate(paid + reordered)
+  prove is_permutation(paid + reordered, paid + due)
+
+  permutation_all_pairs(paid + reordered, paid + due, (a, b) => are_separate(a, b))
+}
+
+fn Trip.overlaps(self, other: Trip) -> Bool {
   @starts_at <= other.ends_at and other.starts_at <= @ends_at
 }
 
@@ -31,9 +45,7 @@ pub type Logbook {
   receipt_ids: Set<Int> = Set(),
   by_truck: Map<Int, List<Trip>> = Map(),
 }
-  claim every j in 0..@trips.size {
-    every i in 0..j { are_separate(@trips[i], @trips[j]) }
-  }
+  claim are_all_separate(@trips)
   claim every trip in @trips {
     @ticket_ids.has(trip.ticket_id)
       and @receipt_ids.has(trip.receipt_id)
