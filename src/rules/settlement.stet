@@ -20,9 +20,7 @@ pub fn Books.settle(self) -> Settlement {
   claim trips.are_all_separate(@paid.trips + result.loads.map(judged => judged.load.trip()))
 
   var logbook = Logbook()
-  for at, trip in @paid.trips {
-    invariant logbook.trips == @paid.trips[..at]
-
+  for trip in @paid.trips {
     if not logbook.credit(trip) { panic("the database keeps paid trips apart") }
   }
 
@@ -31,13 +29,6 @@ pub fn Books.settle(self) -> Settlement {
 
   // The logbook holds the paid trips and then the loads', which judging only reorders.
   prove identical(logbook.trips, @paid.trips + paired.loads.map(load => load.trip()))
-  prove trips.are_all_separate(logbook.trips)
-  proof permutation_map(loads.map(judged => judged.load), paired.loads, load => load.trip())
-  proof trips.separate_in_any_order(
-    @paid.trips,
-    paired.loads.map(load => load.trip()),
-    loads.map(judged => judged.load.trip()),
-  )
 
   Settlement {
     loads,

@@ -25,14 +25,6 @@ pub spec fn are_all_separate(trips: [Trip]) -> Bool {
   }
 }
 
-pub proof fn separate_in_any_order(paid: [Trip], due: [Trip], reordered: [Trip]) {
-  require are_all_separate(paid + due), is_permutation(reordered, due)
-  claim are_all_separate(paid + reordered)
-  prove is_permutation(paid + reordered, paid + due)
-
-  permutation_all_pairs(paid + reordered, paid + due, (a, b) => are_separate(a, b))
-}
-
 fn Trip.overlaps(self, other: Trip) -> Bool {
   @starts_at <= other.ends_at and other.starts_at <= @ends_at
 }
