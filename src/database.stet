@@ -235,5 +235,11 @@ pub Migrations is db.Schema {
         """,
       message: "That would leave a paid load outside its stretch.",
     ),
+    db_rules.on_delete(
+      "paid_hand_pair_is_kept",
+      "hand_pair",
+      "not exists (select 1 from paid_load where ticket_id = old.ticket_id)",
+      message: "That pair is already paid.",
+    ),
   ]
 }

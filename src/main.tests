@@ -396,6 +396,7 @@ test "a paid load isn't paid again under new serials, or by hand, and it uses up
     clerks = set_up_job()
     clerks.haul("1", "KCS 905M", "08T08:00", "08T08:40", 20_000)
     expect pair_by_hand(1, 1, truck_id: 2).status() == 201 and issue_sheets().status() == 201
+    expect engineer().delete("/hand-pairs/1").status() == 409
 
     clerks.haul("2", "KCS 905M", "08T08:05", "08T08:45")
     clerks.haul("3", "KDA 123B", "07T08:00", "07T08:40", 20_000)
