@@ -23,3 +23,32 @@
 5. No paper goes missing: each is part of a load, is reported as unpaired, or was voided.
 6. A payment sheet adds up, and never changes once it is issued.
 7. No account can write both halves of a load, and only the engineer decides what is paid.
+
+## Other rules
+- Days are Kenya's (UTC+3). The day that a truck left decides its pit and its rate. The day that it
+  tipped decides which pay run it is in.
+- Distance is the pit's track plus the road from there to the receipt's chainage, one way. Each
+  load's amount is rounded to the cent, with halves going up.
+- A stretch includes `from_m` but not `to_m`. Its order goes to the loads that were tipped first,
+  after those already paid. A held load takes none of it.
+- Plates are compared without case, spacing or punctuation, and O/0, I/1, Z/2, S/5, G/6 and B/8 are
+  the same. One of a load's two papers may also have one slip: a character changed, added, dropped
+  or swapped with the next. A slip that fits two registered trucks is left for the engineer.
+- If a truck's papers can be paired in several ways, the one with the most loads wins, and then the
+  one whose times are nearest to 30 km/h. A slip in the plate, or a second ticket in the middle of a
+  trip, counts like being 20 minutes off. The papers can still mislead: a stolen load that is
+  followed by one with no ticket looks like one slow trip.
+- A trip covers both of its written times, and lasts at least as long as the drive would at 60 km/h.
+  Two trips that merely touch do overlap. The empty drive back isn't counted.
+- A hand pair overrules plates and travel times, and comes before the pairs that the service finds.
+  Its receipt can't be over 10 minutes before its ticket, and its papers can't be voided while it
+  stands.
+- A ticket's serial is unique at its pit, and a receipt's on the whole job, so put the book's number
+  in it if books repeat. A paper's time can't be before 2000, or over 10 minutes in the future.
+- A ticket is reported as never arrived once the truck has had time to reach the furthest stretch.
+- Gravel counts as delivered once its load is paired, even if the pay is held.
+- A change to a pit, closure, authorization, rate or truck applies to every unpaid load, however old.
+  So issue sheets before giving a truck a new owner or capacity.
+- A sheet keeps its figures, plates and trucker's name, but shows pits and stretches by their current
+  names. A paid paper can't be voided, nor its hand pair removed. A stretch can't be moved off a paid
+  load, or its order cut to a whole load less than is paid.

@@ -128,7 +128,8 @@ def make_season():
             left = START + timedelta(days=day, minutes=truck)
             for _ in range(5):
                 pit, chainage = rng.choice(open_pits(day)), rng.randrange(STRETCHES * STRETCH_M)
-                drive = timedelta(minutes=60 * distance(pit, chainage) // rng.randint(20_000, 45_000))
+                metres_an_hour = rng.randint(20_000, 45_000)
+                drive = timedelta(minutes=60 * distance(pit, chainage) // metres_an_hour)
                 [fate] = rng.choices(["tipped", "stolen", "no ticket"], [96, 3, 1])
                 loads.append(Load(f"T{len(loads)}", f"R{len(loads)}", truck, day, pit, chainage,
                                   left, left + drive + watch_error, fate, rng.random() < 1 / 3))
@@ -220,7 +221,8 @@ def check_pay(paired):
             assert line["amount_kes"] == earnings(load), line
             assert sheet["trucker_id"] == load.truck % TRUCKERS + 1, line
         rows = list(csv.reader(call("GET", f"/sheets/{sheet['id']}/csv").splitlines()))
-        assert Decimal(rows[-1][-1]) == sheet["total_kes"] == sum(Decimal(r[-1]) for r in rows[1:-1])
+        *amounts, total = [Decimal(row[-1]) for row in rows[1:]]
+        assert total == sum(amounts) == sheet["total_kes"]
     assert not unpaid and not timed("GET", "/loads")["items"]
 
 
