@@ -44,7 +44,9 @@
   Its receipt can't be over 10 minutes before its ticket, and its papers can't be voided while it
   stands.
 - A ticket's serial is unique at its pit, and a receipt's on the whole job, so put the book's number
-  in it if books repeat. A paper's time can't be before 2000, or over 10 minutes in the future.
+  in it if books repeat. Serials are printable ASCII, and are compared without case, leading zeros,
+  spacing or punctuation, except that 3-12 isn't 31-2 or 312. Unlike on a plate, B1 isn't 81.
+- A paper's time can't be before 2000, or over 10 minutes in the future.
 - A ticket is reported as never arrived once the truck has had time to reach the furthest stretch.
 - Gravel counts as delivered once its load is paired, even if the pay is held.
 - A change to a pit, closure, authorization, rate or truck applies to every unpaid load, however old.

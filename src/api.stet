@@ -35,8 +35,9 @@ pub fn created(take inserted: Added?) -> Created<Added> { Created(row.required(i
 // The library says "it already exists" whichever key refused a row. These keys need more.
 fn explain_duplicate(key: Str) -> error.Error? {
   match key {
-    "ticket_entered_once" | "receipt_entered_once" =>
-      error.conflict("that serial is already entered", code: "serial_taken")
+    "ticket_entered_once" | "ticket_key_entered_once" | "receipt_entered_once"
+      | "receipt_key_entered_once" =>
+        error.conflict("that serial is already entered", code: "serial_taken")
     "truck_plate_key_key" => error.conflict("that plate is already registered", code: "plate_taken")
     "stretches_are_apart" =>
       error.conflict("it would overlap another stretch", code: "stretch_overlaps")

@@ -241,5 +241,54 @@ pub Migrations is db.Schema {
       "not exists (select 1 from paid_load where ticket_id = old.ticket_id)",
       message: "That pair is already paid.",
     ),
+    // This has to agree with `serials.key`.
+    db.step(
+      "create_key_of_serial",
+      """
+        create function key_of_serial(written text) returns text language sql immutable strict
+        return regexp_replace(
+          regexp_replace(upper(written collate "C"), '[^A-Z0-9]+', '-', 'g'),
+          '(?<![0-9])0+(?=[0-9])|(?<![0-9])-|-(?![0-9])', '', 'g')
+        """,
+    ),
+    // A paper may already have been paid under two spellings, and then neither can be voided. So
+    // the index leaves out the repeats that it finds. Filling in keys has to get past the rules
+    // that keep a paper final, which are off only inside this transaction.
+    db.step(
+      "key_ticket_serials",
+      """
+        alter table ticket
+          add column serial_key text check (serial_key = key_of_serial(serial)),
+          add column is_old_repeat boolean not null default false,
+          disable trigger user;
+        update ticket set serial_key = key_of_serial(serial);
+        update ticket set is_old_repeat = true from (
+          select id, row_number() over (
+            partition by pit_id, serial_key order by sheet_id nulls last, id) as place
+          from ticket left join paid_load on ticket_id = id where voided_by is null) ranked
+        where ranked.id = ticket.id and place > 1;
+        alter table ticket alter column serial_key set not null, enable trigger user;
+        create unique index ticket_key_entered_once on ticket (pit_id, serial_key)
+          where voided_by is null and not is_old_repeat
+        """,
+    ).block_rollback(),
+    db.step(
+      "key_receipt_serials",
+      """
+        alter table receipt
+          add column serial_key text check (serial_key = key_of_serial(serial)),
+          add column is_old_repeat boolean not null default false,
+          disable trigger user;
+        update receipt set serial_key = key_of_serial(serial);
+        update receipt set is_old_repeat = true from (
+          select id, row_number() over (
+            partition by serial_key order by sheet_id nulls last, id) as place
+          from receipt left join paid_load on receipt_id = id where voided_by is null) ranked
+        where ranked.id = receipt.id and place > 1;
+        alter table receipt alter column serial_key set not null, enable trigger user;
+        create unique index receipt_key_entered_once on receipt (serial_key)
+          where voided_by is null and not is_old_repeat
+        """,
+    ).block_rollback(),
   ]
 }

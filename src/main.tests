@@ -159,11 +159,15 @@ test "a day has one rate, which can be replaced or removed" {
 
 data Clerks { pit: TestClient, road: TestClient }
 
+fn add_clerks() -> Clerks {
+  Clerks { pit: add_account("akinyi", :pit_clerk), road: add_account("barasa", :road_clerk) }
+}
+
 fn set_up_job() -> Clerks {
   set_up_road()
   set_up_fleet()
   set_rate("2027-02-01", 500, 85)
-  Clerks { pit: add_account("akinyi", :pit_clerk), road: add_account("barasa", :road_clerk) }
+  add_clerks()
 }
 
 // `at` is a day of February and a time in Kenya, such as "08T14:30".
@@ -215,6 +219,53 @@ test "a serial is entered once, unless its paper was voided" {
     expect clerks.ticket("7", "KDA 123B", "08T09:00").status() == 201
     expect engineer().get("/tickets?serial=7").text_at("items.2.void_reason") == "Miscopied"
     expect engineer().get("/tickets?serial=8").int_at("items.size") == 0
+  })
+}
+
+test "a paper is entered once, however its serial is spelled" {
+  with_server(() => {
+    clerks = set_up_job()
+    for serial in ["D1", "3-12"] { clerks.haul(serial, "KDA 123B", "08T08:00", "08T08:40") }
+    for again in ["d1", "D1 ", " D 1", "D-1", "#D/001.", "3 12", "03 / 012"] {
+      expect clerks.ticket(again, "KDA 123B", "09T08:00").text_at("code") == "serial_taken"
+      expect clerks.receipt(again, "KDA 123B", "09T08:40").text_at("code") == "serial_taken"
+    }
+
+    for disguised in ["\u{FF24}1", "D\u{FF11}", "D1\u{200B}", "D1\t", "?"] {
+      expect clerks.ticket(disguised, "KDA 123B", "09T08:00").status() == 400
+      expect clerks.receipt(disguised, "KDA 123B", "09T08:40").status() == 400
+    }
+
+    expect column("/tickets?serial=d01", "serial") == "D1"
+    expect column("/receipts?serial=3.12", "serial") == "3-12"
+
+    spellings = ["E5", "e5", "E 05"]
+    statuses = tasks.map_index(3, i => clerks.ticket(spellings[i], "KDA 123B", "09T08:00").status())
+    expect statuses.sorted() == [201, 409, 409]
+  })
+}
+
+test "serials that are merely alike are different papers" {
+  with_server(() => {
+    clerks = set_up_job()
+    for serial in [
+      "D", "D0", "D1", "D10", "D100", "D101", "D11", "1D", "3-12", "31-2", "312", "B1", "81",
+    ] {
+      clerks.haul(serial, "KDA 123B", "08T08:00", "08T08:40")
+    }
+  })
+}
+
+type Keystroke = Int where 0 <= it <= 6
+type Keystrokes = List<Keystroke> where it.size <= 19
+
+test "the server and the database give a serial the same key" (
+  before: Keystrokes,
+  after: Keystrokes,
+) {
+  serial = [before, after].map(typed => typed.map(at => "019aZ /"[at..at + 1]).join("")).join("0")
+  with_server(() => {
+    expect add_clerks().receipt(serial, "KDA 123B", "08T08:40").status() == 201
   })
 }
 
@@ -550,6 +601,44 @@ test "a stretch needs gravel until paired loads fill its order, whether paid, pa
 
     expect clerks.ticket("4", "KCS 905M", "10T08:00").status() == 201
     expect column("/reports/gravel-needed", "stretch.name") == "Soko"
+  })
+}
+
+// ## Upgrading
+
+// The first release let in three spellings of one load's serials, and paid the last two.
+const first_release_rows: Sql = """
+  insert into account (name, role) values ('a', 'pit_clerk'), ('b', 'road_clerk');
+  insert into pit (name, chainage_m, track_m) values ('Kambi', 0, 2000), ('Mto', 20000, 1000);
+  insert into stretch (name, from_m, to_m, ordered_m3) values ('Soko', 17000, 19000, 100);
+  insert into trucker (name) values ('Otieno');
+  insert into truck (plate, plate_key, trucker_id, capacity_m3) values ('KDA', 'KDA', 1, 7);
+  insert into ticket (serial, plate, pit_id, left_at, entered_by)
+    select serial, 'KDA', 1, now() - n * interval '1 day', 2
+    from unnest(array['D1', 'd1', 'D1 ']) with ordinality as spelled (serial, n);
+  insert into receipt (serial, plate, chainage_m, tipped_at, entered_by)
+    select serial, plate, 18000, left_at + interval '40 minutes', 3 from ticket order by id;
+  with issued as (
+    insert into sheet (trucker_id, trucker_name, through, total_kes, issued_by)
+    values (1, 'Otieno', '2027-02-27', 1510, 1))
+  insert into paid_load
+    select id, id, 1, left_at, left_at + interval '40 minutes', 1, 1, plate, 'plate', 1, 7, 2, null,
+      3000, 500, 85, 755
+    from ticket where id > 1
+  """
+
+fn after_upgrade(scene: fn()) {
+  test_db.run(main, database.Migrations.steps[..25], inserts: [first_release_rows], scene)
+}
+
+test "an upgrade keeps the papers that were entered twice, and lets no more in" {
+  after_upgrade(() => {
+    clerks = add_clerks()
+    expect column("/tickets?serial=D1", "serial") == "D1 ,d1,D1"
+    expect void("/tickets/1").status() == 204 and void("/receipts/1").status() == 204
+    expect void("/tickets/3").status() == 409 and void("/receipts/3").status() == 409
+    expect clerks.ticket("D1", "KDA", "08T08:00").text_at("code") == "serial_taken"
+    expect clerks.receipt("D1", "KDA", "08T08:40").text_at("code") == "serial_taken"
   })
 }
 

@@ -10,6 +10,7 @@ import server/http { Created, SignedIn }
 import server/verbs { Verbs }
 import ./access { Engineer, PitClerk, RoadClerk }
 import ./api { Added, Paging, Reason }
+import ./rules/serials
 import ./rules/travel { Receipt, Ticket }
 import ./rules/units { Metres }
 
@@ -28,6 +29,9 @@ pub fn add_routes(edit router: http.Router<Text>) {
 type Handwriting = Text
   where not it.is_blank() and it.char_count() <= 40, "must have 1 to 40 characters"
 
+type Serial = Handwriting
+  where serials.is_plain(it), "must have a letter or a digit, and only printable ASCII"
+
 // An earlier time is a slip in the year.
 const earliest_day = Date { year: 2000, month: 1, day: 1 }
 
@@ -41,18 +45,21 @@ fn check_time(written: Moment) {
   }
 }
 
-data NewTicket is Json { serial: Handwriting, plate: Handwriting, pit_id: Int, left_at: Moment }
+data NewTicket is Json { serial: Serial, plate: Handwriting, pit_id: Int, left_at: Moment }
 
 fn add_ticket(clerk: PitClerk, edit tx: Tx, new: NewTicket) -> Created<Added> {
   check_time(new.left_at)
   api.created(tx.execute_one<Added>("""
-    insert into {access.ticket_book(clerk)} (serial, plate, pit_id, left_at, entered_by)
-    values ({new.serial}, {new.plate}, {new.pit_id}, {new.left_at}, {clerk.id}) returning id
+    insert into {access.ticket_book(clerk)}
+      (serial, serial_key, plate, pit_id, left_at, entered_by)
+    values ({new.serial}, {serials.key(new.serial)}, {new.plate}, {new.pit_id}, {new.left_at},
+      {clerk.id})
+    returning id
     """))
 }
 
 data NewReceipt is Json {
-  serial: Handwriting,
+  serial: Serial,
   plate: Handwriting,
   chainage_m: Metres,
   tipped_at: Moment,
@@ -61,8 +68,11 @@ data NewReceipt is Json {
 fn add_receipt(clerk: RoadClerk, edit tx: Tx, new: NewReceipt) -> Created<Added> {
   check_time(new.tipped_at)
   api.created(tx.execute_one<Added>("""
-    insert into {access.receipt_book(clerk)} (serial, plate, chainage_m, tipped_at, entered_by)
-    values ({new.serial}, {new.plate}, {new.chainage_m}, {new.tipped_at}, {clerk.id}) returning id
+    insert into {access.receipt_book(clerk)}
+      (serial, serial_key, plate, chainage_m, tipped_at, entered_by)
+    values ({new.serial}, {serials.key(new.serial)}, {new.plate}, {new.chainage_m}, {new.tipped_at},
+      {clerk.id})
+    returning id
     """))
 }
 
@@ -82,13 +92,15 @@ data Search is http.Query { serial: Handwriting? }
 
 fn list_tickets(caller: SignedIn<Text>, search: Search, paging: Paging) -> Page<TicketRecord> {
   var rows = access.visible_tickets(caller)
-  if search.serial is some(serial) { rows = rows.where("serial = {serial}") }
+  if search.serial is some(serial) { rows = rows.where("serial_key = {serials.key(serial)}") }
+
   db.page<TicketRecord>(rows, "id desc", paging.page())
 }
 
 fn list_receipts(caller: SignedIn<Text>, search: Search, paging: Paging) -> Page<ReceiptRecord> {
   var rows = access.visible_receipts(caller)
-  if search.serial is some(serial) { rows = rows.where("serial = {serial}") }
+  if search.serial is some(serial) { rows = rows.where("serial_key = {serials.key(serial)}") }
+
   db.page<ReceiptRecord>(rows, "id desc", paging.page())
 }
 
