@@ -51,6 +51,6 @@
 - Gravel counts as delivered once its load is paired, even if the pay is held.
 - A change to a pit, closure, authorization, rate or truck applies to every unpaid load, however old.
   So issue sheets before giving a truck a new owner or capacity.
-- A sheet keeps its figures, plates and trucker's name, but shows pits and stretches by their current
-  names. A paid paper can't be voided, nor its hand pair removed. A stretch can't be moved off a paid
-  load, or its order cut to a whole load less than is paid.
+- A sheet keeps the figures, plates and names that it was issued with. A paid paper can't be voided,
+  nor its hand pair removed. A stretch can't be moved off a paid load, or its order cut to a whole
+  load less than is paid.

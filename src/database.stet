@@ -290,5 +290,22 @@ pub Migrations is db.Schema {
           where voided_by is null and not is_old_repeat
         """,
     ).block_rollback(),
+    // Sheets that are already issued keep the names that they show at the upgrade.
+    db.step(
+      "keep_names_on_sheets",
+      """
+        alter table paid_load
+          add column loaded_at_pit text, add column paid_from_pit text, add column stretch text,
+          disable trigger user;
+        update paid_load set
+          loaded_at_pit = (
+            select name from ticket join pit on pit.id = pit_id where ticket.id = ticket_id),
+          paid_from_pit = (select name from pit where id = paid_pit_id),
+          stretch = (select name from stretch where id = stretch_id);
+        alter table paid_load
+          alter column loaded_at_pit set not null, alter column paid_from_pit set not null,
+          alter column stretch set not null, enable trigger user
+        """,
+    ).block_rollback(),
   ]
 }

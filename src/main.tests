@@ -486,13 +486,18 @@ test "later changes leave a sheet as it was, or are refused" {
   with_server(() => {
     _ = set_up_three_loads()
     expect issue_sheets().status() == 201
-    issued = engineer().get("/sheets/1").body
+    views = ["/sheets", "/sheets/1", "/sheets/1/csv"]
+    issued = views.map(path => engineer().get(path).body)
 
     set_rate("2027-02-01", 900, 200)
     add("/closures", `{"pit_id":2,"first_day":"2027-02-01"}`)
     sold = `{"plate":"KDZ 001A","trucker_id":2,"capacity_m3":9}`
     expect engineer().patch("/trucks/1", sold).status() == 204
     expect engineer().patch("/truckers/1", `{"name":"Otieno and Sons"}`).status() == 204
+    expect engineer().patch("/pits/1", `{"name":"Kambi Juu","track_m":9000}`).status() == 204
+    expect engineer().patch("/pits/2", `{"name":"Kambi","chainage_m":0}`).status() == 204
+    expect engineer().patch("/stretches/1", `{"name":"Soko Kuu"}`).status() == 204
+    add("/authorizations", kambi_to_soko.replace("02-10", "02-08"))
     expect void("/tickets/1").status() == 409 and void("/receipts/1").status() == 409
     expect engineer().patch("/stretches/1", `{"to_m":18000}`).status() == 409
     expect engineer().patch("/stretches/1", `{"from_m":18001}`).status() == 409
@@ -501,7 +506,7 @@ test "later changes leave a sheet as it was, or are refused" {
 
     kill()
     start([])
-    expect engineer().get("/sheets/1").body == issued
+    expect views.map(path => engineer().get(path).body) == issued
   })
 }
 
@@ -533,7 +538,8 @@ fn refusal_of_line(ticket_id: Int, receipt_id: Int, later_by: Duration) -> Text 
   refusal_of("""
     insert into paid_load
     select {ticket_id}, {receipt_id}, truck_id, starts_at + {later_by}, ends_at + {later_by},
-      sheet_id, trucker_id, plate, paired_by, stretch_id, volume_m3, paid_pit_id, null, 0, 0, 0, 0
+      sheet_id, trucker_id, plate, paired_by, stretch_id, volume_m3, paid_pit_id, null, 0, 0, 0, 0,
+      loaded_at_pit, paid_from_pit, stretch
     from paid_load where ticket_id = 1
     """)
 }
@@ -639,6 +645,18 @@ test "an upgrade keeps the papers that were entered twice, and lets no more in" 
     expect void("/tickets/3").status() == 409 and void("/receipts/3").status() == 409
     expect clerks.ticket("D1", "KDA", "08T08:00").text_at("code") == "serial_taken"
     expect clerks.receipt("D1", "KDA", "08T08:40").text_at("code") == "serial_taken"
+  })
+}
+
+test "a sheet from before an upgrade keeps its names from then on" {
+  after_upgrade(() => {
+    for path in ["/pits/1", "/pits/2", "/stretches/1"] {
+      expect engineer().patch(path, json.object().put("name", path).finish()).status() == 204
+    }
+
+    expect column("/sheets/1", "loaded_at_pit") == "Kambi,Kambi"
+    expect column("/sheets/1", "paid_from_pit") == "Mto,Mto"
+    expect column("/sheets/1", "stretch") == "Soko,Soko"
   })
 }
 

@@ -119,27 +119,21 @@ data Entry is Json, Row {
   receipt_serial: Text,
   left_at: Moment,
   tipped_at: Moment,
-  loaded_at_pit: Text,
-  paid_from_pit: Text,
-  stretch: Text,
   chainage_m: Int,
   line: Flat<Line>,
 }
 
 data Sheet is Json { heading: Flat<Heading>, items: List<Entry> }
 
+// This only reads rows that the database keeps final, so a sheet always shows the same.
 fn show_sheet(engineer: Engineer, edit tx: Tx, id: Int) -> Sheet {
   heading = error.found(tx.find<Heading>(access.sheets(engineer), id))
   items = tx.all<Entry>("""
     select paid_load.*, ticket.serial as ticket_serial, receipt.serial as receipt_serial,
-      ticket.left_at, receipt.tipped_at, receipt.chainage_m, stretch.name as stretch,
-      loaded.name as loaded_at_pit, paid.name as paid_from_pit
+      ticket.left_at, receipt.tipped_at, receipt.chainage_m
     from {access.paid_loads(engineer)}
     join {access.tickets(engineer)} on ticket.id = paid_load.ticket_id
     join {access.receipts(engineer)} on receipt.id = paid_load.receipt_id
-    join {access.stretches(engineer)} on stretch.id = paid_load.stretch_id
-    join {access.pits(engineer)} loaded on loaded.id = ticket.pit_id
-    join {access.pits(engineer)} paid on paid.id = paid_load.paid_pit_id
     where paid_load.sheet_id = {id}
     order by receipt.tipped_at, receipt.id
     """)
@@ -163,11 +157,11 @@ fn Entry.cells(self, trucker_name: Str) -> List<Text> {
     @receipt_serial,
     travel.local_text(@left_at),
     travel.local_text(@tipped_at),
-    @stretch,
+    line.stretch,
     "{@chainage_m}",
     "{line.volume_m3}",
-    @loaded_at_pit,
-    @paid_from_pit,
+    line.loaded_at_pit,
+    line.paid_from_pit,
     "{line.distance_m}",
     "{line.per_load_kes}",
     "{line.per_km_kes}",

@@ -3,13 +3,14 @@ import format { Flat }
 import json { Json }
 import sql { Row }
 import time { Date }
-import ./pay { JudgedLoad }
+import ./pay { JudgedLoad, Terms }
 import ./settlement { Books }
 import ./travel { PairedBy }
 import ./trips { Trip }
 import ./units { CubicMetres, Kes }
 
-// One load on a sheet. It has its own copy of each figure, which the engineer may later change.
+// One load on a sheet. It has its own copy of each figure and name, which the engineer may later
+// change.
 pub data Line is Json, Row {
   trip: Flat<Trip>,
   trucker_id: Int,
@@ -23,16 +24,24 @@ pub data Line is Json, Row {
   per_load_kes: Kes,
   per_km_kes: Kes,
   amount_kes: Kes,
+  loaded_at_pit: Text,
+  paid_from_pit: Text,
+  stretch: Text,
 }
 
 pub data Draft { trucker_id: Int, lines: List<Line> }
 
 pub fn Draft.total_kes(self) -> Kes { @lines.sum(line => line.amount_kes) }
 
-fn line_due(judged: JudgedLoad, through: Date) -> Line? {
+fn line_due(judged: JudgedLoad, terms: Terms, through: Date) -> Line? {
   :payable(payment) = judged.verdict else return none
   load = judged.load
   if travel.local_day(load.receipt.tipped_at) > through { return none }
+
+  paid_pit = terms.sources.pits.first_where(pit => pit.id == payment.haul.pit_id)
+    else panic("a payment's pit is missing")
+  stretch = terms.stretches.first_where(each => each.id == payment.stretch_id)
+    else panic("a payment's stretch is missing")
 
   Line {
     trip: Flat(load.trip()),
@@ -47,6 +56,9 @@ fn line_due(judged: JudgedLoad, through: Date) -> Line? {
     per_load_kes: payment.rate.per_load_kes,
     per_km_kes: payment.rate.per_km_kes,
     amount_kes: payment.amount_kes,
+    loaded_at_pit: load.pit.name,
+    paid_from_pit: paid_pit.name,
+    stretch: stretch.name,
   }
 }
 
@@ -54,7 +66,7 @@ fn lines_due(books: Books, through: Date) -> List<Line> {
   // No paper is paid twice and no truck's trips overlap, in this pay run or across all of them.
   claim trips.are_all_separate(books.paid.trips + result.map(line => line.trip.value))
 
-  books.settle().loads.filter_map(judged => line_due(judged, through))
+  books.settle().loads.filter_map(judged => line_due(judged, books.terms, through))
 }
 
 fn by_trucker(lines: [Line]) -> List<Draft> {
