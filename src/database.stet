@@ -307,5 +307,19 @@ pub Migrations is db.Schema {
           alter column stretch set not null, enable trigger user
         """,
     ).block_rollback(),
+    // A sheet's total alone wouldn't stop a line that earns nothing from being added to it.
+    db.step(
+      "count_sheet_lines",
+      """
+        alter table sheet add column loads integer, disable trigger user;
+        update sheet set loads = (select count(*) from paid_load where sheet_id = sheet.id);
+        alter table sheet alter column loads set not null, enable trigger user
+        """,
+    ).block_rollback(),
+    db_rules.always(
+      "sheet_gains_no_line",
+      "sheet",
+      "loads = (select count(*) from paid_load where sheet_id = sheet.id)",
+    ),
   ]
 }

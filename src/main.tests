@@ -532,14 +532,17 @@ fn refusal_of(statement: sql.Statement) -> Text {
   "it was accepted"
 }
 
-// Adds a line to the first load's sheet, for the same truck. It earns nothing, so that the sheet
-// still adds up.
-fn refusal_of_line(ticket_id: Int, receipt_id: Int, later_by: Duration) -> Text {
+// Pays a copy of the first load, on a sheet that it adds if need be. The copy earns nothing, so
+// that the sheet still adds up.
+fn refusal_of_line(ticket_id: Int, receipt_id: Int, later_by: Duration, sheet_id: Int = 9) -> Text {
   refusal_of("""
+    with issued as (
+      insert into sheet (id, trucker_id, trucker_name, through, loads, total_kes, issued_by)
+      values ({sheet_id}, 1, 'Me', '2027-02-08', 1, 0, 1) on conflict do nothing)
     insert into paid_load
     select {ticket_id}, {receipt_id}, truck_id, starts_at + {later_by}, ends_at + {later_by},
-      sheet_id, trucker_id, plate, paired_by, stretch_id, volume_m3, paid_pit_id, null, 0, 0, 0, 0,
-      loaded_at_pit, paid_from_pit, stretch
+      {sheet_id}, trucker_id, plate, paired_by, stretch_id, volume_m3, paid_pit_id, null,
+      0, 0, 0, 0, loaded_at_pit, paid_from_pit, stretch
     from paid_load where ticket_id = 1
     """)
 }
@@ -555,10 +558,11 @@ test "the database itself refuses to pay twice, or to alter a sheet" {
     expect refusal_of("update paid_load set plate = 'X'").contains("paid_load_is_final")
     expect refusal_of("delete from paid_load").contains("paid_load_is_kept")
     expect refusal_of("""
-      insert into sheet (trucker_id, trucker_name, through, total_kes, issued_by)
-      values (1, 'Me', '2027-02-08', 5000, 1)
+      insert into sheet (trucker_id, trucker_name, through, loads, total_kes, issued_by)
+      values (1, 'Me', '2027-02-08', 0, 5000, 1)
       """)
       .contains("sheet_adds_up")
+    expect refusal_of_line(3, 3, 41m, sheet_id: 1).contains("sheet_gains_no_line")
     expect refusal_of_line(3, 3, 41m) == "it was accepted"
   })
 }

@@ -80,8 +80,9 @@ fn save(engineer: Engineer, edit tx: Tx, draft: Draft, through: Date) -> Int {
     tx.one<Text>("select name from {access.truckers(engineer)} where id = {draft.trucker_id}")
   )
   sheet_id = row.required(tx.execute_one<Int>("""
-    insert into {access.sheets(engineer)} (trucker_id, trucker_name, through, total_kes, issued_by)
-    values ({draft.trucker_id}, {name}, {through}, {draft.total_kes()},
+    insert into {access.sheets(engineer)}
+      (trucker_id, trucker_name, through, loads, total_kes, issued_by)
+    values ({draft.trucker_id}, {name}, {through}, {draft.lines.size}, {draft.total_kes()},
       {access.account_id(engineer.id)})
     returning id
     """))
