@@ -321,5 +321,25 @@ pub Migrations is db.Schema {
       "sheet",
       "loads = (select count(*) from paid_load where sheet_id = sheet.id)",
     ),
+    // Each of these keys ties an author to a role, which then can't be changed either.
+    db.step(
+      "tie_authors_to_roles",
+      """
+        alter table account add unique (id, role);
+        alter table ticket
+          add column entered_as text not null default 'pit_clerk' check (entered_as = 'pit_clerk'),
+          add constraint ticket_is_by_pit_clerk
+            foreign key (entered_by, entered_as) references account (id, role);
+        alter table receipt
+          add column entered_as text not null default 'road_clerk'
+            check (entered_as = 'road_clerk'),
+          add constraint receipt_is_by_road_clerk
+            foreign key (entered_by, entered_as) references account (id, role);
+        alter table sheet
+          add column issued_as text not null default 'engineer' check (issued_as = 'engineer'),
+          add constraint sheet_is_by_engineer
+            foreign key (issued_by, issued_as) references account (id, role)
+        """,
+    ).ignorable(),
   ]
 }

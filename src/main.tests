@@ -567,6 +567,27 @@ test "the database itself refuses to pay twice, or to alter a sheet" {
   })
 }
 
+test "the database itself keeps each account to its own role's work" {
+  with_server(() => {
+    _ = set_up_three_loads()
+    for author in [1, 3] {
+      expect refusal_of("update ticket set entered_by = {author}").contains("by_pit_clerk")
+    }
+
+    for author in [1, 2] {
+      expect refusal_of("update receipt set entered_by = {author}").contains("by_road_clerk")
+    }
+
+    expect refusal_of("update account set role = 'road_clerk' where id = 2")
+      .contains("by_pit_clerk")
+    expect refusal_of("""
+      insert into sheet (trucker_id, trucker_name, through, loads, total_kes, issued_by)
+      values (1, 'Me', '2027-02-08', 0, 0, 2)
+      """)
+      .contains("sheet_is_by_engineer")
+  })
+}
+
 // ## Reports
 
 test "papers that aren't part of a load are reported, with the reason" {
