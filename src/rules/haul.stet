@@ -56,6 +56,17 @@ spec fn authorizes(permit: Authorization, delivery: Delivery) -> Bool {
     and permit.first_day <= delivery.day <= permit.last_day
 }
 
+spec fn is_authorized(delivery: Delivery, sources: Sources) -> Bool {
+  any permit in sources.authorizations { authorizes(permit, delivery) }
+}
+
+spec fn has_open_pit_within(distance_m: Int, delivery: Delivery, sources: Sources) -> Bool {
+  any pit in sources.pits {
+    is_approved_and_open(pit, sources.closures, delivery.day)
+      and pit.distance_to(delivery.chainage_m) <= distance_m
+  }
+}
+
 fn Closure.covers(self, day: Date) -> Bool {
   if @last_day is some(last) { @first_day <= day <= last } else { @first_day <= day }
 }
@@ -73,38 +84,42 @@ fn Authorization.covers(self, delivery: Delivery) -> Bool {
     and @first_day <= delivery.day <= @last_day
 }
 
-// Returns none if the load needs an authorization, because no approved pit was open within the
-// distance that the truck drove.
+// An authorized load is paid from its own pit. Any other is paid from an approved pit that was
+// open, and no such pit is nearer.
+pub spec fn is_right_haul(haul: Haul, delivery: Delivery, sources: Sources) -> Bool {
+  (day, chainage_m) = (delivery.day, delivery.chainage_m)
+  if is_authorized(delivery, sources) {
+    haul.pit_id == delivery.pit.id
+      and haul.distance_m == delivery.pit.distance_to(chainage_m)
+      and any permit in sources.authorizations {
+        authorizes(permit, delivery) and haul.authorization_id == permit.id
+      }
+  } else {
+    is_from_open_pit = any pit in sources.pits {
+      is_approved_and_open(pit, sources.closures, day)
+        and haul.pit_id == pit.id
+        and haul.distance_m == pit.distance_to(chainage_m)
+    }
+
+    is_from_open_pit
+      and not has_open_pit_within(haul.distance_m - 1, delivery, sources)
+      and haul.authorization_id is none
+  }
+}
+
+// The load isn't authorized, and no approved pit was open within the distance that it was driven.
+pub spec fn needs_authorization(delivery: Delivery, sources: Sources) -> Bool {
+  driven_m = delivery.pit.distance_to(delivery.chainage_m)
+  not is_authorized(delivery, sources) and not has_open_pit_within(driven_m, delivery, sources)
+}
+
 pub fn Sources.paid_haul(self, delivery: Delivery) -> Haul? {
-  spec driven_m = delivery.pit.distance_to(delivery.chainage_m)
-  spec is_authorized = any permit in @authorizations { authorizes(permit, delivery) }
+  claim if result is some(haul) { is_right_haul(haul, delivery, self) }
+  claim (result is none) == needs_authorization(delivery, self)
 
   // Nobody is paid for more distance than they drove.
-  claim if result is some(haul) { haul.distance_m <= driven_m }
-
-  // An authorized load is paid from its own pit.
-  claim if is_authorized {
-    result is some(haul) and haul.pit_id == delivery.pit.id and haul.distance_m == driven_m
-  }
-
-  // Any other is paid from an approved pit that was open,
-  claim if not is_authorized and result is some(haul) {
-    any pit in @pits {
-      is_approved_and_open(pit, @closures, delivery.day)
-        and haul.pit_id == pit.id
-        and haul.distance_m == pit.distance_to(delivery.chainage_m)
-    }
-  }
-
-  // and no such pit is nearer. It goes unpaid only if they are all further than the truck drove.
-  claim every pit in @pits {
-    if not is_authorized and is_approved_and_open(pit, @closures, delivery.day) {
-      if result is some(haul) {
-        haul.distance_m <= pit.distance_to(delivery.chainage_m)
-      } else {
-        driven_m < pit.distance_to(delivery.chainage_m)
-      }
-    }
+  claim if result is some(haul) {
+    haul.distance_m <= delivery.pit.distance_to(delivery.chainage_m)
   }
 
   driven = Haul {

@@ -30,15 +30,7 @@ pub data Payment { stretch_id: Int, haul: Haul, rate: Rate, amount_kes: Kes }
 pub type Verdict = payable(Payment) | held(Hold)
 pub data JudgedLoad { load: Load, verdict: Verdict }
 
-fn rate_on(rates: [Rate], day: Date) -> Rate? {
-  rates.filter(rate => rate.first_day <= day).max_by(rate => rate.first_day)
-}
-
-fn Rate.amount_for(self, distance_m: Distance) -> Kes {
-  haulage = Kes(@per_km_kes).mul_div(distance_m, 1000, :half_up)
-    else panic("prices and distances are small")
-  @per_load_kes + haulage
-}
+// ## What makes a verdict right
 
 // The payment has the latest rate to have begun, and the amount that its distance comes to at that
 // rate, to the nearest cent.
@@ -51,6 +43,105 @@ spec fn is_rightly_priced(payment: Payment, load: Load, terms: Terms) -> Bool {
     and not terms.rates.any(later => rate.first_day < later.first_day <= day)
 }
 
+// The distance rule goes by the load's own pit, its ticket's day and its receipt's chainage.
+spec fn delivery_of(load: Load, stretch_id: Int) -> Delivery {
+  Delivery {
+    pit: load.pit,
+    day: travel.local_day(load.ticket.left_at),
+    stretch_id,
+    chainage_m: load.receipt.chainage_m,
+  }
+}
+
+// The payment has the right price and distance, which is no more than the truck drove.
+pub spec fn is_earned(payment: Payment, load: Load, terms: Terms) -> Bool {
+  is_rightly_priced(payment, load, terms)
+    and haul.is_right_haul(payment.haul, delivery_of(load, payment.stretch_id), terms.sources)
+    and payment.haul.distance_m <= load.pit.distance_to(load.receipt.chainage_m)
+}
+
+pub spec fn was_tipped_on(load: Load, stretch: Stretch) -> Bool {
+  stretch.from_m <= load.receipt.chainage_m < stretch.to_m
+}
+
+// Volumes in specs are in hundredths of a cubic metre.
+pub spec fn payable_volume(judged: JudgedLoad, stretch_id: Int) -> Int {
+  is_counted = judged.verdict is :payable(payment) and payment.stretch_id == stretch_id
+  if is_counted { judged.load.truck.capacity_m3.units } else { 0 }
+}
+
+pub spec fn credited_volume(
+  paid: Map<Int, CubicMetres>,
+  loads: [JudgedLoad],
+  stretch_id: Int,
+) -> Int {
+  (paid.get(stretch_id) else 0).units + loads.sum(judged => payable_volume(judged, stretch_id))
+}
+
+pub spec fn has_room(stretch: Stretch, paid: Map<Int, CubicMetres>, earlier: [JudgedLoad]) -> Bool {
+  credited_volume(paid, earlier, stretch.id) < stretch.ordered_m3.units
+}
+
+// A payable load is charged to the stretch where it was tipped, whose order the paid and earlier
+// loads haven't filled. A held load's reason is true.
+pub spec fn is_right_verdict(
+  verdict: Verdict,
+  load: Load,
+  terms: Terms,
+  paid: Map<Int, CubicMetres>,
+  earlier: [JudgedLoad],
+) -> Bool {
+  match verdict {
+    :payable(payment) => is_earned(payment, load, terms) and any stretch in terms.stretches {
+      stretch.id == payment.stretch_id
+        and was_tipped_on(load, stretch)
+        and has_room(stretch, paid, earlier)
+    }
+    :held(:outside_stretches) => every stretch in terms.stretches {
+      not was_tipped_on(load, stretch)
+    }
+    :held(:pit_not_authorized) => any stretch in terms.stretches {
+      was_tipped_on(load, stretch)
+        and haul.needs_authorization(delivery_of(load, stretch.id), terms.sources)
+    }
+    :held(:no_rate) => every rate in terms.rates {
+      travel.local_day(load.ticket.left_at) < rate.first_day
+    }
+    :held(:order_filled) => any stretch in terms.stretches {
+      was_tipped_on(load, stretch) and not has_room(stretch, paid, earlier)
+    }
+  }
+}
+
+// An order goes to the loads that were tipped first, so they are judged in that order.
+pub spec fn are_rightly_judged(
+  loads: [JudgedLoad],
+  terms: Terms,
+  paid: Map<Int, CubicMetres>,
+) -> Bool {
+  is_in_order = every j in 0..loads.size {
+    every i in 0..j {
+      loads[i].load.receipt.tipped_at <= loads[j].load.receipt.tipped_at
+    }
+  }
+
+  is_in_order and every at, judged in loads {
+    is_right_verdict(judged.verdict, judged.load, terms, paid, loads[..at])
+  }
+}
+
+// ## Judging
+
+fn rate_on(rates: [Rate], day: Date) -> Rate? {
+  rates.filter(rate => rate.first_day <= day).max_by(rate => rate.first_day)
+}
+
+fn Rate.amount_for(self, distance_m: Distance) -> Kes {
+  haulage = Kes(@per_km_kes).mul_div(distance_m, 1000, :half_up)
+    else panic("prices and distances are small")
+  @per_load_kes + haulage
+}
+
 fn Terms.haul_for(self, load: Load, stretch_id: Int) -> Haul? {
   (day, chainage_m) = (travel.local_day(load.ticket.left_at), load.receipt.chainage_m)
   @sources.paid_haul(Delivery { pit: load.pit, day, stretch_id, chainage_m })
@@ -58,11 +149,7 @@ fn Terms.haul_for(self, load: Load, stretch_id: Int) -> Haul? {
 
 // `credited` is the volume of the paid and payable loads before this one, by stretch.
 fn Terms.judge(self, load: Load, credited: Map<Int, CubicMetres>) -> Verdict {
-  claim if result is :payable(payment) { is_rightly_priced(payment, load, self) }
-  claim if result is :payable(payment) { @haul_for(load, payment.stretch_id) == payment.haul }
-  claim if result is :payable(payment) {
-    has_room(@stretches, payment.stretch_id, load, (credited.get(payment.stretch_id) else 0).units)
-  }
+  claim is_right_verdict(result, load, self, credited, [])
 
   (day, chainage_m) = (travel.local_day(load.ticket.left_at), load.receipt.chainage_m)
   stretch =
@@ -79,41 +166,10 @@ fn Terms.judge(self, load: Load, credited: Map<Int, CubicMetres>) -> Verdict {
   })
 }
 
-// The load was tipped on this stretch, and its order is still unfilled after the earlier loads.
-// Volumes in specs are in hundredths of a cubic metre.
-spec fn has_room(stretches: [Stretch], stretch_id: Int, load: Load, earlier: Int) -> Bool {
-  any stretch in stretches {
-    stretch.id == stretch_id
-      and stretch.from_m <= load.receipt.chainage_m < stretch.to_m
-      and earlier < stretch.ordered_m3.units
-  }
-}
-
-spec fn payable_volume(judged: JudgedLoad, stretch_id: Int) -> Int {
-  is_counted = judged.verdict is :payable(payment) and payment.stretch_id == stretch_id
-  if is_counted { judged.load.truck.capacity_m3.units } else { 0 }
-}
-
-spec fn credited_volume(paid: Map<Int, CubicMetres>, loads: [JudgedLoad], stretch_id: Int) -> Int {
-  (paid.get(stretch_id) else 0).units + loads.sum(judged => payable_volume(judged, stretch_id))
-}
-
-// An order goes to the loads that were tipped first, so the result is in that order. `paid` is the
-// volume on issued sheets, by stretch.
+// `paid` is the volume on issued sheets, by stretch.
 pub fn Terms.judge_all(self, loads: [Load], paid: Map<Int, CubicMetres>) -> List<JudgedLoad> {
   claim is_permutation(result.map(judged => judged.load), loads)
-  claim every at, judged in result {
-    if judged.verdict is :payable(payment) {
-      is_rightly_priced(payment, judged.load, self)
-        and @haul_for(judged.load, payment.stretch_id) == payment.haul
-        and has_room(
-          @stretches,
-          payment.stretch_id,
-          judged.load,
-          credited_volume(paid, result[..at], payment.stretch_id),
-        )
-    }
-  }
+  claim are_rightly_judged(result, self, paid)
 
   in_order = loads.sorted_by(load => (load.receipt.tipped_at, load.receipt.id))
   var judged = List<JudgedLoad>(), credited = copy paid

@@ -22,7 +22,14 @@ pub data Receipt is Json, Row {
 // Kenya has no daylight saving.
 const east_africa_offset = 3h
 
-pub fn local_day(at: Moment) -> Date { time.date(at + east_africa_offset) }
+pub fn local_day(at: Moment) -> Date {
+  // A day begins at 21:00 UTC on the day before. The calendar ends after some 8,000 years.
+  claim if 0 <= at.micros() < 253_000_000_000_000_000 {
+    result.start_of_day() - 3h <= at < result.start_of_day() + 21h
+  }
+
+  time.date(at + east_africa_offset)
+}
 
 // As a clerk would write it, such as "2027-02-08 14:30".
 pub fn local_text(at: Moment) -> Text {
