@@ -6,7 +6,7 @@ import ./haul { Distance, Pit }
 import ./itinerary { Candidate }
 import ./plates { Reading, Register, Truck }
 import ./travel { Load, Receipt, Ticket }
-import ./trips { Logbook }
+import ./trips { Logbook, Trip }
 
 // The engineer's ruling that two papers are one load, whatever their plates and times say.
 pub data HandPair is Json, Row { ticket_id: Int, receipt_id: Int, truck_id: Int }
@@ -147,9 +147,19 @@ fn Lookup.why_unpaired(self, plate: Str, overlaps: Bool) -> WhyUnpaired {
   if @register.identify(plate) is none { :unknown_truck } else { :no_match }
 }
 
+pub spec fn tickets_left(papers: Papers, used: [Trip]) -> [Ticket] {
+  papers.tickets.filter(ticket => not used.any(trip => trip.ticket_id == ticket.id))
+}
+
+pub spec fn receipts_left(papers: Papers, used: [Trip]) -> [Receipt] {
+  papers.receipts.filter(receipt => not used.any(trip => trip.receipt_id == receipt.id))
+}
+
 // `logbook` comes with the trips that are already paid, and gains one for each load.
 pub fn pair(edit logbook: Logbook, papers: Papers, trucks: [Truck], pits: [Pit]) -> Pairing {
   claim logbook.trips == old logbook.trips + result.loads.map(load => load.trip())
+  claim result.unpaired_tickets.map(left => left.ticket) == tickets_left(papers, logbook.trips)
+  claim result.unpaired_receipts.map(left => left.receipt) == receipts_left(papers, logbook.trips)
 
   lookup = Lookup(trucks, pits)
   (by_hand, by_plate) = (proposed_by_engineer(papers, lookup), proposed_by_plate(papers, lookup))

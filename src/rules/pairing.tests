@@ -1,5 +1,4 @@
 import ./samples { kambi, minute, receipt, ticket, trucks }
-import ./trips { Trip }
 
 fn paired(tickets: [Ticket], receipts: [Receipt], hand_pairs: [HandPair] = []) -> Pairing {
   var logbook = Logbook()

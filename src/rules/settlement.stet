@@ -17,7 +17,15 @@ pub data Settlement {
 }
 
 pub fn Books.settle(self) -> Settlement {
-  claim trips.are_all_separate(@paid.trips + result.loads.map(judged => judged.load.trip()))
+  spec credited = @paid.trips + result.loads.map(judged => judged.load.trip())
+  claim trips.are_all_separate(credited)
+
+  // No paper goes missing: those that are part of no load, and only those, are listed as unpaired.
+  claim result.unpaired_tickets.map(left => left.ticket) == pairing.tickets_left(@papers, credited)
+  claim result.unpaired_receipts.map(left => left.receipt)
+    == pairing.receipts_left(@papers, credited)
+
+  claim pay.are_rightly_judged(result.loads, @terms, @paid.volumes)
 
   var logbook = Logbook()
   for trip in @paid.trips {
@@ -29,10 +37,40 @@ pub fn Books.settle(self) -> Settlement {
 
   // The logbook holds the paid trips and then the loads', which judging only reorders.
   prove identical(logbook.trips, @paid.trips + paired.loads.map(load => load.trip()))
+  prove is_permutation(
+    loads.map(judged => judged.load.trip()),
+    paired.loads.map(load => load.trip()),
+  ) by {
+    permutation_map(loads.map(judged => judged.load), paired.loads, load => load.trip())
+    prove identical(
+      loads.map(judged => judged.load.trip()),
+      loads.map(judged => judged.load).map(load => load.trip()),
+    )
+  }
+
+  proof same_papers_are_left(
+    @papers,
+    logbook.trips,
+    @paid.trips + loads.map(judged => judged.load.trip()),
+  )
 
   Settlement {
     loads,
     unpaired_tickets: paired.unpaired_tickets,
     unpaired_receipts: paired.unpaired_receipts,
+  }
+}
+
+proof fn same_papers_are_left(papers: Papers, used: [Trip], reordered: [Trip]) {
+  require is_permutation(used, reordered)
+  claim pairing.tickets_left(papers, used) == pairing.tickets_left(papers, reordered)
+  claim pairing.receipts_left(papers, used) == pairing.receipts_left(papers, reordered)
+
+  prove every id: Int {
+    used.any(trip => trip.ticket_id == id) == reordered.any(trip => trip.ticket_id == id)
+  }
+
+  prove every id: Int {
+    used.any(trip => trip.receipt_id == id) == reordered.any(trip => trip.receipt_id == id)
   }
 }

@@ -44,6 +44,8 @@ pub type Logbook {
       and @by_truck.get(trip.truck_id) is some(own)
       and own.has(trip)
   }
+  claim every id in @ticket_ids { @trips.any(trip => trip.ticket_id == id) }
+  claim every id in @receipt_ids { @trips.any(trip => trip.receipt_id == id) }
 
 pub fn Logbook.new() -> Logbook { Logbook {} }
 
