@@ -32,6 +32,8 @@ data Choice { fit: Fit = Fit {}, before: Size? = none }
 // Returns the loads that fit best without overlapping, by weighted interval scheduling. Two loads
 // that share a paper overlap at its time, so no paper is chosen twice.
 pub fn likeliest(take candidates: List<Candidate>) -> List<Load> {
+  claim every load in result { (old candidates).any(candidate => candidate.load == load) }
+
   candidates.sort_by(candidate => candidate.load.trip().ends_at)
   trips = candidates.map(candidate => candidate.load.trip())
 

@@ -26,10 +26,36 @@ pub data Pairing {
   unpaired_receipts: List<UnpairedReceipt>,
 }
 
+// The load is made of these records, and its pit is its ticket's. Either the engineer paired it, or
+// its travel time is plausible.
+pub spec fn is_on_record(load: Load, papers: Papers, trucks: [Truck], pits: [Pit]) -> Bool {
+  ruling = HandPair {
+    ticket_id: load.ticket.id,
+    receipt_id: load.receipt.id,
+    truck_id: load.truck.id,
+  }
+
+  papers.tickets.has(load.ticket)
+    and papers.receipts.has(load.receipt)
+    and trucks.has(load.truck)
+    and pits.has(load.pit)
+    and load.pit.id == load.ticket.pit_id
+    and if load.paired_by is :engineer {
+      papers.hand_pairs.has(ruling)
+    } else {
+      travel.is_plausible(load.ticket, load.pit, load.receipt)
+    }
+}
+
 // The database's foreign keys ensure that the ids which rows refer to are here.
 type Lookup { register: Register, trucks: Map<Int, Truck>, pits: Map<Int, Pit> }
+  claim every id, truck in @trucks { truck.id == id }
+  claim every id, pit in @pits { pit.id == id }
 
 fn Lookup.new(trucks: [Truck], pits: [Pit]) -> Lookup {
+  claim every _, truck in result.trucks { trucks.has(truck) }
+  claim every _, pit in result.pits { pits.has(pit) }
+
   Lookup {
     register: Register(trucks),
     trucks: Map.of(trucks, truck => (truck.id, truck)),
@@ -40,7 +66,15 @@ fn Lookup.new(trucks: [Truck], pits: [Pit]) -> Lookup {
 fn Lookup.truck(self, id: Int) -> Truck { @trucks.get(id) else panic("a truck is missing") }
 fn Lookup.pit(self, id: Int) -> Pit { @pits.get(id) else panic("a ticket's pit is missing") }
 
+spec fn Lookup.backs(self, load: Load, papers: Papers) -> Bool {
+  is_on_record(load, papers, [load.truck], [load.pit])
+    and @trucks.get(load.truck.id) == load.truck
+    and @pits.get(load.pit.id) == load.pit
+}
+
 fn proposed_by_engineer(papers: Papers, lookup: Lookup) -> List<Load> {
+  claim every load in result { lookup.backs(load, papers) }
+
   papers.hand_pairs.map(pair => {
     ticket = papers.tickets.first_where(paper => paper.id == pair.ticket_id)
       else panic("a hand pair's ticket is missing")
@@ -61,6 +95,15 @@ fn proposed_for(
   departures: [Departure],
   lookup: Lookup,
 ) -> List<Candidate> {
+  claim every candidate in result {
+    load = candidate.load
+    departures.any(left => left.ticket == load.ticket and left.pit == load.pit)
+      and load.receipt == receipt
+      and lookup.trucks.get(reading.truck_id) == load.truck
+      and load.paired_by != :engineer
+      and travel.is_plausible(load.ticket, load.pit, receipt)
+  }
+
   departures.filter_map(left => {
     if not left.is_exact and not reading.is_exact { return none }
     if not travel.is_plausible(left.ticket, left.pit, receipt) { return none }
@@ -81,6 +124,8 @@ fn proposed_for(
 
 // Narrows a truck's departures, which are in order of time, to the few that are worth comparing.
 fn around(receipt: Receipt, departures: [Departure], lookup: Lookup) -> [Departure] {
+  claim every left in result { departures.has(left) }
+
   var furthest_m: Distance = 0
   for _, pit in lookup.pits {
     furthest_m = max(furthest_m, pit.distance_to(receipt.chainage_m))
@@ -94,11 +139,19 @@ fn around(receipt: Receipt, departures: [Departure], lookup: Lookup) -> [Departu
 
 // Every load that the papers could be, apart from those papers that the engineer has ruled on.
 fn proposed_by_plate(papers: Papers, lookup: Lookup) -> List<Candidate> {
+  claim every candidate in result { lookup.backs(candidate.load, papers) }
+
   ruled_tickets = Set.of(papers.hand_pairs.map(pair => pair.ticket_id))
   ruled_receipts = Set.of(papers.hand_pairs.map(pair => pair.receipt_id))
 
   var by_truck = Map<Int, List<Departure>>()
   for ticket in papers.tickets.sorted_by(paper => paper.left_at) {
+    invariant every _, departures in by_truck {
+      every left in departures {
+        papers.tickets.has(left.ticket) and lookup.pits.get(left.ticket.pit_id) == left.pit
+      }
+    }
+
     if ruled_tickets.has(ticket.id) { continue }
     reading = lookup.register.identify(ticket.plate) else continue
     departure = Departure { ticket, pit: lookup.pit(ticket.pit_id), is_exact: reading.is_exact }
@@ -107,6 +160,8 @@ fn proposed_by_plate(papers: Papers, lookup: Lookup) -> List<Candidate> {
 
   var proposed = List<Candidate>()
   for receipt in papers.receipts {
+    invariant every candidate in proposed { lookup.backs(candidate.load, papers) }
+
     if ruled_receipts.has(receipt.id) { continue }
     reading = lookup.register.identify(receipt.plate) else continue
     departures = by_truck.get(reading.truck_id) else continue
@@ -118,8 +173,12 @@ fn proposed_by_plate(papers: Papers, lookup: Lookup) -> List<Candidate> {
 
 // Each truck's likeliest loads, in the time that the logbook leaves it.
 fn likeliest(proposed: [Candidate], logbook: Logbook) -> List<Load> {
+  claim every load in result { proposed.any(candidate => candidate.load == load) }
+
   var by_truck = Map<Int, List<Candidate>>()
   for candidate in proposed {
+    invariant every _, own in by_truck { own.all(kept => proposed.has(kept)) }
+
     if logbook.is_truck_busy(candidate.load.trip()) { continue }
     by_truck.get_or_insert(candidate.load.truck.id, []).push(candidate)
   }
@@ -133,6 +192,7 @@ fn likeliest(proposed: [Candidate], logbook: Logbook) -> List<Load> {
 // use a paper twice, or overlap two trips.
 fn credit_in_order(edit logbook: Logbook, proposed: [Load]) -> List<Load> {
   claim logbook.trips == old logbook.trips + result.map(load => load.trip())
+  claim every load in result { proposed.has(load) }
 
   var loads = List<Load>()
   for load in proposed {
@@ -158,6 +218,7 @@ pub spec fn receipts_left(papers: Papers, used: [Trip]) -> [Receipt] {
 // `logbook` comes with the trips that are already paid, and gains one for each load.
 pub fn pair(edit logbook: Logbook, papers: Papers, trucks: [Truck], pits: [Pit]) -> Pairing {
   claim logbook.trips == old logbook.trips + result.loads.map(load => load.trip())
+  claim every load in result.loads { is_on_record(load, papers, trucks, pits) }
   claim result.unpaired_tickets.map(left => left.ticket) == tickets_left(papers, logbook.trips)
   claim result.unpaired_receipts.map(left => left.receipt) == receipts_left(papers, logbook.trips)
 

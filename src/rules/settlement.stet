@@ -25,6 +25,10 @@ pub fn Books.settle(self) -> Settlement {
   claim result.unpaired_receipts.map(left => left.receipt)
     == pairing.receipts_left(@papers, credited)
 
+  claim every judged in result.loads {
+    pairing.is_on_record(judged.load, @papers, @trucks, @terms.sources.pits)
+  }
+
   claim pay.are_rightly_judged(result.loads, @terms, @paid.volumes)
 
   var logbook = Logbook()

@@ -51,6 +51,13 @@ pub fn Ticket.due_by(self, distance_m: Distance) -> Moment {
 }
 
 pub fn is_plausible(ticket: Ticket, pit: Pit, receipt: Receipt) -> Bool {
+  // A metre takes 60 ms at 60 km/h, and 360 ms at 10 km/h.
+  spec driven_m = pit.distance_to(receipt.chainage_m)
+  claim result
+    == (ticket.left_at + 60ms * driven_m - 10m
+      <= receipt.tipped_at
+      <= ticket.left_at + 360ms * driven_m + 40m)
+
   distance_m = pit.distance_to(receipt.chainage_m)
   earliest = ticket.left_at + fastest_drive(distance_m) - watch_error
   earliest <= receipt.tipped_at <= ticket.due_by(distance_m)
