@@ -1,8 +1,11 @@
 // Turns the payable loads into a payment sheet for each trucker.
+part proofs/payroll
+
 import format { Flat }
 import json { Json }
 import sql { Row }
 import time { Date }
+import ./pairing
 import ./pay { JudgedLoad, Terms }
 import ./settlement { Books }
 import ./travel { PairedBy }
@@ -33,7 +36,56 @@ pub data Draft { trucker_id: Int, lines: List<Line> }
 
 pub fn Draft.total_kes(self) -> Kes { @lines.sum(line => line.amount_kes) }
 
+// ## What makes a pay run right
+
+// The load is payable, and was tipped by the end of that day.
+spec fn is_due(judged: JudgedLoad, through: Date) -> Bool {
+  judged.verdict is :payable(_) and travel.local_day(judged.load.receipt.tipped_at) <= through
+}
+
+// The line has this payable load's papers, owner, figures and names.
+spec fn is_line_for(line: Line, judged: JudgedLoad, terms: Terms) -> Bool {
+  :payable(payment) = judged.verdict else return false
+  (load, truck) = (judged.load, judged.load.truck)
+  line.trip.value == load.trip()
+    and line.trucker_id == truck.trucker_id
+    and line.plate == truck.plate
+    and line.paired_by == load.paired_by
+    and line.stretch_id == payment.stretch_id
+    and line.volume_m3.units == truck.capacity_m3.units
+    and line.paid_pit_id == payment.haul.pit_id
+    and line.authorization_id == payment.haul.authorization_id
+    and line.distance_m == payment.haul.distance_m
+    and line.per_load_kes.units == payment.rate.per_load_kes.units
+    and line.per_km_kes.units == payment.rate.per_km_kes.units
+    and line.amount_kes == payment.amount_kes
+    and line.loaded_at_pit == load.pit.name
+    and terms.sources.pits.any(pit => pit.id == line.paid_pit_id and pit.name == line.paid_from_pit)
+    and terms.stretches.any(each => each.id == line.stretch_id and each.name == line.stretch)
+}
+
+spec fn volume_on(lines: [Line], stretch_id: Int) -> Int {
+  lines.sum(line => if line.stretch_id == stretch_id { line.volume_m3.units } else { 0 })
+}
+
+// Without one of these lines, the stretch's order would be unfilled.
+spec fn stops_at_order(lines: [Line], stretch_id: Int, books: Books) -> Bool {
+  total = (books.paid.volumes.get(stretch_id) else 0).units + volume_on(lines, stretch_id)
+  any last in lines {
+    last.stretch_id == stretch_id and any stretch in books.terms.stretches {
+      stretch.id == stretch_id and total - last.volume_m3.units < stretch.ordered_m3.units
+    }
+  }
+}
+
+spec fn all_lines(sheets: [Draft]) -> [Line] { sheets.flat_map(draft => draft.lines) }
+
+// ## Drafting
+
 fn line_due(judged: JudgedLoad, terms: Terms, through: Date) -> Line? {
+  claim (result is not none) == is_due(judged, through)
+  claim if result is some(line) { is_line_for(line, judged, terms) }
+
   :payable(payment) = judged.verdict else return none
   load = judged.load
   if travel.local_day(load.receipt.tipped_at) > through { return none }
@@ -65,8 +117,15 @@ fn line_due(judged: JudgedLoad, terms: Terms, through: Date) -> Line? {
 fn lines_due(books: Books, through: Date) -> List<Line> {
   // No paper is paid twice and no truck's trips overlap, in this pay run or across all of them.
   claim trips.are_all_separate(books.paid.trips + result.map(line => line.trip.value))
+  claim match_up(result, books.settle().loads, books.terms, through)
 
-  books.settle().loads.filter_map(judged => line_due(judged, books.terms, through))
+  loads = books.settle().loads
+  lines = loads.filter_map(judged => line_due(judged, books.terms, through))
+  prove every id: Int { volume_on(lines, id) == due_volume(loads, through, id) } by {
+    lines_have_due_volume(loads, books.terms, through, id)
+  }
+
+  lines
 }
 
 fn by_trucker(lines: [Line]) -> List<Draft> {
@@ -80,6 +139,7 @@ fn by_trucker(lines: [Line]) -> List<Draft> {
   }
 
   claim result.all_distinct(draft => draft.trucker_id)
+  claim every draft in result { not draft.lines.is_empty() }
 
   groups = lines.group_by(line => line.trucker_id)
   groups.map((trucker_id, own) => Draft { trucker_id, lines: own })
@@ -88,5 +148,54 @@ fn by_trucker(lines: [Line]) -> List<Draft> {
 // Every trucker is paid at once. If one could be paid first, their later loads would take the room
 // in an order that another's earlier loads had earned.
 pub fn drafts(books: Books, through: Date) -> List<Draft> {
-  by_trucker(lines_due(books, through)).sorted_by(draft => draft.trucker_id)
+  spec lines = all_lines(result)
+  spec loads = books.settle().loads
+
+  // No paper is paid twice and no truck's trips overlap, in this pay run or across all of them.
+  claim trips.are_all_separate(books.paid.trips + lines.map(line => line.trip.value))
+
+  // Each line pays a due load that is on record, for the right distance, at the right price, and
+  // against an unfilled order.
+  claim every line in lines {
+    any at, judged in loads {
+      is_line_for(line, judged, books.terms)
+        and is_due(judged, through)
+        and pairing.is_on_record(judged.load, books.papers, books.trucks, books.terms.sources.pits)
+        and pay.is_right_verdict(
+          judged.verdict,
+          judged.load,
+          books.terms,
+          books.paid.volumes,
+          loads[..at],
+        )
+    }
+  }
+
+  // No load that is due goes unpaid.
+  claim every judged in loads {
+    if is_due(judged, through) { lines.any(line => is_line_for(line, judged, books.terms)) }
+  }
+
+  // All of the sheets together never pay for a whole load more than a stretch's order.
+  claim every line in lines { stops_at_order(lines, line.stretch_id, books) }
+
+  // A trucker who is owed gets one sheet, which has nobody else's loads.
+  claim result.all_distinct(draft => draft.trucker_id)
+  claim every draft in result {
+    not draft.lines.is_empty() and draft.lines.all(line => line.trucker_id == draft.trucker_id)
+  }
+
+  due = lines_due(books, through)
+  sheets = by_trucker(due).sorted_by(draft => draft.trucker_id)
+
+  spec dealt = all_lines(sheets)
+  spec settled = books.settle().loads
+  proof dealing_reorders(sheets, due)
+  proof reordered_lines_are_separate(books.paid.trips, due, dealt)
+  proof reordered_lines_match_up(due, dealt, settled, books.terms, through)
+  prove every line in dealt { stops_at_order(dealt, line.stretch_id, books) } by {
+    last_line_had_room(dealt, settled, books, through, line.stretch_id)
+  }
+
+  sheets
 }

@@ -1,0 +1,133 @@
+// The lemmas behind the claims of `drafts`.
+part of payroll
+
+// ## Dealing the lines out to sheets only reorders them
+
+spec fn has_own_lines(sheets: [Draft], lines: [Line]) -> Bool {
+  sheets.all_distinct(draft => draft.trucker_id) and every draft in sheets {
+    draft.lines == lines.filter(line => line.trucker_id == draft.trucker_id)
+  }
+}
+
+proof fn line_is_dealt_once(sheets: [Draft], lines: [Line], line: Line) {
+  require has_own_lines(sheets, lines)
+  claim all_lines(sheets).count_of(line)
+    == if sheets.any(draft => draft.trucker_id == line.trucker_id) {
+      lines.count_of(line)
+    } else {
+      0
+    }
+
+  if sheets.last() is some(last) {
+    others = sheets[..sheets.size - 1]
+    line_is_dealt_once(others, lines, line)
+    prove identical(all_lines(sheets), all_lines(others) + last.lines)
+    prove last.lines.count_of(line)
+      == if last.trucker_id == line.trucker_id { lines.count_of(line) } else { 0 }
+    prove not others.any(draft => draft.trucker_id == last.trucker_id)
+  }
+}
+
+proof fn dealing_reorders(sheets: [Draft], lines: [Line]) {
+  require has_own_lines(sheets, lines)
+  require every line in lines { sheets.any(draft => draft.trucker_id == line.trucker_id) }
+  claim is_permutation(all_lines(sheets), lines)
+
+  prove every line in all_lines(sheets) + lines {
+    all_lines(sheets).count_of(line) == lines.count_of(line)
+  } by {
+    line_is_dealt_once(sheets, lines, line)
+  }
+}
+
+// ## The lines match the due loads, in any order
+
+spec fn due_volume(loads: [JudgedLoad], through: Date, stretch_id: Int) -> Int {
+  loads.sum(judged => if is_due(judged, through) {
+    pay.payable_volume(judged, stretch_id)
+  } else {
+    0
+  })
+}
+
+spec fn match_up(lines: [Line], loads: [JudgedLoad], terms: Terms, through: Date) -> Bool {
+  has_no_extra = every line in lines {
+    loads.any(judged => is_due(judged, through) and is_line_for(line, judged, terms))
+  }
+
+  has_all = every judged in loads {
+    if is_due(judged, through) { lines.any(line => is_line_for(line, judged, terms)) }
+  }
+
+  has_no_extra
+    and has_all
+    and every id: Int { volume_on(lines, id) == due_volume(loads, through, id) }
+}
+
+proof fn lines_have_due_volume(loads: [JudgedLoad], terms: Terms, through: Date, id: Int) {
+  require every judged in loads { line_due(judged, terms, through) returns _ }
+  claim volume_on(loads.filter_map(judged => line_due(judged, terms, through)), id)
+    == due_volume(loads, through, id)
+
+  if loads.last() is some(last) {
+    lines_have_due_volume(loads[..loads.size - 1], terms, through, id)
+    prove (line_due(last, terms, through) is not none) == is_due(last, through)
+  }
+}
+
+proof fn reordered_lines_match_up(
+  lines: [Line],
+  reordered: [Line],
+  loads: [JudgedLoad],
+  terms: Terms,
+  through: Date,
+) {
+  require match_up(lines, loads, terms, through), is_permutation(reordered, lines)
+  claim match_up(reordered, loads, terms, through)
+}
+
+proof fn reordered_lines_are_separate(paid: [Trip], lines: [Line], reordered: [Line]) {
+  require trips.are_all_separate(paid + lines.map(line => line.trip.value))
+  require is_permutation(reordered, lines)
+  claim trips.are_all_separate(paid + reordered.map(line => line.trip.value))
+
+  permutation_map(reordered, lines, line => line.trip.value)
+  prove is_permutation(
+    paid + reordered.map(line => line.trip.value),
+    paid + lines.map(line => line.trip.value),
+  )
+}
+
+// ## An order had room for the last load that is due on its stretch
+
+proof fn last_line_had_room(
+  lines: [Line],
+  loads: [JudgedLoad],
+  books: Books,
+  through: Date,
+  id: Int,
+) {
+  require match_up(lines, loads, books.terms, through)
+  require pay.are_rightly_judged(loads, books.terms, books.paid.volumes)
+  require lines.any(line => line.stretch_id == id)
+  claim stops_at_order(lines, id, books)
+
+  found = loads.find_last_where(judged => {
+    is_due(judged, through) and judged.verdict is :payable(payment) and payment.stretch_id == id
+  })
+
+  prove found is not none
+  if found is some(at) {
+    (earlier, last) = (loads[..at], loads[at])
+    prove volume_on(lines, id) == due_volume(loads, through, id)
+    prove due_volume(loads[at + 1..], through, id) == 0
+    prove due_volume(loads, through, id)
+      == due_volume(earlier, through, id) + last.load.truck.capacity_m3.units
+    prove due_volume(earlier, through, id) <= earlier.sum(judged => pay.payable_volume(judged, id))
+    prove any stretch in books.terms.stretches {
+      stretch.id == id and pay.has_room(stretch, books.paid.volumes, earlier)
+    }
+
+    prove lines.any(line => is_line_for(line, last, books.terms))
+  }
+}
