@@ -55,6 +55,20 @@ fn preview_sheets(engineer: Engineer, edit tx: Tx, cutoff: Cutoff) -> PayRun {
 data NewPayRun is Json { through: Date, expected_total_kes: Kes? }
 
 fn issue_sheets(engineer: Engineer, edit tx: Tx, new: NewPayRun) -> Created<PayRun> {
+  // It drafts from the books that it read, through the day that was asked for,
+  claim before payroll.drafts(current, through) {
+    through == new.through and last books.fetch returned fetched and identical(fetched, current)
+  }
+
+  // and saves all of those drafts, and nothing else.
+  claim before save(_, _, draft, through) {
+    through == new.through and last payroll.drafts returned due and due.has(draft)
+  }
+
+  claim if succeeds {
+    last payroll.drafts returned due and every owed in due { save(draft: owed) returned _ }
+  }
+
   drafts = payroll.drafts(books.fetch(engineer, edit tx), new.through)
   if drafts.is_empty() {
     fail error.conflict("no load is payable", code: "nothing_due")
