@@ -30,6 +30,8 @@ pub check RoadClerk { pub id: Int }
 pub PitClerk is verbs.Caller<Text> {
   checks = ["pit_clerk"]
   fn admit(take by: SignedIn<Text>, _given: (), edit _tx: verbs.NoDatabase) -> PitClerk {
+    claim succeeds == (by.role == Int(Role.pit_clerk))
+
     if by.role != Int(Role.pit_clerk) { fail error.forbidden("only a pit clerk writes tickets") }
     PitClerk { id: account_id(by.id) }
   }
@@ -38,6 +40,8 @@ pub PitClerk is verbs.Caller<Text> {
 pub RoadClerk is verbs.Caller<Text> {
   checks = ["road_clerk"]
   fn admit(take by: SignedIn<Text>, _given: (), edit _tx: verbs.NoDatabase) -> RoadClerk {
+    claim succeeds == (by.role == Int(Role.road_clerk))
+
     if by.role != Int(Role.road_clerk) { fail error.forbidden("only a road clerk writes receipts") }
     RoadClerk { id: account_id(by.id) }
   }
@@ -122,11 +126,15 @@ pub fn receipt_book(_: RoadClerk) -> Editable<Receipts> { Receipts.rows() }
 
 // The two books only check each other if neither clerk can copy from the other's.
 pub fn visible_tickets(caller: SignedIn<Text>) -> sql.Rows<Tickets> {
+  claim succeeds == (caller.role != Int(Role.road_clerk))
+
   if caller.role == Int(Role.road_clerk) { fail error.forbidden() }
   Tickets.rows().read_only()
 }
 
 pub fn visible_receipts(caller: SignedIn<Text>) -> sql.Rows<Receipts> {
+  claim succeeds == (caller.role != Int(Role.pit_clerk))
+
   if caller.role == Int(Role.pit_clerk) { fail error.forbidden() }
   Receipts.rows().read_only()
 }

@@ -9,6 +9,7 @@ import server/access_test { Customer }
 import server/db { Schema }
 import server/scenarios { Reply, TestClient, anonymous, as_user, kill, start, wait }
 import server/test_db
+import server/two_worlds
 
 with scenarios
 
@@ -717,4 +718,32 @@ fn set_up_crew(name: Str) -> Customer {
 test "a clerk can only keep their own book, and look up pits and stretches" {
   set_time_limit(5m)
   access_test.run(with_job_under_way, set_up_crew, [:shared("/*")])
+}
+
+// ## Each book is hidden from the other clerk
+
+test "no reply to a road clerk depends on a ticket" {
+  set_time_limit(2m)
+  two_worlds.run(with_server, worlds => {
+    clerks = set_up_job()
+    _ = worlds.secretly(
+      owner: clerks.pit,
+      outsiders: [clerks.road, anonymous()],
+      () => clerks.ticket("7", "KDA 123B", "08T08:00"),
+    )
+    _ = clerks.receipt("7", "KDA 123B", "08T08:40")
+  })
+}
+
+test "no reply to a pit clerk depends on a receipt" {
+  set_time_limit(2m)
+  two_worlds.run(with_server, worlds => {
+    clerks = set_up_job()
+    _ = worlds.secretly(
+      owner: clerks.road,
+      outsiders: [clerks.pit, anonymous()],
+      () => clerks.receipt("7", "KDA 123B", "08T08:40"),
+    )
+    _ = clerks.ticket("7", "KDA 123B", "08T08:00")
+  })
 }
