@@ -636,6 +636,107 @@ test "a stretch needs gravel until paired loads fill its order, whether paid, pa
   })
 }
 
+// ## Any mix of work
+
+// With few of each, the actions often meet at one truck, paper or order.
+type TruckId = Int where 1 <= it <= 2
+type RowId = Int where 1 <= it <= 5
+type Hour = Int where 7 <= it <= 11
+type Volume = Int where 0 <= it <= 40
+data Paper { truck_id: TruckId, hour: Hour }
+
+type Action =
+  | ticket(Paper)
+  | receipt(Paper)
+  | void_ticket(RowId)
+  | void_receipt(RowId)
+  | pair(RowId, RowId, TruckId)
+  | unpair(RowId)
+  | move_pit
+  | order(Volume)
+  | pay
+
+type Rounds = List<[Action; 2]> where it.size <= 6
+
+fn Clerks.act(self, action: Action) -> Reply {
+  plates = ["KDA 123B", "KCS 905M"]
+  match action {
+    :ticket(Paper { truck_id, hour }) =>
+      @ticket("{truck_id}-{hour}", plates[truck_id - 1], "08T{hour.zero_pad(2)}:00")
+    :receipt(Paper { truck_id, hour }) =>
+      @receipt("{truck_id}-{hour}", plates[truck_id - 1], "08T{hour.zero_pad(2)}:40")
+    :void_ticket(id) => void("/tickets/{id}")
+    :void_receipt(id) => void("/receipts/{id}")
+    :pair(ticket_id, receipt_id, truck_id) => pair_by_hand(ticket_id, receipt_id, truck_id)
+    :unpair(id) => engineer().delete("/hand-pairs/{id}")
+    :move_pit => engineer().patch("/pits/1", `{"name":"Mbali","track_m":50000}`)
+    :order(volume) => {
+      changes = json.object().put("name", "Soko {volume}").put("ordered_m3", volume)
+      engineer().patch("/stretches/1", changes.finish())
+    }
+    :pay => issue_sheets()
+  }
+}
+
+// What the replies so far have promised: the papers that stand, and each sheet as it was issued.
+data Promised { tickets: List<Int>, receipts: List<Int>, sheets: Map<Text, Text> = Map() }
+
+fn Promised.note(edit self, action: Action, reply: Reply) {
+  expect reply.status() is 201 | 204 | 404 | 409
+  if reply.status() >= 400 { return }
+
+  match action {
+    :ticket(_) => @tickets.push(reply.int_at("id"))
+    :receipt(_) => @receipts.push(reply.int_at("id"))
+    :void_ticket(voided) => @tickets.retain(id => id != voided)
+    :void_receipt(voided) => @receipts.retain(id => id != voided)
+    :pay => for id in ids_in(reply, "id") {
+      @sheets["/sheets/{id}"] = engineer().get("/sheets/{id}").body
+    }
+    :pair(_, _, _) | :unpair(_) | :move_pit | :order(_) => {}
+  }
+}
+
+fn ids_in(reply: Reply, field: Str) -> List<Int> {
+  List.filled_by(reply.int_at("items.size"), i => reply.int_at("items.{i}.{field}"))
+}
+
+fn Promised.audit(self) {
+  for (paper, report, standing) in [
+    ("ticket", "never-arrived", @tickets),
+    ("receipt", "unpaired-receipts", @receipts),
+  ] {
+    var found = ids_in(engineer().get("/loads"), "{paper}.id")
+    found += ids_in(engineer().get("/reports/{report}"), "{paper}.id")
+    for path, issued in @sheets {
+      sheet = engineer().get(path)
+      expect sheet.body == issued
+      found += ids_in(sheet, "{paper}_id")
+    }
+
+    expect found.sorted() == standing.sorted()
+  }
+}
+
+test "whatever people do at once, each paper is in one place and no sheet changes" (
+  rounds: Rounds,
+) {
+  set_time_limit(5m)
+  with_server(() => {
+    clerks = set_up_three_loads()
+    var promised = Promised { tickets: [1, 2, 3], receipts: [1, 2, 3] }
+    for actions in rounds + [[Action.pay, :pay]] {
+      for at, reply in tasks.map_index(2, i => clerks.act(actions[i])) {
+        promised.note(actions[at], reply)
+      }
+
+      promised.audit()
+    }
+
+    expect column("/loads?status=payable", "ticket.id") == ""
+  })
+}
+
 // ## Upgrading
 
 // The first release let in three spellings of one load's serials, and paid the last two.
