@@ -8,6 +8,16 @@ import ./units { CubicMetres }
 // A ticket doesn't say where its truck is going, so it's overdue once the truck could have reached
 // the far end of any stretch.
 pub fn is_overdue(ticket: Ticket, terms: Terms, now: Moment) -> Bool {
+  // No load is called lost while its truck could still be on the way to some stretch.
+  claim if result
+      and terms.sources.pits.first_where(each => each.id == ticket.pit_id) is some(own) {
+    every stretch in terms.stretches {
+      every chainage_m in stretch.from_m..stretch.to_m {
+        ticket.due_by(own.distance_to(chainage_m)) < now
+      }
+    }
+  }
+
   pit = terms.sources.pits.first_where(each => each.id == ticket.pit_id)
     else panic("a ticket's pit is missing")
   now > ticket.due_by(pit.track_m) and terms.stretches.all(stretch => {
@@ -26,6 +36,13 @@ pub data Progress is Json {
 }
 
 pub fn progress(stretch: Stretch, books: Books, settled: Settlement) -> Progress {
+  claim result.delivered_m3.units
+    == (books.paid.volumes.get(stretch.id) else 0).units + settled.loads.sum(judged => {
+      if pay.was_tipped_on(judged.load, stretch) { judged.load.truck.capacity_m3.units } else { 0 }
+    })
+
+  claim result.needed_m3.units == max(stretch.ordered_m3.units - result.delivered_m3.units, 0)
+
   paid_m3 = books.paid.volumes.get(stretch.id) else 0
   var delivered_m3 = paid_m3
   for judged in settled.loads {
