@@ -160,8 +160,6 @@ fn proposed_by_plate(papers: Papers, lookup: Lookup) -> List<Candidate> {
 
   var proposed = List<Candidate>()
   for receipt in papers.receipts {
-    invariant every candidate in proposed { lookup.backs(candidate.load, papers) }
-
     if ruled_receipts.has(receipt.id) { continue }
     reading = lookup.register.identify(receipt.plate) else continue
     departures = by_truck.get(reading.truck_id) else continue

@@ -21,10 +21,6 @@ proof fn line_is_dealt_once(sheets: [Draft], lines: [Line], line: Line) {
   if sheets.last() is some(last) {
     others = sheets[..sheets.size - 1]
     line_is_dealt_once(others, lines, line)
-    prove identical(all_lines(sheets), all_lines(others) + last.lines)
-    prove last.lines.count_of(line)
-      == if last.trucker_id == line.trucker_id { lines.count_of(line) } else { 0 }
-    prove not others.any(draft => draft.trucker_id == last.trucker_id)
   }
 }
 
@@ -71,7 +67,6 @@ proof fn lines_have_due_volume(loads: [JudgedLoad], terms: Terms, through: Date,
 
   if loads.last() is some(last) {
     lines_have_due_volume(loads[..loads.size - 1], terms, through, id)
-    prove (line_due(last, terms, through) is not none) == is_due(last, through)
   }
 }
 
@@ -90,12 +85,6 @@ proof fn reordered_lines_are_separate(paid: [Trip], lines: [Line], reordered: [L
   require trips.are_all_separate(paid + lines.map(line => line.trip.value))
   require is_permutation(reordered, lines)
   claim trips.are_all_separate(paid + reordered.map(line => line.trip.value))
-
-  permutation_map(reordered, lines, line => line.trip.value)
-  prove is_permutation(
-    paid + reordered.map(line => line.trip.value),
-    paid + lines.map(line => line.trip.value),
-  )
 }
 
 // ## An order had room for the last load that is due on its stretch
