@@ -13,6 +13,8 @@
 4. **What travel time is plausible?** We assume 10 to 60 km/h, up to 30 minutes of waiting to tip,
    and clerks' watches that differ by up to 10 minutes.
 5. **Is it one road?** We assume one road per database. A truck's trips on another job aren't seen.
+6. **Should someone other than the engineer hand out tokens?** We assume that the engineer is
+   trusted. One who isn't can make a token for each clerk, and write both halves of a load.
 
 ## Rules that must always hold
 1. A load is paid only with one pit ticket and one roadside receipt, and neither is used again.

@@ -42,6 +42,11 @@ engineer GET /sheets/1/csv
 engineer GET /reports/gravel-needed
 ```
 
+To upgrade from the first release, stop it before you start this one. There is no going back. Any
+paper that it took under two spellings, such as `D1` and `d1`, stays as two until the engineer voids
+one, so do that before the next pay run. The tables `ticket` and `receipt` mark the extra one as
+`is_old_repeat`, and that is the one to void.
+
 ## Routes
 
 A pit clerk may enter and list tickets, and a road clerk receipts. Both may list pits and stretches.
@@ -78,20 +83,51 @@ the same `Idempotency-Key` header is done once, except for making a token.
 
 ## How sure it is
 
-**Proved,** of the calculations in src/rules, for any records that they are given:
-- A pay run uses no ticket or receipt twice and gives no truck overlapping trips, counting the trips
-  that were paid before. Each of its lines is on exactly one trucker's sheet.
-- A payable load's distance is from its own pit if that was authorized, and otherwise from the
-  nearest approved pit open that day. It is never more than the distance from its own pit.
-- A payable load was tipped on the stretch that it's charged to, whose order wasn't yet filled. Its
-  amount is the day's price per load plus distance, to the nearest cent.
+The numbers are those of the rules in NOTES.md.
 
-**Checked by the database on every write:** a paid load has one ticket and one receipt that no other
-has, a truck's paid trips don't overlap, a sheet adds up and is never altered, a paid paper isn't
-voided, and no order is overrun by a whole load of the largest size paid there.
+**Proved,** of the sheets that a pay run drafts, from any records:
+- No ticket or receipt is used twice, and no truck has overlapping trips, counting those that were
+  paid before (1, 2).
+- Each line has a ticket, a receipt and a truck from the records. Either the engineer paired them,
+  or the travel time from the ticket's pit is plausible (1).
+- A line's distance is from its ticket's pit if that was authorized, and otherwise from the nearest
+  approved pit open on the day that the truck left. It's never more than from its ticket's pit (3).
+- A line's amount is that day's price per load plus distance, to the nearest cent.
+- A line is charged to the stretch where it was tipped, whose order the loads before it hadn't
+  filled. All of the sheets together never pay for a whole load more than an order (4).
+- Every payable load that was tipped by the pay run's day is on its truck's owner's sheet, and on no
+  other. A load is only held if the reason that is given is true.
+- Each paper is either part of a load or counted as unpaired (5).
 
-**Only tested:** that the right papers are paired and none goes unreported; that every load which
-should be paid is; that the distance rule is given a load's own pit, day and chainage; reading the
-records, and copying a load's figures and owner onto a sheet; the reports, roles, races and retries.
-test/season.py compares the built server with a brute-force model. With slow/long-season.sh's 50,000
-unpaid loads, a report took about half a second, and paying them all at once took 15 seconds.
+It's also proved that issuing passes those drafts, and no others, to the code that saves a sheet;
+that a stretch's needed gravel is its order less its paired loads; that a ticket isn't overdue while
+its truck could still reach a stretch; and that each book's check lets in just its own kind of clerk
+to write, and refuses to show it to the other kind (7).
+
+**Where the proofs stop.** They start from the records as they were read, end before the SQL that
+saves a sheet, and say nothing of a request that panics. They don't say that the right papers are
+paired, or that any are: only that a paper which isn't is counted as unpaired.
+
+**Checked by the database on every write:**
+- A serial is entered once, in any case, spacing or punctuation, and a paid load has one ticket and
+  one receipt that no other has (1). A truck's paid trips don't overlap (2).
+- No order is overrun by a whole load of the largest size paid there (4).
+- A sheet adds up. It and its lines never change, it gains and loses none, and once it's issued its
+  papers can't be changed or voided (6).
+- A ticket's author is a pit clerk's account, a receipt's is a road clerk's, and a sheet's is an
+  engineer's (7).
+
+**Only tested:** reading plates, and that the right papers are paired; reading the records; saving
+and showing sheets and reports; signing in, and who may call each route; that no reply to a clerk
+depends on the other book; races, retries and the upgrade. test/season.py compares the built server
+with a brute-force model. With slow/long-season.sh's 50,000 unpaid loads, a report took about half a
+second, and paying them all at once took about 10 seconds.
+
+**Nothing checks these:**
+- **Rule 7 is about accounts, not people.** An engineer can add clerks and make a new token for any
+  account, so one engineer could write both papers in the clerks' names, and then pay the load. A
+  clerk's old token would stop working, but the database doesn't record who made the new one. Only
+  comparing the sheets with the paper books would show it.
+- **Rule 1 knows a paper by its serial.** If both of a load's papers are entered again under other
+  serials, with times when the truck was free, they look like another load. So does a ticket that is
+  entered again for another pit, if it finds a receipt.
