@@ -45,7 +45,7 @@ engineer GET /reports/gravel-needed
 To upgrade from the first release, stop it before you start this one. There is no going back. Any
 paper that it took under two spellings, such as `D1` and `d1`, stays as two until the engineer voids
 one, so do that before the next pay run. The tables `ticket` and `receipt` mark the extra one as
-`is_old_repeat`, and that is the one to void.
+`is_old_repeat`, and that is the one to void, unless it was already paid.
 
 ## Routes
 
@@ -109,8 +109,8 @@ saves a sheet, and say nothing of a request that panics. They don't say that the
 paired, or that any are: only that a paper which isn't is counted as unpaired.
 
 **Checked by the database on every write:**
-- A serial is entered once, in any case, spacing or punctuation, and a paid load has one ticket and
-  one receipt that no other has (1). A truck's paid trips don't overlap (2).
+- A serial is entered once, in any of the spellings that NOTES.md counts as the same. A paid load
+  has one ticket and one receipt that no other has (1). A truck's paid trips don't overlap (2).
 - No order is overrun by a whole load of the largest size paid there (4).
 - A sheet adds up. It and its lines never change, it gains and loses none, and once it's issued its
   papers can't be changed or voided (6).
