@@ -70,6 +70,13 @@ test "a truck doesn't get the receipt of one with a similar plate" {
   expect pairing.receipts_left() == [(1, :no_match), (2, :unknown_truck)]
 }
 
+test "a lost load isn't paid with the receipt of an unregistered truck that both clerks saw" {
+  pairing = paired([ticket(1, 0), ticket(2, 5, "KCS 906M")], [receipt(1, 45, "KCS 906M")])
+  expect pairing.ids() == []
+  expect pairing.tickets_left() == [(1, :no_match), (2, :unknown_truck)]
+  expect pairing.receipts_left() == [(1, :unknown_truck)]
+}
+
 test "a load that is written twice in both books is one load" {
   pairing = paired([ticket(1, 0), ticket(2, 0)], [receipt(1, 40), receipt(2, 41)])
   expect pairing.ids() == [(1, 1)]
