@@ -127,7 +127,7 @@ type PlateChoice = Int where 0 <= it <= 3
 type Slot = Int where 0 <= it <= 40
 data Entry { is_ticket: Bool, plate: PlateChoice, slot: Slot }
 
-test "every paper is accounted for once, and no clear pair is missed" (entries: List<Entry>) {
+fn written_up(entries: [Entry]) -> (List<Ticket>, List<Receipt>) {
   var tickets = List<Ticket>(), receipts = List<Receipt>()
   for entry in entries {
     (at, plate) = (entry.slot * 10, written_plates[entry.plate])
@@ -138,6 +138,11 @@ test "every paper is accounted for once, and no clear pair is missed" (entries: 
     }
   }
 
+  (tickets, receipts)
+}
+
+test "every paper is accounted for once, and no clear pair is missed" (entries: List<Entry>) {
+  (tickets, receipts) = written_up(entries)
   pairing = paired(tickets, receipts)
   ticket_ids = pairing.ids().map(ids => ids.0) + pairing.tickets_left().map(left => left.0)
   receipt_ids = pairing.ids().map(ids => ids.1) + pairing.receipts_left().map(left => left.0)
@@ -163,4 +168,25 @@ test "every paper is accounted for once, and no clear pair is missed" (entries: 
       expect own.any(trip => trip.starts_at <= arrival and left.left_at <= trip.ends_at)
     }
   }
+}
+
+// Each is one slip away from a registered plate.
+const unregistered_plates: List<Text> = ["KCS 907M", "KCS 950M", "KCS 905", "KDA 123C"]
+type DriveMinutes = Int where 10 <= it <= 160
+data Visit { plate: PlateChoice, slot: Slot, takes: DriveMinutes }
+
+test "an unregistered truck's loads make no difference to anyone else's" (
+  entries: List<Entry>,
+  visits: List<Visit>,
+) {
+  (tickets, receipts) = written_up(entries)
+  var more_tickets = List<Ticket>(), more_receipts = List<Receipt>()
+  for at, visit in visits {
+    (id, left, plate) = (entries.size + at, visit.slot * 10, unregistered_plates[visit.plate])
+    more_tickets.push(ticket(id, left, plate))
+    more_receipts.push(receipt(id, left + visit.takes, plate.lower_ascii()))
+  }
+
+  expect paired(tickets + more_tickets, receipts + more_receipts).ids()
+    == paired(tickets, receipts).ids()
 }
