@@ -36,6 +36,8 @@
 - Plates are compared without case, spacing or punctuation, and O/0, I/1, Z/2, S/5, G/6 and B/8 are
   the same. One of a load's two papers may also have one slip: a character changed, added, dropped
   or swapped with the next. A slip that fits two registered trucks is left for the engineer.
+- A ticket and a receipt with the same unregistered plate, a plausible time apart, aren't slips.
+  They are reported as an `unknown_truck`, until it's registered or the engineer pairs one by hand.
 - If a truck's papers can be paired in several ways, the one with the most loads wins, and then the
   one whose times are nearest to 30 km/h. A slip in the plate, or a second ticket in the middle of a
   trip, counts like being 20 minutes off. The papers can still mislead: a stolen load that is

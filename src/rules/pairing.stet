@@ -64,7 +64,11 @@ fn Lookup.new(trucks: [Truck], pits: [Pit]) -> Lookup {
 }
 
 fn Lookup.truck(self, id: Int) -> Truck { @trucks.get(id) else panic("a truck is missing") }
-fn Lookup.pit(self, id: Int) -> Pit { @pits.get(id) else panic("a ticket's pit is missing") }
+fn Lookup.pit(self, id: Int) -> read Pit { @pits.get(id) else panic("a ticket's pit is missing") }
+
+fn Lookup.is_plausible(self, ticket: Ticket, receipt: Receipt) -> Bool {
+  travel.is_plausible(ticket, @pit(ticket.pit_id), receipt)
+}
 
 spec fn Lookup.backs(self, load: Load, papers: Papers) -> Bool {
   is_on_record(load, papers, [load.truck], [load.pit])
@@ -83,6 +87,45 @@ fn proposed_by_engineer(papers: Papers, lookup: Lookup) -> List<Load> {
     (truck, pit) = (lookup.truck(pair.truck_id), lookup.pit(ticket.pit_id))
     Load { ticket, receipt, truck, pit, paired_by: :engineer }
   })
+}
+
+data PaperIds { tickets: Set<Int> = Set(), receipts: Set<Int> = Set() }
+
+fn ruled_on(papers: Papers) -> PaperIds {
+  PaperIds {
+    tickets: Set.of(papers.hand_pairs.map(pair => pair.ticket_id)),
+    receipts: Set.of(papers.hand_pairs.map(pair => pair.receipt_id)),
+  }
+}
+
+// If both clerks wrote the same unregistered plate, a plausible time apart, they have probably seen
+// another truck. Neither paper is then a slip, however near the plate is to a registered one.
+fn of_strangers(papers: Papers, lookup: Lookup) -> PaperIds {
+  ruled = ruled_on(papers)
+  tickets_by_plate = papers.tickets
+    .filter(paper => not lookup.register.has(paper.plate) and not ruled.tickets.has(paper.id))
+    .group_by(paper => plates.key(paper.plate))
+  receipts_by_plate = papers.receipts
+    .filter(paper => not lookup.register.has(paper.plate) and not ruled.receipts.has(paper.id))
+    .group_by(paper => plates.key(paper.plate))
+
+  var found = PaperIds {}
+  for plate, tickets in tickets_by_plate {
+    receipts = receipts_by_plate.get(plate) else continue
+    for ticket in tickets {
+      if receipts.any(receipt => lookup.is_plausible(ticket, receipt)) {
+        found.tickets.add(ticket.id)
+      }
+    }
+
+    for receipt in receipts {
+      if tickets.any(ticket => lookup.is_plausible(ticket, receipt)) {
+        found.receipts.add(receipt.id)
+      }
+    }
+  }
+
+  found
 }
 
 data Departure { ticket: Ticket, pit: Pit, is_exact: Bool }
@@ -137,13 +180,11 @@ fn around(receipt: Receipt, departures: [Departure], lookup: Lookup) -> [Departu
   departures[start..end]
 }
 
-// Every load that the papers could be, apart from those papers that the engineer has ruled on.
-fn proposed_by_plate(papers: Papers, lookup: Lookup) -> List<Candidate> {
+// Every load that the papers could be, apart from strangers' papers and those paired by hand.
+fn proposed_by_plate(papers: Papers, strangers: PaperIds, lookup: Lookup) -> List<Candidate> {
   claim every candidate in result { lookup.backs(candidate.load, papers) }
 
-  ruled_tickets = Set.of(papers.hand_pairs.map(pair => pair.ticket_id))
-  ruled_receipts = Set.of(papers.hand_pairs.map(pair => pair.receipt_id))
-
+  ruled = ruled_on(papers)
   var by_truck = Map<Int, List<Departure>>()
   for ticket in papers.tickets.sorted_by(paper => paper.left_at) {
     invariant every _, departures in by_truck {
@@ -152,7 +193,7 @@ fn proposed_by_plate(papers: Papers, lookup: Lookup) -> List<Candidate> {
       }
     }
 
-    if ruled_tickets.has(ticket.id) { continue }
+    if ruled.tickets.has(ticket.id) or strangers.tickets.has(ticket.id) { continue }
     reading = lookup.register.identify(ticket.plate) else continue
     departure = Departure { ticket, pit: lookup.pit(ticket.pit_id), is_exact: reading.is_exact }
     by_truck.get_or_insert(reading.truck_id, []).push(departure)
@@ -160,7 +201,7 @@ fn proposed_by_plate(papers: Papers, lookup: Lookup) -> List<Candidate> {
 
   var proposed = List<Candidate>()
   for receipt in papers.receipts {
-    if ruled_receipts.has(receipt.id) { continue }
+    if ruled.receipts.has(receipt.id) or strangers.receipts.has(receipt.id) { continue }
     reading = lookup.register.identify(receipt.plate) else continue
     departures = by_truck.get(reading.truck_id) else continue
     proposed.append(proposed_for(receipt, reading, around(receipt, departures, lookup), lookup))
@@ -200,9 +241,9 @@ fn credit_in_order(edit logbook: Logbook, proposed: [Load]) -> List<Load> {
   loads
 }
 
-fn Lookup.why_unpaired(self, plate: Str, overlaps: Bool) -> WhyUnpaired {
+fn Lookup.why_unpaired(self, plate: Str, is_stranger: Bool, overlaps: Bool) -> WhyUnpaired {
   if overlaps { return :overlapping_trip }
-  if @register.identify(plate) is none { :unknown_truck } else { :no_match }
+  if is_stranger or @register.identify(plate) is none { :unknown_truck } else { :no_match }
 }
 
 pub spec fn tickets_left(papers: Papers, used: [Trip]) -> [Ticket] {
@@ -221,17 +262,19 @@ pub fn pair(edit logbook: Logbook, papers: Papers, trucks: [Truck], pits: [Pit])
   claim result.unpaired_receipts.map(left => left.receipt) == receipts_left(papers, logbook.trips)
 
   lookup = Lookup(trucks, pits)
-  (by_hand, by_plate) = (proposed_by_engineer(papers, lookup), proposed_by_plate(papers, lookup))
+  strangers = of_strangers(papers, lookup)
+  by_hand = proposed_by_engineer(papers, lookup)
+  by_plate = proposed_by_plate(papers, strangers, lookup)
   var loads = credit_in_order(edit logbook, by_hand)
   chosen = likeliest(by_plate, logbook)
   loads += credit_in_order(edit logbook, chosen)
 
   // If both of a proposal's papers are still free, it can only have been left for an overlap.
-  var overlapping_tickets = Set<Int>(), overlapping_receipts = Set<Int>()
+  var overlapping = PaperIds {}
   for load in by_hand + by_plate.map(candidate => candidate.load) {
     if logbook.has_ticket(load.ticket.id) or logbook.has_receipt(load.receipt.id) { continue }
-    overlapping_tickets.add(load.ticket.id)
-    overlapping_receipts.add(load.receipt.id)
+    overlapping.tickets.add(load.ticket.id)
+    overlapping.receipts.add(load.receipt.id)
   }
 
   tickets = papers.tickets.filter(ticket => not logbook.has_ticket(ticket.id))
@@ -240,11 +283,19 @@ pub fn pair(edit logbook: Logbook, papers: Papers, trucks: [Truck], pits: [Pit])
     loads,
     unpaired_tickets: tickets.map(ticket => UnpairedTicket {
       ticket,
-      reason: lookup.why_unpaired(ticket.plate, overlapping_tickets.has(ticket.id)),
+      reason: lookup.why_unpaired(
+        ticket.plate,
+        strangers.tickets.has(ticket.id),
+        overlapping.tickets.has(ticket.id),
+      ),
     }),
     unpaired_receipts: receipts.map(receipt => UnpairedReceipt {
       receipt,
-      reason: lookup.why_unpaired(receipt.plate, overlapping_receipts.has(receipt.id)),
+      reason: lookup.why_unpaired(
+        receipt.plate,
+        strangers.receipts.has(receipt.id),
+        overlapping.receipts.has(receipt.id),
+      ),
     }),
   }
 }

@@ -77,6 +77,16 @@ test "a lost load isn't paid with the receipt of an unregistered truck that both
   expect pairing.receipts_left() == [(1, :unknown_truck)]
 }
 
+test "the same slip in both books is forgiven, if those two papers aren't one load" {
+  tickets = [ticket(1, 0, "KCS 906M"), ticket(2, 120)]
+  expect paired(tickets, [receipt(1, 40), receipt(2, 161, "KCS 906M")]).ids() == [(1, 1), (2, 2)]
+
+  receipts = [receipt(1, 40), receipt(2, 160, "KCS 906M")]
+  by_hand = HandPair { ticket_id: 1, receipt_id: 1, truck_id: 3 }
+  expect paired(tickets, receipts).ids() == []
+  expect paired(tickets, receipts, [by_hand]).ids() == [(1, 1), (2, 2)]
+}
+
 test "a load that is written twice in both books is one load" {
   pairing = paired([ticket(1, 0), ticket(2, 0)], [receipt(1, 40), receipt(2, 41)])
   expect pairing.ids() == [(1, 1)]

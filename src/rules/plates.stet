@@ -47,6 +47,8 @@ pub fn Register.new(trucks: [Truck]) -> Register {
   Register { truck_ids: Map.of(trucks, truck => (key(truck.plate), truck.id)) }
 }
 
+pub fn Register.has(self, plate: Str) -> Bool { @truck_ids.has(key(plate)) }
+
 // Returns none if the plate is like no truck's, or could be a slip for more than one.
 pub fn Register.identify(self, written: Str) -> Reading? {
   wanted = key(written)
