@@ -1,3 +1,4 @@
+import tasks
 import ./samples { kambi, minute, receipt, ticket, trucks }
 
 fn paired(tickets: [Ticket], receipts: [Receipt], hand_pairs: [HandPair] = []) -> Pairing {
@@ -129,6 +130,15 @@ test "the engineer's pair comes first, whatever its plates and times" {
   pairing = paired([ticket(1, 0)], [receipt(1, 40), receipt(2, 400, "smudged")], [by_hand])
   expect pairing.ids() == [(1, 2)] and pairing.loads[0].paired_by == :engineer
   expect pairing.receipts_left() == [(1, :no_match)]
+}
+
+test "a thousand copies of a load's papers are one load, and take little memory" {
+  ids = tasks.isolated(limits: tasks.Limits { memory: 64 << 20 }, () => {
+    tickets = List.filled_by(1000, id => ticket(id, 0))
+    paired(tickets, List.filled_by(1000, id => receipt(id, 40))).ids()
+  })
+
+  expect ids.size == 1
 }
 
 // Few plates and a short morning, so that papers often compete.
