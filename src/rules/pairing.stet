@@ -184,6 +184,9 @@ fn around(receipt: Receipt, departures: [Departure], lookup: Lookup) -> [Departu
 fn proposed_by_plate(papers: Papers, strangers: PaperIds, lookup: Lookup) -> List<Candidate> {
   claim every candidate in result { lookup.backs(candidate.load, papers) }
 
+  // However the papers are bunched in time, the candidates only grow in step with them.
+  claim result.size <= 10 * papers.receipts.size
+
   ruled = ruled_on(papers)
   var by_truck = Map<Int, List<Departure>>()
   for ticket in papers.tickets.sorted_by(paper => paper.left_at) {
