@@ -130,6 +130,9 @@ fn of_strangers(papers: Papers, lookup: Lookup) -> PaperIds {
 
 data Departure { ticket: Ticket, pit: Pit, is_exact: Bool }
 
+// A receipt's own ticket is among its truck's last few, so earlier ones aren't tried.
+const max_tickets_tried = 10
+
 // The loads that this receipt could be part of. One paper has to have the plate right, since two
 // clerks who both miss it have probably seen an unregistered truck.
 fn proposed_for(
@@ -138,6 +141,7 @@ fn proposed_for(
   departures: [Departure],
   lookup: Lookup,
 ) -> List<Candidate> {
+  claim result.size <= max_tickets_tried
   claim every candidate in result {
     load = candidate.load
     departures.any(left => left.ticket == load.ticket and left.pit == load.pit)
@@ -147,9 +151,12 @@ fn proposed_for(
       and travel.is_plausible(load.ticket, load.pit, receipt)
   }
 
-  departures.filter_map(left => {
-    if not left.is_exact and not reading.is_exact { return none }
-    if not travel.is_plausible(left.ticket, left.pit, receipt) { return none }
+  latest = departures.last_where(left => left.ticket.left_at <= receipt.tipped_at)
+  var proposed = List<Candidate>()
+  for left in reverse departures {
+    if proposed.size == max_tickets_tried { break }
+    if not left.is_exact and not reading.is_exact { continue }
+    if not travel.is_plausible(left.ticket, left.pit, receipt) { continue }
 
     load = Load {
       ticket: left.ticket,
@@ -159,10 +166,12 @@ fn proposed_for(
       paired_by: if left.is_exact and reading.is_exact { :plate } else { :misread_plate },
     }
 
-    left_again =
-      departures.any(next => left.ticket.left_at < next.ticket.left_at <= receipt.tipped_at)
-    Candidate { load, left_again }
-  })
+    left_again = latest is some(next) and left.ticket.left_at < next.ticket.left_at
+    proposed.push(Candidate { load, left_again })
+  }
+
+  proposed.reverse()  // A tie goes to the earlier ticket.
+  proposed
 }
 
 // Narrows a truck's departures, which are in order of time, to the few that are worth comparing.
