@@ -7,7 +7,7 @@ import sql
 import tasks
 import server/access_test { Customer }
 import server/db { Schema }
-import server/scenarios { Reply, TestClient, anonymous, as_user, kill, start, wait }
+import server/scenarios { Reply, TestClient, anonymous, as_user, kill, set_peer, start, wait }
 import server/test_db
 import server/two_worlds
 
@@ -467,6 +467,24 @@ test "when two engineers issue sheets at once, each load is paid once" {
     statuses = tasks.map_index(2, i => engineers[i].post("/sheets", all_february).status())
     expect statuses.sorted() == [201, 409]
     expect column("/sheets", "total_kes") == "755.00,1510.00"
+  })
+}
+
+test "a slow pay run finishes while a clerk goes on entering receipts" {
+  with_server(() => {
+    clerks = set_up_three_loads()
+    set_peer("sql", :slow(250ms))
+    (reply, _) = tasks.all(
+      () => issue_sheets(),
+      () => {
+        for n in 0..30 {
+          expect clerks.receipt("N{n}", "smudged", "20T08:40").status() == 201
+        }
+      },
+    )
+
+    // A pay run that had to start again would have used up some ids.
+    expect reply.status() == 201 and ids_in(reply, "id") == [1, 2]
   })
 }
 
