@@ -755,6 +755,40 @@ test "whatever people do at once, each paper is in one place and no sheet change
   })
 }
 
+fn with_key_if(has_key: Bool, client: TestClient, key: Str) -> TestClient {
+  if has_key { client.with_header("idempotency-key", key) } else { client }
+}
+
+data Entering { is_ticket: Bool, paper: Paper, has_key: Bool }
+type Shift = List<Entering> where 1 <= it.size <= 4
+
+test "nothing that the clerks enter makes a pay run start again" (shift: Shift, has_key: Bool) {
+  set_time_limit(2m)
+  with_server(() => {
+    clerks = set_up_three_loads()
+    payer = with_key_if(has_key, engineer(), "february")
+    set_peer("sql", :slow(250ms))
+    (reply, _) = tasks.all(
+      () => payer.post("/sheets", all_february),
+      () => {
+        for at, Entering { is_ticket, paper, has_key: is_keyed } in shift {
+          entering = Clerks {
+            pit: with_key_if(is_keyed, clerks.pit, "{at}"),
+            road: with_key_if(is_keyed, clerks.road, "{at}"),
+          }
+
+          action: Action = if is_ticket { :ticket(paper) } else { :receipt(paper) }
+          is_repeat =
+            shift[..at].any(earlier => earlier.is_ticket == is_ticket and earlier.paper == paper)
+          expect entering.act(action).status() == if is_repeat { 409 } else { 201 }
+        }
+      },
+    )
+
+    expect reply.status() == 201 and ids_in(reply, "id") == [1, 2]
+  })
+}
+
 // ## Upgrading
 
 // The first release let in three spellings of one load's serials, and paid the last two.

@@ -174,8 +174,7 @@ def scribble(plate, is_misread):
     return rng.choice([plate, plate.lower().replace(" ", ""), plate.replace("0", "O")])
 
 
-def enter_books(loads):
-    pit_clerk, road_clerk = add_clerk("pit_clerk"), add_clerk("road_clerk")
+def enter_books(loads, pit_clerk, road_clerk):
     papers = []
     for load in loads:
         plate = PLATES[load.truck]
@@ -206,14 +205,31 @@ def check_reports(loads, paired):
     assert [item["needed_m3"] for item in timed("GET", "/reports/gravel-needed")["items"]] == needed
 
 
-def check_pay(paired):
+def pay_while_clerks_work(through, pit_clerk, road_clerk):
+    """Issues the sheets while more papers come in, and then voids those."""
+    extras = []
+    with ThreadPoolExecutor(1) as pool:
+        pay_run = pool.submit(timed, "POST", "/sheets", {"through": through})
+        while not pay_run.done():
+            paper = {"serial": f"X{len(extras)}", "plate": "smudged"}
+            for path, rest, clerk in [
+                    ("/tickets", {"pit_id": 1, "left_at": START.isoformat()}, pit_clerk),
+                    ("/receipts", {"chainage_m": 0, "tipped_at": START.isoformat()}, road_clerk)]:
+                extras.append(f"{path}/{call('POST', path, paper | rest, clerk)['id']}")
+            time.sleep(0.2)
+    for path in extras:
+        call("POST", f"{path}/void", {"reason": "Not part of the season"})
+    return pay_run.result()
+
+
+def check_pay(paired, clerks):
     unpaid = {load.ticket: load for load in paired}
     assert len(timed("GET", "/loads?status=payable")["items"]) == len(unpaid)
     through = str((START + timedelta(days=DAYS)).date())
     preview = timed("GET", f"/sheets/preview?through={through}")
     assert preview["total_kes"] == sum(map(earnings, unpaid.values()))
 
-    for sheet in timed("POST", "/sheets", {"through": through})["items"]:
+    for sheet in pay_while_clerks_work(through, *clerks)["items"]:
         lines = call("GET", f"/sheets/{sheet['id']}")["items"]
         for line in lines:
             load = unpaid.pop(line["ticket_serial"])
@@ -234,11 +250,12 @@ def main():
         wait_for_server()
         set_up_job()
         loads = make_season()
-        enter_books(loads)
+        clerks = add_clerk("pit_clerk"), add_clerk("road_clerk")
+        enter_books(loads, *clerks)
         paired = pair_slowly(loads)
         del local.connection  # The server may have closed it while it was idle.
         check_reports(loads, paired)
-        check_pay(paired)
+        check_pay(paired, clerks)
         check_reports(loads, paired)
     finally:
         server.terminate()
