@@ -341,5 +341,27 @@ pub Migrations is db.Schema {
             foreign key (issued_by, issued_as) references account (id, role)
         """,
     ).ignorable(),
+    // `stretch_keeps_paid_loads` joined `receipt` to `paid_load`, so a new receipt conflicted with
+    // any pay run. Its replacement reads the line's own copy of the chainage.
+    db.step(
+      "keep_chainage_on_sheets",
+      """
+        alter table paid_load add column chainage_m integer, disable trigger user;
+        update paid_load set chainage_m = (select chainage_m from receipt where id = receipt_id);
+        alter table paid_load alter column chainage_m set not null, enable trigger user
+        """,
+    ).block_rollback(),
+    db_rules.always(
+      "stretch_covers_paid_loads",
+      "stretch",
+      """
+        not exists (
+          select 1 from paid_load
+          where stretch_id = stretch.id
+            and (chainage_m < stretch.from_m or chainage_m >= stretch.to_m))
+        """,
+      message: "That would leave a paid load outside its stretch.",
+    ),
+    db_rules.drop("stretch_keeps_paid_loads"),
   ]
 }

@@ -561,7 +561,7 @@ fn refusal_of_line(ticket_id: Int, receipt_id: Int, later_by: Duration, sheet_id
     insert into paid_load
     select {ticket_id}, {receipt_id}, truck_id, starts_at + {later_by}, ends_at + {later_by},
       {sheet_id}, trucker_id, plate, paired_by, stretch_id, volume_m3, paid_pit_id, null,
-      0, 0, 0, 0, loaded_at_pit, paid_from_pit, stretch
+      0, 0, 0, 0, loaded_at_pit, paid_from_pit, stretch, chainage_m
     from paid_load where ticket_id = 1
     """)
 }
@@ -836,6 +836,8 @@ test "a sheet from before an upgrade keeps its names from then on" {
     expect column("/sheets/1", "loaded_at_pit") == "Kambi,Kambi"
     expect column("/sheets/1", "paid_from_pit") == "Mto,Mto"
     expect column("/sheets/1", "stretch") == "Soko,Soko"
+    expect column("/sheets/1", "chainage_m") == "18000,18000"
+    expect engineer().patch("/stretches/1", `{"to_m":18000}`).status() == 409
   })
 }
 

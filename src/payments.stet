@@ -134,7 +134,6 @@ data Entry is Json, Row {
   receipt_serial: Text,
   left_at: Moment,
   tipped_at: Moment,
-  chainage_m: Int,
   line: Flat<Line>,
 }
 
@@ -145,7 +144,7 @@ fn show_sheet(engineer: Engineer, edit tx: Tx, id: Int) -> Sheet {
   heading = error.found(tx.find<Heading>(access.sheets(engineer), id))
   items = tx.all<Entry>("""
     select paid_load.*, ticket.serial as ticket_serial, receipt.serial as receipt_serial,
-      ticket.left_at, receipt.tipped_at, receipt.chainage_m
+      ticket.left_at, receipt.tipped_at
     from {access.paid_loads(engineer)}
     join {access.tickets(engineer)} on ticket.id = paid_load.ticket_id
     join {access.receipts(engineer)} on receipt.id = paid_load.receipt_id
@@ -173,7 +172,7 @@ fn Entry.cells(self, trucker_name: Str) -> List<Text> {
     travel.local_text(@left_at),
     travel.local_text(@tipped_at),
     line.stretch,
-    "{@chainage_m}",
+    "{line.chainage_m}",
     "{line.volume_m3}",
     line.loaded_at_pit,
     line.paid_from_pit,

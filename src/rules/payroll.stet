@@ -20,6 +20,7 @@ pub data Line is Json, Row {
   plate: Text,
   paired_by: PairedBy,
   stretch_id: Int,
+  chainage_m: Int,
   volume_m3: CubicMetres,
   paid_pit_id: Int,
   authorization_id: Int?,
@@ -52,6 +53,7 @@ spec fn is_line_for(line: Line, judged: JudgedLoad, terms: Terms) -> Bool {
     and line.plate == truck.plate
     and line.paired_by == load.paired_by
     and line.stretch_id == payment.stretch_id
+    and line.chainage_m == load.receipt.chainage_m
     and line.volume_m3.units == truck.capacity_m3.units
     and line.paid_pit_id == payment.haul.pit_id
     and line.authorization_id == payment.haul.authorization_id
@@ -101,6 +103,7 @@ fn line_due(judged: JudgedLoad, terms: Terms, through: Date) -> Line? {
     plate: load.truck.plate,
     paired_by: load.paired_by,
     stretch_id: payment.stretch_id,
+    chainage_m: load.receipt.chainage_m,
     volume_m3: load.truck.capacity_m3,
     paid_pit_id: payment.haul.pit_id,
     authorization_id: payment.haul.authorization_id,
