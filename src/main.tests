@@ -827,6 +827,29 @@ test "an upgrade keeps the papers that were entered twice, and lets no more in" 
   })
 }
 
+// Makes the first release's loads payable.
+fn set_up_terms() {
+  set_rate("2027-02-01", 500, 85)
+  expect engineer().patch("/pits/2", `{"approved_from":"2027-02-01"}`).status() == 204
+}
+
+test "a load that an upgrade finds under another spelling isn't paid again" {
+  after_upgrade(() => {
+    set_up_terms()
+    add_clerks().haul("D2", "KDA", "08T08:00", "08T08:40")
+    for paper in ["ticket", "receipt"] {
+      for refusal in [issue_sheets(), engineer().get("/sheets/preview?through=2027-02-28")] {
+        expect refusal.status() == 409 and refusal.text_at("code") == "repeated_paper"
+        expect refusal.contains("{paper} 1 has the same serial as {paper} 2")
+      }
+
+      expect void("/{paper}s/1").status() == 204
+    }
+
+    expect issue_sheets().json_at("total_kes") == "755.00"
+  })
+}
+
 test "a sheet from before an upgrade keeps its names from then on" {
   after_upgrade(() => {
     for path in ["/pits/1", "/pits/2", "/stretches/1"] {
