@@ -791,7 +791,7 @@ test "nothing that the clerks enter makes a pay run start again" (shift: Shift, 
 
 // ## Upgrading
 
-// The first release let in three spellings of one load's serials, and paid the last two.
+// The first release let in three spellings of one load's serials,
 const first_release_rows: Sql = """
   insert into account (name, role) values ('a', 'pit_clerk'), ('b', 'road_clerk');
   insert into pit (name, chainage_m, track_m) values ('Kambi', 0, 2000), ('Mto', 20000, 1000);
@@ -802,7 +802,11 @@ const first_release_rows: Sql = """
     select serial, 'KDA', 1, now() - n * interval '1 day', 2
     from unnest(array['D1', 'd1', 'D1 ']) with ordinality as spelled (serial, n);
   insert into receipt (serial, plate, chainage_m, tipped_at, entered_by)
-    select serial, plate, 18000, left_at + interval '40 minutes', 3 from ticket order by id;
+    select serial, plate, 18000, left_at + interval '40 minutes', 3 from ticket order by id
+  """
+
+// and paid the last two.
+const first_release_sheet: Sql = """
   with issued as (
     insert into sheet (trucker_id, trucker_name, through, total_kes, issued_by)
     values (1, 'Otieno', '2027-02-27', 1510, 1))
@@ -812,8 +816,12 @@ const first_release_rows: Sql = """
     from ticket where id > 1
   """
 
+fn after_upgrade_of(rows: [Sql], scene: fn()) {
+  test_db.run(main, database.Migrations.steps[..25], inserts: rows, scene)
+}
+
 fn after_upgrade(scene: fn()) {
-  test_db.run(main, database.Migrations.steps[..25], inserts: [first_release_rows], scene)
+  after_upgrade_of([first_release_rows, first_release_sheet], scene)
 }
 
 test "an upgrade keeps the papers that were entered twice, and lets no more in" {
@@ -847,6 +855,40 @@ test "a load that an upgrade finds under another spelling isn't paid again" {
     }
 
     expect issue_sheets().json_at("total_kes") == "755.00"
+  })
+}
+
+type Tidying = void_ticket(RowId) | void_receipt(RowId) | enter_again | pay
+type Tidyings = List<Tidying> where it.size <= 8
+
+test "however old repeats are tidied up, their load is paid exactly once" (steps: Tidyings) {
+  set_time_limit(2m)
+  after_upgrade_of([first_release_rows], () => {
+    set_up_terms()
+    clerks = add_clerks()
+    for step in steps + [Tidying.pay] {
+      match step {
+        :void_ticket(id) => _ = void("/tickets/{id}")
+        :void_receipt(id) => _ = void("/receipts/{id}")
+        :enter_again => {
+          _ = clerks.ticket("D-1", "KDA", "08T08:00")
+          _ = clerks.receipt("D-1", "KDA", "08T08:40")
+        }
+        :pay => _ = issue_sheets()
+      }
+    }
+
+    // If it's still unpaid, the engineer starts again from the paper books.
+    if column("/sheets", "id") == "" {
+      for book in ["/tickets", "/receipts"] {
+        for id in ids_in(engineer().get(book), "id") { _ = void("{book}/{id}") }
+      }
+
+      clerks.haul("D1", "KDA", "08T08:00", "08T08:40")
+      expect issue_sheets().status() == 201
+    }
+
+    expect column("/sheets", "total_kes") == "755.00"
   })
 }
 
