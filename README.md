@@ -42,10 +42,9 @@ engineer GET /sheets/1/csv
 engineer GET /reports/gravel-needed
 ```
 
-To upgrade from the first release, stop it before you start this one. There is no going back. Any
-paper that it took under two spellings, such as `D1` and `d1`, stays as two until the engineer voids
-one, so do that before the next pay run. The tables `ticket` and `receipt` mark the extra one as
-`is_old_repeat`, and that is the one to void, unless it was already paid.
+To upgrade, stop the older build before you start this one. There is no going back. Any paper that
+the first release took under two spellings, such as `D1` and `d1`, stays as two. While either is
+unpaid, pay runs and previews are refused as `repeated_paper`, with their ids, until one is voided.
 
 ## Routes
 

@@ -123,3 +123,33 @@ fn void_receipt(engineer: Engineer, edit tx: Tx, id: Int, voiding: Voiding) {
     where id = {id} and voided_by is null
     """)
 }
+
+// ## Repeats
+
+// The first release took one paper under several spellings, and the rules would see each as a paper
+// of its own. So this fails while an unpaid paper shares its serial, and names that paper first.
+pub fn check_no_repeats(engineer: Engineer, edit tx: Tx) {
+  paid_loads = access.paid_loads(engineer)
+  tickets = tx.one<List<Int>>("""
+    select array_agg(id order by sheet_id nulls first, id)
+    from {access.tickets(engineer)} left join {paid_loads} on ticket_id = id
+    where voided_by is null group by pit_id, serial_key
+    having count(*) > 1 and count(*) > count(sheet_id) order by min(id) limit 1
+    """)
+  receipts = tx.one<List<Int>>("""
+    select array_agg(id order by sheet_id nulls first, id)
+    from {access.receipts(engineer)} left join {paid_loads} on receipt_id = id
+    where voided_by is null group by serial_key
+    having count(*) > 1 and count(*) > count(sheet_id) order by min(id) limit 1
+    """)
+
+  if tickets is some(ids) { fail repeated("ticket", ids[0], ids[1]) }
+  if receipts is some(ids) { fail repeated("receipt", ids[0], ids[1]) }
+}
+
+fn repeated(paper: Literal, id: Int, other_id: Int) -> error.Error {
+  error.conflict(
+    "{paper} {id} has the same serial as {paper} {other_id}, so one has to be voided",
+    code: "repeated_paper",
+  )
+}

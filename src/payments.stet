@@ -13,6 +13,7 @@ import server/verbs { Verbs }
 import ./access { Engineer }
 import ./api { Paging }
 import ./books
+import ./papers
 import ./rules/payroll { Draft, Line }
 import ./rules/travel
 import ./rules/units { Kes }
@@ -47,6 +48,7 @@ fn PayRun.new(take items: List<SheetTotal>) -> PayRun {
 data Cutoff is http.Query { through: Date }
 
 fn preview_sheets(engineer: Engineer, edit tx: Tx, cutoff: Cutoff) -> PayRun {
+  papers.check_no_repeats(engineer, edit tx)
   drafts = payroll.drafts(books.fetch(engineer, edit tx), cutoff.through)
   PayRun(drafts.map(draft => SheetTotal(draft)))
 }
@@ -69,6 +71,7 @@ fn issue_sheets(engineer: Engineer, edit tx: Tx, new: NewPayRun) -> Created<PayR
     last payroll.drafts returned due and every owed in due { save(draft: owed) returned _ }
   }
 
+  papers.check_no_repeats(engineer, edit tx)
   drafts = payroll.drafts(books.fetch(engineer, edit tx), new.through)
   if drafts.is_empty() {
     fail error.conflict("no load is payable", code: "nothing_due")
