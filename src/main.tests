@@ -52,6 +52,14 @@ test "only the engineer hands out tokens, and a replaced or revoked one stops wo
   })
 }
 
+test "an engineer can't keep a spare token in the admin's name" {
+  with_server(() => {
+    wanjiru = add_account("wanjiru", :engineer)
+    expect wanjiru.post("/accounts/1/token", "").status() == 409
+    expect wanjiru.delete("/accounts/1/token").text_at("code") == "admin_token"
+  })
+}
+
 // ## Setting up the job
 
 test "a pit is added, and approved later" {
