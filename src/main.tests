@@ -60,6 +60,32 @@ test "an engineer can't keep a spare token in the admin's name" {
   })
 }
 
+type AccountId = Int where 1 <= it <= 4
+data TokenChange { id: AccountId, is_replaced: Bool }
+type TokenChanges = List<TokenChange> where it.size <= 5
+
+test "once any account's token is replaced or revoked, none of its earlier ones works" (
+  changes: TokenChanges,
+) {
+  with_server(() => {
+    var holders = [engineer()] + Role.all.map(role => add_account(role.name, role))
+    for TokenChange { id, is_replaced } in changes {
+      reply =
+        engineer().call(if is_replaced { "POST" } else { "DELETE" }, "/accounts/{id}/token", "")
+      if reply.status() >= 400 {
+        expect id == 1
+        continue
+      }
+
+      expect holders[id - 1].get("/pits").status() == 401
+      if is_replaced {
+        holders[id - 1] = with_token("new", reply.text_at("token"))
+        expect holders[id - 1].get("/pits").status() == 200
+      }
+    }
+  })
+}
+
 // ## Setting up the job
 
 test "a pit is added, and approved later" {
