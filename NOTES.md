@@ -59,3 +59,4 @@
 - A sheet keeps the figures, plates and names that it was issued with. A paid paper can't be voided,
   nor its hand pair removed. A stretch can't be moved off a paid load, or its order cut to a whole
   load less than is paid.
+- Account 1 signs in by `ADMIN_TOKEN` alone, which no route can replace or revoke.

@@ -45,6 +45,7 @@ engineer GET /reports/gravel-needed
 To upgrade, stop the older build before you start this one. There is no going back. Any paper that
 the first release took under two spellings, such as `D1` and `d1`, stays as two. While either is
 unpaid, pay runs and previews are refused as `repeated_paper`, with their ids, until one is voided.
+A token that was made for account 1 stops working.
 
 ## Routes
 

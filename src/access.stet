@@ -20,7 +20,7 @@ pub Role is Row
 pub type Engineer = Staff<Text>
 
 // The first migration adds this account, which is an engineer.
-const admin_id: Str = "1"
+pub const admin_id = 1
 
 // Each book is written by its own kind of clerk alone, and never by an engineer, so that no one
 // account can make up a load.
@@ -60,7 +60,7 @@ pub fn sign_in(request: http.SignInRequest, admin_token: keys.Key) -> auth.SignI
   }
 
   if proof is not none {
-    return auth.by_proof_lookup(proof, _ => :found(copy admin_id, Int(Role.engineer)))
+    return auth.by_proof_lookup(proof, _ => :found("{admin_id}", Int(Role.engineer)))
   }
 
   auth.by_hash(request.bearer(), hash => {

@@ -1,4 +1,5 @@
 // The engineer adds accounts, and hands out and revokes their tokens.
+import error
 import json { Json }
 import sql { Row }
 import server/auth
@@ -33,13 +34,22 @@ fn add_account(engineer: Engineer, edit tx: Tx, new: NewAccount) -> Created<Adde
     """))
 }
 
+// A second token for the admin would go unnoticed, since the first would still work.
+fn check_not_admin(id: Int) {
+  if id == access.admin_id {
+    fail error.conflict("the admin's only token is the setting ADMIN_TOKEN", code: "admin_token")
+  }
+}
+
 // The account's last token stops working.
 fn replace_token(engineer: Engineer, edit tx: Tx, id: Int) -> http.Response {
+  check_not_admin(id)
   token = auth.new_token()
   tx.must_change("update {access.accounts(engineer)} set token_hash = {token.hash} where id = {id}")
   http.json_with_token(201, "token", token)
 }
 
 fn revoke_token(engineer: Engineer, edit tx: Tx, id: Int) {
+  check_not_admin(id)
   tx.must_change("update {access.accounts(engineer)} set token_hash = null where id = {id}")
 }

@@ -363,5 +363,12 @@ pub Migrations is db.Schema {
       message: "That would leave a paid load outside its stretch.",
     ),
     db_rules.drop("stretch_keeps_paid_loads"),
+    db.step(
+      "store_no_admin_token",
+      """
+        update account set token_hash = null where id = 1;
+        alter table account add constraint admin_has_no_token check (id <> 1 or token_hash is null)
+        """,
+    ).ignorable(),
   ]
 }

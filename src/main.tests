@@ -926,6 +926,15 @@ test "however old repeats are tidied up, their load is paid exactly once" (steps
   })
 }
 
+const spare_admin_token: Sql = "update account set token_hash = sha256('spare') where id = 1"
+
+test "an upgrade ends a token that was made in the admin's name" {
+  after_upgrade_of([spare_admin_token], () => {
+    expect with_token("wanjiru", "spare").get("/pits").status() == 401
+    expect refusal_of("update account set token_hash = 'x'").contains("admin_has_no_token")
+  })
+}
+
 test "a sheet from before an upgrade keeps its names from then on" {
   after_upgrade(() => {
     for path in ["/pits/1", "/pits/2", "/stretches/1"] {
