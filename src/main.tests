@@ -86,6 +86,25 @@ test "once any account's token is replaced or revoked, none of its earlier ones 
   })
 }
 
+// An engineer starts to ask for a token, and finishes asking just after their own is revoked.
+fn ask_for_token_while_leaving(id: Int, takes: Duration) -> Reply {
+  leaver = add_account("wanjiru", :engineer).with_slow_body(takes)
+  _ = add_clerks()
+  (reply, _) = tasks.all(
+    () => leaver.post("/accounts/{id}/token", `{}`),
+    () => {
+      wait(100ms)
+      expect engineer().delete("/accounts/2/token").status() == 204
+    },
+  )
+
+  reply
+}
+
+test "an engineer who is revoked can't give themselves another token" {
+  with_server(() => { expect ask_for_token_while_leaving(2, 500ms).status() == 401 })
+}
+
 // ## Setting up the job
 
 test "a pit is added, and approved later" {
