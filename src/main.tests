@@ -105,6 +105,14 @@ test "an engineer who is revoked can't give themselves another token" {
   with_server(() => { expect ask_for_token_while_leaving(2, 500ms).status() == 401 })
 }
 
+test "no request gets anyone's token after its sender is revoked" {
+  (id, takes) = (each(1..=4), each(200ms, 900ms, 5s))
+  with_server(() => {
+    expect not ask_for_token_while_leaving(id, takes).body.contains(`"token":`)
+    expect test_db.rows("select id from account where id = 2 and token_hash is not null").is_empty()
+  })
+}
+
 // ## Setting up the job
 
 test "a pit is added, and approved later" {
