@@ -60,3 +60,4 @@
   nor its hand pair removed. A stretch can't be moved off a paid load, or its order cut to a whole
   load less than is paid.
 - Account 1 signs in by `ADMIN_TOKEN` alone, which no route can replace or revoke.
+- A request that is under way when its token is revoked may still finish, but can't make a token.

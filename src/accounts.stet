@@ -41,8 +41,20 @@ fn check_not_admin(id: Int) {
   }
 }
 
+// A request can outlast its token by a second or two, and a new token would make that permanent.
+fn check_not_revoked(engineer: Engineer, edit tx: Tx) {
+  id = access.account_id(engineer.id)
+  if id == access.admin_id { return }
+
+  own = tx.one<Int>("""
+    select id from {access.accounts(engineer)} where id = {id} and token_hash is not null
+    """)
+  if own is none { fail error.new(401, "that token was revoked") }
+}
+
 // The account's last token stops working.
 fn replace_token(engineer: Engineer, edit tx: Tx, id: Int) -> http.Response {
+  check_not_revoked(engineer, edit tx)
   check_not_admin(id)
   token = auth.new_token()
   tx.must_change("update {access.accounts(engineer)} set token_hash = {token.hash} where id = {id}")
