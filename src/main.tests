@@ -504,6 +504,21 @@ test "a sheet downloads with Kenyan times and its total, and no cell is a formul
   })
 }
 
+test "a spreadsheet doesn't turn any name on a sheet into a date" {
+  with_server(() => {
+    set_up_job().haul("1-2", "KDA 123B", "08T08:00", "08T08:40")
+    for at, path in ["/truckers/1", "/stretches/1", "/pits/1", "/pits/2"] {
+      renamed = json.object().put("name", "{at + 3}-12").finish()
+      expect engineer().patch(path, renamed).status() == 204
+    }
+
+    expect issue_sheets().status() == 201
+    expect csv.rows(engineer().get("/sheets/1/csv").body, ',')[1].join(",")
+      == "'3-12,KDA 123B,'1-2,'1-2,2027-02-08 08:00,2027-02-08 08:40,'4-12,18000,7.00,"
+        + "'5-12,'6-12,3000,500.00,85.00,755.00"
+  })
+}
+
 test "a paid load isn't paid again under new serials, or by hand, and it uses up its order" {
   with_server(() => {
     clerks = set_up_job()
