@@ -160,9 +160,23 @@ fn show_sheet(engineer: Engineer, edit tx: Tx, id: Int) -> Sheet {
 
 // ## Printing
 
-const headers: List<Text> = [
-  "Trucker", "Truck", "Ticket", "Receipt", "Left", "Tipped", "Stretch", "Chainage m", "Volume m3",
-  "Loaded at", "Paid from", "Distance m", "KES per load", "KES per km", "Amount KES",
+// Without :words, a spreadsheet would turn text such as 0042 or 3-12 into a number or a date.
+const columns: List<(Text, csv.ColumnFormat)> = [
+  ("Trucker", :words),
+  ("Truck", :words),
+  ("Ticket", :words),
+  ("Receipt", :words),
+  ("Left", :general),
+  ("Tipped", :general),
+  ("Stretch", :words),
+  ("Chainage m", :general),
+  ("Volume m3", :general),
+  ("Loaded at", :words),
+  ("Paid from", :words),
+  ("Distance m", :general),
+  ("KES per load", :general),
+  ("KES per km", :general),
+  ("Amount KES", :general),
 ]
 
 fn Entry.cells(self, trucker_name: Str) -> List<Text> {
@@ -190,14 +204,13 @@ fn download_sheet(engineer: Engineer, edit tx: Tx, id: Int) -> http.Response {
   sheet = show_sheet(engineer, edit tx, id)
   heading = sheet.heading.value
 
-  // Without :words, a spreadsheet would turn a serial such as 0042 or 3-12 into a number or a date.
-  var out = csv.Writer.for_people(',', [:words, :words, :words, :words])
-  out.write_row(headers)
+  var out = csv.Writer.for_people(',', columns.map(((_, kind)) => kind))
+  out.write_row(columns.map(((title, _)) => title))
   for entry in sheet.items { out.write_row(entry.cells(heading.trucker_name)) }
 
-  var last_row = List.filled(headers.size, Text(""))
+  var last_row = List.filled(columns.size, Text(""))
   last_row[0] = "Total"
-  last_row[headers.size - 1] = "{heading.total_kes}"
+  last_row[columns.size - 1] = "{heading.total_kes}"
   out.write_row(last_row)
   sheets.download("sheet-{id}.csv", out)
 }
