@@ -18,6 +18,15 @@ pub fn is_overdue(ticket: Ticket, terms: Terms, now: Moment) -> Bool {
     }
   }
 
+  // Nor is a loss hidden once the truck has had time to reach the road, and both ends of each.
+  claim if not result
+      and terms.sources.pits.first_where(each => each.id == ticket.pit_id) is some(own) {
+    now <= ticket.due_by(own.track_m) or any stretch in terms.stretches {
+      now <= ticket.due_by(own.distance_to(stretch.from_m))
+        or now <= ticket.due_by(own.distance_to(stretch.to_m))
+    }
+  }
+
   pit = terms.sources.pits.first_where(each => each.id == ticket.pit_id)
     else panic("a ticket's pit is missing")
   now > ticket.due_by(pit.track_m) and terms.stretches.all(stretch => {

@@ -47,6 +47,8 @@ fn slowest_drive(distance_m: Distance) -> Duration { 1h * distance_m / 10_000 }
 
 // The latest time that a receipt could plausibly show, this far from the pit.
 pub fn Ticket.due_by(self, distance_m: Distance) -> Moment {
+  claim result == @left_at + 360ms * distance_m + 40m
+
   @left_at + slowest_drive(distance_m) + longest_wait_to_tip + watch_error
 }
 
@@ -82,6 +84,12 @@ pub fn Load.trip(self) -> Trip {
   claim result.truck_id == @truck.id
   claim result.starts_at <= @ticket.left_at <= result.ends_at
   claim result.starts_at <= @receipt.tipped_at <= result.ends_at
+
+  // The truck is busy for a drive at 60 km/h, but no longer than that or its papers say.
+  spec driven_by = @ticket.left_at + 60ms * @pit.distance_to(@receipt.chainage_m)
+  claim driven_by <= result.ends_at
+  claim result.starts_at == @ticket.left_at or result.starts_at == @receipt.tipped_at
+  claim result.ends_at == driven_by or result.ends_at == @receipt.tipped_at
 
   soonest_arrival = @ticket.left_at + fastest_drive(@pit.distance_to(@receipt.chainage_m))
   Trip {

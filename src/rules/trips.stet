@@ -46,6 +46,7 @@ pub type Logbook {
   }
   claim every id in @ticket_ids { @trips.any(trip => trip.ticket_id == id) }
   claim every id in @receipt_ids { @trips.any(trip => trip.receipt_id == id) }
+  claim every id, own in @by_truck { own.all(trip => trip.truck_id == id and @trips.has(trip)) }
 
 pub fn Logbook.new() -> Logbook { Logbook {} }
 
@@ -59,6 +60,7 @@ pub fn Logbook.is_truck_busy(self, trip: Trip) -> Bool {
 
 // Adds the trip, or returns false if one of its papers is used or its truck is busy.
 pub fn Logbook.credit(edit self, trip: Trip) -> Bool {
+  claim result == every earlier in old @trips { are_separate(earlier, trip) }
   claim @trips == if result { old @trips + [trip] } else { old @trips }
 
   if @has_ticket(trip.ticket_id) or @has_receipt(trip.receipt_id) or @is_truck_busy(trip) {
