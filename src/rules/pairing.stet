@@ -26,8 +26,12 @@ pub data Pairing {
   unpaired_receipts: List<UnpairedReceipt>,
 }
 
+spec fn is_plate_of(written: Str, truck: Truck) -> Bool {
+  plates.key(written) == plates.key(truck.plate)
+}
+
 // The load is made of these records, and its pit is its ticket's. Either the engineer paired it, or
-// its travel time is plausible.
+// its travel time is plausible and one of its papers has its truck's plate.
 pub spec fn is_on_record(load: Load, papers: Papers, trucks: [Truck], pits: [Pit]) -> Bool {
   ruling = HandPair {
     ticket_id: load.ticket.id,
@@ -44,6 +48,8 @@ pub spec fn is_on_record(load: Load, papers: Papers, trucks: [Truck], pits: [Pit
       papers.hand_pairs.has(ruling)
     } else {
       travel.is_plausible(load.ticket, load.pit, load.receipt)
+        and (is_plate_of(load.ticket.plate, load.truck)
+          or is_plate_of(load.receipt.plate, load.truck))
     }
 }
 
@@ -51,14 +57,18 @@ pub spec fn is_on_record(load: Load, papers: Papers, trucks: [Truck], pits: [Pit
 type Lookup { register: Register, trucks: Map<Int, Truck>, pits: Map<Int, Pit> }
   claim every id, truck in @trucks { truck.id == id }
   claim every id, pit in @pits { pit.id == id }
+  claim every key, id in @register.truck_ids {
+    @trucks.get(id) is some(truck) and plates.key(truck.plate) == key
+  }
 
 fn Lookup.new(trucks: [Truck], pits: [Pit]) -> Lookup {
   claim every _, truck in result.trucks { trucks.has(truck) }
   claim every _, pit in result.pits { pits.has(pit) }
 
+  by_id = Map.of(trucks, truck => (truck.id, truck))
   Lookup {
-    register: Register(trucks),
-    trucks: Map.of(trucks, truck => (truck.id, truck)),
+    register: Register(by_id.values()),
+    trucks: by_id,
     pits: Map.of(pits, pit => (pit.id, pit)),
   }
 }
@@ -144,7 +154,11 @@ fn proposed_for(
   claim result.size <= max_tickets_tried
   claim every candidate in result {
     load = candidate.load
-    departures.any(left => left.ticket == load.ticket and left.pit == load.pit)
+    departures.any(
+      left => left.ticket == load.ticket
+        and left.pit == load.pit
+        and (left.is_exact or reading.is_exact)
+    )
       and load.receipt == receipt
       and lookup.trucks.get(reading.truck_id) == load.truck
       and load.paired_by != :engineer
@@ -199,9 +213,13 @@ fn proposed_by_plate(papers: Papers, strangers: PaperIds, lookup: Lookup) -> Lis
   ruled = ruled_on(papers)
   var by_truck = Map<Int, List<Departure>>()
   for ticket in papers.tickets.sorted_by(paper => paper.left_at) {
-    invariant every _, departures in by_truck {
+    invariant every id, departures in by_truck {
       every left in departures {
-        papers.tickets.has(left.ticket) and lookup.pits.get(left.ticket.pit_id) == left.pit
+        papers.tickets.has(left.ticket)
+          and lookup.pits.get(left.ticket.pit_id) == left.pit
+          and if left.is_exact {
+            lookup.trucks.get(id) is some(truck) and is_plate_of(left.ticket.plate, truck)
+          }
       }
     }
 

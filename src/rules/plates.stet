@@ -41,7 +41,7 @@ fn is_one_slip(a: [u8], b: [u8]) -> Bool {
     and rest_a[2..] == rest_b[2..]
 }
 
-pub type Register { truck_ids: Map<List<u8>, Int> }
+pub type Register { pub readonly truck_ids: Map<List<u8>, Int> }
 
 pub fn Register.new(trucks: [Truck]) -> Register {
   Register { truck_ids: Map.of(trucks, truck => (key(truck.plate), truck.id)) }
@@ -51,6 +51,10 @@ pub fn Register.has(self, plate: Str) -> Bool { @truck_ids.has(key(plate)) }
 
 // Returns none if the plate is like no truck's, or could be a slip for more than one.
 pub fn Register.identify(self, written: Str) -> Reading? {
+  claim if result is some(reading) and reading.is_exact {
+    @truck_ids.get(key(written)) == reading.truck_id
+  }
+
   wanted = key(written)
   if @truck_ids.get(wanted) is some(truck_id) { return Reading { truck_id, is_exact: true } }
 
