@@ -128,6 +128,8 @@ fn lines_due(books: Books, through: Date) -> List<Line> {
     lines_have_due_volume(loads, books.terms, through, id)
   }
 
+  proof lines_have_due_trips(loads, books.terms, through)
+  proof due_trips_are_separate(books.paid.trips, loads, through)
   lines
 }
 

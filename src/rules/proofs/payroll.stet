@@ -70,6 +70,27 @@ proof fn lines_have_due_volume(loads: [JudgedLoad], terms: Terms, through: Date,
   }
 }
 
+spec fn due_trips(loads: [JudgedLoad], through: Date) -> [Trip] {
+  loads.filter(judged => is_due(judged, through)).map(judged => judged.load.trip())
+}
+
+proof fn lines_have_due_trips(loads: [JudgedLoad], terms: Terms, through: Date) {
+  require every judged in loads { line_due(judged, terms, through) returns _ }
+  claim identical(
+    loads.filter_map(judged => line_due(judged, terms, through)).map(line => line.trip.value),
+    due_trips(loads, through),
+  )
+
+  if not loads.is_empty() {
+    lines_have_due_trips(loads[..loads.size - 1], terms, through)
+  }
+}
+
+proof fn due_trips_are_separate(paid: [Trip], loads: [JudgedLoad], through: Date) {
+  require trips.are_all_separate(paid + loads.map(judged => judged.load.trip()))
+  claim trips.are_all_separate(paid + due_trips(loads, through))
+}
+
 proof fn reordered_lines_match_up(
   lines: [Line],
   reordered: [Line],
