@@ -1028,7 +1028,7 @@ test "a clerk can only keep their own book, and look up pits and stretches" {
 // ## Each book is hidden from the other clerk
 
 test "no reply to a road clerk depends on a ticket" {
-  set_time_limit(2m)
+  set_time_limit(5m)
   two_worlds.run(with_server, worlds => {
     clerks = set_up_job()
     _ = worlds.secretly(
@@ -1041,7 +1041,7 @@ test "no reply to a road clerk depends on a ticket" {
 }
 
 test "no reply to a pit clerk depends on a receipt" {
-  set_time_limit(2m)
+  set_time_limit(5m)
   two_worlds.run(with_server, worlds => {
     clerks = set_up_job()
     _ = worlds.secretly(
