@@ -14,7 +14,21 @@
    and clerks' watches that differ by up to 10 minutes.
 5. **Is it one road?** We assume one road per database. A truck's trips on another job aren't seen.
 6. **Should someone other than the engineer hand out tokens?** We assume that the engineer is
-   trusted. One who isn't can make a token for each clerk, and write both halves of a load.
+   trusted. One who isn't can make a token for each clerk, and write both halves of a load. Tokens
+   that they made for other accounts also outlast their own, so replace those when they leave.
+7. **Who is owed for a sold truck's earlier loads?** We pay whoever owns it at the pay run, so a
+   load that was held or entered late goes to the buyer. Owners could have dates instead.
+8. **May a hand pair push out its truck's other loads?** We assume so. If its receipt is dated a day
+   late, the unpaid loads in between become `overlapping_trip`, and once it's paid they never can
+   be. It could be refused instead, until their papers are voided.
+9. **Must a truck have time to drive back?** We assume not, so one that tips 20 km out is paid for
+   leaving the pit a minute later. Counting the way back would catch more invented loads.
+10. **Does each pit have its own ticket numbers?** We assume so. If they run across the whole job, a
+    ticket that is entered again for another pit should be refused.
+11. **Are there round trips of under a quarter of an hour?** We assume not. If the road clerk's
+    watch is then 10 minutes fast, each receipt pairs with the next ticket, and one load goes unpaid.
+12. **Should a pay run wait until both clerks have finished a day?** We assume that the engineer
+    knows when they have. If a ticket is still to be entered, its receipt can pay a lost load's.
 
 ## Rules that must always hold
 1. A load is paid only with one pit ticket and one roadside receipt, and neither is used again.
@@ -57,7 +71,7 @@
 - A change to a pit, closure, authorization, rate or truck applies to every unpaid load, however old.
   So issue sheets before giving a truck a new owner or capacity.
 - A sheet keeps the figures, plates and names that it was issued with. A paid paper can't be voided,
-  nor its hand pair removed. A stretch can't be moved off a paid load, or its order cut to a whole
-  load less than is paid.
+  nor its hand pair removed. A stretch can't be moved off a paid load, or its order cut so far
+  that the paid loads would fill it without their largest.
 - Account 1 signs in by `ADMIN_TOKEN` alone, which no route can replace or revoke.
 - A request that is under way when its token is revoked may still finish, but can't make a token.

@@ -86,10 +86,11 @@ the same `Idempotency-Key` header is done once, except for making a token.
 The numbers are those of the rules in NOTES.md.
 
 **Proved,** of the sheets that a pay run drafts, from any records:
-- No ticket or receipt is used twice, and no truck has overlapping trips, counting those that were
-  paid before (1, 2).
+- No entered ticket or receipt is used twice, and no truck has overlapping trips, counting those
+  that were paid before (1, 2).
 - Each line has a ticket, a receipt and a truck from the records. Either the engineer paired them,
-  or the travel time from the ticket's pit is plausible (1).
+  or the travel time from the ticket's pit is plausible and one paper has that truck's plate (1).
+  Which spellings count as one plate is only tested.
 - A line's distance is from its ticket's pit if that was authorized, and otherwise from the nearest
   approved pit open on the day that the truck left. It's never more than from its ticket's pit (3).
 - A line's amount is that day's price per load plus distance, to the nearest cent.
@@ -101,7 +102,8 @@ The numbers are those of the rules in NOTES.md.
 
 It's also proved that issuing passes those drafts, and no others, to the code that saves a sheet;
 that a stretch's needed gravel is its order less its paired loads; that a ticket isn't overdue while
-its truck could still reach a stretch; and that each book's check lets in just its own kind of clerk
+its truck could still reach a stretch, and is once it has had time to reach them all; that at most
+ten pairs are weighed for each receipt; and that each book's check lets in just its own kind of clerk
 to write, and refuses to show it to the other kind (7).
 
 **Where the proofs stop.** They start from the records as they were read, end before the SQL that
@@ -109,9 +111,11 @@ saves a sheet, and say nothing of a request that panics. They don't say that the
 paired, or that any are: only that a paper which isn't is counted as unpaired.
 
 **Checked by the database on every write:**
-- A serial is entered once, in any of the spellings that NOTES.md counts as the same. A paid load
-  has one ticket and one receipt that no other has (1). A truck's paid trips don't overlap (2).
-- No order is overrun by a whole load of the largest size paid there (4).
+- A serial is entered once, in any of the spellings that NOTES.md counts as the same, not counting
+  the first release's repeats. A paid load has one ticket and one receipt that no other has (1). A
+  truck's paid trips don't overlap (2).
+- A paid load's chainage is on its stretch, and no order is overrun by a whole load of the largest
+  size paid there (4).
 - A sheet adds up. It and its lines never change, it gains and loses none, and once it's issued its
   papers can't be changed or voided (6).
 - A ticket's author is a pit clerk's account, a receipt's is a road clerk's, and a sheet's is an
@@ -119,9 +123,10 @@ paired, or that any are: only that a paper which isn't is counted as unpaired.
 
 **Only tested:** reading plates, and that the right papers are paired; reading the records; saving
 and showing sheets and reports; signing in, and who may call each route; that no reply to a clerk
-depends on the other book; races, retries and the upgrade. test/season.py compares the built server
-with a brute-force model. With slow/long-season.sh's 50,000 unpaid loads, a report took about half a
-second, and paying them all at once took about 10 seconds.
+depends on the other book; races, retries and the upgrade; that an old repeat stops a pay run, and
+that clerks' work doesn't. test/season.py compares the built server with a brute-force model. With
+slow/long-season.sh's 50,000 unpaid loads, a report took about a second, and paying them all at once
+took under 20 seconds while the clerks went on entering papers.
 
 **Nothing checks these:**
 - **Rule 7 is about accounts, not people.** An engineer can add clerks and make a new token for any
