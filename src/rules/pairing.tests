@@ -141,6 +141,11 @@ test "a thousand copies of a load's papers are one load, and take little memory"
   expect ids.size == 1
 }
 
+test "copies of a ticket that leaves no time for the next trip don't hide one that does" {
+  tickets = List.filled_by(10, id => ticket(id, 70)) + [ticket(10, 0), ticket(11, 90)]
+  expect paired(tickets, [receipt(1, 80), receipt(2, 120)]).ids() == [(10, 1), (11, 2)]
+}
+
 // Few plates and a short morning, so that papers often compete.
 const written_plates: List<Text> = ["KCS 905M", "KDA 123B", "KCS 906M", "KDA 127B"]
 type PlateChoice = Int where 0 <= it <= 3
