@@ -56,7 +56,8 @@
   one whose times are nearest to 30 km/h. A slip in the plate, or a second ticket in the middle of a
   trip, counts like being 20 minutes off. The papers can still mislead: a stolen load that is
   followed by one with no ticket looks like one slow trip.
-- A receipt is only tried with the latest 10 of its truck's tickets that it could belong to.
+- A receipt is only tried with the latest 5 of its truck's tickets that leave time for the drive,
+  and the latest 5 that would need a wrong watch.
 - A trip covers both of its written times, and lasts at least as long as the drive would at 60 km/h.
   Two trips that merely touch do overlap. The empty drive back isn't counted.
 - A hand pair overrules plates and travel times, and comes before the pairs that the service finds.

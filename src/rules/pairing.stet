@@ -140,8 +140,10 @@ fn of_strangers(papers: Papers, lookup: Lookup) -> PaperIds {
 
 data Departure { ticket: Ticket, pit: Pit, is_exact: Bool }
 
-// A receipt's own ticket is among its truck's last few, so earlier ones aren't tried.
-const max_tickets_tried = 10
+// A receipt's own ticket is among its truck's last few, so earlier ones aren't tried. Their trips
+// would only take up more of its time. That isn't so of a trip that was too quick, which ends after
+// its receipt, so the limit applies to those and to the rest separately.
+const max_tickets_tried = 5
 
 // The loads that this receipt could be part of. One paper has to have the plate right, since two
 // clerks who both miss it have probably seen an unregistered truck.
@@ -151,7 +153,7 @@ fn proposed_for(
   departures: [Departure],
   lookup: Lookup,
 ) -> List<Candidate> {
-  claim result.size <= max_tickets_tried
+  claim result.size <= 2 * max_tickets_tried
   claim every candidate in result {
     load = candidate.load
     departures.any(
@@ -166,11 +168,15 @@ fn proposed_for(
   }
 
   latest = departures.last_where(left => left.ticket.left_at <= receipt.tipped_at)
-  var proposed = List<Candidate>()
+  var proposed = List<Candidate>(), too_quick = 0
   for left in reverse departures {
-    if proposed.size == max_tickets_tried { break }
+    if proposed.size - too_quick == max_tickets_tried { break }
     if not left.is_exact and not reading.is_exact { continue }
     if not travel.is_plausible(left.ticket, left.pit, receipt) { continue }
+    if travel.is_too_quick(left.ticket, left.pit, receipt) {
+      if too_quick == max_tickets_tried { continue }
+      too_quick += 1
+    }
 
     load = Load {
       ticket: left.ticket,

@@ -65,6 +65,11 @@ pub fn is_plausible(ticket: Ticket, pit: Pit, receipt: Receipt) -> Bool {
   earliest <= receipt.tipped_at <= ticket.due_by(distance_m)
 }
 
+// The drive can't have been this quick, so only a wrong watch could make these papers one load.
+pub fn is_too_quick(ticket: Ticket, pit: Pit, receipt: Receipt) -> Bool {
+  receipt.tipped_at < ticket.left_at + fastest_drive(pit.distance_to(receipt.chainage_m))
+}
+
 pub type PairedBy = plate | misread_plate | engineer
 pub PairedBy is Json, Row
 
