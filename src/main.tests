@@ -219,7 +219,7 @@ test "a day has one rate, which can be replaced or removed" {
 
 // ## Tickets and receipts
 
-data Clerks { pit: TestClient, road: TestClient }
+data Clerks { pit: TestClient, road: TestClient, month: Text = "2027-02" }
 
 fn add_clerks() -> Clerks {
   Clerks { pit: add_account("akinyi", :pit_clerk), road: add_account("barasa", :road_clerk) }
@@ -232,17 +232,17 @@ fn set_up_job() -> Clerks {
   add_clerks()
 }
 
-// `at` is a day of February and a time in Kenya, such as "08T14:30".
-fn written_time(at: Str) -> Text { "2027-02-{at}:00+03:00" }
+// `at` is a day of the month and a time in Kenya, such as "08T14:30".
+fn Clerks.written_time(self, at: Str) -> Text { "{@month}-{at}:00+03:00" }
 
 fn Clerks.ticket(self, serial: Str, plate: Str, at: Str, pit_id: Int = 1) -> Reply {
   paper = json.object().put("serial", serial).put("plate", plate).put("pit_id", pit_id)
-  @pit.post("/tickets", paper.put("left_at", written_time(at)).finish())
+  @pit.post("/tickets", paper.put("left_at", @written_time(at)).finish())
 }
 
 fn Clerks.receipt(self, serial: Str, plate: Str, at: Str, chainage_m: Int = 18_000) -> Reply {
   paper = json.object().put("serial", serial).put("plate", plate).put("chainage_m", chainage_m)
-  @road.post("/receipts", paper.put("tipped_at", written_time(at)).finish())
+  @road.post("/receipts", paper.put("tipped_at", @written_time(at)).finish())
 }
 
 fn void(path: Str) -> Reply { engineer().post("{path}/void", `{"reason":"Miscopied"}`) }
@@ -572,6 +572,97 @@ test "a pay run that is retried after any fault pays each load once" {
     _ = simulate(() => retrying.post("/sheets", all_february))
     expect retrying.post("/sheets", all_february).json_at("total_kes") == "2265.00"
     expect column("/sheets", "total_kes") == "755.00,1510.00"
+  })
+}
+
+// ## Hand pairs that block other loads
+
+// A job in March 2026, where a load that is tipped at 6,000 m earns 1,180 shillings.
+fn set_up_march_job() -> Clerks {
+  add("/pits", `{"name":"Kambi","chainage_m":0,"track_m":2000,"approved_from":"2026-03-02"}`)
+  add("/stretches", `{"name":"Soko","from_m":5000,"to_m":20000,"ordered_m3":1800}`)
+  set_rate("2026-03-02", 500, 85)
+  add("/truckers", `{"name":"Otieno"}`)
+  add("/truckers", `{"name":"Wanjiru"}`)
+  add("/trucks", `{"plate":"KDA 123B","trucker_id":1,"capacity_m3":7}`)
+  add("/trucks", `{"plate":"KCX 508J","trucker_id":2,"capacity_m3":7}`)
+  Clerks { ..add_clerks(), month: "2026-03" }
+}
+
+// Enters a load that leaves on the hour, such as "02T10", and is tipped 20 minutes later.
+fn Clerks.haul_at(self, hour: Str, plate: Str = "KDA 123B") {
+  @haul("{plate} {hour}", plate, "{hour}:00", "{hour}:20", 6000)
+}
+
+// Issues the sheets through that day of March, and returns each trucker's id and total.
+fn pay_through(day: Str) -> Text {
+  reply = engineer().post("/sheets", json.object().put("through", "2026-03-{day}").finish())
+  totals = List.filled_by(reply.int_at("items.size"), i => {
+    "{reply.int_at("items.{i}.trucker_id")}: {reply.json_at("items.{i}.total_kes")}"
+  })
+
+  totals.join(", ")
+}
+
+fn Clerks.misdate_receipt(self) { @haul("1", "KDA 123B", "02T08:00", "03T08:20", 6000) }
+
+fn Clerks.haul_in_between(self) {
+  for hour in ["02T10", "02T12", "02T14"] { @haul_at(hour) }
+}
+
+test "a hand pair that would block other loads is refused, and names their papers" {
+  with_server(() => {
+    clerks = set_up_march_job()
+    clerks.misdate_receipt()
+    clerks.haul_in_between()
+    refusal = pair_by_hand(1, 1)
+    expect refusal.status() == 409 and refusal.text_at("code") == "blocks_other_loads"
+    expect refusal.text_at("error") == "that pair would block tickets 2, 3, 4 and receipts 2, 3, 4"
+    expect column("/hand-pairs", "id") == ""
+    expect pay_through("03") == "1: 3540.00"
+  })
+}
+
+// The hand pair comes first, and the loads that it blocks are entered afterward.
+fn set_up_blocked_loads() {
+  clerks = set_up_march_job()
+  clerks.misdate_receipt()
+  expect pair_by_hand(1, 1).status() == 201
+  clerks.haul_in_between()
+  clerks.haul_at("02T10", "KCX 508J")
+}
+
+test "a hand pair that blocks loads which are entered later is held, until it is removed" {
+  with_server(() => {
+    set_up_blocked_loads()
+    expect column("/loads?status=held", "held_for") == "blocks_other_loads"
+    for report in ["/reports/never-arrived", "/reports/unpaired-receipts"] {
+      expect column(report, "reason") == "overlapping_trip,overlapping_trip,overlapping_trip"
+    }
+
+    expect pay_through("03") == "2: 1180.00"
+    expect engineer().delete("/hand-pairs/1").status() == 204
+    expect pay_through("03") == "1: 3540.00"
+  })
+}
+
+test "a hand pair is held until enough papers are voided that it blocks none" {
+  with_server(() => {
+    set_up_blocked_loads()
+    expect void("/tickets/2").status() == 204 and void("/tickets/3").status() == 204
+    expect column("/loads?status=held", "held_for") == "blocks_other_loads"
+    expect void("/receipts/4").status() == 204
+    expect column("/loads?status=payable&trucker_id=1", "payment.amount_kes") == "1180.00"
+  })
+}
+
+test "a hand pair doesn't block two papers that couldn't be one load" {
+  with_server(() => {
+    clerks = set_up_march_job()
+    for hour in ["02T08", "02T09"] { clerks.haul_at(hour) }
+    expect pair_by_hand(1, 2).status() == 201 and column("/loads", "status") == "payable"
+    expect column("/reports/never-arrived", "reason") == "no_match"
+    expect column("/reports/unpaired-receipts", "reason") == "no_match"
   })
 }
 
