@@ -2,6 +2,7 @@
 // entered late, or a paper that is voided, corrects the pairs by itself.
 import json { Json }
 import sql { Row }
+import ./blocking
 import ./haul { Distance, Pit }
 import ./itinerary { Candidate }
 import ./plates { Reading, Register, Truck }
@@ -51,6 +52,32 @@ pub spec fn is_on_record(load: Load, papers: Papers, trucks: [Truck], pits: [Pit
         and (is_plate_of(load.ticket.plate, load.truck)
           or is_plate_of(load.receipt.plate, load.truck))
     }
+}
+
+spec fn is_plate_of_only(written: Str, truck: Truck, trucks: [Truck]) -> Bool {
+  is_plate_of(written, truck) and every other in trucks {
+    if is_plate_of(written, other) { other.id == truck.id }
+  }
+}
+
+// The engineer paired this load, and it leaves no time for two of these papers, which both have its
+// truck's plate.
+pub spec fn blocks_clear_pair(
+  load: Load,
+  tickets: [Ticket],
+  receipts: [Receipt],
+  trucks: [Truck],
+  pits: [Pit],
+) -> Bool {
+  load.paired_by is :engineer and any ticket in tickets {
+    is_plate_of_only(ticket.plate, load.truck, trucks) and any receipt in receipts {
+      is_plate_of_only(receipt.plate, load.truck, trucks)
+        and pits.any(pit => pit.id == ticket.pit_id)
+        and every pit in pits {
+          if pit.id == ticket.pit_id { blocking.would_overlap(load.trip(), ticket, pit, receipt) }
+        }
+    }
+  }
 }
 
 // The database's foreign keys ensure that the ids which rows refer to are here.

@@ -176,6 +176,17 @@ pub fn drafts(books: Books, through: Date) -> List<Draft> {
     }
   }
 
+  // No line is for a hand pair that shuts out two unpaired papers with its truck's plate.
+  spec tickets = books.settle().unpaired_tickets.map(left => left.ticket)
+  spec receipts = books.settle().unpaired_receipts.map(left => left.receipt)
+  spec pits = books.terms.sources.pits
+  claim every line in lines {
+    any judged in loads {
+      is_line_for(line, judged, books.terms)
+        and not pairing.blocks_clear_pair(judged.load, tickets, receipts, books.trucks, pits)
+    }
+  }
+
   // No load that is due goes unpaid.
   claim every judged in loads {
     if is_due(judged, through) { lines.any(line => is_line_for(line, judged, books.terms)) }

@@ -1,8 +1,9 @@
 import ./haul { Sources }
-import ./pairing { Papers }
+import ./pairing { HandPair, Papers }
 import ./pay { Rate, Stretch, Terms }
 import ./samples { february, kambi, mto, receipt, ticket, trucks }
-import ./settlement { Paid }
+import ./settlement { Paid, Settlement }
+import ./travel { Load, Receipt, Ticket }
 
 // Each load at the 18th kilometre earns 755 shillings.
 fn books_with(papers: Papers) -> Books {
@@ -76,4 +77,85 @@ test "paying day by day pays the same loads as paying once, and never pays again
   expect apart.sorted_by(line => line.trip.value.ticket_id)
     == together.sorted_by(line => line.trip.value.ticket_id)
   expect drafts(by_day, february(9)).is_empty()
+}
+
+// ## Hand pairs that block other papers
+
+// The third truck's plate, a slip for it, the first truck's, and a slip that fits two trucks.
+const written_plates: List<Text> = ["KCS 905M", "KCS 906M", "KDA 123B", "KDA 127B"]
+type PlateChoice = Int where 0 <= it <= 3
+type Copies = Int where 0 <= it <= 7
+data Written { plate: PlateChoice, slot: Slot, copies: Copies }
+
+// If it has a `hand_pair`, its first ticket and receipt are paired by hand for that truck.
+data Trail { ticket: Written, receipt: Written, is_near: Bool, hand_pair: TruckChoice? }
+
+fn books_of(trails: [Trail]) -> Books {
+  var papers = Papers { tickets: [], receipts: [] }
+  for Trail { ticket: left, receipt: tipped, is_near, hand_pair } in trails {
+    (ticket_id, receipt_id) = (papers.tickets.size, papers.receipts.size)
+    for n in 0..left.copies {
+      papers.tickets.push(ticket(ticket_id + n, left.slot * 20, written_plates[left.plate]))
+    }
+
+    (at, plate) = (left.slot * 20 + tipped.slot * 10 - 5, written_plates[tipped.plate])
+    for n in 0..tipped.copies {
+      papers.receipts.push(receipt(receipt_id + n, at, plate, if is_near { 0 } else { 18_000 }))
+    }
+
+    if hand_pair is some(truck) and left.copies > 0 and tipped.copies > 0 {
+      papers.hand_pairs.push(HandPair { ticket_id, receipt_id, truck_id: truck + 1 })
+    }
+  }
+
+  var books = books_with(papers)
+  books.terms.stretches[0].from_m = 0
+  books.terms.stretches[0].ordered_m3 = 1_000_000
+  books
+}
+
+// The ids of each ticket and receipt that this hand pair blocks, by trying them all.
+fn blocked_slowly(by_hand: Load, papers: Papers, settled: Settlement) -> List<(Int, Int)> {
+  // If both clerks wrote the slip, a plausible time apart, it was another truck.
+  var strange_tickets = Set<Int>(), strange_receipts = Set<Int>()
+  for left in papers.tickets.filter(paper => paper.plate == "KCS 906M") {
+    for tipped in papers.receipts.filter(paper => paper.plate == "KCS 906M") {
+      is_ruled =
+        papers.hand_pairs.any(pair => pair.ticket_id == left.id or pair.receipt_id == tipped.id)
+      if not is_ruled and travel.is_plausible(left, kambi(), tipped) {
+        strange_tickets.add(left.id)
+        strange_receipts.add(tipped.id)
+      }
+    }
+  }
+
+  (own, plate) = (by_hand.trip(), by_hand.truck.plate)
+  spellings: List<Text> = if plate == "KCS 905M" { [plate, "KCS 906M"] } else { [plate] }
+  var blocked = List<(Int, Int)>()
+  for left in settled.unpaired_tickets.map(unpaired => unpaired.ticket) {
+    for tipped in settled.unpaired_receipts.map(unpaired => unpaired.receipt) {
+      if strange_tickets.has(left.id) or strange_receipts.has(tipped.id) { continue }
+      if not spellings.has(left.plate) or not spellings.has(tipped.plate) { continue }
+      if left.plate != plate and tipped.plate != plate { continue }
+      if not travel.is_plausible(left, kambi(), tipped) { continue }
+
+      other = Load { ..by_hand, ticket: left, receipt: tipped }.trip()
+      if other.starts_at <= own.ends_at and own.starts_at <= other.ends_at {
+        blocked.push((left.id, tipped.id))
+      }
+    }
+  }
+
+  blocked
+}
+
+test "a load is paid unless it's a hand pair that blocks two other papers" (trails: List<Trail>) {
+  books = books_of(trails)
+  settled = books.settle()
+  paid = drafts(books, february(9)).flat_map(draft => draft.lines)
+  for load in settled.loads.map(judged => judged.load) {
+    is_blocking =
+      load.paired_by is :engineer and not blocked_slowly(load, books.papers, settled).is_empty()
+    expect paid.any(line => line.trip.value == load.trip()) == not is_blocking
+  }
 }
