@@ -18,9 +18,6 @@
    that they made for other accounts also outlast their own, so replace those when they leave.
 7. **Who is owed for a sold truck's earlier loads?** We pay whoever owns it at the pay run, so a
    load that was held or entered late goes to the buyer. Owners could have dates instead.
-8. **May a hand pair push out its truck's other loads?** We assume so. If its receipt is dated a day
-   late, the unpaid loads in between become `overlapping_trip`, and once it's paid they never can
-   be. It could be refused instead, until their papers are voided.
 9. **Must a truck have time to drive back?** We assume not, so one that tips 20 km out is paid for
    leaving the pit a minute later. Counting the way back would catch more invented loads.
 10. **Does each pit have its own ticket numbers?** We assume so. If they run across the whole job, a
@@ -39,6 +36,9 @@
 5. No paper goes missing: each is part of a load, is reported as unpaired, or was voided.
 6. A payment sheet adds up, and never changes once it is issued.
 7. No account can write both halves of a load, and only the engineer decides what is paid.
+8. No pay run pays a hand pair that blocks two other papers. It blocks a ticket and a receipt when
+   both are left unpaired, they would make a load of its truck by the usual rules of plate and
+   travel time, and that load's trip would overlap its own.
 
 ## Other rules
 - Days are Kenya's (UTC+3). The day that a truck left decides its pit and its rate. The day that it
@@ -63,6 +63,8 @@
 - A hand pair overrules plates and travel times, and comes before the pairs that the service finds.
   Its receipt can't be over 10 minutes before its ticket, and its papers can't be voided while it
   stands.
+- Blocking tries all of a truck's unpaired tickets, and not just the latest. Papers are blocked even
+  if their load would overlap another trip too, as a second copy of a load's papers would.
 - A ticket's serial is unique at its pit, and a receipt's on the whole job, so put the book's number
   in it if books repeat. Serials are printable ASCII, and are compared without case, leading zeros,
   spacing or punctuation, except that 3-12 isn't 31-2 or 312. Unlike on a plate, B1 isn't 81.

@@ -74,9 +74,15 @@ the road, and a pit's is where its track joins it. A field marked `?` is optiona
 | `GET /rates`, `PUT, DELETE /rates/:first_day` | `per_load_kes`, `per_km_kes` |
 | `GET, POST /accounts`, `POST, DELETE /accounts/:id/token` | `name`, `role` |
 
-A load is `held_for` one of `outside_stretches`, `pit_not_authorized`, `no_rate` or `order_filled`,
-and becomes payable when the engineer puts that right. An unpaired paper's `reason` is
-`unknown_truck`, `overlapping_trip` or `no_match`.
+A load is `held_for` the first that applies of `blocks_other_loads`, `outside_stretches`,
+`pit_not_authorized`, `no_rate` and `order_filled`, and becomes payable when the engineer puts that
+right. An unpaired paper's `reason` is `unknown_truck`, `overlapping_trip` or `no_match`.
+
+A hand pair takes up its truck's time, so it can block a ticket and a receipt that would otherwise
+be a load. A new one that would is refused as `blocks_other_loads`, with their ids. If they are
+entered later, they are reported as `overlapping_trip` and the hand pair's load is held. Remove the
+pair, or void papers until it blocks none. **Papers that are entered after a hand pair is paid stay
+shut out,** as do those entered during its pay run.
 
 Lists of stored rows come in pages: pass a reply's `next` as `?after`. A write that is repeated with
 the same `Idempotency-Key` header is done once, except for making a token.

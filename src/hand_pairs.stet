@@ -27,7 +27,8 @@ fn list_pairs(engineer: Engineer, paging: Paging) -> Page<PairRecord> {
 
 data NewPair is Json { ticket_id: Int, receipt_id: Int, truck_id: Int, reason: Reason }
 
-// The engineer may overrule plates and travel times, but not make a trip that can't have happened.
+// The engineer may overrule plates and travel times, but not make a trip that can't have happened,
+// or one that shuts out other loads.
 fn check_possible(take current: Books, new: NewPair) {
   ticket = current.papers.tickets.first_where(paper => paper.id == new.ticket_id)
     else fail error.conflict("that ticket is void, paid or unknown", code: "not_open")
@@ -53,9 +54,27 @@ fn check_possible(take current: Books, new: NewPair) {
     truck_id: new.truck_id,
   })
 
-  if not current.settle().loads.any(judged => judged.load.ticket.id == new.ticket_id) {
-    fail error.conflict("that truck was on another trip", code: "overlapping_trip")
+  settled = current.settle()
+  own = settled.loads.first_where(judged => judged.load.ticket.id == new.ticket_id)
+    else fail error.conflict("that truck was on another trip", code: "overlapping_trip")
+
+  if not own.load.blocked.is_empty() {
+    tickets = listed(own.load.blocked.map(trip => trip.ticket_id))
+    receipts = listed(own.load.blocked.map(trip => trip.receipt_id))
+    fail error.conflict(
+      "that pair would block tickets {tickets} and receipts {receipts}",
+      code: "blocks_other_loads",
+    )
   }
+}
+
+// Each id once, in order.
+fn listed(take ids: List<Int>) -> error.Sentence {
+  ids.sort()
+  ids.dedup()
+  var words: error.Sentence = "{ids[0]}"
+  for id in ids[1..] { words = "{words}, {id}" }
+  words
 }
 
 fn add_pair(engineer: Engineer, edit tx: Tx, new: NewPair) -> Created<Added> {

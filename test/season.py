@@ -10,6 +10,7 @@ import itertools
 import json
 import os
 import random
+import re
 import secrets
 import subprocess
 import threading
@@ -30,7 +31,7 @@ rng = random.Random(1)
 local = threading.local()
 
 
-def call(method, path, body=None, token=ENGINEER):
+def call(method, path, body=None, token=ENGINEER, is_refused=False):
     if not hasattr(local, "connection"):
         connection = http.client.HTTPConnection("127.0.0.1", int(os.environ["PORT"]), timeout=150)
         connection.connect()
@@ -39,14 +40,14 @@ def call(method, path, body=None, token=ENGINEER):
     local.connection.request(method, path, body and json.dumps(body), headers)
     reply = local.connection.getresponse()
     text = reply.read().decode()
-    assert reply.status < 300, (method, path, reply.status, text)
+    assert (reply.status == 409 if is_refused else reply.status < 300), (method, path, reply.status, text)
     is_json = "json" in reply.getheader("content-type", "")
     return json.loads(text, parse_float=Decimal) if is_json else text
 
 
-def timed(method, path, body=None):
+def timed(method, path, body=None, **options):
     started = time.monotonic()
-    reply = call(method, path, body)
+    reply = call(method, path, body, **options)
     print(f"{time.monotonic() - started:6.2f} s  {method} {path}")
     return reply
 
@@ -137,13 +138,18 @@ def make_season():
     return loads
 
 
+def is_plausible(ticket, receipt):
+    km = distance(ticket.pit, receipt.chainage) / 1000
+    return km - 10 <= (receipt.tipped - ticket.left) / timedelta(minutes=1) <= 6 * km + 40
+
+
 def readings(tickets, receipts, free_after=START - timedelta(days=1)):
     """Yields every way to pair one truck's papers, with the doubt that it raises."""
     yield [], 0
     for ticket, receipt in itertools.product(tickets, receipts):
         km = distance(ticket.pit, receipt.chainage) / 1000
         minutes = (receipt.tipped - ticket.left) / timedelta(minutes=1)
-        if min(ticket.left, receipt.tipped) > free_after and km - 10 <= minutes <= 6 * km + 40:
+        if min(ticket.left, receipt.tipped) > free_after and is_plausible(ticket, receipt):
             load = replace(receipt, ticket=ticket.ticket, pit=ticket.pit, left=ticket.left)
             ends = max(receipt.tipped, ticket.left + timedelta(minutes=km))
             left_again = any(ticket.left < other.left <= receipt.tipped for other in tickets)
@@ -205,6 +211,30 @@ def check_reports(loads, paired):
     assert [item["needed_m3"] for item in timed("GET", "/reports/gravel-needed")["items"]] == needed
 
 
+def check_blocking(loads, pit_clerk, road_clerk):
+    """Tries a hand pair that would take up the first truck's whole season."""
+    paper = {"serial": "Misdated", "plate": "smudged"}
+    left, tipped = START - timedelta(hours=1), START + timedelta(days=DAYS)
+    ticket = call("POST", "/tickets", paper | {"pit_id": 1, "left_at": left.isoformat()}, pit_clerk)
+    receipt = call("POST", "/receipts", paper | {"chainage_m": 0, "tipped_at": tipped.isoformat()},
+                   road_clerk)
+    refusal = timed("POST", "/hand-pairs", {"ticket_id": ticket["id"], "receipt_id": receipt["id"],
+                                            "truck_id": 1, "reason": "Slow"}, is_refused=True)
+    assert refusal["code"] == "blocks_other_loads", refusal
+
+    own = [load for load in loads if load.truck == 0]
+    blocked = [pair for pair in itertools.product(tickets_of(own), receipts_of(own))
+               if is_plausible(*pair)]
+    expected = [{pair[0].ticket for pair in blocked}, {pair[1].receipt for pair in blocked}]
+    lists = refusal["error"].split(" and ")
+    for book, named, serials in zip(["tickets", "receipts"], lists, expected, strict=True):
+        ids = [call("GET", f"/{book}?serial={serial}")["items"][0]["id"] for serial in serials]
+        assert [int(number) for number in re.findall(r"\d+", named)] == sorted(ids), named
+
+    call("POST", f"/tickets/{ticket['id']}/void", {"reason": "Misdated"})
+    call("POST", f"/receipts/{receipt['id']}/void", {"reason": "Misdated"})
+
+
 def pay_while_clerks_work(through, pit_clerk, road_clerk):
     """Issues the sheets while more papers come in, and then voids those."""
     extras = []
@@ -254,6 +284,7 @@ def main():
         enter_books(loads, *clerks)
         paired = pair_slowly(loads)
         del local.connection  # The server may have closed it while it was idle.
+        check_blocking(loads, *clerks)
         check_reports(loads, paired)
         check_pay(paired, clerks)
         check_reports(loads, paired)

@@ -2,7 +2,7 @@
 // entered late, or a paper that is voided, corrects the pairs by itself.
 import json { Json }
 import sql { Row }
-import ./blocking
+import ./blocking { LooseReceipt, LooseTicket }
 import ./haul { Distance, Pit }
 import ./itinerary { Candidate }
 import ./plates { Reading, Register, Truck }
@@ -304,9 +304,36 @@ fn credit_in_order(edit logbook: Logbook, proposed: [Load]) -> List<Load> {
   loads
 }
 
+// A stranger's plate is no slip, so it isn't read as any truck's.
+fn Lookup.reading_of(self, plate: Str, is_stranger: Bool) -> Reading? {
+  reading = try @register.identify(plate)
+  if is_stranger and not reading.is_exact { none } else { reading }
+}
+
+// Returns the hand pairs' loads, each with what it blocks among these unpaired papers.
+fn mark_blocking(
+  by_hand: [Load],
+  tickets: [Ticket],
+  receipts: [Receipt],
+  strangers: PaperIds,
+  lookup: Lookup,
+) -> List<Load> {
+  loose_tickets = tickets.filter_map(ticket => {
+    reading = try lookup.reading_of(ticket.plate, strangers.tickets.has(ticket.id))
+    LooseTicket { ticket, pit: lookup.pit(ticket.pit_id), reading }
+  })
+
+  loose_receipts = receipts.filter_map(receipt => {
+    reading = try lookup.reading_of(receipt.plate, strangers.receipts.has(receipt.id))
+    LooseReceipt { receipt, reading }
+  })
+
+  blocking.mark(by_hand, loose_tickets, loose_receipts)
+}
+
 fn Lookup.why_unpaired(self, plate: Str, is_stranger: Bool, overlaps: Bool) -> WhyUnpaired {
   if overlaps { return :overlapping_trip }
-  if is_stranger or @register.identify(plate) is none { :unknown_truck } else { :no_match }
+  if @reading_of(plate, is_stranger) is none { :unknown_truck } else { :no_match }
 }
 
 pub spec fn tickets_left(papers: Papers, used: [Trip]) -> [Ticket] {
@@ -328,22 +355,25 @@ pub fn pair(edit logbook: Logbook, papers: Papers, trucks: [Truck], pits: [Pit])
   strangers = of_strangers(papers, lookup)
   by_hand = proposed_by_engineer(papers, lookup)
   by_plate = proposed_by_plate(papers, strangers, lookup)
-  var loads = credit_in_order(edit logbook, by_hand)
+  ruled = credit_in_order(edit logbook, by_hand)
   chosen = likeliest(by_plate, logbook)
-  loads += credit_in_order(edit logbook, chosen)
-
-  // If both of a proposal's papers are still free, it can only have been left for an overlap.
-  var overlapping = PaperIds {}
-  for load in by_hand + by_plate.map(candidate => candidate.load) {
-    if logbook.has_ticket(load.ticket.id) or logbook.has_receipt(load.receipt.id) { continue }
-    overlapping.tickets.add(load.ticket.id)
-    overlapping.receipts.add(load.receipt.id)
-  }
+  found = credit_in_order(edit logbook, chosen)
 
   tickets = papers.tickets.filter(ticket => not logbook.has_ticket(ticket.id))
   receipts = papers.receipts.filter(receipt => not logbook.has_receipt(receipt.id))
+  marked = mark_blocking(ruled, tickets, receipts, strangers, lookup)
+
+  // If both of a proposal's papers are still free, it can only have been left for an overlap.
+  proposed = by_hand.map(load => load.trip()) + by_plate.map(candidate => candidate.load.trip())
+  var overlapping = PaperIds {}
+  for trip in proposed + marked.flat_map(load => load.blocked) {
+    if logbook.has_ticket(trip.ticket_id) or logbook.has_receipt(trip.receipt_id) { continue }
+    overlapping.tickets.add(trip.ticket_id)
+    overlapping.receipts.add(trip.receipt_id)
+  }
+
   Pairing {
-    loads,
+    loads: marked + found,
     unpaired_tickets: tickets.map(ticket => UnpairedTicket {
       ticket,
       reason: lookup.why_unpaired(

@@ -146,6 +146,17 @@ test "copies of a ticket that leaves no time for the next trip don't hide one th
   expect paired(tickets, [receipt(1, 80), receipt(2, 120)]).ids() == [(10, 1), (11, 2)]
 }
 
+test "a hand pair blocks a ticket that is too far back to be tried with its receipt" {
+  // The receipt's five latest tickets are all used by nearer loads, and leave after the hand pair.
+  tickets = [ticket(0, 0), ticket(9, -200)] + List.filled_by(5, i => ticket(i + 1, 20 + i * 20))
+  receipts = [receipt(0, 150), receipt(9, 5, "smudged")]
+    + List.filled_by(5, i => receipt(i + 1, 24 + i * 20, chainage_m: 0))
+  pairing = paired(tickets, receipts, [HandPair { ticket_id: 9, receipt_id: 9, truck_id: 3 }])
+  expect pairing.loads.flat_map(load => load.blocked).any(trip => trip.ticket_id == 0)
+  expect pairing.tickets_left() == [(0, :overlapping_trip)]
+  expect pairing.receipts_left() == [(0, :overlapping_trip)]
+}
+
 // Few plates and a short morning, so that papers often compete.
 const written_plates: List<Text> = ["KCS 905M", "KDA 123B", "KCS 906M", "KDA 127B"]
 type PlateChoice = Int where 0 <= it <= 3

@@ -23,7 +23,7 @@ pub data Rate is Json, Row { first_day: Date, per_load_kes: Price, per_km_kes: P
 // What the engineer has laid down for the job.
 pub data Terms { sources: Sources, stretches: List<Stretch>, rates: List<Rate> }
 
-pub type Hold = outside_stretches | pit_not_authorized | no_rate | order_filled
+pub type Hold = blocks_other_loads | outside_stretches | pit_not_authorized | no_rate | order_filled
 pub Hold is Json
 
 pub data Payment { stretch_id: Int, haul: Haul, rate: Rate, amount_kes: Kes }
@@ -83,7 +83,7 @@ pub spec fn has_room(stretch: Stretch, paid: Map<Int, CubicMetres>, earlier: [Ju
 }
 
 // A payable load is charged to the stretch where it was tipped, whose order the paid and earlier
-// loads haven't filled. A held load's reason is true.
+// loads haven't filled. A held load's reason is true, and blocking comes ahead of any other.
 pub spec fn is_right_verdict(
   verdict: Verdict,
   load: Load,
@@ -91,12 +91,15 @@ pub spec fn is_right_verdict(
   paid: Map<Int, CubicMetres>,
   earlier: [JudgedLoad],
 ) -> Bool {
+  if not load.blocked.is_empty() { return verdict is :held(:blocks_other_loads) }
+
   match verdict {
     :payable(payment) => is_earned(payment, load, terms) and any stretch in terms.stretches {
       stretch.id == payment.stretch_id
         and was_tipped_on(load, stretch)
         and has_room(stretch, paid, earlier)
     }
+    :held(:blocks_other_loads) => false
     :held(:outside_stretches) => every stretch in terms.stretches {
       not was_tipped_on(load, stretch)
     }
@@ -150,6 +153,8 @@ fn Terms.haul_for(self, load: Load, stretch_id: Int) -> Haul? {
 // `credited` is the volume of the paid and payable loads before this one, by stretch.
 fn Terms.judge(self, load: Load, credited: Map<Int, CubicMetres>) -> Verdict {
   claim is_right_verdict(result, load, self, credited, [])
+
+  if not load.blocked.is_empty() { return :held(:blocks_other_loads) }
 
   (day, chainage_m) = (travel.local_day(load.ticket.left_at), load.receipt.chainage_m)
   stretch =

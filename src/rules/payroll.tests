@@ -159,3 +159,35 @@ test "a load is paid unless it's a hand pair that blocks two other papers" (trai
     expect paid.any(line => line.trip.value == load.trip()) == not is_blocking
   }
 }
+
+test "a hand pair names just the papers that it blocks, and they are reported as overlapping" (
+  trails: List<Trail>,
+) {
+  books = books_of(trails)
+  settled = books.settle()
+  for load in settled.loads.map(judged => judged.load).filter(load => load.paired_by is :engineer) {
+    blocked = blocked_slowly(load, books.papers, settled)
+    (tickets, receipts) = (Set.of(blocked.map(ids => ids.0)), Set.of(blocked.map(ids => ids.1)))
+    expect Set.of(load.blocked.map(trip => trip.ticket_id)) == tickets
+    expect Set.of(load.blocked.map(trip => trip.receipt_id)) == receipts
+    for left in settled.unpaired_tickets {
+      if tickets.has(left.ticket.id) { expect left.reason == :overlapping_trip }
+    }
+
+    for left in settled.unpaired_receipts {
+      if receipts.has(left.receipt.id) { expect left.reason == :overlapping_trip }
+    }
+  }
+}
+
+test "a hand pair is held for what it blocks, ahead of any other reason" {
+  // Nothing is ordered at the 16th kilometre.
+  papers = Papers {
+    tickets: [ticket(1, 0), ticket(2, 200)],
+    receipts: [receipt(1, 400, chainage_m: 16_000), receipt(2, 240)],
+    hand_pairs: [HandPair { ticket_id: 1, receipt_id: 1, truck_id: 3 }],
+  }
+
+  expect books_with(papers).settle().loads.map(judged => judged.verdict)
+    == [:held(:blocks_other_loads)]
+}

@@ -74,7 +74,16 @@ pub type PairedBy = plate | misread_plate | engineer
 pub PairedBy is Json, Row
 
 // A ticket and the receipt that it's paired with. `pit` is the ticket's.
-pub data Load { ticket: Ticket, receipt: Receipt, truck: Truck, pit: Pit, paired_by: PairedBy }
+pub data Load {
+  ticket: Ticket,
+  receipt: Receipt,
+  truck: Truck,
+  pit: Pit,
+  paired_by: PairedBy,
+
+  // For a hand pair, trips that it shuts out. Each paper that it blocks is in at least one.
+  blocked: List<Trip> = [],
+}
 
 // How much longer or shorter than usual the drive took, by the clerks' watches.
 pub fn Load.off_usual_time(self) -> Duration {
@@ -84,6 +93,17 @@ pub fn Load.off_usual_time(self) -> Duration {
 
 // A slow watch can put the receipt too soon after the ticket, or even before it. So a trip covers
 // both written times, and lasts at least as long as the drive must have.
+pub fn trip_of(ticket: Ticket, pit: Pit, receipt: Receipt, truck_id: Int) -> Trip {
+  soonest_arrival = ticket.left_at + fastest_drive(pit.distance_to(receipt.chainage_m))
+  Trip {
+    ticket_id: ticket.id,
+    receipt_id: receipt.id,
+    truck_id,
+    starts_at: min(ticket.left_at, receipt.tipped_at),
+    ends_at: max(soonest_arrival, receipt.tipped_at),
+  }
+}
+
 pub fn Load.trip(self) -> Trip {
   claim result.ticket_id == @ticket.id and result.receipt_id == @receipt.id
   claim result.truck_id == @truck.id
@@ -96,12 +116,5 @@ pub fn Load.trip(self) -> Trip {
   claim result.starts_at == @ticket.left_at or result.starts_at == @receipt.tipped_at
   claim result.ends_at == driven_by or result.ends_at == @receipt.tipped_at
 
-  soonest_arrival = @ticket.left_at + fastest_drive(@pit.distance_to(@receipt.chainage_m))
-  Trip {
-    ticket_id: @ticket.id,
-    receipt_id: @receipt.id,
-    truck_id: @truck.id,
-    starts_at: min(@ticket.left_at, @receipt.tipped_at),
-    ends_at: max(soonest_arrival, @receipt.tipped_at),
-  }
+  trip_of(@ticket, @pit, @receipt, @truck.id)
 }

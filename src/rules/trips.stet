@@ -25,7 +25,7 @@ pub spec fn are_all_separate(trips: [Trip]) -> Bool {
   }
 }
 
-fn Trip.overlaps(self, other: Trip) -> Bool {
+pub fn Trip.overlaps(self, other: Trip) -> Bool {
   @starts_at <= other.ends_at and other.starts_at <= @ends_at
 }
 
