@@ -666,6 +666,59 @@ test "a hand pair doesn't block two papers that couldn't be one load" {
   })
 }
 
+// ## Sold trucks
+
+// `day` is in March 2026.
+fn sell(truck_id: Int, trucker_id: Int, day: Str) -> Reply {
+  sale = json.object().put("trucker_id", trucker_id).put("owned_from", "2026-03-{day}")
+  engineer().patch("/trucks/{truck_id}", sale.finish())
+}
+
+fn owners() -> Text { engineer().get("/trucks").json_at("items.0.owners") }
+
+// Otieno sells from the 4th. The second load leaves just before that, and is tipped on it.
+fn set_up_sold_truck() {
+  clerks = set_up_march_job()
+  expect sell(1, 2, "04").status() == 204
+  clerks.haul_at("02T08")
+  clerks.haul("midnight", "KDA 123B", "03T23:50", "04T00:10", 6000)
+  clerks.haul_at("04T08")
+}
+
+test "a load is owed to whoever owned its truck on the day that it left the pit" {
+  with_server(() => {
+    set_up_sold_truck()
+    expect column("/loads?trucker_id=1", "ticket.id") == "1,2"
+    expect column("/loads", "truck.trucker_id") == "1,1,2"
+    expect column("/trucks", "trucker_id") == "2,2"
+    expect owners() == `[{"trucker_id":1},{"trucker_id":2,"owned_from":"2026-03-04"}]`
+    expect column("/sheets/preview?through=2026-03-04", "total_kes") == "2360.00,1180.00"
+    expect pay_through("04") == "1: 2360.00, 2: 1180.00"
+  })
+}
+
+test "a change of owner needs its day, and replaces any from that day on" {
+  with_server(() => {
+    set_up_sold_truck()
+    before = engineer().get("/trucks").body
+    for (patch, status) in [
+      (`{"trucker_id":1}`, 400),
+      (`{"owned_from":"2026-03-03"}`, 400),
+      (`{"trucker_id":1,"owned_from":null,"capacity_m3":9}`, 400),
+      (`{"trucker_id":null}`, 400),
+      (`{"trucker_id":1,"owned_from":"0000-01-01"}`, 400),
+      (`{"trucker_id":9,"owned_from":"2026-03-03","capacity_m3":9}`, 409),
+    ] {
+      expect engineer().patch("/trucks/1", patch).status() == status
+      expect engineer().get("/trucks").body == before
+    }
+
+    expect sell(9, 2, "03").status() == 404 and sell(1, 2, "03").status() == 204
+    expect owners() == `[{"trucker_id":1},{"trucker_id":2,"owned_from":"2026-03-03"}]`
+    expect pay_through("04") == "1: 1180.00, 2: 2360.00"
+  })
+}
+
 // ## Issued sheets are final
 
 test "later changes leave a sheet as it was, or are refused" {
