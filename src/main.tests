@@ -719,6 +719,61 @@ test "a change of owner needs its day, and replaces any from that day on" {
   })
 }
 
+type MarchDay = Int where 2 <= it <= 6
+type TruckerId = Int where 1 <= it <= 3
+type Dealing = sell(TruckId, TruckerId, MarchDay) | haul(TruckId, MarchDay, Bool) | pay(MarchDay)
+type Dealings = List<Dealing> where it.size <= 8
+
+test "however sales, late loads and pay runs are mixed, each load is paid to that day's owner" (
+  dealings: Dealings,
+) {
+  set_time_limit(2m)
+  with_server(() => {
+    clerks = set_up_march_job()
+    add("/truckers", `{"name":"Kamau"}`)
+
+    // Each truck's owner on each day, and the truck and day of each unpaid ticket.
+    var owner_on = [[1; 7], [2; 7]], unpaid = Map<Int, (Int, Int)>()
+    for dealing in dealings + [Dealing.pay(6)] {
+      match dealing {
+        :sell(truck_id, trucker_id, from) => {
+          expect sell(truck_id, trucker_id, from.zero_pad(2)).status() == 204
+          for day in from..=6 { owner_on[truck_id - 1][day] = trucker_id }
+        }
+        :haul(truck_id, day, is_at_night) => {
+          // One load is tipped on the next day, and the other leaves on the day before by UTC.
+          (left, tipped) = if is_at_night {
+            ("0{day}T23:50", "0{day + 1}T00:10")
+          } else {
+            ("0{day}T02:00", "0{day}T02:20")
+          }
+
+          (serial, plate) = ("{truck_id} {left}", ["KDA 123B", "KCX 508J"][truck_id - 1])
+          ticket = clerks.ticket(serial, plate, left)
+          if ticket.status() == 409 { continue }  // It's already entered.
+          expect clerks.receipt(serial, plate, tipped, 6000).status() == 201
+          unpaid[ticket.int_at("id")] = (truck_id, day)
+        }
+        :pay(through) => {
+          run = engineer()
+            .post("/sheets", json.object().put("through", "2026-03-0{through}").finish())
+          if run.status() == 409 { continue }  // Nothing is due.
+          for id in ids_in(run, "id") {
+            sheet = engineer().get("/sheets/{id}")
+            for ticket_id in ids_in(sheet, "ticket_id") {
+              (truck_id, day) = unpaid.swap_remove(ticket_id) else panic("it was paid twice")
+              expect sheet.int_at("trucker_id") == owner_on[truck_id - 1][day]
+            }
+          }
+        }
+      }
+    }
+
+    // Only a load of the last night can have been tipped too late for the last pay run.
+    expect unpaid.all((_, load) => load.1 == 6)
+  })
+}
+
 // ## Issued sheets are final
 
 test "later changes leave a sheet as it was, or are refused" {
