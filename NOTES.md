@@ -16,8 +16,6 @@
 6. **Should someone other than the engineer hand out tokens?** We assume that the engineer is
    trusted. One who isn't can make a token for each clerk, and write both halves of a load. Tokens
    that they made for other accounts also outlast their own, so replace those when they leave.
-7. **Who is owed for a sold truck's earlier loads?** We pay whoever owns it at the pay run, so a
-   load that was held or entered late goes to the buyer. Owners could have dates instead.
 9. **Must a truck have time to drive back?** We assume not, so one that tips 20 km out is paid for
    leaving the pit a minute later. Counting the way back would catch more invented loads.
 10. **Does each pit have its own ticket numbers?** We assume so. If they run across the whole job, a
@@ -39,10 +37,11 @@
 8. No pay run pays a hand pair that blocks two other papers. It blocks a ticket and a receipt when
    both are left unpaired, they would make a load of its truck by the usual rules of plate and
    travel time, and that load's trip would overlap its own.
+9. A load is paid only to the trucker who owned its truck on the day that it left the pit.
 
 ## Other rules
-- Days are Kenya's (UTC+3). The day that a truck left decides its pit and its rate. The day that it
-  tipped decides which pay run it is in.
+- Days are Kenya's (UTC+3). The day that a truck left decides its pit, rate and owner. The day that
+  it tipped decides which pay run it is in.
 - Distance is the pit's track plus the road from there to the receipt's chainage, one way. Each
   load's amount is rounded to the cent, with halves going up.
 - A stretch includes `from_m` but not `to_m`. Its order goes to the loads that were tipped first,
@@ -71,8 +70,10 @@
 - A paper's time can't be before 2000, or over 10 minutes in the future.
 - A ticket is reported as never arrived once the truck has had time to reach the furthest stretch.
 - Gravel counts as delivered once its load is paired, even if the pay is held.
-- A change to a pit, closure, authorization, rate or truck applies to every unpaid load, however old.
-  So issue sheets before giving a truck a new owner or capacity.
+- A change to a pit, closure, authorization or rate, or to a truck's plate or capacity, applies to
+  every unpaid load, however old. So issue sheets before giving a truck a new capacity.
+- To undo a sale, give the truck back to the seller from the same day. They are then listed twice
+  among its `owners`. A truck's first owner stays first, but can be replaced from any early day.
 - A sheet keeps the figures, plates and names that it was issued with. A paid paper can't be voided,
   nor its hand pair removed. A stretch can't be moved off a paid load, or its order cut so far
   that the paid loads would fill it without their largest.

@@ -45,7 +45,9 @@ engineer GET /reports/gravel-needed
 To upgrade, stop the older build before you start this one. There is no going back. Any paper that
 the first release took under two spellings, such as `D1` and `d1`, stays as two. While either is
 unpaid, pay runs and previews are refused as `repeated_paper`, with their ids, until one is voided.
-A token that was made for account 1 stops working.
+A token that was made for account 1 stops working. Each truck starts with its present owner alone. If
+one was sold before the upgrade and the seller is still owed, give it to the seller from an early
+day, and then to the buyer from the day of the sale.
 
 ## Routes
 
@@ -70,7 +72,7 @@ the road, and a pit's is where its track joins it. A field marked `?` is optiona
 | `GET, POST /authorizations`, `POST /authorizations/:id/withdraw` | `pit_id`, `stretch_id`, `first_day`, `last_day`, `reason` |
 | `GET, POST /stretches`, `PATCH /stretches/:id` | `name`, `from_m`, `to_m`, `ordered_m3` |
 | `GET, POST /truckers`, `PATCH /truckers/:id` | `name` |
-| `GET, POST /trucks`, `PATCH /trucks/:id` | `plate`, `trucker_id`, `capacity_m3` |
+| `GET, POST /trucks`, `PATCH /trucks/:id` | `plate`, `trucker_id`, `capacity_m3`. To patch `trucker_id`, also `owned_from` |
 | `GET /rates`, `PUT, DELETE /rates/:first_day` | `per_load_kes`, `per_km_kes` |
 | `GET, POST /accounts`, `POST, DELETE /accounts/:id/token` | `name`, `role` |
 
@@ -83,6 +85,12 @@ be a load. A new one that would is refused as `blocks_other_loads`, with their i
 entered later, they are reported as `overlapping_trip` and the hand pair's load is held. Remove the
 pair, or void papers until it blocks none. **Papers that are entered after a hand pair is paid stay
 shut out,** as do those entered during its pay run.
+
+A truck's new owner has it from the day `owned_from`, which may be past or future, and replaces any
+change of owner dated that day or later. `GET /trucks` gives each truck's `owners`, oldest first, and
+its `trucker_id` there is the last of them. An unpaid load is owed to whoever owned its truck on the
+day that it left the pit, who is its `truck.trucker_id` in `GET /loads`. Issued sheets stay as they
+are, so enter a sale before paying for the days after it.
 
 Lists of stored rows come in pages: pass a reply's `next` as `?after`. A write that is repeated with
 the same `Idempotency-Key` header is done once, except for making a token.

@@ -110,6 +110,10 @@ pub type Trucks {}
 Trucks is tables.Shared { name = "truck" }
 pub fn trucks(_: Engineer) -> Editable<Trucks> { Trucks.rows() }
 
+pub type Sales {}
+Sales is tables.Shared { name = "truck_sale" }
+pub fn sales(_: Engineer) -> Editable<Sales> { Sales.rows() }
+
 pub type Rates {}
 Rates is tables.Shared { name = "rate" }
 pub fn rates(_: Engineer) -> Editable<Rates> { Rates.rows() }

@@ -3,6 +3,7 @@ import sql { Row }
 import server/db { Tx }
 import ./access { Engineer }
 import ./rules/haul { Authorization, Closure, Pit, Sources }
+import ./rules/ownership { Sale }
 import ./rules/pairing { HandPair, Papers }
 import ./rules/pay { Rate, Stretch, Terms }
 import ./rules/plates { Truck }
@@ -32,6 +33,7 @@ fn terms(engineer: Engineer, edit tx: Tx) -> Terms {
     },
     stretches: tx.all<Stretch>("select * from {access.stretches(engineer)} order by from_m"),
     rates: tx.all<Rate>("select * from {access.rates(engineer)} order by first_day"),
+    sales: tx.all<Sale>("select * from {access.sales(engineer)} order by truck_id, owned_from"),
   }
 }
 

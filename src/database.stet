@@ -370,5 +370,17 @@ pub Migrations is db.Schema {
         alter table account add constraint admin_has_no_token check (id <> 1 or token_hash is null)
         """,
     ).ignorable(),
+    // An older build would pay a sold truck's loads to its first owner.
+    db.step(
+      "create_truck_sale",
+      """
+        alter table truck rename column trucker_id to first_trucker_id;
+        create table truck_sale (
+          truck_id bigint not null references truck,
+          owned_from date not null,
+          trucker_id bigint not null references trucker,
+          primary key (truck_id, owned_from))
+        """,
+    ).block_rollback(),
   ]
 }

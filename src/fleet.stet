@@ -1,12 +1,15 @@
 // The routes for truckers, who are paid, and the trucks that they own.
 import error
+import format { Flat }
 import json { Json }
 import sql { Row }
+import time { Date }
 import server/db { Page, Tx }
 import server/http { Created }
 import server/verbs { Verbs }
 import ./access { Engineer }
 import ./api { Added, Paging }
+import ./rules/ownership { Sale }
 import ./rules/plates { Truck }
 import ./rules/units { Capacity, Name }
 
@@ -15,7 +18,7 @@ pub fn add_routes(edit router: http.Router<Text>) {
   router.change("POST /truckers", add_trucker)
   router.change("PATCH /truckers/:id", rename_trucker)
 
-  router.read("GET /trucks", list_trucks)
+  router.query("GET /trucks", list_trucks)
   router.change("POST /trucks", add_truck)
   router.change("PATCH /trucks/:id", change_truck)
 }
@@ -41,8 +44,34 @@ fn rename_trucker(engineer: Engineer, edit tx: Tx, id: Int, new: TruckerDetails)
 
 // ## Trucks
 
-fn list_trucks(engineer: Engineer, paging: Paging) -> Page<Truck> {
-  db.page<Truck>(access.trucks(engineer), "id", paging.page())
+// A truck, with one of its owners.
+pub data TruckView is Json { id: Int, plate: Text, trucker_id: Int, capacity_m3: Capacity }
+
+pub fn TruckView.new(truck: Truck, trucker_id: Int) -> TruckView {
+  TruckView { id: truck.id, plate: truck.plate, trucker_id, capacity_m3: truck.capacity_m3 }
+}
+
+data Owner is Json { trucker_id: Int, owned_from: Date? = none }
+data TruckRecord is Json { truck: Flat<TruckView>, owners: List<Owner> }
+
+// `sales` is in order of time.
+fn TruckRecord.new(truck: Truck, sales: [Sale]) -> TruckRecord {
+  var owners: List<Owner> = [Owner { trucker_id: truck.first_trucker_id }]
+  for sale in sales.filter(each => each.truck_id == truck.id) {
+    owners.push(Owner { trucker_id: sale.trucker_id, owned_from: sale.owned_from })
+  }
+
+  TruckRecord { truck: Flat(TruckView(truck, owners[owners.size - 1].trucker_id)), owners }
+}
+
+fn list_trucks(engineer: Engineer, edit tx: Tx, paging: Paging) -> Page<TruckRecord> {
+  page = tx.page<Truck>(access.trucks(engineer), "id", paging.page())
+  ids = page.items.map(truck => truck.id)
+  sales = tx.all<Sale>("""
+    select * from {access.sales(engineer)} where truck_id = any({ids}) order by owned_from
+    """)
+
+  Page { items: page.items.map(truck => TruckRecord(truck, sales)), next: page.next }
 }
 
 // With fewer, a plate that is mostly smudged would be just one slip away from this one.
@@ -50,19 +79,33 @@ type Plate = Text
   where it.size <= 40 and plates.key(it).size >= 3,
     "must have 3 or more letters and digits, in 40 bytes"
 
-data TruckDetails is Json, Row { plate: Plate, trucker_id: Int, capacity_m3: Capacity }
-data StoredTruck is Row { id: Int, details: TruckDetails, plate_key: List<u8> }
+data NewTruck is Json { plate: Plate, trucker_id: Int, capacity_m3: Capacity }
 
-fn add_truck(engineer: Engineer, edit tx: Tx, new: TruckDetails) -> Created<Added> {
+fn add_truck(engineer: Engineer, edit tx: Tx, new: NewTruck) -> Created<Added> {
   api.created(tx.execute_one<Added>("""
-    insert into {access.trucks(engineer)} (plate, plate_key, trucker_id, capacity_m3)
+    insert into {access.trucks(engineer)} (plate, plate_key, first_trucker_id, capacity_m3)
     values ({new.plate}, {plates.key(new.plate)}, {new.trucker_id}, {new.capacity_m3}) returning id
     """))
 }
 
-fn change_truck(engineer: Engineer, edit tx: Tx, id: Int, patch: http.Patch<TruckDetails>) {
+data TruckChanges { plate: Plate?, capacity_m3: Capacity?, trucker_id: Int?, owned_from: Date? }
+  where (trucker_id is none) == (owned_from is none), "trucker_id and owned_from go together"
+
+TruckChanges is Json { null_is_none = false }
+
+data StoredTruck is Row { id: Int, plate: Plate, plate_key: List<u8>, capacity_m3: Capacity }
+
+fn change_truck(engineer: Engineer, edit tx: Tx, id: Int, body: http.Later<TruckChanges>) {
   trucks = access.trucks(engineer)
   truck = error.found(tx.find<StoredTruck>(trucks, id))
-  details = patch.applied_to(truck.details)
-  tx.save(trucks, truck, StoredTruck { id, plate_key: plates.key(details.plate), details })
+  changes = body.read()
+  (plate, capacity_m3) =
+    (changes.plate else truck.plate, changes.capacity_m3 else truck.capacity_m3)
+  tx.save(trucks, truck, StoredTruck { id, plate, plate_key: plates.key(plate), capacity_m3 })
+
+  if changes.trucker_id is some(trucker_id) and changes.owned_from is some(owned_from) {
+    sales = access.sales(engineer)
+    tx.execute("delete from {sales} where truck_id = {id} and owned_from >= {owned_from}")
+    tx.insert(sales, Sale { truck_id: id, trucker_id, owned_from })
+  }
 }

@@ -6,8 +6,8 @@ import server/verbs { Verbs }
 import ./access { Engineer }
 import ./api { Days, Report }
 import ./books
-import ./rules/pay { Hold, JudgedLoad, Payment }
-import ./rules/plates { Truck }
+import ./fleet { TruckView }
+import ./rules/pay { Hold, JudgedLoad, Payment, Terms }
 import ./rules/travel { PairedBy, Receipt, Ticket }
 
 pub fn add_routes(edit router: http.Router<Text>) { router.query("GET /loads", list_loads) }
@@ -18,19 +18,19 @@ data LoadView is Json {
   status: Status,
   ticket: Ticket,
   receipt: Receipt,
-  truck: Truck,
+  truck: TruckView,
   paired_by: PairedBy,
   payment: Payment? = none,
   held_for: Hold? = none,
 }
 
-fn view(judged: JudgedLoad) -> LoadView {
+fn view(judged: JudgedLoad, terms: Terms) -> LoadView {
   load = judged.load
   shown = LoadView {
     status: :payable,
     ticket: load.ticket,
     receipt: load.receipt,
-    truck: load.truck,
+    truck: TruckView(load.truck, terms.payee(load)),
     paired_by: load.paired_by,
   }
 
@@ -48,8 +48,8 @@ fn Filter.matches(self, load: LoadView) -> Bool {
 }
 
 fn list_loads(engineer: Engineer, edit tx: Tx, days: Days, filter: Filter) -> Report<LoadView> {
-  settled = books.fetch(engineer, edit tx).settle()
-  var items = settled.loads.map(view)
+  current = books.fetch(engineer, edit tx)
+  var items = current.settle().loads.map(judged => view(judged, current.terms))
   items.retain(load => days.include(load.receipt.tipped_at) and filter.matches(load))
   Report { items }
 }

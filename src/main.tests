@@ -719,6 +719,32 @@ test "a change of owner needs its day, and replaces any from that day on" {
   })
 }
 
+test "a sale may be far ahead, and a new capacity or plate still applies to the seller's loads" {
+  with_server(() => {
+    set_up_march_job().haul_at("02T08")
+    patch = `{"plate":"kda123b","capacity_m3":9,"trucker_id":2,"owned_from":"9999-12-31"}`
+    expect engineer().patch("/trucks/1", patch).status() == 204
+    expect column("/trucks", "trucker_id") == "2,2"
+    expect column("/loads", "truck") == "\{id:1,plate:kda123b,trucker_id:1,capacity_m3:9.00}"
+  })
+}
+
+test "when a truck is sold twice at once, one sale comes after the other" {
+  second_day = each("03", "04")
+  with_server(() => {
+    _ = set_up_march_job()
+    add("/truckers", `{"name":"Kamau"}`)
+    statuses = tasks.map_index(2, i => sell(1, i + 2, ["03", second_day][i]).status())
+    expect statuses == [204, 204]
+
+    // Wanjiru's sale is dated no later than Kamau's, so it replaces his if it comes second.
+    wanjiru = `,{"trucker_id":2,"owned_from":"2026-03-03"}`
+    kamau = ",\{\"trucker_id\":3,\"owned_from\":\"2026-03-{second_day}\"}"
+    kamau_last = if second_day == "03" { kamau } else { wanjiru + kamau }
+    expect [wanjiru, kamau_last].any(later => owners() == `[{"trucker_id":1}` + later + "]")
+  })
+}
+
 type MarchDay = Int where 2 <= it <= 6
 type TruckerId = Int where 1 <= it <= 3
 type Dealing = sell(TruckId, TruckerId, MarchDay) | haul(TruckId, MarchDay, Bool) | pay(MarchDay)
@@ -785,7 +811,7 @@ test "later changes leave a sheet as it was, or are refused" {
 
     set_rate("2027-02-01", 900, 200)
     add("/closures", `{"pit_id":2,"first_day":"2027-02-01"}`)
-    sold = `{"plate":"KDZ 001A","trucker_id":2,"capacity_m3":9}`
+    sold = `{"plate":"KDZ 001A","trucker_id":2,"owned_from":"2027-02-01","capacity_m3":9}`
     expect engineer().patch("/trucks/1", sold).status() == 204
     expect engineer().patch("/truckers/1", `{"name":"Otieno and Sons"}`).status() == 204
     expect engineer().patch("/pits/1", `{"name":"Kambi Juu","track_m":9000}`).status() == 204
@@ -1167,6 +1193,12 @@ test "however old repeats are tidied up, their load is paid exactly once" (steps
   })
 }
 
+test "a truck from before an upgrade has its owner alone, who is owed for its loads" {
+  after_upgrade(() => {
+    expect owners() == `[{"trucker_id":1}]` and column("/loads", "truck.trucker_id") == "1"
+  })
+}
+
 const spare_admin_token: Sql = "update account set token_hash = sha256('spare') where id = 1"
 
 test "an upgrade ends a token that was made in the admin's name" {
@@ -1200,7 +1232,7 @@ fn with_job_under_way(scene: fn()) {
     add("/closures", `{"pit_id":2,"first_day":"2027-02-20"}`)
     add("/authorizations", kambi_to_soko)
     for day in ["10", "11"] { clerks.haul(day, "smudged", "{day}T08:00", "{day}T08:40") }
-    expect pair_by_hand(4, 4).status() == 201
+    expect pair_by_hand(4, 4).status() == 201 and sell(2, 1, "04").status() == 204
     scene()
   })
 }

@@ -26,6 +26,7 @@ ENGINEER = secrets.token_hex(16)
 PITS = {1: (0, 2000), 2: (20_000, 1000)}  # The chainage, and the track's length.
 PLATES = [f"KDA {n // 10}{n % 10}{n % 10}{'ACEF'[n // 10]}" for n in range(40)]
 TRUCKERS, STRETCHES, STRETCH_M, ORDER_M3, LOAD_M3 = 8, 10, 2000, 1_000_000, 7
+SOLD_EVERY = 4  # Every other truck changes hands after this many days.
 
 rng = random.Random(1)
 local = threading.local()
@@ -66,6 +67,11 @@ def add_clerk(role):
     return call("POST", f"/accounts/{account['id']}/token")["token"]
 
 
+def owner(truck, day):
+    sales = day // SOLD_EVERY if truck % 2 == 0 else 0
+    return (truck + sales) % TRUCKERS + 1
+
+
 def set_up_job():
     for pit, (chainage, track) in PITS.items():
         call("POST", "/pits", {"name": f"Pit {pit}", "chainage_m": chainage, "track_m": track,
@@ -76,8 +82,11 @@ def set_up_job():
     for n in range(TRUCKERS):
         call("POST", "/truckers", {"name": f"Trucker {n + 1}"})
     for n, plate in enumerate(PLATES):
-        call("POST", "/trucks", {"plate": plate, "trucker_id": n % TRUCKERS + 1,
+        call("POST", "/trucks", {"plate": plate, "trucker_id": owner(n, 0),
                                  "capacity_m3": LOAD_M3})
+    for n, day in itertools.product(range(0, len(PLATES), 2), range(SOLD_EVERY, DAYS, SOLD_EVERY)):
+        call("PATCH", f"/trucks/{n + 1}", {"trucker_id": owner(n, day),
+                                           "owned_from": str((START + timedelta(days=day)).date())})
     call("PUT", "/rates/2024-01-01", {"per_load_kes": 500, "per_km_kes": 85.5})
     call("POST", "/closures", {"pit_id": 2, "first_day": "2024-01-03", "last_day": "2024-01-04"})
     call("POST", "/authorizations", {"pit_id": 1, "stretch_id": 10, "first_day": "2024-01-06",
@@ -265,7 +274,7 @@ def check_pay(paired, clerks):
             load = unpaid.pop(line["ticket_serial"])
             assert line["receipt_serial"] == load.receipt, line
             assert line["amount_kes"] == earnings(load), line
-            assert sheet["trucker_id"] == load.truck % TRUCKERS + 1, line
+            assert sheet["trucker_id"] == owner(load.truck, load.day), line
         rows = list(csv.reader(call("GET", f"/sheets/{sheet['id']}/csv").splitlines()))
         *amounts, total = [Decimal(row[-1]) for row in rows[1:]]
         assert total == sum(amounts) == sheet["total_kes"]

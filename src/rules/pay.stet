@@ -3,6 +3,7 @@ import json { Json }
 import sql { Row }
 import time { Date }
 import ./haul { Delivery, Distance, Haul, Sources }
+import ./ownership { Sale }
 import ./travel { Load }
 import ./units { CubicMetres, Kes, Metres, Order, Price }
 
@@ -21,7 +22,17 @@ pub fn Stretch.covers(self, chainage_m: Metres) -> Bool { @from_m <= chainage_m 
 pub data Rate is Json, Row { first_day: Date, per_load_kes: Price, per_km_kes: Price }
 
 // What the engineer has laid down for the job.
-pub data Terms { sources: Sources, stretches: List<Stretch>, rates: List<Rate> }
+pub data Terms {
+  sources: Sources,
+  stretches: List<Stretch>,
+  rates: List<Rate>,
+  sales: List<Sale> = [],
+}
+
+// The id of the trucker who is owed for this load.
+pub fn Terms.payee(self, load: Load) -> Int {
+  ownership.owner_on(travel.local_day(load.ticket.left_at), load.truck, @sales)
+}
 
 pub type Hold = blocks_other_loads | outside_stretches | pit_not_authorized | no_rate | order_filled
 pub Hold is Json

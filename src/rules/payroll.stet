@@ -5,6 +5,7 @@ import format { Flat }
 import json { Json }
 import sql { Row }
 import time { Date }
+import ./ownership
 import ./pairing
 import ./pay { JudgedLoad, Terms }
 import ./settlement { Books }
@@ -44,12 +45,14 @@ spec fn is_due(judged: JudgedLoad, through: Date) -> Bool {
   judged.verdict is :payable(_) and travel.local_day(judged.load.receipt.tipped_at) <= through
 }
 
-// The line has this payable load's papers, owner, figures and names.
+// The line has this payable load's papers, figures and names, and is for whoever owned its truck on
+// the day that it left the pit.
 spec fn is_line_for(line: Line, judged: JudgedLoad, terms: Terms) -> Bool {
   :payable(payment) = judged.verdict else return false
   (load, truck) = (judged.load, judged.load.truck)
+  left_on = travel.local_day(load.ticket.left_at)
   line.trip.value == load.trip()
-    and line.trucker_id == truck.trucker_id
+    and ownership.is_owner_on(left_on, line.trucker_id, truck, terms.sales)
     and line.plate == truck.plate
     and line.paired_by == load.paired_by
     and line.stretch_id == payment.stretch_id
@@ -99,7 +102,7 @@ fn line_due(judged: JudgedLoad, terms: Terms, through: Date) -> Line? {
 
   Line {
     trip: Flat(load.trip()),
-    trucker_id: load.truck.trucker_id,
+    trucker_id: terms.payee(load),
     plate: load.truck.plate,
     paired_by: load.paired_by,
     stretch_id: payment.stretch_id,

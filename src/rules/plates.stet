@@ -1,9 +1,9 @@
 // Which truck a handwritten number plate means.
-import json { Json }
 import sql { Row }
 import ./units { Capacity }
 
-pub data Truck is Json, Row { id: Int, plate: Text, trucker_id: Int, capacity_m3: Capacity }
+// It may have been sold since it was registered, so ask `ownership` who is owed for a load.
+pub data Truck is Row { id: Int, plate: Text, first_trucker_id: Int, capacity_m3: Capacity }
 
 // A plate `is_exact` if it needed no guess, and otherwise is one slip away from the truck's.
 pub data Reading { truck_id: Int, is_exact: Bool }

@@ -19,9 +19,9 @@ pub fn mto() -> Pit {
 // The first two plates differ in one digit.
 pub fn trucks() -> List<Truck> {
   [
-    Truck { id: 1, plate: "KDA 123B", trucker_id: 1, capacity_m3: 7 },
-    Truck { id: 2, plate: "KDA 124B", trucker_id: 1, capacity_m3: 7 },
-    Truck { id: 3, plate: "KCS 905M", trucker_id: 2, capacity_m3: 12 },
+    Truck { id: 1, plate: "KDA 123B", first_trucker_id: 1, capacity_m3: 7 },
+    Truck { id: 2, plate: "KDA 124B", first_trucker_id: 1, capacity_m3: 7 },
+    Truck { id: 3, plate: "KCS 905M", first_trucker_id: 2, capacity_m3: 12 },
   ]
 }
 
