@@ -113,6 +113,24 @@ test "no request gets anyone's token after its sender is revoked" {
   })
 }
 
+test "a request for a token gets 401 if its own is replaced before it is finished" {
+  id = each(5, 4)
+  with_server(() => {
+    _ = add_clerks()
+    (leaked, other) = (add_account("wanjiru", :engineer), add_account("kamau", :engineer))
+    (reply, replaced) = tasks.all(
+      () => leaked.with_slow_body(500ms).post("/accounts/{id}/token", `{}`),
+      () => {
+        wait(100ms)
+        engineer().post("/accounts/4/token", "")
+      },
+    )
+
+    expect reply.status() == 401 and other.get("/pits").status() == 200
+    expect with_token("new", replaced.text_at("token")).get("/pits").status() == 200
+  })
+}
+
 // ## Setting up the job
 
 test "a pit is added, and approved later" {
