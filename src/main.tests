@@ -131,6 +131,47 @@ test "a request for a token gets 401 if its own is replaced before it is finishe
   })
 }
 
+// Account 2 asks for a token, and `ends_after` that, the admin replaces or revokes its own.
+// Nobody's token may change once the admin has been answered.
+fn ask_for_token_as_own_ends(
+  asker: TestClient,
+  id: Int,
+  method: Str,
+  ends_after: Duration,
+) -> Reply {
+  hashes: Sql = "select token_hash::text from account order by id"
+  (reply, at_end) = tasks.all(
+    () => asker.post("/accounts/{id}/token", `{}`),
+    () => {
+      wait(ends_after)
+      expect engineer().call(method, "/accounts/2/token", "").status() < 300
+      test_db.rows(hashes)
+    },
+  )
+
+  expect test_db.rows(hashes) == at_end
+  reply
+}
+
+test "a token that ends while its request is being sent makes no other, for any account" {
+  (method, id, takes) = (each("POST", "DELETE"), each(1, 2, 3, 9), each(200ms, 900ms, 5s))
+  with_server(() => {
+    asker = add_account("wanjiru", :engineer).with_slow_body(takes)
+    _ = add_clerks()
+    expect ask_for_token_as_own_ends(asker, id, method, 100ms).status() == 401
+  })
+}
+
+test "a token that ends while its request waits for the database makes no other afterward" {
+  (method, id, ends_after) = (each("POST", "DELETE"), each(2, 3), each(0..12) * 100ms)
+  with_server(() => {
+    asker = add_account("wanjiru", :engineer)
+    _ = add_clerks()
+    set_peer("sql", :slow(250ms))
+    expect ask_for_token_as_own_ends(asker, id, method, ends_after).status() is 201 | 401
+  })
+}
+
 // ## Setting up the job
 
 test "a pit is added, and approved later" {
