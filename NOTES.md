@@ -38,6 +38,7 @@
    both are left unpaired, they would make a load of its truck by the usual rules of plate and
    travel time, and that load's trip would overlap its own.
 9. A load is paid only to the trucker who owned its truck on the day that it left the pit.
+10. A token that has been replaced or revoked never makes another.
 
 ## Other rules
 - Days are Kenya's (UTC+3). The day that a truck left decides its pit, rate and owner. The day that
@@ -78,4 +79,5 @@
   nor its hand pair removed. A stretch can't be moved off a paid load, or its order cut so far
   that the paid loads would fill it without their largest.
 - Account 1 signs in by `ADMIN_TOKEN` alone, which no route can replace or revoke.
-- A request that is under way when its token is revoked may still finish, but can't make a token.
+- A request that is under way when its token is replaced or revoked may still finish, but one for a
+  token gets 401. If it takes over about 2 seconds to send, it gets 503 instead, and does nothing.

@@ -17,7 +17,10 @@ pub type Role = pit_clerk | road_clerk | engineer
 pub Role is Json
 pub Role is Row
 
-pub type Engineer = Staff<Text>
+// Who signed in, and with which stored token. The admin's isn't stored.
+pub data Bearer { account_id: Int, token_hash: [u8; 32]? = none }
+
+pub type Engineer = Staff<Bearer>
 
 // The first migration adds this account, which is an engineer.
 pub const admin_id = 1
@@ -27,46 +30,46 @@ pub const admin_id = 1
 pub check PitClerk { pub id: Int }
 pub check RoadClerk { pub id: Int }
 
-pub PitClerk is verbs.Caller<Text> {
+pub PitClerk is verbs.Caller<Bearer> {
   checks = ["pit_clerk"]
-  fn admit(take by: SignedIn<Text>, _given: (), edit _tx: verbs.NoDatabase) -> PitClerk {
+  fn admit(take by: SignedIn<Bearer>, _given: (), edit _tx: verbs.NoDatabase) -> PitClerk {
     claim succeeds == (by.role == Int(Role.pit_clerk))
 
     if by.role != Int(Role.pit_clerk) { fail error.forbidden("only a pit clerk writes tickets") }
-    PitClerk { id: account_id(by.id) }
+    PitClerk { id: by.id.account_id }
   }
 }
 
-pub RoadClerk is verbs.Caller<Text> {
+pub RoadClerk is verbs.Caller<Bearer> {
   checks = ["road_clerk"]
-  fn admit(take by: SignedIn<Text>, _given: (), edit _tx: verbs.NoDatabase) -> RoadClerk {
+  fn admit(take by: SignedIn<Bearer>, _given: (), edit _tx: verbs.NoDatabase) -> RoadClerk {
     claim succeeds == (by.role == Int(Role.road_clerk))
 
     if by.role != Int(Role.road_clerk) { fail error.forbidden("only a road clerk writes receipts") }
-    RoadClerk { id: account_id(by.id) }
+    RoadClerk { id: by.id.account_id }
   }
 }
 
-pub fn account_id(caller_id: Str) -> Int {
-  caller_id.to_int() else panic("sign_in only gives numeric ids")
-}
+// Idempotency keys and the log go by this, so they carry over to the account's next token.
+fn account_of(bearer: Bearer) -> Text { "{bearer.account_id}" }
 
 data TokenOwner is Row { id: Int, role: Role }
 
 // The admin's token is a setting. Every other is stored, as its hash.
-pub fn sign_in(request: http.SignInRequest, admin_token: keys.Key) -> auth.SignIn<Text> {
+pub fn sign_in(request: http.SignInRequest, admin_token: keys.Key) -> auth.SignIn<Bearer> {
   proof = auth.verify_key("ADMIN_TOKEN", request.bearer(), admin_token) catch e {
     return auth.key_unavailable(e)
   }
 
   if proof is not none {
-    return auth.by_proof_lookup(proof, _ => :found("{admin_id}", Int(Role.engineer)))
+    admin = Bearer { account_id: admin_id }
+    return auth.by_proof_lookup_with_id(proof, _ => :found(admin, Int(Role.engineer)), account_of)
   }
 
-  auth.by_hash(request.bearer(), hash => {
+  auth.by_hash_with_id(request.bearer(), hash => {
     owner = Accounts.whole().find_by_token<TokenOwner>("token_hash", hash) else return :unknown
-    :found("{owner.id}", Int(owner.role))
-  })
+    :found(Bearer { account_id: owner.id, token_hash: hash }, Int(owner.role))
+  }, account_of)
 }
 
 // ## Tables
@@ -87,12 +90,15 @@ pub fn accounts(engineer: Engineer) -> Editable<Accounts> { Accounts.whole().for
 pub type Pits {}
 Pits is tables.Shared { name = "pit" }
 pub fn pits(_: Engineer) -> Editable<Pits> { Pits.rows() }
-pub fn visible_pits(_: SignedIn<Text>) -> sql.Rows<Pits> { Pits.rows().read_only() }
+pub fn visible_pits(_: SignedIn<Bearer>) -> sql.Rows<Pits> { Pits.rows().read_only() }
 
 pub type Stretches {}
 Stretches is tables.Shared { name = "stretch" }
 pub fn stretches(_: Engineer) -> Editable<Stretches> { Stretches.rows() }
-pub fn visible_stretches(_: SignedIn<Text>) -> sql.Rows<Stretches> { Stretches.rows().read_only() }
+
+pub fn visible_stretches(_: SignedIn<Bearer>) -> sql.Rows<Stretches> {
+  Stretches.rows().read_only()
+}
 
 pub type Closures {}
 Closures is tables.Shared { name = "pit_closure" }
@@ -129,14 +135,14 @@ pub fn receipts(_: Engineer) -> Editable<Receipts> { Receipts.rows() }
 pub fn receipt_book(_: RoadClerk) -> Editable<Receipts> { Receipts.rows() }
 
 // The two books only check each other if neither clerk can copy from the other's.
-pub fn visible_tickets(caller: SignedIn<Text>) -> sql.Rows<Tickets> {
+pub fn visible_tickets(caller: SignedIn<Bearer>) -> sql.Rows<Tickets> {
   claim succeeds == (caller.role != Int(Role.road_clerk))
 
   if caller.role == Int(Role.road_clerk) { fail error.forbidden() }
   Tickets.rows().read_only()
 }
 
-pub fn visible_receipts(caller: SignedIn<Text>) -> sql.Rows<Receipts> {
+pub fn visible_receipts(caller: SignedIn<Bearer>) -> sql.Rows<Receipts> {
   claim succeeds == (caller.role != Int(Role.pit_clerk))
 
   if caller.role == Int(Role.pit_clerk) { fail error.forbidden() }

@@ -6,11 +6,11 @@ import server/auth
 import server/db { Page, Tx }
 import server/http { Created }
 import server/verbs { Verbs }
-import ./access { Engineer, Role }
+import ./access { Bearer, Engineer, Role }
 import ./api { Added, Paging }
 import ./rules/units { Name }
 
-pub fn add_routes(edit router: http.Router<Text>) {
+pub fn add_routes(edit router: http.Router<Bearer>) {
   router.read("GET /accounts", list_accounts)
   router.change("POST /accounts", add_account)
 
@@ -42,19 +42,21 @@ fn check_not_admin(id: Int) {
 }
 
 // A request can outlast its token by a second or two, and a new token would make that permanent.
-fn check_not_revoked(engineer: Engineer, edit tx: Tx) {
-  id = access.account_id(engineer.id)
-  if id == access.admin_id { return }
+// The lock makes whoever is ending the token wait, since a serializable read alone could be
+// overtaken.
+fn hold_own_token(engineer: Engineer, edit tx: Tx) {
+  if engineer.id.account_id == access.admin_id { return }
 
   own = tx.one<Int>("""
-    select id from {access.accounts(engineer)} where id = {id} and token_hash is not null
+    select id from {access.accounts(engineer)} where token_hash = {engineer.id.token_hash}
+    for no key update
     """)
-  if own is none { fail error.new(401, "that token was revoked") }
+  if own is none { fail error.new(401, "that token was replaced or revoked") }
 }
 
 // The account's last token stops working.
 fn replace_token(engineer: Engineer, edit tx: Tx, id: Int) -> http.Response {
-  check_not_revoked(engineer, edit tx)
+  hold_own_token(engineer, edit tx)
   check_not_admin(id)
   token = auth.new_token()
   tx.must_change("update {access.accounts(engineer)} set token_hash = {token.hash} where id = {id}")

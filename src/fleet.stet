@@ -7,13 +7,13 @@ import time { Date }
 import server/db { Page, Tx }
 import server/http { Created }
 import server/verbs { Verbs }
-import ./access { Engineer }
+import ./access { Bearer, Engineer }
 import ./api { Added, Paging }
 import ./rules/ownership { Sale }
 import ./rules/plates { Truck }
 import ./rules/units { Capacity, Name }
 
-pub fn add_routes(edit router: http.Router<Text>) {
+pub fn add_routes(edit router: http.Router<Bearer>) {
   router.read("GET /truckers", list_truckers)
   router.change("POST /truckers", add_trucker)
   router.change("PATCH /truckers/:id", rename_trucker)

@@ -6,14 +6,14 @@ import sql { Row }
 import server/db { Page, Tx }
 import server/http { Created }
 import server/verbs { Verbs }
-import ./access { Engineer }
+import ./access { Bearer, Engineer }
 import ./api { Added, Paging, Reason }
 import ./books
 import ./rules/pairing { HandPair }
 import ./rules/settlement { Books }
 import ./rules/travel
 
-pub fn add_routes(edit router: http.Router<Text>) {
+pub fn add_routes(edit router: http.Router<Bearer>) {
   router.read("GET /hand-pairs", list_pairs)
   router.change("POST /hand-pairs", add_pair)
   router.change("DELETE /hand-pairs/:id", remove_pair)
@@ -82,7 +82,7 @@ fn add_pair(engineer: Engineer, edit tx: Tx, new: NewPair) -> Created<Added> {
   api.created(tx.execute_one<Added>("""
     insert into {access.hand_pairs(engineer)} (ticket_id, receipt_id, truck_id, reason, ruled_by)
     values ({new.ticket_id}, {new.receipt_id}, {new.truck_id}, {new.reason},
-      {access.account_id(engineer.id)})
+      {engineer.id.account_id})
     returning id
     """))
 }

@@ -3,14 +3,14 @@ import json { Json }
 import server/db { Tx }
 import server/http
 import server/verbs { Verbs }
-import ./access { Engineer }
+import ./access { Bearer, Engineer }
 import ./api { Days, Report }
 import ./books
 import ./fleet { TruckView }
 import ./rules/pay { Hold, JudgedLoad, Payment, Terms }
 import ./rules/travel { PairedBy, Receipt, Ticket }
 
-pub fn add_routes(edit router: http.Router<Text>) { router.query("GET /loads", list_loads) }
+pub fn add_routes(edit router: http.Router<Bearer>) { router.query("GET /loads", list_loads) }
 
 type Status = payable | held
 

@@ -8,7 +8,7 @@ import system
 import server/config
 import server/db { Db, Tx }
 import server/http
-import ./access { Role }
+import ./access { Bearer, Role }
 import ./accounts
 import ./api
 import ./database
@@ -22,7 +22,7 @@ import ./rates
 import ./reports
 import ./stretches
 
-fn add_routes(edit router: http.Router<Text>) {
+fn add_routes(edit router: http.Router<Bearer>) {
   accounts.add_routes(edit router)
   pits.add_routes(edit router)
   stretches.add_routes(edit router)

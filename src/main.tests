@@ -131,6 +131,10 @@ test "a request for a token gets 401 if its own is replaced before it is finishe
   })
 }
 
+fn token_hashes() -> List<List<Text?>> {
+  test_db.rows("select token_hash::text from account order by id")
+}
+
 // Account 2 asks for a token, and `ends_after` that, the admin replaces or revokes its own.
 // Nobody's token may change once the admin has been answered.
 fn ask_for_token_as_own_ends(
@@ -139,17 +143,16 @@ fn ask_for_token_as_own_ends(
   method: Str,
   ends_after: Duration,
 ) -> Reply {
-  hashes: Sql = "select token_hash::text from account order by id"
   (reply, at_end) = tasks.all(
     () => asker.post("/accounts/{id}/token", `{}`),
     () => {
       wait(ends_after)
       expect engineer().call(method, "/accounts/2/token", "").status() < 300
-      test_db.rows(hashes)
+      token_hashes()
     },
   )
 
-  expect test_db.rows(hashes) == at_end
+  expect token_hashes() == at_end
   reply
 }
 
@@ -158,7 +161,10 @@ test "a token that ends while its request is being sent makes no other, for any 
   with_server(() => {
     asker = add_account("wanjiru", :engineer).with_slow_body(takes)
     _ = add_clerks()
-    expect ask_for_token_as_own_ends(asker, id, method, 100ms).status() == 401
+
+    // After some 2 s the library signs the caller in again, and drops the request with its own 503.
+    status = if takes > 2s { 503 } else { 401 }
+    expect ask_for_token_as_own_ends(asker, id, method, 100ms).status() == status
   })
 }
 
@@ -169,6 +175,50 @@ test "a token that ends while its request waits for the database makes no other 
     _ = add_clerks()
     set_peer("sql", :slow(250ms))
     expect ask_for_token_as_own_ends(asker, id, method, ends_after).status() is 201 | 401
+  })
+}
+
+// In a small table, Postgres would notice the race by chance, since all of its rows share a page.
+const many_accounts: Sql = """
+  insert into account (name, role, token_hash)
+    select n, 'engineer', sha256(n::text::bytea) from generate_series(2, 2000) n
+  """
+
+// Keeps others from changing an account, for as long as these statements take.
+fn hold_account(id: Int) {
+  with db.Pool = db.new_pool(), db.Db = test_db.of_scene() {
+    db.transaction(tx => {
+      for _ in 0..32 {
+        _ = tx.one<Int>("select id from account where id = {id} for key share")
+      }
+    })
+  }
+}
+
+test "a token that ends while its request waits for another account makes no other afterward" {
+  method = each("POST", "DELETE")
+  test_db.run(main, database.Migrations.steps, inserts: [many_accounts], () => {
+    asker = with_token("wanjiru", "2")
+    set_peer("sql", :slow(250ms))
+    (_, reply) = tasks.all(
+      () => hold_account(2000),
+      () => {
+        wait(3s)
+        ask_for_token_as_own_ends(asker, 2000, method, 2s)
+      },
+    )
+
+    expect reply.status() == 201
+  })
+}
+
+test "a write that is retried with the account's next token is done once" {
+  with_server(() => {
+    first = add_account("wanjiru", :engineer).with_header("idempotency-key", "otieno")
+    expect first.post("/truckers", `{"name":"Otieno"}`).status() == 201
+    next = with_token("new", engineer().post("/accounts/2/token", "").text_at("token"))
+    retried = next.with_header("idempotency-key", "otieno").post("/truckers", `{"name":"Otieno"}`)
+    expect retried.status() == 201 and retried.int_at("id") == 1
   })
 }
 

@@ -8,13 +8,13 @@ import time { Date }
 import server/db { Page, Tx }
 import server/http { Created, SignedIn }
 import server/verbs { Verbs }
-import ./access { Engineer, PitClerk, RoadClerk }
+import ./access { Bearer, Engineer, PitClerk, RoadClerk }
 import ./api { Added, Paging, Reason }
 import ./rules/serials
 import ./rules/travel { Receipt, Ticket }
 import ./rules/units { Metres }
 
-pub fn add_routes(edit router: http.Router<Text>) {
+pub fn add_routes(edit router: http.Router<Bearer>) {
   router.read("GET /tickets", list_tickets)
   router.change("POST /tickets", add_ticket)
   router.change("POST /tickets/:id/void", void_ticket)
@@ -90,14 +90,14 @@ data ReceiptRecord is Json, Row { receipt: Flat<Receipt>, history: Flat<History>
 
 data Search is http.Query { serial: Handwriting? }
 
-fn list_tickets(caller: SignedIn<Text>, search: Search, paging: Paging) -> Page<TicketRecord> {
+fn list_tickets(caller: SignedIn<Bearer>, search: Search, paging: Paging) -> Page<TicketRecord> {
   var rows = access.visible_tickets(caller)
   if search.serial is some(serial) { rows = rows.where("serial_key = {serials.key(serial)}") }
 
   db.page<TicketRecord>(rows, "id desc", paging.page())
 }
 
-fn list_receipts(caller: SignedIn<Text>, search: Search, paging: Paging) -> Page<ReceiptRecord> {
+fn list_receipts(caller: SignedIn<Bearer>, search: Search, paging: Paging) -> Page<ReceiptRecord> {
   var rows = access.visible_receipts(caller)
   if search.serial is some(serial) { rows = rows.where("serial_key = {serials.key(serial)}") }
 
@@ -111,7 +111,7 @@ data Voiding is Json { reason: Reason }
 fn void_ticket(engineer: Engineer, edit tx: Tx, id: Int, voiding: Voiding) {
   tx.must_change("""
     update {access.tickets(engineer)}
-    set voided_by = {access.account_id(engineer.id)}, void_reason = {voiding.reason}
+    set voided_by = {engineer.id.account_id}, void_reason = {voiding.reason}
     where id = {id} and voided_by is null
     """)
 }
@@ -119,7 +119,7 @@ fn void_ticket(engineer: Engineer, edit tx: Tx, id: Int, voiding: Voiding) {
 fn void_receipt(engineer: Engineer, edit tx: Tx, id: Int, voiding: Voiding) {
   tx.must_change("""
     update {access.receipts(engineer)}
-    set voided_by = {access.account_id(engineer.id)}, void_reason = {voiding.reason}
+    set voided_by = {engineer.id.account_id}, void_reason = {voiding.reason}
     where id = {id} and voided_by is null
     """)
 }

@@ -10,7 +10,7 @@ import server/http { Created }
 import server/row
 import server/sheets
 import server/verbs { Verbs }
-import ./access { Engineer }
+import ./access { Bearer, Engineer }
 import ./api { Paging }
 import ./books
 import ./papers
@@ -18,7 +18,7 @@ import ./rules/payroll { Draft, Line }
 import ./rules/travel
 import ./rules/units { Kes }
 
-pub fn add_routes(edit router: http.Router<Text>) {
+pub fn add_routes(edit router: http.Router<Bearer>) {
   router.query("GET /sheets/preview", preview_sheets)
   router.change("POST /sheets", issue_sheets)
   router.read("GET /sheets", list_sheets)
@@ -100,7 +100,7 @@ fn save(engineer: Engineer, edit tx: Tx, draft: Draft, through: Date) -> Int {
     insert into {access.sheets(engineer)}
       (trucker_id, trucker_name, through, loads, total_kes, issued_by)
     values ({draft.trucker_id}, {name}, {through}, {draft.lines.size}, {draft.total_kes()},
-      {access.account_id(engineer.id)})
+      {engineer.id.account_id})
     returning id
     """))
 

@@ -7,12 +7,12 @@ import time { Date }
 import server/db { Page, Tx }
 import server/http { Created, SignedIn }
 import server/verbs { Verbs }
-import ./access { Engineer }
+import ./access { Bearer, Engineer }
 import ./api { Added, Paging, Reason }
 import ./rules/haul { Authorization, Closure, Pit }
 import ./rules/units { Metres, Name }
 
-pub fn add_routes(edit router: http.Router<Text>) {
+pub fn add_routes(edit router: http.Router<Bearer>) {
   router.read("GET /pits", list_pits)
   router.change("POST /pits", add_pit)
   router.change("PATCH /pits/:id", change_pit)
@@ -28,7 +28,7 @@ pub fn add_routes(edit router: http.Router<Text>) {
 
 // ## Pits
 
-fn list_pits(caller: SignedIn<Text>, paging: Paging) -> Page<Pit> {
+fn list_pits(caller: SignedIn<Bearer>, paging: Paging) -> Page<Pit> {
   db.page<Pit>(access.visible_pits(caller), "id", paging.page())
 }
 
@@ -100,7 +100,7 @@ fn authorize(engineer: Engineer, edit tx: Tx, new: NewAuthorization) -> Created<
     insert into {access.authorizations(engineer)}
       (pit_id, stretch_id, first_day, last_day, reason, granted_by)
     values ({new.pit_id}, {new.stretch_id}, {new.first_day}, {new.last_day}, {new.reason},
-      {access.account_id(engineer.id)})
+      {engineer.id.account_id})
     returning id
     """))
 }
@@ -108,7 +108,7 @@ fn authorize(engineer: Engineer, edit tx: Tx, new: NewAuthorization) -> Created<
 // The row is kept, since loads may already have been paid under it.
 fn withdraw(engineer: Engineer, edit tx: Tx, id: Int) {
   tx.must_change("""
-    update {access.authorizations(engineer)} set withdrawn_by = {access.account_id(engineer.id)}
+    update {access.authorizations(engineer)} set withdrawn_by = {engineer.id.account_id}
     where id = {id} and withdrawn_by is null
     """)
 }

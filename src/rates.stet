@@ -4,12 +4,12 @@ import time { Date }
 import server/db { Page, Tx }
 import server/http
 import server/verbs { Verbs }
-import ./access { Engineer }
+import ./access { Bearer, Engineer }
 import ./api { Paging }
 import ./rules/pay { Rate }
 import ./rules/units { Price }
 
-pub fn add_routes(edit router: http.Router<Text>) {
+pub fn add_routes(edit router: http.Router<Bearer>) {
   router.read("GET /rates", list_rates)
   router.change("PUT /rates/:first_day", set_rate)
   router.change("DELETE /rates/:first_day", remove_rate)

@@ -2,13 +2,13 @@
 import server/db { Tx }
 import server/http
 import server/verbs { Verbs }
-import ./access { Engineer }
+import ./access { Bearer, Engineer }
 import ./api { Days, Report }
 import ./books
 import ./rules/pairing { UnpairedReceipt, UnpairedTicket }
 import ./rules/shortfalls { Progress }
 
-pub fn add_routes(edit router: http.Router<Text>) {
+pub fn add_routes(edit router: http.Router<Bearer>) {
   router.query("GET /reports/never-arrived", never_arrived)
   router.query("GET /reports/unpaired-receipts", unpaired_receipts)
   router.query("GET /reports/gravel-needed", gravel_needed)

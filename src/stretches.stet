@@ -5,18 +5,18 @@ import sql { Row }
 import server/db { Page, Tx }
 import server/http { Created, SignedIn }
 import server/verbs { Verbs }
-import ./access { Engineer }
+import ./access { Bearer, Engineer }
 import ./api { Added, Paging }
 import ./rules/pay { Stretch }
 import ./rules/units { Metres, Name, Order }
 
-pub fn add_routes(edit router: http.Router<Text>) {
+pub fn add_routes(edit router: http.Router<Bearer>) {
   router.read("GET /stretches", list_stretches)
   router.change("POST /stretches", add_stretch)
   router.change("PATCH /stretches/:id", change_stretch)
 }
 
-fn list_stretches(caller: SignedIn<Text>, paging: Paging) -> Page<Stretch> {
+fn list_stretches(caller: SignedIn<Bearer>, paging: Paging) -> Page<Stretch> {
   db.page<Stretch>(access.visible_stretches(caller), "from_m, id", paging.page())
 }
 
