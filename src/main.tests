@@ -1341,15 +1341,17 @@ fn with_job_under_way(scene: fn()) {
     add("/closures", `{"pit_id":2,"first_day":"2027-02-20"}`)
     add("/authorizations", kambi_to_soko)
     for day in ["10", "11"] { clerks.haul(day, "smudged", "{day}T08:00", "{day}T08:40") }
-    expect pair_by_hand(4, 4).status() == 201 and sell(2, 1, "04").status() == 204
+    expect pair_by_hand(4, 4).status() == 201
     scene()
   })
 }
 
 fn set_up_crew(name: Str) -> Customer {
   (pit, road) = (add_account("{name}-pit", :pit_clerk), add_account("{name}-road", :road_clerk))
+  (lead, sale) = (add_account(name, :engineer), `{"trucker_id":1,"owned_from":"2027-02-20"}`)
+  expect lead.patch("/trucks/2", sale).status() == 204
   Customer {
-    people: [add_account(name, :engineer), pit, road],
+    people: [lead, pit, road],
     refused: [
       (pit, "GET /* except /tickets /pits /stretches /healthz"),
       (pit, "POST PUT PATCH DELETE /* except /tickets"),
