@@ -110,8 +110,12 @@ The numbers are those of the rules in NOTES.md.
 - A line's amount is that day's price per load plus distance, to the nearest cent.
 - A line is charged to the stretch where it was tipped, whose order the loads before it hadn't
   filled. All of the sheets together never pay for a whole load more than an order (4).
-- Every payable load that was tipped by the pay run's day is on its truck's owner's sheet, and on no
-  other. A load is only held if the reason that is given is true.
+- Every payable load that was tipped by the pay run's day is on the sheet of whoever owned its truck
+  on the day that it left the pit, and on no other (9).
+- No line is for a hand pair that blocks two papers which both have its truck's plate (8). Blocking
+  papers with a slip in one plate is only tested.
+- A load is only held if the reason that is given is true. For `blocks_other_loads`, that means a
+  hand pair that overlaps two unpaired papers, a plausible time apart, one with its truck's plate.
 - Each paper is either part of a load or counted as unpaired (5).
 
 It's also proved that issuing passes those drafts, and no others, to the code that saves a sheet;
@@ -135,12 +139,13 @@ paired, or that any are: only that a paper which isn't is counted as unpaired.
 - A ticket's author is a pit clerk's account, a receipt's is a road clerk's, and a sheet's is an
   engineer's (7).
 
-**Only tested:** reading plates, and that the right papers are paired; reading the records; saving
-and showing sheets and reports; signing in, and who may call each route; that no reply to a clerk
-depends on the other book; races, retries and the upgrade; that an old repeat stops a pay run, and
-that clerks' work doesn't. test/season.py compares the built server with a brute-force model. With
-slow/long-season.sh's 50,000 unpaid loads, a report took about a second, and paying them all at once
-took under 20 seconds while the clerks went on entering papers.
+**Only tested:** reading plates, and that the right papers are paired; refusing a new hand pair, and
+the ids that it names; saving changes of owner; reading the records; saving and showing sheets and
+reports; signing in, who may call each route, and that an ended token makes no other (10); that no
+reply to a clerk depends on the other book; races, retries and the upgrade; that an old repeat stops
+a pay run, and that clerks' work doesn't. test/season.py compares the built server with a
+brute-force model. With slow/long-season.sh's 50,000 unpaid loads, a report took about a second, and
+paying them all at once took under 20 seconds while the clerks went on entering papers.
 
 **Nothing checks these:**
 - **Rule 7 is about accounts, not people.** An engineer can add clerks and make a new token for any

@@ -16,48 +16,98 @@ pub spec fn would_overlap(trip: Trip, ticket: Ticket, pit: Pit, receipt: Receipt
 pub data LooseTicket { ticket: Ticket, pit: Pit, reading: Reading }
 pub data LooseReceipt { receipt: Receipt, reading: Reading }
 
-// By their plates and travel time, the papers are a load of this one's truck, at the same time.
-pub spec fn blocks(load: Load, left: LooseTicket, tipped: LooseReceipt) -> Bool {
-  left.reading.truck_id == load.truck.id
-    and tipped.reading.truck_id == load.truck.id
-    and (left.reading.is_exact or tipped.reading.is_exact)
-    and would_overlap(load.trip(), left.ticket, left.pit, tipped.receipt)
+// If both are read as the trip's truck's, the papers are a load that would overlap it.
+spec fn clashes(trip: Trip, left: LooseTicket, tipped: LooseReceipt) -> Bool {
+  (left.reading.is_exact or tipped.reading.is_exact)
+    and would_overlap(trip, left.ticket, left.pit, tipped.receipt)
 }
 
-fn possible_trip(left: LooseTicket, tipped: LooseReceipt, truck_id: Int) -> Trip? {
+pub spec fn blocks_any(trip: Trip, tickets: [LooseTicket], receipts: [LooseReceipt]) -> Bool {
+  any left in tickets {
+    left.reading.truck_id == trip.truck_id and any tipped in receipts {
+      tipped.reading.truck_id == trip.truck_id and clashes(trip, left, tipped)
+    }
+  }
+}
+
+// Any trip of this truck's overlaps one of `missed` just if it blocks two of the papers.
+spec fn stand_for(
+  missed: [Trip],
+  truck_id: Int,
+  tickets: [LooseTicket],
+  receipts: [LooseReceipt],
+) -> Bool {
+  every own: Trip {
+    if own.truck_id == truck_id and own.starts_at <= own.ends_at {
+      missed.any(trip => trip.overlaps(own)) == blocks_any(own, tickets, receipts)
+    }
+  }
+}
+
+fn possible_trip(left: LooseTicket, tipped: LooseReceipt) -> Trip? {
   if not left.reading.is_exact and not tipped.reading.is_exact { return none }
   if not travel.is_plausible(left.ticket, left.pit, tipped.receipt) { return none }
-  travel.trip_of(left.ticket, left.pit, tipped.receipt, truck_id)
+  travel.trip_of(left.ticket, left.pit, tipped.receipt, left.reading.truck_id)
 }
 
-// Trips that share a paper all cover its time. So whatever overlaps one of them overlaps the first
-// to start or the last to end.
+// If the trips all cover one time, as those with one paper do, then whatever overlaps any of them
+// overlaps the first to start or the last to end.
 fn outermost(trips: [Trip]) -> List<Trip> {
+  claim every trip in result { trips.has(trip) }
+  claim every trip in trips {
+    result.any(outer => outer.starts_at <= trip.starts_at)
+      and result.any(outer => trip.ends_at <= outer.ends_at)
+  }
+
   first = trips.min_by(trip => trip.starts_at) else return []
   last = trips.max_by(trip => trip.ends_at) else return []
   [first, last]
 }
 
+fn trips_of_ticket(left: LooseTicket, receipts: [LooseReceipt]) -> List<Trip> {
+  claim every own: Trip {
+    if own.starts_at <= own.ends_at {
+      result.any(trip => trip.overlaps(own))
+        == any tipped in receipts { clashes(own, left, tipped) }
+    }
+  }
+
+  outermost(receipts.filter_map(tipped => possible_trip(left, tipped)))
+}
+
+fn trips_of_receipt(tipped: LooseReceipt, tickets: [LooseTicket]) -> List<Trip> {
+  claim every own: Trip {
+    if own.starts_at <= own.ends_at {
+      result.any(trip => trip.overlaps(own)) == any left in tickets { clashes(own, left, tipped) }
+    }
+  }
+
+  outermost(tickets.filter_map(left => possible_trip(left, tipped)))
+}
+
 // The outermost trips that each of this truck's papers could be part of. Unlike pairing, this tries
 // every ticket with every receipt, since a pair that it overlooked could be shut out for good.
 fn missed_trips(truck_id: Int, tickets: [LooseTicket], receipts: [LooseReceipt]) -> List<Trip> {
+  claim stand_for(result, truck_id, tickets, receipts)
+
   own_tickets = tickets.filter(left => left.reading.truck_id == truck_id)
   own_receipts = receipts.filter(tipped => tipped.reading.truck_id == truck_id)
-  of_tickets = own_tickets.flat_map(left => {
-    outermost(own_receipts.filter_map(tipped => possible_trip(left, tipped, truck_id)))
-  })
-
-  of_receipts = own_receipts.flat_map(tipped => {
-    outermost(own_tickets.filter_map(left => possible_trip(left, tipped, truck_id)))
-  })
-
-  of_tickets + of_receipts
+  own_tickets.flat_map(left => trips_of_ticket(left, own_receipts))
+    + own_receipts.flat_map(tipped => trips_of_receipt(tipped, own_tickets))
 }
 
 // Returns the same loads, each with the trips that it blocks.
 pub fn mark(by_hand: [Load], tickets: [LooseTicket], receipts: [LooseReceipt]) -> List<Load> {
+  claim result.size == by_hand.size
+  claim every at, load in result { load == Load { ..by_hand[at], blocked: load.blocked } }
+  claim every load in result {
+    load.blocked.is_empty() == not blocks_any(load.trip(), tickets, receipts)
+  }
+
   var missed = Map<Int, List<Trip>>(), marked = List<Load>()
   for load in by_hand {
+    invariant every id, trips in missed { stand_for(trips, id, tickets, receipts) }
+
     (id, own) = (load.truck.id, load.trip())
     trips = missed.get_or_insert_by(id, () => missed_trips(id, tickets, receipts))
     marked.push(Load { ..load, blocked: trips.filter(trip => trip.overlaps(own)) })

@@ -1,5 +1,7 @@
 // Pairs tickets with receipts. The result is never stored until it is paid, so a book that is
 // entered late, or a paper that is voided, corrects the pairs by itself.
+part proofs/pairing
+
 import json { Json }
 import sql { Row }
 import ./blocking { LooseReceipt, LooseTicket }
@@ -80,6 +82,38 @@ pub spec fn blocks_clear_pair(
   }
 }
 
+// The same, except that one of the two papers may have any plate.
+spec fn blocks_likely_pair(
+  load: Load,
+  tickets: [Ticket],
+  receipts: [Receipt],
+  pits: [Pit],
+) -> Bool {
+  load.paired_by is :engineer and any ticket in tickets {
+    any receipt in receipts {
+      (is_plate_of(ticket.plate, load.truck) or is_plate_of(receipt.plate, load.truck))
+        and any pit in pits {
+          pit.id == ticket.pit_id and blocking.would_overlap(load.trip(), ticket, pit, receipt)
+        }
+    }
+  }
+}
+
+// The load is marked as blocking if it clearly is, and only if it may be.
+pub spec fn is_rightly_marked(
+  load: Load,
+  tickets: [Ticket],
+  receipts: [Receipt],
+  trucks: [Truck],
+  pits: [Pit],
+) -> Bool {
+  if load.blocked.is_empty() {
+    not blocks_clear_pair(load, tickets, receipts, trucks, pits)
+  } else {
+    blocks_likely_pair(load, tickets, receipts, pits)
+  }
+}
+
 // The database's foreign keys ensure that the ids which rows refer to are here.
 type Lookup { register: Register, trucks: Map<Int, Truck>, pits: Map<Int, Pit> }
   claim every id, truck in @trucks { truck.id == id }
@@ -87,6 +121,7 @@ type Lookup { register: Register, trucks: Map<Int, Truck>, pits: Map<Int, Pit> }
   claim every key, id in @register.truck_ids {
     @trucks.get(id) is some(truck) and plates.key(truck.plate) == key
   }
+  claim every _, truck in @trucks { @register.has(truck.plate) }
 
 fn Lookup.new(trucks: [Truck], pits: [Pit]) -> Lookup {
   claim every _, truck in result.trucks { trucks.has(truck) }
@@ -114,7 +149,7 @@ spec fn Lookup.backs(self, load: Load, papers: Papers) -> Bool {
 }
 
 fn proposed_by_engineer(papers: Papers, lookup: Lookup) -> List<Load> {
-  claim every load in result { lookup.backs(load, papers) }
+  claim every load in result { lookup.backs(load, papers) and load.paired_by is :engineer }
 
   papers.hand_pairs.map(pair => {
     ticket = papers.tickets.first_where(paper => paper.id == pair.ticket_id)
@@ -165,6 +200,8 @@ fn of_strangers(papers: Papers, lookup: Lookup) -> PaperIds {
   found
 }
 
+spec fn is_found(load: Load) -> Bool { load.paired_by != :engineer and load.blocked.is_empty() }
+
 data Departure { ticket: Ticket, pit: Pit, is_exact: Bool }
 
 // A receipt's own ticket is among its truck's last few, so earlier ones aren't tried. Their trips
@@ -190,7 +227,7 @@ fn proposed_for(
     )
       and load.receipt == receipt
       and lookup.trucks.get(reading.truck_id) == load.truck
-      and load.paired_by != :engineer
+      and is_found(load)
       and travel.is_plausible(load.ticket, load.pit, receipt)
   }
 
@@ -238,7 +275,9 @@ fn around(receipt: Receipt, departures: [Departure], lookup: Lookup) -> [Departu
 
 // Every load that the papers could be, apart from strangers' papers and those paired by hand.
 fn proposed_by_plate(papers: Papers, strangers: PaperIds, lookup: Lookup) -> List<Candidate> {
-  claim every candidate in result { lookup.backs(candidate.load, papers) }
+  claim every candidate in result {
+    lookup.backs(candidate.load, papers) and is_found(candidate.load)
+  }
 
   // However the papers are bunched in time, the candidates only grow in step with them.
   claim result.size <= 10 * papers.receipts.size
@@ -318,6 +357,13 @@ fn mark_blocking(
   strangers: PaperIds,
   lookup: Lookup,
 ) -> List<Load> {
+  claim result.map(load => load.trip()) == by_hand.map(load => load.trip())
+  claim every load in result {
+    by_hand.any(own => load == Load { ..own, blocked: load.blocked })
+  }
+
+  claim every load in result { lookup.backs_mark(load, tickets, receipts) }
+
   loose_tickets = tickets.filter_map(ticket => {
     reading = try lookup.reading_of(ticket.plate, strangers.tickets.has(ticket.id))
     LooseTicket { ticket, pit: lookup.pit(ticket.pit_id), reading }
@@ -350,6 +396,15 @@ pub fn pair(edit logbook: Logbook, papers: Papers, trucks: [Truck], pits: [Pit])
   claim every load in result.loads { is_on_record(load, papers, trucks, pits) }
   claim result.unpaired_tickets.map(left => left.ticket) == tickets_left(papers, logbook.trips)
   claim result.unpaired_receipts.map(left => left.receipt) == receipts_left(papers, logbook.trips)
+  claim every load in result.loads {
+    is_rightly_marked(
+      load,
+      result.unpaired_tickets.map(left => left.ticket),
+      result.unpaired_receipts.map(left => left.receipt),
+      trucks,
+      pits,
+    )
+  }
 
   lookup = Lookup(trucks, pits)
   strangers = of_strangers(papers, lookup)
@@ -362,6 +417,11 @@ pub fn pair(edit logbook: Logbook, papers: Papers, trucks: [Truck], pits: [Pit])
   tickets = papers.tickets.filter(ticket => not logbook.has_ticket(ticket.id))
   receipts = papers.receipts.filter(receipt => not logbook.has_receipt(receipt.id))
   marked = mark_blocking(ruled, tickets, receipts, strangers, lookup)
+  prove every load in marked { is_rightly_marked(load, tickets, receipts, trucks, pits) } by {
+    lookup.mark_is_right(load, tickets, receipts, trucks, pits)
+  }
+
+  prove every load in found { is_rightly_marked(load, tickets, receipts, trucks, pits) }
 
   // If both of a proposal's papers are still free, it can only have been left for an overlap.
   proposed = by_hand.map(load => load.trip()) + by_plate.map(candidate => candidate.load.trip())

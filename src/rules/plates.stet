@@ -55,6 +55,10 @@ pub fn Register.identify(self, written: Str) -> Reading? {
     @truck_ids.get(key(written)) == reading.truck_id
   }
 
+  claim if @truck_ids.get(key(written)) is some(truck_id) {
+    result == Reading { truck_id, is_exact: true }
+  }
+
   wanted = key(written)
   if @truck_ids.get(wanted) is some(truck_id) { return Reading { truck_id, is_exact: true } }
 

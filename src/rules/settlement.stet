@@ -29,6 +29,12 @@ pub fn Books.settle(self) -> Settlement {
     pairing.is_on_record(judged.load, @papers, @trucks, @terms.sources.pits)
   }
 
+  spec tickets = result.unpaired_tickets.map(left => left.ticket)
+  spec receipts = result.unpaired_receipts.map(left => left.receipt)
+  claim every judged in result.loads {
+    pairing.is_rightly_marked(judged.load, tickets, receipts, @trucks, @terms.sources.pits)
+  }
+
   claim pay.are_rightly_judged(result.loads, @terms, @paid.volumes)
 
   var logbook = Logbook()
