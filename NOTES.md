@@ -1,29 +1,7 @@
 # Notes
 
 ## Open questions for the owner
-1. **What if the nearest approved open pit is further away than the pit that the truck used?** That
-   happens when it loads at a closed or unapproved pit. Read literally, the spec pays for distance
-   that nobody drove. Such a load is held until the engineer authorizes its pit, and so is a load on
-   a day when no approved pit is open. A load from a closed or unapproved pit that is *no nearer* is
-   paid from the nearest approved open pit, as the spec says. Should that gravel be refused instead?
-2. **Is gravel beyond a stretch's order paid for?** We assume not. The load that completes an order
-   is paid in full, and later ones are held until the engineer raises the order.
-3. **Does a larger truck earn more?** We assume not. There is one price per load and one per
-   kilometre for the whole job, and each load counts as its truck's measured capacity.
-4. **What travel time is plausible?** We assume 10 to 60 km/h, up to 30 minutes of waiting to tip,
-   and clerks' watches that differ by up to 10 minutes.
-5. **Is it one road?** We assume one road per database. A truck's trips on another job aren't seen.
-6. **Should someone other than the engineer hand out tokens?** We assume that the engineer is
-   trusted. One who isn't can make a token for each clerk, and write both halves of a load. Tokens
-   that they made for other accounts also outlast their own, so replace those when they leave.
-9. **Must a truck have time to drive back?** We assume not, so one that tips 20 km out is paid for
-   leaving the pit a minute later. Counting the way back would catch more invented loads.
-10. **Does each pit have its own ticket numbers?** We assume so. If they run across the whole job, a
-    ticket that is entered again for another pit should be refused.
-11. **Are there round trips of under a quarter of an hour?** We assume not. If the road clerk's
-    watch is then 10 minutes fast, each receipt pairs with the next ticket, and one load goes unpaid.
-12. **Should a pay run wait until both clerks have finished a day?** We assume that the engineer
-    knows when they have. If a ticket is still to be entered, its receipt can pay a lost load's.
+None.
 
 ## Rules that must always hold
 1. A load is paid only with one pit ticket and one roadside receipt, and neither is used again.
@@ -45,8 +23,16 @@
   it tipped decides which pay run it is in.
 - Distance is the pit's track plus the road from there to the receipt's chainage, one way. Each
   load's amount is rounded to the cent, with halves going up.
+- A load from a closed or unapproved pit is paid from the nearest approved open pit, if that is no
+  further than it drove. If it's further, or none is open, the load is held until the engineer
+  authorizes its pit.
+- There is one price per load and one per kilometre for the whole job, whatever the truck's size.
+  Each load counts as its truck's measured capacity.
 - A stretch includes `from_m` but not `to_m`. Its order goes to the loads that were tipped first,
-  after those already paid. A held load takes none of it.
+  after those already paid. A held load takes none of it. The load that completes an order is paid
+  in full, and later ones are held until the engineer raises the order.
+- A travel time is plausible at 10 to 60 km/h, with up to 30 minutes of waiting to tip, and clerks'
+  watches that differ by up to 10 minutes.
 - Plates are compared without case, spacing or punctuation, and O/0, I/1, Z/2, S/5, G/6 and B/8 are
   the same. One of a load's two papers may also have one slip: a character changed, added, dropped
   or swapped with the next. A slip that fits two registered trucks is left for the engineer.
@@ -59,15 +45,16 @@
 - A receipt is only tried with the latest 5 of its truck's tickets that leave time for the drive,
   and the latest 5 that would need a wrong watch.
 - A trip covers both of its written times, and lasts at least as long as the drive would at 60 km/h.
-  Two trips that merely touch do overlap. The empty drive back isn't counted.
+  Two trips that merely touch do overlap.
 - A hand pair overrules plates and travel times, and comes before the pairs that the service finds.
   Its receipt can't be over 10 minutes before its ticket, and its papers can't be voided while it
   stands.
 - Blocking tries all of a truck's unpaired tickets, and not just the latest. Papers are blocked even
   if their load would overlap another trip too, as a second copy of a load's papers would.
-- A ticket's serial is unique at its pit, and a receipt's on the whole job, so put the book's number
-  in it if books repeat. Serials are printable ASCII, and are compared without case, leading zeros,
-  spacing or punctuation, except that 3-12 isn't 31-2 or 312. Unlike on a plate, B1 isn't 81.
+- Each pit has its own ticket numbers, so a ticket's serial is unique at its pit, and a receipt's on
+  the whole job. Put the book's number in it if books repeat. Serials are printable ASCII, and are
+  compared without case, leading zeros, spacing or punctuation, except that 3-12 isn't 31-2 or 312.
+  Unlike on a plate, B1 isn't 81.
 - A paper's time can't be before 2000, or over 10 minutes in the future.
 - A ticket is reported as never arrived once the truck has had time to reach the furthest stretch.
 - Gravel counts as delivered once its load is paired, even if the pay is held.

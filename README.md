@@ -6,7 +6,7 @@ despite slips of the pen and wrong watches. The engineer gets each trucker's pay
 loads that never arrived, and the stretches that still need gravel.
 
 Pairs and prices are worked out afresh for each request, so the books can be entered in any order.
-They become final when a sheet is issued. NOTES.md has the rules, and the questions that are open.
+They become final when a sheet is issued. NOTES.md has the rules.
 
 ## Running it
 
@@ -49,6 +49,25 @@ A token that was made for account 1 stops working. Each truck starts with its pr
 one was sold before the upgrade and the seller is still owed, give it to the seller from an early
 day, and then to the buyer from the day of the sale.
 
+## What is left to the engineer
+
+- **Pay only for days that both clerks have finished entering.** The service can't tell when they
+  have. If a ticket is still to be entered, its receipt can pay a lost load's ticket, and a hand
+  pair can't be seen to block it.
+- **Enter a truck's sale before paying for the days after it,** since issued sheets stay as they are.
+- **When an engineer leaves, revoke their token and replace every token that they made.** Those
+  outlast their own. The service doesn't record who made a token, so if in doubt, replace them all.
+
+## Limits
+
+- Papers that are entered after a hand pair is paid, or during its pay run, stay shut out. If their
+  trip would overlap its own, they are `overlapping_trip` and can never be paid.
+- Round trips of under a quarter of an hour may be paired wrongly. If the road clerk's watch is then
+  10 minutes fast, each receipt pairs with the next ticket, and one load goes unpaid.
+- The empty drive back isn't counted, so a truck that tips 20 km out can be paid for leaving the pit
+  a minute later.
+- A database holds one road. A truck's trips on another job aren't seen.
+
 ## Routes
 
 A pit clerk may enter and list tickets, and a road clerk receipts. Both may list pits and stretches.
@@ -83,14 +102,12 @@ right. An unpaired paper's `reason` is `unknown_truck`, `overlapping_trip` or `n
 A hand pair takes up its truck's time, so it can block a ticket and a receipt that would otherwise
 be a load. A new one that would is refused as `blocks_other_loads`, with their ids. If they are
 entered later, they are reported as `overlapping_trip` and the hand pair's load is held. Remove the
-pair, or void papers until it blocks none. **Papers that are entered after a hand pair is paid stay
-shut out,** as do those entered during its pay run.
+pair, or void papers until it blocks none.
 
 A truck's new owner has it from the day `owned_from`, which may be past or future, and replaces any
 change of owner dated that day or later. `GET /trucks` gives each truck's `owners`, oldest first, and
 its `trucker_id` there is the last of them. An unpaid load is owed to whoever owned its truck on the
-day that it left the pit, who is its `truck.trucker_id` in `GET /loads`. Issued sheets stay as they
-are, so enter a sale before paying for the days after it.
+day that it left the pit, who is its `truck.trucker_id` in `GET /loads`.
 
 Lists of stored rows come in pages: pass a reply's `next` as `?after`. A write that is repeated with
 the same `Idempotency-Key` header is done once, except for making a token.
@@ -148,10 +165,10 @@ brute-force model. With slow/long-season.sh's 50,000 unpaid loads, a report took
 paying them all at once took under 20 seconds while the clerks went on entering papers.
 
 **Nothing checks these:**
-- **Rule 7 is about accounts, not people.** An engineer can add clerks and make a new token for any
-  account, so one engineer could write both papers in the clerks' names, and then pay the load. A
-  clerk's old token would stop working, but the database doesn't record who made the new one. Only
-  comparing the sheets with the paper books would show it.
+- **Rule 7 is about accounts, not people.** The engineer is trusted with tokens. One can add clerks
+  and make a new token for any account, and so could write both papers in the clerks' names, and
+  then pay the load. A clerk's old token would stop working, but only comparing the sheets with the
+  paper books would show why.
 - **Rule 1 knows a paper by its serial.** If both of a load's papers are entered again under other
   serials, with times when the truck was free, they look like another load. So does a ticket that is
   entered again for another pit, if it finds a receipt.
