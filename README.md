@@ -45,8 +45,8 @@ engineer GET /reports/gravel-needed
 To upgrade, stop the older build before you start this one. There is no going back. Any paper that
 the first release took under two spellings, such as `D1` and `d1`, stays as two. While either is
 unpaid, pay runs and previews are refused as `repeated_paper`, with their ids, until one is voided.
-A token that was made for account 1 stops working. Each truck starts with its present owner alone. If
-one was sold before the upgrade and the seller is still owed, give it to the seller from an early
+A token that was made for account 1 stops working. Each truck starts with its present owner alone.
+If one was sold before the upgrade and the seller is still owed, give it to the seller from an early
 day, and then to the buyer from the day of the sale.
 
 ## What is left to the engineer
@@ -54,7 +54,7 @@ day, and then to the buyer from the day of the sale.
 - **Pay only for days that both clerks have finished entering.** The service can't tell when they
   have. If a ticket is still to be entered, its receipt can pay a lost load's ticket, and a hand
   pair can't be seen to block it.
-- **Enter a truck's sale before paying for the days after it,** since issued sheets stay as they are.
+- **Enter a truck's sale before paying for the days after it,** since issued sheets are final.
 - **When an engineer leaves, revoke their token and replace every token that they made.** Those
   outlast their own. The service doesn't record who made a token, so if in doubt, replace them all.
 
@@ -105,9 +105,9 @@ entered later, they are reported as `overlapping_trip` and the hand pair's load 
 pair, or void papers until it blocks none.
 
 A truck's new owner has it from the day `owned_from`, which may be past or future, and replaces any
-change of owner dated that day or later. `GET /trucks` gives each truck's `owners`, oldest first, and
-its `trucker_id` there is the last of them. An unpaid load is owed to whoever owned its truck on the
-day that it left the pit, who is its `truck.trucker_id` in `GET /loads`.
+change of owner dated that day or later. `GET /trucks` gives each truck's `owners`, oldest first,
+and its `trucker_id` there is the last of them. An unpaid load is owed to whoever owned its truck on
+the day that it left the pit, who is its `truck.trucker_id` in `GET /loads`.
 
 Lists of stored rows come in pages: pass a reply's `next` as `?after`. A write that is repeated with
 the same `Idempotency-Key` header is done once, except for making a token.
@@ -137,9 +137,9 @@ The numbers are those of the rules in NOTES.md.
 
 It's also proved that issuing passes those drafts, and no others, to the code that saves a sheet;
 that a stretch's needed gravel is its order less its paired loads; that a ticket isn't overdue while
-its truck could still reach a stretch, and is once it has had time to reach them all; that at most
-ten pairs are weighed for each receipt; and that each book's check lets in just its own kind of clerk
-to write, and refuses to show it to the other kind (7).
+its truck could still reach a stretch, and is once it has had time to reach them all; that pairing
+chooses among at most ten tickets for each receipt; and that each book's check lets in just its own
+kind of clerk to write, and refuses to show it to the other kind (7).
 
 **Where the proofs stop.** They start from the records as they were read, end before the SQL that
 saves a sheet, and say nothing of a request that panics. They don't say that the right papers are
@@ -162,7 +162,9 @@ reports; signing in, who may call each route, and that an ended token makes no o
 reply to a clerk depends on the other book; races, retries and the upgrade; that an old repeat stops
 a pay run, and that clerks' work doesn't. test/season.py compares the built server with a
 brute-force model. With slow/long-season.sh's 50,000 unpaid loads, a report took about a second, and
-paying them all at once took under 20 seconds while the clerks went on entering papers.
+paying them all at once took under 20 seconds while the clerks went on entering papers. The check for
+blocking tries all of a truck's unpaired tickets with all of its unpaired receipts. That adds little
+for a season's 1,250 loads, but 6 to 10 seconds for 20,000.
 
 **Nothing checks these:**
 - **Rule 7 is about accounts, not people.** The engineer is trusted with tokens. One can add clerks

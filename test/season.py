@@ -41,7 +41,8 @@ def call(method, path, body=None, token=ENGINEER, is_refused=False):
     local.connection.request(method, path, body and json.dumps(body), headers)
     reply = local.connection.getresponse()
     text = reply.read().decode()
-    assert (reply.status == 409 if is_refused else reply.status < 300), (method, path, reply.status, text)
+    is_expected = reply.status == 409 if is_refused else reply.status < 300
+    assert is_expected, (method, path, reply.status, text)
     is_json = "json" in reply.getheader("content-type", "")
     return json.loads(text, parse_float=Decimal) if is_json else text
 

@@ -82,7 +82,7 @@ pub spec fn blocks_clear_pair(
   }
 }
 
-// The same, except that one of the two papers may have any plate.
+// Like `blocks_clear_pair`, but only one of the two papers needs to have the plate.
 spec fn blocks_likely_pair(
   load: Load,
   tickets: [Ticket],
