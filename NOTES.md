@@ -1,7 +1,8 @@
 # Notes
 
 ## Open questions for the owner
-None.
+- The first release could pay one paper twice, under two spellings of its serial. Should both lines
+  get back pay? For now each is corrected like any other, since nothing says which was the real one.
 
 ## Rules that must always hold
 1. A load is paid only with one pit ticket and one roadside receipt, and neither is used again.
@@ -10,13 +11,16 @@ None.
    pit that was used. Nobody is paid for more distance than they drove.
 4. A load is paid only against the stretch where it was tipped, while that order is still unfilled.
 5. No paper goes missing: each is part of a load, is reported as unpaired, or was voided.
-6. A payment sheet adds up, and never changes once it is issued.
+6. A payment sheet adds up, is never below zero, and never changes once it is issued.
 7. No account can write both halves of a load, and only the engineer decides what is paid.
 8. No pay run pays a hand pair that blocks two other papers. It blocks a ticket and a receipt when
    both are left unpaired, they would make a load of its truck by the usual rules of plate and
    travel time, and that load's trip would overlap its own.
 9. A load is paid only to the trucker who owned its truck on the day that it left the pit.
 10. A token that has been replaced or revoked never makes another.
+11. No adjustment is settled twice or beyond its amount.
+12. Once a load is corrected, its line and its corrections together give that day's owner exactly
+    its worth, and anyone else nothing.
 
 ## Other rules
 - Days are Kenya's (UTC+3). The day that a truck left decides its pit, rate and owner. The day that
@@ -60,6 +64,10 @@ None.
 - Gravel counts as delivered once its load is paired, even if the pay is held.
 - A change to a pit, closure, authorization or rate, or to a truck's plate or capacity, applies to
   every unpaid load, however old. So issue sheets before giving a truck a new capacity.
+- A paid load is only repriced when the engineer asks. A correction goes by the records as they are
+  then, and a later change to them doesn't stop a pay run from settling it.
+- A correction that takes a load away from a trucker shows the figures of the load's worth too.
+- A refund has the reason that its advance was cancelled for. Only an advance can be cancelled.
 - To undo a sale, give the truck back to the seller from the same day. They are then listed twice
   among its `owners`. A truck's first owner stays first, but can be replaced from any early day.
 - A sheet keeps the figures, plates and names that it was issued with. A paid paper can't be voided,
