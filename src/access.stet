@@ -160,3 +160,7 @@ pub fn sheets(_: Engineer) -> Editable<Sheets> { Sheets.rows() }
 pub type PaidLoads {}
 PaidLoads is tables.Shared { name = "paid_load" }
 pub fn paid_loads(_: Engineer) -> Editable<PaidLoads> { PaidLoads.rows() }
+
+pub type Adjustments {}
+Adjustments is tables.Shared { name = "adjustment" }
+pub fn adjustments(_: Engineer) -> Editable<Adjustments> { Adjustments.rows() }

@@ -3,6 +3,7 @@ import sql { Row }
 import server/db { Tx }
 import ./access { Engineer }
 import ./rules/haul { Authorization, Closure, Pit, Sources }
+import ./rules/ledger { Balance }
 import ./rules/ownership { Sale }
 import ./rules/pairing { HandPair, Papers }
 import ./rules/pay { Rate, Stretch, Terms }
@@ -74,4 +75,9 @@ fn paid(engineer: Engineer, edit tx: Tx) -> Paid {
       """),
     volumes: Map.of(volumes, volume => (volume.stretch_id, volume.volume_m3)),
   }
+}
+
+// Every adjustment, with what is open of it.
+pub fn balances(engineer: Engineer) -> sql.Rows<Balance> {
+  "select *, amount_kes as open_kes from {access.adjustments(engineer)}"
 }

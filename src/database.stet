@@ -382,5 +382,26 @@ pub Migrations is db.Schema {
           primary key (truck_id, owned_from))
         """,
     ).block_rollback(),
+    // An older build would pay truckers without recovering their debts.
+    db.step(
+      "create_adjustment",
+      """
+        create table adjustment (
+          id bigserial primary key,
+          trucker_id bigint not null references trucker,
+          kind text not null check (kind in ('advance', 'correction', 'refund')),
+          reason text not null,
+          amount_kes numeric(12, 2) not null check (amount_kes <> 0),
+          day date check ((day is not null) = (kind = 'advance')),
+          made_by bigint not null,
+          made_as text not null default 'engineer' check (made_as = 'engineer'),
+          made_at timestamptz not null default now(),
+          unique (trucker_id, id),
+          constraint adjustment_is_by_engineer
+            foreign key (made_by, made_as) references account (id, role))
+        """,
+    ).block_rollback(),
+    db_rules.on_update("adjustment_is_final", "adjustment", "false"),
+    db_rules.on_delete("adjustment_is_kept", "adjustment", "false"),
   ]
 }

@@ -10,6 +10,7 @@ import server/db { Db, Tx }
 import server/http
 import ./access { Bearer, Role }
 import ./accounts
+import ./adjustments
 import ./api
 import ./database
 import ./fleet
@@ -29,6 +30,7 @@ fn add_routes(edit router: http.Router<Bearer>) {
   fleet.add_routes(edit router)
   rates.add_routes(edit router)
   papers.add_routes(edit router)
+  adjustments.add_routes(edit router)
   router.health("/healthz", () => true)
 
   // These pair every unpaid paper, and a whole season's may be waiting.

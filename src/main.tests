@@ -909,6 +909,64 @@ test "however sales, late loads and pay runs are mixed, each load is paid to tha
   })
 }
 
+// ## Advances
+
+fn advance_body(trucker_id: Int, amount_kes: Str, day: Str) -> Text {
+  "\{\"trucker_id\":{trucker_id},\"day\":\"2026-03-{day}\",\"reason\":\"Fuel\","
+    + "\"amount_kes\":{amount_kes}}"
+}
+
+// `day` is in March 2026.
+fn advance(trucker_id: Int, amount_kes: Int, day: Str) {
+  add("/advances", advance_body(trucker_id, "{amount_kes}", day))
+}
+
+test "an advance is a debt, and adjustments are listed in pages, oldest first" {
+  with_server(() => {
+    _ = set_up_march_job()
+    expect engineer().post("/advances", advance_body(1, "0.01", "09")).int_at("id") == 1
+    advance(2, 10_000_000, "02")
+    advance(1, 3000, "02")
+    expect engineer().get("/adjustments").json_at("items.0")
+      == `{"id":1,"trucker_id":1,"kind":"advance","reason":"Fuel","amount_kes":-0.01,`
+        + `"day":"2026-03-09","open_kes":-0.01}`
+    expect column("/adjustments", "open_kes") == "-0.01,-10000000.00,-3000.00"
+    expect column("/adjustments?trucker_id=1", "id") == "1,3"
+
+    next = engineer().get("/adjustments?limit=2").text_at("next")
+    expect column("/adjustments?after={next}", "id") == "3"
+  })
+}
+
+test "an advance needs an amount in range, a real trucker, a day and a reason" {
+  with_server(() => {
+    _ = set_up_march_job()
+    for amount_kes in ["0", "-5", "1.005", "10000000.01"] {
+      expect engineer().post("/advances", advance_body(1, amount_kes, "02")).status() == 400
+    }
+
+    good = advance_body(1, "500", "02")
+    expect engineer().post("/advances", good.replace("Fuel", " ")).status() == 400
+    expect engineer().post("/advances", good.replace("2026", "0000")).status() == 400
+    expect engineer().post("/advances", advance_body(9, "500", "02")).status() == 409
+    expect column("/adjustments", "id") == ""
+  })
+}
+
+test "the database itself keeps an adjustment as an engineer made it" {
+  with_server(() => {
+    _ = set_up_march_job()
+    advance(1, 500, "02")
+    expect refusal_of("update adjustment set reason = 'Gift'").contains("adjustment_is_final")
+    expect refusal_of("delete from adjustment").contains("adjustment_is_kept")
+    expect refusal_of("""
+      insert into adjustment (trucker_id, kind, reason, amount_kes, made_by)
+      values (1, 'refund', 'Gift', 500, 2)
+      """)
+      .contains("adjustment_is_by_engineer")
+  })
+}
+
 // ## Issued sheets are final
 
 test "later changes leave a sheet as it was, or are refused" {
