@@ -164,3 +164,7 @@ pub fn paid_loads(_: Engineer) -> Editable<PaidLoads> { PaidLoads.rows() }
 pub type Adjustments {}
 Adjustments is tables.Shared { name = "adjustment" }
 pub fn adjustments(_: Engineer) -> Editable<Adjustments> { Adjustments.rows() }
+
+pub type Portions {}
+Portions is tables.Shared { name = "settled_portion" }
+pub fn portions(_: Engineer) -> Editable<Portions> { Portions.rows() }

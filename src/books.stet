@@ -79,5 +79,15 @@ fn paid(engineer: Engineer, edit tx: Tx) -> Paid {
 
 // Every adjustment, with what is open of it.
 pub fn balances(engineer: Engineer) -> sql.Rows<Balance> {
-  "select *, amount_kes as open_kes from {access.adjustments(engineer)}"
+  """
+    select *, amount_kes - (
+      select coalesce(sum(settled_kes), 0) from {access.portions(engineer)}
+      where adjustment_id = adjustment.id) as open_kes
+    from {access.adjustments(engineer)}
+    """
+}
+
+// Debts are recovered in this order.
+pub fn open_balances(engineer: Engineer, edit tx: Tx) -> List<Balance> {
+  tx.all<Balance>("select * from {balances(engineer)} where open_kes <> 0 order by id")
 }

@@ -403,5 +403,56 @@ pub Migrations is db.Schema {
     ).block_rollback(),
     db_rules.on_update("adjustment_is_final", "adjustment", "false"),
     db_rules.on_delete("adjustment_is_kept", "adjustment", "false"),
+    db.step(
+      "create_settled_portion",
+      """
+        alter table sheet
+          add column loads_kes numeric(18, 2), add column portions integer not null default 0,
+          add constraint sheet_is_not_negative check (total_kes >= 0),
+          disable trigger user;
+        update sheet set loads_kes = total_kes;
+        alter table sheet alter column loads_kes set not null, enable trigger user;
+        create table settled_portion (
+          adjustment_id bigint not null,
+          sheet_id bigint not null,
+          trucker_id bigint not null,
+          settled_kes numeric(12, 2) not null check (settled_kes <> 0),
+          carried_kes numeric(12, 2) not null,
+          primary key (adjustment_id, sheet_id),
+          foreign key (trucker_id, adjustment_id) references adjustment (trucker_id, id),
+          foreign key (sheet_id, trucker_id) references sheet (id, trucker_id),
+          constraint portion_is_within_amount check (settled_kes * carried_kes >= 0));
+        create index settled_portion_by_sheet on settled_portion (sheet_id)
+        """,
+    ).block_rollback(),
+    db_rules.on_update("portion_is_final", "settled_portion", "false"),
+    db_rules.on_delete("portion_is_kept", "settled_portion", "false"),
+    // What is settled and what is carried then add up to what was open. They never have opposite
+    // signs, so neither can be more than that.
+    db_rules.on_insert(
+      "portion_carries_the_rest",
+      "settled_portion",
+      """
+        new.carried_kes = (select amount_kes from adjustment where id = new.adjustment_id)
+          - (select sum(settled_kes) from settled_portion where adjustment_id = new.adjustment_id)
+        """,
+    ),
+    db_rules.always(
+      "sheet_adds_up_with_portions",
+      "sheet",
+      """
+        loads + portions > 0
+          and loads_kes = (
+            select coalesce(sum(amount_kes), 0) from paid_load where sheet_id = sheet.id)
+          and total_kes = loads_kes + (
+            select coalesce(sum(settled_kes), 0) from settled_portion where sheet_id = sheet.id)
+        """,
+    ),
+    db_rules.drop("sheet_adds_up"),
+    db_rules.always(
+      "sheet_gains_no_portion",
+      "sheet",
+      "portions = (select count(*) from settled_portion where sheet_id = sheet.id)",
+    ),
   ]
 }

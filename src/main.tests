@@ -467,11 +467,15 @@ fn Clerks.haul(self, serial: Str, plate: Str, left: Str, tipped: Str, chainage_m
 }
 
 // One field of each item that the engineer gets from `path`, with commas between.
-fn column(path: Str, field: Str) -> Text {
-  reply = engineer().get(path)
-  List
-    .filled_by(reply.int_at("items.size"), i => reply.json_at("items.{i}.{field}").replace(`"`, ""))
-    .join(",")
+fn column(path: Str, field: Str) -> Text { rows_in(engineer().get(path), "items", [field]) }
+
+// Some fields of each item in one of a reply's lists, with spaces between fields.
+fn rows_in(reply: Reply, list: Str, fields: [Str]) -> Text {
+  rows = List.filled_by(reply.int_at("{list}.size"), i => {
+    fields.map(field => reply.json_at("{list}.{i}.{field}").replace(`"`, "")).join(" ")
+  })
+
+  rows.join(",")
 }
 
 test "distance follows closures and authorizations, even ones that are entered afterward" {
@@ -591,7 +595,7 @@ test "sheets are issued as previewed, and each load is paid once" {
     expect column("/loads", "ticket.serial") == "3"
 
     expect issue_sheets().json_at("items")
-      == `[{"id":3,"trucker_id":1,"loads":1,"total_kes":755.00}]`
+      == `[{"id":3,"trucker_id":1,"loads":1,"loads_kes":755.00,"adjustments":[],"total_kes":755.00}]`
     expect issue_sheets().text_at("code") == "nothing_due"
     expect column("/sheets?trucker_id=1", "id") == "3,1"
     expect column("/sheets/2", "plate") == "KCS 905M"
@@ -967,6 +971,107 @@ test "the database itself keeps an adjustment as an engineer made it" {
   })
 }
 
+// ## Settling adjustments
+
+const portion_fields: [Str] = ["id", "settled_kes", "carried_kes"]
+
+// The id of each adjustment on that sheet, with what it settles and what it carries.
+fn portions_on(sheet_id: Int) -> Text {
+  rows_in(engineer().get("/sheets/{sheet_id}"), "adjustments", portion_fields)
+}
+
+fn pay_expecting(total_kes: Int, day: Str) -> Reply {
+  body = json.object().put("through", "2026-03-{day}").put("expected_total_kes", total_kes)
+  engineer().post("/sheets", body.finish())
+}
+
+test "an advance waits for its day, and what a sheet can't recover is carried" {
+  with_server(() => {
+    clerks = set_up_march_job()
+    advance(1, 500, "09")
+    advance(1, 3000, "02")
+    advance(2, 1000, "02")
+    for hour in ["02T08", "03T08"] { clerks.haul_at(hour) }
+    preview = engineer().get("/sheets/preview?through=2026-03-03")
+    expect preview.json_at("loads_kes") == "2360.00" and preview.json_at("total_kes") == "0.00"
+    expect pay_through("03") == "1: 0.00"
+
+    first = engineer().get("/sheets/1")
+    expect first.json_at("loads_kes") == "2360.00" and first.json_at("total_kes") == "0.00"
+    expect first.json_at("adjustments") == preview.json_at("items.0.adjustments")
+    expect first.json_at("adjustments")
+      == `[{"id":2,"trucker_id":1,"kind":"advance","reason":"Fuel","amount_kes":-3000.00,`
+        + `"day":"2026-03-02","settled_kes":-2360.00,"carried_kes":-640.00}]`
+
+    clerks.haul_at("04T08")
+    expect pay_through("04") == "1: 540.00"
+    expect column("/adjustments", "open_kes") == "-500.00,0.00,-1000.00"
+    expect column("/sheets", "loads_kes") == "1180.00,2360.00"
+    expect engineer().get("/sheets/1").body == first.body
+    expect issue_sheets().text_at("code") == "nothing_due"
+  })
+}
+
+test "debts are recovered in order of id, and the expected total is what the trucker receives" {
+  with_server(() => {
+    clerks = set_up_march_job()
+    advance(1, 1000, "03")
+    advance(1, 700, "02")
+    clerks.haul_at("03T08")
+    stale = pay_expecting(1180, "03")
+    expect stale.status() == 409 and stale.text_at("code") == "total_changed"
+    expect column("/adjustments", "open_kes") == "-1000.00,-700.00"
+
+    issued = pay_expecting(0, "03")
+    expect issued.status() == 201 and portions_on(1) == "1 -1000.00 0.00,2 -180.00 -520.00"
+    expect rows_in(issued, "items.0.adjustments", portion_fields) == portions_on(1)
+  })
+}
+
+// Settles part of an adjustment for the first trucker, on a sheet that it adds if need be. That
+// sheet pays their open credit too, which is the second adjustment.
+fn refusal_of_portion(id: Int, settled: Int, carried: Int, total: Int, sheet_id: Int = 9) -> Text {
+  refusal_of("""
+    with issued as (
+      insert into sheet (id, trucker_id, trucker_name, through, loads, loads_kes, portions,
+        total_kes, issued_by)
+      values ({sheet_id}, 1, 'Me', '2026-03-02', 0, 0, 2, {total}::int, 1) on conflict do nothing)
+    insert into settled_portion
+    values (2, {sheet_id}, 1, 900, 0), ({id}, {sheet_id}, 1, {settled}::int, {carried}::int)
+    """)
+}
+
+test "the database itself refuses to settle too much, or to take a sheet below zero" {
+  with_server(() => {
+    set_up_march_job().haul_at("02T08")
+    advance(1, 1500, "02")
+    expect pay_through("02") == "1: 0.00"
+    expect refusal_of("""
+      insert into adjustment (trucker_id, kind, reason, amount_kes, made_by)
+      values (1, 'refund', 'Gift', 900, 1)
+      """)
+      == "it was accepted"
+    advance(1, 1000, "02")
+    advance(2, 100, "02")
+
+    expect refusal_of_portion(1, -321, 1, 579).contains("portion_is_within_amount")
+    expect refusal_of_portion(1, 1, -321, 901).contains("portion_is_within_amount")
+    expect refusal_of_portion(1, -500, -1000, 400).contains("portion_carries_the_rest")
+    expect refusal_of_portion(3, -1000, 0, -100).contains("sheet_is_not_negative")
+    expect refusal_of_portion(4, -100, 0, 800).contains("trucker_id_adjustment_id_fkey")
+    expect refusal_of_portion(1, -320, 0, 900).contains("sheet_adds_up")
+    expect refusal_of_portion(3, -900, -100, 0, sheet_id: 1).contains("sheet_gains_no_portion")
+    expect refusal_of("update settled_portion set carried_kes = 0").contains("portion_is_final")
+    expect refusal_of("delete from settled_portion").contains("portion_is_kept")
+    expect refusal_of("""
+      insert into sheet (trucker_id, trucker_name, through, loads, loads_kes, total_kes, issued_by)
+      values (1, 'Me', '2026-03-02', 0, 0, 0, 1)
+      """)
+      .contains("sheet_adds_up")
+    expect refusal_of_portion(1, -320, 0, 580) == "it was accepted"
+  })
+}
+
 // ## Issued sheets are final
 
 test "later changes leave a sheet as it was, or are refused" {
@@ -1024,8 +1129,9 @@ fn refusal_of(statement: sql.Statement) -> Text {
 fn refusal_of_line(ticket_id: Int, receipt_id: Int, later_by: Duration, sheet_id: Int = 9) -> Text {
   refusal_of("""
     with issued as (
-      insert into sheet (id, trucker_id, trucker_name, through, loads, total_kes, issued_by)
-      values ({sheet_id}, 1, 'Me', '2027-02-08', 1, 0, 1) on conflict do nothing)
+      insert into sheet (id, trucker_id, trucker_name, through, loads, loads_kes, total_kes,
+        issued_by)
+      values ({sheet_id}, 1, 'Me', '2027-02-08', 1, 0, 0, 1) on conflict do nothing)
     insert into paid_load
     select {ticket_id}, {receipt_id}, truck_id, starts_at + {later_by}, ends_at + {later_by},
       {sheet_id}, trucker_id, plate, paired_by, stretch_id, volume_m3, paid_pit_id, null,
@@ -1045,8 +1151,8 @@ test "the database itself refuses to pay twice, or to alter a sheet" {
     expect refusal_of("update paid_load set plate = 'X'").contains("paid_load_is_final")
     expect refusal_of("delete from paid_load").contains("paid_load_is_kept")
     expect refusal_of("""
-      insert into sheet (trucker_id, trucker_name, through, loads, total_kes, issued_by)
-      values (1, 'Me', '2027-02-08', 0, 5000, 1)
+      insert into sheet (trucker_id, trucker_name, through, loads, loads_kes, total_kes, issued_by)
+      values (1, 'Me', '2027-02-08', 0, 5000, 5000, 1)
       """)
       .contains("sheet_adds_up")
     expect refusal_of_line(3, 3, 41m, sheet_id: 1).contains("sheet_gains_no_line")
@@ -1068,8 +1174,8 @@ test "the database itself keeps each account to its own role's work" {
     expect refusal_of("update account set role = 'road_clerk' where id = 2")
       .contains("by_pit_clerk")
     expect refusal_of("""
-      insert into sheet (trucker_id, trucker_name, through, loads, total_kes, issued_by)
-      values (1, 'Me', '2027-02-08', 0, 0, 2)
+      insert into sheet (trucker_id, trucker_name, through, loads, loads_kes, total_kes, issued_by)
+      values (1, 'Me', '2027-02-08', 0, 0, 0, 2)
       """)
       .contains("sheet_is_by_engineer")
   })
@@ -1385,6 +1491,7 @@ test "a sheet from before an upgrade keeps its names from then on" {
     expect column("/sheets/1", "paid_from_pit") == "Mto,Mto"
     expect column("/sheets/1", "stretch") == "Soko,Soko"
     expect column("/sheets/1", "chainage_m") == "18000,18000"
+    expect column("/sheets", "loads_kes") == "1510.00" and portions_on(1) == ""
     expect engineer().patch("/stretches/1", `{"to_m":18000}`).status() == 409
   })
 }

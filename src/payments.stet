@@ -8,12 +8,14 @@ import time { Date }
 import server/db { Page, Tx }
 import server/http { Created }
 import server/row
+import server/row_ids
 import server/sheets
 import server/verbs { Verbs }
 import ./access { Bearer, Engineer }
 import ./api { Paging }
 import ./books
 import ./papers
+import ./rules/ledger { Portion }
 import ./rules/payroll { Draft, Line }
 import ./rules/travel
 import ./rules/units { Kes }
@@ -29,27 +31,45 @@ pub fn add_routes(edit router: http.Router<Bearer>) {
 // ## Issuing
 
 // A sheet has an id once it is issued.
-data SheetTotal is Json { id: Int?, trucker_id: Int, loads: Int, total_kes: Kes }
-data PayRun is Json { items: List<SheetTotal>, total_kes: Kes }
+data SheetTotal is Json {
+  id: Int?,
+  trucker_id: Int,
+  loads: Int,
+  loads_kes: Kes,
+  adjustments: List<Portion>,
+  total_kes: Kes,
+}
+
+// An adjustment is never deleted, so a repeated reply may show its text.
+SheetTotal is row_ids.Searchable { skip adjustments }
+
+data PayRun is Json { items: List<SheetTotal>, loads_kes: Kes, total_kes: Kes }
 
 fn SheetTotal.new(draft: Draft, id: Int? = none) -> SheetTotal {
   SheetTotal {
     id,
     trucker_id: draft.trucker_id,
     loads: draft.lines.size,
+    loads_kes: draft.loads_kes(),
+    adjustments: draft.portions,
     total_kes: draft.total_kes(),
   }
 }
 
 fn PayRun.new(take items: List<SheetTotal>) -> PayRun {
-  PayRun { total_kes: items.sum(sheet => sheet.total_kes), items }
+  PayRun {
+    loads_kes: items.sum(sheet => sheet.loads_kes),
+    total_kes: items.sum(sheet => sheet.total_kes),
+    items,
+  }
 }
 
 data Cutoff is http.Query { through: Date }
 
 fn preview_sheets(engineer: Engineer, edit tx: Tx, cutoff: Cutoff) -> PayRun {
   papers.check_no_repeats(engineer, edit tx)
-  drafts = payroll.drafts(books.fetch(engineer, edit tx), cutoff.through)
+  balances = books.open_balances(engineer, edit tx)
+  drafts = payroll.drafts(books.fetch(engineer, edit tx), balances, cutoff.through)
   PayRun(drafts.map(draft => SheetTotal(draft)))
 }
 
@@ -57,8 +77,12 @@ fn preview_sheets(engineer: Engineer, edit tx: Tx, cutoff: Cutoff) -> PayRun {
 data NewPayRun is Json { through: Date, expected_total_kes: Kes? }
 
 fn issue_sheets(engineer: Engineer, edit tx: Tx, new: NewPayRun) -> Created<PayRun> {
-  // It drafts from the books that it read, through the day that was asked for,
-  claim before payroll.drafts(current, through) {
+  // It drafts from the books and balances that it read, through the day that was asked for,
+  claim before payroll.drafts(_, open, _) {
+    last books.open_balances returned fetched and identical(fetched[..], open)
+  }
+
+  claim before payroll.drafts(current, _, through) {
     through == new.through and last books.fetch returned fetched and identical(fetched, current)
   }
 
@@ -72,9 +96,10 @@ fn issue_sheets(engineer: Engineer, edit tx: Tx, new: NewPayRun) -> Created<PayR
   }
 
   papers.check_no_repeats(engineer, edit tx)
-  drafts = payroll.drafts(books.fetch(engineer, edit tx), new.through)
+  balances = books.open_balances(engineer, edit tx)
+  drafts = payroll.drafts(books.fetch(engineer, edit tx), balances, new.through)
   if drafts.is_empty() {
-    fail error.conflict("no load is payable", code: "nothing_due")
+    fail error.conflict("no load or credit is payable", code: "nothing_due")
   }
 
   if new.expected_total_kes is some(expected)
@@ -92,21 +117,39 @@ fn issue_sheets(engineer: Engineer, edit tx: Tx, new: NewPayRun) -> Created<PayR
 
 data PaidLoad is Row { sheet_id: Int, line: Line }
 
+data SavedPortion is Row {
+  sheet_id: Int,
+  trucker_id: Int,
+  adjustment_id: Int,
+  settled_kes: Kes,
+  carried_kes: Kes,
+}
+
 fn save(engineer: Engineer, edit tx: Tx, draft: Draft, through: Date) -> Int {
   name = row.required(
     tx.one<Text>("select name from {access.truckers(engineer)} where id = {draft.trucker_id}")
   )
   sheet_id = row.required(tx.execute_one<Int>("""
     insert into {access.sheets(engineer)}
-      (trucker_id, trucker_name, through, loads, total_kes, issued_by)
-    values ({draft.trucker_id}, {name}, {through}, {draft.lines.size}, {draft.total_kes()},
-      {engineer.id.account_id})
+      (trucker_id, trucker_name, through, loads, loads_kes, portions, total_kes, issued_by)
+    values ({draft.trucker_id}, {name}, {through}, {draft.lines.size}, {draft.loads_kes()},
+      {draft.portions.size}, {draft.total_kes()}, {engineer.id.account_id})
     returning id
     """))
 
   _ = tx.insert_all(
     access.paid_loads(engineer),
     draft.lines.map(line => PaidLoad { sheet_id, line }),
+  )
+  _ = tx.insert_all(
+    access.portions(engineer),
+    draft.portions.map(portion => SavedPortion {
+      sheet_id,
+      trucker_id: draft.trucker_id,
+      adjustment_id: portion.adjustment.value.id,
+      settled_kes: portion.settled_kes,
+      carried_kes: portion.carried_kes,
+    }),
   )
   sheet_id
 }
@@ -118,6 +161,7 @@ data Heading is Json, Row {
   trucker_id: Int,
   trucker_name: Text,
   through: Date,
+  loads_kes: Kes,
   total_kes: Kes,
   issued_by: Int,
   issued_at: Moment,
@@ -140,7 +184,7 @@ data Entry is Json, Row {
   line: Flat<Line>,
 }
 
-data Sheet is Json { heading: Flat<Heading>, items: List<Entry> }
+data Sheet is Json { heading: Flat<Heading>, items: List<Entry>, adjustments: List<Portion> }
 
 // This only reads rows that the database keeps final, so a sheet always shows the same.
 fn show_sheet(engineer: Engineer, edit tx: Tx, id: Int) -> Sheet {
@@ -154,8 +198,13 @@ fn show_sheet(engineer: Engineer, edit tx: Tx, id: Int) -> Sheet {
     where paid_load.sheet_id = {id}
     order by receipt.tipped_at, receipt.id
     """)
+  adjustments = tx.all<Portion>("""
+    select adjustment.*, settled_kes, carried_kes from {access.portions(engineer)}
+    join {access.adjustments(engineer)} on adjustment.id = adjustment_id
+    where sheet_id = {id} order by adjustment.id
+    """)
 
-  Sheet { heading: Flat(heading), items }
+  Sheet { heading: Flat(heading), items, adjustments }
 }
 
 // ## Printing

@@ -1,10 +1,11 @@
-// Turns the payable loads into a payment sheet for each trucker.
+// Turns the payable loads and the open adjustments into a payment sheet for each trucker.
 part proofs/payroll
 
 import format { Flat }
 import json { Json }
 import sql { Row }
 import time { Date }
+import ./ledger { Balance, Portion }
 import ./ownership
 import ./pairing
 import ./pay { JudgedLoad, Terms }
@@ -34,9 +35,12 @@ pub data Line is Json, Row {
   stretch: Text,
 }
 
-pub data Draft { trucker_id: Int, lines: List<Line> }
+pub data Draft { trucker_id: Int, lines: List<Line>, portions: List<Portion> }
 
-pub fn Draft.total_kes(self) -> Kes { @lines.sum(line => line.amount_kes) }
+pub fn Draft.loads_kes(self) -> Kes { @lines.sum(line => line.amount_kes) }
+
+// What the trucker receives.
+pub fn Draft.total_kes(self) -> Kes { @loads_kes() + @portions.sum(portion => portion.settled_kes) }
 
 // ## What makes a pay run right
 
@@ -81,6 +85,12 @@ spec fn stops_at_order(lines: [Line], stretch_id: Int, books: Books) -> Bool {
       stretch.id == stretch_id and total - last.volume_m3.units < stretch.ordered_m3.units
     }
   }
+}
+
+spec fn has_credit(trucker_id: Int, balances: [Balance]) -> Bool {
+  balances.any(
+    balance => balance.adjustment.value.trucker_id == trucker_id and balance.open_kes > 0
+  )
 }
 
 spec fn all_lines(sheets: [Draft]) -> [Line] { sheets.flat_map(draft => draft.lines) }
@@ -136,7 +146,12 @@ fn lines_due(books: Books, through: Date) -> List<Line> {
   lines
 }
 
-fn by_trucker(lines: [Line]) -> List<Draft> {
+fn Draft.new(trucker_id: Int, take lines: List<Line>, balances: [Balance]) -> Draft {
+  own = balances.filter(balance => balance.adjustment.value.trucker_id == trucker_id)
+  Draft { trucker_id, portions: ledger.settle(lines.sum(line => line.amount_kes), own), lines }
+}
+
+fn by_trucker(lines: [Line], balances: [Balance]) -> List<Draft> {
   // Each line is on its own trucker's sheet, once, and on no other.
   claim every line in lines {
     any draft in result { draft.trucker_id == line.trucker_id }
@@ -147,15 +162,23 @@ fn by_trucker(lines: [Line]) -> List<Draft> {
   }
 
   claim result.all_distinct(draft => draft.trucker_id)
-  claim every draft in result { not draft.lines.is_empty() }
+  claim every draft in result {
+    not draft.lines.is_empty() or has_credit(draft.trucker_id, balances)
+  }
 
-  groups = lines.group_by(line => line.trucker_id)
-  groups.map((trucker_id, own) => Draft { trucker_id, lines: own })
+  var groups = lines.group_by(line => line.trucker_id)
+  for balance in balances {
+    if balance.open_kes > 0 {
+      _ = groups.get_or_insert(balance.adjustment.value.trucker_id, [])
+    }
+  }
+
+  groups.map((trucker_id, own) => Draft(trucker_id, own, balances))
 }
 
 // Every trucker is paid at once. If one could be paid first, their later loads would take the room
 // in an order that another's earlier loads had earned.
-pub fn drafts(books: Books, through: Date) -> List<Draft> {
+pub fn drafts(books: Books, balances: [Balance], through: Date) -> List<Draft> {
   spec lines = all_lines(result)
   spec loads = books.settle().loads
 
@@ -200,12 +223,14 @@ pub fn drafts(books: Books, through: Date) -> List<Draft> {
 
   // A trucker who is owed gets one sheet, which has nobody else's loads.
   claim result.all_distinct(draft => draft.trucker_id)
+  claim every draft in result { draft.lines.all(line => line.trucker_id == draft.trucker_id) }
   claim every draft in result {
-    not draft.lines.is_empty() and draft.lines.all(line => line.trucker_id == draft.trucker_id)
+    not draft.lines.is_empty() or has_credit(draft.trucker_id, balances)
   }
 
   due = lines_due(books, through)
-  sheets = by_trucker(due).sorted_by(draft => draft.trucker_id)
+  sheets = by_trucker(due, balances.filter(balance => balance.is_due(through)))
+    .sorted_by(draft => draft.trucker_id)
 
   spec dealt = all_lines(sheets)
   spec settled = books.settle().loads

@@ -1,7 +1,7 @@
 import ./haul { Sources }
 import ./pairing { HandPair, Papers }
 import ./pay { Rate, Stretch, Terms }
-import ./samples { february, kambi, mto, receipt, ticket, trucks }
+import ./samples { balance, february, kambi, mto, receipt, ticket, trucks }
 import ./settlement { Paid, Settlement }
 import ./travel { Load, Receipt, Ticket }
 
@@ -34,15 +34,22 @@ test "each owner's sheet has their payable loads that were tipped by the day" {
     ],
   })
 
-  expect drafts(books, february(7)).is_empty()
-  expect drafts(books, february(8)).map(draft => (draft.trucker_id, draft.total_kes()))
+  expect drafts(books, [], february(7)).is_empty()
+  expect drafts(books, [], february(8)).map(draft => (draft.trucker_id, draft.total_kes()))
     == [(1, 1510), (2, 755)]
-  expect drafts(books, february(9)).map(draft => draft.lines.size) == [2, 2]
+  expect drafts(books, [], february(9)).map(draft => draft.lines.size) == [2, 2]
+}
+
+test "a load or a credit makes a sheet, and debts alone don't" {
+  books = books_with(Papers { tickets: [ticket(1, 0)], receipts: [receipt(1, 40)] })
+  balances = [balance(1, -800, 2), balance(2, -5, 3), balance(3, 30, 4), balance(4, 10, 1)]
+  expect drafts(books, balances, february(8)).map(draft => (draft.trucker_id, draft.total_kes()))
+    == [(1, 10), (2, 0), (4, 30)]
 }
 
 // Changes the books as issuing the sheets does, and returns their lines.
 fn issue(edit books: Books, through: Date) -> List<Line> {
-  lines = drafts(books, through).flat_map(draft => draft.lines)
+  lines = drafts(books, [], through).flat_map(draft => draft.lines)
   for line in lines {
     trip = line.trip.value
     books.papers.tickets.retain(paper => paper.id != trip.ticket_id)
@@ -76,7 +83,7 @@ test "paying day by day pays the same loads as paying once, and never pays again
   apart = first + issue(edit by_day, february(9))
   expect apart.sorted_by(line => line.trip.value.ticket_id)
     == together.sorted_by(line => line.trip.value.ticket_id)
-  expect drafts(by_day, february(9)).is_empty()
+  expect drafts(by_day, [], february(9)).is_empty()
 }
 
 // ## Hand pairs that block other papers
@@ -152,7 +159,7 @@ fn blocked_slowly(by_hand: Load, papers: Papers, settled: Settlement) -> List<(I
 test "a load is paid unless it's a hand pair that blocks two other papers" (trails: List<Trail>) {
   books = books_of(trails)
   settled = books.settle()
-  paid = drafts(books, february(9)).flat_map(draft => draft.lines)
+  paid = drafts(books, [], february(9)).flat_map(draft => draft.lines)
   for load in settled.loads.map(judged => judged.load) {
     is_blocking =
       load.paired_by is :engineer and not blocked_slowly(load, books.papers, settled).is_empty()

@@ -1,9 +1,11 @@
 // Values that the rules' tests share.
+import format { Flat }
 import time { Date }
 import ./haul { Pit }
+import ./ledger { Adjustment, Balance }
 import ./plates { Truck }
 import ./travel { Receipt, Ticket }
-import ./units { Metres }
+import ./units { Kes, Metres }
 
 pub fn february(day: Int) -> Date { Date.of(2027, 2, day) else panic("no such day") }
 
@@ -36,4 +38,17 @@ pub fn ticket(id: Int, at: Int, plate: Str = "KCS 905M") -> Ticket {
 // By default it's 20 km from Kambi, which plausibly takes from 10 to 160 minutes.
 pub fn receipt(id: Int, at: Int, plate: Str = "KCS 905M", chainage_m: Metres = 18_000) -> Receipt {
   Receipt { id, serial: "R{id}", plate, chainage_m, tipped_at: minute(at) }
+}
+
+// A correction of which nothing has been settled.
+pub fn balance(id: Int, open_kes: Kes, trucker_id: Int = 1) -> Balance {
+  adjustment = Adjustment {
+    id,
+    trucker_id,
+    kind: :correction,
+    reason: "Rate",
+    amount_kes: open_kes,
+  }
+
+  Balance { adjustment: Flat(adjustment), open_kes }
 }
