@@ -1028,6 +1028,25 @@ test "debts are recovered in order of id, and the expected total is what the tru
   })
 }
 
+// A sheet's CSV, without the row of titles.
+fn printed(sheet_id: Int) -> List<Text> {
+  csv.rows(engineer().get("/sheets/{sheet_id}/csv").body, ',')[1..].map(cells => cells.join(","))
+}
+
+test "a sheet's CSV has a row for each adjustment, and no reason is a formula" {
+  with_server(() => {
+    set_up_march_job().haul_at("02T08")
+    add("/advances", advance_body(1, "1000", "02").replace("Fuel", "=A1"))
+    advance(1, 700, "02")
+    expect pay_through("02") == "1: 0.00"
+    expect printed(1)[1..] == [
+      "Otieno,advance,,'=A1,,,,,,,,,,,-1000.00",
+      "Otieno,advance,,Fuel,carried -520.00,,,,,,,,,,-180.00",
+      "Total,,,,,,,,,,,,,,0.00",
+    ]
+  })
+}
+
 // Settles part of an adjustment for the first trucker, on a sheet that it adds if need be. That
 // sheet pays their open credit too, which is the second adjustment.
 fn refusal_of_portion(id: Int, settled: Int, carried: Int, total: Int, sheet_id: Int = 9) -> Text {

@@ -249,6 +249,19 @@ fn Entry.cells(self, trucker_name: Str) -> List<Text> {
   ]
 }
 
+// An adjustment has a load's columns, so that every sheet has the same. Its kind goes under Truck,
+// its reason under Receipt and anything carried under Left.
+fn portion_cells(portion: Portion, trucker_name: Str) -> List<Text> {
+  adjustment = portion.adjustment.value
+  var cells = List.filled(columns.size, Text(""))
+  cells[0] = trucker_name
+  cells[1] = adjustment.kind.name
+  cells[3] = adjustment.reason
+  if portion.carried_kes != 0 { cells[4] = "carried {portion.carried_kes}" }
+  cells[columns.size - 1] = "{portion.settled_kes}"
+  cells
+}
+
 fn download_sheet(engineer: Engineer, edit tx: Tx, id: Int) -> http.Response {
   sheet = show_sheet(engineer, edit tx, id)
   heading = sheet.heading.value
@@ -256,6 +269,7 @@ fn download_sheet(engineer: Engineer, edit tx: Tx, id: Int) -> http.Response {
   var out = csv.Writer.for_people(',', columns.map(((_, kind)) => kind))
   out.write_row(columns.map(((title, _)) => title))
   for entry in sheet.items { out.write_row(entry.cells(heading.trucker_name)) }
+  for portion in sheet.adjustments { out.write_row(portion_cells(portion, heading.trucker_name)) }
 
   var last_row = List.filled(columns.size, Text(""))
   last_row[0] = "Total"
