@@ -168,3 +168,7 @@ pub fn adjustments(_: Engineer) -> Editable<Adjustments> { Adjustments.rows() }
 pub type Portions {}
 Portions is tables.Shared { name = "settled_portion" }
 pub fn portions(_: Engineer) -> Editable<Portions> { Portions.rows() }
+
+pub type Cancellations {}
+Cancellations is tables.Shared { name = "cancellation" }
+pub fn cancellations(_: Engineer) -> Editable<Cancellations> { Cancellations.rows() }

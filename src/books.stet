@@ -80,10 +80,11 @@ fn paid(engineer: Engineer, edit tx: Tx) -> Paid {
 // Every adjustment, with what is open of it.
 pub fn balances(engineer: Engineer) -> sql.Rows<Balance> {
   """
-    select *, amount_kes - (
+    select *, case when cancelled_by is not null then 0 else amount_kes - (
       select coalesce(sum(settled_kes), 0) from {access.portions(engineer)}
-      where adjustment_id = adjustment.id) as open_kes
+      where adjustment_id = adjustment.id) end as open_kes
     from {access.adjustments(engineer)}
+    left join {access.cancellations(engineer)} on advance_id = adjustment.id
     """
 }
 

@@ -454,5 +454,27 @@ pub Migrations is db.Schema {
       "sheet",
       "portions = (select count(*) from settled_portion where sheet_id = sheet.id)",
     ),
+    db.step(
+      "create_cancellation",
+      """
+        create table cancellation (
+          advance_id bigint primary key references adjustment,
+          refund_id bigint unique references adjustment,
+          cancel_reason text not null,
+          cancelled_by bigint not null references account)
+        """,
+    ).block_rollback(),
+    db_rules.on_update("cancellation_is_final", "cancellation", "false"),
+    db_rules.on_delete("cancellation_is_kept", "cancellation", "false"),
+    // This also stops a sheet from recovering any more of a cancelled advance.
+    db_rules.always(
+      "refund_is_what_was_recovered",
+      "cancellation",
+      """
+        coalesce((select amount_kes from adjustment where id = cancellation.refund_id), 0) = -(
+          select coalesce(sum(settled_kes), 0) from settled_portion
+          where adjustment_id = cancellation.advance_id)
+        """,
+    ),
   ]
 }

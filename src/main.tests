@@ -1049,14 +1049,22 @@ test "a sheet's CSV has a row for each adjustment, and no reason is a formula" {
 
 // Settles part of an adjustment for the first trucker, on a sheet that it adds if need be. That
 // sheet pays their open credit too, which is the second adjustment.
-fn refusal_of_portion(id: Int, settled: Int, carried: Int, total: Int, sheet_id: Int = 9) -> Text {
+fn refusal_of_portion(
+  id: Int,
+  settled: Int,
+  carried: Int,
+  total: Int,
+  sheet_id: Int = 9,
+  credit: Int = 900,
+) -> Text {
   refusal_of("""
     with issued as (
       insert into sheet (id, trucker_id, trucker_name, through, loads, loads_kes, portions,
         total_kes, issued_by)
       values ({sheet_id}, 1, 'Me', '2026-03-02', 0, 0, 2, {total}::int, 1) on conflict do nothing)
     insert into settled_portion
-    values (2, {sheet_id}, 1, 900, 0), ({id}, {sheet_id}, 1, {settled}::int, {carried}::int)
+    values (2, {sheet_id}, 1, {credit}::int, 0),
+      ({id}, {sheet_id}, 1, {settled}::int, {carried}::int)
     """)
 }
 
@@ -1088,6 +1096,86 @@ test "the database itself refuses to settle too much, or to take a sheet below z
       """)
       .contains("sheet_adds_up")
     expect refusal_of_portion(1, -320, 0, 580) == "it was accepted"
+  })
+}
+
+// ## Cancelling advances
+
+fn cancel(id: Int) -> Reply {
+  engineer().post("/advances/{id}/cancel", `{"reason":"Wrong man"}`)
+}
+
+// Each adjustment's kind, amount and open part.
+fn balances() -> Text {
+  rows_in(engineer().get("/adjustments"), "items", ["kind", "amount_kes", "open_kes"])
+}
+
+test "cancelling an advance refunds what was recovered of it, once" {
+  with_server(() => {
+    set_up_march_job().haul_at("02T08")
+    advance(1, 5000, "02")
+    expect pay_through("02") == "1: 0.00"
+    first = engineer().get("/sheets/1").body
+
+    expect engineer().post("/advances/1/cancel", `{}`).status() == 400
+    expect cancel(1).status() == 204
+    expect balances() == "advance -5000.00 0.00,refund 1180.00 1180.00"
+    expect engineer().get("/adjustments").text_at("items.0.cancel_reason") == "Wrong man"
+    expect cancel(1).status() == 409 and cancel(2).status() == 404 and cancel(9).status() == 404
+
+    advance(1, 500, "02")
+    expect pay_through("02") == "1: 680.00"
+    expect printed(2) == [
+      "Otieno,refund,,Wrong man,,,,,,,,,,,1180.00",
+      "Otieno,advance,,Fuel,,,,,,,,,,,-500.00",
+      "Total,,,,,,,,,,,,,,680.00",
+    ]
+    expect engineer().get("/sheets/1").body == first
+  })
+}
+
+test "an advance can be cancelled when none of it was recovered, or all of it" {
+  with_server(() => {
+    set_up_march_job().haul_at("02T08")
+    for amount_kes in [300, 400] { advance(1, amount_kes, "02") }
+    expect cancel(1).status() == 204 and cancel(1).text_at("code") == "already_cancelled"
+    expect pay_through("02") == "1: 780.00" and cancel(2).status() == 204
+    expect balances() == "advance -300.00 0.00,advance -400.00 0.00,refund 400.00 400.00"
+    expect pay_through("01") == "1: 400.00"
+  })
+}
+
+test "an advance that is cancelled twice during a pay run costs the trucker nothing" {
+  delay = each(0..8) * 700ms
+  with_server(() => {
+    set_up_march_job().haul_at("02T08")
+    advance(1, 500, "02")
+    set_peer("sql", :slow(250ms))
+    statuses = tasks.map_index(3, i => {
+      if i == 0 { return issue_sheets().status() }
+      wait(delay)
+      cancel(1).status()
+    })
+
+    expect statuses.sorted() == [201, 204, 409]
+    _ = issue_sheets()
+    expect column("/sheets", "total_kes") is "1180.00" | "500.00,680.00"
+  })
+}
+
+test "the database itself ties a refund to what was recovered" {
+  with_server(() => {
+    set_up_march_job().haul_at("02T08")
+    advance(1, 2080, "02")
+    expect pay_through("02") == "1: 0.00"
+    expect refusal_of("insert into cancellation values (1, null, 'Keep it', 1)")
+      .contains("refund_is_what_was_recovered")
+
+    expect cancel(1).status() == 204
+    expect refusal_of_portion(1, -900, 0, 280, credit: 1180)
+      .contains("refund_is_what_was_recovered")
+    expect refusal_of("update cancellation set cancelled_by = 2").contains("cancellation_is_final")
+    expect refusal_of("delete from cancellation").contains("cancellation_is_kept")
   })
 }
 
@@ -1525,6 +1613,7 @@ fn with_job_under_way(scene: fn()) {
     add("/closures", `{"pit_id":2,"first_day":"2027-02-20"}`)
     add("/authorizations", kambi_to_soko)
     for day in ["10", "11"] { clerks.haul(day, "smudged", "{day}T08:00", "{day}T08:40") }
+    advance(1, 500, "02")
     expect pair_by_hand(4, 4).status() == 201
     scene()
   })
