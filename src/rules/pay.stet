@@ -45,8 +45,8 @@ pub data JudgedLoad { load: Load, verdict: Verdict }
 
 // The payment has the latest rate to have begun, and the amount that its distance comes to at that
 // rate, to the nearest cent.
-spec fn is_rightly_priced(payment: Payment, load: Load, terms: Terms) -> Bool {
-  (rate, day) = (payment.rate, travel.local_day(load.ticket.left_at))
+spec fn is_rightly_priced(payment: Payment, day: Date, terms: Terms) -> Bool {
+  rate = payment.rate
   exact = rate.per_load_kes.units * 1000 + rate.per_km_kes.units * payment.haul.distance_m
   -500 < payment.amount_kes.units * 1000 - exact <= 500
     and terms.rates.has(rate)
@@ -65,10 +65,22 @@ spec fn delivery_of(load: Load, stretch_id: Int) -> Delivery {
 }
 
 // The payment has the right price and distance, which is no more than the truck drove.
-pub spec fn is_earned(payment: Payment, load: Load, terms: Terms) -> Bool {
-  is_rightly_priced(payment, load, terms)
-    and haul.is_right_haul(payment.haul, delivery_of(load, payment.stretch_id), terms.sources)
-    and payment.haul.distance_m <= load.pit.distance_to(load.receipt.chainage_m)
+spec fn is_earned(payment: Payment, delivery: Delivery, terms: Terms) -> Bool {
+  is_rightly_priced(payment, delivery.day, terms)
+    and haul.is_right_haul(payment.haul, delivery, terms.sources)
+    and payment.haul.distance_m <= delivery.pit.distance_to(delivery.chainage_m)
+}
+
+// The delivery earns that payment, orders aside, or lacks a pit or else a rate.
+pub spec fn is_right_price(verdict: Verdict, delivery: Delivery, terms: Terms) -> Bool {
+  match verdict {
+    :payable(payment) =>
+      payment.stretch_id == delivery.stretch_id and is_earned(payment, delivery, terms)
+    :held(:pit_not_authorized) => haul.needs_authorization(delivery, terms.sources)
+    :held(:no_rate) => not haul.needs_authorization(delivery, terms.sources)
+      and terms.rates.all(rate => delivery.day < rate.first_day)
+    :held(:blocks_other_loads | :outside_stretches | :order_filled) => false
+  }
 }
 
 pub spec fn was_tipped_on(load: Load, stretch: Stretch) -> Bool {
@@ -105,11 +117,12 @@ pub spec fn is_right_verdict(
   if not load.blocked.is_empty() { return verdict is :held(:blocks_other_loads) }
 
   match verdict {
-    :payable(payment) => is_earned(payment, load, terms) and any stretch in terms.stretches {
-      stretch.id == payment.stretch_id
-        and was_tipped_on(load, stretch)
-        and has_room(stretch, paid, earlier)
-    }
+    :payable(payment) => is_earned(payment, delivery_of(load, payment.stretch_id), terms)
+      and any stretch in terms.stretches {
+        stretch.id == payment.stretch_id
+          and was_tipped_on(load, stretch)
+          and has_room(stretch, paid, earlier)
+      }
     :held(:blocks_other_loads) => false
     :held(:outside_stretches) => every stretch in terms.stretches {
       not was_tipped_on(load, stretch)
@@ -156,9 +169,18 @@ fn Rate.amount_for(self, distance_m: Distance) -> Kes {
   @per_load_kes + haulage
 }
 
-fn Terms.haul_for(self, load: Load, stretch_id: Int) -> Haul? {
-  (day, chainage_m) = (travel.local_day(load.ticket.left_at), load.receipt.chainage_m)
-  @sources.paid_haul(Delivery { pit: load.pit, day, stretch_id, chainage_m })
+// What a delivery earns if its order has room.
+pub fn Terms.price(self, delivery: Delivery) -> Verdict {
+  claim is_right_price(result, delivery, self)
+
+  paid_haul = @sources.paid_haul(delivery) else return :held(:pit_not_authorized)
+  rate = rate_on(@rates, delivery.day) else return :held(:no_rate)
+  :payable(Payment {
+    stretch_id: delivery.stretch_id,
+    haul: paid_haul,
+    rate,
+    amount_kes: rate.amount_for(paid_haul.distance_m),
+  })
 }
 
 // `credited` is the volume of the paid and payable loads before this one, by stretch.
@@ -170,16 +192,9 @@ fn Terms.judge(self, load: Load, credited: Map<Int, CubicMetres>) -> Verdict {
   (day, chainage_m) = (travel.local_day(load.ticket.left_at), load.receipt.chainage_m)
   stretch =
     @stretches.first_where(each => each.covers(chainage_m)) else return :held(:outside_stretches)
-  paid_haul = @haul_for(load, stretch.id) else return :held(:pit_not_authorized)
-  rate = rate_on(@rates, day) else return :held(:no_rate)
-  if (credited.get(stretch.id) else 0) >= stretch.ordered_m3 { return :held(:order_filled) }
-
-  :payable(Payment {
-    stretch_id: stretch.id,
-    haul: paid_haul,
-    rate,
-    amount_kes: rate.amount_for(paid_haul.distance_m),
-  })
+  priced = @price(Delivery { pit: load.pit, day, stretch_id: stretch.id, chainage_m })
+  is_filled = (credited.get(stretch.id) else 0) >= stretch.ordered_m3
+  if priced is :payable(_) and is_filled { :held(:order_filled) } else { priced }
 }
 
 // `paid` is the volume on issued sheets, by stretch.
