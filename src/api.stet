@@ -7,6 +7,7 @@ import server/http { Created }
 import server/owned
 import server/row
 import ./rules/travel
+import ./rules/units { Kes }
 
 // Reads a list's `after` and `limit` from the query string.
 pub type Paging = owned.Wanted<200>
@@ -26,6 +27,13 @@ pub fn Days.include(self, at: Moment) -> Bool {
 // Why the engineer made an exception, for whoever audits the job.
 pub type Reason = Text
   where not it.is_blank() and it.char_count() <= 1000, "must have 1 to 1000 characters"
+
+// Sheets and corrections are final, so the engineer can insist on the total that they previewed.
+pub fn check_total(total_kes: Kes, expected_kes: Kes?) {
+  if expected_kes is some(expected) and total_kes != expected {
+    fail error.conflict("the total isn't the one that was expected", code: "total_changed")
+  }
+}
 
 pub data Added is Json, Row { id: Int }
 

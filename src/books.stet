@@ -8,6 +8,7 @@ import ./rules/ownership { Sale }
 import ./rules/pairing { HandPair, Papers }
 import ./rules/pay { Rate, Stretch, Terms }
 import ./rules/plates { Truck }
+import ./rules/repricing { PaidBooks, PaidLoad, Share }
 import ./rules/settlement { Books, Paid }
 import ./rules/travel { Receipt, Ticket }
 import ./rules/trips { Trip }
@@ -17,10 +18,32 @@ import ./rules/units { CubicMetres }
 pub fn fetch(engineer: Engineer, edit tx: Tx) -> Books {
   Books {
     terms: terms(engineer, edit tx),
-    trucks: tx.all<Truck>("select * from {access.trucks(engineer)} order by id"),
+    trucks: trucks(engineer, edit tx),
     papers: open_papers(engineer, edit tx),
     paid: paid(engineer, edit tx),
   }
+}
+
+pub fn fetch_paid(engineer: Engineer, edit tx: Tx) -> PaidBooks {
+  paid_loads = access.paid_loads(engineer)
+  PaidBooks {
+    terms: terms(engineer, edit tx),
+    trucks: trucks(engineer, edit tx),
+    loads: tx.all<PaidLoad>("""
+      select ticket_id, serial as ticket_serial, pit_id, left_at, truck_id, stretch_id, chainage_m
+      from {paid_loads} join {access.tickets(engineer)} on ticket.id = ticket_id
+      """),
+    shares: tx.all<Share>("""
+      select ticket_id, trucker_id, amount_kes from {paid_loads}
+      union all
+      select ticket_id, trucker_id, amount_kes from {access.adjustments(engineer)}
+      where ticket_id is not null
+      """),
+  }
+}
+
+fn trucks(engineer: Engineer, edit tx: Tx) -> List<Truck> {
+  tx.all<Truck>("select * from {access.trucks(engineer)} order by id")
 }
 
 fn terms(engineer: Engineer, edit tx: Tx) -> Terms {

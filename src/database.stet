@@ -476,5 +476,17 @@ pub Migrations is db.Schema {
           where adjustment_id = cancellation.advance_id)
         """,
     ),
+    db.step(
+      "add_corrections",
+      """
+        alter table adjustment
+          add column ticket_id bigint references paid_load, add column ticket_serial text,
+          add column distance_m integer,
+          add column per_load_kes numeric(9, 2), add column per_km_kes numeric(9, 2),
+          add constraint correction_has_its_figures check (
+            num_nonnulls(ticket_id, ticket_serial, distance_m, per_load_kes, per_km_kes)
+              = case kind when 'correction' then 5 else 0 end)
+        """,
+    ).block_rollback(),
   ]
 }

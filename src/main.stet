@@ -12,6 +12,7 @@ import ./access { Bearer, Role }
 import ./accounts
 import ./adjustments
 import ./api
+import ./corrections
 import ./database
 import ./fleet
 import ./hand_pairs
@@ -33,11 +34,12 @@ fn add_routes(edit router: http.Router<Bearer>) {
   adjustments.add_routes(edit router)
   router.health("/healthz", () => true)
 
-  // These pair every unpaid paper, and a whole season's may be waiting.
+  // These pair every unpaid paper or reprice every paid load, and there may be a whole season's.
   router.with(http.Options { cpu: 20s, memory: 1 << 30, time_limit: 2m }, group => {
     loads.add_routes(edit group)
     hand_pairs.add_routes(edit group)
     payments.add_routes(edit group)
+    corrections.add_routes(edit group)
     reports.add_routes(edit group)
   })
 }

@@ -1179,6 +1179,160 @@ test "the database itself ties a refund to what was recovered" {
   })
 }
 
+// ## Corrections
+
+// The days are in March 2026.
+fn correct(from: Str, through: Str, expected_total_kes: Int? = none) -> Reply {
+  days = json.object().put("from", "2026-03-{from}").put("through", "2026-03-{through}")
+  body = days.put("reason", "Back pay").put("expected_total_kes", expected_total_kes)
+  engineer().post("/corrections", body.finish())
+}
+
+const any_day: Str = `{"from":"0001-01-01","through":"9999-12-31","reason":"Back pay"}`
+
+fn preview_corrections(from: Str, through: Str) -> Reply {
+  engineer().get("/corrections/preview?from=2026-03-{from}&through=2026-03-{through}")
+}
+
+// Each correction's ticket, trucker and amount.
+fn corrections_in(reply: Reply) -> Text {
+  rows_in(reply, "items", ["ticket_id", "trucker_id", "amount_kes"])
+}
+
+fn conflict_of(reply: Reply) -> Text {
+  expect reply.status() == 409
+  reply.text_at("code")
+}
+
+// Pays Otieno for a load at 08:00 on each of these days.
+fn set_up_paid_loads(days: [Str]) -> Clerks {
+  clerks = set_up_march_job()
+  for day in days { clerks.haul_at("{day}T08") }
+  expect pay_through("31") == "1: {1180 * days.size}.00"
+  clerks
+}
+
+test "a backdated rate is paid when the engineer asks, and recovered if it is removed" {
+  with_server(() => {
+    clerks = set_up_paid_loads(["02", "03", "04"])
+    views = ["/sheets/1", "/sheets/1/csv"]
+    issued = views.map(path => engineer().get(path).body)
+    set_rate("2026-03-03", 500, 95)
+    expect conflict_of(issue_sheets()) == "nothing_due"
+
+    raised = correct("02", "04")
+    expect raised.status() == 201 and corrections_in(raised) == "2 1 80.00,3 1 80.00"
+    expect raised.json_at("total_kes") == "160.00" and raised.json_at("held") == "[]"
+    expect raised.json_at("items") == engineer().get("/adjustments").json_at("items")
+    expect raised.json_at("items.0")
+      == `{"id":1,"trucker_id":1,"kind":"correction","reason":"Back pay","amount_kes":80.00,`
+        + `"ticket_id":2,"ticket_serial":"KDA 123B 03T08","distance_m":8000,`
+        + `"per_load_kes":500.00,"per_km_kes":95.00,"open_kes":80.00}`
+    expect conflict_of(correct("02", "04")) == "nothing_due"
+
+    expect pay_through("02") == "1: 160.00" and column("/sheets/2", "ticket_id") == ""
+    expect engineer().get("/sheets/2").json_at("loads_kes") == "0.00"
+    expect printed(2)[0]
+      == "Otieno,correction,KDA 123B 03T08,Back pay,,,,,,,,8000,500.00,95.00,80.00"
+    expect views.map(path => engineer().get(path).body) == issued
+
+    expect engineer().delete("/rates/2026-03-03").status() == 204
+    expect corrections_in(correct("02", "04")) == "2 1 -80.00,3 1 -80.00"
+    expect conflict_of(issue_sheets()) == "nothing_due" and cancel(3).status() == 404
+    clerks.haul_at("05T08")
+    expect pay_through("05") == "1: 1020.00"
+    expect views.map(path => engineer().get(path).body) == issued
+  })
+}
+
+test "a sale that is entered late moves a paid load to the buyer" {
+  with_server(() => {
+    _ = set_up_paid_loads(["02", "04"])
+    expect sell(1, 2, "04").status() == 204
+    moved = correct("02", "04")
+    expect corrections_in(moved) == "2 1 -1180.00,2 2 1180.00"
+    expect moved.json_at("total_kes") == "0.00" and pay_through("04") == "2: 1180.00"
+
+    set_rate("2026-03-02", 500, 95)
+    expect corrections_in(correct("02", "04")) == "1 1 80.00,2 2 80.00"
+    expect pay_through("04") == "1: 0.00, 2: 80.00"
+    expect portions_on(3) == "1 -80.00 -1100.00,3 80.00 0.00"
+  })
+}
+
+test "a correction follows a new pit and an authorization, and leaves the order alone" {
+  with_server(() => {
+    clerks = set_up_march_job()
+    clerks.haul("midnight", "KDA 123B", "02T23:50", "03T00:10", 6000)
+    clerks.haul_at("03T08")
+    expect pay_through("03") == "1: 2360.00"
+
+    add("/pits", `{"name":"Mto","chainage_m":5000,"track_m":500,"approved_from":"2026-03-03"}`)
+    cut = correct("02", "03")
+    expect corrections_in(cut) == "2 1 -552.50" and cut.int_at("items.0.distance_m") == 1500
+    expect column("/reports/gravel-needed", "needed_m3") == "1786.00"
+
+    add("/authorizations", kambi_to_soko.replace("2027-02-10", "2026-03-03"))
+    expect corrections_in(correct("02", "03")) == "2 1 552.50"
+    expect pay_through("03") == "1: 0.00" and portions_on(2) == "1 -552.50 0.00,2 552.50 0.00"
+    expect column("/reports/gravel-needed", "needed_m3") == "1786.00"
+  })
+}
+
+test "a load that would now be held isn't corrected, and a preview or a wrong total saves nothing" {
+  with_server(() => {
+    _ = set_up_paid_loads(["02", "03"])
+    expect preview_corrections("02", "03").body == `{"items":[],"total_kes":0.00,"held":[]}`
+    add("/closures", `{"pit_id":1,"first_day":"2026-03-03","last_day":"2026-03-03"}`)
+    set_rate("2026-03-02", 600, 85)
+    preview = preview_corrections("02", "03")
+    expect corrections_in(preview) == "1 1 100.00" and preview.json_at("total_kes") == "100.00"
+    expect preview.json_at("held") == `[{"ticket_id":2,"held_for":"pit_not_authorized"}]`
+    expect conflict_of(correct("02", "03", 200)) == "total_changed" and balances() == ""
+    expect conflict_of(correct("03", "03")) == "nothing_due"
+
+    made = correct("02", "03", 100)
+    expect made.status() == 201 and made.json_at("held") == preview.json_at("held")
+    expect engineer().delete("/closures/1").status() == 204
+    expect conflict_of(correct("02", "02")) == "nothing_due"
+    expect corrections_in(correct("03", "03")) == "2 1 100.00"
+  })
+}
+
+test "a remeasured track reprices a load by its ticket's day, even if its order is filled" {
+  with_server(() => {
+    // The road clerk's watch is slow, so this trip starts on the day before its ticket's.
+    set_up_march_job().haul("1", "KDA 123B", "03T00:01", "02T23:59", 6000)
+    expect pay_through("03") == "1: 1180.00"
+    expect engineer().patch("/stretches/1", `{"ordered_m3":1}`).status() == 204
+    expect engineer().patch("/pits/1", `{"track_m":2001}`).status() == 204
+    expect conflict_of(correct("02", "02")) == "nothing_due"
+    expect corrections_in(correct("03", "03")) == "1 1 0.09"
+  })
+}
+
+test "a correction needs both of its days in order, and only an engineer may use the new routes" {
+  with_server(() => {
+    clerks = set_up_paid_loads(["02"])
+    expect correct("03", "02").status() == 400 and preview_corrections("03", "02").status() == 400
+    for only in ["from", "through"] {
+      body = json.object().put(only, "2026-03-02").put("reason", "Back pay").finish()
+      expect engineer().post("/corrections", body).status() == 400
+      expect engineer().get("/corrections/preview?{only}=2026-03-02").status() == 400
+    }
+
+    for clerk in [clerks.pit, clerks.road] {
+      for path in ["/adjustments", "/corrections/preview?from=2026-03-02&through=2026-03-02"] {
+        expect clerk.get(path).status() == 403
+      }
+
+      for path in ["/advances", "/advances/1/cancel", "/corrections"] {
+        expect clerk.post(path, any_day).status() == 403
+      }
+    }
+  })
+}
+
 // ## Issued sheets are final
 
 test "later changes leave a sheet as it was, or are refused" {
@@ -1579,6 +1733,14 @@ test "a truck from before an upgrade has its owner alone, who is owed for its lo
   })
 }
 
+test "a load that was paid before an upgrade can be corrected" {
+  after_upgrade(() => {
+    set_up_terms()
+    set_rate("2027-02-01", 600, 85)
+    expect corrections_in(engineer().post("/corrections", any_day)) == "2 1 100.00,3 1 100.00"
+  })
+}
+
 const spare_admin_token: Sql = "update account set token_hash = sha256('spare') where id = 1"
 
 test "an upgrade ends a token that was made in the admin's name" {
@@ -1615,6 +1777,7 @@ fn with_job_under_way(scene: fn()) {
     for day in ["10", "11"] { clerks.haul(day, "smudged", "{day}T08:00", "{day}T08:40") }
     advance(1, 500, "02")
     expect pair_by_hand(4, 4).status() == 201
+    set_rate("2027-02-01", 600, 85)
     scene()
   })
 }
@@ -1637,7 +1800,9 @@ fn set_up_crew(name: Str) -> Customer {
 // This finds each route by itself, including any that are added later.
 test "a clerk can only keep their own book, and look up pits and stretches" {
   set_time_limit(5m)
-  access_test.run(with_job_under_way, set_up_crew, [:shared("/*")])
+
+  // One crew's correction leaves the other none to make, so a scene above tests who may send it.
+  access_test.run(with_job_under_way, set_up_crew, [:shared("/*"), :untested("POST /corrections")])
 }
 
 // ## Each book is hidden from the other clerk

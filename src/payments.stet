@@ -73,7 +73,6 @@ fn preview_sheets(engineer: Engineer, edit tx: Tx, cutoff: Cutoff) -> PayRun {
   PayRun(drafts.map(draft => SheetTotal(draft)))
 }
 
-// Sheets are final, so the engineer can insist on the total that they previewed.
 data NewPayRun is Json { through: Date, expected_total_kes: Kes? }
 
 fn issue_sheets(engineer: Engineer, edit tx: Tx, new: NewPayRun) -> Created<PayRun> {
@@ -102,10 +101,7 @@ fn issue_sheets(engineer: Engineer, edit tx: Tx, new: NewPayRun) -> Created<PayR
     fail error.conflict("no load or credit is payable", code: "nothing_due")
   }
 
-  if new.expected_total_kes is some(expected)
-      and drafts.sum(draft => draft.total_kes()) != expected {
-    fail error.conflict("the total isn't the one that was expected", code: "total_changed")
-  }
+  api.check_total(drafts.sum(draft => draft.total_kes()), new.expected_total_kes)
 
   var issued = List<SheetTotal>()
   for draft in drafts {
@@ -256,8 +252,12 @@ fn portion_cells(portion: Portion, trucker_name: Str) -> List<Text> {
   var cells = List.filled(columns.size, Text(""))
   cells[0] = trucker_name
   cells[1] = adjustment.kind.name
+  cells[2] = adjustment.ticket_serial else ""
   cells[3] = adjustment.reason
   if portion.carried_kes != 0 { cells[4] = "carried {portion.carried_kes}" }
+  if adjustment.distance_m is some(distance_m) { cells[11] = "{distance_m}" }
+  if adjustment.per_load_kes is some(per_load_kes) { cells[12] = "{per_load_kes}" }
+  if adjustment.per_km_kes is some(per_km_kes) { cells[13] = "{per_km_kes}" }
   cells[columns.size - 1] = "{portion.settled_kes}"
   cells
 }

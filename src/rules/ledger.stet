@@ -17,6 +17,13 @@ pub data Adjustment is Json, Row {
   reason: Text,
   amount_kes: Kes,
   day: Date? = none,  // Only an advance has one.
+
+  // Only a correction has these: its load, and the figures that gave that load's worth.
+  ticket_id: Int? = none,
+  ticket_serial: Text? = none,
+  distance_m: Int? = none,
+  per_load_kes: Kes? = none,
+  per_km_kes: Kes? = none,
 }
 
 // `open_kes` is the part of the adjustment that is still to be settled.

@@ -1,0 +1,81 @@
+// The routes by which the engineer reprices loads that are already paid.
+import error
+import format { Flat }
+import json { Json }
+import sql { Row }
+import time { Date }
+import server/db { Tx }
+import server/http { Created }
+import server/row
+import server/row_ids
+import server/verbs { Verbs }
+import ./access { Bearer, Engineer }
+import ./api { Reason }
+import ./books
+import ./rules/ledger { Balance, Kind }
+import ./rules/repricing { Correction, Held }
+import ./rules/units { Kes }
+
+pub fn add_routes(edit router: http.Router<Bearer>) {
+  router.query("GET /corrections/preview", preview_corrections)
+  router.change("POST /corrections", add_corrections)
+}
+
+data Period is http.Query { from: Date, through: Date }
+  where from <= through, "from can't be after through"
+
+// A correction as it would be listed, but for its id and reason.
+data Proposed is Json { kind: Kind = :correction, correction: Flat<Correction>, open_kes: Kes }
+data Preview is Json { items: List<Proposed>, total_kes: Kes, held: List<Held> }
+
+fn preview_corrections(engineer: Engineer, edit tx: Tx, period: Period) -> Preview {
+  due = books.fetch_paid(engineer, edit tx).reprice(period.from, period.through)
+  Preview {
+    items: due.corrections.map(each => Proposed {
+      open_kes: each.amount_kes,
+      correction: Flat(each),
+    }),
+    total_kes: due.total_kes(),
+    held: due.held,
+  }
+}
+
+data NewCorrections is Json { from: Date, through: Date, reason: Reason, expected_total_kes: Kes? }
+  where from <= through, "from can't be after through"
+
+data Corrected is Json { items: List<Balance>, total_kes: Kes, held: List<Held> }
+
+// An adjustment is never deleted, so a repeated reply may show its text.
+Corrected is row_ids.Searchable { skip items }
+
+fn add_corrections(engineer: Engineer, edit tx: Tx, new: NewCorrections) -> Created<Corrected> {
+  due = books.fetch_paid(engineer, edit tx).reprice(new.from, new.through)
+  if due.corrections.is_empty() {
+    fail error.conflict("no paid load needs correcting", code: "nothing_due")
+  }
+
+  api.check_total(due.total_kes(), new.expected_total_kes)
+  items = save(engineer, edit tx, due.corrections, new.reason)
+  Created(Corrected { items, total_kes: due.total_kes(), held: due.held })
+}
+
+data SavedCorrection is Row {
+  kind: Kind = :correction,
+  correction: Correction,
+  reason: Text,
+  made_by: Int,
+}
+
+fn save(engineer: Engineer, edit tx: Tx, corrections: [Correction], reason: Str) -> List<Balance> {
+  adjustments = access.adjustments(engineer)
+  last_id = row.required(tx.one<Int>("select coalesce(max(id), 0) from {adjustments}"))
+  made_by = engineer.id.account_id
+  _ = tx.insert_all(adjustments, corrections.map(correction => SavedCorrection {
+    correction,
+    reason,
+    made_by,
+  }))
+
+  // A transaction doesn't see what others add meanwhile, so these rows are just its own.
+  tx.all<Balance>("select * from {books.balances(engineer)} where id > {last_id} order by id")
+}
