@@ -1333,6 +1333,137 @@ test "a correction needs both of its days in order, and only an engineer may use
   })
 }
 
+// ## Adjustments under any mix of work
+
+test "when two engineers correct the same loads at once, each is corrected once" {
+  with_server(() => {
+    _ = set_up_paid_loads(["02", "03"])
+    set_rate("2026-03-02", 500, 95)
+    statuses = tasks.map_index(2, _ => correct("02", "03").status())
+    expect statuses.sorted() == [201, 409] and column("/adjustments", "amount_kes") == "80.00,80.00"
+  })
+}
+
+test "an advance, a cancellation and a correction that are retried are each done once" {
+  with_server(() => {
+    set_up_march_job().haul_at("02T08")
+    for key, (path, body) in [
+      ("/advances", advance_body(1, "5000", "02")),
+      ("/sheets", all_february),
+      ("/advances/1/cancel", `{"reason":"Wrong man"}`),
+      ("/corrections", any_day),
+    ] {
+      retrying = engineer().with_header("idempotency-key", "{key}")
+      replies = tasks.map_index(2, _ => retrying.post(path, body))
+      expect replies.all(reply => reply.status() < 300) and replies[0].body == replies[1].body
+      if path == "/sheets" { set_rate("2026-03-02", 500, 95) }
+    }
+
+    expect balances() == "advance -5000.00 0.00,refund 1180.00 1180.00,correction 80.00 80.00"
+  })
+}
+
+test "a pay run that is retried after any fault settles each adjustment once" {
+  set_time_limit(5m)
+  with_server(() => {
+    _ = set_up_paid_loads(["02"])
+    advance(1, 50, "02")
+    set_rate("2026-03-02", 500, 95)
+    expect correct("02", "02").status() == 201
+    retrying = engineer().with_header("idempotency-key", "february")
+    _ = simulate(() => retrying.post("/sheets", all_february))
+    expect retrying.post("/sheets", all_february).json_at("total_kes") == "30.00"
+    expect column("/sheets", "total_kes") == "30.00,1180.00"
+    expect column("/adjustments", "open_kes") == "0.00,0.00"
+  })
+}
+
+type Hundreds = Int where 1 <= it <= 20
+
+type Change =
+  | advance(TruckId, Hundreds, MarchDay)
+  | cancel(RowId)
+  | rate(Hundreds, MarchDay)
+  | sell(TruckId, MarchDay)
+  | correct(MarchDay)
+  | pay(MarchDay)
+
+type Changes = List<[Change; 2]> where it.size <= 5
+
+fn make(change: Change) {
+  match change {
+    :advance(trucker_id, hundreds, day) => advance(trucker_id, hundreds * 100, "0{day}")
+    :cancel(id) => expect cancel(id).status() is 204 | 404 | 409
+    :rate(hundreds, day) => set_rate("2026-03-0{day}", hundreds * 100, 85)
+    :sell(trucker_id, day) => expect sell(1, trucker_id, "0{day}").status() == 204
+    :correct(day) => expect correct("02", "0{day}").status() is 201 | 409
+    :pay(day) => {
+      run = engineer().post("/sheets", json.object().put("through", "2026-03-0{day}").finish())
+      expect run.status() is 201 | 409
+    }
+  }
+}
+
+type Shillings = Decimal(2)
+
+// What an audit reads of an adjustment, a rate, a truck's owner or a sheet.
+data Audited is json.Json {
+  id: Int = 0,
+  trucker_id: Int = 0,
+  kind: Text = "",
+  cancelled_by: Int? = none,
+  first_day: Text = "",
+  owned_from: Text = "",
+  per_load_kes: Shillings = 0,
+  amount_kes: Shillings = 0,
+  open_kes: Shillings = 0,
+  settled_kes: Shillings = 0,
+  total_kes: Shillings = 0,
+}
+
+fn audited(path: Str, list: Str = "items") -> List<Audited> {
+  json.decode<List<Audited>>(engineer().get(path).json_at(list))
+}
+
+test "whatever engineers do at once, each trucker ends up with their loads' worth, less advances" (
+  rounds: Changes,
+) {
+  set_time_limit(5m)
+  with_server(() => {
+    clerks = set_up_paid_loads(["02", "03"])
+    for day in ["04", "05", "06"] { clerks.haul_at("{day}T08") }
+    for changes in rounds + [[Change.pay(6), :correct(6)], [Change.correct(6), :pay(6)]] {
+      _ = tasks.map_index(2, i => make(changes[i]))
+    }
+
+    (sheets, adjustments) = (audited("/sheets"), audited("/adjustments"))
+    portions = sheets.flat_map(sheet => audited("/sheets/{sheet.id}", "adjustments"))
+    expect sheets.all(sheet => sheet.total_kes >= 0)
+    for made in adjustments.filter(each => each.cancelled_by is none) {
+      settled = portions.filter(each => each.id == made.id).sum(each => each.settled_kes)
+      expect min(made.amount_kes, 0) <= settled <= max(made.amount_kes, 0)
+      expect made.open_kes == made.amount_kes - settled
+    }
+
+    // This goes by the rates and owners as they ended up, and by no correction or refund.
+    var earned: [Shillings; 3] = [0; 3]
+    (rates, sales) = (audited("/rates"), audited("/trucks", "items.0.owners"))
+    for day in 2..=6 {
+      rate = rates.last_where(each => each.first_day <= "2026-03-0{day}") else panic("no rate")
+      owner = sales.last_where(each => each.owned_from <= "2026-03-0{day}") else panic("no owner")
+      earned[owner.trucker_id] += rate.per_load_kes + 680
+    }
+
+    for id in 1..=2 {
+      own = adjustments.filter(each => each.trucker_id == id)
+      advances = own.filter(each => each.kind == "advance" and each.cancelled_by is none)
+      received = sheets.filter(sheet => sheet.trucker_id == id).sum(sheet => sheet.total_kes)
+      expect received + own.sum(each => each.open_kes)
+        == earned[id] + advances.sum(each => each.amount_kes)
+    }
+  })
+}
+
 // ## Issued sheets are final
 
 test "later changes leave a sheet as it was, or are refused" {

@@ -19,6 +19,7 @@ from concurrent.futures import ThreadPoolExecutor
 from dataclasses import dataclass, replace
 from datetime import datetime, timedelta, timezone
 from decimal import ROUND_HALF_UP, Decimal
+from urllib.parse import urlencode
 
 DAYS = int(os.environ.get("DAYS", 10))
 START = datetime(2024, 1, 1, 7, tzinfo=timezone(timedelta(hours=3)))
@@ -124,11 +125,11 @@ def distance(pit, chainage):
     return PITS[pit][1] + abs(chainage - PITS[pit][0])
 
 
-def earnings(load):
+def earnings(load, per_km=Decimal("85.5")):
     is_authorized = load.pit == 1 and load.chainage >= 9 * STRETCH_M and load.day in (5, 6)
     pits = [load.pit] if is_authorized else open_pits(load.day)
     metres = min(distance(pit, load.chainage) for pit in pits)
-    return (500 + Decimal("85.5") * metres / 1000).quantize(Decimal("0.01"), ROUND_HALF_UP)
+    return (500 + per_km * metres / 1000).quantize(Decimal("0.01"), ROUND_HALF_UP)
 
 
 def make_season():
@@ -245,12 +246,12 @@ def check_blocking(loads, pit_clerk, road_clerk):
     call("POST", f"/receipts/{receipt['id']}/void", {"reason": "Misdated"})
 
 
-def pay_while_clerks_work(through, pit_clerk, road_clerk):
-    """Issues the sheets while more papers come in, and then voids those."""
+def post_while_clerks_work(route, body, pit_clerk, road_clerk):
+    """Sends the engineer's request while more papers come in, and then voids those."""
     extras = []
     with ThreadPoolExecutor(1) as pool:
-        pay_run = pool.submit(timed, "POST", "/sheets", {"through": through})
-        while not pay_run.done():
+        request = pool.submit(timed, "POST", route, body)
+        while not request.done():
             paper = {"serial": f"X{len(extras)}", "plate": "smudged"}
             for path, rest, clerk in [
                     ("/tickets", {"pit_id": 1, "left_at": START.isoformat()}, pit_clerk),
@@ -259,7 +260,13 @@ def pay_while_clerks_work(through, pit_clerk, road_clerk):
             time.sleep(0.2)
     for path in extras:
         call("POST", f"{path}/void", {"reason": "Not part of the season"})
-    return pay_run.result()
+    return request.result()
+
+
+def check_csv(sheet):
+    rows = list(csv.reader(call("GET", f"/sheets/{sheet['id']}/csv").splitlines()))
+    *amounts, total = [Decimal(row[-1]) for row in rows[1:]]
+    assert total == sum(amounts) == sheet["total_kes"]
 
 
 def check_pay(paired, clerks):
@@ -269,17 +276,69 @@ def check_pay(paired, clerks):
     preview = timed("GET", f"/sheets/preview?through={through}")
     assert preview["total_kes"] == sum(map(earnings, unpaid.values()))
 
-    for sheet in pay_while_clerks_work(through, *clerks)["items"]:
+    for sheet in post_while_clerks_work("/sheets", {"through": through}, *clerks)["items"]:
         lines = call("GET", f"/sheets/{sheet['id']}")["items"]
         for line in lines:
             load = unpaid.pop(line["ticket_serial"])
             assert line["receipt_serial"] == load.receipt, line
             assert line["amount_kes"] == earnings(load), line
             assert sheet["trucker_id"] == owner(load.truck, load.day), line
-        rows = list(csv.reader(call("GET", f"/sheets/{sheet['id']}/csv").splitlines()))
-        *amounts, total = [Decimal(row[-1]) for row in rows[1:]]
-        assert total == sum(amounts) == sheet["total_kes"]
+        check_csv(sheet)
     assert not unpaid and not timed("GET", "/loads")["items"]
+
+
+def settle_slowly(debts_and_credits):
+    """One trucker's sheet with no loads: its total, and what it settles and carries, by id."""
+    portions = {id: (amount, 0) for id, amount in debts_and_credits if amount > 0}
+    total = sum(settled for settled, _ in portions.values())
+    for id, amount in sorted(debts_and_credits):
+        if amount < 0 and total > 0:
+            recovered = min(total, -amount)
+            portions[id] = (-recovered, amount + recovered)
+            total -= recovered
+    return total, sorted(portions.items())
+
+
+def check_back_pay(paired, clerks):
+    """Backdates a rate and a sale over the whole season, and pays the differences."""
+    per_km, days = Decimal("95.25"), {"from": "2024-01-01", "through": "9999-12-31"}
+    call("PUT", "/rates/2024-01-01", {"per_load_kes": 500, "per_km_kes": float(per_km)})
+    call("PATCH", "/trucks/2", {"trucker_id": 1, "owned_from": "2024-01-01"})
+    expected = {}
+    for load in paired:
+        paid_to = owner(load.truck, load.day)
+        owed_to = 1 if load.truck == 1 else paid_to
+        expected[load.ticket, paid_to] = -earnings(load)
+        expected[load.ticket, owed_to] = (expected.get((load.ticket, owed_to), 0)
+                                          + earnings(load, per_km))
+
+    advance = {"trucker_id": 3, "day": "2024-01-01", "reason": "Fuel", "amount_kes": 10_000_000}
+    advance_id = call("POST", "/advances", advance)["id"]
+    preview = timed("GET", f"/corrections/preview?{urlencode(days)}")
+    made = post_while_clerks_work("/corrections", days | {"reason": "Back pay. " * 100}, *clerks)
+    for items in preview["items"], made["items"]:
+        found = [((item["ticket_serial"], item["trucker_id"]), item["amount_kes"]) for item in items]
+        assert sorted(found) == sorted(expected.items())
+        assert items == sorted(items, key=lambda item: (item["ticket_id"], item["trucker_id"]))
+    assert not timed("GET", f"/corrections/preview?{urlencode(days)}")["items"]
+
+    owed = {trucker: [] for trucker in range(1, TRUCKERS + 1)}
+    for item in made["items"] + [advance | {"id": advance_id, "amount_kes": -10_000_000}]:
+        owed[item["trucker_id"]].append((item["id"], item["amount_kes"]))
+    preview = timed("GET", "/sheets/preview?through=2024-01-01")
+    run = post_while_clerks_work("/sheets", {"through": "2024-01-01"}, *clerks)
+    assert [sheet["trucker_id"] for sheet in run["items"]] == list(owed)
+    for previewed, sheet in zip(preview["items"], run["items"], strict=True):
+        portions = call("GET", f"/sheets/{sheet['id']}")["adjustments"]
+        assert portions == sheet["adjustments"] == previewed["adjustments"]
+        found = [(each["id"], (each["settled_kes"], each["carried_kes"])) for each in portions]
+        assert (sheet["total_kes"], found) == settle_slowly(owed[sheet["trucker_id"]])
+        check_csv(sheet)
+
+    timed("GET", "/adjustments?trucker_id=3")
+    timed("POST", f"/advances/{advance_id}/cancel", {"reason": "Repaid in cash"})
+    back_pay = sum(amount for _, amount in owed[3] if amount > 0)
+    assert timed("POST", "/sheets", {"through": "2024-01-01"})["total_kes"] == back_pay
 
 
 def main():
@@ -297,6 +356,7 @@ def main():
         check_blocking(loads, *clerks)
         check_reports(loads, paired)
         check_pay(paired, clerks)
+        check_back_pay(paired, clerks)
         check_reports(loads, paired)
     finally:
         server.terminate()
