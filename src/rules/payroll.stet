@@ -93,6 +93,33 @@ spec fn has_credit(trucker_id: Int, balances: [Balance]) -> Bool {
   )
 }
 
+spec fn own_balances(trucker_id: Int, balances: [Balance]) -> [Balance] {
+  balances.filter(balance => balance.adjustment.value.trucker_id == trucker_id)
+}
+
+// The sheet settles its trucker's balances by the rule, and comes to all that they are owed on the
+// whole, or else to nothing.
+spec fn settles(draft: Draft, balances: [Balance]) -> Bool {
+  own = own_balances(draft.trucker_id, balances)
+  loads = draft.lines.sum(line => line.amount_kes.units)
+  ledger.are_rightly_settled(draft.portions, loads, own)
+    and loads + draft.portions.sum(portion => portion.settled_kes.units)
+      == max(loads + own.sum(balance => balance.open_kes.units), 0)
+    and draft.portions.all(portion => own.any(balance => ledger.is_within(portion, balance)))
+    and (not ledger.are_balances_in_order(balances) or ledger.are_portions_in_order(draft.portions))
+}
+
+// Each portion is of a different adjustment, which is this trucker's and has that much open.
+spec fn settles_once(draft: Draft, balances: [Balance]) -> Bool {
+  is_each_open = every portion in draft.portions {
+    portion.adjustment.value.trucker_id == draft.trucker_id
+      and balances.any(balance => ledger.is_within(portion, balance))
+  }
+
+  is_each_open
+    and (not ledger.are_balances_in_order(balances) or ledger.are_portions_in_order(draft.portions))
+}
+
 spec fn all_lines(sheets: [Draft]) -> [Line] { sheets.flat_map(draft => draft.lines) }
 
 // ## Drafting
@@ -147,6 +174,9 @@ fn lines_due(books: Books, through: Date) -> List<Line> {
 }
 
 fn Draft.new(trucker_id: Int, take lines: List<Line>, balances: [Balance]) -> Draft {
+  claim result.trucker_id == trucker_id and identical(result.lines, old lines)
+  claim settles(result, balances)
+
   own = balances.filter(balance => balance.adjustment.value.trucker_id == trucker_id)
   Draft { trucker_id, portions: ledger.settle(lines.sum(line => line.amount_kes), own), lines }
 }
@@ -166,8 +196,23 @@ fn by_trucker(lines: [Line], balances: [Balance]) -> List<Draft> {
     not draft.lines.is_empty() or has_credit(draft.trucker_id, balances)
   }
 
+  claim every balance in balances {
+    if balance.open_kes > 0 {
+      result.any(draft => draft.trucker_id == balance.adjustment.value.trucker_id)
+    }
+  }
+
+  claim every draft in result { settles(draft, balances) }
+
   var groups = lines.group_by(line => line.trucker_id)
-  for balance in balances {
+  for at, balance in balances {
+    invariant every line in lines { groups.has(line.trucker_id) }
+    invariant every id, own in groups { own == lines.filter(line => line.trucker_id == id) }
+    invariant every id, own in groups { not own.is_empty() or has_credit(id, balances) }
+    invariant every seen in balances[..at] {
+      seen.open_kes <= 0 or groups.has(seen.adjustment.value.trucker_id)
+    }
+
     if balance.open_kes > 0 {
       _ = groups.get_or_insert(balance.adjustment.value.trucker_id, [])
     }
@@ -228,6 +273,21 @@ pub fn drafts(books: Books, balances: [Balance], through: Date) -> List<Draft> {
     not draft.lines.is_empty() or has_credit(draft.trucker_id, balances)
   }
 
+  // Everyone with a credit gets a sheet, and each sheet settles its trucker's balances that are
+  // due.
+  spec open = balances.filter(balance => balance.is_due(through))
+  claim every balance in open {
+    if balance.open_kes > 0 {
+      result.any(draft => draft.trucker_id == balance.adjustment.value.trucker_id)
+    }
+  }
+
+  claim every draft in result { settles(draft, open) }
+
+  // No sheet is below zero, and none settles an adjustment twice, or beyond what is open.
+  claim every draft in result { draft.total_kes() >= 0 }
+  claim every draft in result { settles_once(draft, balances) }
+
   due = lines_due(books, through)
   sheets = by_trucker(due, balances.filter(balance => balance.is_due(through)))
     .sorted_by(draft => draft.trucker_id)
@@ -235,6 +295,10 @@ pub fn drafts(books: Books, balances: [Balance], through: Date) -> List<Draft> {
   spec dealt = all_lines(sheets)
   spec settled = books.settle().loads
   proof dealing_reorders(sheets, due)
+  prove every draft in sheets { settles_once(draft, balances) } by {
+    settling_is_harmless(draft, balances, through)
+  }
+
   proof reordered_lines_are_separate(books.paid.trips, due, dealt)
   proof reordered_lines_match_up(due, dealt, settled, books.terms, through)
   prove every line in dealt { stops_at_order(dealt, line.stretch_id, books) } by {

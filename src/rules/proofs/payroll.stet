@@ -141,3 +141,16 @@ proof fn last_line_had_room(
     prove lines.any(line => is_line_for(line, last, books.terms))
   }
 }
+
+// ## A sheet that settles the balances that are due settles no more than is open
+
+proof fn settling_is_harmless(draft: Draft, balances: [Balance], through: Date) {
+  require settles(draft, balances.filter(balance => balance.is_due(through)))
+  claim settles_once(draft, balances)
+
+  due = balances.filter(balance => balance.is_due(through))
+  prove if ledger.are_balances_in_order(balances) { ledger.are_balances_in_order(due) }
+  prove every balance in own_balances(draft.trucker_id, due) {
+    balances.has(balance) and balance.adjustment.value.trucker_id == draft.trucker_id
+  }
+}
