@@ -49,6 +49,21 @@ data Corrected is Json { items: List<Balance>, total_kes: Kes, held: List<Held> 
 Corrected is row_ids.Searchable { skip items }
 
 fn add_corrections(engineer: Engineer, edit tx: Tx, new: NewCorrections) -> Created<Corrected> {
+  // It reprices the books that it read, for the days that were asked for,
+  claim before repricing.PaidBooks.reprice(current, from, through) {
+    from == new.from
+      and through == new.through
+      and last books.fetch_paid returned fetched
+      and identical(fetched, current)
+  }
+
+  // and saves just those corrections, once.
+  claim before save(_, _, corrections, _) {
+    last repricing.PaidBooks.reprice returned repriced and repriced.corrections == corrections
+  }
+
+  claim if succeeds { save.calls.size == 1 }
+
   due = books.fetch_paid(engineer, edit tx).reprice(new.from, new.through)
   if due.corrections.is_empty() {
     fail error.conflict("no paid load needs correcting", code: "nothing_due")
