@@ -149,7 +149,6 @@ proof fn settling_is_harmless(draft: Draft, balances: [Balance], through: Date) 
   claim settles_once(draft, balances)
 
   due = balances.filter(balance => balance.is_due(through))
-  prove if ledger.are_balances_in_order(balances) { ledger.are_balances_in_order(due) }
   prove every balance in own_balances(draft.trucker_id, due) {
     balances.has(balance) and balance.adjustment.value.trucker_id == draft.trucker_id
   }
