@@ -67,7 +67,7 @@
 - A paid load is only repriced when the engineer asks. A correction goes by the records as they are
   then, and a later change to them doesn't stop a pay run from settling it.
 - A correction that takes a load away from a trucker shows the figures of the load's worth too.
-- A refund has the reason that its advance was cancelled for. Only an advance can be cancelled.
+- A refund has the reason that its advance was cancelled for.
 - To undo a sale, give the truck back to the seller from the same day. They are then listed twice
   among its `owners`. A truck's first owner stays first, but can be replaced from any early day.
 - A sheet keeps the figures, plates and names that it was issued with. A paid paper can't be voided,

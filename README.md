@@ -6,7 +6,8 @@ despite slips of the pen and wrong watches. The engineer gets each trucker's pay
 loads that never arrived, and the stretches that still need gravel.
 
 Pairs and prices are worked out afresh for each request, so the books can be entered in any order.
-They become final when a sheet is issued. NOTES.md has the rules.
+A sheet is final once it is issued. Advances, and corrections to loads that are already paid, are
+settled on later sheets. NOTES.md has the rules.
 
 ## Running it
 
@@ -46,15 +47,19 @@ To upgrade, stop the older build before you start this one. There is no going ba
 the first release took under two spellings, such as `D1` and `d1`, stays as two. While either is
 unpaid, pay runs and previews are refused as `repeated_paper`, with their ids, until one is voided.
 A token that was made for account 1 stops working. Each truck starts with its present owner alone.
-If one was sold before the upgrade and the seller is still owed, give it to the seller from an early
-day, and then to the buyer from the day of the sale.
+If one was sold before the upgrade, give it to the seller from an early day, and then to the buyer
+from the day of the sale. Do that before you pay or correct the seller's days, or their loads will
+go to the buyer.
 
 ## What is left to the engineer
 
 - **Pay only for days that both clerks have finished entering.** The service can't tell when they
   have. If a ticket is still to be entered, its receipt can pay a lost load's ticket, and a hand
   pair can't be seen to block it.
-- **Enter a truck's sale before paying for the days after it,** since issued sheets are final.
+- **Enter a truck's sale before paying for the days after it.** A correction still pays the buyer,
+  but only recovers from what the seller earns later.
+- **Correct the paid days after you backdate a change,** and again if you undo it. Nothing tells you
+  that a correction is due, but its preview can cover the whole job.
 - **When an engineer leaves, revoke their token and replace every token that they made.** Those
   outlast their own. The service doesn't record who made a token, so if in doubt, replace them all.
 
@@ -67,6 +72,7 @@ day, and then to the buyer from the day of the sale.
 - The empty drive back isn't counted, so a truck that tips 20 km out can be paid for leaving the pit
   a minute later.
 - A database holds one road. A truck's trips on another job aren't seen.
+- A debt stays open until a sheet recovers it. Only an advance can be cancelled.
 
 ## Routes
 
@@ -84,6 +90,11 @@ the road, and a pit's is where its track joins it. A field marked `?` is optiona
 | `GET /sheets/preview?through=DAY` | What each trucker would be paid |
 | `POST /sheets` | `through`, `expected_total_kes?`. Issues every trucker's sheet |
 | `GET /sheets`, `/sheets/:id`, `/sheets/:id/csv` | Issued sheets. List by `?trucker_id` |
+| `GET /adjustments` | Credits and debts, oldest first. List by `?trucker_id` |
+| `POST /advances` | `trucker_id`, `day`, `reason`, `amount_kes` (up to 10,000,000) |
+| `POST /advances/:id/cancel` | `reason`. What sheets recovered of it becomes a `refund` |
+| `GET /corrections/preview?from=DAY&through=DAY` | What correcting those days would add |
+| `POST /corrections` | `from`, `through`, `reason`, `expected_total_kes?` |
 | `GET /reports/never-arrived`, `/reports/unpaired-receipts` | Unpaired papers, by `?from`, `through` |
 | `GET /reports/gravel-needed` | Stretches whose orders aren't filled |
 | `GET, POST /pits`, `PATCH /pits/:id` | `name`, `chainage_m`, `track_m`, `approved_from?` |
@@ -109,8 +120,26 @@ change of owner dated that day or later. `GET /trucks` gives each truck's `owner
 and its `trucker_id` there is the last of them. An unpaid load is owed to whoever owned its truck on
 the day that it left the pit, who is its `truck.trucker_id` in `GET /loads`.
 
+An adjustment is an `advance`, a `correction` or a `refund`. Its `amount_kes` is positive for a
+credit to the trucker and negative for a debt, and `open_kes` is the part still to be settled. A
+cancelled advance has nothing open, and is listed with `cancelled_by` and `cancel_reason`.
+
+Corrections cover the paid loads that left the pit on those days. A load's worth is what it would
+earn under today's pits, closures, authorizations and rates, with its papers, truck and stretch as
+they were paid, whatever the order. That day's owner is brought to its worth, and anyone else to
+nothing. Each correction has the `ticket_id`, `ticket_serial`, `distance_m`, `per_load_kes` and
+`per_km_kes` behind it. A load that would now be `pit_not_authorized` or `no_rate` is left as it is,
+and listed as `held`.
+
+A trucker with a due load or an open credit gets a sheet. It pays their loads (`loads_kes`) and
+credits, and from that sum recovers their debts in order of id, leaving `total_kes`. An advance
+waits while its `day` is after the run's `through`. The sheet's `adjustments` each have
+`settled_kes`, and the `carried_kes` that it left open. In the CSV they come after the loads, with
+the kind under Truck, the reason under Receipt and anything carried under Left.
+
 Lists of stored rows come in pages: pass a reply's `next` as `?after`. A write that is repeated with
-the same `Idempotency-Key` header is done once, except for making a token.
+the same `Idempotency-Key` header is done once, except for making a token. If its reply was over
+1 MiB, as it is with thousands of adjustments, the repeat gets 409 `already_done` in its place.
 
 ## How sure it is
 
@@ -134,16 +163,29 @@ The numbers are those of the rules in NOTES.md.
 - A load is only held if the reason that is given is true. For `blocks_other_loads`, that means a
   hand pair that overlaps two unpaired papers, a plausible time apart, one with its truck's plate.
 - Each paper is either part of a load or counted as unpaired (5).
+- A trucker gets a sheet just if they have a due load or an open credit. It pays all of their
+  credits, and recovers their debts in the order that they were read, apart from advances that wait.
+  It comes to what they are owed on the whole, or to 0 if they owe more than that (6).
+- A sheet settles only its own trucker's adjustments, never beyond what is open, and carries the
+  rest. If they were read in order of id, it settles each at most once (11). Working out what is
+  open from the earlier sheets is only tested.
 
-It's also proved that issuing passes those drafts, and no others, to the code that saves a sheet;
-that a stretch's needed gravel is its order less its paired loads; that a ticket isn't overdue while
-its truck could still reach a stretch, and is once it has had time to reach them all; that pairing
-chooses among at most ten tickets for each receipt; and that each book's check lets in just its own
-kind of clerk to write, and refuses to show it to the other kind (7).
+**Proved,** of the corrections for some days, from any records that have each paid load once:
+- A load's worth follows the rules of distance and price above, for the day that it left.
+- Each paid load that left on those days is listed as held, for a true reason, or else its line and
+  all of its corrections give that day's owner exactly its worth, and anyone else nothing (12).
+- No correction is for 0, for a held load or for another day's, and each has the figures of its
+  load's worth. Their order is only tested.
+
+It's also proved that those drafts and corrections, and no others, are passed to the code that saves
+them; that a stretch's needed gravel is its order less its paired loads; that a ticket isn't overdue
+while its truck could still reach a stretch, and is once it has had time to reach them all; that
+pairing chooses among at most ten tickets for each receipt; and that each book's check lets in just
+its own kind of clerk to write, and refuses to show it to the other kind (7).
 
 **Where the proofs stop.** They start from the records as they were read, end before the SQL that
-saves a sheet, and say nothing of a request that panics. They don't say that the right papers are
-paired, or that any are: only that a paper which isn't is counted as unpaired.
+saves a sheet or a correction, and say nothing of a request that panics. They don't say that the
+right papers are paired, or that any are: only that a paper which isn't is counted as unpaired.
 
 **Checked by the database on every write:**
 - A serial is entered once, in any of the spellings that NOTES.md counts as the same, not counting
@@ -151,20 +193,24 @@ paired, or that any are: only that a paper which isn't is counted as unpaired.
   truck's paid trips don't overlap (2).
 - A paid load's chainage is on its stretch, and no order is overrun by a whole load of the largest
   size paid there (4).
-- A sheet adds up. It and its lines never change, it gains and loses none, and once it's issued its
-  papers can't be changed or voided (6).
-- A ticket's author is a pit clerk's account, a receipt's is a road clerk's, and a sheet's is an
-  engineer's (7).
+- A sheet adds up, and isn't below zero. It, its lines and its adjustments never change, it gains
+  and loses none, and once it's issued its papers can't be changed or voided (6).
+- All of the sheets together never settle more than an adjustment's amount, and each carries just
+  what is left. A cancelled advance's refund is what they recovered, and they recover no more (11).
+- A ticket's author is a pit clerk's account, a receipt's is a road clerk's, and a sheet's or an
+  adjustment's is an engineer's (7).
 
 **Only tested:** reading plates, and that the right papers are paired; refusing a new hand pair, and
-the ids that it names; saving changes of owner; reading the records; saving and showing sheets and
-reports; signing in, who may call each route, and that an ended token makes no other (10); that no
-reply to a clerk depends on the other book; races, retries and the upgrade; that an old repeat stops
-a pay run, and that clerks' work doesn't. test/season.py compares the built server with a
-brute-force model. With slow/long-season.sh's 50,000 unpaid loads, a report took about a second, and
-paying them all at once took under 20 seconds while the clerks went on entering papers. The check for
-blocking tries all of a truck's unpaired tickets with all of its unpaired receipts. That adds little
-for a season's 1,250 loads, but 6 to 10 seconds for 20,000.
+the ids that it names; saving changes of owner; adding and cancelling advances; reading the records;
+saving and showing sheets, corrections and reports; signing in, who may call each route, and that an
+ended token makes no other (10); that no reply to a clerk depends on the other book; races, retries
+and the upgrade; that an old repeat stops a pay run, and that clerks' work doesn't. test/season.py
+compares the built server with a brute-force model. With slow/long-season.sh's 50,000 unpaid loads,
+a report took about a second, and paying them all at once took under 20 seconds while the clerks
+went on entering papers. Correcting them all took 6 seconds, and settling those corrections 9, in
+under 500 MB with a reason of 1,000 characters. The check for blocking tries all of a truck's
+unpaired tickets with all of its unpaired receipts. That adds little for a season's 1,250 loads, but
+6 to 10 seconds for 20,000.
 
 **Nothing checks these:**
 - **Rule 7 is about accounts, not people.** The engineer is trusted with tokens. One can add clerks
