@@ -73,6 +73,8 @@ go to the buyer.
   a minute later.
 - A database holds one road. A truck's trips on another job aren't seen.
 - A debt stays open until a sheet recovers it. Only an advance can be cancelled.
+- A pay run holds every open adjustment in its 1 GiB of memory. 50,000 with the longest possible
+  reason took 700 MB, so settle one whole season's corrections before you make another's.
 
 ## Routes
 
@@ -207,10 +209,9 @@ ended token makes no other (10); that no reply to a clerk depends on the other b
 and the upgrade; that an old repeat stops a pay run, and that clerks' work doesn't. test/season.py
 compares the built server with a brute-force model. With slow/long-season.sh's 50,000 unpaid loads,
 a report took about a second, and paying them all at once took under 20 seconds while the clerks
-went on entering papers. Correcting them all took 6 seconds, and settling those corrections 9, in
-under 500 MB with a reason of 1,000 characters. The check for blocking tries all of a truck's
-unpaired tickets with all of its unpaired receipts. That adds little for a season's 1,250 loads, but
-6 to 10 seconds for 20,000.
+went on entering papers. Correcting them all took 6 seconds, and settling those corrections 9. The
+check for blocking tries all of a truck's unpaired tickets with all of its unpaired receipts. That
+adds little for a season's 1,250 loads, but 6 to 10 seconds for 20,000.
 
 **Nothing checks these:**
 - **Rule 7 is about accounts, not people.** The engineer is trusted with tokens. One can add clerks

@@ -595,7 +595,8 @@ test "sheets are issued as previewed, and each load is paid once" {
     expect column("/loads", "ticket.serial") == "3"
 
     expect issue_sheets().json_at("items")
-      == `[{"id":3,"trucker_id":1,"loads":1,"loads_kes":755.00,"adjustments":[],"total_kes":755.00}]`
+      == `[{"id":3,"trucker_id":1,"loads":1,"loads_kes":755.00,"adjustments":[],`
+        + `"total_kes":755.00}]`
     expect issue_sheets().text_at("code") == "nothing_due"
     expect column("/sheets?trucker_id=1", "id") == "3,1"
     expect column("/sheets/2", "plate") == "KCS 905M"

@@ -317,7 +317,8 @@ def check_back_pay(paired, clerks):
     preview = timed("GET", f"/corrections/preview?{urlencode(days)}")
     made = post_while_clerks_work("/corrections", days | {"reason": "Back pay. " * 100}, *clerks)
     for items in preview["items"], made["items"]:
-        found = [((item["ticket_serial"], item["trucker_id"]), item["amount_kes"]) for item in items]
+        found = [((item["ticket_serial"], item["trucker_id"]), item["amount_kes"])
+                 for item in items]
         assert sorted(found) == sorted(expected.items())
         assert items == sorted(items, key=lambda item: (item["ticket_id"], item["trucker_id"]))
     assert not timed("GET", f"/corrections/preview?{urlencode(days)}")["items"]
