@@ -1,8 +1,9 @@
 # Notes
 
 ## Open questions for the owner
-- The first release could pay one paper twice, under two spellings of its serial. Should both lines
-  get back pay? For now each is corrected like any other, since nothing says which was the real one.
+- Should a sheet that was issued before sheets had `owing_kes` gain one? For now it has none, and
+  its CSV prints as it did, because of rule 6. Nor could the figure always be worked out again,
+  since a cancellation has no date. `GET /truckers` gives what that trucker owes today.
 
 ## Rules that must always hold
 1. A load is paid only with one pit ticket and one roadside receipt, and neither is used again.
@@ -21,6 +22,8 @@
 11. No adjustment is settled twice or beyond its amount.
 12. Once a load is corrected, its line and its corrections together give that day's owner exactly
     its worth, and anyone else nothing.
+13. What a trucker still owes counts each of their open debts once, and nobody else's.
+14. A preview and the pay run that directly follows it agree on what each trucker still owes.
 
 ## Other rules
 - Days are Kenya's (UTC+3). The day that a truck left decides its pit, rate and owner. The day that
@@ -68,6 +71,8 @@
   then, and a later change to them doesn't stop a pay run from settling it.
 - A correction that takes a load away from a trucker shows the figures of the load's worth too.
 - A refund has the reason that its advance was cancelled for.
+- A sheet's `owing_kes` is what was left when it was issued. Later advances, cancellations,
+  corrections and sheets only change the figure in `GET /truckers`.
 - To undo a sale, give the truck back to the seller from the same day. They are then listed twice
   among its `owners`. A truck's first owner stays first, but can be replaced from any early day.
 - A sheet keeps the figures, plates and names that it was issued with. A paid paper can't be voided,

@@ -72,6 +72,8 @@ go to the buyer.
 - The empty drive back isn't counted, so a truck that tips 20 km out can be paid for leaving the pit
   a minute later.
 - A database holds one road. A truck's trips on another job aren't seen.
+- Where the first release paid one paper twice, under two spellings of its serial, both lines are
+  corrected like any others. So both get any back pay.
 - A debt stays open until a sheet recovers it. Only an advance can be cancelled.
 - A pay run holds every open adjustment in its 1 GiB of memory. 50,000 with the longest possible
   reason took 700 MB, so settle one whole season's corrections before you make another's.
