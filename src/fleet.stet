@@ -9,9 +9,10 @@ import server/http { Created }
 import server/verbs { Verbs }
 import ./access { Bearer, Engineer }
 import ./api { Added, Paging }
+import ./books
 import ./rules/ownership { Sale }
 import ./rules/plates { Truck }
-import ./rules/units { Capacity, Name }
+import ./rules/units { Capacity, Kes, Name }
 
 pub fn add_routes(edit router: http.Router<Bearer>) {
   router.read("GET /truckers", list_truckers)
@@ -25,11 +26,17 @@ pub fn add_routes(edit router: http.Router<Bearer>) {
 
 // ## Truckers
 
-data Trucker is Json, Row { id: Int, name: Text }
+data Trucker is Json, Row { id: Int, name: Text, owing_kes: Kes }
 data TruckerDetails is Json { name: Name }
 
 fn list_truckers(engineer: Engineer, paging: Paging) -> Page<Trucker> {
-  db.page<Trucker>(access.truckers(engineer), "id", paging.page())
+  rows: sql.Rows<Trucker> = """
+    select id, name, (
+      select coalesce(sum(greatest(-open_kes, 0)), 0) from {books.balances(engineer)}
+      where trucker_id = trucker.id) as owing_kes
+    from {access.truckers(engineer)}
+    """
+  db.page<Trucker>(rows, "id", paging.page())
 }
 
 fn add_trucker(engineer: Engineer, edit tx: Tx, new: TruckerDetails) -> Created<Added> {

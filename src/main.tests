@@ -1334,6 +1334,77 @@ test "a correction needs both of its days in order, and only an engineer may use
   })
 }
 
+// ## What a trucker still owes
+
+// What each trucker owes now.
+fn owing() -> Text { column("/truckers", "owing_kes") }
+
+test "a trucker owes all of their own open debts, even advances that wait" {
+  with_server(() => {
+    clerks = set_up_march_job()
+    advance(1, 500, "09")
+    advance(1, 3000, "02")
+    advance(1, 200, "02")
+    advance(2, 1000, "02")
+    for hour in ["02T08", "03T08"] { clerks.haul_at(hour) }
+    expect owing() == "3700.00,1000.00"
+
+    expect pay_through("03") == "1: 0.00"
+    expect owing() == "1340.00,1000.00"
+
+    next = engineer().get("/truckers?limit=1").text_at("next")
+    expect engineer().get("/truckers?after={next}").json_at("items")
+      == `[{"id":2,"name":"Wanjiru","owing_kes":1000.00}]`
+  })
+}
+
+test "a trucker with no debt, or one that is all recovered, owes nothing" {
+  with_server(() => {
+    set_up_march_job().haul_at("02T08")
+    expect owing() == "0.00,0.00"
+    advance(1, 1000, "02")
+    expect pay_through("02") == "1: 180.00"
+    expect owing() == "0.00,0.00"
+  })
+}
+
+test "a trucker owes the corrections that no sheet has reached" {
+  with_server(() => {
+    clerks = set_up_paid_loads(["02", "03", "04"])
+    set_rate("2026-03-02", 400, 85)
+    expect corrections_in(correct("02", "04")) == "1 1 -100.00,2 1 -100.00,3 1 -100.00"
+    expect owing() == "300.00,0.00"
+
+    set_rate("2026-03-05", 70, 10)
+    clerks.haul_at("05T08")
+    expect pay_through("05") == "1: 0.00" and portions_on(2) == "1 -100.00 0.00,2 -50.00 -50.00"
+    expect owing() == "150.00,0.00"
+  })
+}
+
+test "a cancelled advance isn't owed" {
+  with_server(() => {
+    set_up_march_job().haul_at("02T08")
+    advance(1, 5000, "02")
+    add("/advances", advance_body(1, "300.50", "09"))
+    expect cancel(1).status() == 204 and owing() == "300.50,0.00"
+    expect pay_through("02") == "1: 1180.00"
+  })
+}
+
+test "a credit doesn't lessen what is owed until a sheet uses it" {
+  with_server(() => {
+    _ = set_up_paid_loads(["02"])
+    advance(1, 700, "02")
+    set_rate("2026-03-02", 600, 85)
+    expect corrections_in(correct("02", "02")) == "1 1 100.00"
+    expect owing() == "700.00,0.00"
+
+    expect pay_through("02") == "1: 0.00" and column("/sheets/2", "ticket_id") == ""
+    expect owing() == "600.00,0.00"
+  })
+}
+
 // ## Adjustments under any mix of work
 
 test "when two engineers correct the same loads at once, each is corrected once" {
