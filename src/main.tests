@@ -596,7 +596,7 @@ test "sheets are issued as previewed, and each load is paid once" {
 
     expect issue_sheets().json_at("items")
       == `[{"id":3,"trucker_id":1,"loads":1,"loads_kes":755.00,"adjustments":[],`
-        + `"total_kes":755.00}]`
+        + `"total_kes":755.00,"owing_kes":0.00}]`
     expect issue_sheets().text_at("code") == "nothing_due"
     expect column("/sheets?trucker_id=1", "id") == "3,1"
     expect column("/sheets/2", "plate") == "KCS 905M"
@@ -1339,6 +1339,22 @@ test "a correction needs both of its days in order, and only an engineer may use
 // What each trucker owes now.
 fn owing() -> Text { column("/truckers", "owing_kes") }
 
+const owing_fields: [Str] = ["trucker_id", "total_kes", "owing_kes"]
+
+// Previews a run through that day of March and then makes it, which has to give the same figures.
+// Returns each sheet's trucker, its total and what is still owing.
+fn preview_and_pay(day: Str) -> Text {
+  owed_before = owing()
+  preview = engineer().get("/sheets/preview?through=2026-03-{day}")
+  expect owing() == owed_before
+
+  run = engineer().post("/sheets", json.object().put("through", "2026-03-{day}").finish())
+  figures = rows_in(run, "items", owing_fields)
+  expect rows_in(preview, "items", owing_fields) == figures
+  expect run.body.count("owing_kes") == run.int_at("items.size")
+  figures
+}
+
 test "a trucker owes all of their own open debts, even advances that wait" {
   with_server(() => {
     clerks = set_up_march_job()
@@ -1349,7 +1365,7 @@ test "a trucker owes all of their own open debts, even advances that wait" {
     for hour in ["02T08", "03T08"] { clerks.haul_at(hour) }
     expect owing() == "3700.00,1000.00"
 
-    expect pay_through("03") == "1: 0.00"
+    expect preview_and_pay("03") == "1 0.00 1340.00"
     expect owing() == "1340.00,1000.00"
 
     next = engineer().get("/truckers?limit=1").text_at("next")
@@ -1363,7 +1379,7 @@ test "a trucker with no debt, or one that is all recovered, owes nothing" {
     set_up_march_job().haul_at("02T08")
     expect owing() == "0.00,0.00"
     advance(1, 1000, "02")
-    expect pay_through("02") == "1: 180.00"
+    expect preview_and_pay("02") == "1 180.00 0.00"
     expect owing() == "0.00,0.00"
   })
 }
@@ -1377,7 +1393,8 @@ test "a trucker owes the corrections that no sheet has reached" {
 
     set_rate("2026-03-05", 70, 10)
     clerks.haul_at("05T08")
-    expect pay_through("05") == "1: 0.00" and portions_on(2) == "1 -100.00 0.00,2 -50.00 -50.00"
+    expect preview_and_pay("05") == "1 0.00 150.00"
+    expect portions_on(2) == "1 -100.00 0.00,2 -50.00 -50.00"
     expect owing() == "150.00,0.00"
   })
 }
@@ -1388,7 +1405,7 @@ test "a cancelled advance isn't owed" {
     advance(1, 5000, "02")
     add("/advances", advance_body(1, "300.50", "09"))
     expect cancel(1).status() == 204 and owing() == "300.50,0.00"
-    expect pay_through("02") == "1: 1180.00"
+    expect preview_and_pay("02") == "1 1180.00 300.50"
   })
 }
 
@@ -1400,7 +1417,7 @@ test "a credit doesn't lessen what is owed until a sheet uses it" {
     expect corrections_in(correct("02", "02")) == "1 1 100.00"
     expect owing() == "700.00,0.00"
 
-    expect pay_through("02") == "1: 0.00" and column("/sheets/2", "ticket_id") == ""
+    expect preview_and_pay("02") == "1 0.00 600.00" and column("/sheets/2", "ticket_id") == ""
     expect owing() == "600.00,0.00"
   })
 }

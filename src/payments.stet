@@ -38,6 +38,7 @@ data SheetTotal is Json {
   loads_kes: Kes,
   adjustments: List<Portion>,
   total_kes: Kes,
+  owing_kes: Kes,
 }
 
 // An adjustment is never deleted, so a repeated reply may show its text.
@@ -53,6 +54,7 @@ fn SheetTotal.new(draft: Draft, id: Int? = none) -> SheetTotal {
     loads_kes: draft.loads_kes(),
     adjustments: draft.portions,
     total_kes: draft.total_kes(),
+    owing_kes: draft.owing_kes,
   }
 }
 

@@ -140,3 +140,9 @@ pub fn settle(loads_kes: Kes, balances: [Balance]) -> List<Portion> {
 
   portions
 }
+
+// What is left of one trucker's debts, as a positive amount, once these portions are settled.
+pub fn owing(balances: [Balance], portions: [Portion]) -> Kes {
+  balances.sum(balance => max(-balance.open_kes, 0))
+    - portions.sum(portion => max(-portion.settled_kes, 0))
+}

@@ -35,7 +35,8 @@ pub data Line is Json, Row {
   stretch: Text,
 }
 
-pub data Draft { trucker_id: Int, lines: List<Line>, portions: List<Portion> }
+// `owing_kes` is what the trucker would still owe in all, once this sheet is issued.
+pub data Draft { trucker_id: Int, lines: List<Line>, portions: List<Portion>, owing_kes: Kes }
 
 pub fn Draft.loads_kes(self) -> Kes { @lines.sum(line => line.amount_kes) }
 
@@ -173,15 +174,17 @@ fn lines_due(books: Books, through: Date) -> List<Line> {
   lines
 }
 
-fn Draft.new(trucker_id: Int, take lines: List<Line>, balances: [Balance]) -> Draft {
+fn Draft.new(trucker_id: Int, take lines: List<Line>, balances: [Balance], through: Date) -> Draft {
   claim result.trucker_id == trucker_id and identical(result.lines, old lines)
-  claim settles(result, balances)
+  claim settles(result, balances.filter(balance => balance.is_due(through)))
 
   own = balances.filter(balance => balance.adjustment.value.trucker_id == trucker_id)
-  Draft { trucker_id, portions: ledger.settle(lines.sum(line => line.amount_kes), own), lines }
+  due = own.filter(balance => balance.is_due(through))
+  portions = ledger.settle(lines.sum(line => line.amount_kes), due)
+  Draft { trucker_id, lines, owing_kes: ledger.owing(own, portions), portions }
 }
 
-fn by_trucker(lines: [Line], balances: [Balance]) -> List<Draft> {
+fn by_trucker(lines: [Line], balances: [Balance], through: Date) -> List<Draft> {
   // Each line is on its own trucker's sheet, once, and on no other.
   claim every line in lines {
     any draft in result { draft.trucker_id == line.trucker_id }
@@ -197,12 +200,13 @@ fn by_trucker(lines: [Line], balances: [Balance]) -> List<Draft> {
   }
 
   claim every balance in balances {
-    if balance.open_kes > 0 {
+    if balance.open_kes > 0 and balance.is_due(through) {
       result.any(draft => draft.trucker_id == balance.adjustment.value.trucker_id)
     }
   }
 
-  claim every draft in result { settles(draft, balances) }
+  spec open = balances.filter(balance => balance.is_due(through))
+  claim every draft in result { settles(draft, open) }
 
   var groups = lines.group_by(line => line.trucker_id)
   for at, balance in balances {
@@ -210,15 +214,15 @@ fn by_trucker(lines: [Line], balances: [Balance]) -> List<Draft> {
     invariant every id, own in groups { own == lines.filter(line => line.trucker_id == id) }
     invariant every id, own in groups { not own.is_empty() or has_credit(id, balances) }
     invariant every seen in balances[..at] {
-      seen.open_kes <= 0 or groups.has(seen.adjustment.value.trucker_id)
+      if seen.open_kes > 0 and seen.is_due(through) { groups.has(seen.adjustment.value.trucker_id) }
     }
 
-    if balance.open_kes > 0 {
+    if balance.open_kes > 0 and balance.is_due(through) {
       _ = groups.get_or_insert(balance.adjustment.value.trucker_id, [])
     }
   }
 
-  groups.map((trucker_id, own) => Draft(trucker_id, own, balances))
+  groups.map((trucker_id, own) => Draft(trucker_id, own, balances, through))
 }
 
 // Every trucker is paid at once. If one could be paid first, their later loads would take the room
@@ -289,8 +293,7 @@ pub fn drafts(books: Books, balances: [Balance], through: Date) -> List<Draft> {
   claim every draft in result { settles_once(draft, balances) }
 
   due = lines_due(books, through)
-  sheets = by_trucker(due, balances.filter(balance => balance.is_due(through)))
-    .sorted_by(draft => draft.trucker_id)
+  sheets = by_trucker(due, balances, through).sorted_by(draft => draft.trucker_id)
 
   spec dealt = all_lines(sheets)
   spec settled = books.settle().loads

@@ -47,6 +47,25 @@ test "a load or a credit makes a sheet, and debts alone don't" {
     == [(1, 10), (2, 0), (4, 30)]
 }
 
+test "each sheet has what its own trucker would still owe, however far it reaches" {
+  books = books_with(Papers { tickets: [ticket(1, 0)], receipts: [receipt(1, 40)] })
+  var balances: List<Balance> = [
+    balance(1, -20, 1),
+    balance(2, -800, 2),
+    balance(3, -5, 3),
+    balance(4, -7, 2),
+    balance(5, 30, 1),
+    balance(6, -100, 1),
+  ]
+  balances[5].adjustment.value.day = february(9)
+
+  // The first trucker is paid, though their last debt waits for its day.
+  expect drafts(books, balances, february(8)).map(draft => (draft.total_kes(), draft.owing_kes))
+    == [(10, 100), (0, 52)]
+  expect drafts(books, balances, february(9)).map(draft => (draft.total_kes(), draft.owing_kes))
+    == [(0, 90), (0, 52)]
+}
+
 // Changes the books as issuing the sheets does, and returns their lines.
 fn issue(edit books: Books, through: Date) -> List<Line> {
   lines = drafts(books, [], through).flat_map(draft => draft.lines)
