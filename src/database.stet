@@ -488,5 +488,11 @@ pub Migrations is db.Schema {
               = case kind when 'correction' then 5 else 0 end)
         """,
     ).block_rollback(),
+    // Sheets that are already issued are final, so they get no figure. An older build would show
+    // later ones without theirs.
+    db.step(
+      "keep_owing_on_sheets",
+      "alter table sheet add column owing_kes numeric(18, 2) check (owing_kes >= 0)",
+    ).block_rollback(),
   ]
 }

@@ -1341,8 +1341,8 @@ fn owing() -> Text { column("/truckers", "owing_kes") }
 
 const owing_fields: [Str] = ["trucker_id", "total_kes", "owing_kes"]
 
-// Previews a run through that day of March and then makes it, which has to give the same figures.
-// Returns each sheet's trucker, its total and what is still owing.
+// Previews a run through that day of March and then makes it. Returns each sheet's trucker, its
+// total and what is still owing, which have to be the same wherever they are shown.
 fn preview_and_pay(day: Str) -> Text {
   owed_before = owing()
   preview = engineer().get("/sheets/preview?through=2026-03-{day}")
@@ -1352,6 +1352,13 @@ fn preview_and_pay(day: Str) -> Text {
   figures = rows_in(run, "items", owing_fields)
   expect rows_in(preview, "items", owing_fields) == figures
   expect run.body.count("owing_kes") == run.int_at("items.size")
+
+  listed = audited("/sheets")
+  for sheet in json.decode<List<Audited>>(run.json_at("items")) {
+    expect json.decode<Audited>(engineer().get("/sheets/{sheet.id}").body) == sheet
+    expect listed.has(sheet)
+  }
+
   figures
 }
 
@@ -1419,6 +1426,25 @@ test "a credit doesn't lessen what is owed until a sheet uses it" {
 
     expect preview_and_pay("02") == "1 0.00 600.00" and column("/sheets/2", "ticket_id") == ""
     expect owing() == "600.00,0.00"
+  })
+}
+
+test "a sheet keeps what was owing when it was issued" {
+  with_server(() => {
+    clerks = set_up_march_job()
+    advance(1, 3000, "02")
+    clerks.haul_at("02T08")
+    expect preview_and_pay("02") == "1 0.00 1820.00"
+    views = ["/sheets/1", "/sheets/1/csv"]
+    issued = views.map(path => engineer().get(path).body)
+
+    advance(1, 50, "02")
+    clerks.haul_at("03T08")
+    expect preview_and_pay("03") == "1 0.00 690.00"
+    expect cancel(1).status() == 204 and owing() == "50.00,0.00"
+    expect preview_and_pay("03") == "1 2310.00 0.00"
+    expect column("/sheets", "owing_kes") == "0.00,690.00,1820.00"
+    expect views.map(path => engineer().get(path).body) == issued
   })
 }
 
@@ -1508,6 +1534,7 @@ data Audited is json.Json {
   open_kes: Shillings = 0,
   settled_kes: Shillings = 0,
   total_kes: Shillings = 0,
+  owing_kes: Shillings? = none,
 }
 
 fn audited(path: Str, list: Str = "items") -> List<Audited> {
@@ -1982,6 +2009,33 @@ test "a sheet from before an upgrade keeps its names from then on" {
     expect column("/sheets/1", "chainage_m") == "18000,18000"
     expect column("/sheets", "loads_kes") == "1510.00" and portions_on(1) == ""
     expect engineer().patch("/stretches/1", `{"to_m":18000}`).status() == 409
+  })
+}
+
+// The release before sheets had `owing_kes` recovered 100 of an advance of 700, from a credit.
+const part_recovered_advance: Sql = """
+  insert into trucker (name) values ('Otieno');
+  insert into adjustment (trucker_id, kind, reason, amount_kes, day, made_by)
+    values (1, 'advance', 'Fuel', -700, '2026-03-02', 1), (1, 'refund', 'Tyre', 100, null, 1);
+  with issued as (
+    insert into sheet (trucker_id, trucker_name, through, loads, loads_kes, portions, total_kes,
+      issued_by)
+    values (1, 'Otieno', '2026-03-02', 0, 0, 2, 0, 1))
+  insert into settled_portion values (1, 1, 1, -100, -600), (2, 1, 1, 100, 0)
+  """
+
+test "a sheet from before an upgrade gains no figure for what is owing, but its debts count" {
+  test_db.run(main, database.Migrations.steps[..52], inserts: [part_recovered_advance], () => {
+    for path in ["/sheets", "/sheets/1"] {
+      reply = engineer().get(path)
+      expect reply.contains(`"total_kes":0.00`) and not reply.contains("owing_kes")
+    }
+
+    expect printed(1).last() == "Total,,,,,,,,,,,,,,0.00"
+    expect owing() == "600.00"
+
+    advance(1, 250, "02")
+    expect cancel(1).status() == 204 and preview_and_pay("02") == "1 0.00 150.00"
   })
 }
 

@@ -129,9 +129,10 @@ fn save(engineer: Engineer, edit tx: Tx, draft: Draft, through: Date) -> Int {
   )
   sheet_id = row.required(tx.execute_one<Int>("""
     insert into {access.sheets(engineer)}
-      (trucker_id, trucker_name, through, loads, loads_kes, portions, total_kes, issued_by)
+      (trucker_id, trucker_name, through, loads, loads_kes, portions, total_kes, owing_kes,
+        issued_by)
     values ({draft.trucker_id}, {name}, {through}, {draft.lines.size}, {draft.loads_kes()},
-      {draft.portions.size}, {draft.total_kes()}, {engineer.id.account_id})
+      {draft.portions.size}, {draft.total_kes()}, {draft.owing_kes}, {engineer.id.account_id})
     returning id
     """))
 
@@ -161,6 +162,7 @@ data Heading is Json, Row {
   through: Date,
   loads_kes: Kes,
   total_kes: Kes,
+  owing_kes: Kes?,  // A sheet that an older build issued has none.
   issued_by: Int,
   issued_at: Moment,
 }
