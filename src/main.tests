@@ -1044,6 +1044,7 @@ test "a sheet's CSV has a row for each adjustment, and no reason is a formula" {
       "Otieno,advance,,'=A1,,,,,,,,,,,-1000.00",
       "Otieno,advance,,Fuel,carried -520.00,,,,,,,,,,-180.00",
       "Total,,,,,,,,,,,,,,0.00",
+      "Still owing,,,,520.00,,,,,,,,,,",
     ]
   })
 }
@@ -1374,6 +1375,9 @@ test "a trucker owes all of their own open debts, even advances that wait" {
 
     expect preview_and_pay("03") == "1 0.00 1340.00"
     expect owing() == "1340.00,1000.00"
+    expect engineer()
+      .get("/sheets/1/csv").body
+      .ends_with("\r\nTotal,,,,,,,,,,,,,,0.00\r\nStill owing,,,,1340.00,,,,,,,,,,\r\n")
 
     next = engineer().get("/truckers?limit=1").text_at("next")
     expect engineer().get("/truckers?after={next}").json_at("items")
@@ -1387,6 +1391,7 @@ test "a trucker with no debt, or one that is all recovered, owes nothing" {
     expect owing() == "0.00,0.00"
     advance(1, 1000, "02")
     expect preview_and_pay("02") == "1 180.00 0.00"
+    expect printed(1).last() == "Total,,,,,,,,,,,,,,180.00"
     expect owing() == "0.00,0.00"
   })
 }
@@ -1413,6 +1418,8 @@ test "a cancelled advance isn't owed" {
     add("/advances", advance_body(1, "300.50", "09"))
     expect cancel(1).status() == 204 and owing() == "300.50,0.00"
     expect preview_and_pay("02") == "1 1180.00 300.50"
+    expect printed(1)[0].starts_with("Otieno,KDA 123B,")
+    expect printed(1)[1..] == ["Total,,,,,,,,,,,,,,1180.00", "Still owing,,,,300.50,,,,,,,,,,"]
   })
 }
 

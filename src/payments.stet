@@ -266,6 +266,13 @@ fn portion_cells(portion: Portion, trucker_name: Str) -> List<Text> {
   cells
 }
 
+fn summary_cells(label: Str, amount_kes: Kes, column: Int) -> List<Text> {
+  var cells = List.filled(columns.size, Text(""))
+  cells[0] = label
+  cells[column] = "{amount_kes}"
+  cells
+}
+
 fn download_sheet(engineer: Engineer, edit tx: Tx, id: Int) -> http.Response {
   sheet = show_sheet(engineer, edit tx, id)
   heading = sheet.heading.value
@@ -275,9 +282,12 @@ fn download_sheet(engineer: Engineer, edit tx: Tx, id: Int) -> http.Response {
   for entry in sheet.items { out.write_row(entry.cells(heading.trucker_name)) }
   for portion in sheet.adjustments { out.write_row(portion_cells(portion, heading.trucker_name)) }
 
-  var last_row = List.filled(columns.size, Text(""))
-  last_row[0] = "Total"
-  last_row[columns.size - 1] = "{heading.total_kes}"
-  out.write_row(last_row)
+  out.write_row(summary_cells("Total", heading.total_kes, columns.size - 1))
+
+  // This goes under Left, like what is carried, so that the last column still adds up.
+  if heading.owing_kes is some(owing_kes) and owing_kes > 0 {
+    out.write_row(summary_cells("Still owing", owing_kes, 4))
+  }
+
   sheets.download("sheet-{id}.csv", out)
 }

@@ -265,6 +265,8 @@ def post_while_clerks_work(route, body, pit_clerk, road_clerk):
 
 def check_csv(sheet):
     rows = list(csv.reader(call("GET", f"/sheets/{sheet['id']}/csv").splitlines()))
+    if sheet["owing_kes"] > 0:
+        assert rows.pop() == ["Still owing", "", "", "", str(sheet["owing_kes"])] + [""] * 10
     *amounts, total = [Decimal(row[-1]) for row in rows[1:]]
     assert total == sum(amounts) == sheet["total_kes"]
 
