@@ -1455,6 +1455,47 @@ test "a sheet keeps what was owing when it was issued" {
   })
 }
 
+test "an advance that is made during a pay run is both recovered and counted, or neither" {
+  delay = each(0..10) * 700ms
+  with_server(() => {
+    set_up_march_job().haul_at("02T08")
+    set_peer("sql", :slow(250ms))
+    (run, _) = tasks.all(
+      () => {
+        wait(2s)
+        issue_sheets()
+      },
+      () => {
+        wait(delay)
+        advance(1, 1500, "02")
+      },
+    )
+
+    expect "{rows_in(run, "items", owing_fields)}, now {owing()}" is "1 0.00 320.00, now 320.00,0.00"
+      | "1 1180.00 0.00, now 1500.00,0.00"
+  })
+}
+
+test "looking up what is owed shows no half-made pay run, and doesn't make it start again" {
+  with_server(() => {
+    clerks = set_up_march_job()
+    clerks.haul_at("02T08")
+    for amount_kes in [1000, 700] { advance(1, amount_kes, "02") }
+    set_peer("sql", :slow(250ms))
+    (run, _) = tasks.all(
+      () => issue_sheets(),
+      () => {
+        for n in 0..15 {
+          expect clerks.receipt("N{n}", "smudged", "20T08:40").status() == 201
+          expect owing() is "1700.00,0.00" | "520.00,0.00"
+        }
+      },
+    )
+
+    expect ids_in(run, "id") == [1] and owing() == "520.00,0.00"
+  })
+}
+
 // ## Adjustments under any mix of work
 
 test "when two engineers correct the same loads at once, each is corrected once" {
@@ -1528,7 +1569,7 @@ fn make(change: Change) {
 
 type Shillings = Decimal(2)
 
-// What an audit reads of an adjustment, a rate, a truck's owner or a sheet.
+// What an audit reads of an adjustment, a rate, a trucker, a truck's owner or a sheet.
 data Audited is json.Json {
   id: Int = 0,
   trucker_id: Int = 0,
@@ -1577,12 +1618,16 @@ test "whatever engineers do at once, each trucker ends up with their loads' wort
       earned[owner.trucker_id] += rate.per_load_kes + 680
     }
 
+    truckers = audited("/truckers")
     for id in 1..=2 {
       own = adjustments.filter(each => each.trucker_id == id)
       advances = own.filter(each => each.kind == "advance" and each.cancelled_by is none)
       received = sheets.filter(sheet => sheet.trucker_id == id).sum(sheet => sheet.total_kes)
       expect received + own.sum(each => each.open_kes)
         == earned[id] + advances.sum(each => each.amount_kes)
+
+      debts = own.filter(each => each.amount_kes < 0)
+      expect truckers[id - 1].owing_kes == -debts.sum(each => each.open_kes)
     }
   })
 }

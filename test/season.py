@@ -285,6 +285,7 @@ def check_pay(paired, clerks):
             assert line["receipt_serial"] == load.receipt, line
             assert line["amount_kes"] == earnings(load), line
             assert sheet["trucker_id"] == owner(load.truck, load.day), line
+        assert sheet["owing_kes"] == 0
         check_csv(sheet)
     assert not unpaid and not timed("GET", "/loads")["items"]
 
@@ -299,6 +300,10 @@ def settle_slowly(debts_and_credits):
             portions[id] = (-recovered, amount + recovered)
             total -= recovered
     return total, sorted(portions.items())
+
+
+def owing_now():
+    return {trucker["id"]: trucker["owing_kes"] for trucker in timed("GET", "/truckers")["items"]}
 
 
 def check_back_pay(paired, clerks):
@@ -328,16 +333,24 @@ def check_back_pay(paired, clerks):
     owed = {trucker: [] for trucker in range(1, TRUCKERS + 1)}
     for item in made["items"] + [advance | {"id": advance_id, "amount_kes": -10_000_000}]:
         owed[item["trucker_id"]].append((item["id"], item["amount_kes"]))
+    owing = {trucker: -sum(amount for _, amount in own if amount < 0)
+             for trucker, own in owed.items()}
+    assert owing_now() == owing
     preview = timed("GET", "/sheets/preview?through=2024-01-01")
     run = post_while_clerks_work("/sheets", {"through": "2024-01-01"}, *clerks)
     assert [sheet["trucker_id"] for sheet in run["items"]] == list(owed)
     for previewed, sheet in zip(preview["items"], run["items"], strict=True):
-        portions = call("GET", f"/sheets/{sheet['id']}")["adjustments"]
+        saved = call("GET", f"/sheets/{sheet['id']}")
+        portions = saved["adjustments"]
         assert portions == sheet["adjustments"] == previewed["adjustments"]
         found = [(each["id"], (each["settled_kes"], each["carried_kes"])) for each in portions]
         assert (sheet["total_kes"], found) == settle_slowly(owed[sheet["trucker_id"]])
+        # Every debt is due, so a trucker is left with what their credits don't cover.
+        left = max(-sum(amount for _, amount in owed[sheet["trucker_id"]]), 0)
+        assert left == saved["owing_kes"] == sheet["owing_kes"] == previewed["owing_kes"]
         check_csv(sheet)
 
+    assert owing_now() == {sheet["trucker_id"]: sheet["owing_kes"] for sheet in run["items"]}
     timed("GET", "/adjustments?trucker_id=3")
     timed("POST", f"/advances/{advance_id}/cancel", {"reason": "Repaid in cash"})
     back_pay = sum(amount for _, amount in owed[3] if amount > 0)
