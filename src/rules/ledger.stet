@@ -36,7 +36,11 @@ pub data Portion is Json, Row { adjustment: Flat<Adjustment>, settled_kes: Kes, 
 
 // Amounts in specs are in cents.
 spec fn credits(balances: [Balance]) -> Int { balances.sum(each => max(each.open_kes.units, 0)) }
-spec fn debts(balances: [Balance]) -> Int { balances.sum(each => max(-each.open_kes.units, 0)) }
+pub spec fn debts(balances: [Balance]) -> Int { balances.sum(each => max(-each.open_kes.units, 0)) }
+
+pub spec fn recovered(portions: [Portion]) -> Int {
+  portions.sum(each => max(-each.settled_kes.units, 0))
+}
 
 // A credit is paid in full. A debt takes what the loads and credits leave after the earlier debts.
 spec fn to_settle(balance: Balance, earlier: [Balance], gross: Int) -> Int {
@@ -111,6 +115,10 @@ pub fn settle(loads_kes: Kes, balances: [Balance]) -> List<Portion> {
   claim loads_kes.units + result.sum(portion => portion.settled_kes.units)
     == max(loads_kes.units + balances.sum(balance => balance.open_kes.units), 0)
 
+  // All of the debts are recovered, but for what the loads and credits don't cover.
+  claim debts(balances) - recovered(result)
+    == max(-loads_kes.units - balances.sum(balance => balance.open_kes.units), 0)
+
   var portions = List<Portion>()
   var left_kes = loads_kes + balances.sum(balance => max(balance.open_kes, 0))
   spec gross = loads_kes.units + credits(balances)
@@ -118,6 +126,7 @@ pub fn settle(loads_kes: Kes, balances: [Balance]) -> List<Portion> {
     invariant left_kes.units == max(gross - debts(balances[..at]), 0)
     invariant portions.sum(portion => portion.settled_kes.units)
       == credits(balances[..at]) + left_kes.units - gross
+    invariant recovered(portions) == gross - left_kes.units
     invariant every portion in portions {
       portion.settled_kes != 0 and any i in 0..at {
         is_portion_of(portion, balances[i], to_settle(balances[i], balances[..i], gross))
@@ -143,6 +152,8 @@ pub fn settle(loads_kes: Kes, balances: [Balance]) -> List<Portion> {
 
 // What is left of one trucker's debts, as a positive amount, once these portions are settled.
 pub fn owing(balances: [Balance], portions: [Portion]) -> Kes {
+  claim result.units == debts(balances) - recovered(portions)
+
   balances.sum(balance => max(-balance.open_kes, 0))
     - portions.sum(portion => max(-portion.settled_kes, 0))
 }

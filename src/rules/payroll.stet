@@ -121,6 +121,18 @@ spec fn settles_once(draft: Draft, balances: [Balance]) -> Bool {
     and (not ledger.are_balances_in_order(balances) or ledger.are_portions_in_order(draft.portions))
 }
 
+// The sheet gives its own trucker's debts, less what it recovers. That leaves just the advances
+// that wait, and however much more the trucker owes on the whole than their loads earned.
+spec fn gives_owing(draft: Draft, balances: [Balance], through: Date) -> Bool {
+  own = own_balances(draft.trucker_id, balances)
+  waiting = own.filter(balance => not balance.is_due(through))
+  due = own.filter(balance => balance.is_due(through)).sum(balance => balance.open_kes.units)
+  loads = draft.lines.sum(line => line.amount_kes.units)
+  draft.owing_kes.units == ledger.debts(own) - ledger.recovered(draft.portions)
+    and draft.owing_kes.units == ledger.debts(waiting) + max(-due - loads, 0)
+    and draft.owing_kes >= 0
+}
+
 spec fn all_lines(sheets: [Draft]) -> [Line] { sheets.flat_map(draft => draft.lines) }
 
 // ## Drafting
@@ -177,9 +189,13 @@ fn lines_due(books: Books, through: Date) -> List<Line> {
 fn Draft.new(trucker_id: Int, take lines: List<Line>, balances: [Balance], through: Date) -> Draft {
   claim result.trucker_id == trucker_id and identical(result.lines, old lines)
   claim settles(result, balances.filter(balance => balance.is_due(through)))
+  claim gives_owing(result, balances, through)
 
   own = balances.filter(balance => balance.adjustment.value.trucker_id == trucker_id)
   due = own.filter(balance => balance.is_due(through))
+  proof own_due_are_due_own(trucker_id, balances, through)
+  proof own_are_in_order(trucker_id, balances.filter(balance => balance.is_due(through)))
+  proof debts_are_due_or_waiting(own, through)
   portions = ledger.settle(lines.sum(line => line.amount_kes), due)
   Draft { trucker_id, lines, owing_kes: ledger.owing(own, portions), portions }
 }
@@ -207,6 +223,7 @@ fn by_trucker(lines: [Line], balances: [Balance], through: Date) -> List<Draft> 
 
   spec open = balances.filter(balance => balance.is_due(through))
   claim every draft in result { settles(draft, open) }
+  claim every draft in result { gives_owing(draft, balances, through) }
 
   var groups = lines.group_by(line => line.trucker_id)
   for at, balance in balances {
@@ -291,6 +308,9 @@ pub fn drafts(books: Books, balances: [Balance], through: Date) -> List<Draft> {
   // No sheet is below zero, and none settles an adjustment twice, or beyond what is open.
   claim every draft in result { draft.total_kes() >= 0 }
   claim every draft in result { settles_once(draft, balances) }
+
+  // Each sheet gives all that its trucker would still owe, and nobody else's debts.
+  claim every draft in result { gives_owing(draft, balances, through) }
 
   due = lines_due(books, through)
   sheets = by_trucker(due, balances, through).sorted_by(draft => draft.trucker_id)

@@ -153,3 +153,32 @@ proof fn settling_is_harmless(draft: Draft, balances: [Balance], through: Date) 
     balances.has(balance) and balance.adjustment.value.trucker_id == draft.trucker_id
   }
 }
+
+// ## A trucker's balances are either due or waiting
+
+proof fn own_due_are_due_own(trucker_id: Int, balances: [Balance], through: Date) {
+  claim identical(
+    own_balances(trucker_id, balances).filter(balance => balance.is_due(through)),
+    own_balances(trucker_id, balances.filter(balance => balance.is_due(through))),
+  )
+
+  if not balances.is_empty() {
+    own_due_are_due_own(trucker_id, balances[..balances.size - 1], through)
+  }
+}
+
+proof fn own_are_in_order(trucker_id: Int, balances: [Balance]) {
+  claim if ledger.are_balances_in_order(balances) {
+    ledger.are_balances_in_order(own_balances(trucker_id, balances))
+  }
+}
+
+proof fn debts_are_due_or_waiting(balances: [Balance], through: Date) {
+  claim ledger.debts(balances)
+    == ledger.debts(balances.filter(balance => balance.is_due(through)))
+      + ledger.debts(balances.filter(balance => not balance.is_due(through)))
+
+  if not balances.is_empty() {
+    debts_are_due_or_waiting(balances[..balances.size - 1], through)
+  }
+}
