@@ -1471,8 +1471,8 @@ test "an advance that is made during a pay run is both recovered and counted, or
       },
     )
 
-    expect "{rows_in(run, "items", owing_fields)}, now {owing()}" is "1 0.00 320.00, now 320.00,0.00"
-      | "1 1180.00 0.00, now 1500.00,0.00"
+    outcome = "{rows_in(run, "items", owing_fields)}, now {owing()}"
+    expect outcome is "1 0.00 320.00, now 320.00,0.00" | "1 1180.00 0.00, now 1500.00,0.00"
   })
 }
 
