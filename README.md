@@ -49,7 +49,7 @@ unpaid, pay runs and previews are refused as `repeated_paper`, with their ids, u
 A token that was made for account 1 stops working. Each truck starts with its present owner alone.
 If one was sold before the upgrade, give it to the seller from an early day, and then to the buyer
 from the day of the sale. Do that before you pay or correct the seller's days, or their loads will
-go to the buyer.
+go to the buyer. Sheets that were issued without `owing_kes` stay as they are, and don't gain it.
 
 ## What is left to the engineer
 
@@ -105,7 +105,7 @@ the road, and a pit's is where its track joins it. A field marked `?` is optiona
 | `GET, POST /closures`, `DELETE /closures/:id` | `pit_id`, `first_day`, `last_day?` |
 | `GET, POST /authorizations`, `POST /authorizations/:id/withdraw` | `pit_id`, `stretch_id`, `first_day`, `last_day`, `reason` |
 | `GET, POST /stretches`, `PATCH /stretches/:id` | `name`, `from_m`, `to_m`, `ordered_m3` |
-| `GET, POST /truckers`, `PATCH /truckers/:id` | `name` |
+| `GET, POST /truckers`, `PATCH /truckers/:id` | `name`. The list also gives `owing_kes` |
 | `GET, POST /trucks`, `PATCH /trucks/:id` | `plate`, `trucker_id`, `capacity_m3`. To patch `trucker_id`, also `owned_from` |
 | `GET /rates`, `PUT, DELETE /rates/:first_day` | `per_load_kes`, `per_km_kes` |
 | `GET, POST /accounts`, `POST, DELETE /accounts/:id/token` | `name`, `role` |
@@ -141,6 +141,13 @@ waits while its `day` is after the run's `through`. The sheet's `adjustments` ea
 `settled_kes`, and the `carried_kes` that it left open. In the CSV they come after the loads, with
 the kind under Truck, the reason under Receipt and anything carried under Left.
 
+`owing_kes` is what a trucker still owes in all: the open parts of their debts, as a positive
+amount, or 0. It counts debts that no sheet has reached and advances that wait, but no cancelled
+advance. An open credit doesn't lessen it until a sheet uses that credit. `GET /truckers` gives it
+as it is now. Each sheet gives what was left after its own recoveries, and each item of a preview
+what would be left. If that is above 0, the CSV ends with a row after the total, which has
+`Still owing` under Trucker and the amount under Left.
+
 Lists of stored rows come in pages: pass a reply's `next` as `?after`. A write that is repeated with
 the same `Idempotency-Key` header is done once, except for making a token. If its reply was over
 1 MiB, as it is with thousands of adjustments, the repeat gets 409 `already_done` in its place.
@@ -173,6 +180,10 @@ The numbers are those of the rules in NOTES.md.
 - A sheet settles only its own trucker's adjustments, never beyond what is open, and carries the
   rest. If they were read in order of id, it settles each at most once (11). Working out what is
   open from the earlier sheets is only tested.
+- A sheet's `owing_kes` is its own trucker's open debts, as they were read, less what it recovers.
+  That leaves just their advances that wait, and whatever their loads and credits don't cover. It's
+  never below 0 (13). The figure in `GET /truckers` is only tested, as is that a preview agrees with
+  its pay run (14).
 
 **Proved,** of the corrections for some days, from any records that have each paid load once:
 - A load's worth follows the rules of distance and price above, for the day that it left.
@@ -211,9 +222,10 @@ ended token makes no other (10); that no reply to a clerk depends on the other b
 and the upgrade; that an old repeat stops a pay run, and that clerks' work doesn't. test/season.py
 compares the built server with a brute-force model. With slow/long-season.sh's 50,000 unpaid loads,
 a report took about a second, and paying them all at once took under 20 seconds while the clerks
-went on entering papers. Correcting them all took 6 seconds, and settling those corrections 9. The
-check for blocking tries all of a truck's unpaired tickets with all of its unpaired receipts. That
-adds little for a season's 1,250 loads, but 6 to 10 seconds for 20,000.
+went on entering papers. Correcting them all took 6 seconds, and settling those corrections 9.
+`GET /truckers` then took a quarter of a second. The check for blocking tries all of a truck's
+unpaired tickets with all of its unpaired receipts. That adds little for a season's 1,250 loads, but
+6 to 10 seconds for 20,000.
 
 **Nothing checks these:**
 - **Rule 7 is about accounts, not people.** The engineer is trusted with tokens. One can add clerks
