@@ -67,8 +67,9 @@ go to the buyer. Sheets that were issued without `owing_kes` stay as they are, a
 
 - Papers that are entered after a hand pair is paid, or during its pay run, stay shut out. If their
   trip would overlap its own, they are `overlapping_trip` and can never be paid.
-- Round trips of under a quarter of an hour may be paired wrongly. If the road clerk's watch is then
-  10 minutes fast, each receipt pairs with the next ticket, and one load goes unpaid.
+- If the road clerk's watch is so fast that a truck's receipts are timed at or after its next
+  tickets, each may pair with the next ticket, and one load goes unpaid. That can happen whenever
+  the drive back and the loading take 10 minutes or less. Pairing by hand can't mend it.
 - The empty drive back isn't counted, so a truck that tips 20 km out can be paid for leaving the pit
   a minute later.
 - A database holds one road. A truck's trips on another job aren't seen.
@@ -156,51 +157,63 @@ the same `Idempotency-Key` header is done once, except for making a token. If it
 
 The numbers are those of the rules in NOTES.md.
 
-**Proved,** of the sheets that a pay run drafts, from any records:
+**Proved,** of the sheets that a pay run works out:
 - No entered ticket or receipt is used twice, and no truck has overlapping trips, counting those
   that were paid before (1, 2).
-- Each line has a ticket, a receipt and a truck from the records. Either the engineer paired them,
-  or the travel time from the ticket's pit is plausible and one paper has that truck's plate (1).
-  Which spellings count as one plate is only tested.
-- A line's distance is from its ticket's pit if that was authorized, and otherwise from the nearest
+- Each load on a sheet has an entered ticket and receipt, and a registered truck. Either the
+  engineer paired them, or the travel time is plausible and at least one paper has that truck's
+  plate (1). That the other paper's plate is at most one slip away is only tested.
+- A load's distance is from its ticket's pit if that was authorized, and otherwise from the nearest
   approved pit open on the day that the truck left. It's never more than from its ticket's pit (3).
-- A line's amount is that day's price per load plus distance, to the nearest cent.
-- A line is charged to the stretch where it was tipped, whose order the loads before it hadn't
-  filled. All of the sheets together never pay for a whole load more than an order (4).
+- A load earns that day's price per load, plus its distance at that day's price per kilometre, to
+  the nearest cent.
+- A load is charged to the stretch where it was tipped, and only if the paid loads and the earlier
+  payable ones haven't filled its order. So an order is overrun by less than one load (4).
 - Every payable load that was tipped by the pay run's day is on the sheet of whoever owned its truck
   on the day that it left the pit, and on no other (9).
-- No line is for a hand pair that blocks two papers which both have its truck's plate (8). Blocking
-  papers with a slip in one plate is only tested.
-- A load is only held if the reason that is given is true. For `blocks_other_loads`, that means a
-  hand pair that overlaps two unpaired papers, a plausible time apart, one with its truck's plate.
+- A hand pair isn't paid if it blocks two papers that both have its truck's plate (8). If one of
+  them has a slip in its plate, this is only tested.
+- A load is only held if the reason that is given is true. For `blocks_other_loads`, what's proved
+  is that the hand pair overlaps an unpaired ticket and receipt, which are a plausible time apart,
+  and that at least one has its truck's plate.
 - Each paper is either part of a load or counted as unpaired (5).
-- A trucker gets a sheet just if they have a due load or an open credit. It pays all of their
-  credits, and recovers their debts in the order that they were read, apart from advances that wait.
-  It comes to what they are owed on the whole, or to 0 if they owe more than that (6).
-- A sheet settles only its own trucker's adjustments, never beyond what is open, and carries the
-  rest. If they were read in order of id, it settles each at most once (11). Working out what is
-  open from the earlier sheets is only tested.
-- A sheet's `owing_kes` is its own trucker's open debts, as they were read, less what it recovers.
-  That leaves just their advances that wait, and whatever their loads and credits don't cover. It's
-  never below 0 (13). The figure in `GET /truckers` is only tested, as is that a preview agrees with
-  its pay run (14).
+- A trucker gets a sheet if they have a load to be paid or an open credit, and not otherwise.
+- A sheet pays those loads and all of the trucker's credits. From that sum it recovers their debts,
+  in the order that they were entered, until the debts or the money run out. It skips advances that
+  wait, and is never below 0 (6).
+- A sheet settles only its own trucker's adjustments, each at most once and never beyond what is
+  open, and carries the rest (11).
+- A sheet's `owing_kes` is its own trucker's open debts, less what it recovers, and is never below 0
+  (13). The figure in `GET /truckers` is only tested, as is that a preview agrees with its pay run
+  (14).
 
-**Proved,** of the corrections for some days, from any records that have each paid load once:
+**Proved,** of the corrections for some days:
 - A load's worth follows the rules of distance and price above, for the day that it left.
-- Each paid load that left on those days is listed as held, for a true reason, or else its line and
-  all of its corrections give that day's owner exactly its worth, and anyone else nothing (12).
+- For each paid load that left on those days, its pay and all of its corrections together give that
+  day's owner exactly its worth, and anyone else nothing (12). Or else it is listed as held, for a
+  true reason.
 - No correction is for 0, for a held load or for another day's, and each has the figures of its
   load's worth. Their order is only tested.
 
-It's also proved that those drafts and corrections, and no others, are passed to the code that saves
-them; that a stretch's needed gravel is its order less its paired loads; that a ticket isn't overdue
-while its truck could still reach a stretch, and is once it has had time to reach them all; that
-pairing chooses among at most ten tickets for each receipt; and that each book's check lets in just
-its own kind of clerk to write, and refuses to show it to the other kind (7).
+**Also proved:**
+- Those sheets and corrections, and no others, are passed to the code that saves them.
+- A stretch needs its order less its paired loads, or nothing if they fill it.
+- A ticket isn't overdue while its truck could still reach a stretch, and is overdue once it has had
+  time to reach them all.
+- Pairing chooses among at most ten tickets for each receipt.
+- The check of a caller's role lets only a pit clerk enter tickets, and only a road clerk receipts,
+  and lets neither read the other's book (7). That each route uses the right check is only tested.
 
-**Where the proofs stop.** They start from the records as they were read, end before the SQL that
-saves a sheet or a correction, and say nothing of a request that panics. They don't say that the
-right papers are paired, or that any are: only that a paper which isn't is counted as unpaired.
+**Where the proofs stop.** They say nothing of a request that panics, and they leave out these jobs:
+- **Reading the records.** It's only tested that voided papers and withdrawn authorizations are left
+  out, that each paid load is read once, and that adjustments are read in the order that they were
+  entered, each with the right amount still open after earlier sheets and cancellations.
+- **Choosing the pairs.** It isn't proved that the right papers are paired, or that any are. Which
+  spellings count as one plate is only tested.
+- **Adding up the totals.** Each amount on a sheet is proved, but not that `loads_kes` and
+  `total_kes` are their sums. The database checks those as a sheet is saved. Other totals, such as a
+  preview's, are only tested.
+- **Saving and showing** sheets, corrections and reports, including the CSV.
 
 **Checked by the database on every write:**
 - A serial is entered once, in any of the spellings that NOTES.md counts as the same, not counting
@@ -215,17 +228,16 @@ right papers are paired, or that any are: only that a paper which isn't is count
 - A ticket's author is a pit clerk's account, a receipt's is a road clerk's, and a sheet's or an
   adjustment's is an engineer's (7).
 
-**Only tested:** reading plates, and that the right papers are paired; refusing a new hand pair, and
-the ids that it names; saving changes of owner; adding and cancelling advances; reading the records;
-saving and showing sheets, corrections and reports; signing in, who may call each route, and that an
-ended token makes no other (10); that no reply to a clerk depends on the other book; races, retries
-and the upgrade; that an old repeat stops a pay run, and that clerks' work doesn't. test/season.py
-compares the built server with a brute-force model. With slow/long-season.sh's 50,000 unpaid loads,
-a report took about a second, and paying them all at once took under 20 seconds while the clerks
-went on entering papers. Correcting them all took 6 seconds, and settling those corrections 9.
-`GET /truckers` then took a quarter of a second. The check for blocking tries all of a truck's
-unpaired tickets with all of its unpaired receipts. That adds little for a season's 1,250 loads, but
-6 to 10 seconds for 20,000.
+**Only tested,** besides the jobs that the proofs leave out: refusing a new hand pair, and the ids
+that it names; saving changes of owner; adding and cancelling advances; signing in, who may call
+each route, and that an ended token makes no other (10); that no reply to a clerk depends on the
+other book; races, retries and the upgrade; that an old repeat stops a pay run, and that clerks'
+work doesn't. test/season.py compares the built server with a brute-force model. With
+slow/long-season.sh's 50,000 unpaid loads, a report took about a second, and paying them all at once
+took under 20 seconds while the clerks went on entering papers. Correcting them all took 6 seconds,
+and settling those corrections 9. `GET /truckers` then took a quarter of a second. The check for
+blocking tries all of a truck's unpaired tickets with all of its unpaired receipts. That adds little
+for a season's 1,250 loads, but 6 to 10 seconds for 20,000.
 
 **Nothing checks these:**
 - **Rule 7 is about accounts, not people.** The engineer is trusted with tokens. One can add clerks
