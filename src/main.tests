@@ -783,8 +783,9 @@ test "a hand pair doesn't block two papers that couldn't be one load" {
 // ## Sold trucks
 
 // `day` is in March 2026.
-fn sell(truck_id: Int, trucker_id: Int, day: Str) -> Reply {
-  sale = json.object().put("trucker_id", trucker_id).put("owned_from", "2026-03-{day}")
+fn sell(truck_id: Int, trucker_id: Int, day: Str, later_owners: Str? = none) -> Reply {
+  var sale = json.object().put("trucker_id", trucker_id).put("owned_from", "2026-03-{day}")
+  if later_owners is some(choice) { sale = sale.put("later_owners", choice) }
   engineer().patch("/trucks/{truck_id}", sale.finish())
 }
 
@@ -830,6 +831,46 @@ test "a change of owner needs its day, and replaces any from that day on" {
     expect sell(9, 2, "03").status() == 404 and sell(1, 2, "03").status() == 204
     expect owners() == `[{"trucker_id":1},{"trucker_id":2,"owned_from":"2026-03-03"}]`
     expect pay_through("04") == "1: 1180.00, 2: 2360.00"
+  })
+}
+
+// Kamau buys the first truck from the 20th.
+fn set_up_later_owner() -> Clerks {
+  clerks = set_up_march_job()
+  add("/truckers", `{"name":"Kamau"}`)
+  expect sell(1, 3, "20").status() == 204
+  clerks
+}
+
+test "a sale that is dated before another is refused, unless the later one is to be kept" {
+  with_server(() => {
+    clerks = set_up_later_owner()
+    before = engineer().get("/trucks").body
+    forgotten = `{"trucker_id":2,"owned_from":"2026-03-10","capacity_m3":8}`
+    refusal = engineer().patch("/trucks/1", forgotten)
+    expect conflict_of(refusal) == "has_later_owners" and refusal.contains("2026-03-20")
+    expect engineer().get("/trucks").body == before
+
+    expect sell(1, 2, "10", "keep").status() == 204 and column("/trucks", "trucker_id") == "3,2"
+    expect owners()
+      == `[{"trucker_id":1},{"trucker_id":2,"owned_from":"2026-03-10"},`
+        + `{"trucker_id":3,"owned_from":"2026-03-20"}]`
+    for day in ["09", "10", "19", "20"] { clerks.haul_at("{day}T08") }
+    expect pay_through("20") == "1: 1180.00, 2: 2360.00, 3: 1180.00"
+  })
+}
+
+test "later owners are replaced if the engineer asks, and an owner from the same day always is" {
+  with_server(() => {
+    clerks = set_up_later_owner()
+    expect sell(1, 2, "10", "replace").status() == 204
+    expect owners() == `[{"trucker_id":1},{"trucker_id":2,"owned_from":"2026-03-10"}]`
+    expect sell(1, 1, "10").status() == 204
+    clerks.haul_at("21T08")
+    expect pay_through("21") == "1: 1180.00"
+
+    expect sell(1, 2, "10", "both").status() == 400
+    expect engineer().patch("/trucks/1", `{"later_owners":"keep"}`).status() == 400
   })
 }
 
