@@ -955,6 +955,47 @@ test "however sales, late loads and pay runs are mixed, each load is paid to tha
   })
 }
 
+type Asked = nothing | keep | replace
+data Deal { trucker_id: TruckerId, day: MarchDay, later_owners: Asked }
+type Deals = List<[Deal; 2]> where it.size <= 5
+
+fn Deal.send(self, truck_id: Int = 1) -> Reply {
+  asked: Str? = if @later_owners is :nothing { none } else { @later_owners.name }
+  sell(truck_id, @trucker_id, "0{@day}", asked)
+}
+
+fn Deal.is_among(self, listed: [Audited]) -> Bool {
+  listed.any(owner => owner.trucker_id == @trucker_id and owner.owned_from == "2026-03-0{@day}")
+}
+
+fn Deal.may_remove(self, other: Deal) -> Bool {
+  @day == other.day or (@later_owners is :replace and @day < other.day)
+}
+
+test "whatever sales are made at once, none is lost unless the engineer asked for that" (
+  rounds: Deals,
+) {
+  set_time_limit(2m)
+  with_server(() => {
+    _ = set_up_march_job()
+    add("/truckers", `{"name":"Kamau"}`)
+
+    var standing: List<Deal> = [Deal { trucker_id: 3, day: 5, later_owners: :nothing }]
+    expect standing[0].send().status() == 204
+    for deals in rounds {
+      statuses = tasks.map_index(2, i => deals[i].send().status())
+      made = [0, 1].filter(i => statuses[i] == 204).map(i => deals[i])
+      listed = audited("/trucks", "items.0.owners")
+      standing += made
+      for lost in standing.filter(deal => not deal.is_among(listed)) {
+        expect made.any(deal => deal != lost and deal.may_remove(lost))
+      }
+
+      standing.retain(deal => deal.is_among(listed))
+    }
+  })
+}
+
 // ## Advances
 
 fn advance_body(trucker_id: Int, amount_kes: Str, day: Str) -> Text {
