@@ -24,6 +24,7 @@
     its worth, and anyone else nothing.
 13. What a trucker still owes counts each of their open debts once, and nobody else's.
 14. A preview and the pay run that directly follows it agree on what each trucker still owes.
+15. A change of owner never removes a later one unless the engineer asks for that.
 
 ## Other rules
 - Days are Kenya's (UTC+3). The day that a truck left decides its pit, rate and owner. The day that
@@ -74,7 +75,8 @@
 - A sheet's `owing_kes` is what was left when it was issued. Later advances, cancellations,
   corrections and sheets only change the figure in `GET /truckers`.
 - To undo a sale, give the truck back to the seller from the same day. They are then listed twice
-  among its `owners`. A truck's first owner stays first, but can be replaced from any early day.
+  among its `owners`, and the second counts as a change of owner. A truck's first owner stays first,
+  but can be replaced from any early day.
 - A sheet keeps the figures, plates and names that it was issued with. A paid paper can't be voided,
   nor its hand pair removed. A stretch can't be moved off a paid load, or its order cut so far
   that the paid loads would fill it without their largest.

@@ -107,7 +107,7 @@ the road, and a pit's is where its track joins it. A field marked `?` is optiona
 | `GET, POST /authorizations`, `POST /authorizations/:id/withdraw` | `pit_id`, `stretch_id`, `first_day`, `last_day`, `reason` |
 | `GET, POST /stretches`, `PATCH /stretches/:id` | `name`, `from_m`, `to_m`, `ordered_m3` |
 | `GET, POST /truckers`, `PATCH /truckers/:id` | `name`. The list also gives `owing_kes` |
-| `GET, POST /trucks`, `PATCH /trucks/:id` | `plate`, `trucker_id`, `capacity_m3`. To patch `trucker_id`, also `owned_from` |
+| `GET, POST /trucks`, `PATCH /trucks/:id` | `plate`, `trucker_id`, `capacity_m3`. To patch `trucker_id`, also `owned_from`, `later_owners?` |
 | `GET /rates`, `PUT, DELETE /rates/:first_day` | `per_load_kes`, `per_km_kes` |
 | `GET, POST /accounts`, `POST, DELETE /accounts/:id/token` | `name`, `role` |
 
@@ -121,9 +121,11 @@ entered later, they are reported as `overlapping_trip` and the hand pair's load 
 pair, or void papers until it blocks none.
 
 A truck's new owner has it from the day `owned_from`, which may be past or future, and replaces any
-change of owner dated that day or later. `GET /trucks` gives each truck's `owners`, oldest first,
-and its `trucker_id` there is the last of them. An unpaid load is owed to whoever owned its truck on
-the day that it left the pit, who is its `truck.trucker_id` in `GET /loads`.
+change of owner dated that day. If the truck has one dated later, the whole patch is refused as
+`has_later_owners`, with the earliest such day, unless `later_owners` says to `keep` or `replace`
+them. `GET /trucks` gives each truck's `owners`, oldest first, and its `trucker_id` there is the
+last of them. An unpaid load is owed to whoever owned its truck on the day that it left the pit, who
+is its `truck.trucker_id` in `GET /loads`.
 
 An adjustment is an `advance`, a `correction` or a `refund`. Its `amount_kes` is positive for a
 credit to the trucker and negative for a debt, and `open_kes` is the part still to be settled. A

@@ -95,8 +95,18 @@ fn add_truck(engineer: Engineer, edit tx: Tx, new: NewTruck) -> Created<Added> {
     """))
 }
 
-data TruckChanges { plate: Plate?, capacity_m3: Capacity?, trucker_id: Int?, owned_from: Date? }
-  where (trucker_id is none) == (owned_from is none), "trucker_id and owned_from go together"
+// What a change of owner does with those that are dated after it.
+type LaterOwners = keep | replace
+
+data TruckChanges {
+  plate: Plate?,
+  capacity_m3: Capacity?,
+  trucker_id: Int?,
+  owned_from: Date?,
+  later_owners: LaterOwners?,
+}
+  where (trucker_id is none) == (owned_from is none), "trucker_id and owned_from go together",
+    later_owners is none or trucker_id is not none, "later_owners needs trucker_id"
 
 TruckChanges is Json { null_is_none = false }
 
@@ -111,8 +121,34 @@ fn change_truck(engineer: Engineer, edit tx: Tx, id: Int, body: http.Later<Truck
   tx.save(trucks, truck, StoredTruck { id, plate, plate_key: plates.key(plate), capacity_m3 })
 
   if changes.trucker_id is some(trucker_id) and changes.owned_from is some(owned_from) {
-    sales = access.sales(engineer)
-    tx.execute("delete from {sales} where truck_id = {id} and owned_from >= {owned_from}")
-    tx.insert(sales, Sale { truck_id: id, trucker_id, owned_from })
+    add_sale(engineer, edit tx, Sale { truck_id: id, trucker_id, owned_from }, changes.later_owners)
   }
 }
+
+fn add_sale(engineer: Engineer, edit tx: Tx, sale: Sale, later_owners: LaterOwners?) {
+  sales = access.sales(engineer)
+  later = sales.where("truck_id = {sale.truck_id} and owned_from > {sale.owned_from}")
+  match later_owners {
+    some(:keep) => {}
+    some(:replace) => tx.execute("delete from {later}")
+    none => if tx.one<Date>("select owned_from from {later} order by 1 limit 1") is some(day) {
+      fail error.conflict(
+        "that truck has a later owner from {spelled(day)}, so later_owners must be keep or replace",
+        code: "has_later_owners",
+      )
+    }
+  }
+
+  tx.execute("""
+    delete from {sales} where truck_id = {sale.truck_id} and owned_from = {sale.owned_from}
+    """)
+  tx.insert(sales, sale)
+}
+
+// An error's message can't have a Date or any text in it, only numbers.
+fn spelled(day: Date) -> error.Sentence {
+  year: error.Sentence = "{two_digits(day.year / 100)}{two_digits(day.year % 100)}"
+  "{year}-{two_digits(day.month)}-{two_digits(day.day)}"
+}
+
+fn two_digits(number: Int) -> error.Sentence { "{number / 10}{number % 10}" }

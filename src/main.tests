@@ -812,7 +812,7 @@ test "a load is owed to whoever owned its truck on the day that it left the pit"
   })
 }
 
-test "a change of owner needs its day, and replaces any from that day on" {
+test "a change of owner needs its day, and can replace any from that day on" {
   with_server(() => {
     set_up_sold_truck()
     before = engineer().get("/trucks").body
@@ -822,13 +822,15 @@ test "a change of owner needs its day, and replaces any from that day on" {
       (`{"trucker_id":1,"owned_from":null,"capacity_m3":9}`, 400),
       (`{"trucker_id":null}`, 400),
       (`{"trucker_id":1,"owned_from":"0000-01-01"}`, 400),
-      (`{"trucker_id":9,"owned_from":"2026-03-03","capacity_m3":9}`, 409),
+      (`{"trucker_id":1,"owned_from":"2026-03-03","later_owners":null}`, 400),
+      (`{"capacity_m3":9,"later_owners":"replace"}`, 400),
+      (`{"trucker_id":9,"owned_from":"2026-03-03","capacity_m3":9,"later_owners":"replace"}`, 409),
     ] {
       expect engineer().patch("/trucks/1", patch).status() == status
       expect engineer().get("/trucks").body == before
     }
 
-    expect sell(9, 2, "03").status() == 404 and sell(1, 2, "03").status() == 204
+    expect sell(9, 2, "03").status() == 404 and sell(1, 2, "03", "replace").status() == 204
     expect owners() == `[{"trucker_id":1},{"trucker_id":2,"owned_from":"2026-03-03"}]`
     expect pay_through("04") == "1: 1180.00, 2: 2360.00"
   })
@@ -852,6 +854,7 @@ test "a sale that is dated before another is refused, unless the later one is to
     expect engineer().get("/trucks").body == before
 
     expect sell(1, 2, "10", "keep").status() == 204 and column("/trucks", "trucker_id") == "3,2"
+    expect sell(1, 2, "09").contains("2026-03-10") and sell(2, 1, "09").status() == 204
     expect owners()
       == `[{"trucker_id":1},{"trucker_id":2,"owned_from":"2026-03-10"},`
         + `{"trucker_id":3,"owned_from":"2026-03-20"}]`
@@ -889,7 +892,7 @@ test "when a truck is sold twice at once, one sale comes after the other" {
   with_server(() => {
     _ = set_up_march_job()
     add("/truckers", `{"name":"Kamau"}`)
-    statuses = tasks.map_index(2, i => sell(1, i + 2, ["03", second_day][i]).status())
+    statuses = tasks.map_index(2, i => sell(1, i + 2, ["03", second_day][i], "replace").status())
     expect statuses == [204, 204]
 
     // Wanjiru's sale is dated no later than Kamau's, so it replaces his if it comes second.
@@ -902,7 +905,15 @@ test "when a truck is sold twice at once, one sale comes after the other" {
 
 type MarchDay = Int where 2 <= it <= 6
 type TruckerId = Int where 1 <= it <= 3
-type Dealing = sell(TruckId, TruckerId, MarchDay) | haul(TruckId, MarchDay, Bool) | pay(MarchDay)
+type Asked = nothing | keep | replace
+data Deal { trucker_id: TruckerId, day: MarchDay, later_owners: Asked }
+
+fn Deal.send(self, truck_id: Int = 1) -> Reply {
+  asked: Str? = if @later_owners is :nothing { none } else { @later_owners.name }
+  sell(truck_id, @trucker_id, "0{@day}", asked)
+}
+
+type Dealing = sell(TruckId, Deal) | haul(TruckId, MarchDay, Bool) | pay(MarchDay)
 type Dealings = List<Dealing> where it.size <= 8
 
 test "however sales, late loads and pay runs are mixed, each load is paid to that day's owner" (
@@ -913,13 +924,26 @@ test "however sales, late loads and pay runs are mixed, each load is paid to tha
     clerks = set_up_march_job()
     add("/truckers", `{"name":"Kamau"}`)
 
-    // Each truck's owner on each day, and the truck and day of each unpaid ticket.
-    var owner_on = [[1; 7], [2; 7]], unpaid = Map<Int, (Int, Int)>()
+    // Each truck's owner on each day, the days on which it was sold, and the truck and day of each
+    // unpaid ticket.
+    var owner_on = [[1; 7], [2; 7]], is_sold_on = [[false; 7]; 2], unpaid = Map<Int, (Int, Int)>()
     for dealing in dealings + [Dealing.pay(6)] {
       match dealing {
-        :sell(truck_id, trucker_id, from) => {
-          expect sell(truck_id, trucker_id, from.zero_pad(2)).status() == 204
-          for day in from..=6 { owner_on[truck_id - 1][day] = trucker_id }
+        :sell(truck_id, deal) => {
+          reply = deal.send(truck_id)
+          next_sale =
+            [3, 4, 5, 6].first_where(day => day > deal.day and is_sold_on[truck_id - 1][day])
+          if deal.later_owners is :nothing and next_sale is some(day) {
+            expect conflict_of(reply) == "has_later_owners" and reply.contains("2026-03-0{day}")
+            continue
+          }
+
+          expect reply.status() == 204
+          until = if deal.later_owners is :keep { next_sale else 7 } else { 7 }
+          for day in deal.day..until {
+            owner_on[truck_id - 1][day] = deal.trucker_id
+            is_sold_on[truck_id - 1][day] = day == deal.day
+          }
         }
         :haul(truck_id, day, is_at_night) => {
           // One load is tipped on the next day, and the other leaves on the day before by UTC.
@@ -955,14 +979,7 @@ test "however sales, late loads and pay runs are mixed, each load is paid to tha
   })
 }
 
-type Asked = nothing | keep | replace
-data Deal { trucker_id: TruckerId, day: MarchDay, later_owners: Asked }
 type Deals = List<[Deal; 2]> where it.size <= 5
-
-fn Deal.send(self, truck_id: Int = 1) -> Reply {
-  asked: Str? = if @later_owners is :nothing { none } else { @later_owners.name }
-  sell(truck_id, @trucker_id, "0{@day}", asked)
-}
 
 fn Deal.is_among(self, listed: [Audited]) -> Bool {
   listed.any(owner => owner.trucker_id == @trucker_id and owner.owned_from == "2026-03-0{@day}")
@@ -984,6 +1001,7 @@ test "whatever sales are made at once, none is lost unless the engineer asked fo
     expect standing[0].send().status() == 204
     for deals in rounds {
       statuses = tasks.map_index(2, i => deals[i].send().status())
+      expect statuses.all(status => status is 204 | 409)
       made = [0, 1].filter(i => statuses[i] == 204).map(i => deals[i])
       listed = audited("/trucks", "items.0.owners")
       standing += made
@@ -1640,7 +1658,7 @@ fn make(change: Change) {
     :advance(trucker_id, hundreds, day) => advance(trucker_id, hundreds * 100, "0{day}")
     :cancel(id) => expect cancel(id).status() is 204 | 404 | 409
     :rate(hundreds, day) => set_rate("2026-03-0{day}", hundreds * 100, 85)
-    :sell(trucker_id, day) => expect sell(1, trucker_id, "0{day}").status() == 204
+    :sell(trucker_id, day) => expect sell(1, trucker_id, "0{day}", "replace").status() == 204
     :correct(day) => expect correct("02", "0{day}").status() is 201 | 409
     :pay(day) => {
       run = engineer().post("/sheets", json.object().put("through", "2026-03-0{day}").finish())
