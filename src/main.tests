@@ -1435,6 +1435,88 @@ test "a correction needs both of its days in order, and only an engineer may use
   })
 }
 
+// ## Amendments
+
+fn amend(receipt_id: Int, chainage_m: Int) -> Reply {
+  body = json.object().put("receipt_id", receipt_id).put("chainage_m", chainage_m)
+  engineer().post("/amendments", body.put("reason", "Mistyped").finish())
+}
+
+// Each correction's amount, and the distance behind it.
+fn repriced(reply: Reply) -> Text { rows_in(reply, "items", ["amount_kes", "distance_m"]) }
+
+test "a paid receipt's chainage is amended, and the money moves when its day is corrected" {
+  with_server(() => {
+    clerks = set_up_march_job()
+    clerks.haul("1", "KDA 123B", "02T08:00", "02T08:20", 16_000)
+    expect pay_through("02") == "1: 2030.00"
+    views = ["/sheets/1", "/sheets/1/csv", "/receipts", "/reports/gravel-needed"]
+    issued = views.map(path => engineer().get(path).body)
+
+    amended = amend(1, 6000)
+    expect amended.status() == 201 and amended.int_at("id") == 1
+    expect balances() == "" and conflict_of(issue_sheets()) == "nothing_due"
+    expect repriced(correct("02", "02")) == "-850.00 8000"
+    expect conflict_of(correct("02", "02")) == "nothing_due"
+    expect views.map(path => engineer().get(path).body) == issued
+
+    clerks.haul_at("03T08")
+    expect pay_through("03") == "1: 330.00"
+  })
+}
+
+test "the latest amendment counts, and all are listed in pages, oldest first" {
+  with_server(() => {
+    _ = set_up_paid_loads(["02"])
+    expect amend(1, 16_000).status() == 201 and amend(1, 15_000).status() == 201
+    expect repriced(correct("02", "02")) == "765.00 17000"
+    expect amend(1, 6000).status() == 201 and repriced(correct("02", "02")) == "-765.00 8000"
+
+    listed = engineer().get("/amendments")
+    expect rows_in(listed, "items", ["chainage_m", "made_by"]) == "16000 1,15000 1,6000 1"
+    expect listed.json_at("items.0")
+      == `{"id":1,"receipt_id":1,"chainage_m":16000,"reason":"Mistyped","made_by":1}`
+    next = engineer().get("/amendments?limit=2").text_at("next")
+    expect column("/amendments?after={next}", "id") == "3"
+  })
+}
+
+test "only an engineer amends, only a paid receipt, and only within its stretch as that lies now" {
+  with_server(() => {
+    clerks = set_up_paid_loads(["02"])
+    clerks.haul_at("03T08")
+    add("/stretches", `{"name":"Shule","from_m":20000,"to_m":21000,"ordered_m3":10}`)
+    for outside in [20_000, 4999] { expect conflict_of(amend(1, outside)) == "other_stretch" }
+    for unpaid in [2, 99] { expect conflict_of(amend(unpaid, 6000)) == "not_paid" }
+
+    body = `{"receipt_id":1,"chainage_m":7000,"reason":"Mistyped"}`
+    expect engineer().post("/amendments", body.replace("Mistyped", " ")).status() == 400
+    for clerk in [clerks.pit, clerks.road] {
+      expect clerk.get("/amendments").status() == 403
+      expect clerk.post("/amendments", body).status() == 403
+    }
+
+    expect column("/amendments", "id") == ""
+    expect engineer().patch("/stretches/1", `{"from_m":4999,"to_m":7000}`).status() == 204
+    expect conflict_of(amend(1, 7000)) == "other_stretch"
+    expect amend(1, 4999).status() == 201 and amend(1, 6999).status() == 201
+  })
+}
+
+fn add_mawe() {
+  add("/pits", `{"name":"Mawe","chainage_m":20000,"track_m":0,"approved_from":"2026-03-02"}`)
+}
+
+test "an amendment can change a load's nearest pit" {
+  with_server(() => {
+    clerks = set_up_march_job()
+    add_mawe()
+    clerks.haul_at("02T08")
+    expect pay_through("02") == "1: 1180.00" and amend(1, 16_000).status() == 201
+    expect repriced(preview_corrections("02", "02")) == "-340.00 4000"
+  })
+}
+
 // ## What a trucker still owes
 
 // What each trucker owes now.
