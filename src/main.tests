@@ -1517,6 +1517,63 @@ test "an amendment can change a load's nearest pit" {
   })
 }
 
+type Kilometre = Int where 5 <= it <= 19
+type LoadId = Int where 1 <= it <= 2
+type Mending = amend(LoadId, Kilometre) | correct(LoadId) | pay
+type Mendings = List<Mending> where it.size <= 6
+
+// What the first trucker has been given so far, on sheets or in open adjustments.
+fn given_kes() -> Shillings {
+  audited("/sheets").sum(sheet => sheet.total_kes)
+    + audited("/adjustments").sum(each => each.open_kes)
+}
+
+// What a load that is tipped there earns, from the nearer of Kambi and Mawe.
+fn worth_at(km: Int) -> Shillings { Shillings(1) * (500 + 85 * min(km + 2, 20 - km)) }
+
+test "however chainages are mistyped, a load earns its worth once it is amended and corrected" (
+  typed: [Kilometre; 2],
+  mendings: Mendings,
+) {
+  set_time_limit(2m)
+  with_server(() => {
+    clerks = set_up_march_job()
+    add_mawe()
+
+    // The first load is of the 2nd, and the second of the 3rd. No receipt has its ticket's id.
+    for day in ["03", "02"] {
+      expect clerks.ticket(day, "KDA 123B", "{day}T08:00").status() == 201
+    }
+
+    for at, day in ["02", "03"] {
+      expect clerks.receipt(day, "KDA 123B", "{day}T08:40", typed[at] * 1000).status() == 201
+    }
+
+    expect issue_sheets().status() == 201
+    views = ["/sheets/1", "/sheets/1/csv", "/receipts", "/reports/gravel-needed"]
+    issued = views.map(path => engineer().get(path).body)
+
+    var tipped_at = typed, paid_for = typed
+    for mending in mendings + [Mending.correct(1), :correct(2)] {
+      match mending {
+        :amend(id, km) => {
+          expect amend(id, km * 1000).status() == 201
+          tipped_at[id - 1] = km
+        }
+        :correct(id) => {
+          expect correct("0{id + 1}", "0{id + 1}").status() is 201 | 409
+          paid_for[id - 1] = tipped_at[id - 1]
+        }
+        :pay => expect issue_sheets().status() is 201 | 409
+      }
+
+      expect given_kes() == paid_for.sum(km => worth_at(km))
+    }
+
+    expect views.map(path => engineer().get(path).body) == issued
+  })
+}
+
 // ## What a trucker still owes
 
 // What each trucker owes now.
