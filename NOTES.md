@@ -1,9 +1,7 @@
 # Notes
 
 ## Open questions for the owner
-- Should a sheet that was issued before sheets had `owing_kes` gain one? For now it has none, and
-  its CSV prints as it did, because of rule 6. Nor could the figure always be worked out again,
-  since a cancellation has no date. `GET /truckers` gives what that trucker owes today.
+None.
 
 ## Rules that must always hold
 1. A load is paid only with one pit ticket and one roadside receipt, and neither is used again.
