@@ -1,7 +1,9 @@
 # Notes
 
 ## Open questions for the owner
-None.
+- Should a stretch be kept from moving off an amended chainage? For now only the receipt's own
+  chainage holds it, even if that was mistyped. An amendment is checked against the stretch when it
+  is made, and corrections go on using it if the stretch is moved afterward.
 
 ## Rules that must always hold
 1. A load is paid only with one pit ticket and one roadside receipt, and neither is used again.
@@ -23,6 +25,7 @@ None.
 13. What a trucker still owes counts each of their open debts once, and nobody else's.
 14. A preview and the pay run that directly follows it agree on what each trucker still owes.
 15. A change of owner never removes a later one unless the engineer asks for that.
+16. No amendment changes an issued sheet, or pays anything until the engineer corrects its day.
 
 ## Other rules
 - Days are Kenya's (UTC+3). The day that a truck left decides its pit, rate and owner. The day that
@@ -69,6 +72,7 @@ None.
 - A paid load is only repriced when the engineer asks. A correction goes by the records as they are
   then, and a later change to them doesn't stop a pay run from settling it.
 - A correction that takes a load away from a trucker shows the figures of the load's worth too.
+- An amendment can't be changed or removed. To undo one, amend the receipt to its own chainage.
 - A refund has the reason that its advance was cancelled for.
 - A sheet's `owing_kes` is what was left when it was issued. Later advances, cancellations,
   corrections and sheets only change the figure in `GET /truckers`.

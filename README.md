@@ -58,8 +58,8 @@ go to the buyer. Sheets that were issued without `owing_kes` stay as they are, a
   pair can't be seen to block it.
 - **Enter a truck's sale before paying for the days after it.** A correction still pays the buyer,
   but only recovers from what the seller earns later.
-- **Correct the paid days after you backdate a change,** and again if you undo it. Nothing tells you
-  that a correction is due, but its preview can cover the whole job.
+- **Correct the paid days after you backdate a change or amend a receipt,** and again if you undo
+  it. Nothing tells you that a correction is due, but its preview can cover the whole job.
 - **When an engineer leaves, revoke their token and replace every token that they made.** Those
   outlast their own. The service doesn't record who made a token, so if in doubt, replace them all.
 
@@ -75,6 +75,8 @@ go to the buyer. Sheets that were issued without `owing_kes` stay as they are, a
 - A database holds one road. A truck's trips on another job aren't seen.
 - Where the first release paid one paper twice, under two spellings of its serial, both lines are
   corrected like any others. So both get any back pay.
+- An amendment can't move a load to another stretch. A chainage that isn't on the one that the load
+  was paid against, as that lies now, is refused as `other_stretch`.
 - A debt stays open until a sheet recovers it. Only an advance can be cancelled.
 - A pay run holds every open adjustment in its 1 GiB of memory. 50,000 with the longest possible
   reason took 700 MB, so settle one whole season's corrections before you make another's.
@@ -100,6 +102,7 @@ the road, and a pit's is where its track joins it. A field marked `?` is optiona
 | `POST /advances/:id/cancel` | `reason`. What sheets recovered of it becomes a `refund` |
 | `GET /corrections/preview?from=DAY&through=DAY` | What correcting those days would add |
 | `POST /corrections` | `from`, `through`, `reason`, `expected_total_kes?` |
+| `GET, POST /amendments` | `receipt_id`, `chainage_m`, `reason`. Listed oldest first, with `made_by` |
 | `GET /reports/never-arrived`, `/reports/unpaired-receipts` | Unpaired papers, by `?from`, `through` |
 | `GET /reports/gravel-needed` | Stretches whose orders aren't filled |
 | `GET, POST /pits`, `PATCH /pits/:id` | `name`, `chainage_m`, `track_m`, `approved_from?` |
@@ -137,6 +140,11 @@ they were paid, whatever the order. That day's owner is brought to its worth, an
 nothing. Each correction has the `ticket_id`, `ticket_serial`, `distance_m`, `per_load_kes` and
 `per_km_kes` behind it. A load that would now be `pit_not_authorized` or `no_rate` is left as it is,
 and listed as `held`.
+
+An amendment puts right the chainage of a paid receipt, and any other receipt gets `not_paid`. It
+moves no money itself. From then on, corrections work out the load's worth, including its nearest
+pit, from its latest amendment's chainage. Travel times aren't checked again, and the receipt, the
+trip and the stretch's gravel stay as they were.
 
 A trucker with a due load or an open credit gets a sheet. It pays their loads (`loads_kes`) and
 credits, and from that sum recovers their debts in order of id, leaving `total_kes`. An advance

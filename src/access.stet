@@ -172,3 +172,7 @@ pub fn portions(_: Engineer) -> Editable<Portions> { Portions.rows() }
 pub type Cancellations {}
 Cancellations is tables.Shared { name = "cancellation" }
 pub fn cancellations(_: Engineer) -> Editable<Cancellations> { Cancellations.rows() }
+
+pub type Amendments {}
+Amendments is tables.Shared { name = "amendment" }
+pub fn amendments(_: Engineer) -> Editable<Amendments> { Amendments.rows() }

@@ -30,7 +30,10 @@ pub fn fetch_paid(engineer: Engineer, edit tx: Tx) -> PaidBooks {
     terms: terms(engineer, edit tx),
     trucks: trucks(engineer, edit tx),
     loads: tx.all<PaidLoad>("""
-      select ticket_id, serial as ticket_serial, pit_id, left_at, truck_id, stretch_id, chainage_m
+      select ticket_id, serial as ticket_serial, pit_id, left_at, truck_id, stretch_id, coalesce((
+        select amendment.chainage_m from {access.amendments(engineer)}
+        where amendment.receipt_id = paid_load.receipt_id order by amendment.id desc limit 1
+        ), paid_load.chainage_m) as chainage_m
       from {paid_loads} join {access.tickets(engineer)} on ticket.id = ticket_id
       """),
     shares: tx.all<Share>("""

@@ -494,5 +494,24 @@ pub Migrations is db.Schema {
       "keep_owing_on_sheets",
       "alter table sheet add column owing_kes numeric(18, 2) check (owing_kes >= 0)",
     ).block_rollback(),
+    // An older build would correct an amended load back to its receipt's chainage.
+    db.step(
+      "create_amendment",
+      """
+        create table amendment (
+          id bigserial primary key,
+          receipt_id bigint not null references paid_load (receipt_id),
+          chainage_m integer not null check (chainage_m >= 0),
+          reason text not null,
+          made_by bigint not null,
+          made_as text not null default 'engineer' check (made_as = 'engineer'),
+          made_at timestamptz not null default now(),
+          constraint amendment_is_by_engineer
+            foreign key (made_by, made_as) references account (id, role));
+        create index amendment_by_receipt on amendment (receipt_id, id)
+        """,
+    ).block_rollback(),
+    db_rules.on_update("amendment_is_final", "amendment", "false"),
+    db_rules.on_delete("amendment_is_kept", "amendment", "false"),
   ]
 }

@@ -11,6 +11,7 @@ import server/http
 import ./access { Bearer, Role }
 import ./accounts
 import ./adjustments
+import ./amendments
 import ./api
 import ./corrections
 import ./database
@@ -32,6 +33,7 @@ fn add_routes(edit router: http.Router<Bearer>) {
   rates.add_routes(edit router)
   papers.add_routes(edit router)
   adjustments.add_routes(edit router)
+  amendments.add_routes(edit router)
   router.health("/healthz", () => true)
 
   // These pair every unpaid paper or reprice every paid load, and there may be a whole season's.

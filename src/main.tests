@@ -1517,6 +1517,41 @@ test "an amendment can change a load's nearest pit" {
   })
 }
 
+test "the database itself keeps an amendment as an engineer made it, for a paid receipt" {
+  with_server(() => {
+    set_up_paid_loads(["02"]).haul_at("03T08")
+    expect amend(1, 7000).status() == 201
+    expect refusal_of("update amendment set chainage_m = 8000").contains("amendment_is_final")
+    expect refusal_of("delete from amendment").contains("amendment_is_kept")
+    for (receipt_id, made_by, rule) in [(1, 3, "is_by_engineer"), (2, 1, "receipt_id_fkey")] {
+      expect refusal_of("""
+        insert into amendment (receipt_id, chainage_m, reason, made_by)
+        values ({receipt_id}, 8000, 'Mistyped', {made_by})
+        """)
+        .contains(rule)
+    }
+  })
+}
+
+test "when a load is amended twice during a correction, the one that is listed last counts" {
+  delay = each(0..6) * 700ms
+  with_server(() => {
+    _ = set_up_paid_loads(["02"])
+    set_rate("2026-03-02", 600, 85)
+    set_peer("sql", :slow(250ms))
+    statuses = tasks.map_index(3, i => {
+      if i == 0 { return correct("02", "02").status() }
+      wait(delay)
+      amend(1, 6000 + i * 1000).status()
+    })
+
+    expect statuses == [201, 201, 201]
+    _ = correct("02", "02")
+    expect "{column("/amendments", "chainage_m")}: {given_kes()}" is "7000,8000: 1450.00"
+      | "8000,7000: 1365.00"
+  })
+}
+
 type Kilometre = Int where 5 <= it <= 19
 type LoadId = Int where 1 <= it <= 2
 type Mending = amend(LoadId, Kilometre) | correct(LoadId) | pay
@@ -2271,11 +2306,13 @@ test "a truck from before an upgrade has its owner alone, who is owed for its lo
   })
 }
 
-test "a load that was paid before an upgrade can be corrected" {
+test "a load that was paid before an upgrade can be corrected and amended" {
   after_upgrade(() => {
     set_up_terms()
     set_rate("2027-02-01", 600, 85)
     expect corrections_in(engineer().post("/corrections", any_day)) == "2 1 100.00,3 1 100.00"
+    expect amend(3, 17_000).status() == 201
+    expect corrections_in(engineer().post("/corrections", any_day)) == "3 1 85.00"
   })
 }
 
@@ -2351,6 +2388,13 @@ fn set_up_crew(name: Str) -> Customer {
   (pit, road) = (add_account("{name}-pit", :pit_clerk), add_account("{name}-road", :road_clerk))
   (lead, sale) = (add_account(name, :engineer), `{"trucker_id":1,"owned_from":"2027-02-20"}`)
   expect lead.patch("/trucks/2", sale).status() == 204
+  amendment = `{"receipt_id":1,"chainage_m":18000,"reason":"Mistyped"}`
+  expect lead.post("/amendments", amendment).status() == 201
+  ticket_id = Clerks { pit, road }.ticket(name, "smudged", "12T08:00").int_at("id")
+  expect lead.post("/tickets/{ticket_id}/void", `{"reason":"Miscopied"}`).status() == 204
+  from_m = 1000 * Int(name[0])  // Each crew's stretch is clear of the others.
+  stretch = json.object().put("name", name).put("from_m", from_m).put("to_m", from_m + 500)
+  expect lead.post("/stretches", stretch.put("ordered_m3", 10).finish()).status() == 201
   Customer {
     people: [lead, pit, road],
     refused: [

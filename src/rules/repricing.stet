@@ -9,7 +9,7 @@ import ./plates { Truck }
 import ./travel
 import ./units { Kes, Metres }
 
-// What stays as it was paid. `pit_id` is the ticket's.
+// A load as it was paid, but with its latest amendment's chainage. `pit_id` is the ticket's.
 pub data PaidLoad is Row {
   ticket_id: Int,
   ticket_serial: Text,
