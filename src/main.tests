@@ -7,7 +7,9 @@ import sql
 import tasks
 import server/access_test { Customer }
 import server/db { Schema }
-import server/scenarios { Reply, TestClient, anonymous, as_user, kill, set_peer, start, wait }
+import server/scenarios {
+  Reply, TestClient, anonymous, as_user, kill, move_clock, set_peer, start, wait,
+}
 import server/test_db
 import server/two_worlds
 
@@ -1069,6 +1071,28 @@ test "the database itself keeps an adjustment as an engineer made it" {
       values (1, 'refund', 'Gift', 500, 2)
       """)
       .contains("adjustment_is_by_engineer")
+  })
+}
+
+fn send_advance(sender: TestClient, key: Str, amount_kes: Int) -> Reply {
+  sender.with_header("idempotency-key", key)
+    .post("/advances", advance_body(1, "{amount_kes}", "02"))
+}
+
+test "an advance that is resent under its key is made once, however late" {
+  with_server(() => {
+    clerks = set_up_march_job()
+    for delay in [0s, 25h, 365 * 24h] {
+      move_clock(delay)
+      if delay > 25h { start([]) }
+      reply = send_advance(engineer(), "fuel-17", 500)
+      expect reply.status() == 201 and reply.body == `{"id":1}`
+    }
+
+    expect conflict_of(send_advance(engineer(), "fuel-17", 600)) == "key_reused"
+    clerks.haul_at("02T08")
+    expect pay_through("02") == "1: 680.00"
+    expect send_advance(engineer(), "fuel-18", 500).int_at("id") == 2 and owing() == "500.00,0.00"
   })
 }
 
