@@ -1096,6 +1096,65 @@ test "an advance that is resent under its key is made once, however late" {
   })
 }
 
+table Lateness | hours: Int {
+  at_once      | 0
+  overnight    | 13
+  next_day     | 25
+  next_year    | 8760
+}
+
+type Sender = Int where 0 <= it <= 1
+type Fuel = Int where 500 <= it <= 501
+data Sending { lateness: Lateness, sender: Sender, amount_kes: Fuel, is_cancelled: Bool }
+type Sendings = List<Sending> where 2 <= it.size <= 6
+
+test "whatever advances an account sends under a key, and however late, it makes just the first" (
+  sendings: Sendings,
+) {
+  set_time_limit(2m)
+  with_server(() => {
+    _ = set_up_march_job()
+    senders = [engineer(), add_account("wanjiru", :engineer)]
+
+    // The amount and the reply of each sender's first advance.
+    var firsts = Map<Int, (Int, Text)>()
+    for Sending { lateness, sender, amount_kes, is_cancelled } in sendings {
+      move_clock(lateness.hours * 1h)
+      for reply in tasks.map_index(2, _ => send_advance(senders[sender], "fuel", amount_kes)) {
+        (first_kes, first_reply) = firsts.get_or_insert(sender, (amount_kes, reply.body))
+        if amount_kes == first_kes {
+          expect reply.status() == 201 and reply.body == first_reply
+          if is_cancelled { expect cancel(reply.int_at("id")).status() is 204 | 409 }
+        } else {
+          expect conflict_of(reply) == "key_reused"
+        }
+      }
+
+      expect audited("/adjustments").size == firsts.size
+    }
+  })
+}
+
+test "an advance keeps its key after another write has used it, and however it is spelled" {
+  with_server(() => {
+    _ = set_up_march_job()
+    (sender, usual) = (engineer().with_header("idempotency-key", "k"), advance_body(1, "500", "02"))
+    expect sender.post("/advances", usual).int_at("id") == 1
+    expect conflict_of(sender.post("/truckers", `{"name":"Kamau"}`)) == "key_reused"
+    move_clock(25h)
+    expect sender.post("/advances", usual.replace("500", " 500.00")).int_at("id") == 1
+    expect sender.post("/advances", usual).int_at("id") == 1
+    expect sender.post("/truckers", `{"name":"Kamau"}`).status() == 201
+    expect sender.post("/advances", usual).int_at("id") == 1
+
+    for (part, other) in [(":1", ":2"), ("-02", "-03"), ("Fuel", "fuel"), ("500", "500.01")] {
+      expect conflict_of(sender.post("/advances", usual.replace(part, other))) == "key_reused"
+    }
+
+    expect column("/adjustments", "id") == "1"
+  })
+}
+
 // ## Settling adjustments
 
 const portion_fields: [Str] = ["id", "settled_kes", "carried_kes"]
