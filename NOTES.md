@@ -26,6 +26,7 @@
 14. A preview and the pay run that directly follows it agree on what each trucker still owes.
 15. A change of owner never removes a later one unless the engineer asks for that.
 16. No amendment changes an issued sheet, or pays anything until the engineer corrects its day.
+17. One account's key never makes two advances.
 
 ## Other rules
 - Days are Kenya's (UTC+3). The day that a truck left decides its pit, rate and owner. The day that
@@ -73,6 +74,8 @@
   then, and a later change to them doesn't stop a pay run from settling it.
 - A correction that takes a load away from a trucker shows the figures of the load's worth too.
 - An amendment can't be changed or removed. To undo one, amend the receipt to its own chainage.
+- Two advances under one key are the same if their trucker, day, reason and amount are, however the
+  JSON is written. An advance that is refused doesn't use up its key.
 - A refund has the reason that its advance was cancelled for.
 - A sheet's `owing_kes` is what was left when it was issued. Later advances, cancellations,
   corrections and sheets only change the figure in `GET /truckers`.

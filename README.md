@@ -159,9 +159,14 @@ as it is now. Each sheet gives what was left after its own recoveries, and each 
 what would be left. If that is above 0, the CSV ends with a row after the total, which has
 `Still owing` under Trucker and the amount under Left.
 
-Lists of stored rows come in pages: pass a reply's `next` as `?after`. A write that is repeated with
-the same `Idempotency-Key` header is done once, except for making a token. If its reply was over
-1 MiB, as it is with thousands of adjustments, the repeat gets 409 `already_done` in its place.
+Lists of stored rows come in pages: pass a reply's `next` as `?after`.
+
+A write that an account repeats within a day, with the same `Idempotency-Key` header, is done once,
+except for making a token. The repeat gets the first reply, or 409 `already_done` if that was over
+1 MiB, as it is with thousands of adjustments. An advance's key lasts for good. However late it is
+repeated, it gets the first reply and adds nothing, even if the advance has been cancelled, and a
+different advance under that key gets 409 `key_reused`. Keys on other writes last only their one
+day, as do those of advances that were made before the upgrade to this rule.
 
 ## How sure it is
 

@@ -176,3 +176,7 @@ pub fn cancellations(_: Engineer) -> Editable<Cancellations> { Cancellations.row
 pub type Amendments {}
 Amendments is tables.Shared { name = "amendment" }
 pub fn amendments(_: Engineer) -> Editable<Amendments> { Amendments.rows() }
+
+pub type AdvanceKeys {}
+AdvanceKeys is tables.Shared { name = "advance_key" }
+pub fn advance_keys(_: Engineer) -> Editable<AdvanceKeys> { AdvanceKeys.rows() }

@@ -1,9 +1,8 @@
-// The routes that list truckers' credits and debts, and record or cancel advances.
+// The routes that list truckers' credits and debts, and cancel advances.
 import error
 import format { Flat }
 import json { Json }
 import sql { Row }
-import time { Date }
 import server/db { Page, Tx }
 import server/http { Created }
 import server/row
@@ -12,11 +11,9 @@ import ./access { Bearer, Engineer }
 import ./api { Added, Paging, Reason }
 import ./books
 import ./rules/ledger { Balance }
-import ./rules/units { Kes }
 
 pub fn add_routes(edit router: http.Router<Bearer>) {
   router.read("GET /adjustments", list_adjustments)
-  router.change("POST /advances", add_advance)
   router.change("POST /advances/:id/cancel", cancel_advance)
 }
 
@@ -35,18 +32,6 @@ fn list_adjustments(engineer: Engineer, filter: Filter, paging: Paging) -> Page<
   var rows = records(engineer)
   if filter.trucker_id is some(trucker_id) { rows = rows.where("trucker_id = {trucker_id}") }
   db.page<Record>(rows, "id", paging.page())
-}
-
-type Advanced = Kes where 0 < it <= 10_000_000
-data NewAdvance is Json { trucker_id: Int, day: Date, reason: Reason, amount_kes: Advanced }
-
-fn add_advance(engineer: Engineer, edit tx: Tx, new: NewAdvance) -> Created<Added> {
-  api.created(tx.execute_one<Added>("""
-    insert into {access.adjustments(engineer)} (trucker_id, kind, reason, amount_kes, day, made_by)
-    values ({new.trucker_id}, 'advance', {new.reason}, {-Kes(new.amount_kes)}, {new.day},
-      {engineer.id.account_id})
-    returning id
-    """))
 }
 
 data Cancelling is Json { reason: Reason }

@@ -513,5 +513,16 @@ pub Migrations is db.Schema {
     ).block_rollback(),
     db_rules.on_update("amendment_is_final", "amendment", "false"),
     db_rules.on_delete("amendment_is_kept", "amendment", "false"),
+    // An older build would make an advance again, once its key was a day old.
+    db.step(
+      "create_advance_key",
+      """
+        create table advance_key (
+          account_id bigint not null references account,
+          key_hash bytea not null,
+          advance_id bigint not null unique references adjustment,
+          primary key (account_id, key_hash))
+        """,
+    ).block_rollback(),
   ]
 }

@@ -11,6 +11,7 @@ import server/http
 import ./access { Bearer, Role }
 import ./accounts
 import ./adjustments
+import ./advances
 import ./amendments
 import ./api
 import ./corrections
@@ -33,6 +34,7 @@ fn add_routes(edit router: http.Router<Bearer>) {
   rates.add_routes(edit router)
   papers.add_routes(edit router)
   adjustments.add_routes(edit router)
+  advances.add_routes(edit router)
   amendments.add_routes(edit router)
   router.health("/healthz", () => true)
 

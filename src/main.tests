@@ -1148,10 +1148,49 @@ test "an advance keeps its key after another write has used it, and however it i
     expect sender.post("/advances", usual).int_at("id") == 1
 
     for (part, other) in [(":1", ":2"), ("-02", "-03"), ("Fuel", "fuel"), ("500", "500.01")] {
-      expect conflict_of(sender.post("/advances", usual.replace(part, other))) == "key_reused"
+      refusal = sender.post("/advances", usual.replace(part, other))
+      expect conflict_of(refusal) == "key_reused"
+        and refusal.header("x-key-conflict") == "key_reused"
     }
 
     expect column("/adjustments", "id") == "1"
+  })
+}
+
+test "a key is an advance's only once that is made, and may be long" {
+  with_server(() => {
+    _ = set_up_march_job()
+    key = List.filled_by(2000, n => "{n * n}").join("")
+    sender = engineer().with_header("idempotency-key", key)
+    expect sender.post("/advances", advance_body(9, "500", "02")).status() == 409
+    expect sender.post("/truckers", `{"name":"Kamau"}`).status() == 201
+    expect conflict_of(send_advance(engineer(), key, 500)) == "key_reused"
+
+    for _ in 0..2 {
+      move_clock(25h)
+      expect send_advance(engineer(), key, 500).status() == 201 and owing() == "500.00,0.00,0.00"
+    }
+  })
+}
+
+test "an advance that is resent a day after any fault is made once" {
+  set_time_limit(5m)
+  with_server(() => {
+    _ = set_up_march_job()
+    _ = simulate(() => send_advance(engineer(), "fuel", 500))
+    move_clock(25h)
+    expect send_advance(engineer(), "fuel", 500).status() == 201 and owing() == "500.00,0.00"
+  })
+}
+
+test "a key that an older build left with the library alone still lasts its day" {
+  with_server(() => {
+    _ = set_up_march_job()
+    expect send_advance(engineer(), "fuel", 500).int_at("id") == 1
+    expect refusal_of("delete from advance_key") == "it was accepted"
+    move_clock(23h)
+    expect send_advance(engineer(), "fuel", 500).int_at("id") == 1
+    expect conflict_of(send_advance(engineer(), "fuel", 600)) == "key_reused"
   })
 }
 
