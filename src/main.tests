@@ -1203,8 +1203,9 @@ fn portions_on(sheet_id: Int) -> Text {
   rows_in(engineer().get("/sheets/{sheet_id}"), "adjustments", portion_fields)
 }
 
-fn pay_expecting(total_kes: Int, day: Str) -> Reply {
-  body = json.object().put("through", "2026-03-{day}").put("expected_total_kes", total_kes)
+fn pay_expecting(total_kes: Int?, day: Str, loads_kes: Int? = none) -> Reply {
+  var body = json.object().put("through", "2026-03-{day}").put("expected_total_kes", total_kes)
+  if loads_kes is some(expected) { body = body.put("expected_loads_kes", expected) }
   engineer().post("/sheets", body.finish())
 }
 
@@ -1248,6 +1249,25 @@ test "debts are recovered in order of id, and the expected total is what the tru
     issued = pay_expecting(0, "03")
     expect issued.status() == 201 and portions_on(1) == "1 -1000.00 0.00,2 -180.00 -520.00"
     expect rows_in(issued, "items.0.adjustments", portion_fields) == portions_on(1)
+  })
+}
+
+test "a pay run is refused if its loads aren't those that were expected, though its total is" {
+  with_server(() => {
+    clerks = set_up_march_job()
+    advance(1, 5000, "02")
+    clerks.haul_at("02T08")
+    preview = engineer().get("/sheets/preview?through=2026-03-02")
+    expect preview.json_at("total_kes") == "0.00" and preview.json_at("loads_kes") == "1180.00"
+
+    clerks.haul("unseen", "KDA 123B", "02T10:00", "02T10:40", 16_000)
+    for (total_kes, loads_kes) in [(0, 1180), (1, 3210)] {
+      expect conflict_of(pay_expecting(total_kes, "02", loads_kes)) == "total_changed"
+      expect column("/sheets", "id") == ""
+    }
+
+    expect rows_in(pay_expecting(0, "02", 3210), "items", ["loads", "owing_kes"]) == "2 1790.00"
+    expect conflict_of(pay_expecting(1, "02", 3210)) == "nothing_due"
   })
 }
 
