@@ -1271,6 +1271,51 @@ test "a pay run is refused if its loads aren't those that were expected, though 
   })
 }
 
+type Meanwhile = load(TruckId) | advance(TruckId) | void_load | new_rate
+type Meanwhiles = List<Meanwhile> where it.size <= 3
+data Figures is json.Json { total_kes: Shillings, loads_kes: Shillings }
+
+fn previewed() -> Figures {
+  json.decode<Figures>(engineer().get("/sheets/preview?through=2026-03-02").body)
+}
+
+test "whatever happens after a preview, a run is made just if the figures it gives still hold" (
+  is_in_debt: Bool,
+  meanwhiles: Meanwhiles,
+  gives_total: Bool,
+  gives_loads: Bool,
+) {
+  set_time_limit(2m)
+  with_server(() => {
+    clerks = set_up_march_job()
+    for hour in ["02T07", "02T08"] { clerks.haul_at(hour) }
+    if is_in_debt { advance(1, 9000, "02") }
+    seen = previewed()
+
+    for at, meanwhile in meanwhiles {
+      match meanwhile {
+        :load(truck_id) => clerks.haul_at("02T1{at}", ["KDA 123B", "KCX 508J"][truck_id - 1])
+        :advance(trucker_id) => advance(trucker_id, 1180, "02")
+        :void_load => _ = void("/tickets/1")
+        :new_rate => set_rate("2026-03-02", 600, 85)
+      }
+    }
+
+    now = previewed()
+    var body = json.object().put("through", "2026-03-02")
+    if gives_total { body = body.put("expected_total_kes", seen.total_kes) }
+    if gives_loads { body = body.put("expected_loads_kes", seen.loads_kes) }
+    run = engineer().post("/sheets", body.finish())
+
+    if (gives_total and now.total_kes != seen.total_kes)
+        or (gives_loads and now.loads_kes != seen.loads_kes) {
+      expect conflict_of(run) == "total_changed" and column("/sheets", "id") == ""
+    } else {
+      expect run.status() == 201 and json.decode<Figures>(run.body) == now
+    }
+  })
+}
+
 // A sheet's CSV, without the row of titles.
 fn printed(sheet_id: Int) -> List<Text> {
   csv.rows(engineer().get("/sheets/{sheet_id}/csv").body, ',')[1..].map(cells => cells.join(","))
