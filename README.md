@@ -95,7 +95,7 @@ the road, and a pit's is where its track joins it. A field marked `?` is optiona
 | `GET /loads` | Unpaid loads, by `?status` (`payable`, `held`), `trucker_id`, `from`, `through` |
 | `GET, POST /hand-pairs`, `DELETE /hand-pairs/:id` | `ticket_id`, `receipt_id`, `truck_id`, `reason` |
 | `GET /sheets/preview?through=DAY` | What each trucker would be paid |
-| `POST /sheets` | `through`, `expected_total_kes?`. Issues every trucker's sheet |
+| `POST /sheets` | `through`, `expected_total_kes?`, `expected_loads_kes?`. Issues every trucker's sheet |
 | `GET /sheets`, `/sheets/:id`, `/sheets/:id/csv` | Issued sheets. List by `?trucker_id` |
 | `GET /adjustments` | Credits and debts, oldest first. List by `?trucker_id` |
 | `POST /advances` | `trucker_id`, `day`, `reason`, `amount_kes` (up to 10,000,000) |
@@ -151,6 +151,10 @@ credits, and from that sum recovers their debts in order of id, leaving `total_k
 waits while its `day` is after the run's `through`. The sheet's `adjustments` each have
 `settled_kes`, and the `carried_kes` that it left open. In the CSV they come after the loads, with
 the kind under Truck, the reason under Receipt and anything carried under Left.
+
+To hold a pay run to its preview, give it the preview's `total_kes` and `loads_kes` as the expected
+figures. If either that is given differs, the run is refused as `total_changed`, unless it is
+`nothing_due`. The total alone doesn't show new loads of a trucker whose debts take all they earn.
 
 `owing_kes` is what a trucker still owes in all: the open parts of their debts, as a positive
 amount, or 0. It counts debts that no sheet has reached and advances that wait, but no cancelled

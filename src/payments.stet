@@ -75,7 +75,7 @@ fn preview_sheets(engineer: Engineer, edit tx: Tx, cutoff: Cutoff) -> PayRun {
   PayRun(drafts.map(draft => SheetTotal(draft)))
 }
 
-data NewPayRun is Json { through: Date, expected_total_kes: Kes? }
+data NewPayRun is Json { through: Date, expected_total_kes: Kes?, expected_loads_kes: Kes? }
 
 fn issue_sheets(engineer: Engineer, edit tx: Tx, new: NewPayRun) -> Created<PayRun> {
   // It drafts from the books and balances that it read, through the day that was asked for,
@@ -104,6 +104,7 @@ fn issue_sheets(engineer: Engineer, edit tx: Tx, new: NewPayRun) -> Created<PayR
   }
 
   api.check_total(drafts.sum(draft => draft.total_kes()), new.expected_total_kes)
+  api.check_total(drafts.sum(draft => draft.loads_kes()), new.expected_loads_kes)
 
   var issued = List<SheetTotal>()
   for draft in drafts {
