@@ -2249,6 +2249,25 @@ test "a stretch needs gravel until paired loads fill its order, whether paid, pa
   })
 }
 
+const filtered_by_days: [Str] = ["/loads", "/reports/never-arrived", "/reports/unpaired-receipts"]
+
+test "days in the wrong order are refused in plain words, and a report may leave either out" {
+  with_server(() => {
+    _ = set_up_march_job()
+    for path in filtered_by_days + ["/corrections/preview"] {
+      refusal = engineer().get("{path}?from=2026-03-03&through=2026-03-02")
+      expect refusal.status() == 400 and refusal.text_at("error") == "from can't be after through"
+      expect engineer().get("{path}?from=2026-03-02&through=2026-03-02").status() == 200
+    }
+
+    for path in filtered_by_days {
+      for query in ["", "?from=2026-03-03", "?through=2026-03-02"] {
+        expect engineer().get(path + query).status() == 200
+      }
+    }
+  })
+}
+
 // ## Any mix of work
 
 // With few of each, the actions often meet at one truck, paper or order.
