@@ -8,7 +8,7 @@ import tasks
 import server/access_test { Customer }
 import server/db { Schema }
 import server/scenarios {
-  Reply, TestClient, anonymous, as_user, kill, move_clock, set_peer, start, wait,
+  Reply, TestClient, anonymous, as_user, kill, move_clock, served_routes, set_peer, start, wait,
 }
 import server/test_db
 import server/two_worlds
@@ -2263,6 +2263,34 @@ test "days in the wrong order are refused in plain words, and a report may leave
     for path in filtered_by_days {
       for query in ["", "?from=2026-03-03", "?through=2026-03-02"] {
         expect engineer().get(path + query).status() == 200
+      }
+    }
+  })
+}
+
+// In order of time.
+const some_days: [Str] = ["0001-01-01", "2025-12-31", "2026-03-02", "2026-03-03", "9999-12-31"]
+
+// This finds each route by itself, including any that are added later.
+test "every route that reads two days refuses them just if they are reversed" {
+  with_server(() => {
+    _ = set_up_paid_loads(["02"])
+    reads = served_routes().filter(((method, _)) => method == "GET").map(((_, path)) => path)
+    by_days = reads.filter(path => {
+      engineer().get("{path}?from=never&through=2026-03-02").contains(`"field":"from"`)
+    })
+
+    expect by_days.size >= 4
+    for path in by_days {
+      for first, from in some_days {
+        for last, through in some_days {
+          reply = engineer().get("{path}?from={from}&through={through}")
+          if first <= last {
+            expect reply.status() == 200
+          } else {
+            expect reply.status() == 400 and reply.body == `{"error":"from can't be after through"}`
+          }
+        }
       }
     }
   })
