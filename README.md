@@ -163,7 +163,8 @@ as it is now. Each sheet gives what was left after its own recoveries, and each 
 what would be left. If that is above 0, the CSV ends with a row after the total, which has
 `Still owing` under Trucker and the amount under Left.
 
-Lists of stored rows come in pages: pass a reply's `next` as `?after`.
+Lists of stored rows come in pages: pass a reply's `next` as `?after`. Any route that takes `from`
+and `through` answers 400 if `from` is the later.
 
 A write that an account repeats within a day, with the same `Idempotency-Key` header, is done once,
 except for making a token. The repeat gets the first reply, or 409 `already_done` if that was over

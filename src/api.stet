@@ -19,6 +19,13 @@ pub Report<T: Json> is Json
 // Narrows a report to some days, in Kenya's time.
 pub data Days is http.Query { from: Date?, through: Date? }
 
+// A `where` would do, but in a query's record the library puts "it" before the message.
+pub fn check_days(from: Date?, through: Date?) {
+  if from is some(first) and through is some(last) and first > last {
+    fail error.bad_request("from can't be after through")
+  }
+}
+
 pub fn Days.include(self, at: Moment) -> Bool {
   day = travel.local_day(at)
   (@from else day) <= day <= (@through else day)

@@ -22,13 +22,13 @@ pub fn add_routes(edit router: http.Router<Bearer>) {
 }
 
 data Period is http.Query { from: Date, through: Date }
-  where from <= through, "from can't be after through"
 
 // A correction as it would be listed, but for its id and reason.
 data Proposed is Json { kind: Kind = :correction, correction: Flat<Correction>, open_kes: Kes }
 data Preview is Json { items: List<Proposed>, total_kes: Kes, held: List<Held> }
 
 fn preview_corrections(engineer: Engineer, edit tx: Tx, period: Period) -> Preview {
+  api.check_days(period.from, period.through)
   due = books.fetch_paid(engineer, edit tx).reprice(period.from, period.through)
   Preview {
     items: due.corrections.map(each => Proposed {

@@ -48,6 +48,7 @@ fn Filter.matches(self, load: LoadView) -> Bool {
 }
 
 fn list_loads(engineer: Engineer, edit tx: Tx, days: Days, filter: Filter) -> Report<LoadView> {
+  api.check_days(days.from, days.through)
   current = books.fetch(engineer, edit tx)
   var items = current.settle().loads.map(judged => view(judged, current.terms))
   items.retain(load => days.include(load.receipt.tipped_at) and filter.matches(load))

@@ -15,6 +15,7 @@ pub fn add_routes(edit router: http.Router<Bearer>) {
 }
 
 fn never_arrived(engineer: Engineer, edit tx: Tx, days: Days) -> Report<UnpairedTicket> {
+  api.check_days(days.from, days.through)
   (current, now) = (books.fetch(engineer, edit tx), Clock.now())
   items = current.settle().unpaired_tickets.filter(left => {
     days.include(left.ticket.left_at) and shortfalls.is_overdue(left.ticket, current.terms, now)
@@ -24,6 +25,7 @@ fn never_arrived(engineer: Engineer, edit tx: Tx, days: Days) -> Report<Unpaired
 }
 
 fn unpaired_receipts(engineer: Engineer, edit tx: Tx, days: Days) -> Report<UnpairedReceipt> {
+  api.check_days(days.from, days.through)
   settled = books.fetch(engineer, edit tx).settle()
   Report { items: settled.unpaired_receipts.filter(left => days.include(left.receipt.tipped_at)) }
 }
