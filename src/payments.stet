@@ -96,6 +96,15 @@ fn issue_sheets(engineer: Engineer, edit tx: Tx, new: NewPayRun) -> Created<PayR
     last payroll.drafts returned due and every owed in due { save(draft: owed) returned _ }
   }
 
+  // It saves none unless they come to each figure that was expected.
+  claim before save(_, _, _, _) {
+    last payroll.drafts returned due
+      and (new.expected_total_kes is none
+        or new.expected_total_kes == due.sum(each => each.total_kes()))
+      and (new.expected_loads_kes is none
+        or new.expected_loads_kes == due.sum(each => each.loads_kes()))
+  }
+
   papers.check_no_repeats(engineer, edit tx)
   balances = books.open_balances(engineer, edit tx)
   drafts = payroll.drafts(books.fetch(engineer, edit tx), balances, new.through)
