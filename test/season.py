@@ -28,6 +28,7 @@ PITS = {1: (0, 2000), 2: (20_000, 1000)}  # The chainage, and the track's length
 PLATES = [f"KDA {n // 10}{n % 10}{n % 10}{'ACEF'[n // 10]}" for n in range(40)]
 TRUCKERS, STRETCHES, STRETCH_M, ORDER_M3, LOAD_M3 = 8, 10, 2000, 1_000_000, 7
 SOLD_EVERY = 4  # Every other truck changes hands after this many days.
+BACK_PAY_PER_KM = Decimal("95.25")
 
 rng = random.Random(1)
 local = threading.local()
@@ -278,7 +279,8 @@ def check_pay(paired, clerks):
     preview = timed("GET", f"/sheets/preview?through={through}")
     assert preview["total_kes"] == sum(map(earnings, unpaid.values()))
 
-    for sheet in post_while_clerks_work("/sheets", {"through": through}, *clerks)["items"]:
+    run = {"through": through, "expected_loads_kes": float(preview["loads_kes"])}
+    for sheet in post_while_clerks_work("/sheets", run, *clerks)["items"]:
         lines = call("GET", f"/sheets/{sheet['id']}")["items"]
         for line in lines:
             load = unpaid.pop(line["ticket_serial"])
@@ -308,7 +310,7 @@ def owing_now():
 
 def check_back_pay(paired, clerks):
     """Backdates a rate and a sale over the whole season, and pays the differences."""
-    per_km, days = Decimal("95.25"), {"from": "2024-01-01", "through": "9999-12-31"}
+    per_km, days = BACK_PAY_PER_KM, {"from": "2024-01-01", "through": "9999-12-31"}
     call("PUT", "/rates/2024-01-01", {"per_load_kes": 500, "per_km_kes": float(per_km)})
     call("PATCH", "/trucks/2", {"trucker_id": 1, "owned_from": "2024-01-01"})
     expected = {}
@@ -357,6 +359,32 @@ def check_back_pay(paired, clerks):
     assert timed("POST", "/sheets", {"through": "2024-01-01"})["total_kes"] == back_pay
 
 
+def check_amendments(paired, clerks):
+    """Amends every paid receipt, and some twice, and corrects the season at the back pay's rate."""
+    sheets = call("GET", "/sheets")["items"]
+    ids = {line["receipt_serial"]: line["receipt_id"]
+           for sheet in sheets for line in call("GET", f"/sheets/{sheet['id']}")["items"]}
+    latest = {}
+    for loads in paired, paired[::10]:
+        for load in loads:
+            latest[load.receipt] = load.chainage // STRETCH_M * STRETCH_M + rng.randrange(STRETCH_M)
+        amendments = [{"receipt_id": ids[load.receipt], "chainage_m": latest[load.receipt],
+                       "reason": "Mistyped. " * 100} for load in loads]
+        with ThreadPoolExecutor(4) as pool:
+            list(pool.map(lambda amendment: call("POST", "/amendments", amendment), amendments))
+    del local.connection  # The server may have closed it while it was idle.
+    timed("GET", "/amendments")
+
+    expected = {load.ticket: earnings(replace(load, chainage=latest[load.receipt]), BACK_PAY_PER_KM)
+                - earnings(load, BACK_PAY_PER_KM) for load in paired}
+    days = {"from": "2024-01-01", "through": "9999-12-31"}
+    preview = timed("GET", f"/corrections/preview?{urlencode(days)}")
+    made = post_while_clerks_work("/corrections", days | {"reason": "Amended"}, *clerks)
+    for items in preview["items"], made["items"]:
+        found = [(item["ticket_serial"], item["amount_kes"]) for item in items]
+        assert sorted(found) == sorted(due for due in expected.items() if due[1] != 0)
+
+
 def main():
     settings = {**os.environ, "ADMIN_TOKEN": ENGINEER}
     with open("server.log", "w") as log:
@@ -373,6 +401,7 @@ def main():
         check_reports(loads, paired)
         check_pay(paired, clerks)
         check_back_pay(paired, clerks)
+        check_amendments(paired, clerks)
         check_reports(loads, paired)
     finally:
         server.terminate()
