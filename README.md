@@ -217,6 +217,8 @@ The numbers are those of the rules in NOTES.md.
 
 **Also proved:**
 - Those sheets and corrections, and no others, are passed to the code that saves them.
+- A pay run saves no sheet unless its sheets' `total_kes` and `loads_kes` come to each expected
+  figure that is given. That it goes through when they do is only tested.
 - A stretch needs its order less its paired loads, or nothing if they fill it.
 - A ticket isn't overdue while its truck could still reach a stretch, and is overdue once it has had
   time to reach them all.
@@ -226,8 +228,9 @@ The numbers are those of the rules in NOTES.md.
 
 **Where the proofs stop.** They say nothing of a request that panics, and they leave out these jobs:
 - **Reading the records.** It's only tested that voided papers and withdrawn authorizations are left
-  out, that each paid load is read once, and that adjustments are read in the order that they were
-  entered, each with the right amount still open after earlier sheets and cancellations.
+  out, that each paid load is read once and with its latest amendment's chainage, and that
+  adjustments are read in the order that they were entered, each with the right amount still open
+  after earlier sheets and cancellations.
 - **Choosing the pairs.** It isn't proved that the right papers are paired, or that any are. Which
   spellings count as one plate is only tested.
 - **Adding up the totals.** Each amount on a sheet is proved, but not that `loads_kes` and
@@ -245,19 +248,24 @@ The numbers are those of the rules in NOTES.md.
   and loses none, and once it's issued its papers can't be changed or voided (6).
 - All of the sheets together never settle more than an adjustment's amount, and each carries just
   what is left. A cancelled advance's refund is what they recovered, and they recover no more (11).
-- A ticket's author is a pit clerk's account, a receipt's is a road clerk's, and a sheet's or an
-  adjustment's is an engineer's (7).
+- An amendment is of a paid receipt, and is never changed or removed.
+- An account's key is kept for only one advance (17).
+- A ticket's author is a pit clerk's account, a receipt's is a road clerk's, and a sheet's, an
+  adjustment's or an amendment's is an engineer's (7).
 
 **Only tested,** besides the jobs that the proofs leave out: refusing a new hand pair, and the ids
-that it names; saving changes of owner; adding and cancelling advances; signing in, who may call
-each route, and that an ended token makes no other (10); that no reply to a clerk depends on the
-other book; races, retries and the upgrade; that an old repeat stops a pay run, and that clerks'
+that it names; saving changes of owner, and that none removes a later one unasked (15); adding and
+cancelling advances, and recognizing one that is resent (17); that an amendment is on its load's
+stretch, and pays nothing until it's corrected (16); refusing reversed days; signing in, who may
+call each route, and that an ended token makes no other (10); that no reply to a clerk depends on
+the other book; races, retries and the upgrade; that an old repeat stops a pay run, and that clerks'
 work doesn't. test/season.py compares the built server with a brute-force model. With
 slow/long-season.sh's 50,000 unpaid loads, a report took about a second, and paying them all at once
 took under 20 seconds while the clerks went on entering papers. Correcting them all took 6 seconds,
-and settling those corrections 9. `GET /truckers` then took a quarter of a second. The check for
-blocking tries all of a truck's unpaired tickets with all of its unpaired receipts. That adds little
-for a season's 1,250 loads, but 6 to 10 seconds for 20,000.
+and settling those corrections 9. `GET /truckers` then took a quarter of a second. With every
+receipt amended, a preview of corrections took under a second. The check for blocking tries all of a
+truck's unpaired tickets with all of its unpaired receipts. That adds little for a season's 1,250
+loads, but 6 to 10 seconds for 20,000.
 
 **Nothing checks these:**
 - **Rule 7 is about accounts, not people.** The engineer is trusted with tokens. One can add clerks
