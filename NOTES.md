@@ -1,10 +1,5 @@
 # Notes
 
-## Open questions for the owner
-- Should a stretch be kept from moving off an amended chainage? For now only the receipt's own
-  chainage holds it, even if that was mistyped. An amendment is checked against the stretch when it
-  is made, and corrections go on using it if the stretch is moved afterward.
-
 ## Rules that must always hold
 1. A load is paid only with one pit ticket and one roadside receipt, and neither is used again.
 2. No truck is credited with two trips at the same time.
@@ -74,6 +69,7 @@
   then, and a later change to them doesn't stop a pay run from settling it.
 - A correction that takes a load away from a trucker shows the figures of the load's worth too.
 - An amendment can't be changed or removed. To undo one, amend the receipt to its own chainage.
+- A stretch may be moved off an amended chainage, and corrections go on using that chainage.
 - Two advances under one key are the same if their trucker, day, reason and amount are, however the
   JSON is written. An advance that is refused doesn't use up its key.
 - A refund has the reason that its advance was cancelled for.
