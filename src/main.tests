@@ -234,9 +234,9 @@ test "a pit is added, and approved later" {
     expect engineer().patch("/pits/1", `{"track_m":-1}`).status() == 400
     expect engineer().patch("/pits/1", `{"approved_from":"0000-01-01"}`).status() == 400
     expect engineer().patch("/pits/2", `{"track_m":1}`).status() == 404
-    expect engineer().patch("/pits/1", `{"approved_from":"2027-02-01"}`).status() == 204
+    expect engineer().patch("/pits/1", `{"approved_from":"2026-03-02"}`).status() == 204
     expect engineer().get("/pits").json_at("items")
-      == `[{"id":1,"name":"Kambi","chainage_m":0,"track_m":2000,"approved_from":"2027-02-01"}]`
+      == `[{"id":1,"name":"Kambi","chainage_m":0,"track_m":2000,"approved_from":"2026-03-02"}]`
   })
 }
 
@@ -254,24 +254,39 @@ test "stretches may touch but not overlap" {
   })
 }
 
-// The road's 18th kilometre, in Soko, is 20 km from Kambi and 3 km from Mto.
+// The job is in March 2026, so each helper that takes a day takes one of that month, such as "02".
+fn march(day: Str) -> Text { "2026-03-{day}" }
+
 fn set_up_road() {
-  add("/pits", `{"name":"Kambi","chainage_m":0,"track_m":2000,"approved_from":"2027-02-01"}`)
-  add("/pits", `{"name":"Mto","chainage_m":20000,"track_m":1000,"approved_from":"2027-02-01"}`)
-  add("/stretches", `{"name":"Soko","from_m":17000,"to_m":19000,"ordered_m3":100}`)
-  add("/stretches", `{"name":"Shule","from_m":19000,"to_m":21000,"ordered_m3":10}`)
+  add("/pits", `{"name":"Kambi","chainage_m":0,"track_m":2000,"approved_from":"2026-03-02"}`)
+  add("/stretches", `{"name":"Soko","from_m":5000,"to_m":20000,"ordered_m3":1800}`)
 }
 
-const kambi_to_soko: Str =
-  `{"pit_id":1,"stretch_id":1,"first_day":"2027-02-10","last_day":"2027-02-10","reason":"Flood"}`
+// This chainage is 20 km from Kambi and 3 km from Mto. A load that is paid from Mto earns 755.
+const near_mto = 18_000
+
+fn add_mto() {
+  add("/pits", `{"name":"Mto","chainage_m":20000,"track_m":1000,"approved_from":"2026-03-02"}`)
+}
+
+// It begins where Soko ends, and one load of the second truck fills its order.
+fn add_shule() {
+  add("/stretches", `{"name":"Shule","from_m":20000,"to_m":21000,"ordered_m3":10}`)
+}
+
+// Authorizes Kambi for Soko, on that day alone.
+fn authorize_kambi(day: Str) {
+  days = json.object().put("first_day", march(day)).put("last_day", march(day))
+  add("/authorizations", days.put("pit_id", 1).put("stretch_id", 1).put("reason", "Flood").finish())
+}
 
 test "a closure needs a real pit and days in order, and can be removed" {
   with_server(() => {
     set_up_road()
-    add("/closures", `{"pit_id":2,"first_day":"2027-02-09"}`)
-    backwards = `{"pit_id":2,"first_day":"2027-02-09","last_day":"2027-02-08"}`
+    add("/closures", `{"pit_id":1,"first_day":"2026-03-09"}`)
+    backwards = `{"pit_id":1,"first_day":"2026-03-09","last_day":"2026-03-08"}`
     expect engineer().post("/closures", backwards).status() == 400
-    expect engineer().post("/closures", `{"pit_id":9,"first_day":"2027-02-09"}`).status() == 409
+    expect engineer().post("/closures", `{"pit_id":9,"first_day":"2026-03-09"}`).status() == 409
     expect engineer().get("/closures").int_at("items.size") == 1
     expect engineer().delete("/closures/1").status() == 204
     expect engineer().get("/closures").int_at("items.size") == 0
@@ -281,7 +296,7 @@ test "a closure needs a real pit and days in order, and can be removed" {
 test "an authorization records who granted it and who withdrew it" {
   with_server(() => {
     set_up_road()
-    add("/authorizations", kambi_to_soko)
+    authorize_kambi("10")
     expect add_account("wanjiru", :engineer).post("/authorizations/1/withdraw", "").status() == 204
     expect engineer().post("/authorizations/1/withdraw", "").status() == 404
     listed = engineer().get("/authorizations")
@@ -291,10 +306,10 @@ test "an authorization records who granted it and who withdrew it" {
 }
 
 fn set_up_fleet() {
-  add("/truckers", `{"name":"Otieno Haulage"}`)
-  add("/truckers", `{"name":"Mama Njeri"}`)
+  add("/truckers", `{"name":"Otieno"}`)
+  add("/truckers", `{"name":"Wanjiru"}`)
   add("/trucks", `{"plate":"KDA 123B","trucker_id":1,"capacity_m3":7}`)
-  add("/trucks", `{"plate":"KCS 905M","trucker_id":2,"capacity_m3":12}`)
+  add("/trucks", `{"plate":"KCX 508J","trucker_id":2,"capacity_m3":12}`)
 }
 
 test "a plate is registered once, however it is spelled" {
@@ -314,44 +329,45 @@ test "a plate is registered once, however it is spelled" {
 
 fn set_rate(first_day: Str, per_load_kes: Int, per_km_kes: Int) {
   body = json.object().put("per_load_kes", per_load_kes).put("per_km_kes", per_km_kes).finish()
-  expect engineer().put("/rates/{first_day}", body).status() == 204
+  expect engineer().put("/rates/{march(first_day)}", body).status() == 204
 }
 
 test "a day has one rate, which can be replaced or removed" {
   with_server(() => {
-    set_rate("2027-02-01", 400, 80)
-    set_rate("2027-02-01", 500, 85)
-    set_rate("2027-01-01", 1, 1)
-    expect engineer().delete("/rates/2027-01-01").status() == 204
+    set_rate("02", 400, 80)
+    set_rate("02", 500, 85)
+    set_rate("01", 1, 1)
+    expect engineer().delete("/rates/2026-03-01").status() == 204
     expect engineer().get("/rates").json_at("items")
-      == `[{"first_day":"2027-02-01","per_load_kes":500.00,"per_km_kes":85.00}]`
+      == `[{"first_day":"2026-03-02","per_load_kes":500.00,"per_km_kes":85.00}]`
   })
 }
 
 // ## Tickets and receipts
 
-data Clerks { pit: TestClient, road: TestClient, month: Text = "2027-02" }
+data Clerks { pit: TestClient, road: TestClient }
 
 fn add_clerks() -> Clerks {
   Clerks { pit: add_account("akinyi", :pit_clerk), road: add_account("barasa", :road_clerk) }
 }
 
+// A load from Kambi that is tipped at 6,000 m earns 1,180 shillings.
 fn set_up_job() -> Clerks {
   set_up_road()
   set_up_fleet()
-  set_rate("2027-02-01", 500, 85)
+  set_rate("02", 500, 85)
   add_clerks()
 }
 
 // `at` is a day of the month and a time in Kenya, such as "08T14:30".
-fn Clerks.written_time(self, at: Str) -> Text { "{@month}-{at}:00+03:00" }
+fn Clerks.written_time(self, at: Str) -> Text { "{march(at)}:00+03:00" }
 
 fn Clerks.ticket(self, serial: Str, plate: Str, at: Str, pit_id: Int = 1) -> Reply {
   paper = json.object().put("serial", serial).put("plate", plate).put("pit_id", pit_id)
   @pit.post("/tickets", paper.put("left_at", @written_time(at)).finish())
 }
 
-fn Clerks.receipt(self, serial: Str, plate: Str, at: Str, chainage_m: Int = 18_000) -> Reply {
+fn Clerks.receipt(self, serial: Str, plate: Str, at: Str, chainage_m: Int = 6000) -> Reply {
   paper = json.object().put("serial", serial).put("plate", plate).put("chainage_m", chainage_m)
   @road.post("/receipts", paper.put("tipped_at", @written_time(at)).finish())
 }
@@ -379,6 +395,7 @@ test "no account writes both books, and no clerk reads the other's" {
 test "a serial is entered once, unless its paper was voided" {
   with_server(() => {
     clerks = set_up_job()
+    add_mto()
     statuses = tasks.map_index(2, _ => clerks.receipt("7", "KDA 123B", "08T08:40").status())
     expect statuses.sorted() == [201, 409]
     id = clerks.road.get("/receipts?serial=7").int_at("items.0.id")
@@ -387,7 +404,7 @@ test "a serial is entered once, unless its paper was voided" {
 
     expect clerks.ticket("7", "KDA 123B", "08T08:00").status() == 201
     expect clerks.ticket("7", "KDA 123B", "08T09:00").text_at("code") == "serial_taken"
-    expect clerks.ticket("7", "KCS 905M", "08T08:00", pit_id: 2).status() == 201
+    expect clerks.ticket("7", "KCX 508J", "08T08:00", pit_id: 2).status() == 201
     expect void("/tickets/1").status() == 204 and void("/tickets/1").status() == 404
     expect clerks.ticket("7", "KDA 123B", "08T09:00").status() == 201
     expect engineer().get("/tickets?serial=7").text_at("items.2.void_reason") == "Miscopied"
@@ -463,7 +480,7 @@ test "a paper's time may be a little ahead, but not far off" {
 // ## Loads
 
 // Enters both papers of a load from Kambi.
-fn Clerks.haul(self, serial: Str, plate: Str, left: Str, tipped: Str, chainage_m: Int = 18_000) {
+fn Clerks.haul(self, serial: Str, plate: Str, left: Str, tipped: Str, chainage_m: Int = 6000) {
   expect @ticket(serial, plate, left).status() == 201
   expect @receipt(serial, plate, tipped, chainage_m).status() == 201
 }
@@ -483,23 +500,27 @@ fn rows_in(reply: Reply, list: Str, fields: [Str]) -> Text {
 test "distance follows closures and authorizations, even ones that are entered afterward" {
   with_server(() => {
     clerks = set_up_job()
-    for day in ["08", "09", "10"] { clerks.haul(day, "KDA 123B", "{day}T08:00", "{day}T08:40") }
+    add_mto()
+    for day in ["08", "09", "10"] {
+      clerks.haul(day, "KDA 123B", "{day}T08:00", "{day}T08:40", near_mto)
+    }
+
     expect column("/loads", "payment.amount_kes") == "755.00,755.00,755.00"
 
-    add("/closures", `{"pit_id":2,"first_day":"2027-02-09","last_day":"2027-02-09"}`)
-    add("/authorizations", kambi_to_soko)
+    add("/closures", `{"pit_id":2,"first_day":"2026-03-09","last_day":"2026-03-09"}`)
+    authorize_kambi("10")
     expect column("/loads", "payment.amount_kes") == "755.00,2200.00,2200.00"
 
     expect engineer().post("/authorizations/1/withdraw", "").status() == 204
     expect column("/loads", "payment.haul.pit_id") == "2,1,2"
-    expect column("/loads?from=2027-02-09&through=2027-02-09", "ticket.serial") == "09"
+    expect column("/loads?from=2026-03-09&through=2026-03-09", "ticket.serial") == "09"
   })
 }
 
 test "a late ticket or a voided one changes the pairs" {
   with_server(() => {
     clerks = set_up_job()
-    clerks.haul("1", "KDA 123B", "08T08:00", "08T09:40")
+    clerks.haul("1", "KDA 123B", "08T08:00", "08T09:40", near_mto)
     expect column("/loads", "ticket.serial") == "1"
     expect clerks.ticket("2", "KDA 128B", "08T09:00").status() == 201
     expect column("/loads", "ticket.serial") == "2"
@@ -513,7 +534,8 @@ test "a late ticket or a voided one changes the pairs" {
 test "a load beyond the order is held until the order is raised" {
   with_server(() => {
     clerks = set_up_job()
-    clerks.haul("1", "KCS 905M", "08T08:00", "08T08:40", 20_000)
+    add_shule()
+    clerks.haul("1", "KCX 508J", "08T08:00", "08T08:40", 20_000)
     clerks.haul("2", "KDA 123B", "08T08:10", "08T08:50", 20_000)
     expect column("/loads?status=held", "held_for") == "order_filled"
     expect column("/loads?trucker_id=2", "status") == "payable"
@@ -574,26 +596,27 @@ test "a receipt that is voided as it is paired by hand ends up one or the other"
 
 // ## Payment sheets
 
-const all_february: Str = `{"through":"2027-02-28"}`
+const all_march: Str = `{"through":"2026-03-31"}`
 
-fn issue_sheets() -> Reply { engineer().post("/sheets", all_february) }
+fn issue_sheets() -> Reply { engineer().post("/sheets", all_march) }
 
 // Two loads for the first trucker and one for the second, which earn 755 shillings each.
 fn set_up_three_loads() -> Clerks {
   clerks = set_up_job()
-  clerks.haul("1", "KDA 123B", "08T08:00", "08T08:40")
-  clerks.haul("2", "KCS 905M", "08T08:10", "08T08:50")
-  clerks.haul("3", "KDA 123B", "09T08:00", "09T08:40")
+  add_mto()
+  clerks.haul("1", "KDA 123B", "08T08:00", "08T08:40", near_mto)
+  clerks.haul("2", "KCX 508J", "08T08:10", "08T08:50", near_mto)
+  clerks.haul("3", "KDA 123B", "09T08:00", "09T08:40", near_mto)
   clerks
 }
 
 test "sheets are issued as previewed, and each load is paid once" {
   with_server(() => {
     _ = set_up_three_loads()
-    expect column("/sheets/preview?through=2027-02-09", "total_kes") == "1510.00,755.00"
-    stale = `{"through":"2027-02-08","expected_total_kes":755}`
+    expect column("/sheets/preview?through=2026-03-09", "total_kes") == "1510.00,755.00"
+    stale = `{"through":"2026-03-08","expected_total_kes":755}`
     expect engineer().post("/sheets", stale).text_at("code") == "total_changed"
-    add("/sheets", `{"through":"2027-02-08","expected_total_kes":1510}`)
+    add("/sheets", `{"through":"2026-03-08","expected_total_kes":1510}`)
     expect column("/loads", "ticket.serial") == "3"
 
     expect issue_sheets().json_at("items")
@@ -601,18 +624,19 @@ test "sheets are issued as previewed, and each load is paid once" {
         + `"total_kes":755.00,"owing_kes":0.00}]`
     expect issue_sheets().text_at("code") == "nothing_due"
     expect column("/sheets?trucker_id=1", "id") == "3,1"
-    expect column("/sheets/2", "plate") == "KCS 905M"
+    expect column("/sheets/2", "plate") == "KCX 508J"
       and column("/sheets/2", "paid_from_pit") == "Mto"
   })
 }
 
 test "a sheet downloads with Kenyan times and its total, and no cell is a formula" {
   with_server(() => {
-    set_up_job().haul("=A1", "KDA 123B", "08T08:00", "08T08:40")
+    set_up_job().haul("=A1", "KDA 123B", "08T08:00", "08T08:40", near_mto)
+    add_mto()
     expect issue_sheets().status() == 201
     rows = csv.rows(engineer().get("/sheets/1/csv").body, ',')
     expect rows[1..].map(cells => cells.join(",")) == [
-      "Otieno Haulage,KDA 123B,'=A1,'=A1,2027-02-08 08:00,2027-02-08 08:40,Soko,18000,7.00,"
+      "Otieno,KDA 123B,'=A1,'=A1,2026-03-08 08:00,2026-03-08 08:40,Soko,18000,7.00,"
         + "Kambi,Mto,3000,500.00,85.00,755.00",
       "Total,,,,,,,,,,,,,,755.00",
     ]
@@ -622,7 +646,8 @@ test "a sheet downloads with Kenyan times and its total, and no cell is a formul
 
 test "a spreadsheet doesn't turn any name on a sheet into a date" {
   with_server(() => {
-    set_up_job().haul("1-2", "KDA 123B", "08T08:00", "08T08:40")
+    set_up_job().haul("1-2", "KDA 123B", "08T08:00", "08T08:40", near_mto)
+    add_mto()
     for at, path in ["/truckers/1", "/stretches/1", "/pits/1", "/pits/2"] {
       renamed = json.object().put("name", "{at + 3}-12").finish()
       expect engineer().patch(path, renamed).status() == 204
@@ -630,7 +655,7 @@ test "a spreadsheet doesn't turn any name on a sheet into a date" {
 
     expect issue_sheets().status() == 201
     expect csv.rows(engineer().get("/sheets/1/csv").body, ',')[1].join(",")
-      == "'3-12,KDA 123B,'1-2,'1-2,2027-02-08 08:00,2027-02-08 08:40,'4-12,18000,7.00,"
+      == "'3-12,KDA 123B,'1-2,'1-2,2026-03-08 08:00,2026-03-08 08:40,'4-12,18000,7.00,"
         + "'5-12,'6-12,3000,500.00,85.00,755.00"
   })
 }
@@ -638,11 +663,12 @@ test "a spreadsheet doesn't turn any name on a sheet into a date" {
 test "a paid load isn't paid again under new serials, or by hand, and it uses up its order" {
   with_server(() => {
     clerks = set_up_job()
-    clerks.haul("1", "KCS 905M", "08T08:00", "08T08:40", 20_000)
+    add_shule()
+    clerks.haul("1", "KCX 508J", "08T08:00", "08T08:40", 20_000)
     expect pair_by_hand(1, 1, truck_id: 2).status() == 201 and issue_sheets().status() == 201
     expect engineer().delete("/hand-pairs/1").status() == 409
 
-    clerks.haul("2", "KCS 905M", "08T08:05", "08T08:45")
+    clerks.haul("2", "KCX 508J", "08T08:05", "08T08:45")
     clerks.haul("3", "KDA 123B", "07T08:00", "07T08:40", 20_000)
     expect pair_by_hand(2, 2, truck_id: 2).text_at("code") == "overlapping_trip"
     expect pair_by_hand(1, 2).text_at("code") == "not_open"
@@ -656,7 +682,7 @@ test "when two engineers issue sheets at once, each load is paid once" {
   with_server(() => {
     _ = set_up_three_loads()
     engineers = [engineer(), add_account("wanjiru", :engineer)]
-    statuses = tasks.map_index(2, i => engineers[i].post("/sheets", all_february).status())
+    statuses = tasks.map_index(2, i => engineers[i].post("/sheets", all_march).status())
     expect statuses.sorted() == [201, 409]
     expect column("/sheets", "total_kes") == "755.00,1510.00"
   })
@@ -684,35 +710,23 @@ test "a pay run that is retried after any fault pays each load once" {
   set_time_limit(5m)
   with_server(() => {
     _ = set_up_three_loads()
-    retrying = engineer().with_header("idempotency-key", "february")
-    _ = simulate(() => retrying.post("/sheets", all_february))
-    expect retrying.post("/sheets", all_february).json_at("total_kes") == "2265.00"
+    retrying = engineer().with_header("idempotency-key", "march")
+    _ = simulate(() => retrying.post("/sheets", all_march))
+    expect retrying.post("/sheets", all_march).json_at("total_kes") == "2265.00"
     expect column("/sheets", "total_kes") == "755.00,1510.00"
   })
 }
 
 // ## Hand pairs that block other loads
 
-// A job in March 2026, where a load that is tipped at 6,000 m earns 1,180 shillings.
-fn set_up_march_job() -> Clerks {
-  add("/pits", `{"name":"Kambi","chainage_m":0,"track_m":2000,"approved_from":"2026-03-02"}`)
-  add("/stretches", `{"name":"Soko","from_m":5000,"to_m":20000,"ordered_m3":1800}`)
-  set_rate("2026-03-02", 500, 85)
-  add("/truckers", `{"name":"Otieno"}`)
-  add("/truckers", `{"name":"Wanjiru"}`)
-  add("/trucks", `{"plate":"KDA 123B","trucker_id":1,"capacity_m3":7}`)
-  add("/trucks", `{"plate":"KCX 508J","trucker_id":2,"capacity_m3":7}`)
-  Clerks { ..add_clerks(), month: "2026-03" }
-}
-
 // Enters a load that leaves on the hour, such as "02T10", and is tipped 20 minutes later.
 fn Clerks.haul_at(self, hour: Str, plate: Str = "KDA 123B") {
-  @haul("{plate} {hour}", plate, "{hour}:00", "{hour}:20", 6000)
+  @haul("{plate} {hour}", plate, "{hour}:00", "{hour}:20")
 }
 
 // Issues the sheets through that day of March, and returns each trucker's id and total.
 fn pay_through(day: Str) -> Text {
-  reply = engineer().post("/sheets", json.object().put("through", "2026-03-{day}").finish())
+  reply = engineer().post("/sheets", json.object().put("through", march(day)).finish())
   totals = List.filled_by(reply.int_at("items.size"), i => {
     "{reply.int_at("items.{i}.trucker_id")}: {reply.json_at("items.{i}.total_kes")}"
   })
@@ -720,7 +734,7 @@ fn pay_through(day: Str) -> Text {
   totals.join(", ")
 }
 
-fn Clerks.misdate_receipt(self) { @haul("1", "KDA 123B", "02T08:00", "03T08:20", 6000) }
+fn Clerks.misdate_receipt(self) { @haul("1", "KDA 123B", "02T08:00", "03T08:20") }
 
 fn Clerks.haul_in_between(self) {
   for hour in ["02T10", "02T12", "02T14"] { @haul_at(hour) }
@@ -728,7 +742,7 @@ fn Clerks.haul_in_between(self) {
 
 test "a hand pair that would block other loads is refused, and names their papers" {
   with_server(() => {
-    clerks = set_up_march_job()
+    clerks = set_up_job()
     clerks.misdate_receipt()
     clerks.haul_in_between()
     refusal = pair_by_hand(1, 1)
@@ -741,7 +755,7 @@ test "a hand pair that would block other loads is refused, and names their paper
 
 // The hand pair comes first, and the loads that it blocks are entered afterward.
 fn set_up_blocked_loads() {
-  clerks = set_up_march_job()
+  clerks = set_up_job()
   clerks.misdate_receipt()
   expect pair_by_hand(1, 1).status() == 201
   clerks.haul_in_between()
@@ -774,7 +788,7 @@ test "a hand pair is held until enough papers are voided that it blocks none" {
 
 test "a hand pair doesn't block two papers that couldn't be one load" {
   with_server(() => {
-    clerks = set_up_march_job()
+    clerks = set_up_job()
     for hour in ["02T08", "02T09"] { clerks.haul_at(hour) }
     expect pair_by_hand(1, 2).status() == 201 and column("/loads", "status") == "payable"
     expect column("/reports/never-arrived", "reason") == "no_match"
@@ -784,9 +798,8 @@ test "a hand pair doesn't block two papers that couldn't be one load" {
 
 // ## Sold trucks
 
-// `day` is in March 2026.
 fn sell(truck_id: Int, trucker_id: Int, day: Str, later_owners: Str? = none) -> Reply {
-  var sale = json.object().put("trucker_id", trucker_id).put("owned_from", "2026-03-{day}")
+  var sale = json.object().put("trucker_id", trucker_id).put("owned_from", march(day))
   if later_owners is some(choice) { sale = sale.put("later_owners", choice) }
   engineer().patch("/trucks/{truck_id}", sale.finish())
 }
@@ -795,10 +808,10 @@ fn owners() -> Text { engineer().get("/trucks").json_at("items.0.owners") }
 
 // Otieno sells from the 4th. The second load leaves just before that, and is tipped on it.
 fn set_up_sold_truck() {
-  clerks = set_up_march_job()
+  clerks = set_up_job()
   expect sell(1, 2, "04").status() == 204
   clerks.haul_at("02T08")
-  clerks.haul("midnight", "KDA 123B", "03T23:50", "04T00:10", 6000)
+  clerks.haul("midnight", "KDA 123B", "03T23:50", "04T00:10")
   clerks.haul_at("04T08")
 }
 
@@ -840,7 +853,7 @@ test "a change of owner needs its day, and can replace any from that day on" {
 
 // Kamau buys the first truck from the 20th.
 fn set_up_later_owner() -> Clerks {
-  clerks = set_up_march_job()
+  clerks = set_up_job()
   add("/truckers", `{"name":"Kamau"}`)
   expect sell(1, 3, "20").status() == 204
   clerks
@@ -881,7 +894,7 @@ test "later owners are replaced if the engineer asks, and an owner from the same
 
 test "a sale may be far ahead, and a new capacity or plate still applies to the seller's loads" {
   with_server(() => {
-    set_up_march_job().haul_at("02T08")
+    set_up_job().haul_at("02T08")
     patch = `{"plate":"kda123b","capacity_m3":9,"trucker_id":2,"owned_from":"9999-12-31"}`
     expect engineer().patch("/trucks/1", patch).status() == 204
     expect column("/trucks", "trucker_id") == "2,2"
@@ -892,7 +905,7 @@ test "a sale may be far ahead, and a new capacity or plate still applies to the 
 test "when a truck is sold twice at once, one sale comes after the other" {
   second_day = each("03", "04")
   with_server(() => {
-    _ = set_up_march_job()
+    _ = set_up_job()
     add("/truckers", `{"name":"Kamau"}`)
     statuses = tasks.map_index(2, i => sell(1, i + 2, ["03", second_day][i], "replace").status())
     expect statuses == [204, 204]
@@ -923,7 +936,7 @@ test "however sales, late loads and pay runs are mixed, each load is paid to tha
 ) {
   set_time_limit(2m)
   with_server(() => {
-    clerks = set_up_march_job()
+    clerks = set_up_job()
     add("/truckers", `{"name":"Kamau"}`)
 
     // Each truck's owner on each day, the days on which it was sold, and the truck and day of each
@@ -958,7 +971,7 @@ test "however sales, late loads and pay runs are mixed, each load is paid to tha
           (serial, plate) = ("{truck_id} {left}", ["KDA 123B", "KCX 508J"][truck_id - 1])
           ticket = clerks.ticket(serial, plate, left)
           if ticket.status() == 409 { continue }  // It's already entered.
-          expect clerks.receipt(serial, plate, tipped, 6000).status() == 201
+          expect clerks.receipt(serial, plate, tipped).status() == 201
           unpaid[ticket.int_at("id")] = (truck_id, day)
         }
         :pay(through) => {
@@ -996,7 +1009,7 @@ test "whatever sales are made at once, none is lost unless the engineer asked fo
 ) {
   set_time_limit(2m)
   with_server(() => {
-    _ = set_up_march_job()
+    _ = set_up_job()
     add("/truckers", `{"name":"Kamau"}`)
 
     var standing: List<Deal> = [Deal { trucker_id: 3, day: 5, later_owners: :nothing }]
@@ -1023,14 +1036,13 @@ fn advance_body(trucker_id: Int, amount_kes: Str, day: Str) -> Text {
     + "\"amount_kes\":{amount_kes}}"
 }
 
-// `day` is in March 2026.
 fn advance(trucker_id: Int, amount_kes: Int, day: Str) {
   add("/advances", advance_body(trucker_id, "{amount_kes}", day))
 }
 
 test "an advance is a debt, and adjustments are listed in pages, oldest first" {
   with_server(() => {
-    _ = set_up_march_job()
+    _ = set_up_job()
     expect engineer().post("/advances", advance_body(1, "0.01", "09")).int_at("id") == 1
     advance(2, 10_000_000, "02")
     advance(1, 3000, "02")
@@ -1047,7 +1059,7 @@ test "an advance is a debt, and adjustments are listed in pages, oldest first" {
 
 test "an advance needs an amount in range, a real trucker, a day and a reason" {
   with_server(() => {
-    _ = set_up_march_job()
+    _ = set_up_job()
     for amount_kes in ["0", "-5", "1.005", "10000000.01"] {
       expect engineer().post("/advances", advance_body(1, amount_kes, "02")).status() == 400
     }
@@ -1062,7 +1074,7 @@ test "an advance needs an amount in range, a real trucker, a day and a reason" {
 
 test "the database itself keeps an adjustment as an engineer made it" {
   with_server(() => {
-    _ = set_up_march_job()
+    _ = set_up_job()
     advance(1, 500, "02")
     expect refusal_of("update adjustment set reason = 'Gift'").contains("adjustment_is_final")
     expect refusal_of("delete from adjustment").contains("adjustment_is_kept")
@@ -1081,7 +1093,7 @@ fn send_advance(sender: TestClient, key: Str, amount_kes: Int) -> Reply {
 
 test "an advance that is resent under its key is made once, however late" {
   with_server(() => {
-    clerks = set_up_march_job()
+    clerks = set_up_job()
     for delay in [0s, 25h, 365 * 24h] {
       move_clock(delay)
       if delay > 25h { start([]) }
@@ -1113,7 +1125,7 @@ test "whatever advances an account sends under a key, and however late, it makes
 ) {
   set_time_limit(2m)
   with_server(() => {
-    _ = set_up_march_job()
+    _ = set_up_job()
     senders = [engineer(), add_account("wanjiru", :engineer)]
 
     // The amount and the reply of each sender's first advance.
@@ -1137,7 +1149,7 @@ test "whatever advances an account sends under a key, and however late, it makes
 
 test "an advance keeps its key after another write has used it, and however it is spelled" {
   with_server(() => {
-    _ = set_up_march_job()
+    _ = set_up_job()
     (sender, usual) = (engineer().with_header("idempotency-key", "k"), advance_body(1, "500", "02"))
     expect sender.post("/advances", usual).int_at("id") == 1
     expect conflict_of(sender.post("/truckers", `{"name":"Kamau"}`)) == "key_reused"
@@ -1159,7 +1171,7 @@ test "an advance keeps its key after another write has used it, and however it i
 
 test "a key is an advance's only once that is made, and may be long" {
   with_server(() => {
-    _ = set_up_march_job()
+    _ = set_up_job()
     key = List.filled_by(2000, n => "{n * n}").join("")
     sender = engineer().with_header("idempotency-key", key)
     expect sender.post("/advances", advance_body(9, "500", "02")).status() == 409
@@ -1176,7 +1188,7 @@ test "a key is an advance's only once that is made, and may be long" {
 test "an advance that is resent a day after any fault is made once" {
   set_time_limit(5m)
   with_server(() => {
-    _ = set_up_march_job()
+    _ = set_up_job()
     _ = simulate(() => send_advance(engineer(), "fuel", 500))
     move_clock(25h)
     expect send_advance(engineer(), "fuel", 500).status() == 201 and owing() == "500.00,0.00"
@@ -1185,7 +1197,7 @@ test "an advance that is resent a day after any fault is made once" {
 
 test "a key that an older build left with the library alone still lasts its day" {
   with_server(() => {
-    _ = set_up_march_job()
+    _ = set_up_job()
     expect send_advance(engineer(), "fuel", 500).int_at("id") == 1
     expect refusal_of("delete from advance_key") == "it was accepted"
     move_clock(23h)
@@ -1204,14 +1216,14 @@ fn portions_on(sheet_id: Int) -> Text {
 }
 
 fn pay_expecting(total_kes: Int?, day: Str, loads_kes: Int? = none) -> Reply {
-  var body = json.object().put("through", "2026-03-{day}").put("expected_total_kes", total_kes)
+  var body = json.object().put("through", march(day)).put("expected_total_kes", total_kes)
   if loads_kes is some(expected) { body = body.put("expected_loads_kes", expected) }
   engineer().post("/sheets", body.finish())
 }
 
 test "an advance waits for its day, and what a sheet can't recover is carried" {
   with_server(() => {
-    clerks = set_up_march_job()
+    clerks = set_up_job()
     advance(1, 500, "09")
     advance(1, 3000, "02")
     advance(2, 1000, "02")
@@ -1238,7 +1250,7 @@ test "an advance waits for its day, and what a sheet can't recover is carried" {
 
 test "debts are recovered in order of id, and the expected total is what the trucker receives" {
   with_server(() => {
-    clerks = set_up_march_job()
+    clerks = set_up_job()
     advance(1, 1000, "03")
     advance(1, 700, "02")
     clerks.haul_at("03T08")
@@ -1254,7 +1266,7 @@ test "debts are recovered in order of id, and the expected total is what the tru
 
 test "a pay run is refused if its loads aren't those that were expected, though its total is" {
   with_server(() => {
-    clerks = set_up_march_job()
+    clerks = set_up_job()
     advance(1, 5000, "02")
     clerks.haul_at("02T08")
     preview = engineer().get("/sheets/preview?through=2026-03-02")
@@ -1287,7 +1299,7 @@ test "whatever happens after a preview, a run is made just if the figures it giv
 ) {
   set_time_limit(2m)
   with_server(() => {
-    clerks = set_up_march_job()
+    clerks = set_up_job()
     for hour in ["02T07", "02T08"] { clerks.haul_at(hour) }
     if is_in_debt { advance(1, 9000, "02") }
     seen = previewed()
@@ -1297,7 +1309,7 @@ test "whatever happens after a preview, a run is made just if the figures it giv
         :load(truck_id) => clerks.haul_at("02T1{at}", ["KDA 123B", "KCX 508J"][truck_id - 1])
         :advance(trucker_id) => advance(trucker_id, 1180, "02")
         :void_load => _ = void("/tickets/1")
-        :new_rate => set_rate("2026-03-02", 600, 85)
+        :new_rate => set_rate("02", 600, 85)
       }
     }
 
@@ -1323,7 +1335,7 @@ fn printed(sheet_id: Int) -> List<Text> {
 
 test "a sheet's CSV has a row for each adjustment, and no reason is a formula" {
   with_server(() => {
-    set_up_march_job().haul_at("02T08")
+    set_up_job().haul_at("02T08")
     add("/advances", advance_body(1, "1000", "02").replace("Fuel", "=A1"))
     advance(1, 700, "02")
     expect pay_through("02") == "1: 0.00"
@@ -1359,7 +1371,7 @@ fn refusal_of_portion(
 
 test "the database itself refuses to settle too much, or to take a sheet below zero" {
   with_server(() => {
-    set_up_march_job().haul_at("02T08")
+    set_up_job().haul_at("02T08")
     advance(1, 1500, "02")
     expect pay_through("02") == "1: 0.00"
     expect refusal_of("""
@@ -1401,7 +1413,7 @@ fn balances() -> Text {
 
 test "cancelling an advance refunds what was recovered of it, once" {
   with_server(() => {
-    set_up_march_job().haul_at("02T08")
+    set_up_job().haul_at("02T08")
     advance(1, 5000, "02")
     expect pay_through("02") == "1: 0.00"
     first = engineer().get("/sheets/1").body
@@ -1425,7 +1437,7 @@ test "cancelling an advance refunds what was recovered of it, once" {
 
 test "an advance can be cancelled when none of it was recovered, or all of it" {
   with_server(() => {
-    set_up_march_job().haul_at("02T08")
+    set_up_job().haul_at("02T08")
     for amount_kes in [300, 400] { advance(1, amount_kes, "02") }
     expect cancel(1).status() == 204 and cancel(1).text_at("code") == "already_cancelled"
     expect pay_through("02") == "1: 780.00" and cancel(2).status() == 204
@@ -1437,7 +1449,7 @@ test "an advance can be cancelled when none of it was recovered, or all of it" {
 test "an advance that is cancelled twice during a pay run costs the trucker nothing" {
   delay = each(0..8) * 700ms
   with_server(() => {
-    set_up_march_job().haul_at("02T08")
+    set_up_job().haul_at("02T08")
     advance(1, 500, "02")
     set_peer("sql", :slow(250ms))
     statuses = tasks.map_index(3, i => {
@@ -1454,7 +1466,7 @@ test "an advance that is cancelled twice during a pay run costs the trucker noth
 
 test "the database itself ties a refund to what was recovered" {
   with_server(() => {
-    set_up_march_job().haul_at("02T08")
+    set_up_job().haul_at("02T08")
     advance(1, 2080, "02")
     expect pay_through("02") == "1: 0.00"
     expect refusal_of("insert into cancellation values (1, null, 'Keep it', 1)")
@@ -1470,9 +1482,8 @@ test "the database itself ties a refund to what was recovered" {
 
 // ## Corrections
 
-// The days are in March 2026.
 fn correct(from: Str, through: Str, expected_total_kes: Int? = none) -> Reply {
-  days = json.object().put("from", "2026-03-{from}").put("through", "2026-03-{through}")
+  days = json.object().put("from", march(from)).put("through", march(through))
   body = days.put("reason", "Back pay").put("expected_total_kes", expected_total_kes)
   engineer().post("/corrections", body.finish())
 }
@@ -1495,7 +1506,7 @@ fn conflict_of(reply: Reply) -> Text {
 
 // Pays Otieno for a load at 08:00 on each of these days.
 fn set_up_paid_loads(days: [Str]) -> Clerks {
-  clerks = set_up_march_job()
+  clerks = set_up_job()
   for day in days { clerks.haul_at("{day}T08") }
   expect pay_through("31") == "1: {1180 * days.size}.00"
   clerks
@@ -1506,7 +1517,7 @@ test "a backdated rate is paid when the engineer asks, and recovered if it is re
     clerks = set_up_paid_loads(["02", "03", "04"])
     views = ["/sheets/1", "/sheets/1/csv"]
     issued = views.map(path => engineer().get(path).body)
-    set_rate("2026-03-03", 500, 95)
+    set_rate("03", 500, 95)
     expect conflict_of(issue_sheets()) == "nothing_due"
 
     raised = correct("02", "04")
@@ -1542,7 +1553,7 @@ test "a sale that is entered late moves a paid load to the buyer" {
     expect corrections_in(moved) == "2 1 -1180.00,2 2 1180.00"
     expect moved.json_at("total_kes") == "0.00" and pay_through("04") == "2: 1180.00"
 
-    set_rate("2026-03-02", 500, 95)
+    set_rate("02", 500, 95)
     expect corrections_in(correct("02", "04")) == "1 1 80.00,2 2 80.00"
     expect pay_through("04") == "1: 0.00, 2: 80.00"
     expect portions_on(3) == "1 -80.00 -1100.00,3 80.00 0.00"
@@ -1551,17 +1562,17 @@ test "a sale that is entered late moves a paid load to the buyer" {
 
 test "a correction follows a new pit and an authorization, and leaves the order alone" {
   with_server(() => {
-    clerks = set_up_march_job()
-    clerks.haul("midnight", "KDA 123B", "02T23:50", "03T00:10", 6000)
+    clerks = set_up_job()
+    clerks.haul("midnight", "KDA 123B", "02T23:50", "03T00:10")
     clerks.haul_at("03T08")
     expect pay_through("03") == "1: 2360.00"
 
-    add("/pits", `{"name":"Mto","chainage_m":5000,"track_m":500,"approved_from":"2026-03-03"}`)
+    add("/pits", `{"name":"Kona","chainage_m":5000,"track_m":500,"approved_from":"2026-03-03"}`)
     cut = correct("02", "03")
     expect corrections_in(cut) == "2 1 -552.50" and cut.int_at("items.0.distance_m") == 1500
     expect column("/reports/gravel-needed", "needed_m3") == "1786.00"
 
-    add("/authorizations", kambi_to_soko.replace("2027-02-10", "2026-03-03"))
+    authorize_kambi("03")
     expect corrections_in(correct("02", "03")) == "2 1 552.50"
     expect pay_through("03") == "1: 0.00" and portions_on(2) == "1 -552.50 0.00,2 552.50 0.00"
     expect column("/reports/gravel-needed", "needed_m3") == "1786.00"
@@ -1573,7 +1584,7 @@ test "a load that would now be held isn't corrected, and a preview or a wrong to
     _ = set_up_paid_loads(["02", "03"])
     expect preview_corrections("02", "03").body == `{"items":[],"total_kes":0.00,"held":[]}`
     add("/closures", `{"pit_id":1,"first_day":"2026-03-03","last_day":"2026-03-03"}`)
-    set_rate("2026-03-02", 600, 85)
+    set_rate("02", 600, 85)
     preview = preview_corrections("02", "03")
     expect corrections_in(preview) == "1 1 100.00" and preview.json_at("total_kes") == "100.00"
     expect preview.json_at("held") == `[{"ticket_id":2,"held_for":"pit_not_authorized"}]`
@@ -1591,7 +1602,7 @@ test "a load that would now be held isn't corrected, and a preview or a wrong to
 test "a remeasured track reprices a load by its ticket's day, even if its order is filled" {
   with_server(() => {
     // The road clerk's watch is slow, so this trip starts on the day before its ticket's.
-    set_up_march_job().haul("1", "KDA 123B", "03T00:01", "02T23:59", 6000)
+    set_up_job().haul("1", "KDA 123B", "03T00:01", "02T23:59")
     expect pay_through("03") == "1: 1180.00"
     expect engineer().patch("/stretches/1", `{"ordered_m3":1}`).status() == 204
     expect engineer().patch("/pits/1", `{"track_m":2001}`).status() == 204
@@ -1634,7 +1645,7 @@ fn repriced(reply: Reply) -> Text { rows_in(reply, "items", ["amount_kes", "dist
 
 test "a paid receipt's chainage is amended, and the money moves when its day is corrected" {
   with_server(() => {
-    clerks = set_up_march_job()
+    clerks = set_up_job()
     clerks.haul("1", "KDA 123B", "02T08:00", "02T08:20", 16_000)
     expect pay_through("02") == "1: 2030.00"
     views = ["/sheets/1", "/sheets/1/csv", "/receipts", "/reports/gravel-needed"]
@@ -1672,7 +1683,7 @@ test "only an engineer amends, only a paid receipt, and only within its stretch 
   with_server(() => {
     clerks = set_up_paid_loads(["02"])
     clerks.haul_at("03T08")
-    add("/stretches", `{"name":"Shule","from_m":20000,"to_m":21000,"ordered_m3":10}`)
+    add_shule()
     for outside in [20_000, 4999] { expect conflict_of(amend(1, outside)) == "other_stretch" }
     for unpaid in [2, 99] { expect conflict_of(amend(unpaid, 6000)) == "not_paid" }
 
@@ -1696,7 +1707,7 @@ fn add_mawe() {
 
 test "an amendment can change a load's nearest pit" {
   with_server(() => {
-    clerks = set_up_march_job()
+    clerks = set_up_job()
     add_mawe()
     clerks.haul_at("02T08")
     expect pay_through("02") == "1: 1180.00" and amend(1, 16_000).status() == 201
@@ -1724,7 +1735,7 @@ test "when a load is amended twice during a correction, the one that is listed l
   delay = each(0..6) * 700ms
   with_server(() => {
     _ = set_up_paid_loads(["02"])
-    set_rate("2026-03-02", 600, 85)
+    set_rate("02", 600, 85)
     set_peer("sql", :slow(250ms))
     statuses = tasks.map_index(3, i => {
       if i == 0 { return correct("02", "02").status() }
@@ -1759,7 +1770,7 @@ test "however chainages are mistyped, a load earns its worth once it is amended 
 ) {
   set_time_limit(2m)
   with_server(() => {
-    clerks = set_up_march_job()
+    clerks = set_up_job()
     add_mawe()
 
     // The first load is of the 2nd, and the second of the 3rd. No receipt has its ticket's id.
@@ -1810,7 +1821,7 @@ fn preview_and_pay(day: Str) -> Text {
   preview = engineer().get("/sheets/preview?through=2026-03-{day}")
   expect owing() == owed_before
 
-  run = engineer().post("/sheets", json.object().put("through", "2026-03-{day}").finish())
+  run = engineer().post("/sheets", json.object().put("through", march(day)).finish())
   figures = rows_in(run, "items", owing_fields)
   expect rows_in(preview, "items", owing_fields) == figures
   expect run.body.count("owing_kes") == run.int_at("items.size")
@@ -1826,7 +1837,7 @@ fn preview_and_pay(day: Str) -> Text {
 
 test "a trucker owes all of their own open debts, even advances that wait" {
   with_server(() => {
-    clerks = set_up_march_job()
+    clerks = set_up_job()
     advance(1, 500, "09")
     advance(1, 3000, "02")
     advance(1, 200, "02")
@@ -1848,7 +1859,7 @@ test "a trucker owes all of their own open debts, even advances that wait" {
 
 test "a trucker with no debt, or one that is all recovered, owes nothing" {
   with_server(() => {
-    set_up_march_job().haul_at("02T08")
+    set_up_job().haul_at("02T08")
     expect owing() == "0.00,0.00"
     advance(1, 1000, "02")
     expect preview_and_pay("02") == "1 180.00 0.00"
@@ -1860,11 +1871,11 @@ test "a trucker with no debt, or one that is all recovered, owes nothing" {
 test "a trucker owes the corrections that no sheet has reached" {
   with_server(() => {
     clerks = set_up_paid_loads(["02", "03", "04"])
-    set_rate("2026-03-02", 400, 85)
+    set_rate("02", 400, 85)
     expect corrections_in(correct("02", "04")) == "1 1 -100.00,2 1 -100.00,3 1 -100.00"
     expect owing() == "300.00,0.00"
 
-    set_rate("2026-03-05", 70, 10)
+    set_rate("05", 70, 10)
     clerks.haul_at("05T08")
     expect preview_and_pay("05") == "1 0.00 150.00"
     expect portions_on(2) == "1 -100.00 0.00,2 -50.00 -50.00"
@@ -1874,7 +1885,7 @@ test "a trucker owes the corrections that no sheet has reached" {
 
 test "a cancelled advance isn't owed" {
   with_server(() => {
-    set_up_march_job().haul_at("02T08")
+    set_up_job().haul_at("02T08")
     advance(1, 5000, "02")
     add("/advances", advance_body(1, "300.50", "09"))
     expect cancel(1).status() == 204 and owing() == "300.50,0.00"
@@ -1888,7 +1899,7 @@ test "a credit doesn't lessen what is owed until a sheet uses it" {
   with_server(() => {
     _ = set_up_paid_loads(["02"])
     advance(1, 700, "02")
-    set_rate("2026-03-02", 600, 85)
+    set_rate("02", 600, 85)
     expect corrections_in(correct("02", "02")) == "1 1 100.00"
     expect owing() == "700.00,0.00"
 
@@ -1899,7 +1910,7 @@ test "a credit doesn't lessen what is owed until a sheet uses it" {
 
 test "a sheet keeps what was owing when it was issued" {
   with_server(() => {
-    clerks = set_up_march_job()
+    clerks = set_up_job()
     advance(1, 3000, "02")
     clerks.haul_at("02T08")
     expect preview_and_pay("02") == "1 0.00 1820.00"
@@ -1919,7 +1930,7 @@ test "a sheet keeps what was owing when it was issued" {
 test "an advance that is made during a pay run is both recovered and counted, or neither" {
   delay = each(0..10) * 700ms
   with_server(() => {
-    set_up_march_job().haul_at("02T08")
+    set_up_job().haul_at("02T08")
     set_peer("sql", :slow(250ms))
     (run, _) = tasks.all(
       () => {
@@ -1939,7 +1950,7 @@ test "an advance that is made during a pay run is both recovered and counted, or
 
 test "looking up what is owed shows no half-made pay run, and doesn't make it start again" {
   with_server(() => {
-    clerks = set_up_march_job()
+    clerks = set_up_job()
     clerks.haul_at("02T08")
     for amount_kes in [1000, 700] { advance(1, amount_kes, "02") }
     set_peer("sql", :slow(250ms))
@@ -1962,7 +1973,7 @@ test "looking up what is owed shows no half-made pay run, and doesn't make it st
 test "when two engineers correct the same loads at once, each is corrected once" {
   with_server(() => {
     _ = set_up_paid_loads(["02", "03"])
-    set_rate("2026-03-02", 500, 95)
+    set_rate("02", 500, 95)
     statuses = tasks.map_index(2, _ => correct("02", "03").status())
     expect statuses.sorted() == [201, 409] and column("/adjustments", "amount_kes") == "80.00,80.00"
   })
@@ -1970,17 +1981,17 @@ test "when two engineers correct the same loads at once, each is corrected once"
 
 test "an advance, a cancellation and a correction that are retried are each done once" {
   with_server(() => {
-    set_up_march_job().haul_at("02T08")
+    set_up_job().haul_at("02T08")
     for key, (path, body) in [
       ("/advances", advance_body(1, "5000", "02")),
-      ("/sheets", all_february),
+      ("/sheets", all_march),
       ("/advances/1/cancel", `{"reason":"Wrong man"}`),
       ("/corrections", any_day),
     ] {
       retrying = engineer().with_header("idempotency-key", "{key}")
       replies = tasks.map_index(2, _ => retrying.post(path, body))
       expect replies.all(reply => reply.status() < 300) and replies[0].body == replies[1].body
-      if path == "/sheets" { set_rate("2026-03-02", 500, 95) }
+      if path == "/sheets" { set_rate("02", 500, 95) }
     }
 
     expect balances() == "advance -5000.00 0.00,refund 1180.00 1180.00,correction 80.00 80.00"
@@ -1992,11 +2003,11 @@ test "a pay run that is retried after any fault settles each adjustment once" {
   with_server(() => {
     _ = set_up_paid_loads(["02"])
     advance(1, 50, "02")
-    set_rate("2026-03-02", 500, 95)
+    set_rate("02", 500, 95)
     expect correct("02", "02").status() == 201
-    retrying = engineer().with_header("idempotency-key", "february")
-    _ = simulate(() => retrying.post("/sheets", all_february))
-    expect retrying.post("/sheets", all_february).json_at("total_kes") == "30.00"
+    retrying = engineer().with_header("idempotency-key", "march")
+    _ = simulate(() => retrying.post("/sheets", all_march))
+    expect retrying.post("/sheets", all_march).json_at("total_kes") == "30.00"
     expect column("/sheets", "total_kes") == "30.00,1180.00"
     expect column("/adjustments", "open_kes") == "0.00,0.00"
   })
@@ -2018,7 +2029,7 @@ fn make(change: Change) {
   match change {
     :advance(trucker_id, hundreds, day) => advance(trucker_id, hundreds * 100, "0{day}")
     :cancel(id) => expect cancel(id).status() is 204 | 404 | 409
-    :rate(hundreds, day) => set_rate("2026-03-0{day}", hundreds * 100, 85)
+    :rate(hundreds, day) => set_rate("0{day}", hundreds * 100, 85)
     :sell(trucker_id, day) => expect sell(1, trucker_id, "0{day}", "replace").status() == 204
     :correct(day) => expect correct("02", "0{day}").status() is 201 | 409
     :pay(day) => {
@@ -2102,15 +2113,15 @@ test "later changes leave a sheet as it was, or are refused" {
     views = ["/sheets", "/sheets/1", "/sheets/1/csv"]
     issued = views.map(path => engineer().get(path).body)
 
-    set_rate("2027-02-01", 900, 200)
-    add("/closures", `{"pit_id":2,"first_day":"2027-02-01"}`)
-    sold = `{"plate":"KDZ 001A","trucker_id":2,"owned_from":"2027-02-01","capacity_m3":9}`
+    set_rate("02", 900, 200)
+    add("/closures", `{"pit_id":2,"first_day":"2026-03-02"}`)
+    sold = `{"plate":"KDZ 001A","trucker_id":2,"owned_from":"2026-03-02","capacity_m3":9}`
     expect engineer().patch("/trucks/1", sold).status() == 204
     expect engineer().patch("/truckers/1", `{"name":"Otieno and Sons"}`).status() == 204
     expect engineer().patch("/pits/1", `{"name":"Kambi Juu","track_m":9000}`).status() == 204
     expect engineer().patch("/pits/2", `{"name":"Kambi","chainage_m":0}`).status() == 204
     expect engineer().patch("/stretches/1", `{"name":"Soko Kuu"}`).status() == 204
-    add("/authorizations", kambi_to_soko.replace("02-10", "02-08"))
+    authorize_kambi("08")
     expect void("/tickets/1").status() == 409 and void("/receipts/1").status() == 409
     expect engineer().patch("/stretches/1", `{"to_m":18000}`).status() == 409
     expect engineer().patch("/stretches/1", `{"from_m":18001}`).status() == 409
@@ -2152,7 +2163,7 @@ fn refusal_of_line(ticket_id: Int, receipt_id: Int, later_by: Duration, sheet_id
     with issued as (
       insert into sheet (id, trucker_id, trucker_name, through, loads, loads_kes, total_kes,
         issued_by)
-      values ({sheet_id}, 1, 'Me', '2027-02-08', 1, 0, 0, 1) on conflict do nothing)
+      values ({sheet_id}, 1, 'Me', '2026-03-08', 1, 0, 0, 1) on conflict do nothing)
     insert into paid_load
     select {ticket_id}, {receipt_id}, truck_id, starts_at + {later_by}, ends_at + {later_by},
       {sheet_id}, trucker_id, plate, paired_by, stretch_id, volume_m3, paid_pit_id, null,
@@ -2164,7 +2175,7 @@ fn refusal_of_line(ticket_id: Int, receipt_id: Int, later_by: Duration, sheet_id
 test "the database itself refuses to pay twice, or to alter a sheet" {
   with_server(() => {
     _ = set_up_three_loads()
-    add("/sheets", `{"through":"2027-02-08"}`)
+    add("/sheets", `{"through":"2026-03-08"}`)
     expect refusal_of_line(1, 3, 24h).contains("paid_load_pkey")
     expect refusal_of_line(3, 1, 24h).contains("paid_load_receipt_id_key")
     expect refusal_of_line(3, 3, 40m).contains("trips_are_apart")
@@ -2173,7 +2184,7 @@ test "the database itself refuses to pay twice, or to alter a sheet" {
     expect refusal_of("delete from paid_load").contains("paid_load_is_kept")
     expect refusal_of("""
       insert into sheet (trucker_id, trucker_name, through, loads, loads_kes, total_kes, issued_by)
-      values (1, 'Me', '2027-02-08', 0, 5000, 5000, 1)
+      values (1, 'Me', '2026-03-08', 0, 5000, 5000, 1)
       """)
       .contains("sheet_adds_up")
     expect refusal_of_line(3, 3, 41m, sheet_id: 1).contains("sheet_gains_no_line")
@@ -2196,7 +2207,7 @@ test "the database itself keeps each account to its own role's work" {
       .contains("by_pit_clerk")
     expect refusal_of("""
       insert into sheet (trucker_id, trucker_name, through, loads, loads_kes, total_kes, issued_by)
-      values (1, 'Me', '2027-02-08', 0, 0, 0, 2)
+      values (1, 'Me', '2026-03-08', 0, 0, 0, 2)
       """)
       .contains("sheet_is_by_engineer")
   })
@@ -2207,7 +2218,7 @@ test "the database itself keeps each account to its own role's work" {
 test "papers that aren't part of a load are reported, with the reason" {
   with_server(() => {
     clerks = set_up_three_loads()
-    add("/sheets", `{"through":"2027-02-08"}`)
+    add("/sheets", `{"through":"2026-03-08"}`)
     clerks.haul("copy", "KDA 123B", "08T08:00", "08T08:40")
     clerks.haul("stranger", "KBX 441T", "10T08:00", "10T08:40")
     expect clerks.ticket("lost", "KDA 123B", "11T08:00").status() == 201
@@ -2217,16 +2228,18 @@ test "papers that aren't part of a load are reported, with the reason" {
     expect column("/reports/unpaired-receipts", "receipt.serial") == "copy,stranger"
 
     add("/trucks", `{"plate":"KBX 441T","trucker_id":2,"capacity_m3":7}`)
-    expect column("/reports/never-arrived?from=2027-02-09", "ticket.serial") == "lost"
-    expect column("/reports/unpaired-receipts?from=2027-02-09", "receipt.serial") == ""
+    expect column("/reports/never-arrived?from=2026-03-09", "ticket.serial") == "lost"
+    expect column("/reports/unpaired-receipts?from=2026-03-09", "receipt.serial") == ""
   })
 }
 
 // The far end of Shule is 23 km from Kambi, which may take 178 minutes.
 test "a truck that may still be on its way isn't reported" {
   with_server(() => {
+    clerks = set_up_job()
+    add_shule()
     paper = `{"serial":"1","plate":"KDA 123B","pit_id":1,"left_at":"2027-03-01T09:05:00+03:00"}`
-    expect set_up_job().pit.post("/tickets", paper).status() == 201
+    expect clerks.pit.post("/tickets", paper).status() == 201
     expect column("/reports/never-arrived", "ticket.serial") == ""
     wait(5m)
     expect column("/reports/never-arrived", "ticket.serial") == "1"
@@ -2236,15 +2249,16 @@ test "a truck that may still be on its way isn't reported" {
 test "a stretch needs gravel until paired loads fill its order, whether paid, payable or held" {
   with_server(() => {
     clerks = set_up_three_loads()
-    expect column("/reports/gravel-needed", "needed_m3") == "74.00,10.00"
-    add("/sheets", `{"through":"2027-02-08"}`)
-    expect engineer().delete("/rates/2027-02-01").status() == 204
-    expect clerks.receipt("4", "KCS 905M", "10T08:40", 20_000).status() == 201
-    expect column("/reports/gravel-needed", "needed_m3") == "74.00,10.00"
+    add_shule()
+    expect column("/reports/gravel-needed", "needed_m3") == "1774.00,10.00"
+    add("/sheets", `{"through":"2026-03-08"}`)
+    expect engineer().delete("/rates/2026-03-02").status() == 204
+    expect clerks.receipt("4", "KCX 508J", "10T08:40", 20_000).status() == 201
+    expect column("/reports/gravel-needed", "needed_m3") == "1774.00,10.00"
     expect column("/reports/gravel-needed", "paid_m3") == "19.00,0.00"
     expect column("/reports/gravel-needed", "unpaired_receipts") == "0,1"
 
-    expect clerks.ticket("4", "KCS 905M", "10T08:00").status() == 201
+    expect clerks.ticket("4", "KCX 508J", "10T08:00").status() == 201
     expect column("/reports/gravel-needed", "stretch.name") == "Soko"
   })
 }
@@ -2253,7 +2267,7 @@ const filtered_by_days: [Str] = ["/loads", "/reports/never-arrived", "/reports/u
 
 test "days in the wrong order are refused in plain words, and a report may leave either out" {
   with_server(() => {
-    _ = set_up_march_job()
+    _ = set_up_job()
     for path in filtered_by_days + ["/corrections/preview"] {
       refusal = engineer().get("{path}?from=2026-03-03&through=2026-03-02")
       expect refusal.status() == 400 and refusal.text_at("error") == "from can't be after through"
@@ -2319,12 +2333,12 @@ type Action =
 type Rounds = List<[Action; 2]> where it.size <= 6
 
 fn Clerks.act(self, action: Action) -> Reply {
-  plates = ["KDA 123B", "KCS 905M"]
+  plates = ["KDA 123B", "KCX 508J"]
   match action {
     :ticket(Paper { truck_id, hour }) =>
       @ticket("{truck_id}-{hour}", plates[truck_id - 1], "08T{hour.zero_pad(2)}:00")
     :receipt(Paper { truck_id, hour }) =>
-      @receipt("{truck_id}-{hour}", plates[truck_id - 1], "08T{hour.zero_pad(2)}:40")
+      @receipt("{truck_id}-{hour}", plates[truck_id - 1], "08T{hour.zero_pad(2)}:40", near_mto)
     :void_ticket(id) => void("/tickets/{id}")
     :void_receipt(id) => void("/receipts/{id}")
     :pair(ticket_id, receipt_id, truck_id) => pair_by_hand(ticket_id, receipt_id, truck_id)
@@ -2408,10 +2422,10 @@ test "nothing that the clerks enter makes a pay run start again" (shift: Shift, 
   set_time_limit(2m)
   with_server(() => {
     clerks = set_up_three_loads()
-    payer = with_key_if(has_key, engineer(), "february")
+    payer = with_key_if(has_key, engineer(), "march")
     set_peer("sql", :slow(250ms))
     (reply, _) = tasks.all(
-      () => payer.post("/sheets", all_february),
+      () => payer.post("/sheets", all_march),
       () => {
         for at, Entering { is_ticket, paper, has_key: is_keyed } in shift {
           entering = Clerks {
@@ -2441,7 +2455,7 @@ const first_release_rows: Sql = """
   insert into trucker (name) values ('Otieno');
   insert into truck (plate, plate_key, trucker_id, capacity_m3) values ('KDA', 'KDA', 1, 7);
   insert into ticket (serial, plate, pit_id, left_at, entered_by)
-    select serial, 'KDA', 1, now() - n * interval '1 day', 2
+    select serial, 'KDA', 1, timestamptz '2026-03-29 12:00+03' - n * interval '1 day', 2
     from unnest(array['D1', 'd1', 'D1 ']) with ordinality as spelled (serial, n);
   insert into receipt (serial, plate, chainage_m, tipped_at, entered_by)
     select serial, plate, 18000, left_at + interval '40 minutes', 3 from ticket order by id
@@ -2451,7 +2465,7 @@ const first_release_rows: Sql = """
 const first_release_sheet: Sql = """
   with issued as (
     insert into sheet (trucker_id, trucker_name, through, total_kes, issued_by)
-    values (1, 'Otieno', '2027-02-27', 1510, 1))
+    values (1, 'Otieno', '2026-03-27', 1510, 1))
   insert into paid_load
     select id, id, 1, left_at, left_at + interval '40 minutes', 1, 1, plate, 'plate', 1, 7, 2, null,
       3000, 500, 85, 755
@@ -2479,16 +2493,16 @@ test "an upgrade keeps the papers that were entered twice, and lets no more in" 
 
 // Makes the first release's loads payable.
 fn set_up_terms() {
-  set_rate("2027-02-01", 500, 85)
-  expect engineer().patch("/pits/2", `{"approved_from":"2027-02-01"}`).status() == 204
+  set_rate("02", 500, 85)
+  expect engineer().patch("/pits/2", `{"approved_from":"2026-03-02"}`).status() == 204
 }
 
 test "a load that an upgrade finds under another spelling isn't paid again" {
   after_upgrade(() => {
     set_up_terms()
-    add_clerks().haul("D2", "KDA", "08T08:00", "08T08:40")
+    add_clerks().haul("D2", "KDA", "08T08:00", "08T08:40", near_mto)
     for paper in ["ticket", "receipt"] {
-      for refusal in [issue_sheets(), engineer().get("/sheets/preview?through=2027-02-28")] {
+      for refusal in [issue_sheets(), engineer().get("/sheets/preview?through=2026-03-31")] {
         expect refusal.status() == 409 and refusal.text_at("code") == "repeated_paper"
         expect refusal.contains("{paper} 1 has the same serial as {paper} 2")
       }
@@ -2514,7 +2528,7 @@ test "however old repeats are tidied up, their load is paid exactly once" (steps
         :void_receipt(id) => _ = void("/receipts/{id}")
         :enter_again => {
           _ = clerks.ticket("D-1", "KDA", "08T08:00")
-          _ = clerks.receipt("D-1", "KDA", "08T08:40")
+          _ = clerks.receipt("D-1", "KDA", "08T08:40", near_mto)
         }
         :pay => _ = issue_sheets()
       }
@@ -2526,7 +2540,7 @@ test "however old repeats are tidied up, their load is paid exactly once" (steps
         for id in ids_in(engineer().get(book), "id") { _ = void("{book}/{id}") }
       }
 
-      clerks.haul("D1", "KDA", "08T08:00", "08T08:40")
+      clerks.haul("D1", "KDA", "08T08:00", "08T08:40", near_mto)
       expect issue_sheets().status() == 201
     }
 
@@ -2543,7 +2557,7 @@ test "a truck from before an upgrade has its owner alone, who is owed for its lo
 test "a load that was paid before an upgrade can be corrected and amended" {
   after_upgrade(() => {
     set_up_terms()
-    set_rate("2027-02-01", 600, 85)
+    set_rate("02", 600, 85)
     expect corrections_in(engineer().post("/corrections", any_day)) == "2 1 100.00,3 1 100.00"
     expect amend(3, 17_000).status() == 201
     expect corrections_in(engineer().post("/corrections", any_day)) == "3 1 85.00"
@@ -2607,20 +2621,20 @@ test "a sheet from before an upgrade gains no figure for what is owing, but its 
 fn with_job_under_way(scene: fn()) {
   with_server(() => {
     clerks = set_up_three_loads()
-    add("/sheets", `{"through":"2027-02-08"}`)
-    add("/closures", `{"pit_id":2,"first_day":"2027-02-20"}`)
-    add("/authorizations", kambi_to_soko)
+    add("/sheets", `{"through":"2026-03-08"}`)
+    add("/closures", `{"pit_id":2,"first_day":"2026-03-20"}`)
+    authorize_kambi("10")
     for day in ["10", "11"] { clerks.haul(day, "smudged", "{day}T08:00", "{day}T08:40") }
     advance(1, 500, "02")
     expect pair_by_hand(4, 4).status() == 201
-    set_rate("2027-02-01", 600, 85)
+    set_rate("02", 600, 85)
     scene()
   })
 }
 
 fn set_up_crew(name: Str) -> Customer {
   (pit, road) = (add_account("{name}-pit", :pit_clerk), add_account("{name}-road", :road_clerk))
-  (lead, sale) = (add_account(name, :engineer), `{"trucker_id":1,"owned_from":"2027-02-20"}`)
+  (lead, sale) = (add_account(name, :engineer), `{"trucker_id":1,"owned_from":"2026-03-20"}`)
   expect lead.patch("/trucks/2", sale).status() == 204
   amendment = `{"receipt_id":1,"chainage_m":18000,"reason":"Mistyped"}`
   expect lead.post("/amendments", amendment).status() == 201
