@@ -596,9 +596,31 @@ test "a receipt that is voided as it is paired by hand ends up one or the other"
 
 // ## Payment sheets
 
-const all_march: Str = `{"through":"2026-03-31"}`
+// Asks for a pay run through that day. It sends only the expected figures that it's given.
+fn pay_run(
+  through: Str = "31",
+  total_kes: Shillings? = none,
+  loads_kes: Shillings? = none,
+  by: TestClient? = none,
+) -> Reply {
+  var body = json.object().put("through", march(through))
+  if total_kes is some(expected) { body = body.put("expected_total_kes", expected) }
+  if loads_kes is some(expected) { body = body.put("expected_loads_kes", expected) }
+  (by else engineer()).post("/sheets", body.finish())
+}
 
-fn issue_sheets() -> Reply { engineer().post("/sheets", all_march) }
+fn preview_pay(through: Str = "31") -> Reply {
+  engineer().get("/sheets/preview?through={march(through)}")
+}
+
+// The trucker and the total of each sheet in a pay run or its preview.
+fn totals_in(run: Reply) -> Text {
+  totals = List.filled_by(run.int_at("items.size"), i => {
+    "{run.int_at("items.{i}.trucker_id")}: {run.json_at("items.{i}.total_kes")}"
+  })
+
+  totals.join(", ")
+}
 
 // Two loads for the first trucker and one for the second, which earn 755 shillings each.
 fn set_up_three_loads() -> Clerks {
@@ -613,16 +635,15 @@ fn set_up_three_loads() -> Clerks {
 test "sheets are issued as previewed, and each load is paid once" {
   with_server(() => {
     _ = set_up_three_loads()
-    expect column("/sheets/preview?through=2026-03-09", "total_kes") == "1510.00,755.00"
-    stale = `{"through":"2026-03-08","expected_total_kes":755}`
-    expect engineer().post("/sheets", stale).text_at("code") == "total_changed"
-    add("/sheets", `{"through":"2026-03-08","expected_total_kes":1510}`)
+    expect totals_in(preview_pay("09")) == "1: 1510.00, 2: 755.00"
+    expect pay_run("08", total_kes: 755).text_at("code") == "total_changed"
+    expect pay_run("08", total_kes: 1510).status() == 201
     expect column("/loads", "ticket.serial") == "3"
 
-    expect issue_sheets().json_at("items")
+    expect pay_run().json_at("items")
       == `[{"id":3,"trucker_id":1,"loads":1,"loads_kes":755.00,"adjustments":[],`
         + `"total_kes":755.00,"owing_kes":0.00}]`
-    expect issue_sheets().text_at("code") == "nothing_due"
+    expect pay_run().text_at("code") == "nothing_due"
     expect column("/sheets?trucker_id=1", "id") == "3,1"
     expect column("/sheets/2", "plate") == "KCX 508J"
       and column("/sheets/2", "paid_from_pit") == "Mto"
@@ -633,7 +654,7 @@ test "a sheet downloads with Kenyan times and its total, and no cell is a formul
   with_server(() => {
     set_up_job().haul("=A1", "KDA 123B", "08T08:00", "08T08:40", near_mto)
     add_mto()
-    expect issue_sheets().status() == 201
+    expect pay_run().status() == 201
     rows = csv.rows(engineer().get("/sheets/1/csv").body, ',')
     expect rows[1..].map(cells => cells.join(",")) == [
       "Otieno,KDA 123B,'=A1,'=A1,2026-03-08 08:00,2026-03-08 08:40,Soko,18000,7.00,"
@@ -653,7 +674,7 @@ test "a spreadsheet doesn't turn any name on a sheet into a date" {
       expect engineer().patch(path, renamed).status() == 204
     }
 
-    expect issue_sheets().status() == 201
+    expect pay_run().status() == 201
     expect csv.rows(engineer().get("/sheets/1/csv").body, ',')[1].join(",")
       == "'3-12,KDA 123B,'1-2,'1-2,2026-03-08 08:00,2026-03-08 08:40,'4-12,18000,7.00,"
         + "'5-12,'6-12,3000,500.00,85.00,755.00"
@@ -665,7 +686,7 @@ test "a paid load isn't paid again under new serials, or by hand, and it uses up
     clerks = set_up_job()
     add_shule()
     clerks.haul("1", "KCX 508J", "08T08:00", "08T08:40", 20_000)
-    expect pair_by_hand(1, 1, truck_id: 2).status() == 201 and issue_sheets().status() == 201
+    expect pair_by_hand(1, 1, truck_id: 2).status() == 201 and pay_run().status() == 201
     expect engineer().delete("/hand-pairs/1").status() == 409
 
     clerks.haul("2", "KCX 508J", "08T08:05", "08T08:45")
@@ -674,7 +695,7 @@ test "a paid load isn't paid again under new serials, or by hand, and it uses up
     expect pair_by_hand(1, 2).text_at("code") == "not_open"
     expect pair_by_hand(2, 1).text_at("code") == "not_open"
     expect column("/loads", "held_for") == "order_filled"
-    expect issue_sheets().text_at("code") == "nothing_due"
+    expect pay_run().text_at("code") == "nothing_due"
   })
 }
 
@@ -682,7 +703,7 @@ test "when two engineers issue sheets at once, each load is paid once" {
   with_server(() => {
     _ = set_up_three_loads()
     engineers = [engineer(), add_account("wanjiru", :engineer)]
-    statuses = tasks.map_index(2, i => engineers[i].post("/sheets", all_march).status())
+    statuses = tasks.map_index(2, i => pay_run(by: engineers[i]).status())
     expect statuses.sorted() == [201, 409]
     expect column("/sheets", "total_kes") == "755.00,1510.00"
   })
@@ -693,7 +714,7 @@ test "a slow pay run finishes while a clerk goes on entering receipts" {
     clerks = set_up_three_loads()
     set_peer("sql", :slow(250ms))
     (reply, _) = tasks.all(
-      () => issue_sheets(),
+      () => pay_run(),
       () => {
         for n in 0..30 {
           expect clerks.receipt("N{n}", "smudged", "20T08:40").status() == 201
@@ -711,8 +732,8 @@ test "a pay run that is retried after any fault pays each load once" {
   with_server(() => {
     _ = set_up_three_loads()
     retrying = engineer().with_header("idempotency-key", "march")
-    _ = simulate(() => retrying.post("/sheets", all_march))
-    expect retrying.post("/sheets", all_march).json_at("total_kes") == "2265.00"
+    _ = simulate(() => pay_run(by: retrying))
+    expect pay_run(by: retrying).json_at("total_kes") == "2265.00"
     expect column("/sheets", "total_kes") == "755.00,1510.00"
   })
 }
@@ -722,16 +743,6 @@ test "a pay run that is retried after any fault pays each load once" {
 // Enters a load that leaves on the hour, such as "02T10", and is tipped 20 minutes later.
 fn Clerks.haul_at(self, hour: Str, plate: Str = "KDA 123B") {
   @haul("{plate} {hour}", plate, "{hour}:00", "{hour}:20")
-}
-
-// Issues the sheets through that day of March, and returns each trucker's id and total.
-fn pay_through(day: Str) -> Text {
-  reply = engineer().post("/sheets", json.object().put("through", march(day)).finish())
-  totals = List.filled_by(reply.int_at("items.size"), i => {
-    "{reply.int_at("items.{i}.trucker_id")}: {reply.json_at("items.{i}.total_kes")}"
-  })
-
-  totals.join(", ")
 }
 
 fn Clerks.misdate_receipt(self) { @haul("1", "KDA 123B", "02T08:00", "03T08:20") }
@@ -749,7 +760,7 @@ test "a hand pair that would block other loads is refused, and names their paper
     expect refusal.status() == 409 and refusal.text_at("code") == "blocks_other_loads"
     expect refusal.text_at("error") == "that pair would block tickets 2, 3, 4 and receipts 2, 3, 4"
     expect column("/hand-pairs", "id") == ""
-    expect pay_through("03") == "1: 3540.00"
+    expect totals_in(pay_run("03")) == "1: 3540.00"
   })
 }
 
@@ -770,9 +781,9 @@ test "a hand pair that blocks loads which are entered later is held, until it is
       expect column(report, "reason") == "overlapping_trip,overlapping_trip,overlapping_trip"
     }
 
-    expect pay_through("03") == "2: 1180.00"
+    expect totals_in(pay_run("03")) == "2: 1180.00"
     expect engineer().delete("/hand-pairs/1").status() == 204
-    expect pay_through("03") == "1: 3540.00"
+    expect totals_in(pay_run("03")) == "1: 3540.00"
   })
 }
 
@@ -822,8 +833,8 @@ test "a load is owed to whoever owned its truck on the day that it left the pit"
     expect column("/loads", "truck.trucker_id") == "1,1,2"
     expect column("/trucks", "trucker_id") == "2,2"
     expect owners() == `[{"trucker_id":1},{"trucker_id":2,"owned_from":"2026-03-04"}]`
-    expect column("/sheets/preview?through=2026-03-04", "total_kes") == "2360.00,1180.00"
-    expect pay_through("04") == "1: 2360.00, 2: 1180.00"
+    expect totals_in(preview_pay("04")) == "1: 2360.00, 2: 1180.00"
+    expect totals_in(pay_run("04")) == "1: 2360.00, 2: 1180.00"
   })
 }
 
@@ -847,7 +858,7 @@ test "a change of owner needs its day, and can replace any from that day on" {
 
     expect sell(9, 2, "03").status() == 404 and sell(1, 2, "03", "replace").status() == 204
     expect owners() == `[{"trucker_id":1},{"trucker_id":2,"owned_from":"2026-03-03"}]`
-    expect pay_through("04") == "1: 1180.00, 2: 2360.00"
+    expect totals_in(pay_run("04")) == "1: 1180.00, 2: 2360.00"
   })
 }
 
@@ -874,7 +885,7 @@ test "a sale that is dated before another is refused, unless the later one is to
       == `[{"trucker_id":1},{"trucker_id":2,"owned_from":"2026-03-10"},`
         + `{"trucker_id":3,"owned_from":"2026-03-20"}]`
     for day in ["09", "10", "19", "20"] { clerks.haul_at("{day}T08") }
-    expect pay_through("20") == "1: 1180.00, 2: 2360.00, 3: 1180.00"
+    expect totals_in(pay_run("20")) == "1: 1180.00, 2: 2360.00, 3: 1180.00"
   })
 }
 
@@ -885,7 +896,7 @@ test "later owners are replaced if the engineer asks, and an owner from the same
     expect owners() == `[{"trucker_id":1},{"trucker_id":2,"owned_from":"2026-03-10"}]`
     expect sell(1, 1, "10").status() == 204
     clerks.haul_at("21T08")
-    expect pay_through("21") == "1: 1180.00"
+    expect totals_in(pay_run("21")) == "1: 1180.00"
 
     expect sell(1, 2, "10", "both").status() == 400
     expect engineer().patch("/trucks/1", `{"later_owners":"keep"}`).status() == 400
@@ -975,8 +986,7 @@ test "however sales, late loads and pay runs are mixed, each load is paid to tha
           unpaid[ticket.int_at("id")] = (truck_id, day)
         }
         :pay(through) => {
-          run = engineer()
-            .post("/sheets", json.object().put("through", "2026-03-0{through}").finish())
+          run = pay_run("0{through}")
           if run.status() == 409 { continue }  // Nothing is due.
           for id in ids_in(run, "id") {
             sheet = engineer().get("/sheets/{id}")
@@ -1103,7 +1113,7 @@ test "an advance that is resent under its key is made once, however late" {
 
     expect conflict_of(send_advance(engineer(), "fuel-17", 600)) == "key_reused"
     clerks.haul_at("02T08")
-    expect pay_through("02") == "1: 680.00"
+    expect totals_in(pay_run("02")) == "1: 680.00"
     expect send_advance(engineer(), "fuel-18", 500).int_at("id") == 2 and owing() == "500.00,0.00"
   })
 }
@@ -1215,12 +1225,6 @@ fn portions_on(sheet_id: Int) -> Text {
   rows_in(engineer().get("/sheets/{sheet_id}"), "adjustments", portion_fields)
 }
 
-fn pay_expecting(total_kes: Int?, day: Str, loads_kes: Int? = none) -> Reply {
-  var body = json.object().put("through", march(day)).put("expected_total_kes", total_kes)
-  if loads_kes is some(expected) { body = body.put("expected_loads_kes", expected) }
-  engineer().post("/sheets", body.finish())
-}
-
 test "an advance waits for its day, and what a sheet can't recover is carried" {
   with_server(() => {
     clerks = set_up_job()
@@ -1228,9 +1232,9 @@ test "an advance waits for its day, and what a sheet can't recover is carried" {
     advance(1, 3000, "02")
     advance(2, 1000, "02")
     for hour in ["02T08", "03T08"] { clerks.haul_at(hour) }
-    preview = engineer().get("/sheets/preview?through=2026-03-03")
+    preview = preview_pay("03")
     expect preview.json_at("loads_kes") == "2360.00" and preview.json_at("total_kes") == "0.00"
-    expect pay_through("03") == "1: 0.00"
+    expect totals_in(pay_run("03")) == "1: 0.00"
 
     first = engineer().get("/sheets/1")
     expect first.json_at("loads_kes") == "2360.00" and first.json_at("total_kes") == "0.00"
@@ -1240,11 +1244,11 @@ test "an advance waits for its day, and what a sheet can't recover is carried" {
         + `"day":"2026-03-02","settled_kes":-2360.00,"carried_kes":-640.00}]`
 
     clerks.haul_at("04T08")
-    expect pay_through("04") == "1: 540.00"
+    expect totals_in(pay_run("04")) == "1: 540.00"
     expect column("/adjustments", "open_kes") == "-500.00,0.00,-1000.00"
     expect column("/sheets", "loads_kes") == "1180.00,2360.00"
     expect engineer().get("/sheets/1").body == first.body
-    expect issue_sheets().text_at("code") == "nothing_due"
+    expect pay_run().text_at("code") == "nothing_due"
   })
 }
 
@@ -1254,11 +1258,11 @@ test "debts are recovered in order of id, and the expected total is what the tru
     advance(1, 1000, "03")
     advance(1, 700, "02")
     clerks.haul_at("03T08")
-    stale = pay_expecting(1180, "03")
+    stale = pay_run("03", total_kes: 1180)
     expect stale.status() == 409 and stale.text_at("code") == "total_changed"
     expect column("/adjustments", "open_kes") == "-1000.00,-700.00"
 
-    issued = pay_expecting(0, "03")
+    issued = pay_run("03", total_kes: 0)
     expect issued.status() == 201 and portions_on(1) == "1 -1000.00 0.00,2 -180.00 -520.00"
     expect rows_in(issued, "items.0.adjustments", portion_fields) == portions_on(1)
   })
@@ -1269,17 +1273,19 @@ test "a pay run is refused if its loads aren't those that were expected, though 
     clerks = set_up_job()
     advance(1, 5000, "02")
     clerks.haul_at("02T08")
-    preview = engineer().get("/sheets/preview?through=2026-03-02")
+    preview = preview_pay("02")
     expect preview.json_at("total_kes") == "0.00" and preview.json_at("loads_kes") == "1180.00"
 
     clerks.haul("unseen", "KDA 123B", "02T10:00", "02T10:40", 16_000)
     for (total_kes, loads_kes) in [(0, 1180), (1, 3210)] {
-      expect conflict_of(pay_expecting(total_kes, "02", loads_kes)) == "total_changed"
+      expect conflict_of(pay_run("02", Shillings(total_kes), Shillings(loads_kes)))
+        == "total_changed"
       expect column("/sheets", "id") == ""
     }
 
-    expect rows_in(pay_expecting(0, "02", 3210), "items", ["loads", "owing_kes"]) == "2 1790.00"
-    expect conflict_of(pay_expecting(1, "02", 3210)) == "nothing_due"
+    expect rows_in(pay_run("02", total_kes: 0, loads_kes: 3210), "items", ["loads", "owing_kes"])
+      == "2 1790.00"
+    expect conflict_of(pay_run("02", total_kes: 1, loads_kes: 3210)) == "nothing_due"
   })
 }
 
@@ -1287,9 +1293,7 @@ type Meanwhile = load(TruckId) | advance(TruckId) | void_load | new_rate
 type Meanwhiles = List<Meanwhile> where it.size <= 3
 data Figures is json.Json { total_kes: Shillings, loads_kes: Shillings }
 
-fn previewed() -> Figures {
-  json.decode<Figures>(engineer().get("/sheets/preview?through=2026-03-02").body)
-}
+fn previewed() -> Figures { json.decode<Figures>(preview_pay("02").body) }
 
 test "whatever happens after a preview, a run is made just if the figures it gives still hold" (
   is_in_debt: Bool,
@@ -1314,10 +1318,11 @@ test "whatever happens after a preview, a run is made just if the figures it giv
     }
 
     now = previewed()
-    var body = json.object().put("through", "2026-03-02")
-    if gives_total { body = body.put("expected_total_kes", seen.total_kes) }
-    if gives_loads { body = body.put("expected_loads_kes", seen.loads_kes) }
-    run = engineer().post("/sheets", body.finish())
+    run = pay_run(
+      "02",
+      total_kes: if gives_total { seen.total_kes } else { none },
+      loads_kes: if gives_loads { seen.loads_kes } else { none },
+    )
 
     if (gives_total and now.total_kes != seen.total_kes)
         or (gives_loads and now.loads_kes != seen.loads_kes) {
@@ -1338,7 +1343,7 @@ test "a sheet's CSV has a row for each adjustment, and no reason is a formula" {
     set_up_job().haul_at("02T08")
     add("/advances", advance_body(1, "1000", "02").replace("Fuel", "=A1"))
     advance(1, 700, "02")
-    expect pay_through("02") == "1: 0.00"
+    expect totals_in(pay_run("02")) == "1: 0.00"
     expect printed(1)[1..] == [
       "Otieno,advance,,'=A1,,,,,,,,,,,-1000.00",
       "Otieno,advance,,Fuel,carried -520.00,,,,,,,,,,-180.00",
@@ -1373,7 +1378,7 @@ test "the database itself refuses to settle too much, or to take a sheet below z
   with_server(() => {
     set_up_job().haul_at("02T08")
     advance(1, 1500, "02")
-    expect pay_through("02") == "1: 0.00"
+    expect totals_in(pay_run("02")) == "1: 0.00"
     expect refusal_of("""
       insert into adjustment (trucker_id, kind, reason, amount_kes, made_by)
       values (1, 'refund', 'Gift', 900, 1)
@@ -1415,7 +1420,7 @@ test "cancelling an advance refunds what was recovered of it, once" {
   with_server(() => {
     set_up_job().haul_at("02T08")
     advance(1, 5000, "02")
-    expect pay_through("02") == "1: 0.00"
+    expect totals_in(pay_run("02")) == "1: 0.00"
     first = engineer().get("/sheets/1").body
 
     expect engineer().post("/advances/1/cancel", `{}`).status() == 400
@@ -1425,7 +1430,7 @@ test "cancelling an advance refunds what was recovered of it, once" {
     expect cancel(1).status() == 409 and cancel(2).status() == 404 and cancel(9).status() == 404
 
     advance(1, 500, "02")
-    expect pay_through("02") == "1: 680.00"
+    expect totals_in(pay_run("02")) == "1: 680.00"
     expect printed(2) == [
       "Otieno,refund,,Wrong man,,,,,,,,,,,1180.00",
       "Otieno,advance,,Fuel,,,,,,,,,,,-500.00",
@@ -1440,9 +1445,9 @@ test "an advance can be cancelled when none of it was recovered, or all of it" {
     set_up_job().haul_at("02T08")
     for amount_kes in [300, 400] { advance(1, amount_kes, "02") }
     expect cancel(1).status() == 204 and cancel(1).text_at("code") == "already_cancelled"
-    expect pay_through("02") == "1: 780.00" and cancel(2).status() == 204
+    expect totals_in(pay_run("02")) == "1: 780.00" and cancel(2).status() == 204
     expect balances() == "advance -300.00 0.00,advance -400.00 0.00,refund 400.00 400.00"
-    expect pay_through("01") == "1: 400.00"
+    expect totals_in(pay_run("01")) == "1: 400.00"
   })
 }
 
@@ -1453,13 +1458,13 @@ test "an advance that is cancelled twice during a pay run costs the trucker noth
     advance(1, 500, "02")
     set_peer("sql", :slow(250ms))
     statuses = tasks.map_index(3, i => {
-      if i == 0 { return issue_sheets().status() }
+      if i == 0 { return pay_run().status() }
       wait(delay)
       cancel(1).status()
     })
 
     expect statuses.sorted() == [201, 204, 409]
-    _ = issue_sheets()
+    _ = pay_run()
     expect column("/sheets", "total_kes") is "1180.00" | "500.00,680.00"
   })
 }
@@ -1468,7 +1473,7 @@ test "the database itself ties a refund to what was recovered" {
   with_server(() => {
     set_up_job().haul_at("02T08")
     advance(1, 2080, "02")
-    expect pay_through("02") == "1: 0.00"
+    expect totals_in(pay_run("02")) == "1: 0.00"
     expect refusal_of("insert into cancellation values (1, null, 'Keep it', 1)")
       .contains("refund_is_what_was_recovered")
 
@@ -1508,7 +1513,7 @@ fn conflict_of(reply: Reply) -> Text {
 fn set_up_paid_loads(days: [Str]) -> Clerks {
   clerks = set_up_job()
   for day in days { clerks.haul_at("{day}T08") }
-  expect pay_through("31") == "1: {1180 * days.size}.00"
+  expect totals_in(pay_run()) == "1: {1180 * days.size}.00"
   clerks
 }
 
@@ -1518,7 +1523,7 @@ test "a backdated rate is paid when the engineer asks, and recovered if it is re
     views = ["/sheets/1", "/sheets/1/csv"]
     issued = views.map(path => engineer().get(path).body)
     set_rate("03", 500, 95)
-    expect conflict_of(issue_sheets()) == "nothing_due"
+    expect conflict_of(pay_run()) == "nothing_due"
 
     raised = correct("02", "04")
     expect raised.status() == 201 and corrections_in(raised) == "2 1 80.00,3 1 80.00"
@@ -1530,7 +1535,7 @@ test "a backdated rate is paid when the engineer asks, and recovered if it is re
         + `"per_load_kes":500.00,"per_km_kes":95.00,"open_kes":80.00}`
     expect conflict_of(correct("02", "04")) == "nothing_due"
 
-    expect pay_through("02") == "1: 160.00" and column("/sheets/2", "ticket_id") == ""
+    expect totals_in(pay_run("02")) == "1: 160.00" and column("/sheets/2", "ticket_id") == ""
     expect engineer().get("/sheets/2").json_at("loads_kes") == "0.00"
     expect printed(2)[0]
       == "Otieno,correction,KDA 123B 03T08,Back pay,,,,,,,,8000,500.00,95.00,80.00"
@@ -1538,9 +1543,9 @@ test "a backdated rate is paid when the engineer asks, and recovered if it is re
 
     expect engineer().delete("/rates/2026-03-03").status() == 204
     expect corrections_in(correct("02", "04")) == "2 1 -80.00,3 1 -80.00"
-    expect conflict_of(issue_sheets()) == "nothing_due" and cancel(3).status() == 404
+    expect conflict_of(pay_run()) == "nothing_due" and cancel(3).status() == 404
     clerks.haul_at("05T08")
-    expect pay_through("05") == "1: 1020.00"
+    expect totals_in(pay_run("05")) == "1: 1020.00"
     expect views.map(path => engineer().get(path).body) == issued
   })
 }
@@ -1551,11 +1556,11 @@ test "a sale that is entered late moves a paid load to the buyer" {
     expect sell(1, 2, "04").status() == 204
     moved = correct("02", "04")
     expect corrections_in(moved) == "2 1 -1180.00,2 2 1180.00"
-    expect moved.json_at("total_kes") == "0.00" and pay_through("04") == "2: 1180.00"
+    expect moved.json_at("total_kes") == "0.00" and totals_in(pay_run("04")) == "2: 1180.00"
 
     set_rate("02", 500, 95)
     expect corrections_in(correct("02", "04")) == "1 1 80.00,2 2 80.00"
-    expect pay_through("04") == "1: 0.00, 2: 80.00"
+    expect totals_in(pay_run("04")) == "1: 0.00, 2: 80.00"
     expect portions_on(3) == "1 -80.00 -1100.00,3 80.00 0.00"
   })
 }
@@ -1565,7 +1570,7 @@ test "a correction follows a new pit and an authorization, and leaves the order 
     clerks = set_up_job()
     clerks.haul("midnight", "KDA 123B", "02T23:50", "03T00:10")
     clerks.haul_at("03T08")
-    expect pay_through("03") == "1: 2360.00"
+    expect totals_in(pay_run("03")) == "1: 2360.00"
 
     add("/pits", `{"name":"Kona","chainage_m":5000,"track_m":500,"approved_from":"2026-03-03"}`)
     cut = correct("02", "03")
@@ -1574,7 +1579,8 @@ test "a correction follows a new pit and an authorization, and leaves the order 
 
     authorize_kambi("03")
     expect corrections_in(correct("02", "03")) == "2 1 552.50"
-    expect pay_through("03") == "1: 0.00" and portions_on(2) == "1 -552.50 0.00,2 552.50 0.00"
+    expect totals_in(pay_run("03")) == "1: 0.00"
+      and portions_on(2) == "1 -552.50 0.00,2 552.50 0.00"
     expect column("/reports/gravel-needed", "needed_m3") == "1786.00"
   })
 }
@@ -1603,7 +1609,7 @@ test "a remeasured track reprices a load by its ticket's day, even if its order 
   with_server(() => {
     // The road clerk's watch is slow, so this trip starts on the day before its ticket's.
     set_up_job().haul("1", "KDA 123B", "03T00:01", "02T23:59")
-    expect pay_through("03") == "1: 1180.00"
+    expect totals_in(pay_run("03")) == "1: 1180.00"
     expect engineer().patch("/stretches/1", `{"ordered_m3":1}`).status() == 204
     expect engineer().patch("/pits/1", `{"track_m":2001}`).status() == 204
     expect conflict_of(correct("02", "02")) == "nothing_due"
@@ -1647,19 +1653,19 @@ test "a paid receipt's chainage is amended, and the money moves when its day is 
   with_server(() => {
     clerks = set_up_job()
     clerks.haul("1", "KDA 123B", "02T08:00", "02T08:20", 16_000)
-    expect pay_through("02") == "1: 2030.00"
+    expect totals_in(pay_run("02")) == "1: 2030.00"
     views = ["/sheets/1", "/sheets/1/csv", "/receipts", "/reports/gravel-needed"]
     issued = views.map(path => engineer().get(path).body)
 
     amended = amend(1, 6000)
     expect amended.status() == 201 and amended.int_at("id") == 1
-    expect balances() == "" and conflict_of(issue_sheets()) == "nothing_due"
+    expect balances() == "" and conflict_of(pay_run()) == "nothing_due"
     expect repriced(correct("02", "02")) == "-850.00 8000"
     expect conflict_of(correct("02", "02")) == "nothing_due"
     expect views.map(path => engineer().get(path).body) == issued
 
     clerks.haul_at("03T08")
-    expect pay_through("03") == "1: 330.00"
+    expect totals_in(pay_run("03")) == "1: 330.00"
   })
 }
 
@@ -1710,7 +1716,7 @@ test "an amendment can change a load's nearest pit" {
     clerks = set_up_job()
     add_mawe()
     clerks.haul_at("02T08")
-    expect pay_through("02") == "1: 1180.00" and amend(1, 16_000).status() == 201
+    expect totals_in(pay_run("02")) == "1: 1180.00" and amend(1, 16_000).status() == 201
     expect repriced(preview_corrections("02", "02")) == "-340.00 4000"
   })
 }
@@ -1782,7 +1788,7 @@ test "however chainages are mistyped, a load earns its worth once it is amended 
       expect clerks.receipt(day, "KDA 123B", "{day}T08:40", typed[at] * 1000).status() == 201
     }
 
-    expect issue_sheets().status() == 201
+    expect pay_run().status() == 201
     views = ["/sheets/1", "/sheets/1/csv", "/receipts", "/reports/gravel-needed"]
     issued = views.map(path => engineer().get(path).body)
 
@@ -1797,7 +1803,7 @@ test "however chainages are mistyped, a load earns its worth once it is amended 
           expect correct("0{id + 1}", "0{id + 1}").status() is 201 | 409
           paid_for[id - 1] = tipped_at[id - 1]
         }
-        :pay => expect issue_sheets().status() is 201 | 409
+        :pay => expect pay_run().status() is 201 | 409
       }
 
       expect given_kes() == paid_for.sum(km => worth_at(km))
@@ -1814,14 +1820,14 @@ fn owing() -> Text { column("/truckers", "owing_kes") }
 
 const owing_fields: [Str] = ["trucker_id", "total_kes", "owing_kes"]
 
-// Previews a run through that day of March and then makes it. Returns each sheet's trucker, its
+// Previews a run through that day and then makes it. Returns each sheet's trucker, its
 // total and what is still owing, which have to be the same wherever they are shown.
 fn preview_and_pay(day: Str) -> Text {
   owed_before = owing()
-  preview = engineer().get("/sheets/preview?through=2026-03-{day}")
+  preview = preview_pay(day)
   expect owing() == owed_before
 
-  run = engineer().post("/sheets", json.object().put("through", march(day)).finish())
+  run = pay_run(day)
   figures = rows_in(run, "items", owing_fields)
   expect rows_in(preview, "items", owing_fields) == figures
   expect run.body.count("owing_kes") == run.int_at("items.size")
@@ -1935,7 +1941,7 @@ test "an advance that is made during a pay run is both recovered and counted, or
     (run, _) = tasks.all(
       () => {
         wait(2s)
-        issue_sheets()
+        pay_run()
       },
       () => {
         wait(delay)
@@ -1955,7 +1961,7 @@ test "looking up what is owed shows no half-made pay run, and doesn't make it st
     for amount_kes in [1000, 700] { advance(1, amount_kes, "02") }
     set_peer("sql", :slow(250ms))
     (run, _) = tasks.all(
-      () => issue_sheets(),
+      () => pay_run(),
       () => {
         for n in 0..15 {
           expect clerks.receipt("N{n}", "smudged", "20T08:40").status() == 201
@@ -1979,21 +1985,21 @@ test "when two engineers correct the same loads at once, each is corrected once"
   })
 }
 
+// Sends a write twice at once under one key, and expects both to get the same good reply.
+fn send_twice(key: Str, send: concurrent fn(TestClient) -> Reply) {
+  retrying = engineer().with_header("idempotency-key", key)
+  replies = tasks.map_index(2, _ => send(retrying))
+  expect replies.all(reply => reply.status() < 300) and replies[0].body == replies[1].body
+}
+
 test "an advance, a cancellation and a correction that are retried are each done once" {
   with_server(() => {
     set_up_job().haul_at("02T08")
-    for key, (path, body) in [
-      ("/advances", advance_body(1, "5000", "02")),
-      ("/sheets", all_march),
-      ("/advances/1/cancel", `{"reason":"Wrong man"}`),
-      ("/corrections", any_day),
-    ] {
-      retrying = engineer().with_header("idempotency-key", "{key}")
-      replies = tasks.map_index(2, _ => retrying.post(path, body))
-      expect replies.all(reply => reply.status() < 300) and replies[0].body == replies[1].body
-      if path == "/sheets" { set_rate("02", 500, 95) }
-    }
-
+    send_twice("advance", sender => sender.post("/advances", advance_body(1, "5000", "02")))
+    send_twice("pay", sender => pay_run(by: sender))
+    set_rate("02", 500, 95)
+    send_twice("cancel", sender => sender.post("/advances/1/cancel", `{"reason":"Wrong man"}`))
+    send_twice("correct", sender => sender.post("/corrections", any_day))
     expect balances() == "advance -5000.00 0.00,refund 1180.00 1180.00,correction 80.00 80.00"
   })
 }
@@ -2006,8 +2012,8 @@ test "a pay run that is retried after any fault settles each adjustment once" {
     set_rate("02", 500, 95)
     expect correct("02", "02").status() == 201
     retrying = engineer().with_header("idempotency-key", "march")
-    _ = simulate(() => retrying.post("/sheets", all_march))
-    expect retrying.post("/sheets", all_march).json_at("total_kes") == "30.00"
+    _ = simulate(() => pay_run(by: retrying))
+    expect pay_run(by: retrying).json_at("total_kes") == "30.00"
     expect column("/sheets", "total_kes") == "30.00,1180.00"
     expect column("/adjustments", "open_kes") == "0.00,0.00"
   })
@@ -2032,10 +2038,7 @@ fn make(change: Change) {
     :rate(hundreds, day) => set_rate("0{day}", hundreds * 100, 85)
     :sell(trucker_id, day) => expect sell(1, trucker_id, "0{day}", "replace").status() == 204
     :correct(day) => expect correct("02", "0{day}").status() is 201 | 409
-    :pay(day) => {
-      run = engineer().post("/sheets", json.object().put("through", "2026-03-0{day}").finish())
-      expect run.status() is 201 | 409
-    }
+    :pay(day) => expect pay_run("0{day}").status() is 201 | 409
   }
 }
 
@@ -2109,7 +2112,7 @@ test "whatever engineers do at once, each trucker ends up with their loads' wort
 test "later changes leave a sheet as it was, or are refused" {
   with_server(() => {
     _ = set_up_three_loads()
-    expect issue_sheets().status() == 201
+    expect pay_run().status() == 201
     views = ["/sheets", "/sheets/1", "/sheets/1/csv"]
     issued = views.map(path => engineer().get(path).body)
 
@@ -2137,11 +2140,8 @@ test "later changes leave a sheet as it was, or are refused" {
 test "a ticket that is voided during a pay run ends up void or paid, but not both" {
   with_server(() => {
     set_up_job().haul("1", "KDA 123B", "08T08:00", "08T08:40")
-    statuses = tasks.map_index(2, i => if i == 0 {
-      issue_sheets().status()
-    } else {
-      void("/tickets/1").status()
-    })
+    statuses =
+      tasks.map_index(2, i => if i == 0 { pay_run().status() } else { void("/tickets/1").status() })
 
     expect statuses == [201, 409] or statuses == [409, 204]
   })
@@ -2175,7 +2175,7 @@ fn refusal_of_line(ticket_id: Int, receipt_id: Int, later_by: Duration, sheet_id
 test "the database itself refuses to pay twice, or to alter a sheet" {
   with_server(() => {
     _ = set_up_three_loads()
-    add("/sheets", `{"through":"2026-03-08"}`)
+    expect pay_run("08").status() == 201
     expect refusal_of_line(1, 3, 24h).contains("paid_load_pkey")
     expect refusal_of_line(3, 1, 24h).contains("paid_load_receipt_id_key")
     expect refusal_of_line(3, 3, 40m).contains("trips_are_apart")
@@ -2218,8 +2218,8 @@ test "the database itself keeps each account to its own role's work" {
 test "papers that aren't part of a load are reported, with the reason" {
   with_server(() => {
     clerks = set_up_three_loads()
-    add("/sheets", `{"through":"2026-03-08"}`)
-    clerks.haul("copy", "KDA 123B", "08T08:00", "08T08:40")
+    expect pay_run("08").status() == 201
+    clerks.haul("copy", "KDA 123B", "08T08:00", "08T08:40", near_mto)
     clerks.haul("stranger", "KBX 441T", "10T08:00", "10T08:40")
     expect clerks.ticket("lost", "KDA 123B", "11T08:00").status() == 201
 
@@ -2251,7 +2251,7 @@ test "a stretch needs gravel until paired loads fill its order, whether paid, pa
     clerks = set_up_three_loads()
     add_shule()
     expect column("/reports/gravel-needed", "needed_m3") == "1774.00,10.00"
-    add("/sheets", `{"through":"2026-03-08"}`)
+    expect pay_run("08").status() == 201
     expect engineer().delete("/rates/2026-03-02").status() == 204
     expect clerks.receipt("4", "KCX 508J", "10T08:40", 20_000).status() == 201
     expect column("/reports/gravel-needed", "needed_m3") == "1774.00,10.00"
@@ -2348,7 +2348,7 @@ fn Clerks.act(self, action: Action) -> Reply {
       changes = json.object().put("name", "Soko {volume}").put("ordered_m3", volume)
       engineer().patch("/stretches/1", changes.finish())
     }
-    :pay => issue_sheets()
+    :pay => pay_run()
   }
 }
 
@@ -2425,7 +2425,7 @@ test "nothing that the clerks enter makes a pay run start again" (shift: Shift, 
     payer = with_key_if(has_key, engineer(), "march")
     set_peer("sql", :slow(250ms))
     (reply, _) = tasks.all(
-      () => payer.post("/sheets", all_march),
+      () => pay_run(by: payer),
       () => {
         for at, Entering { is_ticket, paper, has_key: is_keyed } in shift {
           entering = Clerks {
@@ -2502,7 +2502,7 @@ test "a load that an upgrade finds under another spelling isn't paid again" {
     set_up_terms()
     add_clerks().haul("D2", "KDA", "08T08:00", "08T08:40", near_mto)
     for paper in ["ticket", "receipt"] {
-      for refusal in [issue_sheets(), engineer().get("/sheets/preview?through=2026-03-31")] {
+      for refusal in [pay_run(), preview_pay()] {
         expect refusal.status() == 409 and refusal.text_at("code") == "repeated_paper"
         expect refusal.contains("{paper} 1 has the same serial as {paper} 2")
       }
@@ -2510,7 +2510,7 @@ test "a load that an upgrade finds under another spelling isn't paid again" {
       expect void("/{paper}s/1").status() == 204
     }
 
-    expect issue_sheets().json_at("total_kes") == "755.00"
+    expect pay_run().json_at("total_kes") == "755.00"
   })
 }
 
@@ -2530,7 +2530,7 @@ test "however old repeats are tidied up, their load is paid exactly once" (steps
           _ = clerks.ticket("D-1", "KDA", "08T08:00")
           _ = clerks.receipt("D-1", "KDA", "08T08:40", near_mto)
         }
-        :pay => _ = issue_sheets()
+        :pay => _ = pay_run()
       }
     }
 
@@ -2541,7 +2541,7 @@ test "however old repeats are tidied up, their load is paid exactly once" (steps
       }
 
       clerks.haul("D1", "KDA", "08T08:00", "08T08:40", near_mto)
-      expect issue_sheets().status() == 201
+      expect pay_run().status() == 201
     }
 
     expect column("/sheets", "total_kes") == "755.00"
@@ -2621,7 +2621,7 @@ test "a sheet from before an upgrade gains no figure for what is owing, but its 
 fn with_job_under_way(scene: fn()) {
   with_server(() => {
     clerks = set_up_three_loads()
-    add("/sheets", `{"through":"2026-03-08"}`)
+    expect pay_run("08").status() == 201
     add("/closures", `{"pit_id":2,"first_day":"2026-03-20"}`)
     authorize_kambi("10")
     for day in ["10", "11"] { clerks.haul(day, "smudged", "{day}T08:00", "{day}T08:40") }
