@@ -299,9 +299,9 @@ test "an authorization records who granted it and who withdrew it" {
     authorize_kambi("10")
     expect add_account("wanjiru", :engineer).post("/authorizations/1/withdraw", "").status() == 204
     expect engineer().post("/authorizations/1/withdraw", "").status() == 404
-    listed = engineer().get("/authorizations")
-    expect listed.int_at("items.0.pit_id") == 1 and listed.text_at("items.0.reason") == "Flood"
-    expect listed.int_at("items.0.granted_by") == 1 and listed.int_at("items.0.withdrawn_by") == 2
+    reply = engineer().get("/authorizations")
+    expect reply.int_at("items.0.pit_id") == 1 and reply.text_at("items.0.reason") == "Flood"
+    expect reply.int_at("items.0.granted_by") == 1 and reply.int_at("items.0.withdrawn_by") == 2
   })
 }
 
@@ -815,7 +815,7 @@ fn sell(truck_id: Int, trucker_id: Int, day: Str, later_owners: Str? = none) -> 
   engineer().patch("/trucks/{truck_id}", sale.finish())
 }
 
-fn owners() -> Text { engineer().get("/trucks").json_at("items.0.owners") }
+fn owners_json() -> Text { engineer().get("/trucks").json_at("items.0.owners") }
 
 // Otieno sells from the 4th. The second load leaves just before that, and is tipped on it.
 fn set_up_sold_truck() {
@@ -832,7 +832,7 @@ test "a load is owed to whoever owned its truck on the day that it left the pit"
     expect column("/loads?trucker_id=1", "ticket.id") == "1,2"
     expect column("/loads", "truck.trucker_id") == "1,1,2"
     expect column("/trucks", "trucker_id") == "2,2"
-    expect owners() == `[{"trucker_id":1},{"trucker_id":2,"owned_from":"2026-03-04"}]`
+    expect owners_json() == `[{"trucker_id":1},{"trucker_id":2,"owned_from":"2026-03-04"}]`
     expect totals_in(preview_pay("04")) == "1: 2360.00, 2: 1180.00"
     expect totals_in(pay_run("04")) == "1: 2360.00, 2: 1180.00"
   })
@@ -857,7 +857,7 @@ test "a change of owner needs its day, and can replace any from that day on" {
     }
 
     expect sell(9, 2, "03").status() == 404 and sell(1, 2, "03", "replace").status() == 204
-    expect owners() == `[{"trucker_id":1},{"trucker_id":2,"owned_from":"2026-03-03"}]`
+    expect owners_json() == `[{"trucker_id":1},{"trucker_id":2,"owned_from":"2026-03-03"}]`
     expect totals_in(pay_run("04")) == "1: 1180.00, 2: 2360.00"
   })
 }
@@ -881,7 +881,7 @@ test "a sale that is dated before another is refused, unless the later one is to
 
     expect sell(1, 2, "10", "keep").status() == 204 and column("/trucks", "trucker_id") == "3,2"
     expect sell(1, 2, "09").contains("2026-03-10") and sell(2, 1, "09").status() == 204
-    expect owners()
+    expect owners_json()
       == `[{"trucker_id":1},{"trucker_id":2,"owned_from":"2026-03-10"},`
         + `{"trucker_id":3,"owned_from":"2026-03-20"}]`
     for day in ["09", "10", "19", "20"] { clerks.haul_at("{day}T08") }
@@ -893,7 +893,7 @@ test "later owners are replaced if the engineer asks, and an owner from the same
   with_server(() => {
     clerks = set_up_later_owner()
     expect sell(1, 2, "10", "replace").status() == 204
-    expect owners() == `[{"trucker_id":1},{"trucker_id":2,"owned_from":"2026-03-10"}]`
+    expect owners_json() == `[{"trucker_id":1},{"trucker_id":2,"owned_from":"2026-03-10"}]`
     expect sell(1, 1, "10").status() == 204
     clerks.haul_at("21T08")
     expect totals_in(pay_run("21")) == "1: 1180.00"
@@ -925,7 +925,7 @@ test "when a truck is sold twice at once, one sale comes after the other" {
     wanjiru = `,{"trucker_id":2,"owned_from":"2026-03-03"}`
     kamau = ",\{\"trucker_id\":3,\"owned_from\":\"2026-03-{second_day}\"}"
     kamau_last = if second_day == "03" { kamau } else { wanjiru + kamau }
-    expect [wanjiru, kamau_last].any(later => owners() == `[{"trucker_id":1}` + later + "]")
+    expect [wanjiru, kamau_last].any(later => owners_json() == `[{"trucker_id":1}` + later + "]")
   })
 }
 
@@ -1006,8 +1006,8 @@ test "however sales, late loads and pay runs are mixed, each load is paid to tha
 
 type Deals = List<[Deal; 2]> where it.size <= 5
 
-fn Deal.is_among(self, listed: [Audited]) -> Bool {
-  listed.any(owner => owner.trucker_id == @trucker_id and owner.owned_from == "2026-03-0{@day}")
+fn Deal.is_among(self, owners: [Owner]) -> Bool {
+  owners.any(owner => owner.trucker_id == @trucker_id and owner.owned_from == "2026-03-0{@day}")
 }
 
 fn Deal.may_remove(self, other: Deal) -> Bool {
@@ -1028,13 +1028,13 @@ test "whatever sales are made at once, none is lost unless the engineer asked fo
       statuses = tasks.map_index(2, i => deals[i].send().status())
       expect statuses.all(status => status is 204 | 409)
       made = [0, 1].filter(i => statuses[i] == 204).map(i => deals[i])
-      listed = audited("/trucks", "items.0.owners")
+      owners = listed<Owner>("/trucks", "items.0.owners")
       standing += made
-      for lost in standing.filter(deal => not deal.is_among(listed)) {
+      for lost in standing.filter(deal => not deal.is_among(owners)) {
         expect made.any(deal => deal != lost and deal.may_remove(lost))
       }
 
-      standing.retain(deal => deal.is_among(listed))
+      standing.retain(deal => deal.is_among(owners))
     }
   })
 }
@@ -1152,7 +1152,7 @@ test "whatever advances an account sends under a key, and however late, it makes
         }
       }
 
-      expect audited("/adjustments").size == firsts.size
+      expect listed<Adjustment>("/adjustments").size == firsts.size
     }
   })
 }
@@ -1676,9 +1676,9 @@ test "the latest amendment counts, and all are listed in pages, oldest first" {
     expect repriced(correct("02", "02")) == "765.00 17000"
     expect amend(1, 6000).status() == 201 and repriced(correct("02", "02")) == "-765.00 8000"
 
-    listed = engineer().get("/amendments")
-    expect rows_in(listed, "items", ["chainage_m", "made_by"]) == "16000 1,15000 1,6000 1"
-    expect listed.json_at("items.0")
+    reply = engineer().get("/amendments")
+    expect rows_in(reply, "items", ["chainage_m", "made_by"]) == "16000 1,15000 1,6000 1"
+    expect reply.json_at("items.0")
       == `{"id":1,"receipt_id":1,"chainage_m":16000,"reason":"Mistyped","made_by":1}`
     next = engineer().get("/amendments?limit=2").text_at("next")
     expect column("/amendments?after={next}", "id") == "3"
@@ -1763,8 +1763,8 @@ type Mendings = List<Mending> where it.size <= 6
 
 // What the first trucker has been given so far, on sheets or in open adjustments.
 fn given_kes() -> Shillings {
-  audited("/sheets").sum(sheet => sheet.total_kes)
-    + audited("/adjustments").sum(each => each.open_kes)
+  listed<Sheet>("/sheets").sum(sheet => sheet.total_kes)
+    + listed<Adjustment>("/adjustments").sum(each => each.open_kes)
 }
 
 // What a load that is tipped there earns, from the nearer of Kambi and Mawe.
@@ -1832,10 +1832,10 @@ fn preview_and_pay(day: Str) -> Text {
   expect rows_in(preview, "items", owing_fields) == figures
   expect run.body.count("owing_kes") == run.int_at("items.size")
 
-  listed = audited("/sheets")
-  for sheet in json.decode<List<Audited>>(run.json_at("items")) {
-    expect json.decode<Audited>(engineer().get("/sheets/{sheet.id}").body) == sheet
-    expect listed.has(sheet)
+  issued = listed<Sheet>("/sheets")
+  for sheet in json.decode<List<Sheet>>(run.json_at("items")) {
+    expect json.decode<Sheet>(engineer().get("/sheets/{sheet.id}").body) == sheet
+    expect issued.has(sheet)
   }
 
   figures
@@ -2044,24 +2044,25 @@ fn make(change: Change) {
 
 type Shillings = Decimal(2)
 
-// What an audit reads of an adjustment, a rate, a trucker, a truck's owner or a sheet.
-data Audited is json.Json {
-  id: Int = 0,
-  trucker_id: Int = 0,
-  kind: Text = "",
-  cancelled_by: Int? = none,
-  first_day: Text = "",
-  owned_from: Text = "",
-  per_load_kes: Shillings = 0,
-  amount_kes: Shillings = 0,
-  open_kes: Shillings = 0,
-  settled_kes: Shillings = 0,
-  total_kes: Shillings = 0,
-  owing_kes: Shillings? = none,
+// What the tests read of each kind of record. A reply that lacks a required field fails its test.
+data Trucker is json.Json { owing_kes: Shillings }
+data Owner is json.Json { trucker_id: Int, owned_from: Text? }  // A first owner has no day.
+data Rate is json.Json { first_day: Text, per_load_kes: Shillings }
+data Sheet is json.Json { id: Int, trucker_id: Int, total_kes: Shillings, owing_kes: Shillings? }
+data Portion is json.Json { id: Int, settled_kes: Shillings }
+
+data Adjustment is json.Json {
+  id: Int,
+  trucker_id: Int,
+  kind: Text,
+  amount_kes: Shillings,
+  open_kes: Shillings,
+  cancelled_by: Int?,
 }
 
-fn audited(path: Str, list: Str = "items") -> List<Audited> {
-  json.decode<List<Audited>>(engineer().get(path).json_at(list))
+// One of the lists in what the engineer gets from `path`.
+fn listed<T: json.Json + Owned>(path: Str, list: Str = "items") -> List<T> {
+  json.decode<List<T>>(engineer().get(path).json_at(list))
 }
 
 test "whatever engineers do at once, each trucker ends up with their loads' worth, less advances" (
@@ -2075,8 +2076,8 @@ test "whatever engineers do at once, each trucker ends up with their loads' wort
       _ = tasks.map_index(2, i => make(changes[i]))
     }
 
-    (sheets, adjustments) = (audited("/sheets"), audited("/adjustments"))
-    portions = sheets.flat_map(sheet => audited("/sheets/{sheet.id}", "adjustments"))
+    (sheets, adjustments) = (listed<Sheet>("/sheets"), listed<Adjustment>("/adjustments"))
+    portions = sheets.flat_map(sheet => listed<Portion>("/sheets/{sheet.id}", "adjustments"))
     expect sheets.all(sheet => sheet.total_kes >= 0)
     for made in adjustments.filter(each => each.cancelled_by is none) {
       settled = portions.filter(each => each.id == made.id).sum(each => each.settled_kes)
@@ -2086,14 +2087,15 @@ test "whatever engineers do at once, each trucker ends up with their loads' wort
 
     // This goes by the rates and owners as they ended up, and by no correction or refund.
     var earned: [Shillings; 3] = [0; 3]
-    (rates, sales) = (audited("/rates"), audited("/trucks", "items.0.owners"))
+    (rates, sales) = (listed<Rate>("/rates"), listed<Owner>("/trucks", "items.0.owners"))
     for day in 2..=6 {
       rate = rates.last_where(each => each.first_day <= "2026-03-0{day}") else panic("no rate")
-      owner = sales.last_where(each => each.owned_from <= "2026-03-0{day}") else panic("no owner")
+      owner = sales.last_where(each => (each.owned_from else "") <= "2026-03-0{day}")
+        else panic("no owner")
       earned[owner.trucker_id] += rate.per_load_kes + 680
     }
 
-    truckers = audited("/truckers")
+    truckers = listed<Trucker>("/truckers")
     for id in 1..=2 {
       own = adjustments.filter(each => each.trucker_id == id)
       advances = own.filter(each => each.kind == "advance" and each.cancelled_by is none)
@@ -2550,7 +2552,7 @@ test "however old repeats are tidied up, their load is paid exactly once" (steps
 
 test "a truck from before an upgrade has its owner alone, who is owed for its loads" {
   after_upgrade(() => {
-    expect owners() == `[{"trucker_id":1}]` and column("/loads", "truck.trucker_id") == "1"
+    expect owners_json() == `[{"trucker_id":1}]` and column("/loads", "truck.trucker_id") == "1"
   })
 }
 
