@@ -1617,16 +1617,21 @@ test "a remeasured track reprices a load by its ticket's day, even if its order 
   })
 }
 
-test "a correction needs both of its days in order, and only an engineer may use the new routes" {
+test "a correction needs both of its days in order" {
   with_server(() => {
-    clerks = set_up_paid_loads(["02"])
+    _ = set_up_paid_loads(["02"])
     expect correct("03", "02").status() == 400 and preview_corrections("03", "02").status() == 400
     for only in ["from", "through"] {
       body = json.object().put(only, "2026-03-02").put("reason", "Back pay").finish()
       expect engineer().post("/corrections", body).status() == 400
       expect engineer().get("/corrections/preview?{only}=2026-03-02").status() == 400
     }
+  })
+}
 
+test "only an engineer may list adjustments, add or cancel an advance, or correct a load" {
+  with_server(() => {
+    clerks = set_up_paid_loads(["02"])
     for clerk in [clerks.pit, clerks.road] {
       for path in ["/adjustments", "/corrections/preview?from=2026-03-02&through=2026-03-02"] {
         expect clerk.get(path).status() == 403
@@ -2449,6 +2454,17 @@ test "nothing that the clerks enter makes a pay run start again" (shift: Shift, 
 
 // ## Upgrading
 
+// How many of the migrations each older release had. New ones only go at the end.
+table Release  | migrations: Int {
+  first        | 25
+  before_owing | 52
+}
+
+// Starts today's server on a database in which that release left these rows.
+fn after_upgrade_from(release: Release, rows: [Sql], scene: fn()) {
+  test_db.run(main, database.Migrations.steps[..release.migrations], inserts: rows, scene)
+}
+
 // The first release let in three spellings of one load's serials,
 const first_release_rows: Sql = """
   insert into account (name, role) values ('a', 'pit_clerk'), ('b', 'road_clerk');
@@ -2474,16 +2490,12 @@ const first_release_sheet: Sql = """
     from ticket where id > 1
   """
 
-fn after_upgrade_of(rows: [Sql], scene: fn()) {
-  test_db.run(main, database.Migrations.steps[..25], inserts: rows, scene)
-}
-
-fn after_upgrade(scene: fn()) {
-  after_upgrade_of([first_release_rows, first_release_sheet], scene)
+fn with_first_release_sheet(scene: fn()) {
+  after_upgrade_from(:first, [first_release_rows, first_release_sheet], scene)
 }
 
 test "an upgrade keeps the papers that were entered twice, and lets no more in" {
-  after_upgrade(() => {
+  with_first_release_sheet(() => {
     clerks = add_clerks()
     expect column("/tickets?serial=D1", "serial") == "D1 ,d1,D1"
     expect void("/tickets/1").status() == 204 and void("/receipts/1").status() == 204
@@ -2500,7 +2512,7 @@ fn set_up_terms() {
 }
 
 test "a load that an upgrade finds under another spelling isn't paid again" {
-  after_upgrade(() => {
+  with_first_release_sheet(() => {
     set_up_terms()
     add_clerks().haul("D2", "KDA", "08T08:00", "08T08:40", near_mto)
     for paper in ["ticket", "receipt"] {
@@ -2521,7 +2533,7 @@ type Tidyings = List<Tidying> where it.size <= 8
 
 test "however old repeats are tidied up, their load is paid exactly once" (steps: Tidyings) {
   set_time_limit(2m)
-  after_upgrade_of([first_release_rows], () => {
+  after_upgrade_from(:first, [first_release_rows], () => {
     set_up_terms()
     clerks = add_clerks()
     for step in steps + [Tidying.pay] {
@@ -2551,13 +2563,13 @@ test "however old repeats are tidied up, their load is paid exactly once" (steps
 }
 
 test "a truck from before an upgrade has its owner alone, who is owed for its loads" {
-  after_upgrade(() => {
+  with_first_release_sheet(() => {
     expect owners_json() == `[{"trucker_id":1}]` and column("/loads", "truck.trucker_id") == "1"
   })
 }
 
 test "a load that was paid before an upgrade can be corrected and amended" {
-  after_upgrade(() => {
+  with_first_release_sheet(() => {
     set_up_terms()
     set_rate("02", 600, 85)
     expect corrections_in(engineer().post("/corrections", any_day)) == "2 1 100.00,3 1 100.00"
@@ -2569,14 +2581,14 @@ test "a load that was paid before an upgrade can be corrected and amended" {
 const spare_admin_token: Sql = "update account set token_hash = sha256('spare') where id = 1"
 
 test "an upgrade ends a token that was made in the admin's name" {
-  after_upgrade_of([spare_admin_token], () => {
+  after_upgrade_from(:first, [spare_admin_token], () => {
     expect with_token("wanjiru", "spare").get("/pits").status() == 401
     expect refusal_of("update account set token_hash = 'x'").contains("admin_has_no_token")
   })
 }
 
 test "a sheet from before an upgrade keeps its names from then on" {
-  after_upgrade(() => {
+  with_first_release_sheet(() => {
     for path in ["/pits/1", "/pits/2", "/stretches/1"] {
       expect engineer().patch(path, json.object().put("name", path).finish()).status() == 204
     }
@@ -2603,7 +2615,7 @@ const part_recovered_advance: Sql = """
   """
 
 test "a sheet from before an upgrade gains no figure for what is owing, but its debts count" {
-  test_db.run(main, database.Migrations.steps[..52], inserts: [part_recovered_advance], () => {
+  after_upgrade_from(:before_owing, [part_recovered_advance], () => {
     for path in ["/sheets", "/sheets/1"] {
       reply = engineer().get(path)
       expect reply.contains(`"total_kes":0.00`) and not reply.contains("owing_kes")
