@@ -1,44 +1,26 @@
-// These tests run the real server beside an empty database, on a simulated network and clock. The
-// clock starts on 2027-03-01, just after noon in Kenya.
+// Scenes that drive the whole server.
 import csv
 import json
-import keys { FakeKeys }
 import sql
 import tasks
 import server/access_test { Customer }
 import server/db { Schema }
 import server/scenarios {
-  Reply, TestClient, anonymous, as_user, kill, move_clock, served_routes, set_peer, start, wait,
+  Reply, TestClient, anonymous, kill, move_clock, served_routes, set_peer, start, wait,
 }
 import server/test_db
 import server/two_worlds
+import ./scenes/helpers/replies {
+  Adjustment, Owner, Portion, Rate, Sheet, Shillings, Trucker, column, conflict_of, ids_in, listed,
+  rows_in,
+}
+import ./scenes/helpers/server {
+  add, add_account, engineer, refusal_of, with_database, with_server, with_token,
+}
 
 with scenarios
 
-const admin_token: Str = "the admin's token for tests"
-
-// The test database accepts any client, so its password is empty.
-with Keys, KeyChecks =
-  FakeKeys.with_keys([("DATABASE_URL", "".bytes), ("ADMIN_TOKEN", admin_token.bytes)])
-
-fn with_server(scene: fn()) { test_db.run(main, database.Migrations.steps, scene) }
-
-fn with_token(name: Str, token: Str) -> TestClient {
-  as_user(name).with_header("authorization", "Bearer {token}")
-}
-
-fn engineer() -> TestClient { with_token("admin", admin_token) }
-
-// Adds a row as the engineer.
-fn add(path: Str, body: Str) { expect engineer().post(path, body).status() == 201 }
-
 // ## Accounts
-
-fn add_account(name: Str, role: Role) -> TestClient {
-  body = json.object().put("name", name).put("role", role).finish()
-  id = engineer().post("/accounts", body).int_at("id")
-  with_token(name, engineer().post("/accounts/{id}/token", "").text_at("token"))
-}
 
 test "only the engineer hands out tokens, and a replaced or revoked one stops working" {
   with_server(() => {
@@ -199,7 +181,7 @@ fn hold_account(id: Int) {
 
 test "a token that ends while its request waits for another account makes no other afterward" {
   method = each("POST", "DELETE")
-  test_db.run(main, database.Migrations.steps, inserts: [many_accounts], () => {
+  with_database(database.Migrations.steps, [many_accounts], () => {
     asker = with_token("wanjiru", "2")
     set_peer("sql", :slow(250ms))
     (_, reply) = tasks.all(
@@ -483,18 +465,6 @@ test "a paper's time may be a little ahead, but not far off" {
 fn Clerks.haul(self, serial: Str, plate: Str, left: Str, tipped: Str, chainage_m: Int = 6000) {
   expect @ticket(serial, plate, left).status() == 201
   expect @receipt(serial, plate, tipped, chainage_m).status() == 201
-}
-
-// One field of each item that the engineer gets from `path`, with commas between.
-fn column(path: Str, field: Str) -> Text { rows_in(engineer().get(path), "items", [field]) }
-
-// Some fields of each item in one of a reply's lists, with spaces between fields.
-fn rows_in(reply: Reply, list: Str, fields: [Str]) -> Text {
-  rows = List.filled_by(reply.int_at("{list}.size"), i => {
-    fields.map(field => reply.json_at("{list}.{i}.{field}").replace(`"`, "")).join(" ")
-  })
-
-  rows.join(",")
 }
 
 test "distance follows closures and authorizations, even ones that are entered afterward" {
@@ -1504,11 +1474,6 @@ fn corrections_in(reply: Reply) -> Text {
   rows_in(reply, "items", ["ticket_id", "trucker_id", "amount_kes"])
 }
 
-fn conflict_of(reply: Reply) -> Text {
-  expect reply.status() == 409
-  reply.text_at("code")
-}
-
 // Pays Otieno for a load at 08:00 on each of these days.
 fn set_up_paid_loads(days: [Str]) -> Clerks {
   clerks = set_up_job()
@@ -2047,29 +2012,6 @@ fn make(change: Change) {
   }
 }
 
-type Shillings = Decimal(2)
-
-// What the tests read of each kind of record. A reply that lacks a required field fails its test.
-data Trucker is json.Json { owing_kes: Shillings }
-data Owner is json.Json { trucker_id: Int, owned_from: Text? }  // A first owner has no day.
-data Rate is json.Json { first_day: Text, per_load_kes: Shillings }
-data Sheet is json.Json { id: Int, trucker_id: Int, total_kes: Shillings, owing_kes: Shillings? }
-data Portion is json.Json { id: Int, settled_kes: Shillings }
-
-data Adjustment is json.Json {
-  id: Int,
-  trucker_id: Int,
-  kind: Text,
-  amount_kes: Shillings,
-  open_kes: Shillings,
-  cancelled_by: Int?,
-}
-
-// One of the lists in what the engineer gets from `path`.
-fn listed<T: json.Json + Owned>(path: Str, list: Str = "items") -> List<T> {
-  json.decode<List<T>>(engineer().get(path).json_at(list))
-}
-
 test "whatever engineers do at once, each trucker ends up with their loads' worth, less advances" (
   rounds: Changes,
 ) {
@@ -2152,15 +2094,6 @@ test "a ticket that is voided during a pay run ends up void or paid, but not bot
 
     expect statuses == [201, 409] or statuses == [409, 204]
   })
-}
-
-// Sends a statement straight to the database, as a faulty route might, and returns the refusal.
-fn refusal_of(statement: sql.Statement) -> Text {
-  with db.Pool = db.new_pool(), db.Db = test_db.of_scene() {
-    _ = db.execute(statement) catch e { return e.operator_message() }
-  }
-
-  "it was accepted"
 }
 
 // Pays a copy of the first load, on a sheet that it adds if need be. The copy earns nothing, so
@@ -2378,10 +2311,6 @@ fn Promised.note(edit self, action: Action, reply: Reply) {
   }
 }
 
-fn ids_in(reply: Reply, field: Str) -> List<Int> {
-  List.filled_by(reply.int_at("items.size"), i => reply.int_at("items.{i}.{field}"))
-}
-
 fn Promised.audit(self) {
   for (paper, report, standing) in [
     ("ticket", "never-arrived", @tickets),
@@ -2462,7 +2391,7 @@ table Release  | migrations: Int {
 
 // Starts today's server on a database in which that release left these rows.
 fn after_upgrade_from(release: Release, rows: [Sql], scene: fn()) {
-  test_db.run(main, database.Migrations.steps[..release.migrations], inserts: rows, scene)
+  with_database(database.Migrations.steps[..release.migrations], rows, scene)
 }
 
 // The first release let in three spellings of one load's serials,
