@@ -10,9 +10,20 @@ import server/scenarios {
 }
 import server/test_db
 import server/two_worlds
+import ./scenes/helpers/drawn { MarchDay, RowId, TruckId }
+import ./scenes/helpers/job {
+  add_mto, add_shule, near_mto, set_up_fleet, set_up_job, set_up_paid_loads, set_up_road,
+  set_up_three_loads,
+}
 import ./scenes/helpers/replies {
   Adjustment, Owner, Portion, Rate, Sheet, Shillings, Trucker, column, conflict_of, ids_in, listed,
   rows_in,
+}
+import ./scenes/helpers/requests {
+  Clerks, add_clerks, advance, advance_body, amend, any_day, authorize_kambi, balances, cancel,
+  correct, corrections_in, owing, owing_fields, owners_json, pair_by_hand, pay_run, portion_fields,
+  portions_on, preview_and_pay, preview_corrections, preview_pay, printed, sell, set_rate,
+  totals_in, void,
 }
 import ./scenes/helpers/server {
   add, add_account, engineer, refusal_of, with_database, with_server, with_token,
@@ -236,32 +247,6 @@ test "stretches may touch but not overlap" {
   })
 }
 
-// The job is in March 2026, so each helper that takes a day takes one of that month, such as "02".
-fn march(day: Str) -> Text { "2026-03-{day}" }
-
-fn set_up_road() {
-  add("/pits", `{"name":"Kambi","chainage_m":0,"track_m":2000,"approved_from":"2026-03-02"}`)
-  add("/stretches", `{"name":"Soko","from_m":5000,"to_m":20000,"ordered_m3":1800}`)
-}
-
-// This chainage is 20 km from Kambi and 3 km from Mto. A load that is paid from Mto earns 755.
-const near_mto = 18_000
-
-fn add_mto() {
-  add("/pits", `{"name":"Mto","chainage_m":20000,"track_m":1000,"approved_from":"2026-03-02"}`)
-}
-
-// It begins where Soko ends, and one load of the second truck fills its order.
-fn add_shule() {
-  add("/stretches", `{"name":"Shule","from_m":20000,"to_m":21000,"ordered_m3":10}`)
-}
-
-// Authorizes Kambi for Soko, on that day alone.
-fn authorize_kambi(day: Str) {
-  days = json.object().put("first_day", march(day)).put("last_day", march(day))
-  add("/authorizations", days.put("pit_id", 1).put("stretch_id", 1).put("reason", "Flood").finish())
-}
-
 test "a closure needs a real pit and days in order, and can be removed" {
   with_server(() => {
     set_up_road()
@@ -287,13 +272,6 @@ test "an authorization records who granted it and who withdrew it" {
   })
 }
 
-fn set_up_fleet() {
-  add("/truckers", `{"name":"Otieno"}`)
-  add("/truckers", `{"name":"Wanjiru"}`)
-  add("/trucks", `{"plate":"KDA 123B","trucker_id":1,"capacity_m3":7}`)
-  add("/trucks", `{"plate":"KCX 508J","trucker_id":2,"capacity_m3":12}`)
-}
-
 test "a plate is registered once, however it is spelled" {
   with_server(() => {
     set_up_fleet()
@@ -309,11 +287,6 @@ test "a plate is registered once, however it is spelled" {
   })
 }
 
-fn set_rate(first_day: Str, per_load_kes: Int, per_km_kes: Int) {
-  body = json.object().put("per_load_kes", per_load_kes).put("per_km_kes", per_km_kes).finish()
-  expect engineer().put("/rates/{march(first_day)}", body).status() == 204
-}
-
 test "a day has one rate, which can be replaced or removed" {
   with_server(() => {
     set_rate("02", 400, 80)
@@ -326,35 +299,6 @@ test "a day has one rate, which can be replaced or removed" {
 }
 
 // ## Tickets and receipts
-
-data Clerks { pit: TestClient, road: TestClient }
-
-fn add_clerks() -> Clerks {
-  Clerks { pit: add_account("akinyi", :pit_clerk), road: add_account("barasa", :road_clerk) }
-}
-
-// A load from Kambi that is tipped at 6,000 m earns 1,180 shillings.
-fn set_up_job() -> Clerks {
-  set_up_road()
-  set_up_fleet()
-  set_rate("02", 500, 85)
-  add_clerks()
-}
-
-// `at` is a day of the month and a time in Kenya, such as "08T14:30".
-fn Clerks.written_time(self, at: Str) -> Text { "{march(at)}:00+03:00" }
-
-fn Clerks.ticket(self, serial: Str, plate: Str, at: Str, pit_id: Int = 1) -> Reply {
-  paper = json.object().put("serial", serial).put("plate", plate).put("pit_id", pit_id)
-  @pit.post("/tickets", paper.put("left_at", @written_time(at)).finish())
-}
-
-fn Clerks.receipt(self, serial: Str, plate: Str, at: Str, chainage_m: Int = 6000) -> Reply {
-  paper = json.object().put("serial", serial).put("plate", plate).put("chainage_m", chainage_m)
-  @road.post("/receipts", paper.put("tipped_at", @written_time(at)).finish())
-}
-
-fn void(path: Str) -> Reply { engineer().post("{path}/void", `{"reason":"Miscopied"}`) }
 
 test "no account writes both books, and no clerk reads the other's" {
   with_server(() => {
@@ -461,12 +405,6 @@ test "a paper's time may be a little ahead, but not far off" {
 
 // ## Loads
 
-// Enters both papers of a load from Kambi.
-fn Clerks.haul(self, serial: Str, plate: Str, left: Str, tipped: Str, chainage_m: Int = 6000) {
-  expect @ticket(serial, plate, left).status() == 201
-  expect @receipt(serial, plate, tipped, chainage_m).status() == 201
-}
-
 test "distance follows closures and authorizations, even ones that are entered afterward" {
   with_server(() => {
     clerks = set_up_job()
@@ -516,11 +454,6 @@ test "a load beyond the order is held until the order is raised" {
 
 // ## Pairing by hand
 
-fn pair_by_hand(ticket_id: Int, receipt_id: Int, truck_id: Int = 1) -> Reply {
-  ids = json.object().put("ticket_id", ticket_id).put("receipt_id", receipt_id)
-  engineer().post("/hand-pairs", ids.put("truck_id", truck_id).put("reason", "Puncture").finish())
-}
-
 test "the engineer pairs a delayed load, and can take that back" {
   with_server(() => {
     set_up_job().haul("1", "KDA 123B", "08T08:00", "08T15:00")
@@ -565,42 +498,6 @@ test "a receipt that is voided as it is paired by hand ends up one or the other"
 }
 
 // ## Payment sheets
-
-// Asks for a pay run through that day. It sends only the expected figures that it's given.
-fn pay_run(
-  through: Str = "31",
-  total_kes: Shillings? = none,
-  loads_kes: Shillings? = none,
-  by: TestClient? = none,
-) -> Reply {
-  var body = json.object().put("through", march(through))
-  if total_kes is some(expected) { body = body.put("expected_total_kes", expected) }
-  if loads_kes is some(expected) { body = body.put("expected_loads_kes", expected) }
-  (by else engineer()).post("/sheets", body.finish())
-}
-
-fn preview_pay(through: Str = "31") -> Reply {
-  engineer().get("/sheets/preview?through={march(through)}")
-}
-
-// The trucker and the total of each sheet in a pay run or its preview.
-fn totals_in(run: Reply) -> Text {
-  totals = List.filled_by(run.int_at("items.size"), i => {
-    "{run.int_at("items.{i}.trucker_id")}: {run.json_at("items.{i}.total_kes")}"
-  })
-
-  totals.join(", ")
-}
-
-// Two loads for the first trucker and one for the second, which earn 755 shillings each.
-fn set_up_three_loads() -> Clerks {
-  clerks = set_up_job()
-  add_mto()
-  clerks.haul("1", "KDA 123B", "08T08:00", "08T08:40", near_mto)
-  clerks.haul("2", "KCX 508J", "08T08:10", "08T08:50", near_mto)
-  clerks.haul("3", "KDA 123B", "09T08:00", "09T08:40", near_mto)
-  clerks
-}
 
 test "sheets are issued as previewed, and each load is paid once" {
   with_server(() => {
@@ -710,11 +607,6 @@ test "a pay run that is retried after any fault pays each load once" {
 
 // ## Hand pairs that block other loads
 
-// Enters a load that leaves on the hour, such as "02T10", and is tipped 20 minutes later.
-fn Clerks.haul_at(self, hour: Str, plate: Str = "KDA 123B") {
-  @haul("{plate} {hour}", plate, "{hour}:00", "{hour}:20")
-}
-
 fn Clerks.misdate_receipt(self) { @haul("1", "KDA 123B", "02T08:00", "03T08:20") }
 
 fn Clerks.haul_in_between(self) {
@@ -778,14 +670,6 @@ test "a hand pair doesn't block two papers that couldn't be one load" {
 }
 
 // ## Sold trucks
-
-fn sell(truck_id: Int, trucker_id: Int, day: Str, later_owners: Str? = none) -> Reply {
-  var sale = json.object().put("trucker_id", trucker_id).put("owned_from", march(day))
-  if later_owners is some(choice) { sale = sale.put("later_owners", choice) }
-  engineer().patch("/trucks/{truck_id}", sale.finish())
-}
-
-fn owners_json() -> Text { engineer().get("/trucks").json_at("items.0.owners") }
 
 // Otieno sells from the 4th. The second load leaves just before that, and is tipped on it.
 fn set_up_sold_truck() {
@@ -899,7 +783,6 @@ test "when a truck is sold twice at once, one sale comes after the other" {
   })
 }
 
-type MarchDay = Int where 2 <= it <= 6
 type TruckerId = Int where 1 <= it <= 3
 type Asked = nothing | keep | replace
 data Deal { trucker_id: TruckerId, day: MarchDay, later_owners: Asked }
@@ -1010,15 +893,6 @@ test "whatever sales are made at once, none is lost unless the engineer asked fo
 }
 
 // ## Advances
-
-fn advance_body(trucker_id: Int, amount_kes: Str, day: Str) -> Text {
-  "\{\"trucker_id\":{trucker_id},\"day\":\"2026-03-{day}\",\"reason\":\"Fuel\","
-    + "\"amount_kes\":{amount_kes}}"
-}
-
-fn advance(trucker_id: Int, amount_kes: Int, day: Str) {
-  add("/advances", advance_body(trucker_id, "{amount_kes}", day))
-}
 
 test "an advance is a debt, and adjustments are listed in pages, oldest first" {
   with_server(() => {
@@ -1188,13 +1062,6 @@ test "a key that an older build left with the library alone still lasts its day"
 
 // ## Settling adjustments
 
-const portion_fields: [Str] = ["id", "settled_kes", "carried_kes"]
-
-// The id of each adjustment on that sheet, with what it settles and what it carries.
-fn portions_on(sheet_id: Int) -> Text {
-  rows_in(engineer().get("/sheets/{sheet_id}"), "adjustments", portion_fields)
-}
-
 test "an advance waits for its day, and what a sheet can't recover is carried" {
   with_server(() => {
     clerks = set_up_job()
@@ -1303,11 +1170,6 @@ test "whatever happens after a preview, a run is made just if the figures it giv
   })
 }
 
-// A sheet's CSV, without the row of titles.
-fn printed(sheet_id: Int) -> List<Text> {
-  csv.rows(engineer().get("/sheets/{sheet_id}/csv").body, ',')[1..].map(cells => cells.join(","))
-}
-
 test "a sheet's CSV has a row for each adjustment, and no reason is a formula" {
   with_server(() => {
     set_up_job().haul_at("02T08")
@@ -1376,15 +1238,6 @@ test "the database itself refuses to settle too much, or to take a sheet below z
 }
 
 // ## Cancelling advances
-
-fn cancel(id: Int) -> Reply {
-  engineer().post("/advances/{id}/cancel", `{"reason":"Wrong man"}`)
-}
-
-// Each adjustment's kind, amount and open part.
-fn balances() -> Text {
-  rows_in(engineer().get("/adjustments"), "items", ["kind", "amount_kes", "open_kes"])
-}
 
 test "cancelling an advance refunds what was recovered of it, once" {
   with_server(() => {
@@ -1456,31 +1309,6 @@ test "the database itself ties a refund to what was recovered" {
 }
 
 // ## Corrections
-
-fn correct(from: Str, through: Str, expected_total_kes: Int? = none) -> Reply {
-  days = json.object().put("from", march(from)).put("through", march(through))
-  body = days.put("reason", "Back pay").put("expected_total_kes", expected_total_kes)
-  engineer().post("/corrections", body.finish())
-}
-
-const any_day: Str = `{"from":"0001-01-01","through":"9999-12-31","reason":"Back pay"}`
-
-fn preview_corrections(from: Str, through: Str) -> Reply {
-  engineer().get("/corrections/preview?from=2026-03-{from}&through=2026-03-{through}")
-}
-
-// Each correction's ticket, trucker and amount.
-fn corrections_in(reply: Reply) -> Text {
-  rows_in(reply, "items", ["ticket_id", "trucker_id", "amount_kes"])
-}
-
-// Pays Otieno for a load at 08:00 on each of these days.
-fn set_up_paid_loads(days: [Str]) -> Clerks {
-  clerks = set_up_job()
-  for day in days { clerks.haul_at("{day}T08") }
-  expect totals_in(pay_run()) == "1: {1180 * days.size}.00"
-  clerks
-}
 
 test "a backdated rate is paid when the engineer asks, and recovered if it is removed" {
   with_server(() => {
@@ -1610,11 +1438,6 @@ test "only an engineer may list adjustments, add or cancel an advance, or correc
 }
 
 // ## Amendments
-
-fn amend(receipt_id: Int, chainage_m: Int) -> Reply {
-  body = json.object().put("receipt_id", receipt_id).put("chainage_m", chainage_m)
-  engineer().post("/amendments", body.put("reason", "Mistyped").finish())
-}
 
 // Each correction's amount, and the distance behind it.
 fn repriced(reply: Reply) -> Text { rows_in(reply, "items", ["amount_kes", "distance_m"]) }
@@ -1784,32 +1607,6 @@ test "however chainages are mistyped, a load earns its worth once it is amended 
 }
 
 // ## What a trucker still owes
-
-// What each trucker owes now.
-fn owing() -> Text { column("/truckers", "owing_kes") }
-
-const owing_fields: [Str] = ["trucker_id", "total_kes", "owing_kes"]
-
-// Previews a run through that day and then makes it. Returns each sheet's trucker, its
-// total and what is still owing, which have to be the same wherever they are shown.
-fn preview_and_pay(day: Str) -> Text {
-  owed_before = owing()
-  preview = preview_pay(day)
-  expect owing() == owed_before
-
-  run = pay_run(day)
-  figures = rows_in(run, "items", owing_fields)
-  expect rows_in(preview, "items", owing_fields) == figures
-  expect run.body.count("owing_kes") == run.int_at("items.size")
-
-  issued = listed<Sheet>("/sheets")
-  for sheet in json.decode<List<Sheet>>(run.json_at("items")) {
-    expect json.decode<Sheet>(engineer().get("/sheets/{sheet.id}").body) == sheet
-    expect issued.has(sheet)
-  }
-
-  figures
-}
 
 test "a trucker owes all of their own open debts, even advances that wait" {
   with_server(() => {
@@ -2252,9 +2049,6 @@ test "every route that reads two days refuses them just if they are reversed" {
 
 // ## Any mix of work
 
-// With few of each, the actions often meet at one truck, paper or order.
-type TruckId = Int where 1 <= it <= 2
-type RowId = Int where 1 <= it <= 5
 type Hour = Int where 7 <= it <= 11
 type Volume = Int where 0 <= it <= 40
 data Paper { truck_id: TruckId, hour: Hour }
