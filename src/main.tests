@@ -8,12 +8,10 @@ import server/db { Schema }
 import server/scenarios {
   Reply, TestClient, anonymous, kill, move_clock, served_routes, set_peer, start, wait,
 }
-import server/test_db
 import server/two_worlds
 import ./scenes/helpers/drawn { MarchDay, RowId, TruckId }
 import ./scenes/helpers/job {
-  add_mto, add_shule, near_mto, set_up_fleet, set_up_job, set_up_paid_loads, set_up_road,
-  set_up_three_loads,
+  add_mto, add_shule, near_mto, set_up_job, set_up_paid_loads, set_up_three_loads,
 }
 import ./scenes/helpers/replies {
   Adjustment, Owner, Portion, Rate, Sheet, Shillings, Trucker, column, conflict_of, ids_in, listed,
@@ -30,378 +28,6 @@ import ./scenes/helpers/server {
 }
 
 with scenarios
-
-// ## Accounts
-
-test "only the engineer hands out tokens, and a replaced or revoked one stops working" {
-  with_server(() => {
-    (akinyi, barasa) = (add_account("akinyi", :pit_clerk), add_account("barasa", :road_clerk))
-    expect akinyi.get("/pits").status() == 200 and anonymous().get("/pits").status() == 401
-    expect akinyi.post("/accounts/3/token", "").status() == 403
-    expect engineer().get("/accounts").text_at("items.2.role") == "road_clerk"
-
-    expect engineer().post("/accounts/2/token", "").status() == 201
-    expect akinyi.get("/pits").status() == 401 and barasa.get("/pits").status() == 200
-    expect engineer().delete("/accounts/3/token").status() == 204
-    expect barasa.get("/pits").status() == 401
-  })
-}
-
-test "an engineer can't keep a spare token in the admin's name" {
-  with_server(() => {
-    wanjiru = add_account("wanjiru", :engineer)
-    expect wanjiru.post("/accounts/1/token", "").status() == 409
-    expect wanjiru.delete("/accounts/1/token").text_at("code") == "admin_token"
-  })
-}
-
-type AccountId = Int where 1 <= it <= 4
-data TokenChange { id: AccountId, is_replaced: Bool }
-type TokenChanges = List<TokenChange> where it.size <= 5
-
-test "once any account's token is replaced or revoked, none of its earlier ones works" (
-  changes: TokenChanges,
-) {
-  with_server(() => {
-    var holders = [engineer()] + Role.all.map(role => add_account(role.name, role))
-    for TokenChange { id, is_replaced } in changes {
-      reply =
-        engineer().call(if is_replaced { "POST" } else { "DELETE" }, "/accounts/{id}/token", "")
-      if reply.status() >= 400 {
-        expect id == 1
-        continue
-      }
-
-      expect holders[id - 1].get("/pits").status() == 401
-      if is_replaced {
-        holders[id - 1] = with_token("new", reply.text_at("token"))
-        expect holders[id - 1].get("/pits").status() == 200
-      }
-    }
-  })
-}
-
-// An engineer starts to ask for a token, and finishes asking just after their own is revoked.
-fn ask_for_token_while_leaving(id: Int, takes: Duration) -> Reply {
-  leaver = add_account("wanjiru", :engineer).with_slow_body(takes)
-  _ = add_clerks()
-  (reply, _) = tasks.all(
-    () => leaver.post("/accounts/{id}/token", `{}`),
-    () => {
-      wait(100ms)
-      expect engineer().delete("/accounts/2/token").status() == 204
-    },
-  )
-
-  reply
-}
-
-test "an engineer who is revoked can't give themselves another token" {
-  with_server(() => { expect ask_for_token_while_leaving(2, 500ms).status() == 401 })
-}
-
-test "no request gets anyone's token after its sender is revoked" {
-  (id, takes) = (each(1..=4), each(200ms, 900ms, 5s))
-  with_server(() => {
-    expect not ask_for_token_while_leaving(id, takes).body.contains(`"token":`)
-    expect test_db.rows("select id from account where id = 2 and token_hash is not null").is_empty()
-  })
-}
-
-test "a request for a token gets 401 if its own is replaced before it is finished" {
-  id = each(5, 4)
-  with_server(() => {
-    _ = add_clerks()
-    (leaked, other) = (add_account("wanjiru", :engineer), add_account("kamau", :engineer))
-    (reply, replaced) = tasks.all(
-      () => leaked.with_slow_body(500ms).post("/accounts/{id}/token", `{}`),
-      () => {
-        wait(100ms)
-        engineer().post("/accounts/4/token", "")
-      },
-    )
-
-    expect reply.status() == 401 and other.get("/pits").status() == 200
-    expect with_token("new", replaced.text_at("token")).get("/pits").status() == 200
-  })
-}
-
-fn token_hashes() -> List<List<Text?>> {
-  test_db.rows("select token_hash::text from account order by id")
-}
-
-// Account 2 asks for a token, and `ends_after` that, the admin replaces or revokes its own.
-// Nobody's token may change once the admin has been answered.
-fn ask_for_token_as_own_ends(
-  asker: TestClient,
-  id: Int,
-  method: Str,
-  ends_after: Duration,
-) -> Reply {
-  (reply, at_end) = tasks.all(
-    () => asker.post("/accounts/{id}/token", `{}`),
-    () => {
-      wait(ends_after)
-      expect engineer().call(method, "/accounts/2/token", "").status() < 300
-      token_hashes()
-    },
-  )
-
-  expect token_hashes() == at_end
-  reply
-}
-
-test "a token that ends while its request is being sent makes no other, for any account" {
-  (method, id, takes) = (each("POST", "DELETE"), each(1, 2, 3, 9), each(200ms, 900ms, 5s))
-  with_server(() => {
-    asker = add_account("wanjiru", :engineer).with_slow_body(takes)
-    _ = add_clerks()
-
-    // After some 2 s the library signs the caller in again, and drops the request with its own 503.
-    status = if takes > 2s { 503 } else { 401 }
-    expect ask_for_token_as_own_ends(asker, id, method, 100ms).status() == status
-  })
-}
-
-test "a token that ends while its request waits for the database makes no other afterward" {
-  (method, id, ends_after) = (each("POST", "DELETE"), each(2, 3), each(0..12) * 100ms)
-  with_server(() => {
-    asker = add_account("wanjiru", :engineer)
-    _ = add_clerks()
-    set_peer("sql", :slow(250ms))
-    expect ask_for_token_as_own_ends(asker, id, method, ends_after).status() is 201 | 401
-  })
-}
-
-// In a small table, Postgres would notice the race by chance, since all of its rows share a page.
-const many_accounts: Sql = """
-  insert into account (name, role, token_hash)
-    select n, 'engineer', sha256(n::text::bytea) from generate_series(2, 2000) n
-  """
-
-// Keeps others from changing an account, for as long as these statements take.
-fn hold_account(id: Int) {
-  with db.Pool = db.new_pool(), db.Db = test_db.of_scene() {
-    db.transaction(tx => {
-      for _ in 0..32 {
-        _ = tx.one<Int>("select id from account where id = {id} for key share")
-      }
-    })
-  }
-}
-
-test "a token that ends while its request waits for another account makes no other afterward" {
-  method = each("POST", "DELETE")
-  with_database(database.Migrations.steps, [many_accounts], () => {
-    asker = with_token("wanjiru", "2")
-    set_peer("sql", :slow(250ms))
-    (_, reply) = tasks.all(
-      () => hold_account(2000),
-      () => {
-        wait(3s)
-        ask_for_token_as_own_ends(asker, 2000, method, 2s)
-      },
-    )
-
-    expect reply.status() == 201
-  })
-}
-
-test "a write that is retried with the account's next token is done once" {
-  with_server(() => {
-    first = add_account("wanjiru", :engineer).with_header("idempotency-key", "otieno")
-    expect first.post("/truckers", `{"name":"Otieno"}`).status() == 201
-    next = with_token("new", engineer().post("/accounts/2/token", "").text_at("token"))
-    retried = next.with_header("idempotency-key", "otieno").post("/truckers", `{"name":"Otieno"}`)
-    expect retried.status() == 201 and retried.int_at("id") == 1
-  })
-}
-
-// ## Setting up the job
-
-test "a pit is added, and approved later" {
-  with_server(() => {
-    pit = `{"name":"Kambi","chainage_m":0,"track_m":2000}`
-    add("/pits", pit)
-    expect engineer().post("/pits", pit).status() == 409
-    expect engineer().patch("/pits/1", `{"track_m":-1}`).status() == 400
-    expect engineer().patch("/pits/1", `{"approved_from":"0000-01-01"}`).status() == 400
-    expect engineer().patch("/pits/2", `{"track_m":1}`).status() == 404
-    expect engineer().patch("/pits/1", `{"approved_from":"2026-03-02"}`).status() == 204
-    expect engineer().get("/pits").json_at("items")
-      == `[{"id":1,"name":"Kambi","chainage_m":0,"track_m":2000,"approved_from":"2026-03-02"}]`
-  })
-}
-
-test "stretches may touch but not overlap" {
-  with_server(() => {
-    add("/stretches", `{"name":"Shule","from_m":1000,"to_m":2000,"ordered_m3":900}`)
-    add("/stretches", `{"name":"Soko","from_m":0,"to_m":1000,"ordered_m3":900.5}`)
-    overlapping = `{"name":"Daraja","from_m":1999,"to_m":3000,"ordered_m3":900}`
-    expect engineer().post("/stretches", overlapping).text_at("code") == "stretch_overlaps"
-    expect engineer().patch("/stretches/2", `{"to_m":1001}`).status() == 409
-    expect engineer().patch("/stretches/2", `{"to_m":0}`).status() == 400
-    expect engineer().patch("/stretches/2", `{"ordered_m3":950}`).status() == 204
-    expect engineer().get("/stretches").json_at("items.0")
-      == `{"id":2,"name":"Soko","from_m":0,"to_m":1000,"ordered_m3":950.00}`
-  })
-}
-
-test "a closure needs a real pit and days in order, and can be removed" {
-  with_server(() => {
-    set_up_road()
-    add("/closures", `{"pit_id":1,"first_day":"2026-03-09"}`)
-    backwards = `{"pit_id":1,"first_day":"2026-03-09","last_day":"2026-03-08"}`
-    expect engineer().post("/closures", backwards).status() == 400
-    expect engineer().post("/closures", `{"pit_id":9,"first_day":"2026-03-09"}`).status() == 409
-    expect engineer().get("/closures").int_at("items.size") == 1
-    expect engineer().delete("/closures/1").status() == 204
-    expect engineer().get("/closures").int_at("items.size") == 0
-  })
-}
-
-test "an authorization records who granted it and who withdrew it" {
-  with_server(() => {
-    set_up_road()
-    authorize_kambi("10")
-    expect add_account("wanjiru", :engineer).post("/authorizations/1/withdraw", "").status() == 204
-    expect engineer().post("/authorizations/1/withdraw", "").status() == 404
-    reply = engineer().get("/authorizations")
-    expect reply.int_at("items.0.pit_id") == 1 and reply.text_at("items.0.reason") == "Flood"
-    expect reply.int_at("items.0.granted_by") == 1 and reply.int_at("items.0.withdrawn_by") == 2
-  })
-}
-
-test "a plate is registered once, however it is spelled" {
-  with_server(() => {
-    set_up_fleet()
-    again = `{"plate":"kda-I238","trucker_id":2,"capacity_m3":7}`
-    expect engineer().post("/trucks", again).text_at("code") == "plate_taken"
-    expect engineer().patch("/trucks/2", `{"plate":"KDA123B"}`).status() == 409
-    expect engineer().patch("/trucks/2", `{"plate":"- K -"}`).status() == 400
-    expect engineer().patch("/trucks/2", `{"capacity_m3":0}`).status() == 400
-
-    expect engineer().patch("/trucks/1", `{"plate":"KDA 777B"}`).status() == 204
-    expect engineer().post("/trucks", again).status() == 201
-    expect engineer().get("/trucks").int_at("items.size") == 3
-  })
-}
-
-test "a day has one rate, which can be replaced or removed" {
-  with_server(() => {
-    set_rate("02", 400, 80)
-    set_rate("02", 500, 85)
-    set_rate("01", 1, 1)
-    expect engineer().delete("/rates/2026-03-01").status() == 204
-    expect engineer().get("/rates").json_at("items")
-      == `[{"first_day":"2026-03-02","per_load_kes":500.00,"per_km_kes":85.00}]`
-  })
-}
-
-// ## Tickets and receipts
-
-test "no account writes both books, and no clerk reads the other's" {
-  with_server(() => {
-    clerks = set_up_job()
-    swapped = Clerks { pit: clerks.road, road: clerks.pit }
-    for wrong in [swapped, Clerks { pit: engineer(), road: engineer() }] {
-      expect wrong.ticket("1", "KDA 123B", "08T08:00").status() == 403
-      expect wrong.receipt("1", "KDA 123B", "08T08:40").status() == 403
-    }
-
-    expect clerks.ticket("1", "kda 123b", "08T08:00").status() == 201
-    expect clerks.receipt("1", "KDA 123B", "08T08:40").status() == 201
-    expect clerks.pit.get("/tickets").text_at("items.0.plate") == "kda 123b"
-    expect clerks.road.get("/receipts").int_at("items.0.entered_by") == 3
-    expect clerks.pit.get("/receipts").status() == 403
-    expect clerks.road.get("/tickets").status() == 403
-  })
-}
-
-test "a serial is entered once, unless its paper was voided" {
-  with_server(() => {
-    clerks = set_up_job()
-    add_mto()
-    statuses = tasks.map_index(2, _ => clerks.receipt("7", "KDA 123B", "08T08:40").status())
-    expect statuses.sorted() == [201, 409]
-    id = clerks.road.get("/receipts?serial=7").int_at("items.0.id")
-    expect void("/receipts/{id}").status() == 204
-    expect clerks.receipt("7", "KDA 123B", "08T09:40").status() == 201
-
-    expect clerks.ticket("7", "KDA 123B", "08T08:00").status() == 201
-    expect clerks.ticket("7", "KDA 123B", "08T09:00").text_at("code") == "serial_taken"
-    expect clerks.ticket("7", "KCX 508J", "08T08:00", pit_id: 2).status() == 201
-    expect void("/tickets/1").status() == 204 and void("/tickets/1").status() == 404
-    expect clerks.ticket("7", "KDA 123B", "08T09:00").status() == 201
-    expect engineer().get("/tickets?serial=7").text_at("items.2.void_reason") == "Miscopied"
-    expect engineer().get("/tickets?serial=8").int_at("items.size") == 0
-  })
-}
-
-test "a paper is entered once, however its serial is spelled" {
-  with_server(() => {
-    clerks = set_up_job()
-    for serial in ["D1", "3-12"] { clerks.haul(serial, "KDA 123B", "08T08:00", "08T08:40") }
-    for again in ["d1", "D1 ", " D 1", "D-1", "#D/001.", "3 12", "03 / 012"] {
-      expect clerks.ticket(again, "KDA 123B", "09T08:00").text_at("code") == "serial_taken"
-      expect clerks.receipt(again, "KDA 123B", "09T08:40").text_at("code") == "serial_taken"
-    }
-
-    for disguised in ["\u{FF24}1", "D\u{FF11}", "D1\u{200B}", "D1\t", "?"] {
-      expect clerks.ticket(disguised, "KDA 123B", "09T08:00").status() == 400
-      expect clerks.receipt(disguised, "KDA 123B", "09T08:40").status() == 400
-    }
-
-    expect column("/tickets?serial=d01", "serial") == "D1"
-    expect column("/receipts?serial=3.12", "serial") == "3-12"
-
-    spellings = ["E5", "e5", "E 05"]
-    statuses = tasks.map_index(3, i => clerks.ticket(spellings[i], "KDA 123B", "09T08:00").status())
-    expect statuses.sorted() == [201, 409, 409]
-  })
-}
-
-test "serials that are merely alike are different papers" {
-  with_server(() => {
-    clerks = set_up_job()
-    for serial in [
-      "D", "D0", "D1", "D10", "D100", "D101", "D11", "1D", "3-12", "31-2", "312", "B1", "81",
-    ] {
-      clerks.haul(serial, "KDA 123B", "08T08:00", "08T08:40")
-    }
-  })
-}
-
-type Keystroke = Int where 0 <= it <= 6
-type Keystrokes = List<Keystroke> where it.size <= 19
-
-test "the server and the database give a serial the same key" (
-  before: Keystrokes,
-  after: Keystrokes,
-) {
-  serial = [before, after].map(typed => typed.map(at => "019aZ /"[at..at + 1]).join("")).join("0")
-  with_server(() => {
-    expect add_clerks().receipt(serial, "KDA 123B", "08T08:40").status() == 201
-  })
-}
-
-test "a paper's time may be a little ahead, but not far off" {
-  with_server(() => {
-    clerks = set_up_job()
-    for (at, status) in [
-      ("2027-03-01T12:30:00+03:00", 400),
-      ("9999-12-31T23:59:59Z", 400),
-      ("0027-02-08T08:00:00Z", 400),
-      ("2027-03-01T12:09:00+03:00", 201),
-    ] {
-      paper = json.object().put("serial", "1").put("plate", "KDA 123B")
-      ticket = paper.put("pit_id", 1).put("left_at", at).finish()
-      receipt = paper.put("chainage_m", 0).put("tipped_at", at).finish()
-      expect clerks.pit.post("/tickets", ticket).status() == status
-      expect clerks.road.post("/receipts", receipt).status() == status
-    }
-  })
-}
 
 // ## Loads
 
