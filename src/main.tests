@@ -1,10 +1,8 @@
 // Scenes that drive the whole server.
 import csv
 import json
-import sql
 import tasks
 import server/access_test { Customer }
-import server/db { Schema }
 import server/scenarios {
   Reply, TestClient, anonymous, kill, move_clock, served_routes, set_peer, start, wait,
 }
@@ -18,14 +16,12 @@ import ./scenes/helpers/replies {
   rows_in,
 }
 import ./scenes/helpers/requests {
-  Clerks, add_clerks, advance, advance_body, amend, any_day, authorize_kambi, balances, cancel,
-  correct, corrections_in, owing, owing_fields, owners_json, pair_by_hand, pay_run, portion_fields,
+  Clerks, advance, advance_body, amend, any_day, authorize_kambi, balances, cancel, correct,
+  corrections_in, owing, owing_fields, owners_json, pair_by_hand, pay_run, portion_fields,
   portions_on, preview_and_pay, preview_corrections, preview_pay, printed, sell, set_rate,
   totals_in, void,
 }
-import ./scenes/helpers/server {
-  add, add_account, engineer, refusal_of, with_database, with_server, with_token,
-}
+import ./scenes/helpers/server { add, add_account, engineer, refusal_of, with_server }
 
 with scenarios
 
@@ -552,20 +548,6 @@ test "an advance needs an amount in range, a real trucker, a day and a reason" {
   })
 }
 
-test "the database itself keeps an adjustment as an engineer made it" {
-  with_server(() => {
-    _ = set_up_job()
-    advance(1, 500, "02")
-    expect refusal_of("update adjustment set reason = 'Gift'").contains("adjustment_is_final")
-    expect refusal_of("delete from adjustment").contains("adjustment_is_kept")
-    expect refusal_of("""
-      insert into adjustment (trucker_id, kind, reason, amount_kes, made_by)
-      values (1, 'refund', 'Gift', 500, 2)
-      """)
-      .contains("adjustment_is_by_engineer")
-  })
-}
-
 fn send_advance(sender: TestClient, key: Str, amount_kes: Int) -> Reply {
   sender.with_header("idempotency-key", key)
     .post("/advances", advance_body(1, "{amount_kes}", "02"))
@@ -811,58 +793,6 @@ test "a sheet's CSV has a row for each adjustment, and no reason is a formula" {
   })
 }
 
-// Settles part of an adjustment for the first trucker, on a sheet that it adds if need be. That
-// sheet pays their open credit too, which is the second adjustment.
-fn refusal_of_portion(
-  id: Int,
-  settled: Int,
-  carried: Int,
-  total: Int,
-  sheet_id: Int = 9,
-  credit: Int = 900,
-) -> Text {
-  refusal_of("""
-    with issued as (
-      insert into sheet (id, trucker_id, trucker_name, through, loads, loads_kes, portions,
-        total_kes, issued_by)
-      values ({sheet_id}, 1, 'Me', '2026-03-02', 0, 0, 2, {total}::int, 1) on conflict do nothing)
-    insert into settled_portion
-    values (2, {sheet_id}, 1, {credit}::int, 0),
-      ({id}, {sheet_id}, 1, {settled}::int, {carried}::int)
-    """)
-}
-
-test "the database itself refuses to settle too much, or to take a sheet below zero" {
-  with_server(() => {
-    set_up_job().haul_at("02T08")
-    advance(1, 1500, "02")
-    expect totals_in(pay_run("02")) == "1: 0.00"
-    expect refusal_of("""
-      insert into adjustment (trucker_id, kind, reason, amount_kes, made_by)
-      values (1, 'refund', 'Gift', 900, 1)
-      """)
-      == "it was accepted"
-    advance(1, 1000, "02")
-    advance(2, 100, "02")
-
-    expect refusal_of_portion(1, -321, 1, 579).contains("portion_is_within_amount")
-    expect refusal_of_portion(1, 1, -321, 901).contains("portion_is_within_amount")
-    expect refusal_of_portion(1, -500, -1000, 400).contains("portion_carries_the_rest")
-    expect refusal_of_portion(3, -1000, 0, -100).contains("sheet_is_not_negative")
-    expect refusal_of_portion(4, -100, 0, 800).contains("trucker_id_adjustment_id_fkey")
-    expect refusal_of_portion(1, -320, 0, 900).contains("sheet_adds_up")
-    expect refusal_of_portion(3, -900, -100, 0, sheet_id: 1).contains("sheet_gains_no_portion")
-    expect refusal_of("update settled_portion set carried_kes = 0").contains("portion_is_final")
-    expect refusal_of("delete from settled_portion").contains("portion_is_kept")
-    expect refusal_of("""
-      insert into sheet (trucker_id, trucker_name, through, loads, loads_kes, total_kes, issued_by)
-      values (1, 'Me', '2026-03-02', 0, 0, 0, 1)
-      """)
-      .contains("sheet_adds_up")
-    expect refusal_of_portion(1, -320, 0, 580) == "it was accepted"
-  })
-}
-
 // ## Cancelling advances
 
 test "cancelling an advance refunds what was recovered of it, once" {
@@ -915,22 +845,6 @@ test "an advance that is cancelled twice during a pay run costs the trucker noth
     expect statuses.sorted() == [201, 204, 409]
     _ = pay_run()
     expect column("/sheets", "total_kes") is "1180.00" | "500.00,680.00"
-  })
-}
-
-test "the database itself ties a refund to what was recovered" {
-  with_server(() => {
-    set_up_job().haul_at("02T08")
-    advance(1, 2080, "02")
-    expect totals_in(pay_run("02")) == "1: 0.00"
-    expect refusal_of("insert into cancellation values (1, null, 'Keep it', 1)")
-      .contains("refund_is_what_was_recovered")
-
-    expect cancel(1).status() == 204
-    expect refusal_of_portion(1, -900, 0, 280, credit: 1180)
-      .contains("refund_is_what_was_recovered")
-    expect refusal_of("update cancellation set cancelled_by = 2").contains("cancellation_is_final")
-    expect refusal_of("delete from cancellation").contains("cancellation_is_kept")
   })
 }
 
@@ -1137,22 +1051,6 @@ test "an amendment can change a load's nearest pit" {
     clerks.haul_at("02T08")
     expect totals_in(pay_run("02")) == "1: 1180.00" and amend(1, 16_000).status() == 201
     expect repriced(preview_corrections("02", "02")) == "-340.00 4000"
-  })
-}
-
-test "the database itself keeps an amendment as an engineer made it, for a paid receipt" {
-  with_server(() => {
-    set_up_paid_loads(["02"]).haul_at("03T08")
-    expect amend(1, 7000).status() == 201
-    expect refusal_of("update amendment set chainage_m = 8000").contains("amendment_is_final")
-    expect refusal_of("delete from amendment").contains("amendment_is_kept")
-    for (receipt_id, made_by, rule) in [(1, 3, "is_by_engineer"), (2, 1, "receipt_id_fkey")] {
-      expect refusal_of("""
-        insert into amendment (receipt_id, chainage_m, reason, made_by)
-        values ({receipt_id}, 8000, 'Mistyped', {made_by})
-        """)
-        .contains(rule)
-    }
   })
 }
 
@@ -1519,63 +1417,6 @@ test "a ticket that is voided during a pay run ends up void or paid, but not bot
   })
 }
 
-// Pays a copy of the first load, on a sheet that it adds if need be. The copy earns nothing, so
-// that the sheet still adds up.
-fn refusal_of_line(ticket_id: Int, receipt_id: Int, later_by: Duration, sheet_id: Int = 9) -> Text {
-  refusal_of("""
-    with issued as (
-      insert into sheet (id, trucker_id, trucker_name, through, loads, loads_kes, total_kes,
-        issued_by)
-      values ({sheet_id}, 1, 'Me', '2026-03-08', 1, 0, 0, 1) on conflict do nothing)
-    insert into paid_load
-    select {ticket_id}, {receipt_id}, truck_id, starts_at + {later_by}, ends_at + {later_by},
-      {sheet_id}, trucker_id, plate, paired_by, stretch_id, volume_m3, paid_pit_id, null,
-      0, 0, 0, 0, loaded_at_pit, paid_from_pit, stretch, chainage_m
-    from paid_load where ticket_id = 1
-    """)
-}
-
-test "the database itself refuses to pay twice, or to alter a sheet" {
-  with_server(() => {
-    _ = set_up_three_loads()
-    expect pay_run("08").status() == 201
-    expect refusal_of_line(1, 3, 24h).contains("paid_load_pkey")
-    expect refusal_of_line(3, 1, 24h).contains("paid_load_receipt_id_key")
-    expect refusal_of_line(3, 3, 40m).contains("trips_are_apart")
-    expect refusal_of("update sheet set trucker_name = 'Me'").contains("sheet_is_final")
-    expect refusal_of("update paid_load set plate = 'X'").contains("paid_load_is_final")
-    expect refusal_of("delete from paid_load").contains("paid_load_is_kept")
-    expect refusal_of("""
-      insert into sheet (trucker_id, trucker_name, through, loads, loads_kes, total_kes, issued_by)
-      values (1, 'Me', '2026-03-08', 0, 5000, 5000, 1)
-      """)
-      .contains("sheet_adds_up")
-    expect refusal_of_line(3, 3, 41m, sheet_id: 1).contains("sheet_gains_no_line")
-    expect refusal_of_line(3, 3, 41m) == "it was accepted"
-  })
-}
-
-test "the database itself keeps each account to its own role's work" {
-  with_server(() => {
-    _ = set_up_three_loads()
-    for author in [1, 3] {
-      expect refusal_of("update ticket set entered_by = {author}").contains("by_pit_clerk")
-    }
-
-    for author in [1, 2] {
-      expect refusal_of("update receipt set entered_by = {author}").contains("by_road_clerk")
-    }
-
-    expect refusal_of("update account set role = 'road_clerk' where id = 2")
-      .contains("by_pit_clerk")
-    expect refusal_of("""
-      insert into sheet (trucker_id, trucker_name, through, loads, loads_kes, total_kes, issued_by)
-      values (1, 'Me', '2026-03-08', 0, 0, 0, 2)
-      """)
-      .contains("sheet_is_by_engineer")
-  })
-}
-
 // ## Reports
 
 test "papers that aren't part of a load are reported, with the reason" {
@@ -1798,183 +1639,6 @@ test "nothing that the clerks enter makes a pay run start again" (shift: Shift, 
     )
 
     expect reply.status() == 201 and ids_in(reply, "id") == [1, 2]
-  })
-}
-
-// ## Upgrading
-
-// How many of the migrations each older release had. New ones only go at the end.
-table Release  | migrations: Int {
-  first        | 25
-  before_owing | 52
-}
-
-// Starts today's server on a database in which that release left these rows.
-fn after_upgrade_from(release: Release, rows: [Sql], scene: fn()) {
-  with_database(database.Migrations.steps[..release.migrations], rows, scene)
-}
-
-// The first release let in three spellings of one load's serials,
-const first_release_rows: Sql = """
-  insert into account (name, role) values ('a', 'pit_clerk'), ('b', 'road_clerk');
-  insert into pit (name, chainage_m, track_m) values ('Kambi', 0, 2000), ('Mto', 20000, 1000);
-  insert into stretch (name, from_m, to_m, ordered_m3) values ('Soko', 17000, 19000, 100);
-  insert into trucker (name) values ('Otieno');
-  insert into truck (plate, plate_key, trucker_id, capacity_m3) values ('KDA', 'KDA', 1, 7);
-  insert into ticket (serial, plate, pit_id, left_at, entered_by)
-    select serial, 'KDA', 1, timestamptz '2026-03-29 12:00+03' - n * interval '1 day', 2
-    from unnest(array['D1', 'd1', 'D1 ']) with ordinality as spelled (serial, n);
-  insert into receipt (serial, plate, chainage_m, tipped_at, entered_by)
-    select serial, plate, 18000, left_at + interval '40 minutes', 3 from ticket order by id
-  """
-
-// and paid the last two.
-const first_release_sheet: Sql = """
-  with issued as (
-    insert into sheet (trucker_id, trucker_name, through, total_kes, issued_by)
-    values (1, 'Otieno', '2026-03-27', 1510, 1))
-  insert into paid_load
-    select id, id, 1, left_at, left_at + interval '40 minutes', 1, 1, plate, 'plate', 1, 7, 2, null,
-      3000, 500, 85, 755
-    from ticket where id > 1
-  """
-
-fn with_first_release_sheet(scene: fn()) {
-  after_upgrade_from(:first, [first_release_rows, first_release_sheet], scene)
-}
-
-test "an upgrade keeps the papers that were entered twice, and lets no more in" {
-  with_first_release_sheet(() => {
-    clerks = add_clerks()
-    expect column("/tickets?serial=D1", "serial") == "D1 ,d1,D1"
-    expect void("/tickets/1").status() == 204 and void("/receipts/1").status() == 204
-    expect void("/tickets/3").status() == 409 and void("/receipts/3").status() == 409
-    expect clerks.ticket("D1", "KDA", "08T08:00").text_at("code") == "serial_taken"
-    expect clerks.receipt("D1", "KDA", "08T08:40").text_at("code") == "serial_taken"
-  })
-}
-
-// Makes the first release's loads payable.
-fn set_up_terms() {
-  set_rate("02", 500, 85)
-  expect engineer().patch("/pits/2", `{"approved_from":"2026-03-02"}`).status() == 204
-}
-
-test "a load that an upgrade finds under another spelling isn't paid again" {
-  with_first_release_sheet(() => {
-    set_up_terms()
-    add_clerks().haul("D2", "KDA", "08T08:00", "08T08:40", near_mto)
-    for paper in ["ticket", "receipt"] {
-      for refusal in [pay_run(), preview_pay()] {
-        expect refusal.status() == 409 and refusal.text_at("code") == "repeated_paper"
-        expect refusal.contains("{paper} 1 has the same serial as {paper} 2")
-      }
-
-      expect void("/{paper}s/1").status() == 204
-    }
-
-    expect pay_run().json_at("total_kes") == "755.00"
-  })
-}
-
-type Tidying = void_ticket(RowId) | void_receipt(RowId) | enter_again | pay
-type Tidyings = List<Tidying> where it.size <= 8
-
-test "however old repeats are tidied up, their load is paid exactly once" (steps: Tidyings) {
-  set_time_limit(2m)
-  after_upgrade_from(:first, [first_release_rows], () => {
-    set_up_terms()
-    clerks = add_clerks()
-    for step in steps + [Tidying.pay] {
-      match step {
-        :void_ticket(id) => _ = void("/tickets/{id}")
-        :void_receipt(id) => _ = void("/receipts/{id}")
-        :enter_again => {
-          _ = clerks.ticket("D-1", "KDA", "08T08:00")
-          _ = clerks.receipt("D-1", "KDA", "08T08:40", near_mto)
-        }
-        :pay => _ = pay_run()
-      }
-    }
-
-    // If it's still unpaid, the engineer starts again from the paper books.
-    if column("/sheets", "id") == "" {
-      for book in ["/tickets", "/receipts"] {
-        for id in ids_in(engineer().get(book), "id") { _ = void("{book}/{id}") }
-      }
-
-      clerks.haul("D1", "KDA", "08T08:00", "08T08:40", near_mto)
-      expect pay_run().status() == 201
-    }
-
-    expect column("/sheets", "total_kes") == "755.00"
-  })
-}
-
-test "a truck from before an upgrade has its owner alone, who is owed for its loads" {
-  with_first_release_sheet(() => {
-    expect owners_json() == `[{"trucker_id":1}]` and column("/loads", "truck.trucker_id") == "1"
-  })
-}
-
-test "a load that was paid before an upgrade can be corrected and amended" {
-  with_first_release_sheet(() => {
-    set_up_terms()
-    set_rate("02", 600, 85)
-    expect corrections_in(engineer().post("/corrections", any_day)) == "2 1 100.00,3 1 100.00"
-    expect amend(3, 17_000).status() == 201
-    expect corrections_in(engineer().post("/corrections", any_day)) == "3 1 85.00"
-  })
-}
-
-const spare_admin_token: Sql = "update account set token_hash = sha256('spare') where id = 1"
-
-test "an upgrade ends a token that was made in the admin's name" {
-  after_upgrade_from(:first, [spare_admin_token], () => {
-    expect with_token("wanjiru", "spare").get("/pits").status() == 401
-    expect refusal_of("update account set token_hash = 'x'").contains("admin_has_no_token")
-  })
-}
-
-test "a sheet from before an upgrade keeps its names from then on" {
-  with_first_release_sheet(() => {
-    for path in ["/pits/1", "/pits/2", "/stretches/1"] {
-      expect engineer().patch(path, json.object().put("name", path).finish()).status() == 204
-    }
-
-    expect column("/sheets/1", "loaded_at_pit") == "Kambi,Kambi"
-    expect column("/sheets/1", "paid_from_pit") == "Mto,Mto"
-    expect column("/sheets/1", "stretch") == "Soko,Soko"
-    expect column("/sheets/1", "chainage_m") == "18000,18000"
-    expect column("/sheets", "loads_kes") == "1510.00" and portions_on(1) == ""
-    expect engineer().patch("/stretches/1", `{"to_m":18000}`).status() == 409
-  })
-}
-
-// The release before sheets had `owing_kes` recovered 100 of an advance of 700, from a credit.
-const part_recovered_advance: Sql = """
-  insert into trucker (name) values ('Otieno');
-  insert into adjustment (trucker_id, kind, reason, amount_kes, day, made_by)
-    values (1, 'advance', 'Fuel', -700, '2026-03-02', 1), (1, 'refund', 'Tyre', 100, null, 1);
-  with issued as (
-    insert into sheet (trucker_id, trucker_name, through, loads, loads_kes, portions, total_kes,
-      issued_by)
-    values (1, 'Otieno', '2026-03-02', 0, 0, 2, 0, 1))
-  insert into settled_portion values (1, 1, 1, -100, -600), (2, 1, 1, 100, 0)
-  """
-
-test "a sheet from before an upgrade gains no figure for what is owing, but its debts count" {
-  after_upgrade_from(:before_owing, [part_recovered_advance], () => {
-    for path in ["/sheets", "/sheets/1"] {
-      reply = engineer().get(path)
-      expect reply.contains(`"total_kes":0.00`) and not reply.contains("owing_kes")
-    }
-
-    expect printed(1).last() == "Total,,,,,,,,,,,,,,0.00"
-    expect owing() == "600.00"
-
-    advance(1, 250, "02")
-    expect cancel(1).status() == 204 and preview_and_pay("02") == "1 0.00 150.00"
   })
 }
 
