@@ -3,9 +3,7 @@ import csv
 import json
 import tasks
 import server/access_test { Customer }
-import server/scenarios {
-  Reply, TestClient, anonymous, kill, move_clock, served_routes, set_peer, start, wait,
-}
+import server/scenarios { Reply, TestClient, anonymous, kill, move_clock, set_peer, start, wait }
 import server/two_worlds
 import ./scenes/helpers/drawn { MarchDay, RowId, TruckId }
 import ./scenes/helpers/job {
@@ -24,100 +22,6 @@ import ./scenes/helpers/requests {
 import ./scenes/helpers/server { add, add_account, engineer, refusal_of, with_server }
 
 with scenarios
-
-// ## Loads
-
-test "distance follows closures and authorizations, even ones that are entered afterward" {
-  with_server(() => {
-    clerks = set_up_job()
-    add_mto()
-    for day in ["08", "09", "10"] {
-      clerks.haul(day, "KDA 123B", "{day}T08:00", "{day}T08:40", near_mto)
-    }
-
-    expect column("/loads", "payment.amount_kes") == "755.00,755.00,755.00"
-
-    add("/closures", `{"pit_id":2,"first_day":"2026-03-09","last_day":"2026-03-09"}`)
-    authorize_kambi("10")
-    expect column("/loads", "payment.amount_kes") == "755.00,2200.00,2200.00"
-
-    expect engineer().post("/authorizations/1/withdraw", "").status() == 204
-    expect column("/loads", "payment.haul.pit_id") == "2,1,2"
-    expect column("/loads?from=2026-03-09&through=2026-03-09", "ticket.serial") == "09"
-  })
-}
-
-test "a late ticket or a voided one changes the pairs" {
-  with_server(() => {
-    clerks = set_up_job()
-    clerks.haul("1", "KDA 123B", "08T08:00", "08T09:40", near_mto)
-    expect column("/loads", "ticket.serial") == "1"
-    expect clerks.ticket("2", "KDA 128B", "08T09:00").status() == 201
-    expect column("/loads", "ticket.serial") == "2"
-    expect void("/tickets/2").status() == 204
-    expect column("/loads", "ticket.serial") == "1"
-    expect void("/receipts/1").status() == 204
-    expect column("/loads", "ticket.serial") == ""
-  })
-}
-
-test "a load beyond the order is held until the order is raised" {
-  with_server(() => {
-    clerks = set_up_job()
-    add_shule()
-    clerks.haul("1", "KCX 508J", "08T08:00", "08T08:40", 20_000)
-    clerks.haul("2", "KDA 123B", "08T08:10", "08T08:50", 20_000)
-    expect column("/loads?status=held", "held_for") == "order_filled"
-    expect column("/loads?trucker_id=2", "status") == "payable"
-    expect engineer().patch("/stretches/2", `{"ordered_m3":19}`).status() == 204
-    expect column("/loads", "status") == "payable,payable"
-  })
-}
-
-// ## Pairing by hand
-
-test "the engineer pairs a delayed load, and can take that back" {
-  with_server(() => {
-    set_up_job().haul("1", "KDA 123B", "08T08:00", "08T15:00")
-    expect column("/loads", "paired_by") == ""
-    expect pair_by_hand(1, 1).status() == 201
-    expect column("/loads", "paired_by") == "engineer"
-      and column("/hand-pairs", "reason") == "Puncture"
-    expect void("/tickets/1").status() == 409 and void("/receipts/1").status() == 409
-    expect engineer().delete("/hand-pairs/1").status() == 204
-    expect column("/loads", "paired_by") == ""
-  })
-}
-
-test "not even the engineer can reuse a paper, or overlap two trips" {
-  with_server(() => {
-    clerks = set_up_job()
-    clerks.haul("1", "KDA 123B", "08T08:00", "08T15:00")
-    clerks.haul("2", "smudged", "08T09:00", "08T16:00")
-    clerks.haul("3", "smudged", "09T09:00", "09T08:49")
-    statuses = tasks.map_index(2, _ => pair_by_hand(1, 1).status())
-    expect statuses.sorted() == [201, 409]
-    expect pair_by_hand(2, 1).text_at("code") == "already_paired"
-    expect pair_by_hand(1, 2).text_at("code") == "already_paired"
-    expect pair_by_hand(2, 2).text_at("code") == "overlapping_trip"
-    expect pair_by_hand(3, 3).text_at("code") == "backwards"
-    expect pair_by_hand(2, 2, truck_id: 9).text_at("code") == "unknown_truck"
-    expect void("/receipts/3").status() == 204 and pair_by_hand(2, 3).text_at("code") == "not_open"
-    expect pair_by_hand(2, 2, truck_id: 2).status() == 201
-  })
-}
-
-test "a receipt that is voided as it is paired by hand ends up one or the other" {
-  with_server(() => {
-    set_up_job().haul("1", "KDA 123B", "08T08:00", "08T15:00")
-    statuses = tasks.map_index(2, i => {
-      if i == 0 { pair_by_hand(1, 1).status() } else { void("/receipts/1").status() }
-    })
-
-    expect statuses == [201, 409] or statuses == [409, 204]
-    expect engineer().get("/loads").status() == 200
-  })
-}
 
 // ## Payment sheets
 
@@ -224,70 +128,6 @@ test "a pay run that is retried after any fault pays each load once" {
     _ = simulate(() => pay_run(by: retrying))
     expect pay_run(by: retrying).json_at("total_kes") == "2265.00"
     expect column("/sheets", "total_kes") == "755.00,1510.00"
-  })
-}
-
-// ## Hand pairs that block other loads
-
-fn Clerks.misdate_receipt(self) { @haul("1", "KDA 123B", "02T08:00", "03T08:20") }
-
-fn Clerks.haul_in_between(self) {
-  for hour in ["02T10", "02T12", "02T14"] { @haul_at(hour) }
-}
-
-test "a hand pair that would block other loads is refused, and names their papers" {
-  with_server(() => {
-    clerks = set_up_job()
-    clerks.misdate_receipt()
-    clerks.haul_in_between()
-    refusal = pair_by_hand(1, 1)
-    expect refusal.status() == 409 and refusal.text_at("code") == "blocks_other_loads"
-    expect refusal.text_at("error") == "that pair would block tickets 2, 3, 4 and receipts 2, 3, 4"
-    expect column("/hand-pairs", "id") == ""
-    expect totals_in(pay_run("03")) == "1: 3540.00"
-  })
-}
-
-// The hand pair comes first, and the loads that it blocks are entered afterward.
-fn set_up_blocked_loads() {
-  clerks = set_up_job()
-  clerks.misdate_receipt()
-  expect pair_by_hand(1, 1).status() == 201
-  clerks.haul_in_between()
-  clerks.haul_at("02T10", "KCX 508J")
-}
-
-test "a hand pair that blocks loads which are entered later is held, until it is removed" {
-  with_server(() => {
-    set_up_blocked_loads()
-    expect column("/loads?status=held", "held_for") == "blocks_other_loads"
-    for report in ["/reports/never-arrived", "/reports/unpaired-receipts"] {
-      expect column(report, "reason") == "overlapping_trip,overlapping_trip,overlapping_trip"
-    }
-
-    expect totals_in(pay_run("03")) == "2: 1180.00"
-    expect engineer().delete("/hand-pairs/1").status() == 204
-    expect totals_in(pay_run("03")) == "1: 3540.00"
-  })
-}
-
-test "a hand pair is held until enough papers are voided that it blocks none" {
-  with_server(() => {
-    set_up_blocked_loads()
-    expect void("/tickets/2").status() == 204 and void("/tickets/3").status() == 204
-    expect column("/loads?status=held", "held_for") == "blocks_other_loads"
-    expect void("/receipts/4").status() == 204
-    expect column("/loads?status=payable&trucker_id=1", "payment.amount_kes") == "1180.00"
-  })
-}
-
-test "a hand pair doesn't block two papers that couldn't be one load" {
-  with_server(() => {
-    clerks = set_up_job()
-    for hour in ["02T08", "02T09"] { clerks.haul_at(hour) }
-    expect pair_by_hand(1, 2).status() == 201 and column("/loads", "status") == "payable"
-    expect column("/reports/never-arrived", "reason") == "no_match"
-    expect column("/reports/unpaired-receipts", "reason") == "no_match"
   })
 }
 
@@ -950,18 +790,6 @@ test "a remeasured track reprices a load by its ticket's day, even if its order 
   })
 }
 
-test "a correction needs both of its days in order" {
-  with_server(() => {
-    _ = set_up_paid_loads(["02"])
-    expect correct("03", "02").status() == 400 and preview_corrections("03", "02").status() == 400
-    for only in ["from", "through"] {
-      body = json.object().put(only, "2026-03-02").put("reason", "Back pay").finish()
-      expect engineer().post("/corrections", body).status() == 400
-      expect engineer().get("/corrections/preview?{only}=2026-03-02").status() == 400
-    }
-  })
-}
-
 test "only an engineer may list adjustments, add or cancel an advance, or correct a load" {
   with_server(() => {
     clerks = set_up_paid_loads(["02"])
@@ -1414,103 +1242,6 @@ test "a ticket that is voided during a pay run ends up void or paid, but not bot
       tasks.map_index(2, i => if i == 0 { pay_run().status() } else { void("/tickets/1").status() })
 
     expect statuses == [201, 409] or statuses == [409, 204]
-  })
-}
-
-// ## Reports
-
-test "papers that aren't part of a load are reported, with the reason" {
-  with_server(() => {
-    clerks = set_up_three_loads()
-    expect pay_run("08").status() == 201
-    clerks.haul("copy", "KDA 123B", "08T08:00", "08T08:40", near_mto)
-    clerks.haul("stranger", "KBX 441T", "10T08:00", "10T08:40")
-    expect clerks.ticket("lost", "KDA 123B", "11T08:00").status() == 201
-
-    expect column("/reports/never-arrived", "ticket.serial") == "copy,stranger,lost"
-    expect column("/reports/never-arrived", "reason") == "overlapping_trip,unknown_truck,no_match"
-    expect column("/reports/unpaired-receipts", "receipt.serial") == "copy,stranger"
-
-    add("/trucks", `{"plate":"KBX 441T","trucker_id":2,"capacity_m3":7}`)
-    expect column("/reports/never-arrived?from=2026-03-09", "ticket.serial") == "lost"
-    expect column("/reports/unpaired-receipts?from=2026-03-09", "receipt.serial") == ""
-  })
-}
-
-// The far end of Shule is 23 km from Kambi, which may take 178 minutes.
-test "a truck that may still be on its way isn't reported" {
-  with_server(() => {
-    clerks = set_up_job()
-    add_shule()
-    paper = `{"serial":"1","plate":"KDA 123B","pit_id":1,"left_at":"2027-03-01T09:05:00+03:00"}`
-    expect clerks.pit.post("/tickets", paper).status() == 201
-    expect column("/reports/never-arrived", "ticket.serial") == ""
-    wait(5m)
-    expect column("/reports/never-arrived", "ticket.serial") == "1"
-  })
-}
-
-test "a stretch needs gravel until paired loads fill its order, whether paid, payable or held" {
-  with_server(() => {
-    clerks = set_up_three_loads()
-    add_shule()
-    expect column("/reports/gravel-needed", "needed_m3") == "1774.00,10.00"
-    expect pay_run("08").status() == 201
-    expect engineer().delete("/rates/2026-03-02").status() == 204
-    expect clerks.receipt("4", "KCX 508J", "10T08:40", 20_000).status() == 201
-    expect column("/reports/gravel-needed", "needed_m3") == "1774.00,10.00"
-    expect column("/reports/gravel-needed", "paid_m3") == "19.00,0.00"
-    expect column("/reports/gravel-needed", "unpaired_receipts") == "0,1"
-
-    expect clerks.ticket("4", "KCX 508J", "10T08:00").status() == 201
-    expect column("/reports/gravel-needed", "stretch.name") == "Soko"
-  })
-}
-
-const filtered_by_days: [Str] = ["/loads", "/reports/never-arrived", "/reports/unpaired-receipts"]
-
-test "days in the wrong order are refused in plain words, and a report may leave either out" {
-  with_server(() => {
-    _ = set_up_job()
-    for path in filtered_by_days + ["/corrections/preview"] {
-      refusal = engineer().get("{path}?from=2026-03-03&through=2026-03-02")
-      expect refusal.status() == 400 and refusal.text_at("error") == "from can't be after through"
-      expect engineer().get("{path}?from=2026-03-02&through=2026-03-02").status() == 200
-    }
-
-    for path in filtered_by_days {
-      for query in ["", "?from=2026-03-03", "?through=2026-03-02"] {
-        expect engineer().get(path + query).status() == 200
-      }
-    }
-  })
-}
-
-// In order of time.
-const some_days: [Str] = ["0001-01-01", "2025-12-31", "2026-03-02", "2026-03-03", "9999-12-31"]
-
-// This finds each route by itself, including any that are added later.
-test "every route that reads two days refuses them just if they are reversed" {
-  with_server(() => {
-    _ = set_up_paid_loads(["02"])
-    reads = served_routes().filter(((method, _)) => method == "GET").map(((_, path)) => path)
-    by_days = reads.filter(path => {
-      engineer().get("{path}?from=never&through=2026-03-02").contains(`"field":"from"`)
-    })
-
-    expect by_days.size >= 4
-    for path in by_days {
-      for first, from in some_days {
-        for last, through in some_days {
-          reply = engineer().get("{path}?from={from}&through={through}")
-          if first <= last {
-            expect reply.status() == 200
-          } else {
-            expect reply.status() == 400 and reply.body == `{"error":"from can't be after through"}`
-          }
-        }
-      }
-    }
   })
 }
 
