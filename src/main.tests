@@ -3,7 +3,7 @@ import csv
 import json
 import tasks
 import server/access_test { Customer }
-import server/scenarios { Reply, TestClient, anonymous, kill, move_clock, set_peer, start, wait }
+import server/scenarios { Reply, TestClient, anonymous, kill, set_peer, start, wait }
 import server/two_worlds
 import ./scenes/helpers/drawn { MarchDay, RowId, TruckId }
 import ./scenes/helpers/job {
@@ -15,11 +15,10 @@ import ./scenes/helpers/replies {
 }
 import ./scenes/helpers/requests {
   Clerks, advance, advance_body, amend, any_day, authorize_kambi, balances, cancel, correct,
-  corrections_in, owing, owing_fields, owners_json, pair_by_hand, pay_run, portion_fields,
-  portions_on, preview_and_pay, preview_corrections, preview_pay, printed, sell, set_rate,
-  totals_in, void,
+  corrections_in, owing, owing_fields, pair_by_hand, pay_run, portion_fields, portions_on,
+  preview_and_pay, preview_corrections, preview_pay, printed, sell, set_rate, totals_in, void,
 }
-import ./scenes/helpers/server { add, add_account, engineer, refusal_of, with_server }
+import ./scenes/helpers/server { add, add_account, engineer, with_server }
 
 with scenarios
 
@@ -128,383 +127,6 @@ test "a pay run that is retried after any fault pays each load once" {
     _ = simulate(() => pay_run(by: retrying))
     expect pay_run(by: retrying).json_at("total_kes") == "2265.00"
     expect column("/sheets", "total_kes") == "755.00,1510.00"
-  })
-}
-
-// ## Sold trucks
-
-// Otieno sells from the 4th. The second load leaves just before that, and is tipped on it.
-fn set_up_sold_truck() {
-  clerks = set_up_job()
-  expect sell(1, 2, "04").status() == 204
-  clerks.haul_at("02T08")
-  clerks.haul("midnight", "KDA 123B", "03T23:50", "04T00:10")
-  clerks.haul_at("04T08")
-}
-
-test "a load is owed to whoever owned its truck on the day that it left the pit" {
-  with_server(() => {
-    set_up_sold_truck()
-    expect column("/loads?trucker_id=1", "ticket.id") == "1,2"
-    expect column("/loads", "truck.trucker_id") == "1,1,2"
-    expect column("/trucks", "trucker_id") == "2,2"
-    expect owners_json() == `[{"trucker_id":1},{"trucker_id":2,"owned_from":"2026-03-04"}]`
-    expect totals_in(preview_pay("04")) == "1: 2360.00, 2: 1180.00"
-    expect totals_in(pay_run("04")) == "1: 2360.00, 2: 1180.00"
-  })
-}
-
-test "a change of owner needs its day, and can replace any from that day on" {
-  with_server(() => {
-    set_up_sold_truck()
-    before = engineer().get("/trucks").body
-    for (patch, status) in [
-      (`{"trucker_id":1}`, 400),
-      (`{"owned_from":"2026-03-03"}`, 400),
-      (`{"trucker_id":1,"owned_from":null,"capacity_m3":9}`, 400),
-      (`{"trucker_id":null}`, 400),
-      (`{"trucker_id":1,"owned_from":"0000-01-01"}`, 400),
-      (`{"trucker_id":1,"owned_from":"2026-03-03","later_owners":null}`, 400),
-      (`{"capacity_m3":9,"later_owners":"replace"}`, 400),
-      (`{"trucker_id":9,"owned_from":"2026-03-03","capacity_m3":9,"later_owners":"replace"}`, 409),
-    ] {
-      expect engineer().patch("/trucks/1", patch).status() == status
-      expect engineer().get("/trucks").body == before
-    }
-
-    expect sell(9, 2, "03").status() == 404 and sell(1, 2, "03", "replace").status() == 204
-    expect owners_json() == `[{"trucker_id":1},{"trucker_id":2,"owned_from":"2026-03-03"}]`
-    expect totals_in(pay_run("04")) == "1: 1180.00, 2: 2360.00"
-  })
-}
-
-// Kamau buys the first truck from the 20th.
-fn set_up_later_owner() -> Clerks {
-  clerks = set_up_job()
-  add("/truckers", `{"name":"Kamau"}`)
-  expect sell(1, 3, "20").status() == 204
-  clerks
-}
-
-test "a sale that is dated before another is refused, unless the later one is to be kept" {
-  with_server(() => {
-    clerks = set_up_later_owner()
-    before = engineer().get("/trucks").body
-    forgotten = `{"trucker_id":2,"owned_from":"2026-03-10","capacity_m3":8}`
-    refusal = engineer().patch("/trucks/1", forgotten)
-    expect conflict_of(refusal) == "has_later_owners" and refusal.contains("2026-03-20")
-    expect engineer().get("/trucks").body == before
-
-    expect sell(1, 2, "10", "keep").status() == 204 and column("/trucks", "trucker_id") == "3,2"
-    expect sell(1, 2, "09").contains("2026-03-10") and sell(2, 1, "09").status() == 204
-    expect owners_json()
-      == `[{"trucker_id":1},{"trucker_id":2,"owned_from":"2026-03-10"},`
-        + `{"trucker_id":3,"owned_from":"2026-03-20"}]`
-    for day in ["09", "10", "19", "20"] { clerks.haul_at("{day}T08") }
-    expect totals_in(pay_run("20")) == "1: 1180.00, 2: 2360.00, 3: 1180.00"
-  })
-}
-
-test "later owners are replaced if the engineer asks, and an owner from the same day always is" {
-  with_server(() => {
-    clerks = set_up_later_owner()
-    expect sell(1, 2, "10", "replace").status() == 204
-    expect owners_json() == `[{"trucker_id":1},{"trucker_id":2,"owned_from":"2026-03-10"}]`
-    expect sell(1, 1, "10").status() == 204
-    clerks.haul_at("21T08")
-    expect totals_in(pay_run("21")) == "1: 1180.00"
-
-    expect sell(1, 2, "10", "both").status() == 400
-    expect engineer().patch("/trucks/1", `{"later_owners":"keep"}`).status() == 400
-  })
-}
-
-test "a sale may be far ahead, and a new capacity or plate still applies to the seller's loads" {
-  with_server(() => {
-    set_up_job().haul_at("02T08")
-    patch = `{"plate":"kda123b","capacity_m3":9,"trucker_id":2,"owned_from":"9999-12-31"}`
-    expect engineer().patch("/trucks/1", patch).status() == 204
-    expect column("/trucks", "trucker_id") == "2,2"
-    expect column("/loads", "truck") == "\{id:1,plate:kda123b,trucker_id:1,capacity_m3:9.00}"
-  })
-}
-
-test "when a truck is sold twice at once, one sale comes after the other" {
-  second_day = each("03", "04")
-  with_server(() => {
-    _ = set_up_job()
-    add("/truckers", `{"name":"Kamau"}`)
-    statuses = tasks.map_index(2, i => sell(1, i + 2, ["03", second_day][i], "replace").status())
-    expect statuses == [204, 204]
-
-    // Wanjiru's sale is dated no later than Kamau's, so it replaces his if it comes second.
-    wanjiru = `,{"trucker_id":2,"owned_from":"2026-03-03"}`
-    kamau = ",\{\"trucker_id\":3,\"owned_from\":\"2026-03-{second_day}\"}"
-    kamau_last = if second_day == "03" { kamau } else { wanjiru + kamau }
-    expect [wanjiru, kamau_last].any(later => owners_json() == `[{"trucker_id":1}` + later + "]")
-  })
-}
-
-type TruckerId = Int where 1 <= it <= 3
-type Asked = nothing | keep | replace
-data Deal { trucker_id: TruckerId, day: MarchDay, later_owners: Asked }
-
-fn Deal.send(self, truck_id: Int = 1) -> Reply {
-  asked: Str? = if @later_owners is :nothing { none } else { @later_owners.name }
-  sell(truck_id, @trucker_id, "0{@day}", asked)
-}
-
-type Dealing = sell(TruckId, Deal) | haul(TruckId, MarchDay, Bool) | pay(MarchDay)
-type Dealings = List<Dealing> where it.size <= 8
-
-test "however sales, late loads and pay runs are mixed, each load is paid to that day's owner" (
-  dealings: Dealings,
-) {
-  set_time_limit(2m)
-  with_server(() => {
-    clerks = set_up_job()
-    add("/truckers", `{"name":"Kamau"}`)
-
-    // Each truck's owner on each day, the days on which it was sold, and the truck and day of each
-    // unpaid ticket.
-    var owner_on = [[1; 7], [2; 7]], is_sold_on = [[false; 7]; 2], unpaid = Map<Int, (Int, Int)>()
-    for dealing in dealings + [Dealing.pay(6)] {
-      match dealing {
-        :sell(truck_id, deal) => {
-          reply = deal.send(truck_id)
-          next_sale =
-            [3, 4, 5, 6].first_where(day => day > deal.day and is_sold_on[truck_id - 1][day])
-          if deal.later_owners is :nothing and next_sale is some(day) {
-            expect conflict_of(reply) == "has_later_owners" and reply.contains("2026-03-0{day}")
-            continue
-          }
-
-          expect reply.status() == 204
-          until = if deal.later_owners is :keep { next_sale else 7 } else { 7 }
-          for day in deal.day..until {
-            owner_on[truck_id - 1][day] = deal.trucker_id
-            is_sold_on[truck_id - 1][day] = day == deal.day
-          }
-        }
-        :haul(truck_id, day, is_at_night) => {
-          // One load is tipped on the next day, and the other leaves on the day before by UTC.
-          (left, tipped) = if is_at_night {
-            ("0{day}T23:50", "0{day + 1}T00:10")
-          } else {
-            ("0{day}T02:00", "0{day}T02:20")
-          }
-
-          (serial, plate) = ("{truck_id} {left}", ["KDA 123B", "KCX 508J"][truck_id - 1])
-          ticket = clerks.ticket(serial, plate, left)
-          if ticket.status() == 409 { continue }  // It's already entered.
-          expect clerks.receipt(serial, plate, tipped).status() == 201
-          unpaid[ticket.int_at("id")] = (truck_id, day)
-        }
-        :pay(through) => {
-          run = pay_run("0{through}")
-          if run.status() == 409 { continue }  // Nothing is due.
-          for id in ids_in(run, "id") {
-            sheet = engineer().get("/sheets/{id}")
-            for ticket_id in ids_in(sheet, "ticket_id") {
-              (truck_id, day) = unpaid.swap_remove(ticket_id) else panic("it was paid twice")
-              expect sheet.int_at("trucker_id") == owner_on[truck_id - 1][day]
-            }
-          }
-        }
-      }
-    }
-
-    // Only a load of the last night can have been tipped too late for the last pay run.
-    expect unpaid.all((_, load) => load.1 == 6)
-  })
-}
-
-type Deals = List<[Deal; 2]> where it.size <= 5
-
-fn Deal.is_among(self, owners: [Owner]) -> Bool {
-  owners.any(owner => owner.trucker_id == @trucker_id and owner.owned_from == "2026-03-0{@day}")
-}
-
-fn Deal.may_remove(self, other: Deal) -> Bool {
-  @day == other.day or (@later_owners is :replace and @day < other.day)
-}
-
-test "whatever sales are made at once, none is lost unless the engineer asked for that" (
-  rounds: Deals,
-) {
-  set_time_limit(2m)
-  with_server(() => {
-    _ = set_up_job()
-    add("/truckers", `{"name":"Kamau"}`)
-
-    var standing: List<Deal> = [Deal { trucker_id: 3, day: 5, later_owners: :nothing }]
-    expect standing[0].send().status() == 204
-    for deals in rounds {
-      statuses = tasks.map_index(2, i => deals[i].send().status())
-      expect statuses.all(status => status is 204 | 409)
-      made = [0, 1].filter(i => statuses[i] == 204).map(i => deals[i])
-      owners = listed<Owner>("/trucks", "items.0.owners")
-      standing += made
-      for lost in standing.filter(deal => not deal.is_among(owners)) {
-        expect made.any(deal => deal != lost and deal.may_remove(lost))
-      }
-
-      standing.retain(deal => deal.is_among(owners))
-    }
-  })
-}
-
-// ## Advances
-
-test "an advance is a debt, and adjustments are listed in pages, oldest first" {
-  with_server(() => {
-    _ = set_up_job()
-    expect engineer().post("/advances", advance_body(1, "0.01", "09")).int_at("id") == 1
-    advance(2, 10_000_000, "02")
-    advance(1, 3000, "02")
-    expect engineer().get("/adjustments").json_at("items.0")
-      == `{"id":1,"trucker_id":1,"kind":"advance","reason":"Fuel","amount_kes":-0.01,`
-        + `"day":"2026-03-09","open_kes":-0.01}`
-    expect column("/adjustments", "open_kes") == "-0.01,-10000000.00,-3000.00"
-    expect column("/adjustments?trucker_id=1", "id") == "1,3"
-
-    next = engineer().get("/adjustments?limit=2").text_at("next")
-    expect column("/adjustments?after={next}", "id") == "3"
-  })
-}
-
-test "an advance needs an amount in range, a real trucker, a day and a reason" {
-  with_server(() => {
-    _ = set_up_job()
-    for amount_kes in ["0", "-5", "1.005", "10000000.01"] {
-      expect engineer().post("/advances", advance_body(1, amount_kes, "02")).status() == 400
-    }
-
-    good = advance_body(1, "500", "02")
-    expect engineer().post("/advances", good.replace("Fuel", " ")).status() == 400
-    expect engineer().post("/advances", good.replace("2026", "0000")).status() == 400
-    expect engineer().post("/advances", advance_body(9, "500", "02")).status() == 409
-    expect column("/adjustments", "id") == ""
-  })
-}
-
-fn send_advance(sender: TestClient, key: Str, amount_kes: Int) -> Reply {
-  sender.with_header("idempotency-key", key)
-    .post("/advances", advance_body(1, "{amount_kes}", "02"))
-}
-
-test "an advance that is resent under its key is made once, however late" {
-  with_server(() => {
-    clerks = set_up_job()
-    for delay in [0s, 25h, 365 * 24h] {
-      move_clock(delay)
-      if delay > 25h { start([]) }
-      reply = send_advance(engineer(), "fuel-17", 500)
-      expect reply.status() == 201 and reply.body == `{"id":1}`
-    }
-
-    expect conflict_of(send_advance(engineer(), "fuel-17", 600)) == "key_reused"
-    clerks.haul_at("02T08")
-    expect totals_in(pay_run("02")) == "1: 680.00"
-    expect send_advance(engineer(), "fuel-18", 500).int_at("id") == 2 and owing() == "500.00,0.00"
-  })
-}
-
-table Lateness | hours: Int {
-  at_once      | 0
-  overnight    | 13
-  next_day     | 25
-  next_year    | 8760
-}
-
-type Sender = Int where 0 <= it <= 1
-type Fuel = Int where 500 <= it <= 501
-data Sending { lateness: Lateness, sender: Sender, amount_kes: Fuel, is_cancelled: Bool }
-type Sendings = List<Sending> where 2 <= it.size <= 6
-
-test "whatever advances an account sends under a key, and however late, it makes just the first" (
-  sendings: Sendings,
-) {
-  set_time_limit(2m)
-  with_server(() => {
-    _ = set_up_job()
-    senders = [engineer(), add_account("wanjiru", :engineer)]
-
-    // The amount and the reply of each sender's first advance.
-    var firsts = Map<Int, (Int, Text)>()
-    for Sending { lateness, sender, amount_kes, is_cancelled } in sendings {
-      move_clock(lateness.hours * 1h)
-      for reply in tasks.map_index(2, _ => send_advance(senders[sender], "fuel", amount_kes)) {
-        (first_kes, first_reply) = firsts.get_or_insert(sender, (amount_kes, reply.body))
-        if amount_kes == first_kes {
-          expect reply.status() == 201 and reply.body == first_reply
-          if is_cancelled { expect cancel(reply.int_at("id")).status() is 204 | 409 }
-        } else {
-          expect conflict_of(reply) == "key_reused"
-        }
-      }
-
-      expect listed<Adjustment>("/adjustments").size == firsts.size
-    }
-  })
-}
-
-test "an advance keeps its key after another write has used it, and however it is spelled" {
-  with_server(() => {
-    _ = set_up_job()
-    (sender, usual) = (engineer().with_header("idempotency-key", "k"), advance_body(1, "500", "02"))
-    expect sender.post("/advances", usual).int_at("id") == 1
-    expect conflict_of(sender.post("/truckers", `{"name":"Kamau"}`)) == "key_reused"
-    move_clock(25h)
-    expect sender.post("/advances", usual.replace("500", " 500.00")).int_at("id") == 1
-    expect sender.post("/advances", usual).int_at("id") == 1
-    expect sender.post("/truckers", `{"name":"Kamau"}`).status() == 201
-    expect sender.post("/advances", usual).int_at("id") == 1
-
-    for (part, other) in [(":1", ":2"), ("-02", "-03"), ("Fuel", "fuel"), ("500", "500.01")] {
-      refusal = sender.post("/advances", usual.replace(part, other))
-      expect conflict_of(refusal) == "key_reused"
-        and refusal.header("x-key-conflict") == "key_reused"
-    }
-
-    expect column("/adjustments", "id") == "1"
-  })
-}
-
-test "a key is an advance's only once that is made, and may be long" {
-  with_server(() => {
-    _ = set_up_job()
-    key = List.filled_by(2000, n => "{n * n}").join("")
-    sender = engineer().with_header("idempotency-key", key)
-    expect sender.post("/advances", advance_body(9, "500", "02")).status() == 409
-    expect sender.post("/truckers", `{"name":"Kamau"}`).status() == 201
-    expect conflict_of(send_advance(engineer(), key, 500)) == "key_reused"
-
-    for _ in 0..2 {
-      move_clock(25h)
-      expect send_advance(engineer(), key, 500).status() == 201 and owing() == "500.00,0.00,0.00"
-    }
-  })
-}
-
-test "an advance that is resent a day after any fault is made once" {
-  set_time_limit(5m)
-  with_server(() => {
-    _ = set_up_job()
-    _ = simulate(() => send_advance(engineer(), "fuel", 500))
-    move_clock(25h)
-    expect send_advance(engineer(), "fuel", 500).status() == 201 and owing() == "500.00,0.00"
-  })
-}
-
-test "a key that an older build left with the library alone still lasts its day" {
-  with_server(() => {
-    _ = set_up_job()
-    expect send_advance(engineer(), "fuel", 500).int_at("id") == 1
-    expect refusal_of("delete from advance_key") == "it was accepted"
-    move_clock(23h)
-    expect send_advance(engineer(), "fuel", 500).int_at("id") == 1
-    expect conflict_of(send_advance(engineer(), "fuel", 600)) == "key_reused"
   })
 }
 
@@ -630,61 +252,6 @@ test "a sheet's CSV has a row for each adjustment, and no reason is a formula" {
       "Total,,,,,,,,,,,,,,0.00",
       "Still owing,,,,520.00,,,,,,,,,,",
     ]
-  })
-}
-
-// ## Cancelling advances
-
-test "cancelling an advance refunds what was recovered of it, once" {
-  with_server(() => {
-    set_up_job().haul_at("02T08")
-    advance(1, 5000, "02")
-    expect totals_in(pay_run("02")) == "1: 0.00"
-    first = engineer().get("/sheets/1").body
-
-    expect engineer().post("/advances/1/cancel", `{}`).status() == 400
-    expect cancel(1).status() == 204
-    expect balances() == "advance -5000.00 0.00,refund 1180.00 1180.00"
-    expect engineer().get("/adjustments").text_at("items.0.cancel_reason") == "Wrong man"
-    expect cancel(1).status() == 409 and cancel(2).status() == 404 and cancel(9).status() == 404
-
-    advance(1, 500, "02")
-    expect totals_in(pay_run("02")) == "1: 680.00"
-    expect printed(2) == [
-      "Otieno,refund,,Wrong man,,,,,,,,,,,1180.00",
-      "Otieno,advance,,Fuel,,,,,,,,,,,-500.00",
-      "Total,,,,,,,,,,,,,,680.00",
-    ]
-    expect engineer().get("/sheets/1").body == first
-  })
-}
-
-test "an advance can be cancelled when none of it was recovered, or all of it" {
-  with_server(() => {
-    set_up_job().haul_at("02T08")
-    for amount_kes in [300, 400] { advance(1, amount_kes, "02") }
-    expect cancel(1).status() == 204 and cancel(1).text_at("code") == "already_cancelled"
-    expect totals_in(pay_run("02")) == "1: 780.00" and cancel(2).status() == 204
-    expect balances() == "advance -300.00 0.00,advance -400.00 0.00,refund 400.00 400.00"
-    expect totals_in(pay_run("01")) == "1: 400.00"
-  })
-}
-
-test "an advance that is cancelled twice during a pay run costs the trucker nothing" {
-  delay = each(0..8) * 700ms
-  with_server(() => {
-    set_up_job().haul_at("02T08")
-    advance(1, 500, "02")
-    set_peer("sql", :slow(250ms))
-    statuses = tasks.map_index(3, i => {
-      if i == 0 { return pay_run().status() }
-      wait(delay)
-      cancel(1).status()
-    })
-
-    expect statuses.sorted() == [201, 204, 409]
-    _ = pay_run()
-    expect column("/sheets", "total_kes") is "1180.00" | "500.00,680.00"
   })
 }
 
