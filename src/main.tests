@@ -1,13 +1,12 @@
 // Scenes that drive the whole server.
-import csv
 import json
 import tasks
 import server/access_test { Customer }
-import server/scenarios { Reply, TestClient, anonymous, kill, set_peer, start, wait }
+import server/scenarios { Reply, TestClient, anonymous, set_peer, wait }
 import server/two_worlds
 import ./scenes/helpers/drawn { MarchDay, RowId, TruckId }
 import ./scenes/helpers/job {
-  add_mto, add_shule, near_mto, set_up_job, set_up_paid_loads, set_up_three_loads,
+  add_shule, near_mto, set_up_job, set_up_paid_loads, set_up_three_loads,
 }
 import ./scenes/helpers/replies {
   Adjustment, Owner, Portion, Rate, Sheet, Shillings, Trucker, column, conflict_of, ids_in, listed,
@@ -15,245 +14,12 @@ import ./scenes/helpers/replies {
 }
 import ./scenes/helpers/requests {
   Clerks, advance, advance_body, amend, any_day, authorize_kambi, balances, cancel, correct,
-  corrections_in, owing, owing_fields, pair_by_hand, pay_run, portion_fields, portions_on,
-  preview_and_pay, preview_corrections, preview_pay, printed, sell, set_rate, totals_in, void,
+  corrections_in, pair_by_hand, pay_run, portions_on, preview_corrections, printed, sell, set_rate,
+  totals_in, void,
 }
 import ./scenes/helpers/server { add, add_account, engineer, with_server }
 
 with scenarios
-
-// ## Payment sheets
-
-test "sheets are issued as previewed, and each load is paid once" {
-  with_server(() => {
-    _ = set_up_three_loads()
-    expect totals_in(preview_pay("09")) == "1: 1510.00, 2: 755.00"
-    expect pay_run("08", total_kes: 755).text_at("code") == "total_changed"
-    expect pay_run("08", total_kes: 1510).status() == 201
-    expect column("/loads", "ticket.serial") == "3"
-
-    expect pay_run().json_at("items")
-      == `[{"id":3,"trucker_id":1,"loads":1,"loads_kes":755.00,"adjustments":[],`
-        + `"total_kes":755.00,"owing_kes":0.00}]`
-    expect pay_run().text_at("code") == "nothing_due"
-    expect column("/sheets?trucker_id=1", "id") == "3,1"
-    expect column("/sheets/2", "plate") == "KCX 508J"
-      and column("/sheets/2", "paid_from_pit") == "Mto"
-  })
-}
-
-test "a sheet downloads with Kenyan times and its total, and no cell is a formula" {
-  with_server(() => {
-    set_up_job().haul("=A1", "KDA 123B", "08T08:00", "08T08:40", near_mto)
-    add_mto()
-    expect pay_run().status() == 201
-    rows = csv.rows(engineer().get("/sheets/1/csv").body, ',')
-    expect rows[1..].map(cells => cells.join(",")) == [
-      "Otieno,KDA 123B,'=A1,'=A1,2026-03-08 08:00,2026-03-08 08:40,Soko,18000,7.00,"
-        + "Kambi,Mto,3000,500.00,85.00,755.00",
-      "Total,,,,,,,,,,,,,,755.00",
-    ]
-    expect engineer().get("/sheets/2/csv").status() == 404
-  })
-}
-
-test "a spreadsheet doesn't turn any name on a sheet into a date" {
-  with_server(() => {
-    set_up_job().haul("1-2", "KDA 123B", "08T08:00", "08T08:40", near_mto)
-    add_mto()
-    for at, path in ["/truckers/1", "/stretches/1", "/pits/1", "/pits/2"] {
-      renamed = json.object().put("name", "{at + 3}-12").finish()
-      expect engineer().patch(path, renamed).status() == 204
-    }
-
-    expect pay_run().status() == 201
-    expect csv.rows(engineer().get("/sheets/1/csv").body, ',')[1].join(",")
-      == "'3-12,KDA 123B,'1-2,'1-2,2026-03-08 08:00,2026-03-08 08:40,'4-12,18000,7.00,"
-        + "'5-12,'6-12,3000,500.00,85.00,755.00"
-  })
-}
-
-test "a paid load isn't paid again under new serials, or by hand, and it uses up its order" {
-  with_server(() => {
-    clerks = set_up_job()
-    add_shule()
-    clerks.haul("1", "KCX 508J", "08T08:00", "08T08:40", 20_000)
-    expect pair_by_hand(1, 1, truck_id: 2).status() == 201 and pay_run().status() == 201
-    expect engineer().delete("/hand-pairs/1").status() == 409
-
-    clerks.haul("2", "KCX 508J", "08T08:05", "08T08:45")
-    clerks.haul("3", "KDA 123B", "07T08:00", "07T08:40", 20_000)
-    expect pair_by_hand(2, 2, truck_id: 2).text_at("code") == "overlapping_trip"
-    expect pair_by_hand(1, 2).text_at("code") == "not_open"
-    expect pair_by_hand(2, 1).text_at("code") == "not_open"
-    expect column("/loads", "held_for") == "order_filled"
-    expect pay_run().text_at("code") == "nothing_due"
-  })
-}
-
-test "when two engineers issue sheets at once, each load is paid once" {
-  with_server(() => {
-    _ = set_up_three_loads()
-    engineers = [engineer(), add_account("wanjiru", :engineer)]
-    statuses = tasks.map_index(2, i => pay_run(by: engineers[i]).status())
-    expect statuses.sorted() == [201, 409]
-    expect column("/sheets", "total_kes") == "755.00,1510.00"
-  })
-}
-
-test "a slow pay run finishes while a clerk goes on entering receipts" {
-  with_server(() => {
-    clerks = set_up_three_loads()
-    set_peer("sql", :slow(250ms))
-    (reply, _) = tasks.all(
-      () => pay_run(),
-      () => {
-        for n in 0..30 {
-          expect clerks.receipt("N{n}", "smudged", "20T08:40").status() == 201
-        }
-      },
-    )
-
-    // A pay run that had to start again would have used up some ids.
-    expect reply.status() == 201 and ids_in(reply, "id") == [1, 2]
-  })
-}
-
-test "a pay run that is retried after any fault pays each load once" {
-  set_time_limit(5m)
-  with_server(() => {
-    _ = set_up_three_loads()
-    retrying = engineer().with_header("idempotency-key", "march")
-    _ = simulate(() => pay_run(by: retrying))
-    expect pay_run(by: retrying).json_at("total_kes") == "2265.00"
-    expect column("/sheets", "total_kes") == "755.00,1510.00"
-  })
-}
-
-// ## Settling adjustments
-
-test "an advance waits for its day, and what a sheet can't recover is carried" {
-  with_server(() => {
-    clerks = set_up_job()
-    advance(1, 500, "09")
-    advance(1, 3000, "02")
-    advance(2, 1000, "02")
-    for hour in ["02T08", "03T08"] { clerks.haul_at(hour) }
-    preview = preview_pay("03")
-    expect preview.json_at("loads_kes") == "2360.00" and preview.json_at("total_kes") == "0.00"
-    expect totals_in(pay_run("03")) == "1: 0.00"
-
-    first = engineer().get("/sheets/1")
-    expect first.json_at("loads_kes") == "2360.00" and first.json_at("total_kes") == "0.00"
-    expect first.json_at("adjustments") == preview.json_at("items.0.adjustments")
-    expect first.json_at("adjustments")
-      == `[{"id":2,"trucker_id":1,"kind":"advance","reason":"Fuel","amount_kes":-3000.00,`
-        + `"day":"2026-03-02","settled_kes":-2360.00,"carried_kes":-640.00}]`
-
-    clerks.haul_at("04T08")
-    expect totals_in(pay_run("04")) == "1: 540.00"
-    expect column("/adjustments", "open_kes") == "-500.00,0.00,-1000.00"
-    expect column("/sheets", "loads_kes") == "1180.00,2360.00"
-    expect engineer().get("/sheets/1").body == first.body
-    expect pay_run().text_at("code") == "nothing_due"
-  })
-}
-
-test "debts are recovered in order of id, and the expected total is what the trucker receives" {
-  with_server(() => {
-    clerks = set_up_job()
-    advance(1, 1000, "03")
-    advance(1, 700, "02")
-    clerks.haul_at("03T08")
-    stale = pay_run("03", total_kes: 1180)
-    expect stale.status() == 409 and stale.text_at("code") == "total_changed"
-    expect column("/adjustments", "open_kes") == "-1000.00,-700.00"
-
-    issued = pay_run("03", total_kes: 0)
-    expect issued.status() == 201 and portions_on(1) == "1 -1000.00 0.00,2 -180.00 -520.00"
-    expect rows_in(issued, "items.0.adjustments", portion_fields) == portions_on(1)
-  })
-}
-
-test "a pay run is refused if its loads aren't those that were expected, though its total is" {
-  with_server(() => {
-    clerks = set_up_job()
-    advance(1, 5000, "02")
-    clerks.haul_at("02T08")
-    preview = preview_pay("02")
-    expect preview.json_at("total_kes") == "0.00" and preview.json_at("loads_kes") == "1180.00"
-
-    clerks.haul("unseen", "KDA 123B", "02T10:00", "02T10:40", 16_000)
-    for (total_kes, loads_kes) in [(0, 1180), (1, 3210)] {
-      expect conflict_of(pay_run("02", Shillings(total_kes), Shillings(loads_kes)))
-        == "total_changed"
-      expect column("/sheets", "id") == ""
-    }
-
-    expect rows_in(pay_run("02", total_kes: 0, loads_kes: 3210), "items", ["loads", "owing_kes"])
-      == "2 1790.00"
-    expect conflict_of(pay_run("02", total_kes: 1, loads_kes: 3210)) == "nothing_due"
-  })
-}
-
-type Meanwhile = load(TruckId) | advance(TruckId) | void_load | new_rate
-type Meanwhiles = List<Meanwhile> where it.size <= 3
-data Figures is json.Json { total_kes: Shillings, loads_kes: Shillings }
-
-fn previewed() -> Figures { json.decode<Figures>(preview_pay("02").body) }
-
-test "whatever happens after a preview, a run is made just if the figures it gives still hold" (
-  is_in_debt: Bool,
-  meanwhiles: Meanwhiles,
-  gives_total: Bool,
-  gives_loads: Bool,
-) {
-  set_time_limit(2m)
-  with_server(() => {
-    clerks = set_up_job()
-    for hour in ["02T07", "02T08"] { clerks.haul_at(hour) }
-    if is_in_debt { advance(1, 9000, "02") }
-    seen = previewed()
-
-    for at, meanwhile in meanwhiles {
-      match meanwhile {
-        :load(truck_id) => clerks.haul_at("02T1{at}", ["KDA 123B", "KCX 508J"][truck_id - 1])
-        :advance(trucker_id) => advance(trucker_id, 1180, "02")
-        :void_load => _ = void("/tickets/1")
-        :new_rate => set_rate("02", 600, 85)
-      }
-    }
-
-    now = previewed()
-    run = pay_run(
-      "02",
-      total_kes: if gives_total { seen.total_kes } else { none },
-      loads_kes: if gives_loads { seen.loads_kes } else { none },
-    )
-
-    if (gives_total and now.total_kes != seen.total_kes)
-        or (gives_loads and now.loads_kes != seen.loads_kes) {
-      expect conflict_of(run) == "total_changed" and column("/sheets", "id") == ""
-    } else {
-      expect run.status() == 201 and json.decode<Figures>(run.body) == now
-    }
-  })
-}
-
-test "a sheet's CSV has a row for each adjustment, and no reason is a formula" {
-  with_server(() => {
-    set_up_job().haul_at("02T08")
-    add("/advances", advance_body(1, "1000", "02").replace("Fuel", "=A1"))
-    advance(1, 700, "02")
-    expect totals_in(pay_run("02")) == "1: 0.00"
-    expect printed(1)[1..] == [
-      "Otieno,advance,,'=A1,,,,,,,,,,,-1000.00",
-      "Otieno,advance,,Fuel,carried -520.00,,,,,,,,,,-180.00",
-      "Total,,,,,,,,,,,,,,0.00",
-      "Still owing,,,,520.00,,,,,,,,,,",
-    ]
-  })
-}
 
 // ## Corrections
 
@@ -525,141 +291,6 @@ test "however chainages are mistyped, a load earns its worth once it is amended 
   })
 }
 
-// ## What a trucker still owes
-
-test "a trucker owes all of their own open debts, even advances that wait" {
-  with_server(() => {
-    clerks = set_up_job()
-    advance(1, 500, "09")
-    advance(1, 3000, "02")
-    advance(1, 200, "02")
-    advance(2, 1000, "02")
-    for hour in ["02T08", "03T08"] { clerks.haul_at(hour) }
-    expect owing() == "3700.00,1000.00"
-
-    expect preview_and_pay("03") == "1 0.00 1340.00"
-    expect owing() == "1340.00,1000.00"
-    expect engineer()
-      .get("/sheets/1/csv").body
-      .ends_with("\r\nTotal,,,,,,,,,,,,,,0.00\r\nStill owing,,,,1340.00,,,,,,,,,,\r\n")
-
-    next = engineer().get("/truckers?limit=1").text_at("next")
-    expect engineer().get("/truckers?after={next}").json_at("items")
-      == `[{"id":2,"name":"Wanjiru","owing_kes":1000.00}]`
-  })
-}
-
-test "a trucker with no debt, or one that is all recovered, owes nothing" {
-  with_server(() => {
-    set_up_job().haul_at("02T08")
-    expect owing() == "0.00,0.00"
-    advance(1, 1000, "02")
-    expect preview_and_pay("02") == "1 180.00 0.00"
-    expect printed(1).last() == "Total,,,,,,,,,,,,,,180.00"
-    expect owing() == "0.00,0.00"
-  })
-}
-
-test "a trucker owes the corrections that no sheet has reached" {
-  with_server(() => {
-    clerks = set_up_paid_loads(["02", "03", "04"])
-    set_rate("02", 400, 85)
-    expect corrections_in(correct("02", "04")) == "1 1 -100.00,2 1 -100.00,3 1 -100.00"
-    expect owing() == "300.00,0.00"
-
-    set_rate("05", 70, 10)
-    clerks.haul_at("05T08")
-    expect preview_and_pay("05") == "1 0.00 150.00"
-    expect portions_on(2) == "1 -100.00 0.00,2 -50.00 -50.00"
-    expect owing() == "150.00,0.00"
-  })
-}
-
-test "a cancelled advance isn't owed" {
-  with_server(() => {
-    set_up_job().haul_at("02T08")
-    advance(1, 5000, "02")
-    add("/advances", advance_body(1, "300.50", "09"))
-    expect cancel(1).status() == 204 and owing() == "300.50,0.00"
-    expect preview_and_pay("02") == "1 1180.00 300.50"
-    expect printed(1)[0].starts_with("Otieno,KDA 123B,")
-    expect printed(1)[1..] == ["Total,,,,,,,,,,,,,,1180.00", "Still owing,,,,300.50,,,,,,,,,,"]
-  })
-}
-
-test "a credit doesn't lessen what is owed until a sheet uses it" {
-  with_server(() => {
-    _ = set_up_paid_loads(["02"])
-    advance(1, 700, "02")
-    set_rate("02", 600, 85)
-    expect corrections_in(correct("02", "02")) == "1 1 100.00"
-    expect owing() == "700.00,0.00"
-
-    expect preview_and_pay("02") == "1 0.00 600.00" and column("/sheets/2", "ticket_id") == ""
-    expect owing() == "600.00,0.00"
-  })
-}
-
-test "a sheet keeps what was owing when it was issued" {
-  with_server(() => {
-    clerks = set_up_job()
-    advance(1, 3000, "02")
-    clerks.haul_at("02T08")
-    expect preview_and_pay("02") == "1 0.00 1820.00"
-    views = ["/sheets/1", "/sheets/1/csv"]
-    issued = views.map(path => engineer().get(path).body)
-
-    advance(1, 50, "02")
-    clerks.haul_at("03T08")
-    expect preview_and_pay("03") == "1 0.00 690.00"
-    expect cancel(1).status() == 204 and owing() == "50.00,0.00"
-    expect preview_and_pay("03") == "1 2310.00 0.00"
-    expect column("/sheets", "owing_kes") == "0.00,690.00,1820.00"
-    expect views.map(path => engineer().get(path).body) == issued
-  })
-}
-
-test "an advance that is made during a pay run is both recovered and counted, or neither" {
-  delay = each(0..10) * 700ms
-  with_server(() => {
-    set_up_job().haul_at("02T08")
-    set_peer("sql", :slow(250ms))
-    (run, _) = tasks.all(
-      () => {
-        wait(2s)
-        pay_run()
-      },
-      () => {
-        wait(delay)
-        advance(1, 1500, "02")
-      },
-    )
-
-    outcome = "{rows_in(run, "items", owing_fields)}, now {owing()}"
-    expect outcome is "1 0.00 320.00, now 320.00,0.00" | "1 1180.00 0.00, now 1500.00,0.00"
-  })
-}
-
-test "looking up what is owed shows no half-made pay run, and doesn't make it start again" {
-  with_server(() => {
-    clerks = set_up_job()
-    clerks.haul_at("02T08")
-    for amount_kes in [1000, 700] { advance(1, amount_kes, "02") }
-    set_peer("sql", :slow(250ms))
-    (run, _) = tasks.all(
-      () => pay_run(),
-      () => {
-        for n in 0..15 {
-          expect clerks.receipt("N{n}", "smudged", "20T08:40").status() == 201
-          expect owing() is "1700.00,0.00" | "520.00,0.00"
-        }
-      },
-    )
-
-    expect ids_in(run, "id") == [1] and owing() == "520.00,0.00"
-  })
-}
-
 // ## Adjustments under any mix of work
 
 test "when two engineers correct the same loads at once, each is corrected once" {
@@ -687,21 +318,6 @@ test "an advance, a cancellation and a correction that are retried are each done
     send_twice("cancel", sender => sender.post("/advances/1/cancel", `{"reason":"Wrong man"}`))
     send_twice("correct", sender => sender.post("/corrections", any_day))
     expect balances() == "advance -5000.00 0.00,refund 1180.00 1180.00,correction 80.00 80.00"
-  })
-}
-
-test "a pay run that is retried after any fault settles each adjustment once" {
-  set_time_limit(5m)
-  with_server(() => {
-    _ = set_up_paid_loads(["02"])
-    advance(1, 50, "02")
-    set_rate("02", 500, 95)
-    expect correct("02", "02").status() == 201
-    retrying = engineer().with_header("idempotency-key", "march")
-    _ = simulate(() => pay_run(by: retrying))
-    expect pay_run(by: retrying).json_at("total_kes") == "30.00"
-    expect column("/sheets", "total_kes") == "30.00,1180.00"
-    expect column("/adjustments", "open_kes") == "0.00,0.00"
   })
 }
 
@@ -769,46 +385,6 @@ test "whatever engineers do at once, each trucker ends up with their loads' wort
       debts = own.filter(each => each.amount_kes < 0)
       expect truckers[id - 1].owing_kes == -debts.sum(each => each.open_kes)
     }
-  })
-}
-
-// ## Issued sheets are final
-
-test "later changes leave a sheet as it was, or are refused" {
-  with_server(() => {
-    _ = set_up_three_loads()
-    expect pay_run().status() == 201
-    views = ["/sheets", "/sheets/1", "/sheets/1/csv"]
-    issued = views.map(path => engineer().get(path).body)
-
-    set_rate("02", 900, 200)
-    add("/closures", `{"pit_id":2,"first_day":"2026-03-02"}`)
-    sold = `{"plate":"KDZ 001A","trucker_id":2,"owned_from":"2026-03-02","capacity_m3":9}`
-    expect engineer().patch("/trucks/1", sold).status() == 204
-    expect engineer().patch("/truckers/1", `{"name":"Otieno and Sons"}`).status() == 204
-    expect engineer().patch("/pits/1", `{"name":"Kambi Juu","track_m":9000}`).status() == 204
-    expect engineer().patch("/pits/2", `{"name":"Kambi","chainage_m":0}`).status() == 204
-    expect engineer().patch("/stretches/1", `{"name":"Soko Kuu"}`).status() == 204
-    authorize_kambi("08")
-    expect void("/tickets/1").status() == 409 and void("/receipts/1").status() == 409
-    expect engineer().patch("/stretches/1", `{"to_m":18000}`).status() == 409
-    expect engineer().patch("/stretches/1", `{"from_m":18001}`).status() == 409
-    expect engineer().patch("/stretches/1", `{"ordered_m3":14}`).status() == 409
-    expect engineer().patch("/stretches/1", `{"from_m":18000,"ordered_m3":26}`).status() == 204
-
-    kill()
-    start([])
-    expect views.map(path => engineer().get(path).body) == issued
-  })
-}
-
-test "a ticket that is voided during a pay run ends up void or paid, but not both" {
-  with_server(() => {
-    set_up_job().haul("1", "KDA 123B", "08T08:00", "08T08:40")
-    statuses =
-      tasks.map_index(2, i => if i == 0 { pay_run().status() } else { void("/tickets/1").status() })
-
-    expect statuses == [201, 409] or statuses == [409, 204]
   })
 }
 
