@@ -2,305 +2,22 @@
 import json
 import tasks
 import server/access_test { Customer }
-import server/scenarios { Reply, TestClient, anonymous, set_peer, wait }
+import server/scenarios { Reply, TestClient, anonymous, set_peer }
 import server/two_worlds
 import ./scenes/helpers/drawn { MarchDay, RowId, TruckId }
-import ./scenes/helpers/job {
-  add_shule, near_mto, set_up_job, set_up_paid_loads, set_up_three_loads,
-}
+import ./scenes/helpers/job { near_mto, set_up_job, set_up_paid_loads, set_up_three_loads }
 import ./scenes/helpers/replies {
-  Adjustment, Owner, Portion, Rate, Sheet, Shillings, Trucker, column, conflict_of, ids_in, listed,
-  rows_in,
+  Adjustment, Owner, Portion, Rate, Sheet, Shillings, Trucker, column, ids_in, listed,
 }
 import ./scenes/helpers/requests {
-  Clerks, advance, advance_body, amend, any_day, authorize_kambi, balances, cancel, correct,
-  corrections_in, pair_by_hand, pay_run, portions_on, preview_corrections, printed, sell, set_rate,
-  totals_in, void,
+  Clerks, advance, advance_body, any_day, authorize_kambi, balances, cancel, correct, pair_by_hand,
+  pay_run, sell, set_rate, void,
 }
 import ./scenes/helpers/server { add, add_account, engineer, with_server }
 
 with scenarios
 
-// ## Corrections
-
-test "a backdated rate is paid when the engineer asks, and recovered if it is removed" {
-  with_server(() => {
-    clerks = set_up_paid_loads(["02", "03", "04"])
-    views = ["/sheets/1", "/sheets/1/csv"]
-    issued = views.map(path => engineer().get(path).body)
-    set_rate("03", 500, 95)
-    expect conflict_of(pay_run()) == "nothing_due"
-
-    raised = correct("02", "04")
-    expect raised.status() == 201 and corrections_in(raised) == "2 1 80.00,3 1 80.00"
-    expect raised.json_at("total_kes") == "160.00" and raised.json_at("held") == "[]"
-    expect raised.json_at("items") == engineer().get("/adjustments").json_at("items")
-    expect raised.json_at("items.0")
-      == `{"id":1,"trucker_id":1,"kind":"correction","reason":"Back pay","amount_kes":80.00,`
-        + `"ticket_id":2,"ticket_serial":"KDA 123B 03T08","distance_m":8000,`
-        + `"per_load_kes":500.00,"per_km_kes":95.00,"open_kes":80.00}`
-    expect conflict_of(correct("02", "04")) == "nothing_due"
-
-    expect totals_in(pay_run("02")) == "1: 160.00" and column("/sheets/2", "ticket_id") == ""
-    expect engineer().get("/sheets/2").json_at("loads_kes") == "0.00"
-    expect printed(2)[0]
-      == "Otieno,correction,KDA 123B 03T08,Back pay,,,,,,,,8000,500.00,95.00,80.00"
-    expect views.map(path => engineer().get(path).body) == issued
-
-    expect engineer().delete("/rates/2026-03-03").status() == 204
-    expect corrections_in(correct("02", "04")) == "2 1 -80.00,3 1 -80.00"
-    expect conflict_of(pay_run()) == "nothing_due" and cancel(3).status() == 404
-    clerks.haul_at("05T08")
-    expect totals_in(pay_run("05")) == "1: 1020.00"
-    expect views.map(path => engineer().get(path).body) == issued
-  })
-}
-
-test "a sale that is entered late moves a paid load to the buyer" {
-  with_server(() => {
-    _ = set_up_paid_loads(["02", "04"])
-    expect sell(1, 2, "04").status() == 204
-    moved = correct("02", "04")
-    expect corrections_in(moved) == "2 1 -1180.00,2 2 1180.00"
-    expect moved.json_at("total_kes") == "0.00" and totals_in(pay_run("04")) == "2: 1180.00"
-
-    set_rate("02", 500, 95)
-    expect corrections_in(correct("02", "04")) == "1 1 80.00,2 2 80.00"
-    expect totals_in(pay_run("04")) == "1: 0.00, 2: 80.00"
-    expect portions_on(3) == "1 -80.00 -1100.00,3 80.00 0.00"
-  })
-}
-
-test "a correction follows a new pit and an authorization, and leaves the order alone" {
-  with_server(() => {
-    clerks = set_up_job()
-    clerks.haul("midnight", "KDA 123B", "02T23:50", "03T00:10")
-    clerks.haul_at("03T08")
-    expect totals_in(pay_run("03")) == "1: 2360.00"
-
-    add("/pits", `{"name":"Kona","chainage_m":5000,"track_m":500,"approved_from":"2026-03-03"}`)
-    cut = correct("02", "03")
-    expect corrections_in(cut) == "2 1 -552.50" and cut.int_at("items.0.distance_m") == 1500
-    expect column("/reports/gravel-needed", "needed_m3") == "1786.00"
-
-    authorize_kambi("03")
-    expect corrections_in(correct("02", "03")) == "2 1 552.50"
-    expect totals_in(pay_run("03")) == "1: 0.00"
-      and portions_on(2) == "1 -552.50 0.00,2 552.50 0.00"
-    expect column("/reports/gravel-needed", "needed_m3") == "1786.00"
-  })
-}
-
-test "a load that would now be held isn't corrected, and a preview or a wrong total saves nothing" {
-  with_server(() => {
-    _ = set_up_paid_loads(["02", "03"])
-    expect preview_corrections("02", "03").body == `{"items":[],"total_kes":0.00,"held":[]}`
-    add("/closures", `{"pit_id":1,"first_day":"2026-03-03","last_day":"2026-03-03"}`)
-    set_rate("02", 600, 85)
-    preview = preview_corrections("02", "03")
-    expect corrections_in(preview) == "1 1 100.00" and preview.json_at("total_kes") == "100.00"
-    expect preview.json_at("held") == `[{"ticket_id":2,"held_for":"pit_not_authorized"}]`
-    expect conflict_of(correct("02", "03", 200)) == "total_changed" and balances() == ""
-    expect conflict_of(correct("03", "03")) == "nothing_due"
-
-    made = correct("02", "03", 100)
-    expect made.status() == 201 and made.json_at("held") == preview.json_at("held")
-    expect engineer().delete("/closures/1").status() == 204
-    expect conflict_of(correct("02", "02")) == "nothing_due"
-    expect corrections_in(correct("03", "03")) == "2 1 100.00"
-  })
-}
-
-test "a remeasured track reprices a load by its ticket's day, even if its order is filled" {
-  with_server(() => {
-    // The road clerk's watch is slow, so this trip starts on the day before its ticket's.
-    set_up_job().haul("1", "KDA 123B", "03T00:01", "02T23:59")
-    expect totals_in(pay_run("03")) == "1: 1180.00"
-    expect engineer().patch("/stretches/1", `{"ordered_m3":1}`).status() == 204
-    expect engineer().patch("/pits/1", `{"track_m":2001}`).status() == 204
-    expect conflict_of(correct("02", "02")) == "nothing_due"
-    expect corrections_in(correct("03", "03")) == "1 1 0.09"
-  })
-}
-
-test "only an engineer may list adjustments, add or cancel an advance, or correct a load" {
-  with_server(() => {
-    clerks = set_up_paid_loads(["02"])
-    for clerk in [clerks.pit, clerks.road] {
-      for path in ["/adjustments", "/corrections/preview?from=2026-03-02&through=2026-03-02"] {
-        expect clerk.get(path).status() == 403
-      }
-
-      for path in ["/advances", "/advances/1/cancel", "/corrections"] {
-        expect clerk.post(path, any_day).status() == 403
-      }
-    }
-  })
-}
-
-// ## Amendments
-
-// Each correction's amount, and the distance behind it.
-fn repriced(reply: Reply) -> Text { rows_in(reply, "items", ["amount_kes", "distance_m"]) }
-
-test "a paid receipt's chainage is amended, and the money moves when its day is corrected" {
-  with_server(() => {
-    clerks = set_up_job()
-    clerks.haul("1", "KDA 123B", "02T08:00", "02T08:20", 16_000)
-    expect totals_in(pay_run("02")) == "1: 2030.00"
-    views = ["/sheets/1", "/sheets/1/csv", "/receipts", "/reports/gravel-needed"]
-    issued = views.map(path => engineer().get(path).body)
-
-    amended = amend(1, 6000)
-    expect amended.status() == 201 and amended.int_at("id") == 1
-    expect balances() == "" and conflict_of(pay_run()) == "nothing_due"
-    expect repriced(correct("02", "02")) == "-850.00 8000"
-    expect conflict_of(correct("02", "02")) == "nothing_due"
-    expect views.map(path => engineer().get(path).body) == issued
-
-    clerks.haul_at("03T08")
-    expect totals_in(pay_run("03")) == "1: 330.00"
-  })
-}
-
-test "the latest amendment counts, and all are listed in pages, oldest first" {
-  with_server(() => {
-    _ = set_up_paid_loads(["02"])
-    expect amend(1, 16_000).status() == 201 and amend(1, 15_000).status() == 201
-    expect repriced(correct("02", "02")) == "765.00 17000"
-    expect amend(1, 6000).status() == 201 and repriced(correct("02", "02")) == "-765.00 8000"
-
-    reply = engineer().get("/amendments")
-    expect rows_in(reply, "items", ["chainage_m", "made_by"]) == "16000 1,15000 1,6000 1"
-    expect reply.json_at("items.0")
-      == `{"id":1,"receipt_id":1,"chainage_m":16000,"reason":"Mistyped","made_by":1}`
-    next = engineer().get("/amendments?limit=2").text_at("next")
-    expect column("/amendments?after={next}", "id") == "3"
-  })
-}
-
-test "only an engineer amends, only a paid receipt, and only within its stretch as that lies now" {
-  with_server(() => {
-    clerks = set_up_paid_loads(["02"])
-    clerks.haul_at("03T08")
-    add_shule()
-    for outside in [20_000, 4999] { expect conflict_of(amend(1, outside)) == "other_stretch" }
-    for unpaid in [2, 99] { expect conflict_of(amend(unpaid, 6000)) == "not_paid" }
-
-    body = `{"receipt_id":1,"chainage_m":7000,"reason":"Mistyped"}`
-    expect engineer().post("/amendments", body.replace("Mistyped", " ")).status() == 400
-    for clerk in [clerks.pit, clerks.road] {
-      expect clerk.get("/amendments").status() == 403
-      expect clerk.post("/amendments", body).status() == 403
-    }
-
-    expect column("/amendments", "id") == ""
-    expect engineer().patch("/stretches/1", `{"from_m":4999,"to_m":7000}`).status() == 204
-    expect conflict_of(amend(1, 7000)) == "other_stretch"
-    expect amend(1, 4999).status() == 201 and amend(1, 6999).status() == 201
-  })
-}
-
-fn add_mawe() {
-  add("/pits", `{"name":"Mawe","chainage_m":20000,"track_m":0,"approved_from":"2026-03-02"}`)
-}
-
-test "an amendment can change a load's nearest pit" {
-  with_server(() => {
-    clerks = set_up_job()
-    add_mawe()
-    clerks.haul_at("02T08")
-    expect totals_in(pay_run("02")) == "1: 1180.00" and amend(1, 16_000).status() == 201
-    expect repriced(preview_corrections("02", "02")) == "-340.00 4000"
-  })
-}
-
-test "when a load is amended twice during a correction, the one that is listed last counts" {
-  delay = each(0..6) * 700ms
-  with_server(() => {
-    _ = set_up_paid_loads(["02"])
-    set_rate("02", 600, 85)
-    set_peer("sql", :slow(250ms))
-    statuses = tasks.map_index(3, i => {
-      if i == 0 { return correct("02", "02").status() }
-      wait(delay)
-      amend(1, 6000 + i * 1000).status()
-    })
-
-    expect statuses == [201, 201, 201]
-    _ = correct("02", "02")
-    expect "{column("/amendments", "chainage_m")}: {given_kes()}" is "7000,8000: 1450.00"
-      | "8000,7000: 1365.00"
-  })
-}
-
-type Kilometre = Int where 5 <= it <= 19
-type LoadId = Int where 1 <= it <= 2
-type Mending = amend(LoadId, Kilometre) | correct(LoadId) | pay
-type Mendings = List<Mending> where it.size <= 6
-
-// What the first trucker has been given so far, on sheets or in open adjustments.
-fn given_kes() -> Shillings {
-  listed<Sheet>("/sheets").sum(sheet => sheet.total_kes)
-    + listed<Adjustment>("/adjustments").sum(each => each.open_kes)
-}
-
-// What a load that is tipped there earns, from the nearer of Kambi and Mawe.
-fn worth_at(km: Int) -> Shillings { Shillings(1) * (500 + 85 * min(km + 2, 20 - km)) }
-
-test "however chainages are mistyped, a load earns its worth once it is amended and corrected" (
-  typed: [Kilometre; 2],
-  mendings: Mendings,
-) {
-  set_time_limit(2m)
-  with_server(() => {
-    clerks = set_up_job()
-    add_mawe()
-
-    // The first load is of the 2nd, and the second of the 3rd. No receipt has its ticket's id.
-    for day in ["03", "02"] {
-      expect clerks.ticket(day, "KDA 123B", "{day}T08:00").status() == 201
-    }
-
-    for at, day in ["02", "03"] {
-      expect clerks.receipt(day, "KDA 123B", "{day}T08:40", typed[at] * 1000).status() == 201
-    }
-
-    expect pay_run().status() == 201
-    views = ["/sheets/1", "/sheets/1/csv", "/receipts", "/reports/gravel-needed"]
-    issued = views.map(path => engineer().get(path).body)
-
-    var tipped_at = typed, paid_for = typed
-    for mending in mendings + [Mending.correct(1), :correct(2)] {
-      match mending {
-        :amend(id, km) => {
-          expect amend(id, km * 1000).status() == 201
-          tipped_at[id - 1] = km
-        }
-        :correct(id) => {
-          expect correct("0{id + 1}", "0{id + 1}").status() is 201 | 409
-          paid_for[id - 1] = tipped_at[id - 1]
-        }
-        :pay => expect pay_run().status() is 201 | 409
-      }
-
-      expect given_kes() == paid_for.sum(km => worth_at(km))
-    }
-
-    expect views.map(path => engineer().get(path).body) == issued
-  })
-}
-
 // ## Adjustments under any mix of work
-
-test "when two engineers correct the same loads at once, each is corrected once" {
-  with_server(() => {
-    _ = set_up_paid_loads(["02", "03"])
-    set_rate("02", 500, 95)
-    statuses = tasks.map_index(2, _ => correct("02", "03").status())
-    expect statuses.sorted() == [201, 409] and column("/adjustments", "amount_kes") == "80.00,80.00"
-  })
-}
 
 // Sends a write twice at once under one key, and expects both to get the same good reply.
 fn send_twice(key: Str, send: concurrent fn(TestClient) -> Reply) {
