@@ -54,8 +54,8 @@ fn set_up_crew(name: Str) -> Customer {
 test "a clerk can only keep their own book, and look up pits and stretches" {
   set_time_limit(5m)
 
-  // One crew's correction leaves the other none to make, so scenes/corrections.tests has that
-  // route.
+  // One crew's correction leaves the other none to make, so scenes/corrections.tests tests who
+  // may send it.
   access_test.run(with_job_under_way, set_up_crew, [:shared("/*"), :untested("POST /corrections")])
 }
 

@@ -4,7 +4,7 @@ import server/scenarios { Reply, TestClient, move_clock, set_peer, start, wait }
 import ./helpers/job { set_up_job }
 import ./helpers/replies { Adjustment, column, conflict_of, listed }
 import ./helpers/requests {
-  advance, advance_body, balances, cancel, owing, pay_run, printed, totals_in,
+  advance, advance_body, balances, cancel, owing, pay_run, preview_and_pay, printed, totals_in,
 }
 import ./helpers/server { add_account, engineer, refusal_of, with_server }
 
@@ -200,6 +200,19 @@ test "an advance can be cancelled when none of it was recovered, or all of it" {
     expect totals_in(pay_run("02")) == "1: 780.00" and cancel(2).status() == 204
     expect balances() == "advance -300.00 0.00,advance -400.00 0.00,refund 400.00 400.00"
     expect totals_in(pay_run("01")) == "1: 400.00"
+  })
+}
+
+test "a repayment in cash is recorded by cancelling the advance and entering a smaller one" {
+  with_server(() => {
+    set_up_job().haul_at("02T08")
+    advance(1, 3000, "02")
+    expect preview_and_pay("02") == "1 0.00 1820.00"
+
+    expect cancel(1).status() == 204
+    advance(1, 2000, "02")
+    expect owing() == "2000.00,0.00"
+    expect preview_and_pay("02") == "1 0.00 820.00" and column("/sheets/2", "ticket_id") == ""
   })
 }
 

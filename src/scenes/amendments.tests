@@ -4,7 +4,8 @@ import server/scenarios { Reply, set_peer, wait }
 import ./helpers/job { add_shule, set_up_job, set_up_paid_loads }
 import ./helpers/replies { Adjustment, Sheet, Shillings, column, conflict_of, listed, rows_in }
 import ./helpers/requests {
-  amend, balances, correct, pay_run, preview_corrections, set_rate, totals_in,
+  amend, authorize_kambi, balances, correct, pay_run, preview_corrections, sell, set_rate,
+  totals_in,
 }
 import ./helpers/server { add, engineer, with_server }
 
@@ -71,6 +72,17 @@ test "only an engineer amends, only a paid receipt, and only within its stretch 
   })
 }
 
+test "a stretch may be moved off an amended chainage, and corrections go on using that" {
+  with_server(() => {
+    _ = set_up_paid_loads(["02"])
+    expect amend(1, 16_000).status() == 201
+    expect engineer().patch("/stretches/1", `{"from_m":7000}`).status() == 409
+    expect engineer().patch("/stretches/1", `{"to_m":10000}`).status() == 204
+    expect repriced(correct("02", "02")) == "850.00 18000"
+    expect conflict_of(amend(1, 16_000)) == "other_stretch"
+  })
+}
+
 fn add_mawe() {
   add("/pits", `{"name":"Mawe","chainage_m":20000,"track_m":0,"approved_from":"2026-03-02"}`)
 }
@@ -82,6 +94,22 @@ test "an amendment can change a load's nearest pit" {
     clerks.haul_at("02T08")
     expect totals_in(pay_run("02")) == "1: 1180.00" and amend(1, 16_000).status() == 201
     expect repriced(preview_corrections("02", "02")) == "-340.00 4000"
+  })
+}
+
+test "one correction follows an amendment, a sale and an authorization together" {
+  with_server(() => {
+    clerks = set_up_job()
+    add_mawe()
+    clerks.haul_at("02T08")
+    expect totals_in(pay_run("02")) == "1: 1180.00" and amend(1, 16_000).status() == 201
+    expect sell(1, 2, "02").status() == 204
+    authorize_kambi("02")
+
+    made = correct("02", "02")
+    expect rows_in(made, "items", ["trucker_id", "amount_kes", "distance_m"])
+      == "1 -1180.00 18000,2 2030.00 18000"
+    expect made.json_at("total_kes") == "850.00"
   })
 }
 

@@ -2,10 +2,29 @@
 import json
 import server/scenarios { served_routes }
 import ./helpers/job { set_up_job, set_up_paid_loads }
-import ./helpers/requests { correct, preview_corrections }
+import ./helpers/replies { column, conflict_of }
+import ./helpers/requests { correct, pay_run, preview_corrections, void }
 import ./helpers/server { engineer, with_server }
 
 with scenarios
+
+test "a ticket goes by the day that it left, and a load or a receipt by the day that it tipped" {
+  with_server(() => {
+    clerks = set_up_job()
+    expect clerks.ticket("1", "KDA 123B", "02T23:50").status() == 201
+    expect column("/reports/never-arrived?through=2026-03-02", "ticket.id") == "1"
+    expect column("/reports/never-arrived?from=2026-03-03", "ticket.id") == ""
+
+    expect clerks.receipt("1", "KDA 123B", "03T00:10").status() == 201
+    expect column("/loads?from=2026-03-03", "ticket.id") == "1"
+    expect column("/loads?through=2026-03-02", "ticket.id") == ""
+    expect conflict_of(pay_run("02")) == "nothing_due"
+
+    expect void("/tickets/1").status() == 204
+    expect column("/reports/unpaired-receipts?from=2026-03-03", "receipt.id") == "1"
+    expect column("/reports/unpaired-receipts?through=2026-03-02", "receipt.id") == ""
+  })
+}
 
 test "a correction needs both of its days in order" {
   with_server(() => {
@@ -35,6 +54,35 @@ test "days in the wrong order are refused in plain words, and a report may leave
         expect engineer().get(path + query).status() == 200
       }
     }
+  })
+}
+
+test "a clerk's role is refused ahead of reversed days, and so is any other bad field" {
+  with_server(() => {
+    clerks = set_up_job()
+    query = "from=2026-03-03&through=2026-03-02"
+    body = `{"from":"2026-03-03","through":"2026-03-02","reason":"Back pay"}`
+    refusal = engineer().post("/corrections", body)
+    expect refusal.status() == 400 and refusal.body == `{"error":"from can't be after through"}`
+
+    for clerk in [clerks.pit, clerks.road] {
+      expect clerk.post("/corrections", body).status() == 403
+      for path in filtered_by_days + ["/corrections/preview"] {
+        expect clerk.get("{path}?{query}").status() == 403
+      }
+    }
+
+    expect correct("03", "02", reason: " ").text_at("field") == "reason"
+    expect engineer().get("/loads?{query}&status=lost").text_at("field") == "status"
+  })
+}
+
+test "a correction's reversed days are refused ahead of a key that was already used" {
+  with_server(() => {
+    sender = engineer().with_header("idempotency-key", "k")
+    expect sender.post("/truckers", `{"name":"Kamau"}`).status() == 201
+    body = `{"from":"2026-03-03","through":"2026-03-02","reason":"Back pay"}`
+    expect sender.post("/corrections", body).text_at("error") == "from can't be after through"
   })
 }
 

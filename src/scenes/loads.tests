@@ -2,7 +2,7 @@
 import server/scenarios { wait }
 import ./helpers/job { add_mto, add_shule, near_mto, set_up_job, set_up_three_loads }
 import ./helpers/replies { column }
-import ./helpers/requests { authorize_kambi, pay_run, void }
+import ./helpers/requests { authorize_kambi, pay_run, totals_in, void }
 import ./helpers/server { add, engineer, with_server }
 
 with scenarios
@@ -40,6 +40,23 @@ test "a late ticket or a voided one changes the pairs" {
     expect column("/loads", "ticket.serial") == "1"
     expect void("/receipts/1").status() == 204
     expect column("/loads", "ticket.serial") == ""
+  })
+}
+
+test "a load that a fast watch cost is paid once the receipts are entered without the error" {
+  with_server(() => {
+    clerks = set_up_job()
+    for at, (left, tipped) in [("08:00", "08:31"), ("08:30", "09:01"), ("09:00", "09:31")] {
+      clerks.haul("{at + 1}", "KDA 123B", "02T{left}", "02T{tipped}")
+    }
+
+    expect engineer().get("/loads").int_at("items.size") == 2
+    for at, tipped in ["08:21", "08:51", "09:21"] {
+      expect void("/receipts/{at + 1}").status() == 204
+      expect clerks.receipt("{at + 1}", "KDA 123B", "02T{tipped}").status() == 201
+    }
+
+    expect totals_in(pay_run("02")) == "1: 3540.00"
   })
 }
 

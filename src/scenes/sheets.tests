@@ -4,7 +4,8 @@ import json
 import server/scenarios { kill, start }
 import ./helpers/job { add_mto, near_mto, set_up_job, set_up_three_loads }
 import ./helpers/requests {
-  advance, advance_body, authorize_kambi, pay_run, printed, set_rate, totals_in, void,
+  advance, advance_body, amend, authorize_kambi, correct, pay_run, printed, set_rate, totals_in,
+  void,
 }
 import ./helpers/server { add, engineer, with_server }
 
@@ -54,6 +55,64 @@ test "a sheet's CSV has a row for each adjustment, and no reason is a formula" {
       "Otieno,advance,,Fuel,carried -520.00,,,,,,,,,,-180.00",
       "Total,,,,,,,,,,,,,,0.00",
       "Still owing,,,,520.00,,,,,,,,,,",
+    ]
+  })
+}
+
+// Each row of a sheet's CSV, as its filled cells with their columns' titles.
+fn cells_by_title(sheet_id: Int) -> List<List<Text>> {
+  rows = csv.rows(engineer().get("/sheets/{sheet_id}/csv").body, ',')
+  titles = rows[0]
+  rows[1..].map(cells => {
+    expect cells.size == titles.size
+    List
+      .filled_by(cells.size, at => "{titles[at]}: {cells[at]}")
+      .filter(cell => not cell.ends_with(": "))
+  })
+}
+
+test "every kind of row in a sheet's CSV has each figure under the right title" {
+  with_server(() => {
+    clerks = set_up_job()
+    clerks.haul("P1", "KDA 123B", "02T08:00", "02T08:20", 16_000)
+    expect pay_run("02").status() == 201 and amend(1, 6000).status() == 201
+    expect correct("02", "02", reason: "Mistyped").json_at("total_kes") == "-850.00"
+    set_rate("03", 70, 10)
+    expect clerks.ticket("P2", "KDA 123B", "03T08:00").status() == 201
+    expect clerks.receipt("R2", "KDA 123B", "03T08:20").status() == 201
+    expect pay_run("03").status() == 201
+
+    expect cells_by_title(2) == [
+      [
+        "Trucker: Otieno",
+        "Truck: KDA 123B",
+        "Ticket: P2",
+        "Receipt: R2",
+        "Left: 2026-03-03 08:00",
+        "Tipped: 2026-03-03 08:20",
+        "Stretch: Soko",
+        "Chainage m: 6000",
+        "Volume m3: 7.00",
+        "Loaded at: Kambi",
+        "Paid from: Kambi",
+        "Distance m: 8000",
+        "KES per load: 70.00",
+        "KES per km: 10.00",
+        "Amount KES: 150.00",
+      ],
+      [
+        "Trucker: Otieno",
+        "Truck: correction",
+        "Ticket: P1",
+        "Receipt: Mistyped",
+        "Left: carried -700.00",
+        "Distance m: 8000",
+        "KES per load: 500.00",
+        "KES per km: 85.00",
+        "Amount KES: -150.00",
+      ],
+      ["Trucker: Total", "Amount KES: 0.00"],
+      ["Trucker: Still owing", "Left: 700.00"],
     ]
   })
 }

@@ -91,9 +91,14 @@ pub fn balances() -> Text {
 // What each trucker owes now.
 pub fn owing() -> Text { column("/truckers", "owing_kes") }
 
-pub fn correct(from: Str, through: Str, expected_total_kes: Int? = none) -> Reply {
+pub fn correct(
+  from: Str,
+  through: Str,
+  expected_total_kes: Int? = none,
+  reason: Str = "Back pay",
+) -> Reply {
   days = json.object().put("from", march(from)).put("through", march(through))
-  body = days.put("reason", "Back pay").put("expected_total_kes", expected_total_kes)
+  body = days.put("reason", reason).put("expected_total_kes", expected_total_kes)
   engineer().post("/corrections", body.finish())
 }
 
@@ -143,8 +148,8 @@ pub fn totals_in(run: Reply) -> Text {
 
 pub const owing_fields: [Str] = ["trucker_id", "total_kes", "owing_kes"]
 
-// Previews a run through that day and then makes it. Returns each sheet's trucker, its
-// total and what is still owing, which have to be the same wherever they are shown.
+// Previews a run through that day and then makes it. Returns each sheet's trucker, its total and
+// what is still owing, which have to be the same wherever they are shown.
 pub fn preview_and_pay(day: Str) -> Text {
   owed_before = owing()
   preview = preview_pay(day)
