@@ -24,6 +24,7 @@ import ./payments
 import ./pits
 import ./rates
 import ./reports
+import ./sheets
 import ./stretches
 
 fn add_routes(edit router: http.Router<Bearer>) {
@@ -38,11 +39,12 @@ fn add_routes(edit router: http.Router<Bearer>) {
   amendments.add_routes(edit router)
   router.health("/healthz", () => true)
 
-  // These pair every unpaid paper or reprice every paid load, and there may be a whole season's.
+  // These pair every unpaid paper, or reprice or show paid loads. There may be a whole season's.
   router.with(http.Options { cpu: 20s, memory: 1 << 30, time_limit: 2m }, group => {
     loads.add_routes(edit group)
     hand_pairs.add_routes(edit group)
     payments.add_routes(edit group)
+    sheets.add_routes(edit group)
     corrections.add_routes(edit group)
     reports.add_routes(edit group)
   })
