@@ -1,5 +1,4 @@
 // The routes that show the payment sheets which have been issued.
-import csv
 import error
 import format { Flat }
 import json { Json }
@@ -7,14 +6,13 @@ import sql { Row }
 import time { Date }
 import server/db { Page, Tx }
 import server/http
-import server/sheets as downloads
 import server/verbs { Verbs }
 import ./access { Bearer, Engineer }
 import ./api { Paging }
 import ./rules/ledger { Portion }
 import ./rules/payroll { Line }
-import ./rules/travel
 import ./rules/units { Kes }
+import ./sheet_csv
 
 pub fn add_routes(edit router: http.Router<Bearer>) {
   router.read("GET /sheets", list_sheets)
@@ -22,9 +20,7 @@ pub fn add_routes(edit router: http.Router<Bearer>) {
   router.query("GET /sheets/:id/csv", download_sheet)
 }
 
-// ## Showing
-
-data Heading is Json, Row {
+pub data Heading is Json, Row {
   id: Int,
   trucker_id: Int,
   trucker_name: Text,
@@ -45,7 +41,7 @@ fn list_sheets(engineer: Engineer, filter: Filter, paging: Paging) -> Page<Headi
 }
 
 // A line, with what a trucker needs to check it against their own copies of the papers.
-data Entry is Json, Row {
+pub data Entry is Json, Row {
   ticket_serial: Text,
   receipt_serial: Text,
   left_at: Moment,
@@ -53,7 +49,7 @@ data Entry is Json, Row {
   line: Flat<Line>,
 }
 
-data Sheet is Json { heading: Flat<Heading>, items: List<Entry>, adjustments: List<Portion> }
+pub data Sheet is Json { heading: Flat<Heading>, items: List<Entry>, adjustments: List<Portion> }
 
 // This only reads rows that the database keeps final, so a sheet always shows the same.
 fn show_sheet(engineer: Engineer, edit tx: Tx, id: Int) -> Sheet {
@@ -76,87 +72,6 @@ fn show_sheet(engineer: Engineer, edit tx: Tx, id: Int) -> Sheet {
   Sheet { heading: Flat(heading), items, adjustments }
 }
 
-// ## Printing
-
-// Without :words, a spreadsheet would turn text such as 0042 or 3-12 into a number or a date.
-const columns: List<(Text, csv.ColumnFormat)> = [
-  ("Trucker", :words),
-  ("Truck", :words),
-  ("Ticket", :words),
-  ("Receipt", :words),
-  ("Left", :general),
-  ("Tipped", :general),
-  ("Stretch", :words),
-  ("Chainage m", :general),
-  ("Volume m3", :general),
-  ("Loaded at", :words),
-  ("Paid from", :words),
-  ("Distance m", :general),
-  ("KES per load", :general),
-  ("KES per km", :general),
-  ("Amount KES", :general),
-]
-
-fn Entry.cells(self, trucker_name: Str) -> List<Text> {
-  line = @line.value
-  [
-    trucker_name,
-    line.plate,
-    @ticket_serial,
-    @receipt_serial,
-    travel.local_text(@left_at),
-    travel.local_text(@tipped_at),
-    line.stretch,
-    "{line.chainage_m}",
-    "{line.volume_m3}",
-    line.loaded_at_pit,
-    line.paid_from_pit,
-    "{line.distance_m}",
-    "{line.per_load_kes}",
-    "{line.per_km_kes}",
-    "{line.amount_kes}",
-  ]
-}
-
-// An adjustment has a load's columns, so that every sheet has the same. Its kind goes under Truck,
-// its reason under Receipt and anything carried under Left.
-fn portion_cells(portion: Portion, trucker_name: Str) -> List<Text> {
-  adjustment = portion.adjustment.value
-  var cells = List.filled(columns.size, Text(""))
-  cells[0] = trucker_name
-  cells[1] = adjustment.kind.name
-  cells[2] = adjustment.ticket_serial else ""
-  cells[3] = adjustment.reason
-  if portion.carried_kes != 0 { cells[4] = "carried {portion.carried_kes}" }
-  if adjustment.distance_m is some(distance_m) { cells[11] = "{distance_m}" }
-  if adjustment.per_load_kes is some(per_load_kes) { cells[12] = "{per_load_kes}" }
-  if adjustment.per_km_kes is some(per_km_kes) { cells[13] = "{per_km_kes}" }
-  cells[columns.size - 1] = "{portion.settled_kes}"
-  cells
-}
-
-fn summary_cells(label: Str, amount_kes: Kes, column: Int) -> List<Text> {
-  var cells = List.filled(columns.size, Text(""))
-  cells[0] = label
-  cells[column] = "{amount_kes}"
-  cells
-}
-
 fn download_sheet(engineer: Engineer, edit tx: Tx, id: Int) -> http.Response {
-  sheet = show_sheet(engineer, edit tx, id)
-  heading = sheet.heading.value
-
-  var out = csv.Writer.for_people(',', columns.map(((_, kind)) => kind))
-  out.write_row(columns.map(((title, _)) => title))
-  for entry in sheet.items { out.write_row(entry.cells(heading.trucker_name)) }
-  for portion in sheet.adjustments { out.write_row(portion_cells(portion, heading.trucker_name)) }
-
-  out.write_row(summary_cells("Total", heading.total_kes, columns.size - 1))
-
-  // This goes under Left, like what is carried, so that the last column still adds up.
-  if heading.owing_kes is some(owing_kes) and owing_kes > 0 {
-    out.write_row(summary_cells("Still owing", owing_kes, 4))
-  }
-
-  downloads.download("sheet-{id}.csv", out)
+  sheet_csv.download(show_sheet(engineer, edit tx, id))
 }
