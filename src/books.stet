@@ -5,7 +5,7 @@ import ./access { Engineer }
 import ./rules/haul { Authorization, Closure, Pit, Sources }
 import ./rules/ledger { Balance }
 import ./rules/ownership { Sale }
-import ./rules/pairing { HandPair, Papers }
+import ./rules/paperwork { HandPair, Papers }
 import ./rules/pay { Rate, Stretch, Terms }
 import ./rules/plates { Truck }
 import ./rules/repricing { PaidBooks, PaidLoad, Share }

@@ -9,7 +9,7 @@ import server/verbs { Verbs }
 import ./access { Bearer, Engineer }
 import ./api { Added, Paging, Reason }
 import ./books
-import ./rules/pairing { HandPair }
+import ./rules/paperwork { HandPair }
 import ./rules/settlement { Books }
 import ./rules/travel
 

@@ -3,19 +3,14 @@
 part proofs/pairing
 
 import json { Json }
-import sql { Row }
 import ./blocking { LooseReceipt, LooseTicket }
 import ./haul { Distance, Pit }
 import ./itinerary { Candidate }
-import ./plates { Reading, Register, Truck }
+import ./lookup { Lookup }
+import ./paperwork { PaperIds, Papers, is_on_record, receipts_left, tickets_left }
+import ./plates { Reading, Truck, is_plate_of }
 import ./travel { Load, Receipt, Ticket }
 import ./trips { Logbook, Trip }
-
-// The engineer's ruling that two papers are one load, whatever their plates and times say.
-pub data HandPair is Json, Row { ticket_id: Int, receipt_id: Int, truck_id: Int }
-
-// The papers that are neither paid nor void, and the engineer's rulings about them.
-pub data Papers { tickets: List<Ticket>, receipts: List<Receipt>, hand_pairs: List<HandPair> = [] }
 
 pub type WhyUnpaired = unknown_truck | overlapping_trip | no_match
 pub WhyUnpaired is Json
@@ -27,33 +22,6 @@ pub data Pairing {
   loads: List<Load>,
   unpaired_tickets: List<UnpairedTicket>,
   unpaired_receipts: List<UnpairedReceipt>,
-}
-
-spec fn is_plate_of(written: Str, truck: Truck) -> Bool {
-  plates.key(written) == plates.key(truck.plate)
-}
-
-// The load is made of these records, and its pit is its ticket's. Either the engineer paired it, or
-// its travel time is plausible and one of its papers has its truck's plate.
-pub spec fn is_on_record(load: Load, papers: Papers, trucks: [Truck], pits: [Pit]) -> Bool {
-  ruling = HandPair {
-    ticket_id: load.ticket.id,
-    receipt_id: load.receipt.id,
-    truck_id: load.truck.id,
-  }
-
-  papers.tickets.has(load.ticket)
-    and papers.receipts.has(load.receipt)
-    and trucks.has(load.truck)
-    and pits.has(load.pit)
-    and load.pit.id == load.ticket.pit_id
-    and if load.paired_by is :engineer {
-      papers.hand_pairs.has(ruling)
-    } else {
-      travel.is_plausible(load.ticket, load.pit, load.receipt)
-        and (is_plate_of(load.ticket.plate, load.truck)
-          or is_plate_of(load.receipt.plate, load.truck))
-    }
 }
 
 spec fn is_plate_of_only(written: Str, truck: Truck, trucks: [Truck]) -> Bool {
@@ -114,42 +82,16 @@ pub spec fn is_rightly_marked(
   }
 }
 
-// The database's foreign keys ensure that the ids which rows refer to are here.
-type Lookup { register: Register, trucks: Map<Int, Truck>, pits: Map<Int, Pit> }
-  claim every id, truck in @trucks { truck.id == id }
-  claim every id, pit in @pits { pit.id == id }
-  claim every key, id in @register.truck_ids {
-    @trucks.get(id) is some(truck) and plates.key(truck.plate) == key
-  }
-  claim every _, truck in @trucks { @register.has(truck.plate) }
-
-fn Lookup.new(trucks: [Truck], pits: [Pit]) -> Lookup {
-  claim every _, truck in result.trucks { trucks.has(truck) }
-  claim every _, pit in result.pits { pits.has(pit) }
-
-  by_id = Map.of(trucks, truck => (truck.id, truck))
-  Lookup {
-    register: Register(by_id.values()),
-    trucks: by_id,
-    pits: Map.of(pits, pit => (pit.id, pit)),
-  }
-}
-
-fn Lookup.truck(self, id: Int) -> Truck { @trucks.get(id) else panic("a truck is missing") }
-fn Lookup.pit(self, id: Int) -> read Pit { @pits.get(id) else panic("a ticket's pit is missing") }
-
-fn Lookup.is_plausible(self, ticket: Ticket, receipt: Receipt) -> Bool {
-  travel.is_plausible(ticket, @pit(ticket.pit_id), receipt)
-}
-
-spec fn Lookup.backs(self, load: Load, papers: Papers) -> Bool {
+spec fn is_backed(load: Load, papers: Papers, lookup: Lookup) -> Bool {
   is_on_record(load, papers, [load.truck], [load.pit])
-    and @trucks.get(load.truck.id) == load.truck
-    and @pits.get(load.pit.id) == load.pit
+    and lookup.trucks.get(load.truck.id) == load.truck
+    and lookup.pits.get(load.pit.id) == load.pit
 }
 
 fn proposed_by_engineer(papers: Papers, lookup: Lookup) -> List<Load> {
-  claim every load in result { lookup.backs(load, papers) and load.paired_by is :engineer }
+  claim every load in result {
+    is_backed(load, papers, lookup) and load.paired_by is :engineer
+  }
 
   papers.hand_pairs.map(pair => {
     ticket = papers.tickets.first_where(paper => paper.id == pair.ticket_id)
@@ -159,45 +101,6 @@ fn proposed_by_engineer(papers: Papers, lookup: Lookup) -> List<Load> {
     (truck, pit) = (lookup.truck(pair.truck_id), lookup.pit(ticket.pit_id))
     Load { ticket, receipt, truck, pit, paired_by: :engineer }
   })
-}
-
-data PaperIds { tickets: Set<Int> = Set(), receipts: Set<Int> = Set() }
-
-fn ruled_on(papers: Papers) -> PaperIds {
-  PaperIds {
-    tickets: Set.of(papers.hand_pairs.map(pair => pair.ticket_id)),
-    receipts: Set.of(papers.hand_pairs.map(pair => pair.receipt_id)),
-  }
-}
-
-// If both clerks wrote the same unregistered plate, a plausible time apart, they have probably seen
-// another truck. Neither paper is then a slip, however near the plate is to a registered one.
-fn of_strangers(papers: Papers, lookup: Lookup) -> PaperIds {
-  ruled = ruled_on(papers)
-  tickets_by_plate = papers.tickets
-    .filter(paper => not lookup.register.has(paper.plate) and not ruled.tickets.has(paper.id))
-    .group_by(paper => plates.key(paper.plate))
-  receipts_by_plate = papers.receipts
-    .filter(paper => not lookup.register.has(paper.plate) and not ruled.receipts.has(paper.id))
-    .group_by(paper => plates.key(paper.plate))
-
-  var found = PaperIds {}
-  for plate, tickets in tickets_by_plate {
-    receipts = receipts_by_plate.get(plate) else continue
-    for ticket in tickets {
-      if receipts.any(receipt => lookup.is_plausible(ticket, receipt)) {
-        found.tickets.add(ticket.id)
-      }
-    }
-
-    for receipt in receipts {
-      if tickets.any(ticket => lookup.is_plausible(ticket, receipt)) {
-        found.receipts.add(receipt.id)
-      }
-    }
-  }
-
-  found
 }
 
 spec fn is_found(load: Load) -> Bool { load.paired_by != :engineer and load.blocked.is_empty() }
@@ -273,16 +176,16 @@ fn around(receipt: Receipt, departures: [Departure], lookup: Lookup) -> [Departu
   departures[start..end]
 }
 
-// Every load that the papers could be, apart from strangers' papers and those paired by hand.
-fn proposed_by_plate(papers: Papers, strangers: PaperIds, lookup: Lookup) -> List<Candidate> {
+// Every load that the papers could be, apart from those that are paired by hand.
+fn proposed_by_plate(papers: Papers, lookup: Lookup) -> List<Candidate> {
   claim every candidate in result {
-    lookup.backs(candidate.load, papers) and is_found(candidate.load)
+    is_backed(candidate.load, papers, lookup) and is_found(candidate.load)
   }
 
   // However the papers are bunched in time, the candidates only grow in step with them.
   claim result.size <= 10 * papers.receipts.size
 
-  ruled = ruled_on(papers)
+  taken = papers.paired_by_hand()
   var by_truck = Map<Int, List<Departure>>()
   for ticket in papers.tickets.sorted_by(paper => paper.left_at) {
     invariant every id, departures in by_truck {
@@ -295,16 +198,16 @@ fn proposed_by_plate(papers: Papers, strangers: PaperIds, lookup: Lookup) -> Lis
       }
     }
 
-    if ruled.tickets.has(ticket.id) or strangers.tickets.has(ticket.id) { continue }
-    reading = lookup.register.identify(ticket.plate) else continue
+    if taken.tickets.has(ticket.id) { continue }
+    reading = lookup.read_ticket(ticket) else continue
     departure = Departure { ticket, pit: lookup.pit(ticket.pit_id), is_exact: reading.is_exact }
     by_truck.get_or_insert(reading.truck_id, []).push(departure)
   }
 
   var proposed = List<Candidate>()
   for receipt in papers.receipts {
-    if ruled.receipts.has(receipt.id) or strangers.receipts.has(receipt.id) { continue }
-    reading = lookup.register.identify(receipt.plate) else continue
+    if taken.receipts.has(receipt.id) { continue }
+    reading = lookup.read_receipt(receipt) else continue
     departures = by_truck.get(reading.truck_id) else continue
     proposed.append(proposed_for(receipt, reading, around(receipt, departures, lookup), lookup))
   }
@@ -343,18 +246,11 @@ fn credit_in_order(edit logbook: Logbook, proposed: [Load]) -> List<Load> {
   loads
 }
 
-// A stranger's plate is no slip, so it isn't read as any truck's.
-fn Lookup.reading_of(self, plate: Str, is_stranger: Bool) -> Reading? {
-  reading = try @register.identify(plate)
-  if is_stranger and not reading.is_exact { none } else { reading }
-}
-
 // Returns the hand pairs' loads, each with what it blocks among these unpaired papers.
 fn mark_blocking(
   by_hand: [Load],
   tickets: [Ticket],
   receipts: [Receipt],
-  strangers: PaperIds,
   lookup: Lookup,
 ) -> List<Load> {
   claim result.map(load => load.trip()) == by_hand.map(load => load.trip())
@@ -362,32 +258,24 @@ fn mark_blocking(
     by_hand.any(own => load == Load { ..own, blocked: load.blocked })
   }
 
-  claim every load in result { lookup.backs_mark(load, tickets, receipts) }
+  claim every load in result { is_marked_by(lookup, load, tickets, receipts) }
 
   loose_tickets = tickets.filter_map(ticket => {
-    reading = try lookup.reading_of(ticket.plate, strangers.tickets.has(ticket.id))
+    reading = try lookup.read_ticket(ticket)
     LooseTicket { ticket, pit: lookup.pit(ticket.pit_id), reading }
   })
 
   loose_receipts = receipts.filter_map(receipt => {
-    reading = try lookup.reading_of(receipt.plate, strangers.receipts.has(receipt.id))
+    reading = try lookup.read_receipt(receipt)
     LooseReceipt { receipt, reading }
   })
 
   blocking.mark(by_hand, loose_tickets, loose_receipts)
 }
 
-fn Lookup.why_unpaired(self, plate: Str, is_stranger: Bool, overlaps: Bool) -> WhyUnpaired {
+fn why_unpaired(reading: Reading?, overlaps: Bool) -> WhyUnpaired {
   if overlaps { return :overlapping_trip }
-  if @reading_of(plate, is_stranger) is none { :unknown_truck } else { :no_match }
-}
-
-pub spec fn tickets_left(papers: Papers, used: [Trip]) -> [Ticket] {
-  papers.tickets.filter(ticket => not used.any(trip => trip.ticket_id == ticket.id))
-}
-
-pub spec fn receipts_left(papers: Papers, used: [Trip]) -> [Receipt] {
-  papers.receipts.filter(receipt => not used.any(trip => trip.receipt_id == receipt.id))
+  if reading is none { :unknown_truck } else { :no_match }
 }
 
 // `logbook` comes with the trips that are already paid, and gains one for each load.
@@ -406,19 +294,18 @@ pub fn pair(edit logbook: Logbook, papers: Papers, trucks: [Truck], pits: [Pit])
     )
   }
 
-  lookup = Lookup(trucks, pits)
-  strangers = of_strangers(papers, lookup)
+  lookup = Lookup(papers, trucks, pits)
   by_hand = proposed_by_engineer(papers, lookup)
-  by_plate = proposed_by_plate(papers, strangers, lookup)
+  by_plate = proposed_by_plate(papers, lookup)
   ruled = credit_in_order(edit logbook, by_hand)
   chosen = likeliest(by_plate, logbook)
   found = credit_in_order(edit logbook, chosen)
 
   tickets = papers.tickets.filter(ticket => not logbook.has_ticket(ticket.id))
   receipts = papers.receipts.filter(receipt => not logbook.has_receipt(receipt.id))
-  marked = mark_blocking(ruled, tickets, receipts, strangers, lookup)
+  marked = mark_blocking(ruled, tickets, receipts, lookup)
   prove every load in marked { is_rightly_marked(load, tickets, receipts, trucks, pits) } by {
-    lookup.mark_is_right(load, tickets, receipts, trucks, pits)
+    mark_is_right(lookup, load, tickets, receipts, trucks, pits)
   }
 
   prove every load in found { is_rightly_marked(load, tickets, receipts, trucks, pits) }
@@ -436,19 +323,11 @@ pub fn pair(edit logbook: Logbook, papers: Papers, trucks: [Truck], pits: [Pit])
     loads: marked + found,
     unpaired_tickets: tickets.map(ticket => UnpairedTicket {
       ticket,
-      reason: lookup.why_unpaired(
-        ticket.plate,
-        strangers.tickets.has(ticket.id),
-        overlapping.tickets.has(ticket.id),
-      ),
+      reason: why_unpaired(lookup.read_ticket(ticket), overlapping.tickets.has(ticket.id)),
     }),
     unpaired_receipts: receipts.map(receipt => UnpairedReceipt {
       receipt,
-      reason: lookup.why_unpaired(
-        receipt.plate,
-        strangers.receipts.has(receipt.id),
-        overlapping.receipts.has(receipt.id),
-      ),
+      reason: why_unpaired(lookup.read_receipt(receipt), overlapping.receipts.has(receipt.id)),
     }),
   }
 }

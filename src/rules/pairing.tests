@@ -1,4 +1,5 @@
 import tasks
+import ./paperwork { HandPair }
 import ./samples { kambi, minute, receipt, ticket, trucks }
 
 fn paired(tickets: [Ticket], receipts: [Receipt], hand_pairs: [HandPair] = []) -> Pairing {

@@ -8,6 +8,7 @@ import time { Date }
 import ./ledger { Balance, Portion }
 import ./ownership
 import ./pairing
+import ./paperwork
 import ./pay { JudgedLoad, Terms }
 import ./settlement { Books }
 import ./travel { PairedBy }
@@ -257,7 +258,9 @@ pub fn drafts(books: Books, balances: [Balance], through: Date) -> List<Draft> {
     any at, judged in loads {
       is_line_for(line, judged, books.terms)
         and is_due(judged, through)
-        and pairing.is_on_record(judged.load, books.papers, books.trucks, books.terms.sources.pits)
+        and paperwork.is_on_record(
+          judged.load, books.papers, books.trucks, books.terms.sources.pits,
+        )
         and pay.is_right_verdict(
           judged.verdict,
           judged.load,

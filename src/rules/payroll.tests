@@ -1,5 +1,5 @@
 import ./haul { Sources }
-import ./pairing { HandPair, Papers }
+import ./paperwork { HandPair, Papers }
 import ./pay { Rate, Stretch, Terms }
 import ./samples { balance, february, kambi, mto, receipt, ticket, trucks }
 import ./settlement { Paid, Settlement }

@@ -26,6 +26,8 @@ pub fn key(plate: Str) -> List<u8> {
   plate.upper_ascii().bytes.filter(byte => byte.is_letter() or byte.is_digit()).map(as_digit)
 }
 
+pub spec fn is_plate_of(written: Str, truck: Truck) -> Bool { key(written) == key(truck.plate) }
+
 // Whether one character was changed, dropped or added, or two neighbours were swapped.
 fn is_one_slip(a: [u8], b: [u8]) -> Bool {
   var at = 0

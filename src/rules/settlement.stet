@@ -1,5 +1,6 @@
 // Puts the rules together: from the papers and the engineer's terms to what is owed for each load.
-import ./pairing { Papers, UnpairedReceipt, UnpairedTicket }
+import ./pairing { UnpairedReceipt, UnpairedTicket }
+import ./paperwork { Papers }
 import ./pay { JudgedLoad, Terms }
 import ./plates { Truck }
 import ./trips { Logbook, Trip }
@@ -21,12 +22,13 @@ pub fn Books.settle(self) -> Settlement {
   claim trips.are_all_separate(credited)
 
   // No paper goes missing: those that are part of no load, and only those, are listed as unpaired.
-  claim result.unpaired_tickets.map(left => left.ticket) == pairing.tickets_left(@papers, credited)
+  claim result.unpaired_tickets.map(left => left.ticket)
+    == paperwork.tickets_left(@papers, credited)
   claim result.unpaired_receipts.map(left => left.receipt)
-    == pairing.receipts_left(@papers, credited)
+    == paperwork.receipts_left(@papers, credited)
 
   claim every judged in result.loads {
-    pairing.is_on_record(judged.load, @papers, @trucks, @terms.sources.pits)
+    paperwork.is_on_record(judged.load, @papers, @trucks, @terms.sources.pits)
   }
 
   spec tickets = result.unpaired_tickets.map(left => left.ticket)
@@ -73,8 +75,8 @@ pub fn Books.settle(self) -> Settlement {
 
 proof fn same_papers_are_left(papers: Papers, used: [Trip], reordered: [Trip]) {
   require is_permutation(used, reordered)
-  claim pairing.tickets_left(papers, used) == pairing.tickets_left(papers, reordered)
-  claim pairing.receipts_left(papers, used) == pairing.receipts_left(papers, reordered)
+  claim paperwork.tickets_left(papers, used) == paperwork.tickets_left(papers, reordered)
+  claim paperwork.receipts_left(papers, used) == paperwork.receipts_left(papers, reordered)
 
   prove every id: Int {
     used.any(trip => trip.ticket_id == id) == reordered.any(trip => trip.ticket_id == id)
