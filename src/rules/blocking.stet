@@ -1,20 +1,89 @@
-// The loads that a hand pair shuts out, by taking up their truck's time.
+// The loads that a hand pair shuts out, by taking up their truck's time (rule 8 in NOTES.md).
+//
+// Once the papers are paired, `mark` notes in each hand pair's `blocked` the trips that it shuts
+// out. A marked load is held, a new pair that would be marked is refused, and the papers of those
+// trips are reported as `overlapping_trip`.
+part proofs/blocking
+
 import ./haul { Pit }
-import ./plates { Reading }
+import ./lookup { Lookup }
+import ./plates { Reading, Truck, is_plate_of }
 import ./travel { Load, Receipt, Ticket }
 import ./trips { Trip }
 
+// ## What makes a mark right
+
 // The papers are a plausible time apart, and one truck couldn't make both their trip and this one.
-pub spec fn would_overlap(trip: Trip, ticket: Ticket, pit: Pit, receipt: Receipt) -> Bool {
+spec fn would_overlap(trip: Trip, ticket: Ticket, pit: Pit, receipt: Receipt) -> Bool {
   driven_by = ticket.left_at + 60ms * pit.distance_to(receipt.chainage_m)
   travel.is_plausible(ticket, pit, receipt)
     and (ticket.left_at <= trip.ends_at or receipt.tipped_at <= trip.ends_at)
     and (trip.starts_at <= receipt.tipped_at or trip.starts_at <= driven_by)
 }
 
+spec fn is_plate_of_only(written: Str, truck: Truck, trucks: [Truck]) -> Bool {
+  is_plate_of(written, truck) and every other in trucks {
+    if is_plate_of(written, other) { other.id == truck.id }
+  }
+}
+
+// The engineer paired this load, and it leaves no time for two of these papers, which both have its
+// truck's plate.
+pub spec fn blocks_clear_pair(
+  load: Load,
+  tickets: [Ticket],
+  receipts: [Receipt],
+  trucks: [Truck],
+  pits: [Pit],
+) -> Bool {
+  load.paired_by is :engineer and any ticket in tickets {
+    is_plate_of_only(ticket.plate, load.truck, trucks) and any receipt in receipts {
+      is_plate_of_only(receipt.plate, load.truck, trucks)
+        and pits.any(pit => pit.id == ticket.pit_id)
+        and every pit in pits {
+          if pit.id == ticket.pit_id { would_overlap(load.trip(), ticket, pit, receipt) }
+        }
+    }
+  }
+}
+
+// Like `blocks_clear_pair`, but only one of the two papers needs to have the plate.
+spec fn blocks_likely_pair(
+  load: Load,
+  tickets: [Ticket],
+  receipts: [Receipt],
+  pits: [Pit],
+) -> Bool {
+  load.paired_by is :engineer and any ticket in tickets {
+    any receipt in receipts {
+      (is_plate_of(ticket.plate, load.truck) or is_plate_of(receipt.plate, load.truck))
+        and any pit in pits {
+          pit.id == ticket.pit_id and would_overlap(load.trip(), ticket, pit, receipt)
+        }
+    }
+  }
+}
+
+// The load is marked as blocking if it clearly is, and only if it may be.
+pub spec fn is_rightly_marked(
+  load: Load,
+  tickets: [Ticket],
+  receipts: [Receipt],
+  trucks: [Truck],
+  pits: [Pit],
+) -> Bool {
+  if load.blocked.is_empty() {
+    not blocks_clear_pair(load, tickets, receipts, trucks, pits)
+  } else {
+    blocks_likely_pair(load, tickets, receipts, pits)
+  }
+}
+
+// ## The trips that unpaired papers could make
+
 // Papers that are left unpaired, each with the truck that its plate is read as.
-pub data LooseTicket { ticket: Ticket, pit: Pit, reading: Reading }
-pub data LooseReceipt { receipt: Receipt, reading: Reading }
+data LooseTicket { ticket: Ticket, pit: Pit, reading: Reading }
+data LooseReceipt { receipt: Receipt, reading: Reading }
 
 // If both are read as the trip's truck's, the papers are a load that would overlap it.
 spec fn clashes(trip: Trip, left: LooseTicket, tipped: LooseReceipt) -> Bool {
@@ -22,7 +91,7 @@ spec fn clashes(trip: Trip, left: LooseTicket, tipped: LooseReceipt) -> Bool {
     and would_overlap(trip, left.ticket, left.pit, tipped.receipt)
 }
 
-pub spec fn blocks_any(trip: Trip, tickets: [LooseTicket], receipts: [LooseReceipt]) -> Bool {
+spec fn blocks_any(trip: Trip, tickets: [LooseTicket], receipts: [LooseReceipt]) -> Bool {
   any left in tickets {
     left.reading.truck_id == trip.truck_id and any tipped in receipts {
       tipped.reading.truck_id == trip.truck_id and clashes(trip, left, tipped)
@@ -96,8 +165,9 @@ fn missed_trips(truck_id: Int, tickets: [LooseTicket], receipts: [LooseReceipt])
     + own_receipts.flat_map(tipped => trips_of_receipt(tipped, own_tickets))
 }
 
-// Returns the same loads, each with the trips that it blocks.
-pub fn mark(by_hand: [Load], tickets: [LooseTicket], receipts: [LooseReceipt]) -> List<Load> {
+// ## Marking hand pairs
+
+fn mark_among(by_hand: [Load], tickets: [LooseTicket], receipts: [LooseReceipt]) -> List<Load> {
   claim result.size == by_hand.size
   claim every at, load in result { load == Load { ..by_hand[at], blocked: load.blocked } }
   claim every load in result {
@@ -114,4 +184,27 @@ pub fn mark(by_hand: [Load], tickets: [LooseTicket], receipts: [LooseReceipt]) -
   }
 
   marked
+}
+
+// Returns the hand pairs' loads, each with trips that it shuts out among these unpaired papers.
+// Each paper that a load blocks is in at least one of them.
+pub fn mark(by_hand: [Load], tickets: [Ticket], receipts: [Receipt], lookup: Lookup) -> List<Load> {
+  claim result.map(load => load.trip()) == by_hand.map(load => load.trip())
+  claim every load in result {
+    by_hand.any(own => load == Load { ..own, blocked: load.blocked })
+  }
+
+  claim every load in result { is_marked_by(lookup, load, tickets, receipts) }
+
+  loose_tickets = tickets.filter_map(ticket => {
+    reading = try lookup.read_ticket(ticket)
+    LooseTicket { ticket, pit: lookup.pit(ticket.pit_id), reading }
+  })
+
+  loose_receipts = receipts.filter_map(receipt => {
+    reading = try lookup.read_receipt(receipt)
+    LooseReceipt { receipt, reading }
+  })
+
+  mark_among(by_hand, loose_tickets, loose_receipts)
 }

@@ -1,9 +1,7 @@
 // Pairs tickets with receipts. The result is never stored until it is paid, so a book that is
 // entered late, or a paper that is voided, corrects the pairs by itself.
-part proofs/pairing
-
 import json { Json }
-import ./blocking { LooseReceipt, LooseTicket }
+import ./blocking { is_rightly_marked }
 import ./haul { Distance, Pit }
 import ./itinerary { Candidate }
 import ./lookup { Lookup }
@@ -22,64 +20,6 @@ pub data Pairing {
   loads: List<Load>,
   unpaired_tickets: List<UnpairedTicket>,
   unpaired_receipts: List<UnpairedReceipt>,
-}
-
-spec fn is_plate_of_only(written: Str, truck: Truck, trucks: [Truck]) -> Bool {
-  is_plate_of(written, truck) and every other in trucks {
-    if is_plate_of(written, other) { other.id == truck.id }
-  }
-}
-
-// The engineer paired this load, and it leaves no time for two of these papers, which both have its
-// truck's plate.
-pub spec fn blocks_clear_pair(
-  load: Load,
-  tickets: [Ticket],
-  receipts: [Receipt],
-  trucks: [Truck],
-  pits: [Pit],
-) -> Bool {
-  load.paired_by is :engineer and any ticket in tickets {
-    is_plate_of_only(ticket.plate, load.truck, trucks) and any receipt in receipts {
-      is_plate_of_only(receipt.plate, load.truck, trucks)
-        and pits.any(pit => pit.id == ticket.pit_id)
-        and every pit in pits {
-          if pit.id == ticket.pit_id { blocking.would_overlap(load.trip(), ticket, pit, receipt) }
-        }
-    }
-  }
-}
-
-// Like `blocks_clear_pair`, but only one of the two papers needs to have the plate.
-spec fn blocks_likely_pair(
-  load: Load,
-  tickets: [Ticket],
-  receipts: [Receipt],
-  pits: [Pit],
-) -> Bool {
-  load.paired_by is :engineer and any ticket in tickets {
-    any receipt in receipts {
-      (is_plate_of(ticket.plate, load.truck) or is_plate_of(receipt.plate, load.truck))
-        and any pit in pits {
-          pit.id == ticket.pit_id and blocking.would_overlap(load.trip(), ticket, pit, receipt)
-        }
-    }
-  }
-}
-
-// The load is marked as blocking if it clearly is, and only if it may be.
-pub spec fn is_rightly_marked(
-  load: Load,
-  tickets: [Ticket],
-  receipts: [Receipt],
-  trucks: [Truck],
-  pits: [Pit],
-) -> Bool {
-  if load.blocked.is_empty() {
-    not blocks_clear_pair(load, tickets, receipts, trucks, pits)
-  } else {
-    blocks_likely_pair(load, tickets, receipts, pits)
-  }
 }
 
 spec fn is_backed(load: Load, papers: Papers, lookup: Lookup) -> Bool {
@@ -246,33 +186,6 @@ fn credit_in_order(edit logbook: Logbook, proposed: [Load]) -> List<Load> {
   loads
 }
 
-// Returns the hand pairs' loads, each with what it blocks among these unpaired papers.
-fn mark_blocking(
-  by_hand: [Load],
-  tickets: [Ticket],
-  receipts: [Receipt],
-  lookup: Lookup,
-) -> List<Load> {
-  claim result.map(load => load.trip()) == by_hand.map(load => load.trip())
-  claim every load in result {
-    by_hand.any(own => load == Load { ..own, blocked: load.blocked })
-  }
-
-  claim every load in result { is_marked_by(lookup, load, tickets, receipts) }
-
-  loose_tickets = tickets.filter_map(ticket => {
-    reading = try lookup.read_ticket(ticket)
-    LooseTicket { ticket, pit: lookup.pit(ticket.pit_id), reading }
-  })
-
-  loose_receipts = receipts.filter_map(receipt => {
-    reading = try lookup.read_receipt(receipt)
-    LooseReceipt { receipt, reading }
-  })
-
-  blocking.mark(by_hand, loose_tickets, loose_receipts)
-}
-
 fn why_unpaired(reading: Reading?, overlaps: Bool) -> WhyUnpaired {
   if overlaps { return :overlapping_trip }
   if reading is none { :unknown_truck } else { :no_match }
@@ -303,9 +216,9 @@ pub fn pair(edit logbook: Logbook, papers: Papers, trucks: [Truck], pits: [Pit])
 
   tickets = papers.tickets.filter(ticket => not logbook.has_ticket(ticket.id))
   receipts = papers.receipts.filter(receipt => not logbook.has_receipt(receipt.id))
-  marked = mark_blocking(ruled, tickets, receipts, lookup)
+  marked = blocking.mark(ruled, tickets, receipts, lookup)
   prove every load in marked { is_rightly_marked(load, tickets, receipts, trucks, pits) } by {
-    mark_is_right(lookup, load, tickets, receipts, trucks, pits)
+    blocking.mark_is_right(lookup, load, tickets, receipts, trucks, pits)
   }
 
   prove every load in found { is_rightly_marked(load, tickets, receipts, trucks, pits) }

@@ -5,9 +5,9 @@ import format { Flat }
 import json { Json }
 import sql { Row }
 import time { Date }
+import ./blocking
 import ./ledger { Balance, Portion }
 import ./ownership
-import ./pairing
 import ./paperwork
 import ./pay { JudgedLoad, Terms }
 import ./settlement { Books }
@@ -278,7 +278,7 @@ pub fn drafts(books: Books, balances: [Balance], through: Date) -> List<Draft> {
   claim every line in lines {
     any judged in loads {
       is_line_for(line, judged, books.terms)
-        and not pairing.blocks_clear_pair(judged.load, tickets, receipts, books.trucks, pits)
+        and not blocking.blocks_clear_pair(judged.load, tickets, receipts, books.trucks, pits)
     }
   }
 

@@ -1,4 +1,5 @@
 // Puts the rules together: from the papers and the engineer's terms to what is owed for each load.
+import ./blocking
 import ./pairing { UnpairedReceipt, UnpairedTicket }
 import ./paperwork { Papers }
 import ./pay { JudgedLoad, Terms }
@@ -34,7 +35,7 @@ pub fn Books.settle(self) -> Settlement {
   spec tickets = result.unpaired_tickets.map(left => left.ticket)
   spec receipts = result.unpaired_receipts.map(left => left.receipt)
   claim every judged in result.loads {
-    pairing.is_rightly_marked(judged.load, tickets, receipts, @trucks, @terms.sources.pits)
+    blocking.is_rightly_marked(judged.load, tickets, receipts, @trucks, @terms.sources.pits)
   }
 
   claim pay.are_rightly_judged(result.loads, @terms, @paid.volumes)

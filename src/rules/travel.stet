@@ -81,7 +81,7 @@ pub data Load {
   pit: Pit,
   paired_by: PairedBy,
 
-  // For a hand pair, trips that it shuts out. Each paper that it blocks is in at least one.
+  // Empty, unless `blocking.mark` finds that this is a hand pair which shuts out other trips.
   blocked: List<Trip> = [],
 }
 

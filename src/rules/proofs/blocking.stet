@@ -1,5 +1,5 @@
-// The lemma behind `pair`'s claim about which loads are marked as blocking.
-part of pairing
+// The lemma behind `pairing.pair`'s claim about which loads are marked as blocking.
+part of blocking
 
 spec fn is_registered_as(written: Str, truck_id: Int, lookup: Lookup) -> Bool {
   lookup.register.truck_ids.get(plates.key(written)) == truck_id
@@ -14,7 +14,7 @@ spec fn is_marked_by(lookup: Lookup, load: Load, tickets: [Ticket], receipts: [R
         if is_registered_as(ticket.plate, id, lookup)
             and is_registered_as(receipt.plate, id, lookup) {
           lookup.pits.get(ticket.pit_id) is some(pit)
-            and not blocking.would_overlap(own, ticket, pit, receipt)
+            and not would_overlap(own, ticket, pit, receipt)
         }
       }
     }
@@ -23,13 +23,13 @@ spec fn is_marked_by(lookup: Lookup, load: Load, tickets: [Ticket], receipts: [R
       any receipt in receipts {
         (is_registered_as(ticket.plate, id, lookup) or is_registered_as(receipt.plate, id, lookup))
           and lookup.pits.get(ticket.pit_id) is some(pit)
-          and blocking.would_overlap(own, ticket, pit, receipt)
+          and would_overlap(own, ticket, pit, receipt)
       }
     }
   }
 }
 
-proof fn mark_is_right(
+pub proof fn mark_is_right(
   lookup: Lookup,
   load: Load,
   tickets: [Ticket],
