@@ -5,8 +5,8 @@ import server/verbs { Verbs }
 import ./access { Bearer, Engineer }
 import ./api { Days, Report }
 import ./books
-import ./rules/pairing { UnpairedReceipt, UnpairedTicket }
 import ./rules/shortfalls { Progress }
+import ./rules/unpaired { UnpairedReceipt, UnpairedTicket }
 
 pub fn add_routes(edit router: http.Router<Bearer>) {
   router.query("GET /reports/never-arrived", never_arrived)

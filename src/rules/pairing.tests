@@ -1,6 +1,9 @@
 import tasks
 import ./paperwork { HandPair }
 import ./samples { kambi, minute, receipt, ticket, trucks }
+import ./travel { Receipt, Ticket }
+import ./trips { Trip }
+import ./unpaired { WhyUnpaired }
 
 fn paired(tickets: [Ticket], receipts: [Receipt], hand_pairs: [HandPair] = []) -> Pairing {
   var logbook = Logbook()
@@ -192,9 +195,9 @@ test "every paper is accounted for once, and no clear pair is missed" (entries: 
     expect load.ticket.plate[..6] == load.receipt.plate[..6]
   }
 
-  for left in pairing.unpaired_tickets.map(unpaired => unpaired.ticket) {
+  for left in pairing.unpaired_tickets.map(each => each.ticket) {
     if not trucks().any(truck => truck.plate == left.plate) { continue }
-    for tipped in pairing.unpaired_receipts.map(unpaired => unpaired.receipt) {
+    for tipped in pairing.unpaired_receipts.map(each => each.receipt) {
       if tipped.plate != left.plate or not (10m <= tipped.tipped_at - left.left_at <= 160m) {
         continue
       }

@@ -1,11 +1,12 @@
 // Puts the rules together: from the papers and the engineer's terms to what is owed for each load.
 import ./blocking
-import ./pairing { UnpairedReceipt, UnpairedTicket }
+import ./pairing
 import ./paperwork { Papers }
 import ./pay { JudgedLoad, Terms }
 import ./plates { Truck }
 import ./trips { Logbook, Trip }
 import ./units { CubicMetres }
+import ./unpaired { UnpairedReceipt, UnpairedTicket }
 
 // What is on the sheets that have been issued. `volumes` is by stretch.
 pub data Paid { trips: List<Trip> = [], volumes: Map<Int, CubicMetres> = Map() }
