@@ -2,11 +2,9 @@
 import error
 import json { Json }
 import sql { Row }
-import time { Date }
 import server/http { Created }
 import server/owned
 import server/row
-import ./rules/travel
 import ./rules/units { Kes }
 
 // Reads a list's `after` and `limit` from the query string.
@@ -15,21 +13,6 @@ pub type Paging = owned.Wanted<200>
 // A list that is worked out for the request, and so has no pages.
 pub data Report<T> { items: List<T> }
 pub Report<T: Json> is Json
-
-// Narrows a report to some days, in Kenya's time.
-pub data Days is http.Query { from: Date?, through: Date? }
-
-// A `where` would do, but in a query's record the library puts "it" before the message.
-pub fn check_days(from: Date?, through: Date?) {
-  if from is some(first) and through is some(last) and first > last {
-    fail error.bad_request("from can't be after through")
-  }
-}
-
-pub fn Days.include(self, at: Moment) -> Bool {
-  day = travel.local_day(at)
-  (@from else day) <= day <= (@through else day)
-}
 
 // Why the engineer made an exception, for whoever audits the job.
 pub type Reason = Text

@@ -12,6 +12,7 @@ import server/verbs { Verbs }
 import ./access { Bearer, Engineer }
 import ./api { Reason }
 import ./books
+import ./day_ranges { Days, DaysQuery }
 import ./rules/ledger { Balance, Kind }
 import ./rules/repricing { Correction, Held }
 import ./rules/units { Kes }
@@ -21,15 +22,13 @@ pub fn add_routes(edit router: http.Router<Bearer>) {
   router.change("POST /corrections", add_corrections)
 }
 
-data Period is http.Query { from: Date, through: Date }
-
 // A correction as it would be listed, but for its id and reason.
 data Proposed is Json { kind: Kind = :correction, correction: Flat<Correction>, open_kes: Kes }
 data Preview is Json { items: List<Proposed>, total_kes: Kes, held: List<Held> }
 
-fn preview_corrections(engineer: Engineer, edit tx: Tx, period: Period) -> Preview {
-  api.check_days(period.from, period.through)
-  due = books.fetch_paid(engineer, edit tx).reprice(period.from, period.through)
+fn preview_corrections(engineer: Engineer, edit tx: Tx, asked: DaysQuery) -> Preview {
+  days = asked.checked()
+  due = books.fetch_paid(engineer, edit tx).reprice(days.from, days.through)
   Preview {
     items: due.corrections.map(each => Proposed {
       open_kes: each.amount_kes,
@@ -40,8 +39,30 @@ fn preview_corrections(engineer: Engineer, edit tx: Tx, period: Period) -> Previ
   }
 }
 
-data NewCorrections is Json { from: Date, through: Date, reason: Reason, expected_total_kes: Kes? }
-  where from <= through, "from can't be after through"
+data NewCorrections { days: Days, reason: Reason, expected_total_kes: Kes? }
+data SentCorrections is Json { from: Date, through: Date, reason: Reason, expected_total_kes: Kes? }
+
+// The days are checked as the body is read, after each field. A `Flat<Days>` would change which of
+// two faults is reported.
+NewCorrections is StandIn {
+  rejection = day_ranges.reversed
+
+  fn from_stand_in(take sent: SentCorrections) -> NewCorrections? {
+    days = try Days.between(sent.from, sent.through)
+    NewCorrections { days, reason: sent.reason, expected_total_kes: sent.expected_total_kes }
+  }
+
+  fn stand_in(self) -> SentCorrections {
+    SentCorrections {
+      from: @days.from,
+      through: @days.through,
+      reason: @reason,
+      expected_total_kes: @expected_total_kes,
+    }
+  }
+}
+
+NewCorrections is Json
 
 data Corrected is Json { items: List<Balance>, total_kes: Kes, held: List<Held> }
 
@@ -51,8 +72,8 @@ Corrected is row_ids.Searchable { skip items }
 fn add_corrections(engineer: Engineer, edit tx: Tx, new: NewCorrections) -> Created<Corrected> {
   // It reprices the books that it read, for the days that were asked for,
   claim before repricing.PaidBooks.reprice(current, from, through) {
-    from == new.from
-      and through == new.through
+    from == new.days.from
+      and through == new.days.through
       and last books.fetch_paid returned fetched
       and identical(fetched, current)
   }
@@ -64,7 +85,7 @@ fn add_corrections(engineer: Engineer, edit tx: Tx, new: NewCorrections) -> Crea
 
   claim if succeeds { save.calls.size == 1 }
 
-  due = books.fetch_paid(engineer, edit tx).reprice(new.from, new.through)
+  due = books.fetch_paid(engineer, edit tx).reprice(new.days.from, new.days.through)
   if due.corrections.is_empty() {
     fail error.conflict("no paid load needs correcting", code: "nothing_due")
   }

@@ -4,8 +4,9 @@ import server/db { Tx }
 import server/http
 import server/verbs { Verbs }
 import ./access { Bearer, Engineer }
-import ./api { Days, Report }
+import ./api { Report }
 import ./books
+import ./day_ranges { DaysFilter }
 import ./fleet { TruckView }
 import ./rules/pay { Hold, JudgedLoad, Payment, Terms }
 import ./rules/travel { PairedBy, Receipt, Ticket }
@@ -47,8 +48,13 @@ fn Filter.matches(self, load: LoadView) -> Bool {
     and (@trucker_id is none or @trucker_id == load.truck.trucker_id)
 }
 
-fn list_loads(engineer: Engineer, edit tx: Tx, days: Days, filter: Filter) -> Report<LoadView> {
-  api.check_days(days.from, days.through)
+fn list_loads(
+  engineer: Engineer,
+  edit tx: Tx,
+  asked: DaysFilter,
+  filter: Filter,
+) -> Report<LoadView> {
+  days = asked.checked()
   current = books.fetch(engineer, edit tx)
   var items = current.settle().loads.map(judged => view(judged, current.terms))
   items.retain(load => days.include(load.receipt.tipped_at) and filter.matches(load))

@@ -3,8 +3,9 @@ import server/db { Tx }
 import server/http
 import server/verbs { Verbs }
 import ./access { Bearer, Engineer }
-import ./api { Days, Report }
+import ./api { Report }
 import ./books
+import ./day_ranges { DaysFilter }
 import ./rules/shortfalls { Progress }
 import ./rules/unpaired { UnpairedReceipt, UnpairedTicket }
 
@@ -14,8 +15,8 @@ pub fn add_routes(edit router: http.Router<Bearer>) {
   router.query("GET /reports/gravel-needed", gravel_needed)
 }
 
-fn never_arrived(engineer: Engineer, edit tx: Tx, days: Days) -> Report<UnpairedTicket> {
-  api.check_days(days.from, days.through)
+fn never_arrived(engineer: Engineer, edit tx: Tx, asked: DaysFilter) -> Report<UnpairedTicket> {
+  days = asked.checked()
   (current, now) = (books.fetch(engineer, edit tx), Clock.now())
   items = current.settle().unpaired_tickets.filter(left => {
     days.include(left.ticket.left_at) and shortfalls.is_overdue(left.ticket, current.terms, now)
@@ -24,8 +25,12 @@ fn never_arrived(engineer: Engineer, edit tx: Tx, days: Days) -> Report<Unpaired
   Report { items }
 }
 
-fn unpaired_receipts(engineer: Engineer, edit tx: Tx, days: Days) -> Report<UnpairedReceipt> {
-  api.check_days(days.from, days.through)
+fn unpaired_receipts(
+  engineer: Engineer,
+  edit tx: Tx,
+  asked: DaysFilter,
+) -> Report<UnpairedReceipt> {
+  days = asked.checked()
   settled = books.fetch(engineer, edit tx).settle()
   Report { items: settled.unpaired_receipts.filter(left => days.include(left.receipt.tipped_at)) }
 }

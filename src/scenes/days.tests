@@ -50,7 +50,9 @@ test "days in the wrong order are refused in plain words, and a report may leave
     }
 
     for path in filtered_by_days {
-      for query in ["", "?from=2026-03-03", "?through=2026-03-02"] {
+      for query in [
+        "", "?from=2026-03-03", "?through=2026-03-02", "?from=9999-12-31", "?through=0000-01-01",
+      ] {
         expect engineer().get(path + query).status() == 200
       }
     }
@@ -73,6 +75,8 @@ test "a clerk's role is refused ahead of reversed days, and so is any other bad 
     }
 
     expect correct("03", "02", reason: " ").text_at("field") == "reason"
+    no_reason = `{"from":"2026-03-03","through":"2026-03-02"}`
+    expect engineer().post("/corrections", no_reason).text_at("field") == "reason"
     expect engineer().get("/loads?{query}&status=lost").text_at("field") == "status"
   })
 }
