@@ -18,9 +18,10 @@ pub Report<T: Json> is Json
 pub type Reason = Text
   where not it.is_blank() and it.char_count() <= 1000, "must have 1 to 1000 characters"
 
-// Sheets and corrections are final, so the engineer can insist on the total that they previewed.
-pub fn check_total(total_kes: Kes, expected_kes: Kes?) {
-  if expected_kes is some(expected) and total_kes != expected {
+// Sheets and corrections are final, so the engineer can insist on any sum that they previewed, such
+// as a run's total or what its loads come to. Each is refused in the same words.
+pub fn check_expected(sum_kes: Kes, expected_kes: Kes?) {
+  if expected_kes is some(expected) and sum_kes != expected {
     fail error.conflict("the total isn't the one that was expected", code: "total_changed")
   }
 }

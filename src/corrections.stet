@@ -90,7 +90,7 @@ fn add_corrections(engineer: Engineer, edit tx: Tx, new: NewCorrections) -> Crea
     fail error.conflict("no paid load needs correcting", code: "nothing_due")
   }
 
-  api.check_total(due.total_kes(), new.expected_total_kes)
+  api.check_expected(due.total_kes(), new.expected_total_kes)
   items = save(engineer, edit tx, due.corrections, new.reason)
   Created(Corrected { items, total_kes: due.total_kes(), held: due.held })
 }

@@ -103,8 +103,8 @@ fn issue_sheets(engineer: Engineer, edit tx: Tx, new: NewPayRun) -> Created<PayR
     fail error.conflict("no load or credit is payable", code: "nothing_due")
   }
 
-  api.check_total(drafts.sum(draft => draft.total_kes()), new.expected_total_kes)
-  api.check_total(drafts.sum(draft => draft.loads_kes()), new.expected_loads_kes)
+  api.check_expected(drafts.sum(draft => draft.total_kes()), new.expected_total_kes)
+  api.check_expected(drafts.sum(draft => draft.loads_kes()), new.expected_loads_kes)
 
   var issued = List<SheetTotal>()
   for draft in drafts {
