@@ -1,28 +1,29 @@
-// The routes that list truckers' credits and debts, and cancel advances.
-import error
+// Truckers' credits and debts as they stand now, and the route that lists them.
 import format { Flat }
 import json { Json }
 import sql { Row }
-import server/db { Page, Tx }
-import server/http { Created }
-import server/row
+import server/db { Page }
+import server/http
 import server/verbs { Verbs }
 import ./access { Bearer, Engineer }
-import ./api { Added, Paging, Reason }
-import ./books
+import ./api { Paging }
 import ./rules/ledger { Balance }
 
 pub fn add_routes(edit router: http.Router<Bearer>) {
   router.read("GET /adjustments", list_adjustments)
-  router.change("POST /advances/:id/cancel", cancel_advance)
 }
 
-data Record is Json, Row { balance: Flat<Balance>, cancelled_by: Int?, cancel_reason: Text? }
+pub data Record is Json, Row { balance: Flat<Balance>, cancelled_by: Int?, cancel_reason: Text? }
 
-fn records(engineer: Engineer) -> sql.Rows<Record> {
+// Every adjustment, with what is open of it. Pay runs, corrections, cancellations and the list of
+// truckers all read this too, so that they agree.
+pub fn records(engineer: Engineer) -> sql.Rows<Record> {
   """
-    select * from {books.balances(engineer)}
-    left join {access.cancellations(engineer)} on advance_id = id
+    select *, case when cancelled_by is not null then 0 else amount_kes - (
+      select coalesce(sum(settled_kes), 0) from {access.portions(engineer)}
+      where adjustment_id = adjustment.id) end as open_kes
+    from {access.adjustments(engineer)}
+    left join {access.cancellations(engineer)} on advance_id = adjustment.id
     """
 }
 
@@ -32,33 +33,4 @@ fn list_adjustments(engineer: Engineer, filter: Filter, paging: Paging) -> Page<
   var rows = records(engineer)
   if filter.trucker_id is some(trucker_id) { rows = rows.where("trucker_id = {trucker_id}") }
   db.page<Record>(rows, "id", paging.page())
-}
-
-data Cancelling is Json { reason: Reason }
-
-// Sheets are final, so what they recovered of the advance is given back as a credit.
-fn cancel_advance(engineer: Engineer, edit tx: Tx, id: Int, cancelling: Cancelling) {
-  record = error.found(tx.find<Record>(records(engineer).where("kind = 'advance'"), id))
-  if record.cancelled_by is not none {
-    fail error.conflict("that advance is already cancelled", code: "already_cancelled")
-  }
-
-  balance = record.balance.value
-  advance = balance.adjustment.value
-  recovered_kes = balance.open_kes - advance.amount_kes
-  var refund_id: Int? = none
-  if recovered_kes > 0 {
-    refund_id = row.required(tx.execute_one<Int>("""
-      insert into {access.adjustments(engineer)} (trucker_id, kind, reason, amount_kes, made_by)
-      values ({advance.trucker_id}, 'refund', {cancelling.reason}, {recovered_kes},
-        {engineer.id.account_id})
-      returning id
-      """))
-  }
-
-  tx.execute("""
-    insert into {access.cancellations(engineer)}
-      (advance_id, refund_id, cancel_reason, cancelled_by)
-    values ({id}, {refund_id}, {cancelling.reason}, {engineer.id.account_id})
-    """)
 }

@@ -2,6 +2,7 @@
 import sql { Row }
 import server/db { Tx }
 import ./access { Engineer }
+import ./adjustments
 import ./rules/haul { Authorization, Closure, Pit, Sources }
 import ./rules/ledger { Balance }
 import ./rules/ownership { Sale }
@@ -103,18 +104,7 @@ fn paid(engineer: Engineer, edit tx: Tx) -> Paid {
   }
 }
 
-// Every adjustment, with what is open of it.
-pub fn balances(engineer: Engineer) -> sql.Rows<Balance> {
-  """
-    select *, case when cancelled_by is not null then 0 else amount_kes - (
-      select coalesce(sum(settled_kes), 0) from {access.portions(engineer)}
-      where adjustment_id = adjustment.id) end as open_kes
-    from {access.adjustments(engineer)}
-    left join {access.cancellations(engineer)} on advance_id = adjustment.id
-    """
-}
-
 // Debts are recovered in this order.
 pub fn open_balances(engineer: Engineer, edit tx: Tx) -> List<Balance> {
-  tx.all<Balance>("select * from {balances(engineer)} where open_kes <> 0 order by id")
+  tx.all<Balance>("select * from {adjustments.records(engineer)} where open_kes <> 0 order by id")
 }

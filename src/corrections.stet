@@ -10,6 +10,7 @@ import server/row
 import server/row_ids
 import server/verbs { Verbs }
 import ./access { Bearer, Engineer }
+import ./adjustments
 import ./api { Reason }
 import ./books
 import ./day_ranges { Days, DaysQuery }
@@ -103,15 +104,15 @@ data SavedCorrection is Row {
 }
 
 fn save(engineer: Engineer, edit tx: Tx, corrections: [Correction], reason: Str) -> List<Balance> {
-  adjustments = access.adjustments(engineer)
-  last_id = row.required(tx.one<Int>("select coalesce(max(id), 0) from {adjustments}"))
+  saved = access.adjustments(engineer)
+  last_id = row.required(tx.one<Int>("select coalesce(max(id), 0) from {saved}"))
   made_by = engineer.id.account_id
-  _ = tx.insert_all(adjustments, corrections.map(correction => SavedCorrection {
+  _ = tx.insert_all(saved, corrections.map(correction => SavedCorrection {
     correction,
     reason,
     made_by,
   }))
 
   // A transaction doesn't see what others add meanwhile, so these rows are just its own.
-  tx.all<Balance>("select * from {books.balances(engineer)} where id > {last_id} order by id")
+  tx.all<Balance>("select * from {adjustments.records(engineer)} where id > {last_id} order by id")
 }

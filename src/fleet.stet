@@ -8,8 +8,8 @@ import server/db { Page, Tx }
 import server/http { Created }
 import server/verbs { Verbs }
 import ./access { Bearer, Engineer }
+import ./adjustments
 import ./api { Added, Paging }
-import ./books
 import ./rules/ownership { Sale }
 import ./rules/plates { Truck }
 import ./rules/units { Capacity, Kes, Name }
@@ -32,7 +32,7 @@ data TruckerDetails is Json { name: Name }
 fn list_truckers(engineer: Engineer, paging: Paging) -> Page<Trucker> {
   rows: sql.Rows<Trucker> = """
     select id, name, (
-      select coalesce(sum(greatest(-open_kes, 0)), 0) from {books.balances(engineer)}
+      select coalesce(sum(greatest(-open_kes, 0)), 0) from {adjustments.records(engineer)}
       where trucker_id = trucker.id) as owing_kes
     from {access.truckers(engineer)}
     """
