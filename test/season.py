@@ -29,6 +29,7 @@ PLATES = [f"KDA {n // 10}{n % 10}{n % 10}{'ACEF'[n // 10]}" for n in range(40)]
 TRUCKERS, STRETCHES, STRETCH_M, ORDER_M3, LOAD_M3 = 8, 10, 2000, 1_000_000, 7
 SOLD_EVERY = 4  # Every other truck changes hands after this many days.
 BACK_PAY_PER_KM = Decimal("95.25")
+WHOLE_SEASON = {"from": "2024-01-01", "through": "9999-12-31"}
 
 rng = random.Random(1)
 local = threading.local()
@@ -308,10 +309,9 @@ def owing_now():
     return {trucker["id"]: trucker["owing_kes"] for trucker in timed("GET", "/truckers")["items"]}
 
 
-def check_back_pay(paired, clerks):
-    """Backdates a rate and a sale over the whole season, and pays the differences."""
-    per_km, days = BACK_PAY_PER_KM, {"from": "2024-01-01", "through": "9999-12-31"}
-    call("PUT", "/rates/2024-01-01", {"per_load_kes": 500, "per_km_kes": float(per_km)})
+def backdate_rate_and_sale(paired):
+    """Changes both from the season's start. Returns the corrections due, by ticket and trucker."""
+    call("PUT", "/rates/2024-01-01", {"per_load_kes": 500, "per_km_kes": float(BACK_PAY_PER_KM)})
     call("PATCH", "/trucks/2", {"trucker_id": 1, "owned_from": "2024-01-01"})
     expected = {}
     for load in paired:
@@ -319,21 +319,42 @@ def check_back_pay(paired, clerks):
         owed_to = 1 if load.truck == 1 else paid_to
         expected[load.ticket, paid_to] = -earnings(load)
         expected[load.ticket, owed_to] = (expected.get((load.ticket, owed_to), 0)
-                                          + earnings(load, per_km))
+                                          + earnings(load, BACK_PAY_PER_KM))
+    return expected
 
+
+def add_advance():
+    """Advances one trucker more than their back pay. Returns it as an adjustment."""
     advance = {"trucker_id": 3, "day": "2024-01-01", "reason": "Fuel", "amount_kes": 10_000_000}
-    advance_id = call("POST", "/advances", advance)["id"]
-    preview = timed("GET", f"/corrections/preview?{urlencode(days)}")
-    made = post_while_clerks_work("/corrections", days | {"reason": "Back pay. " * 100}, *clerks)
-    for items in preview["items"], made["items"]:
+    return advance | call("POST", "/advances", advance) | {"amount_kes": -advance["amount_kes"]}
+
+
+def preview_corrections():
+    return timed("GET", f"/corrections/preview?{urlencode(WHOLE_SEASON)}")["items"]
+
+
+def correct_season(reason, clerks):
+    body = WHOLE_SEASON | {"reason": reason}
+    return post_while_clerks_work("/corrections", body, *clerks)["items"]
+
+
+def check_corrections(expected, clerks):
+    """Corrects the whole season, and returns the corrections."""
+    previewed = preview_corrections()
+    made = correct_season("Back pay. " * 100, clerks)
+    for items in previewed, made:
         found = [((item["ticket_serial"], item["trucker_id"]), item["amount_kes"])
                  for item in items]
         assert sorted(found) == sorted(expected.items())
         assert items == sorted(items, key=lambda item: (item["ticket_id"], item["trucker_id"]))
-    assert not timed("GET", f"/corrections/preview?{urlencode(days)}")["items"]
+    assert not preview_corrections()
+    return made
 
+
+def check_settling(adjustments, clerks):
+    """Makes a pay run that has no loads, and only these open adjustments."""
     owed = {trucker: [] for trucker in range(1, TRUCKERS + 1)}
-    for item in made["items"] + [advance | {"id": advance_id, "amount_kes": -10_000_000}]:
+    for item in adjustments:
         owed[item["trucker_id"]].append((item["id"], item["amount_kes"]))
     owing = {trucker: -sum(amount for _, amount in own if amount < 0)
              for trucker, own in owed.items()}
@@ -353,9 +374,15 @@ def check_back_pay(paired, clerks):
         check_csv(sheet)
 
     assert owing_now() == {sheet["trucker_id"]: sheet["owing_kes"] for sheet in run["items"]}
-    timed("GET", "/adjustments?trucker_id=3")
-    timed("POST", f"/advances/{advance_id}/cancel", {"reason": "Repaid in cash"})
-    back_pay = sum(amount for _, amount in owed[3] if amount > 0)
+
+
+def check_cancellation(advance, corrections):
+    """Cancels the advance that took all of its trucker's back pay, who then gets that after all."""
+    trucker = advance["trucker_id"]
+    timed("GET", f"/adjustments?trucker_id={trucker}")
+    timed("POST", f"/advances/{advance['id']}/cancel", {"reason": "Repaid in cash"})
+    back_pay = sum(item["amount_kes"] for item in corrections
+                   if item["trucker_id"] == trucker and item["amount_kes"] > 0)
     assert timed("POST", "/sheets", {"through": "2024-01-01"})["total_kes"] == back_pay
 
 
@@ -377,10 +404,9 @@ def check_amendments(paired, clerks):
 
     expected = {load.ticket: earnings(replace(load, chainage=latest[load.receipt]), BACK_PAY_PER_KM)
                 - earnings(load, BACK_PAY_PER_KM) for load in paired}
-    days = {"from": "2024-01-01", "through": "9999-12-31"}
-    preview = timed("GET", f"/corrections/preview?{urlencode(days)}")
-    made = post_while_clerks_work("/corrections", days | {"reason": "Amended"}, *clerks)
-    for items in preview["items"], made["items"]:
+    previewed = preview_corrections()
+    made = correct_season("Amended", clerks)
+    for items in previewed, made:
         found = [(item["ticket_serial"], item["amount_kes"]) for item in items]
         assert sorted(found) == sorted(due for due in expected.items() if due[1] != 0)
 
@@ -400,7 +426,11 @@ def main():
         check_blocking(loads, *clerks)
         check_reports(loads, paired)
         check_pay(paired, clerks)
-        check_back_pay(paired, clerks)
+        due = backdate_rate_and_sale(paired)
+        advance = add_advance()
+        corrections = check_corrections(due, clerks)
+        check_settling(corrections + [advance], clerks)
+        check_cancellation(advance, corrections)
         check_amendments(paired, clerks)
         check_reports(loads, paired)
     finally:
