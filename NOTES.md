@@ -7,7 +7,8 @@
    pit that was used. Nobody is paid for more distance than they drove.
 4. A load is paid only against the stretch where it was tipped, while that order is still unfilled.
 5. No paper goes missing: each is part of a load, is reported as unpaired, or was voided.
-6. A payment sheet adds up, is never below zero, and never changes once it is issued.
+6. A payment sheet adds up and is never below zero. Once it is issued, none of its figures, plates
+   or names ever changes.
 7. No account can write both halves of a load, and only the engineer decides what is paid.
 8. No pay run pays a hand pair that blocks two other papers. It blocks a ticket and a receipt when
    both are left unpaired, they would make a load of its truck by the usual rules of plate and
@@ -15,27 +16,24 @@
 9. A load is paid only to the trucker who owned its truck on the day that it left the pit.
 10. A token that has been replaced or revoked never makes another.
 11. No adjustment is settled twice or beyond its amount.
-12. Once a load is corrected, its line and its corrections together give that day's owner exactly
-    its worth, and anyone else nothing.
-13. What a trucker still owes counts each of their open debts once, and nobody else's.
-14. A preview and the pay run that directly follows it agree on what each trucker still owes.
-15. A change of owner never removes a later one unless the engineer asks for that.
-16. No amendment changes an issued sheet, or pays anything until the engineer corrects its day.
-17. One account's key never makes two advances.
+12. A paid load is repriced only when the engineer corrects its day, even if it has been amended.
+    Its line and its corrections then give that day's owner exactly its worth, and anyone else
+    nothing.
+13. What a trucker still owes counts each of their open debts once, and nobody else's. A preview and
+    the pay run that directly follows it agree on that figure.
+14. A change of owner never removes a later one unless the engineer asks for that.
+15. One account's key never makes two advances.
 
 ## Other rules
-- Days are Kenya's (UTC+3). The day that a truck left decides its pit, rate and owner. The day that
-  it tipped decides which pay run it is in.
-- Distance is the pit's track plus the road from there to the receipt's chainage, one way. Each
-  load's amount is rounded to the cent, with halves going up.
-- A load from a closed or unapproved pit is paid from the nearest approved open pit, if that is no
-  further than it drove. If it's further, or none is open, the load is held until the engineer
-  authorizes its pit.
-- There is one price per load and one per kilometre for the whole job, whatever the truck's size.
-  Each load counts as its truck's measured capacity.
-- A stretch includes `from_m` but not `to_m`. Its order goes to the loads that were tipped first,
-  after those already paid. A held load takes none of it. The load that completes an order is paid
-  in full, and later ones are held until the engineer raises the order.
+
+### Papers
+- Each pit has its own ticket numbers, so a ticket's serial is unique at its pit, and a receipt's on
+  the whole job. Put the book's number in it if books repeat. Serials are printable ASCII, and are
+  compared without case, leading zeros, spacing or punctuation, except that 3-12 isn't 31-2 or 312.
+  Unlike on a plate, B1 isn't 81.
+- A paper's time can't be before 2000, or over 10 minutes in the future.
+
+### Pairing
 - A travel time is plausible at 10 to 60 km/h, with up to 30 minutes of waiting to tip, and clerks'
   watches that differ by up to 10 minutes.
 - Plates are compared without case, spacing or punctuation, and O/0, I/1, Z/2, S/5, G/6 and B/8 are
@@ -45,42 +43,43 @@
   They are reported as an `unknown_truck`, until it's registered or the engineer pairs one by hand.
 - If a truck's papers can be paired in several ways, the one with the most loads wins, and then the
   one whose times are nearest to 30 km/h. A slip in the plate, or a second ticket in the middle of a
-  trip, counts like being 20 minutes off. The papers can still mislead: a stolen load that is
-  followed by one with no ticket looks like one slow trip.
+  trip, counts like being 20 minutes off.
 - A receipt is only tried with the latest 5 of its truck's tickets that leave time for the drive,
   and the latest 5 that would need a wrong watch.
 - A trip covers both of its written times, and lasts at least as long as the drive would at 60 km/h.
   Two trips that merely touch do overlap.
 - A hand pair overrules plates and travel times, and comes before the pairs that the service finds.
-  Its receipt can't be over 10 minutes before its ticket, and its papers can't be voided while it
-  stands.
-- Blocking tries all of a truck's unpaired tickets, and not just the latest. Papers are blocked even
-  if their load would overlap another trip too, as a second copy of a load's papers would.
-- Each pit has its own ticket numbers, so a ticket's serial is unique at its pit, and a receipt's on
-  the whole job. Put the book's number in it if books repeat. Serials are printable ASCII, and are
-  compared without case, leading zeros, spacing or punctuation, except that 3-12 isn't 31-2 or 312.
-  Unlike on a plate, B1 isn't 81.
-- A paper's time can't be before 2000, or over 10 minutes in the future.
+  Its receipt can't be over 10 minutes before its ticket. Its papers can't be voided while it
+  stands, and it can't be removed once it is paid.
+- A hand pair blocks two papers even if their load would overlap another trip too, as a second copy
+  of a load's papers would.
 - A ticket is reported as never arrived once the truck has had time to reach the furthest stretch.
-- Gravel counts as delivered once its load is paired, even if the pay is held.
+
+### Pay
+- Distance is the pit's track plus the road from there to the receipt's chainage, one way. Half a
+  cent in a load's amount is rounded up.
+- A load from a closed or unapproved pit is paid from the nearest approved open pit, if that is no
+  further than it drove. If it's further, or none is open, the load is held until the engineer
+  authorizes its pit.
+- There is one price per load and one per kilometre for the whole job, whatever the truck's size.
+  Each load counts as its truck's measured capacity.
+- A stretch includes `from_m` but not `to_m`. Its order goes to the loads that were tipped first,
+  after those already paid. A held load takes none of it. The load that completes an order is paid
+  in full, and later ones are held until the engineer raises the order. An order can't be cut so far
+  that the paid loads would fill it without their largest.
 - A change to a pit, closure, authorization or rate, or to a truck's plate or capacity, applies to
   every unpaid load, however old. So issue sheets before giving a truck a new capacity.
-- A paid load is only repriced when the engineer asks. A correction goes by the records as they are
-  then, and a later change to them doesn't stop a pay run from settling it.
-- A correction that takes a load away from a trucker shows the figures of the load's worth too.
-- An amendment can't be changed or removed. To undo one, amend the receipt to its own chainage.
-- A stretch may be moved off an amended chainage, and corrections go on using that chainage.
-- Two advances under one key are the same if their trucker, day, reason and amount are, however the
-  JSON is written. An advance that is refused doesn't use up its key.
-- A refund has the reason that its advance was cancelled for.
-- A sheet's `owing_kes` is what was left when it was issued. Later advances, cancellations,
-  corrections and sheets only change the figure in `GET /truckers`.
 - To undo a sale, give the truck back to the seller from the same day. They are then listed twice
   among its `owners`, and the second counts as a change of owner. A truck's first owner stays first,
   but can be replaced from any early day.
-- A sheet keeps the figures, plates and names that it was issued with. A paid paper can't be voided,
-  nor its hand pair removed. A stretch can't be moved off a paid load, or its order cut so far
-  that the paid loads would fill it without their largest.
+
+### Adjustments
+- A pay run settles a correction even if the records behind it have changed since it was made.
+- Two advances under one key are the same if their trucker, day, reason and amount are, however the
+  JSON is written. An advance that is refused doesn't use up its key.
+- A refund has the reason that its advance was cancelled for.
+
+### Accounts
 - Account 1 signs in by `ADMIN_TOKEN` alone, which no route can replace or revoke.
 - A request that is under way when its token is replaced or revoked may still finish, but one for a
   token gets 401. If it takes over about 2 seconds to send, it gets 503 instead, and does nothing.
